@@ -1,0 +1,15 @@
+# Notes
+
+## Open questions about the spec
+- **Shared memory has no accounting flag.** The spec counts regions by the kernel's flag (`ac` in smaps), and also counts shared objects. But Linux charges anonymous shared memory and System V segments to the object, and leaves the flag off their mappings. We count them as observed, as the kernel does.
+- **Some regions are charged only later.** Strict accounting ignores `MAP_NORESERVE`, and a file in memory (memfd, tmpfs) is charged as it fills. Neither has the flag, so neither is observed. Both are in a separate strict total, in full, which the verdict uses.
+- **Who starts a child?** A fork and exec is over between two samples, so we can't know. We assume that any one process may fork at any moment, and never two at once. That's too harsh on a large process that never forks, so it has a verdict and an exit code of its own.
+- **What does the limit cover?** We take it as this family's share of the commit limit, so the rest of the machine isn't added. A total that equals it fits.
+
+## Rules that must always hold
+1. A region that the kernel flags as accounted counts in full, even if it was never touched.
+2. Private memory counts once for each process that has it, and a shared object counts once for the whole family.
+3. The observed total never includes anything hypothetical.
+4. The worst moment is never lost, and no single fork at a sampled moment needs more than the launch peak.
+5. We're never told "fits" if a total went over the limit, a process couldn't be read, or the command failed.
+6. The whole family is counted, daemons included, and no other process is counted or signaled.
