@@ -1,0 +1,52 @@
+// The kernel's rules for which regions count against the commit limit.
+import ./smaps { Device, Mapping }
+
+pub type Charge =
+  | observed     // The kernel has charged for it already.
+  | strict_only  // It has to be budgeted for, once overcommit is off.
+
+// The kinds of shared object that live in memory, and not on a disk.
+pub type Backing = anonymous | system_v | memory_file
+
+// A System V segment's inode is its id, which an anonymous object on that device may have too.
+pub data ObjectId { device: Device, inode: u64, is_system_v: Bool }
+
+// `tmpfs` lists the devices of the file systems that are kept in memory.
+pub fn backing_of(mapping: Mapping, tmpfs: [Device]) -> Backing? {
+  if not mapping.has(:may_share) or mapping.device.major != 0 { return none }
+  name = mapping.name
+  if tmpfs.has(mapping.device) or name.starts_with("/memfd:") { return :memory_file }
+  if name == "/dev/zero (deleted)" or name.starts_with("[anon_shmem:") { return :anonymous }
+  if name.starts_with("/SYSV") and name.ends_with(" (deleted)") { return :system_v }
+  none
+}
+
+// Returns none for a region that costs nothing, even under strict accounting.
+pub fn charge_of(mapping: Mapping, tmpfs: [Device]) -> Charge? {
+  claim if mapping.has(:accounted) { result == :observed }
+  claim if result == :observed { mapping.has(:accounted) or mapping.has(:may_share) }
+
+  if mapping.has(:accounted) { return :observed }
+
+  // Huge pages have a pool of their own, and the kernel can take droppable pages back.
+  if mapping.has(:huge_tlb) or mapping.has(:droppable) { return none }
+
+  if not mapping.has(:may_share) {
+    return if mapping.has(:no_reserve) and mapping.has(:writable) { :strict_only } else { none }
+  }
+
+  // The kernel keeps the accounting flag on these objects, where smaps doesn't show it.
+  match try backing_of(mapping, tmpfs) {
+    :anonymous | :system_v => if mapping.has(:no_reserve) { :strict_only } else { :observed }
+    :memory_file => :strict_only
+  }
+}
+
+// Returns none for a private region, and for a shared one that can't be told from others.
+pub fn object_of(mapping: Mapping, tmpfs: [Device]) -> ObjectId? {
+  claim if not mapping.has(:may_share) { result is none }
+
+  is_system_v = backing_of(mapping, tmpfs) == :system_v
+  if not mapping.has(:may_share) or (mapping.inode == 0 and not is_system_v) { return none }
+  ObjectId { device: mapping.device, inode: mapping.inode, is_system_v }
+}
