@@ -35,6 +35,9 @@ pub fn Mapping.has(self, flag: Flag) -> Bool { @flags.has(flag) }
 
 pub fn Mapping.end(self) -> u64 { @start + u64(@size) }
 
+// How far into its file or shared object the region reaches, or none if that's beyond any memory.
+pub fn Mapping.end_offset(self) -> Size? { Size.of(try @offset.checked_add(u64(@size))) }
+
 // Returns the mappings in order of address, with no address in two of them. Fails unless each has
 // its VmFlags line, since a region without one would pass for a region that isn't accounted.
 pub fn parse(contents: [u8]) -> List<Mapping> {

@@ -1,0 +1,36 @@
+// Builds samples for the other tests.
+import ./sample { ProcessId, Sample }
+import ./smaps { Device, Flag, Mapping }
+
+pub const mib = 1 << 20
+
+// Addresses and sizes are in MiB.
+pub fn private(at: Int, size: Int, used: Int = 0, flags: [Flag] = [:accounted]) -> Mapping {
+  Mapping {
+    start: u64(at * mib),
+    size: Size(size * mib),
+    resident: Size(used * mib),
+    proportional: Size(used * mib),
+    flags: copy flags,
+  }
+}
+
+pub fn shared_memory(inode: u64, size: Int, offset: Int = 0, used: Int = 0) -> Mapping {
+  Mapping {
+    ..private(0, size, used, [:may_share, :writable]),
+    offset: u64(offset * mib),
+    device: Device { major: 0, minor: 1 },
+    inode,
+    name: "/dev/zero (deleted)",
+  }
+}
+
+// The processes' pids count up from 100.
+pub fn sample_of(processes: [List<Mapping>]) -> Sample {
+  var sample = Sample.new()
+  for at, mappings in processes {
+    sample.add(ProcessId { pid: 100 + at, start_time: 1 }, "lift", mappings, [])
+  }
+
+  sample
+}
