@@ -1,0 +1,31 @@
+// The worst moments of a run.
+import ./sample { Sample }
+
+// `at` is the time since the command started.
+pub data Peak { bytes: Int = 0, at: Duration = 0s }
+
+// The three totals can peak at different moments, so each is tracked by itself.
+pub type Peaks {
+  pub readonly observed: Peak = Peak {},
+  pub readonly strict: Peak = Peak {},
+  pub readonly launch: Peak = Peak {},
+  pub readonly worst: Sample = Sample.new(),  // The sample at the launch peak.
+}
+
+pub fn Peaks.new() -> Peaks { Peaks {} }
+
+fn Peak.raise(edit self, bytes: Int, at: Duration) {
+  if bytes > @bytes { self = Peak { bytes, at } }
+}
+
+pub fn Peaks.record(edit self, take sample: Sample, at: Duration) {
+  claim @observed.bytes == max(old @observed.bytes, (old sample).totals().observed)
+  claim @strict.bytes == max(old @strict.bytes, (old sample).totals().strict)
+  claim @launch.bytes == max(old @launch.bytes, (old sample).totals().launch)
+
+  totals = sample.totals()
+  if totals.launch > @launch.bytes { @worst = sample }
+  @observed.raise(totals.observed, at)
+  @strict.raise(totals.strict, at)
+  @launch.raise(totals.launch, at)
+}

@@ -1,0 +1,38 @@
+// What a test run showed, and what that says about a limit.
+import ./peaks { Peaks }
+import ./sample { ProcessId }
+
+// How the command's own process had ended when the sampling did.
+pub type Status = exited(Int) | killed(Int) | running
+
+// Why the sampling ended.
+pub type Ending = finished | time_up | interrupted
+
+pub data Run {
+  peaks: Peaks = Peaks.new(),
+  status: Status = :running,
+  ending: Ending = :finished,
+  duration: Duration = 0s,
+  sample_count: Int = 0,
+  longest_gap: Duration = 0s,
+  unreadable: Map<ProcessId, Text> = Map(),  // The processes left out of some sample, by name.
+}
+
+pub table Verdict | exit_code: u8 {
+  fits            | 0
+  over            | 1
+  over_at_launch  | 3
+  unknown         | 4
+}
+
+pub fn Run.command_failed(self) -> Bool { @status is not (:running | :exited(0)) }
+
+// Every process has a stack, so a run with no promises ended before it could be sampled.
+pub fn Run.saw_nothing(self) -> Bool { @peaks.observed.bytes == 0 }
+
+// What a run missed could only add to its totals, so even an incomplete one can be over the limit.
+pub fn Run.verdict(self, limit: Int) -> Verdict {
+  if @peaks.strict.bytes > limit { return :over }
+  if @command_failed() or @saw_nothing() or not @unreadable.is_empty() { return :unknown }
+  if @peaks.launch.bytes > limit { :over_at_launch } else { :fits }
+}
