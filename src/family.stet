@@ -1,0 +1,46 @@
+// Works out which processes belong to the family, from their /proc/PID/stat files.
+import ./sample { ProcessId }
+
+const forked_without_exec = 0x40  // The kernel's PF_FORKNOEXEC.
+
+pub data Stat {
+  id: ProcessId,
+  name: Text,
+  parent: Int,
+  has_memory: Bool = true,  // False once its first thread has exited.
+  has_called_exec: Bool = true,
+}
+
+// Parses a line such as "42 (lift) S 1 ...". The name may hold anything, even ") ".
+pub fn parse_stat(line: [u8]) -> Stat? {
+  (pid, rest) = line.cut_bytes(" (")
+  (name, numbers) = (try rest).cut_last(')')
+  fields = (try numbers).words().list()
+  Stat {
+    id: ProcessId { pid: try pid.parse_digits(10), start_time: try field(fields, 22) },
+    name: name.utf8_lossy(),
+    parent: try field(fields, 4),
+    has_memory: (try field(fields, 23)) > 0,
+    has_called_exec: ((try field(fields, 9)) & forked_without_exec) == 0,
+  }
+}
+
+// `number` is as in proc(5), where the first field after the name is 3.
+fn field(fields: [[u8]], number: Int) -> Int? { fields.get(number - 3)?.parse_digits(10) }
+
+// Returns the processes below `root`, parents first, without `strangers` and those below them.
+pub fn descendants(all: [Stat], root: Int, strangers: [ProcessId]) -> List<Stat> {
+  // Leaving the root out also rules out a cycle, which pids that were reused mid-scan could make.
+  var children = all
+    .filter(stat => stat.id.pid != root and not strangers.has(stat.id))
+    .group_by(stat => stat.parent)
+
+  var family = children.swap_remove(root) else []
+  var visited = 0
+  while visited < family.size {
+    family.append(children.swap_remove(family[visited].id.pid) else [])
+    visited += 1
+  }
+
+  family
+}

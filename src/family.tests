@@ -1,0 +1,46 @@
+fn stat(pid: Int, parent: Int) -> Stat {
+  Stat { id: ProcessId { pid, start_time: 5 }, name: "lift", parent }
+}
+
+fn pids(family: [Stat]) -> List<Int> { family.map(member => member.id.pid) }
+
+test "a name can't pass for other fields" {
+  numbers = "S 2221 2221 1425 0 -1 4194368 98 41 0 0 0 0 0 0 20 0 2 0 9493 13267025920 400\n"
+  expect parse_stat("2230 (a) R 1 (\nb) {numbers}") == Stat {
+    id: ProcessId { pid: 2230, start_time: 9493 },
+    name: "a) R 1 (\nb",
+    parent: 2221,
+    has_called_exec: false,
+  }
+}
+
+test "a line that's cut short is refused" {
+  expect parse_stat(each("", "1 (a", "1 (a) S 0")) is none
+}
+
+test "a child may have a lower pid than its parent" {
+  expect pids(descendants([stat(2, 30), stat(7, 1), stat(10, 1), stat(30, 10)], 10, [])) == [30, 2]
+}
+
+test "strangers are left out with their children, but not a process that reuses a pid" {
+  all = [stat(11, 10), stat(12, 11), stat(13, 10)]
+  strangers = [ProcessId { pid: 11, start_time: 5 }, ProcessId { pid: 13, start_time: 4 }]
+  expect pids(descendants(all, 10, strangers)) == [13]
+}
+
+type Pid = Int where 0 <= it < 8
+
+test "the family is those whose line of parents reaches the root" (parents: [Pid; 8], root: Pid) {
+  var expected = List<Int>()
+  for pid in 0..8 {
+    var ancestor = pid
+    for _ in 0..8 {
+      if ancestor != root { ancestor = parents[ancestor] }
+    }
+
+    if pid != root and ancestor == root { expected.push(pid) }
+  }
+
+  all = List.filled_by(8, pid => stat(pid, parents[pid]))
+  expect pids(descendants(all, root, [])).sorted() == expected
+}
