@@ -34,3 +34,13 @@ pub fn sample_of(processes: [List<Mapping>]) -> Sample {
 
   sample
 }
+
+// The contents of /proc/PID/stat.
+pub fn stat_file(pid: Int, parent: Int, flags: Int = 0, size: Int = 4096) -> List<u8> {
+  copy "{pid} (lift) S {parent} 1 1 0 -1 {flags} 0 0 0 0 0 0 0 0 20 0 1 0 5 {size} 1\n".bytes
+}
+
+// The contents of /proc/PID/smaps, for a process with one untouched buffer of `size` MiB.
+pub fn smaps_file(size: Int) -> List<u8> {
+  copy "0-{(size * mib).hex(1)} rw-p 0 00:00 0 \nRss: 0 kB\nVmFlags: rd wr ac \n".bytes
+}
