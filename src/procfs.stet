@@ -22,6 +22,9 @@ pub fn list_processes() -> List<Stat> {
   processes
 }
 
+// This program's pid, as /proc knows it.
+pub fn own_pid() -> Int? { read_stat("/proc/self")?.id.pid }
+
 // The devices of the mounted file systems that are kept in memory.
 pub fn tmpfs_devices() -> List<Device> {
   io.read("/proc/self/mountinfo").split('\n').filter_map(line => tmpfs_device(line))

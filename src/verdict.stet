@@ -1,6 +1,6 @@
 // What a test run showed, and what that says about a limit.
 import ./peaks { Peaks }
-import ./sample { ProcessId }
+import ./sample { ProcessId, Sample }
 
 // How the command's own process had ended when the sampling did.
 pub type Status = exited(Int) | killed(Int) | running
@@ -15,7 +15,7 @@ pub data Run {
   duration: Duration = 0s,
   sample_count: Int = 0,
   longest_gap: Duration = 0s,
-  unreadable: Map<ProcessId, Text> = Map(),  // The processes left out of some sample, by name.
+  unreadable: Map<ProcessId, Text> = Map(),  // The processes left out of a sample, and why.
 }
 
 pub table Verdict | exit_code: u8 {
@@ -23,6 +23,18 @@ pub table Verdict | exit_code: u8 {
   over            | 1
   over_at_launch  | 3
   unknown         | 4
+}
+
+// `elapsed` is the time since the command started.
+pub fn Run.advance_to(edit self, elapsed: Duration) {
+  @longest_gap = max(@longest_gap, elapsed - @duration)
+  @duration = elapsed
+}
+
+pub fn Run.record(edit self, take sample: Sample, unreadable: Map<ProcessId, Text>) {
+  @peaks.record(sample, @duration)
+  @sample_count += 1
+  for id, description in unreadable { @unreadable[id] = description }
 }
 
 pub fn Run.command_failed(self) -> Bool { @status is not (:running | :exited(0)) }

@@ -1,0 +1,136 @@
+// Runs a command, and samples it and its descendants until they have all exited or must be stopped.
+import error
+import exec
+import sockets
+import system
+import tasks
+import unix
+import ./family { Stat, descendants }
+import ./procfs
+import ./sample { ProcessId }
+import ./verdict { Run, Status }
+
+const stop_grace = 5s
+const stop_poll = 10ms
+
+pub data Schedule { interval: Duration, time_limit: Duration }
+
+// The family is everything below this program, apart from the children that it already had. A shell
+// leaves it one of those for `> >(tee log)`.
+data Family { root: Int, strangers: List<ProcessId> }
+
+pub fn watch(command: Command, schedule: Schedule) -> Run {
+  family = Family.adopt()
+  sockets.receive_signals([:int, :term, :hup], signals => {
+    child = start(command)
+    run = sample_until_end(family, child, schedule, signals) catch e {
+      family.stop()
+      fail e
+    }
+
+    if run.ending is not :finished { family.stop() }
+    run
+  })
+}
+
+fn start(command: Command) -> exec.Child {
+  // Standard output is kept for the report.
+  :ok(errors) = Exec.standard_stream(:error) else fail error.other("standard error is closed")
+  options = exec.Start {
+    input: :inherit,
+    output: :conn(errors),
+    error: :inherit,
+    group: :inherit,
+    passes_inherited_fds: true,
+  }
+
+  match exec.start(command, options) {
+    :started(child) => child
+    :not_runnable => fail error.other("the command isn't a program, or a script with a #! line")
+    :failed(:missing) => fail error.other("the command wasn't found")
+    :failed(reason) => fail error.other("the command didn't start: {reason}")
+  }
+}
+
+fn sample_until_end(
+  family: Family,
+  child: exec.Child,
+  schedule: Schedule,
+  signals: sockets.SignalQueue,
+) -> Run {
+  tmpfs = procfs.tmpfs_devices()
+  started = Clock.monotonic()
+  var run = Run {}
+  loop {
+    status = if run.status is :running { status_of(child) } else { run.status }
+
+    // Ctrl-C reaches the command too, and its dying of that isn't a failure.
+    if signals.next(wait: 0s) is not none { return Run { ..run, ending: :interrupted } }
+    run.status = status
+    run.advance_to(Clock.monotonic() - started)
+
+    members = family.members()
+    if members.is_empty() and status is not :running { return run }
+    reading = procfs.read_sample(members, tmpfs)
+    run.record(reading.sample, reading.unreadable)
+
+    if run.duration >= schedule.time_limit { return Run { ..run, ending: :time_up } }
+    pause = min(schedule.interval, schedule.time_limit - run.duration)
+    if signals.next(wait: pause) is not none { return Run { ..run, ending: :interrupted } }
+  }
+}
+
+fn status_of(child: exec.Child) -> Status {
+  if not Exec.has_ended(child) { return :running }
+  match exec.wait_for_end(child) {
+    :exited(code) => :exited(code)
+    :killed(signal) => :killed(signal)
+    :gone | :timed_out => panic("a child that has ended is waited for once, and returns at once")
+  }
+}
+
+// Makes this program the parent of any process that loses its own, so that a daemon stays below it.
+fn Family.adopt() -> Family {
+  if Exec.adopt_orphans() is :failed(reason) {
+    fail error.other("can't follow orphaned processes here: {reason}")
+  }
+
+  root = Process.pid()
+  if procfs.own_pid() != root { fail error.other("/proc belongs to another pid namespace") }
+  Family { root, strangers: descendants(procfs.list_processes(), root, []).map(stat => stat.id) }
+}
+
+// This is empty only if the whole family has gone, however fast it forks: each member is below one
+// of our children, and a child stays in /proc until it's reaped here.
+fn Family.members(self) -> List<Stat> {
+  while Exec.reap() is :exited(_, _) | :killed(_, _) {}
+  descendants(procfs.list_processes(), @root, @strangers)
+}
+
+fn Family.stop(self) {
+  signal_each(@members(), :term)
+  if @wait_until_gone(_ => {}) { return }
+
+  // A member may fork before it's killed, so each look kills again.
+  if @wait_until_gone(members => signal_each(members, :kill)) { return }
+  Log.line("promised: some of the command's processes couldn't be stopped")
+}
+
+fn Family.wait_until_gone(self, on_remaining: fn([Stat])) -> Bool {
+  deadline = Clock.monotonic() + stop_grace
+  while Clock.monotonic() < deadline {
+    members = @members()
+    if members.is_empty() { return true }
+    on_remaining(members)
+    _ = tasks.sleep(stop_poll)
+  }
+
+  false
+}
+
+// A process that can't be signaled has either gone, or is noticed when it stays.
+fn signal_each(members: [Stat], signal: unix.SignalKind) {
+  for member in members {
+    _ = ProcessControl.signal_exact(member.id.pid, member.id.start_time, signal)
+  }
+}
