@@ -2,6 +2,7 @@ import cli
 import exec
 import io
 import settings
+import ./report
 import ./watch { Schedule }
 
 // Runs a command, adds up the memory promised to it and its descendants, and predicts whether that
@@ -12,6 +13,7 @@ data Options {
   limit: ByteCount,           // the most that the family may be promised, such as 256M or 1.5G
   interval: Positive = 20ms,  // the pause between samples
   time_limit: Positive?,      // stop the family after this long, such as 30s
+  top: RowCount = 10,         // how many processes and reservations to list
   program: cli.Setting,
   arguments: cli.Rest,
 }
@@ -20,11 +22,14 @@ Options is cli.Cli {
   limit as "-l --limit SIZE"
   interval as "-i --interval TIME"
   time_limit as "--for TIME"
+  top as "--top N"
   program as "COMMAND"
   arguments as "ARGUMENT"
 }
 
 type Positive = Duration where it > 0s, "has to be longer than 0s"
+
+type RowCount = Int where it >= 1, "has to be 1 or more"
 
 data ByteCount { bytes: Int }
 
@@ -47,10 +52,10 @@ fn main() -> u8 {
   schedule = Schedule { interval: options.interval, time_limit: options.time_limit else forever }
   run = watch.watch(command, schedule) catch e { return io.report(error_code, "promised: {e}") }
 
-  verdict = run.verdict(options.limit.bytes)
-  io.write_stdout("{verdict}\n") catch e {
+  limit = options.limit.bytes
+  io.write_stdout(report.render(run, limit, options.top)) catch e {
     return io.report(error_code, "promised: the report was lost: {e}")
   }
 
-  verdict.exit_code
+  run.verdict(limit).exit_code
 }

@@ -13,6 +13,7 @@ test "a bad command line is refused before anything runs" with scenarios {
       ("--limit=-1 lift", "has to be a size"),
       ("--limit 1M --interval 0s lift", "has to be longer than 0s"),
       ("--limit 1M --for 0s lift", "has to be longer than 0s"),
+      ("--limit 1M --top 0 lift", "has to be 1 or more"),
     ] {
       outcome = run_command(arguments)
       expect outcome.exit_code == 2 and outcome.stdout == ""

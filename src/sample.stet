@@ -52,6 +52,8 @@ pub fn Process.charged(self, charge: Charge) -> Int {
   @regions.sum(region => if region.charge == charge { region.mapping.size } else { 0 })
 }
 
+pub fn Process.total(self) -> Int { @charged(:observed) + @charged(:strict_only) }
+
 // What a fork would add under strict accounting, until the child calls exec.
 pub fn Process.fork_cost(self) -> Int {
   @regions.sum(region => if region.mapping.has(:dont_fork) { 0 } else { region.mapping.size })

@@ -23,8 +23,10 @@ expect_gone() {
 }
 
 expect_exit 0 "$PROGRAM" --limit 1G sleep 0.5
+expect_text out FITS
 expect_exit 1 "$PROGRAM" --limit 4K sleep 0.5
 expect_exit 4 "$PROGRAM" --limit 1G sh -c 'sleep 0.2; exit 7'
+expect_text out 'exit code 7'
 expect_exit 4 "$PROGRAM" --limit 1G sh -c 'sleep 0.2; kill -KILL $$'
 expect_exit 2 "$PROGRAM" --limit 1G ./missing
 expect_text err "wasn't found"

@@ -1,0 +1,111 @@
+// Words a run's results for a person.
+import printf
+import unicode
+import ./peaks { Peak }
+import ./sample { Sample }
+import ./verdict { Run, Verdict }
+
+table headline(verdict: Verdict) -> Str {
+  :fits           => "FITS: it would stay within the limit, even if its largest process forked."
+  :over           => "OVER: strict accounting would refuse it memory."
+  :over_at_launch => "OVER AT LAUNCH: it would run, but a fork at the worst moment would be refused."
+  :unknown        => "UNKNOWN: this run is too incomplete to tell."
+}
+
+// Lists have at most `top` rows.
+pub fn render(run: Run, limit: Int, top: Int) -> Text {
+  var sections: List<Text> = ["{headline(run.verdict(limit))}\n", describe_run(run)]
+  if not run.saw_nothing() {
+    sections.push(describe_peaks(run, limit))
+    sections.push(describe_worst(run.peaks.worst, run.peaks.launch.at, top))
+  }
+
+  sections.join("\n")
+}
+
+fn describe_run(run: Run) -> Text {
+  var text = "Took {run.sample_count.with_noun("sample", "samples")} in {seconds(run.duration)}, "
+    + "at most {run.longest_gap.ms()} ms apart.\n"
+
+  match run.status {
+    :exited(0) | :running => {}
+    :exited(code) => text.add("The command failed, with exit code {code}.\n")
+    :killed(signal) => text.add("The command was killed by signal {signal}.\n")
+  }
+
+  match run.ending {
+    :finished => {}
+    :time_up => text.add("The family was stopped when its time was up.\n")
+    :interrupted => text.add("The family was stopped when the run was interrupted.\n")
+  }
+
+  if run.saw_nothing() { text.add("No process could be sampled.\n") }
+  for _, description in run.unreadable {
+    text.add("Couldn't count {printf.replace_control_chars(description)}\n")
+  }
+
+  text
+}
+
+fn describe_peaks(run: Run, limit: Int) -> Text {
+  peaks = run.peaks
+  rows = [
+    peak_row("Observed", peaks.observed, limit, "what the kernel charged in this run"),
+    peak_row("Strict", peaks.strict, limit, "hypothetical: adds MAP_NORESERVE and memory files"),
+    peak_row("Launch", peaks.launch, limit, "hypothetical: adds the largest fork to that"),
+  ]
+
+  "Peaks, against a limit of {size(limit)}\n" + indented_table(rows, [:left, :right, :left, :right])
+}
+
+fn peak_row(title: Str, peak: Peak, limit: Int, meaning: Str) -> List<Text> {
+  margin = if peak.bytes > limit {
+    "{size(peak.bytes - limit)} OVER"
+  } else {
+    "{size(limit - peak.bytes)} free"
+  }
+
+  [title, size(peak.bytes), "at {seconds(peak.at)}", margin, meaning]
+}
+
+fn describe_worst(worst: Sample, at: Duration, top: Int) -> Text {
+  launcher = worst.launcher() else panic("a sample with promises has a process")
+  largest = worst.processes.sorted_by(process => -process.total())
+  var rows: List<List<Text>> = [["PID", "PROCESS", "OBSERVED", "STRICT ADDS", "A FORK ADDS"]]
+  for process in largest.first_items(top) {
+    rows.push([
+      "{process.id.pid}",
+      process.name,
+      size(process.charged(:observed)),
+      size(process.charged(:strict_only)),
+      size(process.fork_cost()),
+    ])
+  }
+
+  if largest.size > top {
+    others = largest[top..]
+    rows.push([
+      "",
+      "({others.size} more)",
+      size(others.sum(process => process.charged(:observed))),
+      size(others.sum(process => process.charged(:strict_only))),
+    ])
+  }
+
+  if not worst.objects.is_empty() {
+    title = "({worst.objects.size.with_noun("shared object", "shared objects")})"
+    rows.push(["", title, size(worst.shared(:observed)), size(worst.shared(:strict_only))])
+  }
+
+  name = printf.replace_control_chars(launcher.name)
+  "The worst moment: if {name} (pid {launcher.id.pid}) had forked at {seconds(at)}\n"
+    + indented_table(rows, [:right, :left, :right, :right, :right])
+}
+
+fn indented_table(rows: [List<Text>], alignments: [unicode.Align]) -> Text {
+  unicode.format_table(rows, alignments).lines().map(line => "  {line}\n").join("")
+}
+
+fn size(bytes: Int) -> Text { printf.format_size(bytes, :binary) }
+
+fn seconds(duration: Duration) -> Text { "{duration.float_seconds().to_fixed(2)} s" }

@@ -1,0 +1,50 @@
+import ./fixtures { mib, private, sample_of, shared_memory }
+import ./sample { ProcessId }
+
+fn example_run() -> Run {
+  var run = Run { status: :exited(0) }
+  run.record(sample_of([[private(0, 1)]]), Map())
+  run.advance_to(250ms)
+  unreserved = private(100, 5, flags: [:writable, :no_reserve])
+  ring = shared_memory(7, 16)
+  run.record(
+    sample_of([[private(0, 2), ring], [private(0, 40), unreserved], [private(0, 3)]]),
+    Map(),
+  )
+  run.advance_to(300ms)
+  run
+}
+
+test "the whole report" {
+  expect render(example_run(), 100 * mib, 2) == """
+    OVER AT LAUNCH: it would run, but a fork at the worst moment would be refused.
+
+    Took 2 samples in 0.30 s, at most 250 ms apart.
+
+    Peaks, against a limit of 100.0 MiB
+      Observed   61.0 MiB  at 0.25 s  39.0 MiB free  what the kernel charged in this run
+      Strict     66.0 MiB  at 0.25 s  34.0 MiB free  hypothetical: adds MAP_NORESERVE and memory files
+      Launch    111.0 MiB  at 0.25 s  11.0 MiB OVER  hypothetical: adds the largest fork to that
+
+    The worst moment: if lift (pid 101) had forked at 0.25 s
+      PID  PROCESS            OBSERVED  STRICT ADDS  A FORK ADDS
+      101  lift               40.0 MiB      5.0 MiB     45.0 MiB
+      102  lift                3.0 MiB          0 B      3.0 MiB
+           (1 more)            2.0 MiB          0 B
+           (1 shared object)  16.0 MiB          0 B
+
+    """
+}
+
+test "says why a run is incomplete, without a process's control characters" {
+  hidden = Map.of_pairs([(ProcessId { pid: 7, start_time: 1 }, copy "su\u{1b}do (pid 7): denied")])
+  expect render(Run { status: :killed(9), unreadable: hidden, sample_count: 1 }, mib, 2) == """
+    UNKNOWN: this run is too incomplete to tell.
+
+    Took 1 sample in 0.00 s, at most 0 ms apart.
+    The command was killed by signal 9.
+    No process could be sampled.
+    Couldn't count su\u{fffd}do (pid 7): denied
+
+    """
+}
