@@ -1,4 +1,5 @@
 // The worst moments of a run.
+import ./ranking { Reservations }
 import ./sample { Sample }
 
 // `at` is the time since the command started.
@@ -10,6 +11,7 @@ pub type Peaks {
   pub readonly strict: Peak = Peak {},
   pub readonly launch: Peak = Peak {},
   pub readonly worst: Sample = Sample.new(),  // The sample at the launch peak.
+  pub readonly reservations: Reservations = Reservations.of(Sample.new()),  // Those of `worst`.
 }
 
 pub fn Peaks.new() -> Peaks { Peaks {} }
@@ -24,7 +26,13 @@ pub fn Peaks.record(edit self, take sample: Sample, at: Duration) {
   claim @launch.bytes == max(old @launch.bytes, (old sample).totals().launch)
 
   totals = sample.totals()
-  if totals.launch > @launch.bytes { @worst = sample }
+  if totals.launch > @launch.bytes {
+    @reservations = Reservations.of(sample)
+    @worst = sample
+  } else {
+    @reservations.note_use(sample)
+  }
+
   @observed.raise(totals.observed, at)
   @strict.raise(totals.strict, at)
   @launch.raise(totals.launch, at)

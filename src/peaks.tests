@@ -18,3 +18,10 @@ test "the first of equal moments is reported" {
   for at in [1s, 2s] { peaks.record(sample_of([[private(0, 20)]]), at) }
   expect peaks.observed.at == 1s and peaks.launch.at == 1s
 }
+
+test "a buffer that's filled after the worst moment isn't worth shrinking" {
+  var peaks = Peaks.new()
+  peaks.record(sample_of([[private(0, 20), private(50, 3)]]), 1s)
+  peaks.record(sample_of([[private(0, 20, used: 20)]]), 2s)
+  expect peaks.reservations.ranked().map(group => group.unused) == [3 * mib]
+}

@@ -2,8 +2,12 @@
 import printf
 import unicode
 import ./peaks { Peak }
+import ./ranking { Group }
 import ./sample { Sample }
 import ./verdict { Run, Verdict }
+
+// The kernel's names that say no more than a region's purpose does.
+const generic_names: List<Text> = ["", "[heap]", "[stack]", "/dev/zero (deleted)"]
 
 table headline(verdict: Verdict) -> Str {
   :fits           => "FITS: it would stay within the limit, even if its largest process forked."
@@ -20,6 +24,8 @@ pub fn render(run: Run, limit: Int, top: Int) -> Text {
     sections.push(describe_worst(run.peaks.worst, run.peaks.launch.at, top))
   }
 
+  groups = run.peaks.reservations.ranked()
+  if not groups.is_empty() { sections.push(describe_groups(groups.first_items(top))) }
   sections.join("\n")
 }
 
@@ -100,6 +106,34 @@ fn describe_worst(worst: Sample, at: Duration, top: Int) -> Text {
   name = printf.replace_control_chars(launcher.name)
   "The worst moment: if {name} (pid {launcher.id.pid}) had forked at {seconds(at)}\n"
     + indented_table(rows, [:right, :left, :right, :right, :right])
+}
+
+fn describe_groups(groups: [Group]) -> Text {
+  var rows: List<List<Text>> = [["UNUSED", "PROMISED", "PROCESS", "RESERVATION"]]
+  for group in groups {
+    rows.push([
+      size(group.unused),
+      size(group.promised()),
+      describe_owner(group),
+      describe_kind(group),
+    ])
+  }
+
+  "Worth shrinking: promised at the worst moment, and unused from then on\n"
+    + indented_table(rows, [:right, :right])
+}
+
+fn describe_owner(group: Group) -> Text {
+  name = group.kind.process else return "(shared)"
+  if group.pids is [pid] { "{name} (pid {pid})" } else { "{name} ({group.pids.size} processes)" }
+}
+
+fn describe_kind(group: Group) -> Text {
+  kind = group.kind
+  var text = "{group.count} x {size(kind.size)} {kind.purpose.title}"
+  if not generic_names.has(kind.name) { text.add(" {kind.name}") }
+  if kind.charge is :strict_only { text.add(" (strict only)") }
+  text
 }
 
 fn indented_table(rows: [List<Text>], alignments: [unicode.Align]) -> Text {

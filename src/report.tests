@@ -33,6 +33,11 @@ test "the whole report" {
            (1 more)            2.0 MiB          0 B
            (1 shared object)  16.0 MiB          0 B
 
+    Worth shrinking: promised at the worst moment, and unused from then on
+        UNUSED  PROMISED  PROCESS         RESERVATION
+      40.0 MiB  40.0 MiB  lift (pid 101)  1 x 40.0 MiB buffer
+      16.0 MiB  16.0 MiB  (shared)        1 x 16.0 MiB shared memory
+
     """
 }
 

@@ -1,18 +1,26 @@
 // What a family of processes has been promised at one moment, and what that adds up to.
 import ./accounting { Charge, ObjectId, charge_of, object_of }
+import ./purpose { Purpose, purpose_of }
 import ./smaps { Device, Mapping }
 
 // A pid can be reused, but not with the same start time.
 pub data ProcessId { pid: Int, start_time: Int }
 
 // A region that counts for its own process.
-pub data Region { mapping: Mapping, charge: Charge }
+pub data Region { mapping: Mapping, charge: Charge, purpose: Purpose }
 
+// Its regions are in order of address.
 pub data Process { id: ProcessId, name: Text, regions: List<Region> }
 
 // The kernel charges for a whole object, however little of it is mapped. So `size` runs from the
 // object's start to the furthest byte that anyone maps.
-pub data SharedObject { size: Size, charge: Charge }
+pub data SharedObject {
+  name: Text,
+  purpose: Purpose,
+  charge: Charge,
+  size: Size = 0,
+  used: Int = 0,
+}
 
 pub type Sample {
   pub readonly processes: List<Process> = [],
@@ -33,15 +41,18 @@ pub fn Sample.new() -> Sample { Sample {} }
 // Call this once for each process. Fails if it maps a shared object beyond its first 64 PiB.
 pub fn Sample.add(edit self, id: ProcessId, name: Str, mappings: [Mapping], tmpfs: [Device]) {
   var regions = List<Region>()
-  for mapping in mappings {
+  for at, mapping in mappings {
     charge = charge_of(mapping, tmpfs) else continue
+    purpose = purpose_of(mappings, at, tmpfs)
     if object_of(mapping, tmpfs) is some(object_id) {
       end = mapping.end_offset() else fail TooLarge {}
-      edit object = @objects.get_or_insert(object_id, SharedObject { size: 0, charge })
+      edit object =
+        @objects.get_or_insert(object_id, SharedObject { name: mapping.name, purpose, charge })
       object.size = max(object.size, end)
+      object.used += mapping.proportional + mapping.swapped
       if charge is :observed { object.charge = :observed }
     } else {
-      regions.push(Region { mapping, charge })
+      regions.push(Region { mapping, charge, purpose })
     }
   }
 

@@ -35,6 +35,8 @@ pub fn Mapping.has(self, flag: Flag) -> Bool { @flags.has(flag) }
 
 pub fn Mapping.end(self) -> u64 { @start + u64(@size) }
 
+pub fn Mapping.used(self) -> Int { @resident + @swapped }
+
 // How far into its file or shared object the region reaches, or none if that's beyond any memory.
 pub fn Mapping.end_offset(self) -> Size? { Size.of(try @offset.checked_add(u64(@size))) }
 
