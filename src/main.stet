@@ -2,6 +2,7 @@ import cli
 import exec
 import io
 import settings
+import ./json_report
 import ./report
 import ./watch { Schedule }
 
@@ -14,6 +15,7 @@ data Options {
   interval: Positive = 20ms,  // the pause between samples
   time_limit: Positive?,      // stop the family after this long, such as 30s
   top: RowCount = 10,         // how many processes and reservations to list
+  json: Bool,                 // print JSON, with exact sizes and whole lists
   program: cli.Setting,
   arguments: cli.Rest,
 }
@@ -53,7 +55,13 @@ fn main() -> u8 {
   run = watch.watch(command, schedule) catch e { return io.report(error_code, "promised: {e}") }
 
   limit = options.limit.bytes
-  io.write_stdout(report.render(run, limit, options.top)) catch e {
+  text = if options.json {
+    json_report.render(run, limit)
+  } else {
+    report.render(run, limit, options.top)
+  }
+
+  io.write_stdout(text) catch e {
     return io.report(error_code, "promised: the report was lost: {e}")
   }
 

@@ -1,0 +1,115 @@
+// A run's results as JSON, for scripts. Sizes are exact, and no list is cut short.
+import json { Json }
+import ./peaks { Peak }
+import ./ranking { Group }
+import ./sample { Process }
+import ./verdict { Run }
+
+data Document is Json {
+  verdict: Text,
+  limit_bytes: Int,
+  observed: Observed,
+  hypothetical: Hypothetical,
+  worst_moment: WorstMoment,
+  reservations: List<Reservation>,
+  run: RunFacts,
+}
+
+data Observed { peak: PeakAt }
+data Hypothetical { strict_peak: PeakAt, launch_peak: PeakAt }
+data PeakAt { bytes: Int, at_ms: Int }
+
+data WorstMoment {
+  launcher_pid: Int?,
+  processes: List<ProcessTotals>,
+  shared_observed_bytes: Int,
+  shared_strict_only_bytes: Int,
+}
+
+data ProcessTotals {
+  pid: Int,
+  name: Text,
+  observed_bytes: Int,
+  strict_only_bytes: Int,
+  fork_bytes: Int,
+}
+
+data Reservation {
+  process: Text?,
+  pids: List<Int>,
+  purpose: Text,
+  name: Text,
+  charge: Text,
+  count: Int,
+  bytes_each: Int,
+  unused_bytes: Int,
+}
+
+data RunFacts {
+  ending: Text,
+  exit_code: Int?,
+  signal: Int?,
+  duration_ms: Int,
+  samples: Int,
+  longest_gap_ms: Int,
+  unreadable: List<Text>,
+}
+
+pub fn render(run: Run, limit: Int) -> Text {
+  json.pretty(json.encode(document(run, limit))) + "\n"
+}
+
+fn document(run: Run, limit: Int) -> Document {
+  peaks = run.peaks
+  Document {
+    verdict: run.verdict(limit).name,
+    limit_bytes: limit,
+    observed: Observed { peak: peak_at(peaks.observed) },
+    hypothetical: Hypothetical {
+      strict_peak: peak_at(peaks.strict),
+      launch_peak: peak_at(peaks.launch),
+    },
+    worst_moment: WorstMoment {
+      launcher_pid: peaks.worst.launcher()?.id.pid,
+      processes: peaks.worst.processes.map(process_totals),
+      shared_observed_bytes: peaks.worst.shared(:observed),
+      shared_strict_only_bytes: peaks.worst.shared(:strict_only),
+    },
+    reservations: peaks.reservations.ranked().map(reservation),
+    run: RunFacts {
+      ending: run.ending.name,
+      exit_code: if run.status is :exited(code) { code } else { none },
+      signal: if run.status is :killed(signal) { signal } else { none },
+      duration_ms: run.duration.ms(),
+      samples: run.sample_count,
+      longest_gap_ms: run.longest_gap.ms(),
+      unreadable: run.unreadable.values(),
+    },
+  }
+}
+
+fn peak_at(peak: Peak) -> PeakAt { PeakAt { bytes: peak.bytes, at_ms: peak.at.ms() } }
+
+fn process_totals(process: Process) -> ProcessTotals {
+  ProcessTotals {
+    pid: process.id.pid,
+    name: process.name,
+    observed_bytes: process.charged(:observed),
+    strict_only_bytes: process.charged(:strict_only),
+    fork_bytes: process.fork_cost(),
+  }
+}
+
+fn reservation(group: Group) -> Reservation {
+  kind = group.kind
+  Reservation {
+    process: kind.process,
+    pids: group.pids,
+    purpose: kind.purpose.name,
+    name: kind.name,
+    charge: kind.charge.name,
+    count: group.count,
+    bytes_each: kind.size,
+    unused_bytes: group.unused,
+  }
+}

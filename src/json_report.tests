@@ -1,0 +1,29 @@
+import ./fixtures { mib, private, sample_of, shared_memory }
+
+test "the whole document" {
+  var run = Run { status: :exited(0) }
+  run.advance_to(250ms)
+  unreserved = private(100, 1, used: 1, flags: [:writable, :no_reserve])
+  run.record(sample_of([[private(0, 4, used: 1), unreserved, shared_memory(7, 2, used: 2)]]), Map())
+
+  expect render(run, 8 * mib).words().list().join("")
+    == """
+      \{"verdict":"over_at_launch","limit_bytes":8388608,
+      "observed":\{"peak":\{"bytes":6291456,"at_ms":250}},
+      "hypothetical":\{"strict_peak":\{"bytes":7340032,"at_ms":250},
+      "launch_peak":\{"bytes":12582912,"at_ms":250}},
+      "worst_moment":\{"launcher_pid":100,"processes":[\{"pid":100,"name":"lift",
+      "observed_bytes":4194304,"strict_only_bytes":1048576,"fork_bytes":5242880}],
+      "shared_observed_bytes":2097152,"shared_strict_only_bytes":0},
+      "reservations":[\{"process":"lift","pids":[100],"purpose":"buffer","name":"",
+      "charge":"observed","count":1,"bytes_each":4194304,"unused_bytes":3145728}],
+      "run":\{"ending":"finished","exit_code":0,"duration_ms":250,"samples":1,
+      "longest_gap_ms":250,"unreadable":[]}}
+      """.replace("\n", "")
+}
+
+test "a run that saw nothing still has a document" {
+  document = json.parse(render(Run { status: :killed(9) }, mib))
+  expect document.at("verdict").text() == "unknown"
+  expect document.at("run").at("signal").int() == 9
+}
