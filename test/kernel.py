@@ -1,0 +1,63 @@
+#!/usr/bin/env python3
+"""Measures real processes with the built program, and checks the totals against what they mapped."""
+import json
+import os
+import shutil
+import subprocess
+import sys
+from pathlib import Path
+
+MIB = 1 << 20
+OVERHEAD = 2 * MIB  # The most that one small process needs for its own stack, heap and libraries.
+
+if not shutil.which("cc"):
+    Path(os.environ["SKIP_FILE"]).write_text("there's no C compiler")
+    sys.exit(0)
+
+source = Path(__file__).with_name("reserve.c")
+subprocess.run(["cc", "-pthread", "-o", "reserve", source], check=True)
+is_strict_already = Path("/proc/sys/vm/overcommit_memory").read_text().strip() == "2"
+
+
+def measure(steps):
+    command = [os.environ["PROGRAM"], "--json", "--limit", "100G", "./reserve", *steps.split()]
+    output = subprocess.run(command, stdout=subprocess.PIPE, check=True, timeout=100).stdout
+    return json.loads(output)
+
+
+def expect(steps, observed, strict, launch, processes=1):
+    """The totals are in MiB, without the overhead."""
+    report = measure(steps)
+    for peak, mapped in [
+        (report["observed"]["peak"], strict if is_strict_already else observed),
+        (report["hypothetical"]["strict_peak"], strict),
+        (report["hypothetical"]["launch_peak"], launch),
+    ]:
+        extra = peak["bytes"] - mapped * MIB
+        assert 0 < extra < OVERHEAD * (processes + 1), (steps, mapped, report)
+    return report
+
+
+expect("private 100 inaccessible 500 sleep 1000", 100, 100, 200)
+expect("private 20 unforked 100 sleep 1000", 120, 120, 140)
+expect("noreserve 100 sleep 1000", 0, 100, 200)
+expect("private 30 shared 50 sysv 70 workers 3 sleep 1000", 240, 240, 270, processes=4)
+expect("private 100 sleep 1000 free 100 private 10 sleep 200", 100, 100, 200)
+expect("daemon 1 sleep 200 private 100 sleep 1000", 100, 100, 200)
+expect("private 100 outlive 1000", 101, 101, 202)
+
+moment = measure("memfd 60 workers 2 sleep 1000")["worst_moment"]
+assert (moment["shared_observed_bytes"], moment["shared_strict_only_bytes"]) == (0, 60 * MIB), moment
+
+# The largest buffer is filled after it's reserved, so the stacks and the other buffer come first.
+ranked = measure("shared 40 threads 8 private 100 sleep 300 touch 100 sleep 1000")["reservations"]
+assert [(row["purpose"], row["count"], row["bytes_each"] // MIB) for row in ranked[:2]] == [
+    ("thread_stack", 8, 8),
+    ("shared_memory", 1, 40),
+], ranked
+
+# Close to the kernel's default limit on regions in one process, and then a large family.
+pages = 60000 * os.sysconf("SC_PAGESIZE") // MIB
+expect("pages 60000 sleep 3000", pages, pages, 2 * pages)
+moment = measure("private 1 workers 499 sleep 4000")["worst_moment"]
+assert len(moment["processes"]) == 500, len(moment["processes"])

@@ -1,0 +1,74 @@
+// A program for kernel.py to measure. Its arguments are steps, each a word and a number.
+#define _GNU_SOURCE
+#include <pthread.h>
+#include <stdio.h>
+#include <stdlib.h>
+#include <string.h>
+#include <sys/mman.h>
+#include <sys/shm.h>
+#include <sys/wait.h>
+#include <unistd.h>
+
+#define MIB (1L << 20)
+#define PRIVATE (MAP_PRIVATE | MAP_ANONYMOUS)
+#define STEP(name) if (strcmp(step, name) == 0)
+
+static void check(int is_ok) {
+  if (!is_ok) { perror("reserve"); exit(1); }
+}
+
+static char *map(long size, int flags, int file) {
+  char *memory = mmap(NULL, size, PROT_READ | PROT_WRITE, flags, file, 0);
+  check(memory != MAP_FAILED);
+  return memory;
+}
+
+static void *idle(void *milliseconds) {
+  usleep((long)milliseconds * 1000);
+  return NULL;
+}
+
+static void start_thread(long stack_size, long milliseconds) {
+  pthread_t thread;
+  pthread_attr_t attributes;
+  pthread_attr_init(&attributes);
+  pthread_attr_setstacksize(&attributes, stack_size);
+  check(pthread_create(&thread, &attributes, idle, (void *)milliseconds) == 0);
+}
+
+int main(int count, char **arguments) {
+  char *last = NULL;
+  for (int at = 1; at + 1 < count; at += 2) {
+    char *step = arguments[at];
+    long n = atol(arguments[at + 1]), size = n * MIB;
+    STEP("private") last = map(size, PRIVATE, -1);
+    STEP("touch") memset(last, 1, size);
+    STEP("free") munmap(last, size);
+    STEP("unforked") check(madvise(map(size, PRIVATE, -1), size, MADV_DONTFORK) == 0);
+    STEP("noreserve") map(size, PRIVATE | MAP_NORESERVE, -1);
+    STEP("inaccessible") check(mmap(NULL, size, PROT_NONE, PRIVATE, -1, 0) != MAP_FAILED);
+    STEP("shared") map(size, MAP_SHARED | MAP_ANONYMOUS, -1);
+    STEP("memfd") {
+      int file = memfd_create("ring", 0);
+      check(ftruncate(file, size) == 0);
+      map(size, MAP_SHARED, file);
+    }
+    STEP("sysv") {
+      int id = shmget(IPC_PRIVATE, size, 0600);
+      check(shmat(id, NULL, 0) != (void *)-1);
+      shmctl(id, IPC_RMID, NULL);
+    }
+    STEP("pages") {  // Changing the protection of every other one keeps them from merging.
+      long page = getpagesize();
+      char *pages = map(n * page, PRIVATE, -1);
+      for (long i = 0; i < n; i += 2) check(mprotect(pages + i * page, page, PROT_WRITE) == 0);
+    }
+    STEP("threads") for (long i = 0; i < n; i++) start_thread(8 * MIB, 60000);
+    STEP("outlive") { start_thread(MIB, n); pthread_exit(NULL); }
+    STEP("workers") for (long i = 0; i < n && fork() != 0; i++) {}
+    STEP("daemon") check(daemon(1, 1) == 0);
+    STEP("sleep") idle((void *)n);
+  }
+
+  return 0;
+}
