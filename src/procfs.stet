@@ -5,6 +5,9 @@ import ./family { Stat, parse_stat }
 import ./sample { ProcessId, Sample, TooLarge }
 import ./smaps { Device, Malformed, Mapping }
 
+// The kernel function in which a vfork sleeps, by its names in different versions and builds.
+const vfork_waits: List<Text> = ["kernel_clone", "_do_fork", "do_fork", "wait_for_vfork_done"]
+
 // A sample, with a description of each process that had to be left out of it.
 pub data Reading { sample: Sample, unreadable: Map<ProcessId, Text> }
 
@@ -39,7 +42,15 @@ fn tmpfs_device(line: [u8]) -> Device? {
 
 pub fn read_sample(members: [Stat], tmpfs: [Device]) -> Reading {
   var reading = Reading { sample: Sample.new(), unreadable: Map() }
+  var parents = Set<Int>()
   for member in members {
+    if not member.has_called_exec { parents.add(member.parent) }
+  }
+
+  borrowers = Set.of(parents.keys().flat_map(parent => vfork_children(parent)))
+
+  for member in members {
+    if not member.has_called_exec and borrowers.has(member.id.pid) { continue }
     reading.sample.add(member.id, member.name, read_mappings(member.id.pid), tmpfs) catch e {
       reason = match e {
         io.Error(error) => error.unquoted()
@@ -52,6 +63,20 @@ pub fn read_sample(members: [Stat], tmpfs: [Device]) -> Reading {
   }
 
   reading
+}
+
+// A child of vfork or posix_spawn borrows its parent's memory until it calls exec. Its smaps lists
+// all of that, but nothing is charged twice. If this can't be told, as on a kernel without these
+// files, the child counts in full, which errs on the safe side.
+fn vfork_children(parent: Int) -> List<Int> {
+  threads = list_threads(parent) catch _ { [] }
+  threads.filter_map(thread => vfork_child("/proc/{parent}/task/{thread}") catch _ { none })
+}
+
+// The thread that called vfork sleeps until its newest child is done with the memory.
+fn vfork_child(thread: Path) -> Int? {
+  if not vfork_waits.has(io.read_text("{thread}/wchan")) { return none }
+  io.read("{thread}/children").words().last()?.parse_digits(10)
 }
 
 // Returns none if the process or thread has gone.

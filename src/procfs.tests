@@ -62,3 +62,18 @@ test "finds the file systems that are in memory" {
   Fs.files["/proc/self/mountinfo"] = copy mounts.bytes
   expect tmpfs_devices() == [Device { major: 0, minor: 25 }]
 }
+
+test "a vfork's child adds nothing, unlike a fork's" {
+  not_yet_exec = 0x40
+  add_process(10, 1, 3)
+  add_process(11, 10, 3, not_yet_exec)
+  add_process(12, 10, 3, not_yet_exec)
+  expect read_all().sample.totals().observed == 9 * mib
+
+  Fs.files["/proc/10/task/10/children"] = copy "11 12 ".bytes
+  Fs.files["/proc/10/task/10/wchan"] = copy "do_wait".bytes
+  expect read_all().sample.totals().observed == 9 * mib
+
+  Fs.files["/proc/10/task/10/wchan"] = copy "kernel_clone".bytes
+  expect read_all().sample.processes.map(process => process.id.pid) == [10, 11]
+}

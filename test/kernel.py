@@ -46,6 +46,10 @@ expect("private 100 sleep 1000 free 100 private 10 sleep 200", 100, 100, 200)
 expect("daemon 1 sleep 200 private 100 sleep 1000", 100, 100, 200)
 expect("private 100 outlive 1000", 101, 101, 202)
 
+# The child borrows its parent's memory. Not every kernel has the files that show it.
+if Path("/proc/self/wchan").exists() and Path("/proc/thread-self/children").exists():
+    expect("private 100 vfork 1000", 100, 100, 200)
+
 moment = measure("memfd 60 workers 2 sleep 1000")["worst_moment"]
 assert (moment["shared_observed_bytes"], moment["shared_strict_only_bytes"]) == (0, 60 * MIB), moment
 

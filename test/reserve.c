@@ -66,6 +66,9 @@ int main(int count, char **arguments) {
     STEP("threads") for (long i = 0; i < n; i++) start_thread(8 * MIB, 60000);
     STEP("outlive") { start_thread(MIB, n); pthread_exit(NULL); }
     STEP("workers") for (long i = 0; i < n && fork() != 0; i++) {}
+    STEP("vfork") {
+      if (vfork() == 0) { idle((void *)n); _exit(0); }
+    }
     STEP("daemon") check(daemon(1, 1) == 0);
     STEP("sleep") idle((void *)n);
   }
