@@ -13,6 +13,7 @@ pub type Peaks {
   pub readonly worst: Sample = Sample.new(),  // The sample at the launch peak.
   pub readonly reservations: Reservations = Reservations.of(Sample.new()),  // Those of `worst`.
 }
+  claim 0 <= @observed.bytes <= @strict.bytes <= @launch.bytes
 
 pub fn Peaks.new() -> Peaks { Peaks {} }
 

@@ -38,10 +38,56 @@ pub data TooLarge {}
 
 pub fn Sample.new() -> Sample { Sample {} }
 
+spec fn own_bytes(mapping: Mapping, charge: Charge, tmpfs: [Device]) -> Int {
+  is_own = charge_of(mapping, tmpfs) == charge and object_of(mapping, tmpfs) is none
+  if is_own { mapping.size } else { 0 }
+}
+
+spec fn is_covered(
+  mapping: Mapping,
+  objects: Map<ObjectId, SharedObject>,
+  tmpfs: [Device],
+) -> Bool {
+  if charge_of(mapping, tmpfs) is not none and object_of(mapping, tmpfs) is some(id) {
+    objects.get(id) is some(object) and object.size >= mapping.size
+  } else {
+    true
+  }
+}
+
 // Call this once for each process. Fails if it maps a shared object beyond its first 64 PiB.
 pub fn Sample.add(edit self, id: ProcessId, name: Str, mappings: [Mapping], tmpfs: [Device]) {
+  // The process gets each of its own regions once and in full, and the others are left alone.
+  claim if succeeds {
+    @processes.size == (old @processes).size + 1
+      and @processes[..(old @processes).size] == old @processes
+  }
+
+  claim if succeeds and @processes.last() is some(added) {
+    every charge: Charge {
+      added.charged(charge) == mappings.sum(mapping => own_bytes(mapping, charge, tmpfs))
+    }
+  }
+
+  // Each shared object that it maps is there, and is large enough.
+  claim if succeeds {
+    every mapping in mappings { is_covered(mapping, @objects, tmpfs) }
+  }
+
+  // Mapping an object again adds nothing to it, unless that reaches further.
+  claim every key, object in @objects {
+    (old @objects).get(key)?.size == object.size or any mapping in mappings {
+      object_of(mapping, tmpfs) == key and mapping.end_offset() == object.size
+    }
+  }
+
   var regions = List<Region>()
   for at, mapping in mappings {
+    invariant every counted: Charge {
+      regions.sum(region => if region.charge == counted { region.mapping.size } else { 0 })
+        == mappings[..at].sum(done => own_bytes(done, counted, tmpfs))
+    }
+
     charge = charge_of(mapping, tmpfs) else continue
     purpose = purpose_of(mappings, at, tmpfs)
     if object_of(mapping, tmpfs) is some(object_id) {
@@ -82,6 +128,15 @@ fn Sample.charged(self, charge: Charge) -> Int {
 pub fn Sample.launcher(self) -> read Process? { @processes.max_by(process => process.fork_cost()) }
 
 pub fn Sample.totals(self) -> Totals {
+  claim result.observed
+    == @processes.sum(process => process.charged(:observed)) + @shared(:observed)
+  claim 0 <= result.observed <= result.strict <= result.launch
+
+  // Whichever process forks, the launch total is enough, and one of them needs all of it.
+  claim every process in @processes { result.strict + process.fork_cost() <= result.launch }
+  claim @processes.is_empty()
+    or any process in @processes { result.strict + process.fork_cost() == result.launch }
+
   observed = @charged(:observed)
   strict = observed + @charged(:strict_only)
   Totals { observed, strict, launch: strict + (@launcher()?.fork_cost() else 0) }

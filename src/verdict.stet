@@ -32,6 +32,10 @@ pub fn Run.advance_to(edit self, elapsed: Duration) {
 }
 
 pub fn Run.record(edit self, take sample: Sample, unreadable: Map<ProcessId, Text>) {
+  // A later sample never hides a process that couldn't be read.
+  claim every id, _ in unreadable { @unreadable.has(id) }
+  claim every id, _ in old @unreadable { @unreadable.has(id) }
+
   @peaks.record(sample, @duration)
   @sample_count += 1
   for id, description in unreadable { @unreadable[id] = description }
@@ -44,6 +48,24 @@ pub fn Run.saw_nothing(self) -> Bool { @peaks.observed.bytes == 0 }
 
 // What a run missed could only add to its totals, so even an incomplete one can be over the limit.
 pub fn Run.verdict(self, limit: Int) -> Verdict {
+  // Nobody is told that it fits unless every total did, in a run with nothing known to be missing.
+  claim if result is :fits {
+    0 < @peaks.observed.bytes <= limit
+      and @peaks.strict.bytes <= limit
+      and @peaks.launch.bytes <= limit
+      and @unreadable.is_empty()
+      and @status is :running | :exited(0)
+  }
+
+  // Nor is anyone told that it's over unless a total is.
+  claim (result is :over) == (@peaks.strict.bytes > limit)
+  claim if result is :over_at_launch { @peaks.launch.bytes > limit }
+  claim if result is :unknown {
+    @peaks.observed.bytes == 0
+      or not @unreadable.is_empty()
+      or @status is not (:running | :exited(0))
+  }
+
   if @peaks.strict.bytes > limit { return :over }
   if @command_failed() or @saw_nothing() or not @unreadable.is_empty() { return :unknown }
   if @peaks.launch.bytes > limit { :over_at_launch } else { :fits }
