@@ -2,6 +2,7 @@ import ./fixtures { mib, private, sample_of, shared_memory }
 
 test "the whole document" {
   var run = Run { status: :exited(0) }
+  run.record(sample_of([]), Map())
   run.advance_to(250ms)
   unreserved = private(100, 1, used: 1, flags: [:writable, :no_reserve])
   run.record(sample_of([[private(0, 4, used: 1), unreserved, shared_memory(7, 2, used: 2)]]), Map())
@@ -17,7 +18,7 @@ test "the whole document" {
       "shared_observed_bytes":2097152,"shared_strict_only_bytes":0},
       "reservations":[\{"process":"lift","pids":[100],"purpose":"buffer","name":"",
       "charge":"observed","count":1,"bytes_each":4194304,"unused_bytes":3145728}],
-      "run":\{"ending":"finished","exit_code":0,"duration_ms":250,"samples":1,
+      "run":\{"ending":"finished","exit_code":0,"duration_ms":250,"samples":2,
       "longest_gap_ms":250,"unreadable":[]}}
       """.replace("\n", "")
 }

@@ -45,6 +45,10 @@ fn describe_run(run: Run) -> Text {
     :interrupted => text.add("The family was stopped when the run was interrupted.\n")
   }
 
+  if run.is_too_short() {
+    text.add("That's too few: use a longer test or a shorter --interval.\n")
+  }
+
   if run.saw_nothing() { text.add("No process could be sampled.\n") }
   for _, description in run.unreadable {
     text.add("Couldn't count {printf.replace_control_chars(description)}\n")

@@ -48,6 +48,7 @@ test "says why a run is incomplete, without a process's control characters" {
 
     Took 1 sample in 0.00 s, at most 0 ms apart.
     The command was killed by signal 9.
+    That's too few: use a longer test or a shorter --interval.
     No process could be sampled.
     Couldn't count su\u{fffd}do (pid 7): denied
 

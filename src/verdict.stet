@@ -43,6 +43,9 @@ pub fn Run.record(edit self, take sample: Sample, unreadable: Map<ProcessId, Tex
 
 pub fn Run.command_failed(self) -> Bool { @status is not (:running | :exited(0)) }
 
+// The first sample is taken as the command loads, before it has asked for anything.
+pub fn Run.is_too_short(self) -> Bool { @sample_count < 2 }
+
 // Every process has a stack, so a run with no promises ended before it could be sampled.
 pub fn Run.saw_nothing(self) -> Bool { @peaks.observed.bytes == 0 }
 
@@ -53,6 +56,7 @@ pub fn Run.verdict(self, limit: Int) -> Verdict {
     0 < @peaks.observed.bytes <= limit
       and @peaks.strict.bytes <= limit
       and @peaks.launch.bytes <= limit
+      and @sample_count >= 2
       and @unreadable.is_empty()
       and @status is :running | :exited(0)
   }
@@ -62,11 +66,13 @@ pub fn Run.verdict(self, limit: Int) -> Verdict {
   claim if result is :over_at_launch { @peaks.launch.bytes > limit }
   claim if result is :unknown {
     @peaks.observed.bytes == 0
+      or @sample_count < 2
       or not @unreadable.is_empty()
       or @status is not (:running | :exited(0))
   }
 
   if @peaks.strict.bytes > limit { return :over }
-  if @command_failed() or @saw_nothing() or not @unreadable.is_empty() { return :unknown }
+  if @command_failed() or not @unreadable.is_empty() { return :unknown }
+  if @is_too_short() or @saw_nothing() { return :unknown }
   if @peaks.launch.bytes > limit { :over_at_launch } else { :fits }
 }

@@ -2,7 +2,7 @@ import ./fixtures { mib, private, sample_of }
 
 // Observed 10 MiB, strict 15 MiB, launch 30 MiB.
 fn good_run() -> Run {
-  var run = Run { status: :exited(0) }
+  var run = Run { status: :exited(0), sample_count: 2 }
   run.peaks.record(
     sample_of([[private(0, 10), private(10, 5, flags: [:writable, :no_reserve])]]),
     0s,
@@ -26,6 +26,7 @@ test "an incomplete run never fits, but may be over" {
   run = each(
     Run { ..good_run(), status: :exited(1) },
     Run { ..good_run(), status: :killed(9) },
+    Run { ..good_run(), sample_count: 1 },
     Run { ..good_run(), unreadable: hidden },
   )
 
@@ -35,5 +36,5 @@ test "an incomplete run never fits, but may be over" {
 }
 
 test "a run that saw nothing doesn't fit" {
-  expect Run { status: :exited(0) }.verdict(mib) == :unknown
+  expect Run { status: :exited(0), sample_count: 2 }.verdict(mib) == :unknown
 }

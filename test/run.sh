@@ -28,6 +28,8 @@ expect_exit 1 "$PROGRAM" --limit 4K sleep 0.5
 expect_exit 4 "$PROGRAM" --limit 1G sh -c 'sleep 0.2; exit 7'
 expect_text out 'exit code 7'
 expect_exit 4 "$PROGRAM" --limit 1G sh -c 'sleep 0.2; kill -KILL $$'
+expect_exit 4 "$PROGRAM" --limit 1G --interval 3s sleep 0.1
+expect_text out 'too few'
 expect_exit 2 "$PROGRAM" --limit 1G ./missing
 expect_text err "wasn't found"
 
