@@ -74,6 +74,11 @@ pub fn Sample.add(edit self, id: ProcessId, name: Str, mappings: [Mapping], tmpf
     every mapping in mappings { is_covered(mapping, @objects, tmpfs) }
   }
 
+  // No object is lost or shrinks.
+  claim every key, object in old @objects {
+    @objects.get(key) is some(now) and now.size >= object.size
+  }
+
   // Mapping an object again adds nothing to it, unless that reaches further.
   claim every key, object in @objects {
     (old @objects).get(key)?.size == object.size or any mapping in mappings {
@@ -117,6 +122,9 @@ pub fn Process.fork_cost(self) -> Int {
 }
 
 pub fn Sample.shared(self, charge: Charge) -> Int {
+  claim result
+    == @objects.values().filter(object => object.charge == charge).sum(object => object.size)
+
   @objects.values().sum(object => if object.charge == charge { object.size } else { 0 })
 }
 
@@ -130,6 +138,8 @@ pub fn Sample.launcher(self) -> read Process? { @processes.max_by(process => pro
 pub fn Sample.totals(self) -> Totals {
   claim result.observed
     == @processes.sum(process => process.charged(:observed)) + @shared(:observed)
+  claim result.strict - result.observed
+    == @processes.sum(process => process.charged(:strict_only)) + @shared(:strict_only)
   claim 0 <= result.observed <= result.strict <= result.launch
 
   // Whichever process forks, the launch total is enough, and one of them needs all of it.

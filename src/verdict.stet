@@ -32,6 +32,10 @@ pub fn Run.advance_to(edit self, elapsed: Duration) {
 }
 
 pub fn Run.record(edit self, take sample: Sample, unreadable: Map<ProcessId, Text>) {
+  claim @peaks.observed.bytes == max(old @peaks.observed.bytes, (old sample).totals().observed)
+  claim @peaks.strict.bytes == max(old @peaks.strict.bytes, (old sample).totals().strict)
+  claim @peaks.launch.bytes == max(old @peaks.launch.bytes, (old sample).totals().launch)
+
   // A later sample never hides a process that couldn't be read.
   claim every id, _ in unreadable { @unreadable.has(id) }
   claim every id, _ in old @unreadable { @unreadable.has(id) }
