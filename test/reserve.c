@@ -1,6 +1,8 @@
-// A program for kernel.py to measure. Its arguments are steps, each a word and a number.
+// A program for the scripts to measure. Its arguments are steps, each a word and a number.
 #define _GNU_SOURCE
+#include <fcntl.h>
 #include <pthread.h>
+#include <spawn.h>
 #include <stdio.h>
 #include <stdlib.h>
 #include <string.h>
@@ -28,12 +30,40 @@ static void *idle(void *milliseconds) {
   return NULL;
 }
 
-static void start_thread(long stack_size, long milliseconds) {
+static pthread_t start_thread(long stack_size, void *(*work)(void *), long argument) {
   pthread_t thread;
   pthread_attr_t attributes;
   pthread_attr_init(&attributes);
   pthread_attr_setstacksize(&attributes, stack_size);
-  check(pthread_create(&thread, &attributes, idle, (void *)milliseconds) == 0);
+  check(pthread_create(&thread, &attributes, work, (void *)argument) == 0);
+  return thread;
+}
+
+static char *true_command[] = {"/bin/true", NULL};
+
+static void spawn(char **command) {
+  pid_t child;
+  check(posix_spawn(&child, command[0], NULL, NULL, command, environ) == 0);
+  check(waitpid(child, NULL, 0) == child);
+}
+
+static void *spawn_many(void *count) {
+  for (long i = 0; i < (long)count; i++) spawn(true_command);
+  return NULL;
+}
+
+static void vfork_and_exec(void) {
+  pid_t child = vfork();
+  if (child == 0) { execv(true_command[0], true_command); _exit(1); }
+  check(waitpid(child, NULL, 0) == child);
+}
+
+// The child sleeps until its parent has exited.
+static void fork_sleeper(void) {
+  int ends[2];
+  char byte;
+  check(pipe2(ends, O_CLOEXEC) == 0);
+  if (fork() == 0) { close(ends[1]); _exit(read(ends[0], &byte, 1)); }
 }
 
 int main(int count, char **arguments) {
@@ -63,12 +93,21 @@ int main(int count, char **arguments) {
       char *pages = map(n * page, PRIVATE, -1);
       for (long i = 0; i < n; i += 2) check(mprotect(pages + i * page, page, PROT_WRITE) == 0);
     }
-    STEP("threads") for (long i = 0; i < n; i++) start_thread(8 * MIB, 60000);
-    STEP("outlive") { start_thread(MIB, n); pthread_exit(NULL); }
+    STEP("threads") for (long i = 0; i < n; i++) start_thread(8 * MIB, idle, 60000);
+    STEP("outlive") { start_thread(MIB, idle, n); pthread_exit(NULL); }
     STEP("workers") for (long i = 0; i < n && fork() != 0; i++) {}
     STEP("vfork") {
       if (vfork() == 0) { idle((void *)n); _exit(0); }
     }
+    STEP("spawns") spawn_many((void *)n);
+    STEP("vforks") for (long i = 0; i < n; i++) vfork_and_exec();
+    STEP("threaded-spawns") {
+      pthread_t threads[4];
+      for (int i = 0; i < 4; i++) threads[i] = start_thread(MIB, spawn_many, n / 4);
+      for (int i = 0; i < 4; i++) pthread_join(threads[i], NULL);
+    }
+    STEP("helper") spawn((char *[]){arguments[0], "private", arguments[at + 1], "sleep", "1000", NULL});
+    STEP("sleepers") for (long i = 0; i < n; i++) fork_sleeper();
     STEP("daemon") check(daemon(1, 1) == 0);
     STEP("sleep") idle((void *)n);
   }
