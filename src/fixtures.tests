@@ -36,11 +36,23 @@ pub fn sample_of(processes: [List<Mapping>]) -> Sample {
 }
 
 // The contents of /proc/PID/stat.
-pub fn stat_file(pid: Int, parent: Int, flags: Int = 0, size: Int = 4096) -> List<u8> {
-  copy "{pid} (lift) S {parent} 1 1 0 -1 {flags} 0 0 0 0 0 0 0 0 20 0 1 0 5 {size} 1\n".bytes
+pub fn stat_file(
+  pid: Int,
+  parent: Int,
+  flags: Int = 0,
+  size: Int = 4096,
+  state: Str = "S",
+  ticks: Int = 0,
+) -> List<u8> {
+  line = "{pid} (lift) {state} {parent} 1 1 0 -1 {flags} 0 0 0 0 {ticks} 0 0 0 20 0 1 0 5 {size} 1"
+  copy "{line}\n".bytes
 }
 
-// The contents of /proc/PID/smaps, for a process with one untouched buffer of `size` MiB.
-pub fn smaps_file(size: Int) -> List<u8> {
-  copy "0-{(size * mib).hex(1)} rw-p 0 00:00 0 \nRss: 0 kB\nVmFlags: rd wr ac \n".bytes
+// The contents of /proc/PID/smaps, for a process with one untouched buffer of `size` MiB, and a
+// program of which `code` KiB is resident.
+pub fn smaps_file(size: Int, code: Int = 400) -> List<u8> {
+  concat([
+    "0-{(size * mib).hex(1)} rw-p 0 00:00 0 \nRss: 0 kB\nVmFlags: rd wr ac \n",
+    "70000000-71000000 r-xp 0 fe:00 7 /bin/lift\nRss: {code} kB\nVmFlags: rd ex \n",
+  ])
 }

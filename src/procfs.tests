@@ -1,4 +1,5 @@
 import system { FakeDisk }
+import ./fake_kernel { FakeKernel, Kernel }
 import ./fixtures { mib, smaps_file, stat_file }
 
 with Fs, Disk, FileInfo, FileControl = FakeDisk.new()
@@ -76,4 +77,24 @@ test "a vfork's child adds nothing, unlike a fork's" {
 
   Fs.files["/proc/10/task/10/wchan"] = copy "kernel_clone".bytes
   expect read_all().sample.processes.map(process => process.id.pid) == [10, 11]
+}
+
+// What a sample has for a process, in MiB.
+fn counted(sample: Sample, pid: Int) -> Int {
+  sample.processes.filter(process => process.id.pid == pid).sum(process => process.total()) / mib
+}
+
+test "each process counts for the memory that it owns, whenever things happen" (seed: u64) {
+  with Fs, Kernel = FakeKernel.new(seed) {
+    for _ in 0..20 {
+      before = Kernel.promises()
+      reading = read_sample(family.descendants(list_processes(), fake_kernel.tool, []), [])
+      expect reading.unreadable.is_empty()
+      for pid, now in Kernel.promises() {
+        size = counted(reading.sample, pid)
+        expect size == 0 or now.ever_owned.has(size)
+        if before.get(pid)?.owed == now.owed and now.owed > 0 { expect size == now.owed }
+      }
+    }
+  }
 }

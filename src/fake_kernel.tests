@@ -1,0 +1,189 @@
+// A /proc in which a command's two threads start children at random, between any two reads.
+import random
+import system { At }
+import ./fixtures { smaps_file, stat_file }
+
+pub const tool = 1
+const command = 10
+const command_size = 100  // Sizes are in MiB.
+const helper_size = 30
+const not_yet_exec = 0x40
+
+// A child's life, in the kernel's order. It begins at `starting` after a vfork, or at `forked`.
+table Stage | holds_thread: Bool {
+  starting  | true  // Its parent's thread hasn't begun to wait yet.
+  borrowing | true
+  leaving   | false  // Its exec has woken that thread, but it still has the old memory.
+  forked    | false
+  loading   | false  // It has new memory, but its flags don't say so yet.
+  loaded    | false
+  gone      | false
+}
+
+type Child {
+  pid: Int,
+  thread: Int,
+  stage: Stage,
+  ever_owned: List<Int> = [],
+  state: Text = "R",
+  ticks: Int = 0,
+}
+
+type Thread { id: Int, state: Text = "R", ticks: Int = 0 }
+
+pub data Promise {
+  ever_owned: List<Int>,  // The size of each memory that has been its own.
+  owed: Int,              // What a sample has to count for it, for as long as this stays the same.
+}
+
+pub port Kernel {
+  promises() -> Map<Int, Promise>
+}
+
+pub type FakeKernel {
+  rng: random.Rng,
+  threads: List<Thread> = [Thread { id: command }, Thread { id: command + 1 }],
+  children: List<Child> = [],
+  code: Int = 4000,  // How much of the command's program is resident, in KiB.
+  code_drift: Int,   // It faults more in, or is having it evicted.
+}
+
+pub fn FakeKernel.new(seed: u64) -> FakeKernel {
+  var rng = random.new(seed)
+  code_drift = 4 * (rng.below(3) - 1)
+  FakeKernel { rng, code_drift }
+}
+
+pub FakeKernel is Kernel {
+  fn promises(self) -> Map<Int, Promise> {
+    var promises = Map.of(@children, child => (child.pid, child.promise()))
+    promises[command] = Promise { ever_owned: [command_size], owed: command_size }
+    promises
+  }
+}
+
+fn Child.promise(self) -> Promise {
+  owed = match @stage {
+    :forked => command_size
+    :loaded => helper_size
+    else => 0
+  }
+
+  Promise { ever_owned: @ever_owned, owed }
+}
+
+pub FakeKernel is Fs {
+  fn read(edit self, at: At, _max_bytes: Int) -> Fs.read {
+    @run_a_little()
+    :ok(@files().get(name_of(at)) else return :failed(:missing))
+  }
+
+  fn list(edit self, at: At) -> Fs.list {
+    @run_a_little()
+    folder = "{name_of(at)}/"
+    names = @files().filter_map((path, _) => copy path.strip_prefix(folder)?.cut('/').0)
+    if names.is_empty() { :failed(:missing) } else { :ok(Set.of(names).keys()) }
+  }
+
+  forward begin, write, list_with_stat, stat_path, prefetch, mkdir, mkdir_above, rename, remove
+}
+
+fn name_of(at: At) -> Text {
+  :path(path) = at else panic("/proc is read by whole paths")
+  path.display()
+}
+
+fn FakeKernel.run_a_little(edit self) {
+  while @rng.below(3) == 0 {
+    thread = @rng.below(@threads.size)
+    state: Text = ["R", "S", "D"][@rng.below(3)]
+    match @rng.below(8) {
+      0 => @launch(thread)
+      1 => @act_as_thread(thread, state)
+      2 => @code = max(@code + @code_drift, 2000)
+      3 | 4 => if @pick_child() is some(at) { @children[at].act(state) }
+      else => if @pick_child() is some(at) { @children[at].advance() }
+    }
+  }
+}
+
+fn FakeKernel.pick_child(edit self) -> Int? {
+  at = @children.size - 1 - @rng.below(6)
+  if at >= 0 { at } else { none }
+}
+
+// The child that keeps this thread inside vfork.
+fn FakeKernel.holder(self, thread: Int) -> read Child? {
+  @children.first_where(child => child.thread == thread and child.stage.holds_thread)
+}
+
+fn FakeKernel.launch(edit self, thread: Int) {
+  pid = 100 + @children.size
+  match @rng.below(4) {
+    // A thread inherits children from one that exits, even while it waits.
+    0 => @children.push(Child { pid, thread, stage: :loaded, ever_owned: [helper_size] })
+    _ if @holder(thread) is not none => {}
+    1 => @children.push(Child { pid, thread, stage: :forked, ever_owned: [command_size] })
+    else => {
+      @children.push(Child { pid, thread, stage: :starting })
+      @threads[thread].state = "R"
+    }
+  }
+}
+
+fn FakeKernel.act_as_thread(edit self, thread: Int, state: Str) {
+  if @holder(thread) is not none { return }
+  @threads[thread].state = state
+  @threads[thread].ticks += 5
+}
+
+// A borrower may sleep and work like any other process, until it begins to leave.
+fn Child.act(edit self, state: Str) {
+  if @stage is not :leaving { @ticks += 5 }
+  if @stage is not :leaving or state != "S" { @state = state }
+}
+
+fn Child.advance(edit self) {
+  @state = "R"
+  @stage = match @stage {
+    :starting => :borrowing
+    :borrowing => :leaving
+    :leaving | :forked => :loading
+    :loading => :loaded
+    :loaded | :gone => :gone
+  }
+
+  if @stage is :loading { @ever_owned.push(helper_size) }
+}
+
+fn FakeKernel.files(self) -> Map<Text, List<u8>> {
+  var files = Map<Text, List<u8>>()
+  files["/proc/{command}/stat"] = stat_file(command, tool)
+  files["/proc/{command}/smaps"] = smaps_file(command_size, @code)
+
+  alive = @children.filter(child => child.stage is not :gone)
+  for child in alive {
+    flags = if child.stage is :loaded { 0 } else { not_yet_exec }
+    files["/proc/{child.pid}/stat"] =
+      stat_file(child.pid, command, flags, state: child.state, ticks: child.ticks)
+    files["/proc/{child.pid}/smaps"] = match child.stage {
+      :starting | :borrowing | :leaving => smaps_file(command_size, @code)
+      :forked => smaps_file(command_size, 64)  // A fork leaves the child to fault its code in.
+      :loading | :loaded | :gone => smaps_file(helper_size, 8)
+    }
+  }
+
+  for at, thread in @threads {
+    is_waiting = @holder(at)?.stage == :borrowing
+    state: Text = if is_waiting { "D" } else { thread.state }
+    wchan = if is_waiting { "kernel_clone" } else if state == "R" { "0" } else { "pipe_read" }
+    children = alive.filter(child => child.thread == at).map(child => "{child.pid} ").join("")
+
+    folder = "/proc/{command}/task/{thread.id}"
+    files["{folder}/stat"] = stat_file(thread.id, tool, state: state, ticks: thread.ticks)
+    files["{folder}/wchan"] = copy wchan.bytes
+    files["{folder}/children"] = copy children.bytes
+  }
+
+  files
+}
