@@ -13,12 +13,15 @@
 4. The worst moment is never lost, and no single fork at a sampled moment needs more than the launch peak.
 5. We're never told "fits" if a total went over the limit, a process couldn't be read, or the command failed.
 6. The whole family is counted, daemons included, and no other process is counted or signaled.
+7. Memory that a child only borrows is counted once, for its owner, even as the child starts or loads its own program.
+8. A forked child counts, whether or not it ever loads another program, and so does a parent that's busy starting children.
 
 ## Other rules
 - Sizes on the command line count in 1,024s, so `1M` and `1MB` both mean 1 MiB.
 - The worst moment is the first sample with the highest launch total. The process list and the ranking describe that one.
 - A reservation's use is the most that was resident or swapped, in that sample or any later one.
-- A `vfork` or `posix_spawn` child adds nothing while it borrows its parent's memory. If the kernel doesn't show that, it counts in full. A forked child always counts, so a launch peak may add a fork to one that's under way.
+- A forked child counts before it calls exec, so a launch peak may add a fork to one that's under way.
+- If a parent exits while children borrow its memory, that memory counts for one of them.
 - A shared region with no inode can't be identified, so it counts each time it's mapped.
 - Huge TLB pages and droppable pages don't count, unless they have the accounting flag.
 - An incomplete run is still `over` if its strict peak is. Otherwise it's `unknown`.

@@ -37,6 +37,13 @@ The ranking groups like reservations, and puts the most unused memory first:
        90.0 MiB   90.0 MiB  reserve (3 processes)  3 x 30.0 MiB buffer (strict only)
        40.0 MiB   40.0 MiB  (shared)               1 x 40.0 MiB shared memory
 
+## Children that borrow memory
+A child of `posix_spawn` or `vfork` adds nothing while it borrows its parent's memory, and counts for its own from when it loads its program. A child of `fork` counts in full.
+
+The two are told apart by how much of the program's code is resident, since a fork doesn't copy those pages. If that's the same in parent and child, the child counts once the thread that started it is seen to be out of `vfork`, and the child is seen not to be in the middle of `exec`. That takes no time if both are asleep.
+- A forked child can have just the same code resident, if its program is tiny or both are locked in memory. It then counts late, by 30 ms of processor time and a sample for each of the two that's busy, or by 1 s if it's in an uninterruptible wait. A briefer one can be missed.
+- A kernel can't show that a thread is in `vfork` if it has no `/proc/PID/task/TID/children` (`CONFIG_PROC_CHILDREN`), or its `wchan` is missing (`CONFIG_KALLSYMS`) or has a name for that wait which this tool doesn't know. There, a borrower counts in full if it sleeps or works for 30 ms before it loads its program. One that loads it at once still adds nothing.
+
 ## What it can't see
 - It samples, with a pause of 20 ms by default, so it can miss a briefer promise. The report gives the longest gap. A sample reads one process at a time, and takes about 0.1 s for 2,000 processes or 60,000 regions.
 - It only sees what's mapped, and not a detached segment, an unmapped tmpfs file, or the end of a shared object that nobody maps.
@@ -52,4 +59,4 @@ Proved, for the regions that were read and for sums that don't overflow:
 - Recording a sample leaves each peak at the higher of its old value and that sample's total, and keeps every process that was found unreadable.
 - The verdict is `fits` only if all three peaks are within the limit, the command didn't fail, no process was found unreadable, and there were two samples or more. It's `over` exactly when the strict peak is above the limit.
 
-Only tested: reading /proc, finding and stopping the family, classing regions that have no flag, telling shared objects apart, what a fork copies, the ranking, and the printed reports. The totals are compared with a model that counts pages, and with real processes of known sizes. The scripts for those need Python and a C compiler.
+Only tested: reading /proc, finding and stopping the family, telling borrowed memory from a process's own, classing regions that have no flag, telling shared objects apart, what a fork copies, the ranking, and the printed reports. The totals are compared with a model that counts pages, with a fake kernel that starts children between any two reads, and with real processes of known sizes. The scripts for those need Python and a C compiler. `slow/launches.sh out/promised` repeats the real launches many times.

@@ -1,13 +1,12 @@
 // A /proc in which a command's two threads start children at random, between any two reads.
 import random
 import system { At }
-import ./fixtures { smaps_file, stat_file }
+import ./fixtures { not_yet_exec, smaps_file, stat_file }
 
 pub const tool = 1
 const command = 10
 const command_size = 100  // Sizes are in MiB.
 const helper_size = 30
-const not_yet_exec = 0x40
 
 // A child's life, in the kernel's order. It begins at `starting` after a vfork, or at `forked`.
 table Stage | holds_thread: Bool {
@@ -46,6 +45,7 @@ pub type FakeKernel {
   children: List<Child> = [],
   code: Int = 4000,  // How much of the command's program is resident, in KiB.
   code_drift: Int,   // It faults more in, or is having it evicted.
+  skipped: Int = 0,  // A thread's list of children can miss one.
 }
 
 pub fn FakeKernel.new(seed: u64) -> FakeKernel {
@@ -94,6 +94,7 @@ fn name_of(at: At) -> Text {
 }
 
 fn FakeKernel.run_a_little(edit self) {
+  @skipped = 100 + @rng.below(20)
   while @rng.below(3) == 0 {
     thread = @rng.below(@threads.size)
     state: Text = ["R", "S", "D"][@rng.below(3)]
@@ -177,7 +178,8 @@ fn FakeKernel.files(self) -> Map<Text, List<u8>> {
     is_waiting = @holder(at)?.stage == :borrowing
     state: Text = if is_waiting { "D" } else { thread.state }
     wchan = if is_waiting { "kernel_clone" } else if state == "R" { "0" } else { "pipe_read" }
-    children = alive.filter(child => child.thread == at).map(child => "{child.pid} ").join("")
+    listed = alive.filter(child => child.thread == at and child.pid != @skipped)
+    children = listed.map(child => "{child.pid} ").join("")
 
     folder = "/proc/{command}/task/{thread.id}"
     files["{folder}/stat"] = stat_file(thread.id, tool, state: state, ticks: thread.ticks)

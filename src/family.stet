@@ -3,10 +3,17 @@ import ./sample { ProcessId }
 
 const forked_without_exec = 0x40  // The kernel's PF_FORKNOEXEC.
 
+pub type State =
+  | running  // Or waiting for a processor.
+  | blocked  // In a wait that signals don't end, or stopped by a tracer.
+  | asleep   // In any other wait, or stopped, or exited.
+
 pub data Stat {
   id: ProcessId,
   name: Text,
   parent: Int,
+  state: State = :asleep,
+  ticks: Int = 0,           // The processor time that it has used, in hundredths of a second.
   has_memory: Bool = true,  // False once its first thread has exited.
   has_called_exec: Bool = true,
 }
@@ -20,9 +27,17 @@ pub fn parse_stat(line: [u8]) -> Stat? {
     id: ProcessId { pid: try pid.parse_digits(10), start_time: try field(fields, 22) },
     name: name.utf8_lossy(),
     parent: try field(fields, 4),
+    state: state_of(try fields.first()?.first()),
+    ticks: try (try field(fields, 14)).checked_add(try field(fields, 15)),
     has_memory: (try field(fields, 23)) > 0,
     has_called_exec: ((try field(fields, 9)) & forked_without_exec) == 0,
   }
+}
+
+table state_of(letter: u8) -> State {
+  'R'        => :running
+  'D' or 't' => :blocked
+  else       => :asleep
 }
 
 // `number` is as in proc(5), where the first field after the name is 3.

@@ -14,6 +14,13 @@ test "a name can't pass for other fields" {
   }
 }
 
+test "reads the state, and adds up the user and system time" {
+  (letter, state) =
+    each(("R", State.running), ("D", State.blocked), ("t", State.blocked), ("T", State.asleep))
+  found = parse_stat("7 (a) {letter} 1 1 1 0 -1 0 98 41 5 6 20 3 70 80 20 0 1 0 9493 4096 400\n")
+  expect found?.state == state and found?.ticks == 23
+}
+
 test "a line that's cut short is refused" {
   expect parse_stat(each("", "1 (a", "1 (a) S 0")) is none
 }

@@ -3,6 +3,7 @@ import ./sample { ProcessId, Sample }
 import ./smaps { Device, Flag, Mapping }
 
 pub const mib = 1 << 20
+pub const not_yet_exec = 0x40  // A flag in /proc/PID/stat.
 
 // Addresses and sizes are in MiB.
 pub fn private(at: Int, size: Int, used: Int = 0, flags: [Flag] = [:accounted]) -> Mapping {

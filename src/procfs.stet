@@ -1,12 +1,20 @@
 // Reads /proc. Any process may exit between two reads, and that isn't a failure.
 import io
 import system
+import ./borrowing { Code, Progress, advance }
 import ./family { Stat, parse_stat }
 import ./sample { ProcessId, Sample, TooLarge }
 import ./smaps { Device, Malformed, Mapping }
 
-// The kernel function in which a vfork sleeps, by its names in different versions and builds.
-const vfork_waits: List<Text> = ["kernel_clone", "_do_fork", "do_fork", "wait_for_vfork_done"]
+// The kernel function in which a vfork sleeps, by its names in different versions and builds. Under
+// a tracer, it stops in the last one first.
+const vfork_waits: List<Text> = [
+  "kernel_clone", "_do_fork", "do_fork", "wait_for_vfork_done", "ptrace_stop",
+]
+
+// Reads one sample after another, and remembers what they showed of children that haven't called
+// exec.
+pub type Sampler { tmpfs: List<Device>, children: Map<ProcessId, Progress> = Map() }
 
 // A sample, with a description of each process that had to be left out of it.
 pub data Reading { sample: Sample, unreadable: Map<ProcessId, Text> }
@@ -40,18 +48,20 @@ fn tmpfs_device(line: [u8]) -> Device? {
   Device { major: try major.parse_digits(10), minor: try minor?.parse_digits(10) }
 }
 
-pub fn read_sample(members: [Stat], tmpfs: [Device]) -> Reading {
-  var reading = Reading { sample: Sample.new(), unreadable: Map() }
-  var parents = Set<Int>()
-  for member in members {
-    if not member.has_called_exec { parents.add(member.parent) }
+pub fn Sampler.new(tmpfs: [Device]) -> Sampler { Sampler { tmpfs: copy tmpfs } }
+
+// `members` has parents before their children.
+pub fn Sampler.read(edit self, members: [Stat]) -> Reading {
+  ids = Set.of(members.map(member => member.id))
+  @children.retain((id, _) => ids.has(id))
+  for parent, suspects in members.filter(member => @may_borrow(member)).group_by(it => it.parent) {
+    @follow(parent, suspects)
   }
 
-  borrowers = Set.of(parents.keys().flat_map(parent => vfork_children(parent)))
-
+  var reading = Reading { sample: Sample.new(), unreadable: Map() }
+  var codes = Map<Int, Code>()
   for member in members {
-    if not member.has_called_exec and borrowers.has(member.id.pid) { continue }
-    reading.sample.add(member.id, member.name, read_mappings(member.id.pid), tmpfs) catch e {
+    @add(edit reading.sample, member, edit codes) catch e {
       reason = match e {
         io.Error(error) => error.unquoted()
         Malformed(_) => "its smaps file isn't in a known format"
@@ -65,18 +75,78 @@ pub fn read_sample(members: [Stat], tmpfs: [Device]) -> Reading {
   reading
 }
 
-// A child of vfork or posix_spawn borrows its parent's memory until it calls exec. Its smaps lists
-// all of that, but nothing is charged twice. If this can't be told, as on a kernel without these
-// files, the child counts in full, which errs on the safe side.
-fn vfork_children(parent: Int) -> List<Int> {
-  threads = list_threads(parent) catch _ { [] }
-  threads.filter_map(thread => vfork_child("/proc/{parent}/task/{thread}") catch _ { none })
+fn Sampler.may_borrow(self, member: Stat) -> Bool {
+  not member.has_called_exec and @children.get(member.id) is not some(:owner)
 }
 
-// The thread that called vfork sleeps until its newest child is done with the memory.
-fn vfork_child(thread: Path) -> Int? {
-  if not vfork_waits.has(io.read_text("{thread}/wchan")) { return none }
-  io.read("{thread}/children").words().last()?.parse_digits(10)
+// `codes` has those of the members that this sample has read so far, by pid.
+fn Sampler.add(edit self, edit sample: Sample, member: Stat, edit codes: Map<Int, Code>) {
+  mappings = read_mappings(member.id.pid)
+  code = Code.of(mappings)
+  counts = not @may_borrow(member) or @is_distinct(member, code, codes)
+  codes[member.id.pid] = code
+  if counts { sample.add(member.id, member.name, mappings, @tmpfs) }
+}
+
+fn Sampler.is_distinct(edit self, child: Stat, code: Code, codes: Map<Int, Code>) -> Bool {
+  if codes.get(child.parent) is some(before) and code.overlaps(before) {
+    if not differs(code, child.parent, before) { return false }
+    @children[child.id] = :owner
+    return true
+  }
+
+  // If a parent exits while several children borrow its memory, the first to be read counts for it.
+  // In the next sample, that may be another.
+  match codes.filter_map((pid, other) => if code.overlaps(other) { pid } else { none }).last() {
+    some(sibling) => differs(code, sibling, codes[sibling])
+    none => not code.is_empty()
+  }
+}
+
+// `before` is what the process `other` had when it was read, ahead of `code`.
+fn differs(code: Code, other: Int, before: Code) -> Bool {
+  code != before and code.is_apart_from(before, Code.of(read_mappings(other)))
+}
+
+// Notes how far each of a parent's children that may be borrowing has got.
+fn Sampler.follow(edit self, parent: Int, suspects: [Stat]) {
+  pids = Set.of(suspects.map(suspect => suspect.id.pid))
+  threads = read_threads(parent)
+  for suspect in suspects {
+    pid = suspect.id.pid
+    var holder: Stat? = none
+    if threads.first_where(thread => thread.children.has(pid)) is some(thread) {
+      // A thread in vfork starts nothing newer, though it may inherit other children.
+      if thread.children.last_where(child => pids.has(child)) == pid {
+        holder = stat_if_in_vfork("/proc/{parent}/task/{thread.id}") catch _ { none }
+      }
+    } else if not threads.is_empty() {
+      continue  // The kernel's lists can skip an entry while others exit.
+    }
+
+    child = (read_stat("/proc/{pid}") catch _ { none }) else continue
+    @children[suspect.id] = advance(@children.get(suspect.id), holder, child, Clock.monotonic())
+  }
+}
+
+// Its children are in the order that it got them.
+data Thread { id: Text, children: List<Int> }
+
+// On a kernel without the files `children` and `wchan`, no thread is seen to be in vfork, which
+// errs on the side of counting its child.
+fn read_threads(pid: Int) -> List<Thread> {
+  ids = list_threads(pid) catch _ { [] }
+  ids.filter_map(id => {
+    listed = io.read("/proc/{pid}/task/{id}/children") catch _ { return none }
+    Thread { id, children: listed.words().filter_map(word => word.parse_digits(10)) }
+  })
+}
+
+// Returns none if the thread is surely somewhere else. Its wchan is 0 while it runs.
+fn stat_if_in_vfork(thread: Path) -> Stat? {
+  wait = io.read_text("{thread}/wchan")
+  stat = try read_stat(thread)
+  if vfork_waits.has(wait) or (wait == "0" and stat.state is not :asleep) { stat } else { none }
 }
 
 // Returns none if the process or thread has gone.

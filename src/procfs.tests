@@ -1,6 +1,7 @@
 import system { FakeDisk }
+import tasks
 import ./fake_kernel { FakeKernel, Kernel }
-import ./fixtures { mib, smaps_file, stat_file }
+import ./fixtures { mib, not_yet_exec, smaps_file, stat_file }
 
 with Fs, Disk, FileInfo, FileControl = FakeDisk.new()
 
@@ -11,7 +12,10 @@ fn add_process(pid: Int, parent: Int, size: Int, flags: Int = 0) {
   }
 }
 
-fn read_all() -> Reading { read_sample(list_processes(), []) }
+fn read_all() -> Reading {
+  var sampler = Sampler.new([])
+  sampler.read(list_processes())
+}
 
 test "reads every process, and no other entry" {
   add_process(10, 1, 3)
@@ -26,7 +30,8 @@ test "a process that exits during a sample is just left out" {
   add_process(11, 10, 4)
   members = list_processes()
   io.remove_tree("/proc/11")
-  reading = read_sample(members, [])
+  var sampler = Sampler.new([])
+  reading = sampler.read(members)
   expect reading.sample.totals().observed == 3 * mib and reading.unreadable.is_empty()
 }
 
@@ -65,7 +70,6 @@ test "finds the file systems that are in memory" {
 }
 
 test "a vfork's child adds nothing, unlike a fork's" {
-  not_yet_exec = 0x40
   add_process(10, 1, 3)
   add_process(11, 10, 3, not_yet_exec)
   add_process(12, 10, 3, not_yet_exec)
@@ -79,6 +83,40 @@ test "a vfork's child adds nothing, unlike a fork's" {
   expect read_all().sample.processes.map(process => process.id.pid) == [10, 11]
 }
 
+test "a busy fork counts even if it looks just like its parent" {
+  // One that's blocked uses no processor time.
+  (thread_state, wchan, thread_work) = each(("R", "0", 3), ("S", "0", 0), ("D", "io_schedule", 0))
+  (child_state, child_work) = each(("R", 3), ("S", 0), ("D", 0))
+  add_process(10, 1, 3)
+  add_process(11, 10, 3)
+  Fs.files["/proc/10/task/10/children"] = copy "11 ".bytes
+  Fs.files["/proc/10/task/10/wchan"] = copy wchan.bytes
+
+  var sampler = Sampler.new([])
+  for round in 0..5 {
+    Fs.files["/proc/10/task/10/stat"] =
+      stat_file(10, 1, state: thread_state, ticks: round * thread_work)
+    Fs.files["/proc/11/stat"] =
+      stat_file(11, 10, not_yet_exec, state: child_state, ticks: round * child_work)
+    observed = sampler.read(list_processes()).sample.totals().observed
+    if round >= 2 { expect observed == 6 * mib }
+    _ = tasks.sleep(1s)
+  }
+}
+
+test "borrowed memory counts once after its owner has exited" {
+  var sampler = Sampler.new([])
+  for pid in [12, 11, 13] {  // A listing can miss a child as it gets its new parent.
+    add_process(pid, 1, 3)
+    Fs.files["/proc/{pid}/stat"] = stat_file(pid, 1, not_yet_exec, state: "R")
+    expect sampler.read(list_processes()).sample.totals().observed == 3 * mib
+  }
+
+  // The last one to leave frees the memory, which cuts its file short.
+  Fs.files["/proc/13/smaps"] = copy smaps_file(3).cut_bytes("70000000-").0
+  expect sampler.read(list_processes()).sample.totals().observed == 3 * mib
+}
+
 // What a sample has for a process, in MiB.
 fn counted(sample: Sample, pid: Int) -> Int {
   sample.processes.filter(process => process.id.pid == pid).sum(process => process.total()) / mib
@@ -86,9 +124,10 @@ fn counted(sample: Sample, pid: Int) -> Int {
 
 test "each process counts for the memory that it owns, whenever things happen" (seed: u64) {
   with Fs, Kernel = FakeKernel.new(seed) {
+    var sampler = Sampler.new([])
     for _ in 0..20 {
       before = Kernel.promises()
-      reading = read_sample(family.descendants(list_processes(), fake_kernel.tool, []), [])
+      reading = sampler.read(family.descendants(list_processes(), fake_kernel.tool, []))
       expect reading.unreadable.is_empty()
       for pid, now in Kernel.promises() {
         size = counted(reading.sample, pid)

@@ -7,6 +7,7 @@ pub table Flag | code: Str {
   accounted    | "ac"
   no_reserve   | "nr"
   writable     | "wr"
+  executable   | "ex"
   may_share    | "ms"  // Unlike "sh", it's also set on a read-only shared mapping.
   dont_fork    | "dc"
   huge_tlb     | "ht"

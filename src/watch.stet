@@ -58,7 +58,7 @@ fn sample_until_end(
   schedule: Schedule,
   signals: sockets.SignalQueue,
 ) -> Run {
-  tmpfs = procfs.tmpfs_devices()
+  var sampler = procfs.Sampler.new(procfs.tmpfs_devices())
   started = Clock.monotonic()
   var run = Run {}
   loop {
@@ -71,7 +71,7 @@ fn sample_until_end(
 
     members = family.members()
     if members.is_empty() and status is not :running { return run }
-    reading = procfs.read_sample(members, tmpfs)
+    reading = sampler.read(members)
     run.record(reading.sample, reading.unreadable)
 
     if run.duration >= schedule.time_limit { return Run { ..run, ending: :time_up } }

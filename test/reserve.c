@@ -1,6 +1,7 @@
 // A program for the scripts to measure. Its arguments are steps, each a word and a number.
 #define _GNU_SOURCE
 #include <fcntl.h>
+#include <link.h>
 #include <pthread.h>
 #include <spawn.h>
 #include <stdio.h>
@@ -9,6 +10,7 @@
 #include <sys/mman.h>
 #include <sys/shm.h>
 #include <sys/wait.h>
+#include <time.h>
 #include <unistd.h>
 
 #define MIB (1L << 20)
@@ -66,6 +68,21 @@ static void fork_sleeper(void) {
   if (fork() == 0) { close(ends[1]); _exit(read(ends[0], &byte, 1)); }
 }
 
+static void spin(long milliseconds) {
+  while (clock() < milliseconds * (CLOCKS_PER_SEC / 1000)) {}
+}
+
+// Makes a program's or a library's code resident, as mlockall would.
+static int load_code(struct dl_phdr_info *object, size_t size, void *unused) {
+  for (int i = 0; i < object->dlpi_phnum; i++) {
+    const ElfW(Phdr) *segment = &object->dlpi_phdr[i];
+    if (segment->p_type != PT_LOAD || !(segment->p_flags & PF_X)) continue;
+    volatile char *code = (char *)(object->dlpi_addr + segment->p_vaddr);
+    for (size_t at = 0; at < segment->p_filesz; at++) code[at];
+  }
+  return 0;
+}
+
 int main(int count, char **arguments) {
   char *last = NULL;
   for (int at = 1; at + 1 < count; at += 2) {
@@ -108,6 +125,8 @@ int main(int count, char **arguments) {
     }
     STEP("helper") spawn((char *[]){arguments[0], "private", arguments[at + 1], "sleep", "1000", NULL});
     STEP("sleepers") for (long i = 0; i < n; i++) fork_sleeper();
+    STEP("load-code") dl_iterate_phdr(load_code, NULL);
+    STEP("spin") spin(n);
     STEP("daemon") check(daemon(1, 1) == 0);
     STEP("sleep") idle((void *)n);
   }
