@@ -117,6 +117,15 @@ test "borrowed memory counts once after its owner has exited" {
   expect sampler.read(list_processes()).sample.totals().observed == 3 * mib
 }
 
+test "the command adds nothing while it borrows the tool's memory" {
+  add_process(10, 1, 427)
+  Fs.files["/proc/10/stat"] = stat_file(10, 1, not_yet_exec, state: "R")
+  expect read_all().sample.totals().strict == 0
+
+  add_process(10, 1, 3)
+  expect read_all().sample.totals().strict == 3 * mib
+}
+
 // What a sample has for a process, in MiB.
 fn counted(sample: Sample, pid: Int) -> Int {
   sample.processes.filter(process => process.id.pid == pid).sum(process => process.total()) / mib

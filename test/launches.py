@@ -6,6 +6,7 @@ import os
 import shutil
 import subprocess
 import sys
+from concurrent.futures import ThreadPoolExecutor
 from pathlib import Path
 
 MIB = 1 << 20
@@ -46,3 +47,10 @@ expect("private 100 helper 30", 130, 230, exit_code=0, processes=2, options="")
 
 # A fork counts even if neither it nor its parent ever sleeps, and they have the same code resident.
 expect("private 100 workers 1 load-code 1 spin 500", 200, 300, exit_code=3, processes=2, options="")
+
+# The command is started by vfork too, so at first it borrows the tool's own memory.
+with ThreadPoolExecutor(4) as pool:
+    for code, report in pool.map(measure, ["--limit 64M sleep 0.05"] * (100 * RUNS)):
+        assert report["verdict"] not in ("over", "over_at_launch"), report
+        assert report["hypothetical"]["strict_peak"]["bytes"] <= MIB, report
+        assert all(row["charge"] != "strict_only" for row in report["reservations"]), report
