@@ -1,11 +1,13 @@
-// A /proc in which a command's two threads start children at random, between any two reads.
+// A /proc in which a command loads, and then its two threads start children. Each step comes at
+// random, between any two reads.
 import random
 import system { At }
 import ./fixtures { not_yet_exec, smaps_file, stat_file }
 
 pub const tool = 1
-const command = 10
-const command_size = 100  // Sizes are in MiB.
+pub const command = 10
+const tool_size = 400  // Sizes are in MiB.
+const command_size = 100
 const helper_size = 30
 
 // A child's life, in the kernel's order. It begins at `starting` after a vfork, or at `forked`.
@@ -18,6 +20,8 @@ table Stage | holds_thread: Bool {
   loaded    | false
   gone      | false
 }
+
+fn Stage.flags(self) -> Int { if self is :loaded { 0 } else { not_yet_exec } }
 
 type Child {
   pid: Int,
@@ -41,6 +45,7 @@ pub port Kernel {
 
 pub type FakeKernel {
   rng: random.Rng,
+  stage: Stage = :leaving,  // The command's. The tool's vfork has just returned.
   threads: List<Thread> = [Thread { id: command }, Thread { id: command + 1 }],
   children: List<Child> = [],
   code: Int = 4000,  // How much of the command's program is resident, in KiB.
@@ -57,7 +62,8 @@ pub fn FakeKernel.new(seed: u64) -> FakeKernel {
 pub FakeKernel is Kernel {
   fn promises(self) -> Map<Int, Promise> {
     var promises = Map.of(@children, child => (child.pid, child.promise()))
-    promises[command] = Promise { ever_owned: [command_size], owed: command_size }
+    owed = if @stage is :loaded { command_size } else { 0 }
+    promises[command] = Promise { ever_owned: [command_size], owed }
     promises
   }
 }
@@ -96,6 +102,11 @@ fn name_of(at: At) -> Text {
 fn FakeKernel.run_a_little(edit self) {
   @skipped = 100 + @rng.below(20)
   while @rng.below(3) == 0 {
+    if @stage is not :loaded {
+      if @rng.below(3) == 0 { @stage = if @stage is :leaving { :loading } else { :loaded } }
+      continue
+    }
+
     thread = @rng.below(@threads.size)
     state: Text = ["R", "S", "D"][@rng.below(3)]
     match @rng.below(8) {
@@ -159,14 +170,16 @@ fn Child.advance(edit self) {
 
 fn FakeKernel.files(self) -> Map<Text, List<u8>> {
   var files = Map<Text, List<u8>>()
-  files["/proc/{command}/stat"] = stat_file(command, tool)
-  files["/proc/{command}/smaps"] = smaps_file(command_size, @code)
+  files["/proc/{tool}/stat"] = stat_file(tool, 0)
+  files["/proc/{tool}/smaps"] = smaps_file(tool_size)
+  files["/proc/{command}/stat"] = stat_file(command, tool, @stage.flags(), state: "R")
+  files["/proc/{command}/smaps"] =
+    if @stage is :leaving { smaps_file(tool_size) } else { smaps_file(command_size, @code) }
 
   alive = @children.filter(child => child.stage is not :gone)
   for child in alive {
-    flags = if child.stage is :loaded { 0 } else { not_yet_exec }
     files["/proc/{child.pid}/stat"] =
-      stat_file(child.pid, command, flags, state: child.state, ticks: child.ticks)
+      stat_file(child.pid, command, child.stage.flags(), state: child.state, ticks: child.ticks)
     files["/proc/{child.pid}/smaps"] = match child.stage {
       :starting | :borrowing | :leaving => smaps_file(command_size, @code)
       :forked => smaps_file(command_size, 64)  // A fork leaves the child to fault its code in.
