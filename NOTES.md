@@ -13,7 +13,7 @@
 4. The worst moment is never lost, and no single fork at a sampled moment needs more than the launch peak.
 5. We're never told "fits" if a total went over the limit, a process couldn't be read, or the command failed.
 6. The whole family is counted, daemons included, and no other process is counted or signaled.
-7. Memory that a child only borrows is counted once, for its owner, even as the child starts or loads its own program.
+7. Memory that a child only borrows is counted once, for its owner, even as the child starts or loads its own program. The tool's own memory is never counted.
 8. A forked child counts, whether or not it ever loads another program, and so does a parent that's busy starting children.
 
 ## Other rules

@@ -38,7 +38,7 @@ The ranking groups like reservations, and puts the most unused memory first:
        40.0 MiB   40.0 MiB  (shared)               1 x 40.0 MiB shared memory
 
 ## Children that borrow memory
-A child of `posix_spawn` or `vfork` adds nothing while it borrows its parent's memory, and counts for its own from when it loads its program. A child of `fork` counts in full.
+A child of `posix_spawn` or `vfork` adds nothing while it borrows its parent's memory, and counts for its own from when it loads its program. So does the command itself, which starts on the tool's memory. A child of `fork` counts in full.
 
 The two are told apart by how much of the program's code is resident, since a fork doesn't copy those pages. If that's the same in parent and child, the child counts once the thread that started it is seen to be out of `vfork`, and the child is seen not to be in the middle of `exec`. That takes no time if both are asleep.
 - A forked child can have just the same code resident, if its program is tiny or both are locked in memory. It then counts late, by 30 ms of processor time and a sample for each of the two that's busy, or by 1 s if it's in an uninterruptible wait. A briefer one can be missed.

@@ -21,7 +21,9 @@ table Stage | holds_thread: Bool {
   gone      | false
 }
 
-fn Stage.flags(self) -> Int { if self is :loaded { 0 } else { not_yet_exec } }
+fn Stage.flags(self) -> Int {
+  if self is :loaded { 0 } else { not_yet_exec }
+}
 
 type Child {
   pid: Int,
@@ -103,7 +105,10 @@ fn FakeKernel.run_a_little(edit self) {
   @skipped = 100 + @rng.below(20)
   while @rng.below(3) == 0 {
     if @stage is not :loaded {
-      if @rng.below(3) == 0 { @stage = if @stage is :leaving { :loading } else { :loaded } }
+      if @rng.below(3) == 0 {
+        @stage = if @stage is :leaving { :loading } else { :loaded }
+      }
+
       continue
     }
 
@@ -173,8 +178,11 @@ fn FakeKernel.files(self) -> Map<Text, List<u8>> {
   files["/proc/{tool}/stat"] = stat_file(tool, 0)
   files["/proc/{tool}/smaps"] = smaps_file(tool_size)
   files["/proc/{command}/stat"] = stat_file(command, tool, @stage.flags(), state: "R")
-  files["/proc/{command}/smaps"] =
-    if @stage is :leaving { smaps_file(tool_size) } else { smaps_file(command_size, @code) }
+  files["/proc/{command}/smaps"] = if @stage is :leaving {
+    smaps_file(tool_size)
+  } else {
+    smaps_file(command_size, @code)
+  }
 
   alive = @children.filter(child => child.stage is not :gone)
   for child in alive {

@@ -50,11 +50,15 @@ fn tmpfs_device(line: [u8]) -> Device? {
 
 pub fn Sampler.new(tmpfs: [Device]) -> Sampler { Sampler { tmpfs: copy tmpfs } }
 
-// `members` has parents before their children.
-pub fn Sampler.read(edit self, members: [Stat]) -> Reading {
+// `family` has parents before their children. `command` is the pid of the process that this program
+// started, which has nothing but this program's memory until it calls exec.
+pub fn Sampler.read(edit self, family: [Stat], command: Int) -> Reading {
+  members = family.filter(member => member.has_called_exec or member.id.pid != command)
   ids = Set.of(members.map(member => member.id))
   @children.retain((id, _) => ids.has(id))
-  for parent, suspects in members.filter(member => @may_borrow(member)).group_by(it => it.parent) {
+  for parent, suspects in members
+      .filter(member => @may_borrow(member))
+      .group_by(member => member.parent) {
     @follow(parent, suspects)
   }
 

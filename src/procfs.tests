@@ -14,7 +14,7 @@ fn add_process(pid: Int, parent: Int, size: Int, flags: Int = 0) {
 
 fn read_all() -> Reading {
   var sampler = Sampler.new([])
-  sampler.read(list_processes())
+  sampler.read(list_processes(), command: 10)
 }
 
 test "reads every process, and no other entry" {
@@ -31,7 +31,7 @@ test "a process that exits during a sample is just left out" {
   members = list_processes()
   io.remove_tree("/proc/11")
   var sampler = Sampler.new([])
-  reading = sampler.read(members)
+  reading = sampler.read(members, command: 10)
   expect reading.sample.totals().observed == 3 * mib and reading.unreadable.is_empty()
 }
 
@@ -98,7 +98,7 @@ test "a busy fork counts even if it looks just like its parent" {
       stat_file(10, 1, state: thread_state, ticks: round * thread_work)
     Fs.files["/proc/11/stat"] =
       stat_file(11, 10, not_yet_exec, state: child_state, ticks: round * child_work)
-    observed = sampler.read(list_processes()).sample.totals().observed
+    observed = sampler.read(list_processes(), command: 10).sample.totals().observed
     if round >= 2 { expect observed == 6 * mib }
     _ = tasks.sleep(1s)
   }
@@ -109,12 +109,12 @@ test "borrowed memory counts once after its owner has exited" {
   for pid in [12, 11, 13] {  // A listing can miss a child as it gets its new parent.
     add_process(pid, 1, 3)
     Fs.files["/proc/{pid}/stat"] = stat_file(pid, 1, not_yet_exec, state: "R")
-    expect sampler.read(list_processes()).sample.totals().observed == 3 * mib
+    expect sampler.read(list_processes(), command: 10).sample.totals().observed == 3 * mib
   }
 
   // The last one to leave frees the memory, which cuts its file short.
   Fs.files["/proc/13/smaps"] = copy smaps_file(3).cut_bytes("70000000-").0
-  expect sampler.read(list_processes()).sample.totals().observed == 3 * mib
+  expect sampler.read(list_processes(), command: 10).sample.totals().observed == 3 * mib
 }
 
 test "the command adds nothing while it borrows the tool's memory" {
@@ -136,7 +136,8 @@ test "each process counts for the memory that it owns, whenever things happen" (
     var sampler = Sampler.new([])
     for _ in 0..20 {
       before = Kernel.promises()
-      reading = sampler.read(family.descendants(list_processes(), fake_kernel.tool, []))
+      members = family.descendants(list_processes(), fake_kernel.tool, [])
+      reading = sampler.read(members, fake_kernel.command)
       expect reading.unreadable.is_empty()
       for pid, now in Kernel.promises() {
         size = counted(reading.sample, pid)

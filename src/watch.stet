@@ -71,7 +71,7 @@ fn sample_until_end(
 
     members = family.members()
     if members.is_empty() and status is not :running { return run }
-    reading = sampler.read(members)
+    reading = sampler.read(members, Exec.pid(child))  // That's 0 once it's gone.
     run.record(reading.sample, reading.unreadable)
 
     if run.duration >= schedule.time_limit { return Run { ..run, ending: :time_up } }
