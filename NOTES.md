@@ -1,10 +1,7 @@
 # Notes
 
 ## Open questions about the spec
-- **Shared memory has no accounting flag.** The spec counts regions by the kernel's flag (`ac` in smaps), and also counts shared objects. But Linux charges anonymous shared memory and System V segments to the object, and leaves the flag off their mappings. We count them as observed, as the kernel does.
-- **Some regions are charged only later.** Strict accounting ignores `MAP_NORESERVE`, and a file in memory (memfd, tmpfs) is charged as it fills. Neither has the flag, so neither is observed. Both are in a separate strict total, in full, which the verdict uses.
-- **Who starts a child?** A fork and exec is over between two samples, so we can't know. We assume that any one process may fork at any moment, and never two at once. That's too harsh on a large process that never forks, so it has a verdict and an exit code of its own.
-- **What does the limit cover?** We take it as this family's share of the commit limit, so the rest of the machine isn't added. A total that equals it fits.
+None.
 
 ## Rules that must always hold
 1. A region that the kernel flags as accounted counts in full, even if it was never touched.
@@ -17,6 +14,10 @@
 8. A forked child counts, whether or not it ever loads another program, and so does a parent that's busy starting children.
 
 ## Other rules
+- Anonymous shared memory and System V segments are observed. Linux charges for them, though it leaves the accounting flag off their mappings.
+- `MAP_NORESERVE` regions and files in memory (memfd, tmpfs) aren't observed. They're in the strict total, in full, which the verdict uses.
+- Any one process may fork at any moment, and never two at once. A run that only such a fork takes over the limit has a verdict and an exit code of its own.
+- The limit is this family's share of the commit limit, so the rest of the machine isn't added. A total that equals it fits.
 - Sizes on the command line count in 1,024s, so `1M` and `1MB` both mean 1 MiB.
 - The worst moment is the first sample with the highest launch total. The process list and the ranking describe that one.
 - A reservation's use is the most that was resident or swapped, in that sample or any later one.
