@@ -43,6 +43,7 @@ A child of `posix_spawn` or `vfork` adds nothing while it borrows its parent's m
 The two are told apart by how much of the program's code is resident, since a fork doesn't copy those pages. If that's the same in parent and child, the child counts once the thread that started it is seen to be out of `vfork`, and the child is seen not to be in the middle of `exec`. That takes no time if both are asleep.
 - A forked child can have just the same code resident, if its program is tiny or both are locked in memory. It then counts late, by 30 ms of processor time and a sample for each of the two that's busy, or by 1 s if it's in an uninterruptible wait. A briefer one can be missed.
 - A kernel can't show that a thread is in `vfork` if it has no `/proc/PID/task/TID/children` (`CONFIG_PROC_CHILDREN`), or its `wchan` is missing (`CONFIG_KALLSYMS`) or has a name for that wait which this tool doesn't know. There, a borrower counts in full if it sleeps or works for 30 ms before it loads its program. One that loads it at once still adds nothing.
+- On any kernel, such a slow borrower also counts in full if its parent exits and leaves another one, or if its parent's thread inherits a child that looks just like it.
 
 ## What it can't see
 - It samples, with a pause of 20 ms by default, so it can miss a briefer promise. The report gives the longest gap. A sample reads one process at a time, and takes about 0.1 s for 2,000 processes or 60,000 regions.

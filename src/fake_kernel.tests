@@ -136,11 +136,12 @@ fn FakeKernel.holder(self, thread: Int) -> read Child? {
 
 fn FakeKernel.launch(edit self, thread: Int) {
   pid = 100 + @children.size
-  match @rng.below(4) {
-    // A thread inherits children from one that exits, even while it waits.
+  match @rng.below(5) {
+    // A thread inherits children from one that exits, even while it waits. So these two may be
+    // anyone's.
     0 => @children.push(Child { pid, thread, stage: :loaded, ever_owned: [helper_size] })
-    _ if @holder(thread) is not none => {}
     1 => @children.push(Child { pid, thread, stage: :forked, ever_owned: [command_size] })
+    _ if @holder(thread) is not none => {}
     else => {
       @children.push(Child { pid, thread, stage: :starting })
       @threads[thread].state = "R"

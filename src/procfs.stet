@@ -56,23 +56,22 @@ pub fn Sampler.read(edit self, family: [Stat], command: Int) -> Reading {
   members = family.filter(member => member.has_called_exec or member.id.pid != command)
   ids = Set.of(members.map(member => member.id))
   @children.retain((id, _) => ids.has(id))
-  for parent, suspects in members
-      .filter(member => @may_borrow(member))
-      .group_by(member => member.parent) {
-    @follow(parent, suspects)
-  }
 
   var reading = Reading { sample: Sample.new(), unreadable: Map() }
   var codes = Map<Int, Code>()
+  var left_out = List<Stat>()
   for member in members {
-    @add(edit reading.sample, member, edit codes) catch e {
-      reason = match e {
-        io.Error(error) => error.unquoted()
-        Malformed(_) => "its smaps file isn't in a known format"
-        TooLarge(_) => "it maps a shared object that's too large to count"
-      }
+    if not @add(edit reading, member, edit codes) { left_out.push(member) }
+  }
 
-      reading.unreadable[member.id] = "{member.name} (pid {member.id.pid}): {reason}"
+  suspects = members.filter(member => @may_borrow(member))
+  for parent, children in suspects.group_by(suspect => suspect.parent) { @follow(parent, children) }
+
+  // These are read again, since they may have got their own memory only after the first read. But
+  // if a parent has just exited, what it leaves to its child is in this sample already.
+  for member in left_out {
+    if not @may_borrow(member) and has_memory(member.parent) {
+      _ = @add(edit reading, member, edit codes)
     }
   }
 
@@ -83,13 +82,26 @@ fn Sampler.may_borrow(self, member: Stat) -> Bool {
   not member.has_called_exec and @children.get(member.id) is not some(:owner)
 }
 
-// `codes` has those of the members that this sample has read so far, by pid.
-fn Sampler.add(edit self, edit sample: Sample, member: Stat, edit codes: Map<Int, Code>) {
-  mappings = read_mappings(member.id.pid)
-  code = Code.of(mappings)
-  counts = not @may_borrow(member) or @is_distinct(member, code, codes)
-  codes[member.id.pid] = code
-  if counts { sample.add(member.id, member.name, mappings, @tmpfs) }
+// Returns false if the member is left out because its memory may be borrowed. `codes` has those of
+// the members that this sample has read so far, by pid.
+fn Sampler.add(edit self, edit reading: Reading, member: Stat, edit codes: Map<Int, Code>) -> Bool {
+  {
+    mappings = read_mappings(member.id.pid)
+    code = Code.of(mappings)
+    counts = not @may_borrow(member) or @is_distinct(member, code, codes)
+    codes[member.id.pid] = code
+    if counts { reading.sample.add(member.id, member.name, mappings, @tmpfs) }
+    counts
+  } catch e {
+    reason = match e {
+      io.Error(error) => error.unquoted()
+      Malformed(_) => "its smaps file isn't in a known format"
+      TooLarge(_) => "it maps a shared object that's too large to count"
+    }
+
+    reading.unreadable[member.id] = "{member.name} (pid {member.id.pid}): {reason}"
+    true
+  }
 }
 
 fn Sampler.is_distinct(edit self, child: Stat, code: Code, codes: Map<Int, Code>) -> Bool {
@@ -151,6 +163,10 @@ fn stat_if_in_vfork(thread: Path) -> Stat? {
   wait = io.read_text("{thread}/wchan")
   stat = try read_stat(thread)
   if vfork_waits.has(wait) or (wait == "0" and stat.state is not :asleep) { stat } else { none }
+}
+
+fn has_memory(pid: Int) -> Bool {
+  (read_stat("/proc/{pid}") catch _ { none }) is some(stat) and stat.has_memory
 }
 
 // Returns none if the process or thread has gone.

@@ -117,6 +117,15 @@ test "borrowed memory counts once after its owner has exited" {
   expect sampler.read(list_processes(), command: 10).sample.totals().observed == 3 * mib
 }
 
+test "borrowed memory counts once if its owner exits during the sample" {
+  add_process(10, 1, 3)
+  add_process(11, 10, 3, not_yet_exec)
+  members = list_processes()
+  Fs.files["/proc/10/stat"] = stat_file(10, 1, size: 0, state: "Z")  // Its smaps was read by then.
+  var sampler = Sampler.new([])
+  expect sampler.read(members, command: 10).sample.totals().observed == 3 * mib
+}
+
 test "the command adds nothing while it borrows the tool's memory" {
   add_process(10, 1, 427)
   Fs.files["/proc/10/stat"] = stat_file(10, 1, not_yet_exec, state: "R")
