@@ -1,7 +1,7 @@
 # Notes
 
 ## Open questions about the spec
-None.
+- **Are rules 7 and 8 worth a C library?** /proc never says outright whether two processes share their memory, which leaves the rare exceptions under "Children that borrow memory" in README.md. `kcmp(2)` does say, where the kernel has it and no container forbids it. But calling it takes a trusted C library, which package.stet's limits don't cover, and which has to be shipped beside the program. We read /proc alone.
 
 ## Rules that must always hold
 1. A region that the kernel flags as accounted counts in full, even if it was never touched.
