@@ -1,6 +1,7 @@
 // Builds samples for the other tests.
 import ./sample { ProcessId, Sample }
 import ./smaps { Device, Flag, Mapping }
+import ./verdict { Run }
 
 pub const mib = 1 << 20
 pub const not_yet_exec = 0x40  // A flag in /proc/PID/stat.
@@ -34,6 +35,21 @@ pub fn sample_of(processes: [List<Mapping>]) -> Sample {
   }
 
   sample
+}
+
+// Its peaks are 40 MiB observed at 1 s, 45 MiB strict at 3 s, and 70 MiB for a launch at 2 s.
+pub fn run_with_three_peaks() -> Run {
+  var run = Run { status: :exited(0) }
+  for at, sample in [
+    sample_of([[private(0, 20)], [private(0, 20)]]),
+    sample_of([[private(0, 35)]]),
+    sample_of(List.filled(5, [private(0, 9, flags: [:writable, :no_reserve])])),
+  ] {
+    run.advance_to(1s * (at + 1))
+    run.record(sample, Map())
+  }
+
+  run
 }
 
 // The contents of /proc/PID/stat.

@@ -1,4 +1,4 @@
-import ./fixtures { mib, private, sample_of, shared_memory }
+import ./fixtures { mib, private, run_with_three_peaks, sample_of, shared_memory }
 
 test "the whole document" {
   var run = Run { status: :exited(0) }
@@ -27,4 +27,13 @@ test "a run that saw nothing still has a document" {
   document = json.parse(render(Run { status: :killed(9) }, mib))
   expect document.at("verdict").text() == "unknown"
   expect document.at("run").at("signal").int() == 9
+}
+
+test "each peak has its own time, and the lists describe the launch peak" {
+  found = document(run_with_three_peaks(), 70 * mib)
+  expect found.observed.peak == PeakAt { bytes: 40 * mib, at_ms: 1000 }
+  expect found.hypothetical.strict_peak == PeakAt { bytes: 45 * mib, at_ms: 3000 }
+  expect found.hypothetical.launch_peak == PeakAt { bytes: 70 * mib, at_ms: 2000 }
+  expect found.worst_moment.processes.map(process => process.observed_bytes) == [35 * mib]
+  expect found.reservations.map(row => row.bytes_each) == [35 * mib]
 }

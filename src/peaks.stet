@@ -14,6 +14,8 @@ pub type Peaks {
   pub readonly reservations: Reservations = Reservations.of(Sample.new()),  // Those of `worst`.
 }
   claim 0 <= @observed.bytes <= @strict.bytes <= @launch.bytes
+  claim if @launch.bytes > 0 { @worst.totals().launch == @launch.bytes }
+  claim @reservations.are_those_of(@worst)
 
 pub fn Peaks.new() -> Peaks { Peaks {} }
 
@@ -25,6 +27,15 @@ pub fn Peaks.record(edit self, take sample: Sample, at: Duration) {
   claim @observed.bytes == max(old @observed.bytes, (old sample).totals().observed)
   claim @strict.bytes == max(old @strict.bytes, (old sample).totals().strict)
   claim @launch.bytes == max(old @launch.bytes, (old sample).totals().launch)
+
+  // A peak has the time of the first sample that reached it, and that sample is the worst one.
+  claim @observed.at == if @observed.bytes > old @observed.bytes { at } else { old @observed.at }
+  claim @strict.at == if @strict.bytes > old @strict.bytes { at } else { old @strict.at }
+  claim if @launch.bytes > old @launch.bytes {
+    @launch.at == at and identical(@worst, old sample)
+  } else {
+    @launch.at == old @launch.at and identical(@worst, old @worst)
+  }
 
   totals = sample.totals()
   if totals.launch > @launch.bytes {

@@ -25,3 +25,23 @@ test "a buffer that's filled after the worst moment isn't worth shrinking" {
   peaks.record(sample_of([[private(0, 20, used: 20)]]), 2s)
   expect peaks.reservations.ranked().map(group => group.unused) == [3 * mib]
 }
+
+// Each process has one buffer, of so many MiB. Small sizes make ties common.
+type Buffers = List<BufferSize> where it.size <= 3
+type BufferSize = Int where 1 <= it <= 4
+
+test "the time, the processes and the ranking are the first worst sample's" (run: List<Buffers>) {
+  var peaks = Peaks.new()
+  for at, buffers in run {
+    peaks.record(sample_of(buffers.map(size => [private(0, size)])), 1s * at)
+  }
+
+  launches = run.map(buffers => buffers.sum() + (buffers.max() else 0))
+  worst_at = launches.find(launches.max() else 0) else return
+  expect peaks.launch == Peak { bytes: launches[worst_at] * mib, at: 1s * worst_at }
+  expect peaks.worst.processes.map(process => process.total() / mib) == run[worst_at]
+
+  ranked = peaks.reservations.ranked()
+  sizes = ranked.flat_map(group => List.filled(group.count, group.kind.size / mib))
+  expect sizes.sorted() == run[worst_at].sorted()
+}

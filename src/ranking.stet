@@ -22,7 +22,32 @@ pub type Reservations { items: List<Reservation> }
 
 pub fn Group.promised(self) -> Int { @count * @kind.size }
 
+spec fn Reservation.is_in(self, sample: Sample) -> Bool {
+  match @place {
+    :private(owner, start) => any process in sample.processes {
+      process.id == owner and @kind.process == process.name and any region in process.regions {
+        region.mapping.start == start
+          and region.mapping.size == @kind.size
+          and region.charge == @kind.charge
+      }
+    }
+    :shared(id) => sample.objects.get(id) is some(object)
+      and object.size == @kind.size
+      and object.charge == @kind.charge
+  }
+}
+
+// Each one is in the sample, and together they're as large as all that it has.
+pub spec fn Reservations.are_those_of(self, sample: Sample) -> Bool {
+  (every item in @items { item.is_in(sample) })
+    and @items.sum(item => item.kind.size)
+      == sample.processes.sum(process => process.regions.sum(region => region.mapping.size))
+        + sample.objects.values().sum(object => object.size)
+}
+
 pub fn Reservations.of(sample: Sample) -> Reservations {
+  claim result.are_those_of(sample)
+
   var items = List<Reservation>()
   for process in sample.processes {
     for region in process.regions {
@@ -54,6 +79,13 @@ pub fn Reservations.of(sample: Sample) -> Reservations {
 // A buffer is empty when it's first reserved, which is often the worst moment. So each reservation
 // keeps the most that any later sample shows in use.
 pub fn Reservations.note_use(edit self, later: Sample) {
+  // The reservations stay the same ones, and none of them loses any use.
+  claim @items.size == (old @items).size
+  claim every at, item in @items {
+    before = (old @items)[at]
+    item.kind == before.kind and item.place == before.place and item.used >= before.used
+  }
+
   var positions = Map<ProcessId, Int>()
   for at, process in later.processes { positions[process.id] = at }
 
@@ -86,8 +118,28 @@ fn used_between(process: Process, start: u64, end: u64) -> Int {
 
 // The most unused comes first. Leaves out the groups that are fully used.
 pub fn Reservations.ranked(self) -> List<Group> {
+  // No group is made up, and no reservation with room to spare is left without one.
+  claim every group in result {
+    any item in @items { item.kind == group.kind }
+  }
+
+  claim every item in @items {
+    item.used >= item.kind.size or any group in result { group.kind == item.kind }
+  }
+
+  claim every at in 1..result.size { result[at - 1].unused >= result[at].unused }
+
   var groups = Map<Kind, Group>()
-  for item in @items {
+  for at, item in @items {
+    invariant every kind, group in groups { group.kind == kind and group.unused >= 0 }
+    invariant every kind, _ in groups {
+      any known in @items { known.kind == kind }
+    }
+
+    invariant every done in @items[..at] {
+      groups.get(done.kind) is some(group) and group.unused >= done.kind.size - done.used
+    }
+
     edit group = groups.get_or_insert(item.kind, Group { kind: item.kind })
     group.count += 1
     group.unused += max(item.kind.size - item.used, 0)  // A swapped shared page counts repeatedly.

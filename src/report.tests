@@ -1,4 +1,4 @@
-import ./fixtures { mib, private, sample_of, shared_memory }
+import ./fixtures { mib, private, run_with_three_peaks, sample_of, shared_memory }
 import ./sample { ProcessId }
 
 fn example_run() -> Run {
@@ -51,6 +51,28 @@ test "says why a run is incomplete, without a process's control characters" {
     That's too few: use a longer test or a shorter --interval.
     No process could be sampled.
     Couldn't count su\u{fffd}do (pid 7): denied
+
+    """
+}
+
+test "each peak has its own time, and the lists describe the launch peak" {
+  expect render(run_with_three_peaks(), 70 * mib, 2) == """
+    FITS: it would stay within the limit, even if its largest process forked.
+
+    Took 3 samples in 3.00 s, at most 1000 ms apart.
+
+    Peaks, against a limit of 70.0 MiB
+      Observed  40.0 MiB  at 1.00 s  30.0 MiB free  what the kernel charged in this run
+      Strict    45.0 MiB  at 3.00 s  25.0 MiB free  hypothetical: adds MAP_NORESERVE and memory files
+      Launch    70.0 MiB  at 2.00 s       0 B free  hypothetical: adds the largest fork to that
+
+    The worst moment: if lift (pid 100) had forked at 2.00 s
+      PID  PROCESS  OBSERVED  STRICT ADDS  A FORK ADDS
+      100  lift     35.0 MiB          0 B     35.0 MiB
+
+    Worth shrinking: promised at the worst moment, and unused from then on
+        UNUSED  PROMISED  PROCESS         RESERVATION
+      35.0 MiB  35.0 MiB  lift (pid 100)  1 x 35.0 MiB buffer
 
     """
 }
