@@ -26,6 +26,20 @@ pub fn charge_of(mapping: Mapping, tmpfs: [Device]) -> Charge? {
   claim if mapping.has(:accounted) { result == :observed }
   claim if result == :observed { mapping.has(:accounted) or mapping.has(:may_share) }
 
+  // Ordinary writable memory that slipped past the kernel by MAP_NORESERVE is never free.
+  claim if mapping.has(:no_reserve) and mapping.has(:writable) and not mapping.has(:may_share) {
+    result is not none or mapping.has(:huge_tlb) or mapping.has(:droppable)
+  }
+
+  // Nor is a shared file on a tmpfs. But the kernel hasn't charged for either yet.
+  claim if mapping.has(:may_share) and mapping.device.major == 0 and tmpfs.has(mapping.device) {
+    result is not none or mapping.has(:huge_tlb) or mapping.has(:droppable)
+  }
+
+  claim if result == :observed and not mapping.has(:accounted) {
+    not mapping.has(:no_reserve) and not tmpfs.has(mapping.device)
+  }
+
   if mapping.has(:accounted) { return :observed }
 
   // Huge pages have a pool of their own, and the kernel can take droppable pages back.
@@ -45,6 +59,10 @@ pub fn charge_of(mapping: Mapping, tmpfs: [Device]) -> Charge? {
 // Returns none for a private region, and for a shared one that can't be told from others.
 pub fn object_of(mapping: Mapping, tmpfs: [Device]) -> ObjectId? {
   claim if not mapping.has(:may_share) { result is none }
+
+  // Two mappings are one object only if they have the same device and inode.
+  claim if mapping.has(:may_share) and mapping.inode != 0 { result is not none }
+  claim if result is some(id) { id.device == mapping.device and id.inode == mapping.inode }
 
   is_system_v = backing_of(mapping, tmpfs) == :system_v
   if not mapping.has(:may_share) or (mapping.inode == 0 and not is_system_v) { return none }

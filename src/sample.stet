@@ -43,6 +43,21 @@ spec fn own_bytes(mapping: Mapping, charge: Charge, tmpfs: [Device]) -> Int {
   if is_own { mapping.size } else { 0 }
 }
 
+// A fork's child is charged again for each region that isn't one shared object, unless the region
+// is marked MADV_DONTFORK.
+spec fn copied_bytes(mapping: Mapping, tmpfs: [Device]) -> Int {
+  if mapping.flags.has(:dont_fork) { return 0 }
+  own_bytes(mapping, :observed, tmpfs) + own_bytes(mapping, :strict_only, tmpfs)
+}
+
+spec fn is_observed(objects: Map<ObjectId, SharedObject>, id: ObjectId) -> Bool {
+  objects.get(id) is some(object) and object.charge is :observed
+}
+
+spec fn maps_as_observed(mapping: Mapping, id: ObjectId, tmpfs: [Device]) -> Bool {
+  charge_of(mapping, tmpfs) == :observed and object_of(mapping, tmpfs) == id
+}
+
 spec fn is_covered(
   mapping: Mapping,
   objects: Map<ObjectId, SharedObject>,
@@ -69,6 +84,10 @@ pub fn Sample.add(edit self, id: ProcessId, name: Str, mappings: [Mapping], tmpf
     }
   }
 
+  claim if succeeds and @processes.last() is some(added) {
+    added.id == id and added.fork_cost() == mappings.sum(mapping => copied_bytes(mapping, tmpfs))
+  }
+
   // Each shared object that it maps is there, and is large enough.
   claim if succeeds {
     every mapping in mappings { is_covered(mapping, @objects, tmpfs) }
@@ -86,11 +105,32 @@ pub fn Sample.add(edit self, id: ProcessId, name: Str, mappings: [Mapping], tmpf
     }
   }
 
+  // An object is observed exactly if one of its mappings is.
+  claim if succeeds {
+    every key: ObjectId {
+      is_observed(@objects, key)
+        == (is_observed(old @objects, key)
+          or any mapping in mappings { maps_as_observed(mapping, key, tmpfs) })
+    }
+  }
+
   var regions = List<Region>()
   for at, mapping in mappings {
     invariant every counted: Charge {
       regions.sum(region => if region.charge == counted { region.mapping.size } else { 0 })
         == mappings[..at].sum(done => own_bytes(done, counted, tmpfs))
+    }
+
+    invariant regions.sum(region => if region.mapping.has(:dont_fork) {
+      0
+    } else {
+      region.mapping.size
+    }) == mappings[..at].sum(done => copied_bytes(done, tmpfs))
+
+    invariant every key: ObjectId {
+      is_observed(@objects, key)
+        == (is_observed(old @objects, key)
+          or any done in mappings[..at] { maps_as_observed(done, key, tmpfs) })
     }
 
     charge = charge_of(mapping, tmpfs) else continue
@@ -118,6 +158,14 @@ pub fn Process.total(self) -> Int { @charged(:observed) + @charged(:strict_only)
 
 // What a fork would add under strict accounting, until the child calls exec.
 pub fn Process.fork_cost(self) -> Int {
+  // It's all that the process is charged for, less what it has asked to keep from its children.
+  claim result
+    == @charged(:observed)
+      + @charged(:strict_only)
+      - @regions
+        .filter(region => region.mapping.flags.has(:dont_fork))
+        .sum(region => region.mapping.size)
+
   @regions.sum(region => if region.mapping.has(:dont_fork) { 0 } else { region.mapping.size })
 }
 
@@ -133,7 +181,15 @@ fn Sample.charged(self, charge: Charge) -> Int {
 }
 
 // The process whose fork would cost the most.
-pub fn Sample.launcher(self) -> read Process? { @processes.max_by(process => process.fork_cost()) }
+pub fn Sample.launcher(self) -> read Process? {
+  claim (result is none) == @processes.is_empty()
+  claim if result is some(launcher) {
+    @processes.has(launcher)
+      and every process in @processes { process.fork_cost() <= launcher.fork_cost() }
+  }
+
+  @processes.max_by(process => process.fork_cost())
+}
 
 pub fn Sample.totals(self) -> Totals {
   claim result.observed
