@@ -2,7 +2,7 @@
 // random, between any two reads.
 import random
 import system { At }
-import ./fixtures { not_yet_exec, smaps_file, stat_file }
+import ./fixtures { list_files, name_of, not_yet_exec, smaps_file, stat_file }
 
 pub const tool = 1
 pub const command = 10
@@ -88,17 +88,10 @@ pub FakeKernel is Fs {
 
   fn list(edit self, at: At) -> Fs.list {
     @run_a_little()
-    folder = "{name_of(at)}/"
-    names = @files().filter_map((path, _) => copy path.strip_prefix(folder)?.cut('/').0)
-    if names.is_empty() { :failed(:missing) } else { :ok(Set.of(names).keys()) }
+    list_files(@files(), at)
   }
 
   forward begin, write, list_with_stat, stat_path, prefetch, mkdir, mkdir_above, rename, remove
-}
-
-fn name_of(at: At) -> Text {
-  :path(path) = at else panic("/proc is read by whole paths")
-  path.display()
 }
 
 fn FakeKernel.run_a_little(edit self) {

@@ -1,4 +1,5 @@
-// Builds samples for the other tests.
+// Builds samples and files in /proc for the other tests.
+import system { At }
 import ./sample { ProcessId, Sample }
 import ./smaps { Device, Flag, Mapping }
 import ./verdict { Run }
@@ -72,4 +73,16 @@ pub fn smaps_file(size: Int, code: Int = 400) -> List<u8> {
     "0-{(size * mib).hex(1)} rw-p 0 00:00 0 \nRss: 0 kB\nVmFlags: rd wr ac \n",
     "70000000-71000000 r-xp 0 fe:00 7 /bin/lift\nRss: {code} kB\nVmFlags: rd ex \n",
   ])
+}
+
+pub fn name_of(at: At) -> Text {
+  :path(path) = at else panic("/proc is read by whole paths")
+  path.display()
+}
+
+// A fake /proc's answer to a listing.
+pub fn list_files(files: Map<Text, List<u8>>, at: At) -> Fs.list {
+  folder = "{name_of(at)}/"
+  names = files.filter_map((path, _) => copy path.strip_prefix(folder)?.cut('/').0)
+  if names.is_empty() { :failed(:missing) } else { :ok(Set.of(names).keys()) }
 }

@@ -1,6 +1,11 @@
 // These run the real main on a simulated machine. The scripts in test/ try it on a real kernel.
-import exec { Script }
+import exec { FakeExec, FakeStreams, Scripts }
+import json
+import sockets { FakeSignals }
+import system { FakeDisk, FakeEnv, FakeStdout }
+import unix { FakeProcess }
 import server/scenarios { CommandResult, run_command }
+import ./fake_host { FakeHost, Life, command, prepare_command }
 
 fn with_tool(scene: fn()) { scenarios.run(main, autostart: false, scene) }
 
@@ -22,4 +27,26 @@ test "a bad command line is refused before anything runs" with scenarios {
 
     expect Exec.calls.is_empty()
   })
+}
+
+test "the exit code and the report give the same verdict"
+    with Exec, Scripts = FakeExec.new(),
+      Net = FakeStreams.new(),
+      Signals = FakeSignals.new(),
+      Process, ProcessControl = FakeProcess.new(),
+      Fs, Disk, FileInfo, FileControl = FakeDisk.new(),
+      Env = FakeEnv.new(),
+      Stdout, Console = FakeStdout.new() {
+  (limit, code, verdict, exit_code) = each(
+    ("20M", 0, "fits", 0),
+    ("19M", 0, "over_at_launch", 3),
+    ("9M", 0, "over", 1),
+    ("20M", 7, "unknown", 4),
+  )
+
+  lives = [Life { pid: command, size: 10, until: 50ms }]
+  prepare_command(lives, code)
+  Env.arguments = ["--json", "--limit", limit, "lift"]
+  with Fs, ProcessControl = FakeHost.new(lives) { expect Int(main()) == exit_code }
+  expect json.parse(Stdout.out).at("verdict").text() == verdict
 }

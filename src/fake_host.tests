@@ -1,0 +1,111 @@
+// A /proc whose processes come and go by the simulated clock, and end when they're signaled.
+import exec { FakeExec, Script, Scripts }
+import sim
+import system { At }
+import unix
+import ./fixtures { list_files, name_of, smaps_file, stat_file }
+
+with Exec, Scripts = FakeExec.new()
+
+pub const tool = 4242  // FakeProcess's own pid.
+pub const command = 10
+
+// Times are since the host was made, and sizes are in MiB.
+pub data Life {
+  pid: Int,
+  parent: Int = tool,
+  size: Int = 1,
+  from: Duration = 1ms,  // Whatever is there from 0s was there before the tool.
+  until: Duration = 1h,
+  is_hidden: Bool = false,
+  ignores_term: Bool = false,
+}
+
+// Has the program `lift` exit with `code` when the command's life ends.
+pub fn prepare_command(lives: [Life], code: Int) {
+  sim.set_max_delay(0ms)  // Lives are on exact times, so reading /proc mustn't take any.
+  own = lives.first_where(life => life.pid == command) else panic("the command has no life")
+  Exec.register("lift", Script { steps: [:sleep(own.until)], code })
+
+  // FakeExec has no standard error of its own.
+  :ok(_output, errors) = Exec.pipe() else panic("the fake has pipes")
+  Exec.standard_stream.answer_next(:ok(errors.into_id()))
+}
+
+pub port Host {
+  signaled() -> List<(Int, unix.SignalKind)>
+}
+
+pub type FakeHost {
+  lives: List<Life>,
+  started: MonotonicTime,
+  sent: List<(Int, unix.SignalKind)> = [],
+}
+
+pub fn FakeHost.new(lives: [Life]) -> FakeHost {
+  FakeHost { lives: copy lives, started: Clock.monotonic() }
+}
+
+pub FakeHost is Host {
+  fn signaled(self) -> List<(Int, unix.SignalKind)> { @sent }
+}
+
+pub FakeHost is ProcessControl {
+  fn signal_exact(
+    edit self,
+    pid: Int,
+    _start_time: Int,
+    what: unix.SignalKind,
+  ) -> ProcessControl.signal_exact {
+    @sent.push((pid, what))
+    now = Clock.monotonic() - @started
+    for edit life in @lives {
+      if life.pid == pid and (what is :kill or not life.ignores_term) { life.until = now }
+    }
+
+    :done
+  }
+
+  forward signal,
+    signal_group,
+    wait_for_exit,
+    set_resource_limit,
+    nice,
+    set_affinity,
+    lock_memory,
+    umask
+}
+
+pub FakeHost is Fs {
+  fn read(self, at: At, _max_bytes: Int) -> Fs.read {
+    name = name_of(at)
+    if @lives.any(life => life.is_hidden and name == "/proc/{life.pid}/smaps") {
+      return :failed(:denied)
+    }
+
+    :ok(@files().get(name) else return :failed(:missing))
+  }
+
+  fn list(self, at: At) -> Fs.list { list_files(@files(), at) }
+
+  forward begin, write, list_with_stat, stat_path, prefetch, mkdir, mkdir_above, rename, remove
+}
+
+fn FakeHost.files(self) -> Map<Text, List<u8>> {
+  var files = Map<Text, List<u8>>()
+  files["/proc/self/mountinfo"] = []
+  for name in ["self", "{tool}"] {
+    files["/proc/{name}/stat"] = stat_file(tool, 1)
+    files["/proc/{name}/smaps"] = smaps_file(400)
+  }
+
+  now = Clock.monotonic() - @started
+  alive = @lives.filter(life => life.from <= now < life.until)
+  for life in alive {
+    is_orphan = life.parent > 1 and not alive.any(other => other.pid == life.parent)
+    files["/proc/{life.pid}/stat"] = stat_file(life.pid, if is_orphan { tool } else { life.parent })
+    files["/proc/{life.pid}/smaps"] = smaps_file(life.size)
+  }
+
+  files
+}

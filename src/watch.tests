@@ -1,0 +1,98 @@
+import exec { FakeExec, FakeStreams, Scripts }
+import sockets { FakeSignals }
+import system { FakeDisk }
+import unix { FakeProcess }
+import ./fake_host { FakeHost, Host, Life, command, prepare_command }
+import ./fixtures { mib }
+import ./verdict { Ending }
+
+with Exec, Scripts = FakeExec.new(),
+  Net = FakeStreams.new(),
+  Signals = FakeSignals.new(),
+  Process, ProcessControl = FakeProcess.new(),
+  Fs, Disk, FileInfo, FileControl = FakeDisk.new()
+
+data Outcome { run: Run, signaled: List<(Int, unix.SignalKind)> }
+
+// The command exits with `code` when its life ends.
+fn watch_lives(
+  lives: [Life],
+  code: Int = 0,
+  interval: Duration = 100ms,
+  time_limit: Duration = forever,
+) -> Outcome {
+  prepare_command(lives, code)
+  with Fs, ProcessControl, Host = FakeHost.new(lives) {
+    run = watch(exec.any_program("lift", []), Schedule { interval, time_limit })
+    Outcome { run, signaled: Host.signaled() }
+  }
+}
+
+test "a promise that only one sample sees is kept" {
+  at = 100ms * each(1..=5)
+  run = watch_lives([
+    Life { pid: command, until: 550ms },
+    Life { pid: 11, parent: command, size: 50, from: at - 10ms, until: at + 10ms },
+  ]).run
+
+  expect run.peaks.strict.bytes == 51 * mib and run.peaks.launch.at == at
+  expect run.sample_count == 6 and run.longest_gap == 100ms and run.duration == 600ms
+  expect run.status == :exited(0) and run.ending == :finished
+}
+
+test "the last sample counts when the time is up" {
+  run = watch_lives(
+    [Life { pid: command }, Life { pid: 11, parent: command, size: 50, from: 240ms }],
+    time_limit: 250ms,
+  ).run
+
+  expect run.peaks.strict.bytes == 51 * mib and run.peaks.strict.at == 250ms
+  expect run.status == :running and run.ending == :time_up
+}
+
+test "a process that one sample couldn't read is remembered" {
+  run = watch_lives([
+    Life { pid: command, until: 550ms },
+    Life { pid: 11, parent: command, from: 190ms, until: 210ms, is_hidden: true },
+  ]).run
+
+  expect run.unreadable.keys().map(id => id.pid) == [11]
+  expect run.verdict(1000 * mib) == :unknown
+}
+
+test "a command's failure outlasts its daemon, however the run ends" {
+  ending = each(Ending.all)
+  if ending is :interrupted { Signals.after(750ms, :int) }
+  run = watch_lives(
+    [Life { pid: command, until: 250ms }, Life { pid: 11, parent: command, until: 950ms }],
+    code: 7,
+    time_limit: if ending is :time_up { 750ms } else { forever },
+  ).run
+
+  expect run.status == :exited(7) and run.ending == ending
+  expect run.verdict(1000 * mib) == :unknown
+}
+
+test "a command that dies of the same Ctrl-C hasn't failed" {
+  at = each(300ms, 350ms)
+  Signals.after(at, each(unix.SignalKind.int, :term, :hup))
+  run = watch_lives([Life { pid: command, until: at }], code: 130).run
+  expect run.ending == :interrupted and run.verdict(1000 * mib) == :fits
+}
+
+test "the whole family is counted and stopped, and nobody else" {
+  outcome = watch_lives(
+    [
+      Life { pid: command },
+      Life { pid: 11, parent: command, until: 50ms },
+      Life { pid: 12, parent: 11, size: 20, ignores_term: true },
+      Life { pid: 20, size: 100, from: 0s },
+      Life { pid: 21, parent: 20, size: 100, from: 50ms },
+      Life { pid: 30, parent: 1, size: 100 },
+    ],
+    time_limit: 250ms,
+  )
+
+  expect outcome.run.peaks.strict.bytes == 21 * mib
+  expect outcome.signaled == [(command, :term), (12, :term), (12, :kill)]
+}
