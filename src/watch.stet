@@ -10,6 +10,7 @@ import ./procfs
 import ./sample { ProcessId }
 import ./verdict { Run, Status }
 
+const status_poll = 20ms
 const stop_grace = 5s
 const stop_poll = 10ms
 
@@ -60,23 +61,42 @@ fn sample_until_end(
 ) -> Run {
   var sampler = procfs.Sampler.new(procfs.tmpfs_devices())
   started = Clock.monotonic()
-  var run = Run {}
+  var run = Run {}, pause = 0s
   loop {
-    status = if run.status is :running { status_of(child) } else { run.status }
+    if not wait(pause, child, signals, edit run.status) {
+      return Run { ..run, ending: :interrupted }
+    }
 
-    // Ctrl-C reaches the command too, and its dying of that isn't a failure.
-    if signals.next(wait: 0s) is not none { return Run { ..run, ending: :interrupted } }
-    run.status = status
     run.advance_to(Clock.monotonic() - started)
 
     members = family.members()
-    if members.is_empty() and status is not :running { return run }
+    if members.is_empty() and run.status is not :running { return run }
     reading = sampler.read(members, Exec.pid(child))  // That's 0 once it's gone.
     run.record(reading.sample, reading.unreadable)
 
     if run.duration >= schedule.time_limit { return Run { ..run, ending: :time_up } }
     pause = min(schedule.interval, schedule.time_limit - run.duration)
-    if signals.next(wait: pause) is not none { return Run { ..run, ending: :interrupted } }
+  }
+}
+
+// Keeps `status` up to date, however long the pause is. Returns false if a signal cuts it short.
+fn wait(
+  pause: Duration,
+  child: exec.Child,
+  signals: sockets.SignalQueue,
+  edit status: Status,
+) -> Bool {
+  deadline = Clock.monotonic() + pause
+  loop {
+    latest = if status is :running { status_of(child) } else { status }
+
+    // Ctrl-C reaches the command too, and its dying of that isn't a failure.
+    if signals.next(wait: 0s) is not none { return false }
+    status = latest
+
+    left = deadline - Clock.monotonic()
+    if left <= 0s { return true }
+    if signals.next(wait: min(left, status_poll)) is not none { return false }
   }
 }
 

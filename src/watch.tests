@@ -73,6 +73,19 @@ test "a command's failure outlasts its daemon, however the run ends" {
   expect run.verdict(1000 * mib) == :unknown
 }
 
+test "a command that fails in a long pause isn't excused by a later Ctrl-C" {
+  failed_at = each(1001ms, 1300ms, 1999ms, 2500ms)
+  Signals.after(failed_at + 21ms, :int)
+  run = watch_lives(
+    [Life { pid: command, until: failed_at }, Life { pid: 11, parent: command }],
+    code: 7,
+    interval: 1s,
+  ).run
+
+  expect run.status == :exited(7) and run.ending == :interrupted
+  expect run.verdict(1000 * mib) == :unknown
+}
+
 test "a command that dies of the same Ctrl-C hasn't failed" {
   at = each(300ms, 350ms)
   Signals.after(at, each(unix.SignalKind.int, :term, :hup))

@@ -54,6 +54,10 @@ expect_gone daemon
 expect_exit 0 "$PROGRAM" --limit 1G sh -c 'echo $$ > child; sleep 0.5; kill -TERM $PPID; exec sleep 100'
 expect_gone child
 
+# That doesn't excuse a command that had failed since the last sample.
+expect_exit 4 "$PROGRAM" --limit 1G --interval 2s sh -c '(sleep 3.5; kill -TERM $PPID) & sleep 2.5; exit 7'
+expect_text out 'exit code 7'
+
 # A child that the program inherits from a shell is neither waited for nor stopped.
 for command in 'sleep 0.5' '--for 0.5s sleep 100'; do
   expect_exit 0 sh -c "sleep 100 & echo \$! > stranger; exec \"\$PROGRAM\" --limit 1G $command"
