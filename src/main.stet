@@ -3,6 +3,7 @@ import exec
 import io
 import settings
 import ./json_report
+import ./procfs
 import ./report
 import ./watch { Schedule }
 
@@ -49,6 +50,20 @@ ByteCount is FromText {
 const error_code: u8 = 2
 
 fn main() -> u8 {
+  // After a run, it exits with 0 only if every sample was whole and within the limit that was
+  // given.
+  claim if result == 0 {
+    every cli.read<Options> returned options {
+      every procfs.Sampler.read returned reading {
+        reading.sample.totals().launch <= options.limit.bytes and reading.unreadable.is_empty()
+      }
+    }
+  }
+
+  claim if result == 0 {
+    every watch.watch returned run { run.status is :running | :exited(0) }
+  }
+
   options = cli.read<Options>("promised") catch e { return cli.report(e) }
   command = exec.any_program(options.program.setting(), options.arguments.texts())
   schedule = Schedule { interval: options.interval, time_limit: options.time_limit else forever }

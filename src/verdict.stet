@@ -36,6 +36,13 @@ pub fn Run.record(edit self, take sample: Sample, unreadable: Map<ProcessId, Tex
   claim @peaks.strict.bytes == max(old @peaks.strict.bytes, (old sample).totals().strict)
   claim @peaks.launch.bytes == max(old @peaks.launch.bytes, (old sample).totals().launch)
 
+  claim @sample_count == old @sample_count + 1 and @status == old @status and @ending == old @ending
+
+  // If it's the worst so far, it's kept, with the time that it was taken.
+  claim if @peaks.launch.bytes > old @peaks.launch.bytes {
+    identical(@peaks.worst, old sample) and @peaks.launch.at == @duration
+  }
+
   // A later sample never hides a process that couldn't be read.
   claim every id, _ in unreadable { @unreadable.has(id) }
   claim every id, _ in old @unreadable { @unreadable.has(id) }

@@ -20,7 +20,25 @@ pub data Schedule { interval: Duration, time_limit: Duration }
 // leaves it one of those for `> >(tee log)`.
 data Family { root: Int, strangers: List<ProcessId> }
 
+// Every sample that has been read is in the run.
+pub spec fn has_every_sample(run: Run) -> Bool {
+  every procfs.Sampler.read returned reading {
+    reading.sample.totals().observed <= run.peaks.observed.bytes
+      and reading.sample.totals().strict <= run.peaks.strict.bytes
+      and reading.sample.totals().launch <= run.peaks.launch.bytes
+      and every id, _ in reading.unreadable { run.unreadable.has(id) }
+  }
+}
+
+// If the command has been seen to end, this is how.
+spec fn is_command_status(status: Status) -> Bool {
+  every status_of returned seen { seen is :running or seen == status }
+}
+
 pub fn watch(command: Command, schedule: Schedule) -> Run {
+  claim if succeeds { has_every_sample(result) }
+  claim if succeeds and result.ending is not :interrupted { is_command_status(result.status) }
+
   family = Family.adopt()
   sockets.receive_signals([:int, :term, :hup], signals => {
     child = start(command)
@@ -59,10 +77,28 @@ fn sample_until_end(
   schedule: Schedule,
   signals: sockets.SignalQueue,
 ) -> Run {
+  claim if succeeds { has_every_sample(result) }
+  claim if succeeds { result.sample_count == procfs.Sampler.read.calls.size }
+
+  // A status is kept from the first pause that ends with it, even if a signal comes later.
+  claim if succeeds and result.ending is not :interrupted { is_command_status(result.status) }
+  claim if succeeds {
+    every wait(status: noted) returned _ { noted is :running or noted == result.status }
+  }
+
+  // The run has only finished if the command and the whole family have.
+  claim if succeeds and result.ending is :finished {
+    result.status is not :running and last Family.members returned members and members.is_empty()
+  }
+
   var sampler = procfs.Sampler.new(procfs.tmpfs_devices())
   started = Clock.monotonic()
   var run = Run {}, pause = 0s
   loop {
+    invariant has_every_sample(run) and run.sample_count == procfs.Sampler.read.calls.size
+    invariant is_command_status(run.status) and run.ending is :finished
+    invariant every wait(status: noted) returned _ { noted is :running or noted == run.status }
+
     if not wait(pause, child, signals, edit run.status) {
       return Run { ..run, ending: :interrupted }
     }
@@ -86,8 +122,16 @@ fn wait(
   signals: sockets.SignalQueue,
   edit status: Status,
 ) -> Bool {
+  claim if old status is not :running { status == old status and status_of never called }
+  claim status == old status or status_of returned status
+  claim if result { is_command_status(status) }
+  claim if result and status is :running { last status_of returned :running }
+
   deadline = Clock.monotonic() + pause
   loop {
+    invariant is_command_status(status) and (status == old status or status_of returned status)
+    invariant if old status is not :running { status == old status and status_of never called }
+
     latest = if status is :running { status_of(child) } else { status }
 
     // Ctrl-C reaches the command too, and its dying of that isn't a failure.
@@ -101,6 +145,12 @@ fn wait(
 }
 
 fn status_of(child: exec.Child) -> Status {
+  claim match result {
+    :running => Exec.has_ended returned false
+    :exited(code) => exec.wait_for_end returned :exited(code)
+    :killed(signal) => exec.wait_for_end returned :killed(signal)
+  }
+
   if not Exec.has_ended(child) { return :running }
   match exec.wait_for_end(child) {
     :exited(code) => :exited(code)
