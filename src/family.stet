@@ -43,8 +43,28 @@ table state_of(letter: u8) -> State {
 // `number` is as in proc(5), where the first field after the name is 3.
 fn field(fields: [[u8]], number: Int) -> Int? { fields.get(number - 3)?.parse_digits(10) }
 
+spec fn is_candidate(stat: Stat, all: [Stat], root: Int, strangers: [ProcessId]) -> Bool {
+  all.has(stat) and stat.id.pid != root and not strangers.has(stat.id)
+}
+
+spec fn is_child_of(stat: Stat, root: Int, members: [Stat]) -> Bool {
+  stat.parent == root or any member in members { member.id.pid == stat.parent }
+}
+
 // Returns the processes below `root`, parents first, without `strangers` and those below them.
 pub fn descendants(all: [Stat], root: Int, strangers: [ProcessId]) -> List<Stat> {
+  claim every member in result { is_candidate(member, all, root, strangers) }
+
+  // Each one's line of parents leads to the root.
+  claim every at, member in result { is_child_of(member, root, result[..at]) }
+
+  // No child of the root or of a member is left out.
+  claim every stat in all {
+    if is_candidate(stat, all, root, strangers) and is_child_of(stat, root, result) {
+      result.has(stat)
+    }
+  }
+
   // Leaving the root out also rules out a cycle, which pids that were reused mid-scan could make.
   var children = all
     .filter(stat => stat.id.pid != root and not strangers.has(stat.id))
@@ -53,6 +73,23 @@ pub fn descendants(all: [Stat], root: Int, strangers: [ProcessId]) -> List<Stat>
   var family = children.swap_remove(root) else []
   var visited = 0
   while visited < family.size {
+    invariant 0 <= visited <= family.size
+    invariant every parent, group in children {
+      every child in group {
+        child.parent == parent and is_candidate(child, all, root, strangers)
+      }
+    }
+
+    invariant every member in family { is_candidate(member, all, root, strangers) }
+    invariant every at, member in family { is_child_of(member, root, family[..at]) }
+    invariant not children.has(root)
+      and every done in family[..visited] { not children.has(done.id.pid) }
+    invariant every stat in all {
+      if is_candidate(stat, all, root, strangers) {
+        family.has(stat) or (children.get(stat.parent) is some(group) and group.has(stat))
+      }
+    }
+
     family.append(children.swap_remove(family[visited].id.pid) else [])
     visited += 1
   }

@@ -39,6 +39,15 @@ pub fn watch(command: Command, schedule: Schedule) -> Run {
   claim if succeeds { has_every_sample(result) }
   claim if succeeds and result.ending is not :interrupted { is_command_status(result.status) }
 
+  // It samples just those that the latest look found in the family, and signals no others.
+  claim before procfs.Sampler.read(_, sampled, _) { last descendants returned sampled }
+  claim before ProcessControl.signal_exact(pid, start_time, _) {
+    last descendants returned members
+      and any member in members { member.id.pid == pid and member.id.start_time == start_time }
+  }
+
+  claim never uses ProcessControl except [ProcessControl.signal_exact]
+
   family = Family.adopt()
   sockets.receive_signals([:int, :term, :hup], signals => {
     child = start(command)
