@@ -96,3 +96,14 @@ pub fn descendants(all: [Stat], root: Int, strangers: [ProcessId]) -> List<Stat>
 
   family
 }
+
+// Returns the strangers that are still there, and the processes below them. If one of those loses
+// its parent, the root adopts it, and nothing else tells it from a daemon of the family.
+pub fn strangers_among(all: [Stat], root: Int, strangers: [ProcessId]) -> List<ProcessId> {
+  if strangers.is_empty() { return [] }
+  below = Set.of(descendants(all, root, []).map(stat => stat.id))
+  members = Set.of(descendants(all, root, strangers).map(stat => stat.id))
+  all
+    .map(stat => stat.id)
+    .filter(id => strangers.has(id) or (below.has(id) and not members.has(id)))
+}

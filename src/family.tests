@@ -35,6 +35,12 @@ test "strangers are left out with their children, but not a process that reuses 
   expect pids(descendants(all, 10, strangers)) == [13]
 }
 
+test "a member never becomes a stranger, even if a listing misses its parent" {
+  all = [stat(11, 10), stat(12, 11), stat(13, 10), stat(15, 14), stat(17, 16)]
+  strangers = [11, 16, 17].map(pid => stat(pid, 0).id)
+  expect strangers_among(all, 10, strangers).map(id => id.pid) == [11, 12, 17]
+}
+
 type Pid = Int where 0 <= it < 8
 
 test "the family is those whose line of parents reaches the root" (parents: [Pid; 8], root: Pid) {

@@ -5,7 +5,7 @@ import sockets
 import system
 import tasks
 import unix
-import ./family { Stat, descendants }
+import ./family { Stat, descendants, strangers_among }
 import ./procfs
 import ./sample { ProcessId }
 import ./verdict { Run, Status }
@@ -16,8 +16,8 @@ const stop_poll = 10ms
 
 pub data Schedule { interval: Duration, time_limit: Duration }
 
-// The family is everything below this program, apart from the children that it already had. A shell
-// leaves it one of those for `> >(tee log)`.
+// The family is everything below this program, apart from the children that it already had and
+// theirs. A shell leaves it one of those for `> >(tee log)`.
 data Family { root: Int, strangers: List<ProcessId> }
 
 // Every sample that has been read is in the run.
@@ -48,10 +48,10 @@ pub fn watch(command: Command, schedule: Schedule) -> Run {
 
   claim never uses ProcessControl except [ProcessControl.signal_exact]
 
-  family = Family.adopt()
+  var family = Family.adopt()
   sockets.receive_signals([:int, :term, :hup], signals => {
     child = start(command)
-    run = sample_until_end(family, child, schedule, signals) catch e {
+    run = sample_until_end(edit family, child, schedule, signals) catch e {
       family.stop()
       fail e
     }
@@ -81,7 +81,7 @@ fn start(command: Command) -> exec.Child {
 }
 
 fn sample_until_end(
-  family: Family,
+  edit family: Family,
   child: exec.Child,
   schedule: Schedule,
   signals: sockets.SignalQueue,
@@ -181,12 +181,14 @@ fn Family.adopt() -> Family {
 
 // This is empty only if the whole family has gone, however fast it forks: each member is below one
 // of our children, and a child stays in /proc until it's reaped here.
-fn Family.members(self) -> List<Stat> {
+fn Family.members(edit self) -> List<Stat> {
   while Exec.reap() is :exited(_, _) | :killed(_, _) {}
-  descendants(procfs.list_processes(), @root, @strangers)
+  all = procfs.list_processes()
+  @strangers = strangers_among(all, @root, @strangers)
+  descendants(all, @root, @strangers)
 }
 
-fn Family.stop(self) {
+fn Family.stop(edit self) {
   signal_each(@members(), :term)
   if @wait_until_gone(_ => {}) { return }
 
@@ -195,7 +197,7 @@ fn Family.stop(self) {
   Log.line("promised: some of the command's processes couldn't be stopped")
 }
 
-fn Family.wait_until_gone(self, on_remaining: fn([Stat])) -> Bool {
+fn Family.wait_until_gone(edit self, on_remaining: fn([Stat])) -> Bool {
   deadline = Clock.monotonic() + stop_grace
   while Clock.monotonic() < deadline {
     members = @members()

@@ -109,3 +109,18 @@ test "the whole family is counted and stopped, and nobody else" {
   expect outcome.run.peaks.strict.bytes == 21 * mib
   expect outcome.signaled == [(command, :term), (12, :term), (12, :kill)]
 }
+
+test "a stranger's child stays a stranger once the tool has adopted it" {
+  outcome = watch_lives(
+    [
+      Life { pid: command },
+      Life { pid: 20, size: 100, from: 0s, until: 150ms },
+      Life { pid: 21, parent: 20, size: 100, from: 50ms, until: 150ms },
+      Life { pid: 22, parent: 21, size: 100, from: 50ms },
+    ],
+    time_limit: 250ms,
+  )
+
+  expect outcome.run.peaks.strict.bytes == mib
+  expect outcome.signaled == [(command, :term)]
+}

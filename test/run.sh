@@ -64,3 +64,22 @@ for command in 'sleep 0.5' '--for 0.5s sleep 100'; do
   grep -q 'State:.*sleeping' "/proc/$(cat stranger)/status"
   kill "$(cat stranger)"
 done
+
+# Nor is a child that such a stranger starts later, and leaves to the program.
+cat > leaves-child <<'SCRIPT'
+until test -e started; do sleep 0.1; done
+sleep 100 &
+echo $! > stranger
+sleep 1
+touch left
+SCRIPT
+cat > stops-tool <<'SCRIPT'
+touch started
+until test -e left; do sleep 0.1; done
+sleep 0.5
+kill -TERM $PPID
+exec sleep 100
+SCRIPT
+expect_exit 0 sh -c 'sh leaves-child & exec "$PROGRAM" --limit 1G sh stops-tool'
+grep -q 'State:.*sleeping' "/proc/$(cat stranger)/status"
+kill "$(cat stranger)"
