@@ -5,6 +5,8 @@
 // child is in /proc before that wait begins, and still has the memory for a while after it ends. So
 // a child counts only on a sign that no borrower gives: its code differs from its parent's, or both
 // have moved on from where a vfork would hold them.
+part borrowing_proofs
+
 import ./family { Stat }
 import ./smaps { Mapping }
 
@@ -39,9 +41,21 @@ pub fn Code.overlaps(self, other: Code) -> Bool {
   @resident.any((region, _) => other.resident.has(region))
 }
 
+// Whether one memory could give these three readings, if each region only gains or only loses
+// pages.
+spec fn could_be_between(before: Code, code: Code, after: Code) -> Bool {
+  every region, size in code.resident {
+    if before.resident.get(region) is some(first) and after.resident.get(region) is some(last) {
+      first <= size <= last or first >= size >= last
+    }
+  }
+}
+
 // Whether this can't be the memory that was read both before and after it. That may have gained or
 // lost pages meanwhile.
 pub fn Code.is_apart_from(self, before: Code, after: Code) -> Bool {
+  claim result == not could_be_between(before, self, after)
+
   @resident.any((region, size) => {
     first = before.resident.get(region) else return false
     last = after.resident.get(region) else return false
@@ -59,7 +73,10 @@ pub type Progress =
 // `holder` is the parent's thread, if that may be in vfork for this child. Read it before `child`.
 // The answer is about what's read from then on.
 pub fn advance(progress: Progress?, holder: Stat?, child: Stat, now: MonotonicTime) -> Progress {
-  if child.has_called_exec { return :owner }
+  claim if child.has_called_exec or progress is some(:owner) { result is :owner }
+  claim if holder is none and child.state is :asleep { result is :owner }
+
+  if child.has_called_exec or progress is some(:owner) { return :owner }
   if progress is none and holder is some(thread) { return :held(thread.ticks) }
   if progress is some(:held(ticks)) and holder is some(thread) {
     if thread.ticks - ticks < enough_ticks { return :held(ticks) }
