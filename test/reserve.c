@@ -3,10 +3,12 @@
 #include <fcntl.h>
 #include <link.h>
 #include <pthread.h>
+#include <signal.h>
 #include <spawn.h>
 #include <stdio.h>
 #include <stdlib.h>
 #include <string.h>
+#include <sys/inotify.h>
 #include <sys/mman.h>
 #include <sys/shm.h>
 #include <sys/wait.h>
@@ -72,6 +74,38 @@ static void spin(long milliseconds) {
   while (clock() < milliseconds * (CLOCKS_PER_SEC / 1000)) {}
 }
 
+// Only the child returns. Its parent stays busy until it has exited.
+static void busy_fork(void) {
+  int status;
+  pid_t child = fork();
+  if (child == 0) return;
+  while (waitpid(child, &status, WNOHANG) == 0) {}
+  exit(status != 0);
+}
+
+static long microseconds_worked(pid_t process) {
+  clockid_t clock;
+  struct timespec time;
+  check(clock_getcpuclockid(process, &clock) == 0 && clock_gettime(clock, &time) == 0);
+  return time.tv_sec * 1000000 + time.tv_nsec / 1000;
+}
+
+static void spin_while_working(pid_t process, long milliseconds) {
+  long end = microseconds_worked(process) + milliseconds * 1000;
+  while (microseconds_worked(process) < end) {}
+}
+
+// Spins until the tool has read the shell's smaps so many times. It does that once in each sample,
+// before it reads the shell's descendants.
+static void spin_for_samples(pid_t shell, long count) {
+  char path[64];
+  struct inotify_event event;
+  int events = inotify_init1(IN_NONBLOCK);
+  snprintf(path, sizeof path, "/proc/%d/smaps", shell);
+  check(inotify_add_watch(events, path, IN_OPEN) >= 0);
+  while (count > 0) count -= read(events, &event, sizeof event) > 0;
+}
+
 // Makes a program's or a library's code resident, as mlockall would.
 static int load_code(struct dl_phdr_info *object, size_t size, void *unused) {
   for (int i = 0; i < object->dlpi_phnum; i++) {
@@ -85,6 +119,7 @@ static int load_code(struct dl_phdr_info *object, size_t size, void *unused) {
 
 int main(int count, char **arguments) {
   char *last = NULL;
+  pid_t shell = getppid();
   for (int at = 1; at + 1 < count; at += 2) {
     char *step = arguments[at];
     long n = atol(arguments[at + 1]), size = n * MIB;
@@ -127,6 +162,13 @@ int main(int count, char **arguments) {
     STEP("sleepers") for (long i = 0; i < n; i++) fork_sleeper();
     STEP("load-code") dl_iterate_phdr(load_code, NULL);
     STEP("spin") spin(n);
+    STEP("lock") check(mlockall(MCL_CURRENT | MCL_FUTURE) == 0);
+    STEP("busy-fork") busy_fork();
+    STEP("works") spin_while_working(getpid(), n);
+    STEP("parent-works") spin_while_working(getppid(), n);
+    STEP("samples") spin_for_samples(shell, n);
+    STEP("suspend") check(kill(n, SIGSTOP) == 0);
+    STEP("resume") check(kill(n, SIGCONT) == 0);
     STEP("daemon") check(daemon(1, 1) == 0);
     STEP("sleep") idle((void *)n);
   }
