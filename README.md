@@ -40,13 +40,13 @@ The ranking groups like reservations, and puts the most unused memory first:
 ## Children that borrow memory
 A child of `posix_spawn` or `vfork` adds nothing while it borrows its parent's memory, and counts for its own from when it loads its program. So does the command itself, which starts on the tool's memory. A child of `fork` counts in full.
 
-The two are told apart by how much of the program's code is resident, since a fork doesn't copy those pages. If that's the same in parent and child, the child counts once the thread that started it is seen to be out of `vfork`, and the child is seen not to be in the middle of `exec`. That takes no time if both are asleep.
-- A forked child can have just the same code resident, if its program is tiny or both are locked in memory. It then counts late, by 30 ms of processor time and a sample for each of the two that's busy, or by 1 s if it's in an uninterruptible wait. A briefer one can be missed.
+The two are told apart by how much of the program's code is resident, since a fork doesn't copy those pages, or else by their peak sizes (`VmPeak`). If both are the same in parent and child, the child counts once the thread that started it is seen to be out of `vfork`, and the child is seen not to be in the middle of `exec`. That takes no time if both are asleep.
+- A forked child can have just the same code resident, if its program is tiny or both are locked in memory. It still counts at once if either has grown past the other's peak. If not, or if its parent has exited and left it beside another such child, it counts late: by up to 40 ms of processor time and a sample for each of the two that's busy, or by 1 s if it's in an uninterruptible wait. A briefer one can be missed.
 - A kernel can't show that a thread is in `vfork` if it has no `/proc/PID/task/TID/children` (`CONFIG_PROC_CHILDREN`), or its `wchan` is missing (`CONFIG_KALLSYMS`) or has a name for that wait which this tool doesn't know. There, a borrower counts in full if it sleeps or works for 30 ms before it loads its program. One that loads it at once still adds nothing.
-- On any kernel, such a slow borrower also counts in full if its parent exits and leaves another one, or if its parent's thread inherits a child that looks just like it.
+- On any kernel, such a slow borrower also counts in full if its parent exits and leaves another one, or if its parent's thread inherits a child that looks just like it. So does any borrower that's found in an uninterruptible wait when its `exec` has been under way for 1 s.
 
 ## What it can't see
-- It samples, with a pause of 20 ms by default, so it can miss a briefer promise. The report gives the longest gap. A sample reads one process at a time, and takes about 0.1 s for 2,000 processes or 60,000 regions.
+- It samples, with a pause of 20 ms by default, so it can miss a briefer promise. The report gives the longest gap. A sample reads one process at a time, and takes about 0.1 s for 2,000 processes or 60,000 regions. The family runs on meanwhile, so a region that's moved just then can be counted twice in that sample, or not at all.
 - It only sees what's mapped, and not a detached segment, an unmapped tmpfs file, or the end of a shared object that nobody maps.
 - If /proc is mounted with `hidepid`, run it as root, or a set-uid process is missed without a warning.
 - The kernel merges neighboring regions, so two buffers may be listed as one. "Thread stack" is a guess from the guard page.

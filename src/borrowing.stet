@@ -3,8 +3,8 @@
 // A child of vfork or posix_spawn borrows its parent's memory. Its smaps lists all of that, just as
 // a fork's would, but nothing is charged twice. The parent's thread waits for it meanwhile, but the
 // child is in /proc before that wait begins, and still has the memory for a while after it ends. So
-// a child counts only on a sign that no borrower gives: its code differs from its parent's, or both
-// have moved on from where a vfork would hold them.
+// a child counts only on a sign that no borrower gives: its code or its peak size differs from its
+// parent's, or both have moved on from where a vfork would hold them.
 part borrowing_proofs
 
 import ./family { Stat }
@@ -59,8 +59,12 @@ pub fn Code.is_apart_from(self, before: Code, after: Code) -> Bool {
   @resident.any((region, size) => {
     first = before.resident.get(region) else return false
     last = after.resident.get(region) else return false
-    size < min(first, last) or size > max(first, last)
+    not is_between(first, size, last)
   })
+}
+
+pub fn is_between(first: Int, middle: Int, last: Int) -> Bool {
+  min(first, last) <= middle <= max(first, last)
 }
 
 // How far a child whose code looks like its parent's has got. A forked child can look so too, if

@@ -2,20 +2,23 @@
 // random, between any two reads.
 import random
 import system { At }
-import ./fixtures { list_files, name_of, not_yet_exec, smaps_file, stat_file }
+import ./fixtures { list_files, name_of, not_yet_exec, smaps_file, stat_file, status_file }
 
 pub const tool = 1
 pub const command = 10
 const tool_size = 400  // Sizes are in MiB.
 const command_size = 100
+const grown_size = 150
 const helper_size = 30
 
-// A child's life, in the kernel's order. It begins at `starting` after a vfork, or at `forked`.
+// A child's life, in the kernel's order. It begins at `starting` after a vfork, or at `forked` or
+// `grown`.
 table Stage | holds_thread: Bool {
   starting  | true  // Its parent's thread hasn't begun to wait yet.
   borrowing | true
   leaving   | false  // Its exec has woken that thread, but it still has the old memory.
   forked    | false
+  grown     | false  // A fork with just its parent's code resident, which has mapped more.
   loading   | false  // It has new memory, but its flags don't say so yet.
   loaded    | false
   gone      | false
@@ -32,6 +35,7 @@ type Child {
   ever_owned: List<Int> = [],
   state: Text = "R",
   ticks: Int = 0,
+  changed_at: MonotonicTime? = none,  // When it last moved to another stage.
 }
 
 type Thread { id: Int, state: Text = "R", ticks: Int = 0 }
@@ -50,9 +54,11 @@ pub type FakeKernel {
   stage: Stage = :leaving,  // The command's. The tool's vfork has just returned.
   threads: List<Thread> = [Thread { id: command }, Thread { id: command + 1 }],
   children: List<Child> = [],
-  code: Int = 4000,  // How much of the command's program is resident, in KiB.
-  code_drift: Int,   // It faults more in, or is having it evicted.
-  skipped: Int = 0,  // A thread's list of children can miss one.
+  code: Int = 4000,            // How much of the command's program is resident, in KiB.
+  code_drift: Int,             // It faults more in, or is having it evicted.
+  peak: Int = 120_000,         // The largest that the command has been, in KiB.
+  is_remapping: Bool = false,  // That makes its peak read too high.
+  skipped: Int = 0,            // A thread's list of children can miss one.
 }
 
 pub fn FakeKernel.new(seed: u64) -> FakeKernel {
@@ -73,6 +79,7 @@ pub FakeKernel is Kernel {
 fn Child.promise(self) -> Promise {
   owed = match @stage {
     :forked => command_size
+    :grown => grown_size
     :loaded => helper_size
     else => 0
   }
@@ -96,6 +103,8 @@ pub FakeKernel is Fs {
 
 fn FakeKernel.run_a_little(edit self) {
   @skipped = 100 + @rng.below(20)
+  @is_remapping = @rng.below(2) == 0
+  @peak += 4 * @rng.below(2)
   while @rng.below(3) == 0 {
     if @stage is not :loaded {
       if @rng.below(3) == 0 {
@@ -129,11 +138,12 @@ fn FakeKernel.holder(self, thread: Int) -> read Child? {
 
 fn FakeKernel.launch(edit self, thread: Int) {
   pid = 100 + @children.size
-  match @rng.below(5) {
-    // A thread inherits children from one that exits, even while it waits. So these two may be
+  match @rng.below(6) {
+    // A thread inherits children from one that exits, even while it waits. So these three may be
     // anyone's.
     0 => @children.push(Child { pid, thread, stage: :loaded, ever_owned: [helper_size] })
     1 => @children.push(Child { pid, thread, stage: :forked, ever_owned: [command_size] })
+    2 => @children.push(Child { pid, thread, stage: :grown, ever_owned: [grown_size] })
     _ if @holder(thread) is not none => {}
     else => {
       @children.push(Child { pid, thread, stage: :starting })
@@ -154,12 +164,20 @@ fn Child.act(edit self, state: Str) {
   if @stage is not :leaving or state != "S" { @state = state }
 }
 
+// A borrower that's still blocked 1 s into leaving looks exactly like a blocked fork, which has to
+// count. So this kernel has no such borrower.
+fn Child.shown_state(self) -> Str {
+  is_overdue = @changed_at is some(at) and Clock.monotonic() - at >= 990ms
+  if @stage is :leaving and is_overdue { "R" } else { @state }
+}
+
 fn Child.advance(edit self) {
   @state = "R"
+  @changed_at = Clock.monotonic()
   @stage = match @stage {
     :starting => :borrowing
     :borrowing => :leaving
-    :leaving | :forked => :loading
+    :leaving | :forked | :grown => :loading
     :loading => :loaded
     :loaded | :gone => :gone
   }
@@ -178,14 +196,29 @@ fn FakeKernel.files(self) -> Map<Text, List<u8>> {
     smaps_file(command_size, @code)
   }
 
+  status = status_file(@peak + if @is_remapping { 64 } else { 0 })
+  files["/proc/{command}/status"] = status
+
   alive = @children.filter(child => child.stage is not :gone)
   for child in alive {
-    files["/proc/{child.pid}/stat"] =
-      stat_file(child.pid, command, child.stage.flags(), state: child.state, ticks: child.ticks)
+    files["/proc/{child.pid}/stat"] = stat_file(
+      child.pid,
+      command,
+      child.stage.flags(),
+      state: child.shown_state(),
+      ticks: child.ticks,
+    )
     files["/proc/{child.pid}/smaps"] = match child.stage {
       :starting | :borrowing | :leaving => smaps_file(command_size, @code)
       :forked => smaps_file(command_size, 64)  // A fork leaves the child to fault its code in.
+      :grown => smaps_file(grown_size, @code)
       :loading | :loaded | :gone => smaps_file(helper_size, 8)
+    }
+
+    files["/proc/{child.pid}/status"] = match child.stage {
+      :starting | :borrowing | :leaving | :forked => status
+      :grown => status_file(@peak + 50_000)
+      :loading | :loaded | :gone => status_file(helper_size * 1024)
     }
   }
 

@@ -75,6 +75,11 @@ pub fn smaps_file(size: Int, code: Int = 400) -> List<u8> {
   ])
 }
 
+// The contents of /proc/PID/status, for a process whose size has peaked at `peak` KiB.
+pub fn status_file(peak: Int) -> List<u8> {
+  copy "Name:\tVmPeak: 1 kB\nVmPeak:\t  {peak} kB\nVmSize:\t  64 kB\n".bytes
+}
+
 pub fn name_of(at: At) -> Text {
   :path(path) = at else panic("/proc is read by whole paths")
   path.display()

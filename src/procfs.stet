@@ -1,7 +1,7 @@
 // Reads /proc. Any process may exit between two reads, and that isn't a failure.
 import io
 import system
-import ./borrowing { Code, Progress, advance }
+import ./borrowing { Code, Progress, advance, is_between }
 import ./family { Stat, parse_stat }
 import ./sample { ProcessId, Sample, TooLarge }
 import ./smaps { Device, Malformed, Mapping }
@@ -11,6 +11,10 @@ import ./smaps { Device, Malformed, Mapping }
 const vfork_waits: List<Text> = [
   "kernel_clone", "_do_fork", "do_fork", "wait_for_vfork_done", "ptrace_stop",
 ]
+
+// While a thread is in mremap, its process's peak size reads too high. That would have to happen at
+// every read of a borrower and none of its parent, or the other way round, this many times running.
+const peak_rounds = 16
 
 // Reads one sample after another, and remembers what they showed of children that haven't called
 // exec.
@@ -106,9 +110,11 @@ fn Sampler.add(edit self, edit reading: Reading, member: Stat, edit codes: Map<I
 
 fn Sampler.is_distinct(edit self, child: Stat, code: Code, codes: Map<Int, Code>) -> Bool {
   if codes.get(child.parent) is some(before) and code.overlaps(before) {
-    if not differs(code, child.parent, before) { return false }
-    @children[child.id] = :owner
-    return true
+    is_apart = differs(code, child.parent, before)
+    if is_apart or peak_differs(child, before) { @children[child.id] = :owner }
+
+    // A peak may be that of a program that the child has just loaded, so it isn't about `code`.
+    return is_apart
   }
 
   // If a parent exits while several children borrow its memory, the first to be read counts for it.
@@ -122,6 +128,33 @@ fn Sampler.is_distinct(edit self, child: Stat, code: Code, codes: Map<Int, Code>
 // `before` is what the process `other` had when it was read, ahead of `code`.
 fn differs(code: Code, other: Int, before: Code) -> Bool {
   code != before and code.is_apart_from(before, Code.of(read_mappings(other)))
+}
+
+// A memory's peak size never falls, so a borrower's is between its parent's before and after.
+// `parent_code` is what this sample has for the parent, which may have loaded another program
+// since.
+fn peak_differs(child: Stat, parent_code: Code) -> Bool {
+  var before = read_peak(child.parent) else return false
+  for _ in 0..peak_rounds {
+    peak = read_peak(child.id.pid) else return false
+    after = read_peak(child.parent) else return false
+    if is_between(before, peak, after) { return false }
+    before = after
+  }
+
+  Code.of(read_mappings(child.parent)).overlaps(parent_code)
+}
+
+// The most that a process has had mapped at once, in KiB. A fork's begins at its size.
+fn read_peak(pid: Int) -> Int? {
+  if peak_in("/proc/{pid}") is some(peak) { return peak }
+  threads = list_threads(pid) catch _ { [] }
+  threads.filter_map(thread => peak_in("/proc/{pid}/task/{thread}")).first()
+}
+
+fn peak_in(folder: Path) -> Int? {
+  status = io.read("{folder}/status") catch _ { return none }
+  (try status.cut_bytes("\nVmPeak:").1).words().first()?.parse_digits(10)
 }
 
 // Notes how far each of a parent's children that may be borrowing has got.

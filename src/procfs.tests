@@ -1,7 +1,7 @@
 import system { FakeDisk }
 import tasks
 import ./fake_kernel { FakeKernel, Kernel }
-import ./fixtures { mib, not_yet_exec, smaps_file, stat_file }
+import ./fixtures { mib, not_yet_exec, smaps_file, stat_file, status_file }
 
 with Fs, Disk, FileInfo, FileControl = FakeDisk.new()
 
@@ -102,6 +102,33 @@ test "a busy fork counts even if it looks just like its parent" {
     if round >= 2 { expect observed == 6 * mib }
     _ = tasks.sleep(1s)
   }
+}
+
+// The parent's thread and the child are both running, as they may be at either end of a vfork.
+fn add_busy_lookalike(size: Int) {
+  add_process(10, 1, 100)
+  add_process(11, 10, size)
+  Fs.files["/proc/10/task/10/children"] = copy "11 ".bytes
+  Fs.files["/proc/10/task/10/wchan"] = copy "0".bytes
+  Fs.files["/proc/10/task/10/stat"] = stat_file(10, 1, state: "R")
+  Fs.files["/proc/11/stat"] = stat_file(11, 10, not_yet_exec, state: "R")
+}
+
+test "a busy fork counts at once if its peak size isn't its parent's" {
+  (peak, total) = each((1004, 250), (996, 250), (1000, 100))
+  add_busy_lookalike(150)
+  Fs.files["/proc/11/status"] = status_file(peak)
+
+  // So it is after its first thread exits.
+  Fs.files["/proc/10/status"] = copy "Name:\tlift\n".bytes
+  Fs.files[each("/proc/10/status", "/proc/10/task/12/status")] = status_file(1000)
+  expect read_all().sample.totals().observed == total * mib
+}
+
+test "a peak size that can't be read is no sign of a fork" {
+  add_busy_lookalike(100)
+  Fs.files["/proc/{each(10, 11)}/status"] = status_file(1000)
+  expect read_all().sample.totals().observed == 100 * mib
 }
 
 test "borrowed memory counts once after its owner has exited" {

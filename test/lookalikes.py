@@ -55,7 +55,12 @@ expect("lock 1 private 100 spawns 1000", 100, 200, exit_code=0)
 expect("lock 1 private 100 vforks 1000", 100, 200, exit_code=0)
 expect("private 100 helper 10", 110, 210, exit_code=0)
 
-# Rule 8: a fork counts in the first sample if its code differs, and otherwise within README.md's
-# bounds.
+# That holds while another thread upsets the peak size. Not every kernel shows a sleeping borrower.
+if Path("/proc/self/wchan").exists() and Path("/proc/thread-self/children").exists():
+    expect("private 100 remaps 4 vfork 1000", 101, 202, exit_code=0)
+
+# Rule 8: a fork counts in the first sample if its code or its peak size differs, and otherwise
+# within README.md's bounds.
+expect(locked_fork("private 50"), 250, 400, exit_code=1)
 expect("private 100 busy-fork 1 samples 3", 200, 300, exit_code=3)
 expect(locked_fork("") + " parent-works 40 samples 2 works 40 samples 2", 200, 300, exit_code=3)

@@ -83,6 +83,15 @@ static void busy_fork(void) {
   exit(status != 0);
 }
 
+// Each move makes the process's peak size read too high for a moment.
+static void *remap_forever(void *size) {
+  char *here = map((long)size, PRIVATE, -1), *there = here - 256 * MIB;  // Nothing is mapped there.
+  for (;;) {
+    check(mremap(here, (long)size, (long)size, MREMAP_MAYMOVE | MREMAP_FIXED, there) == there);
+    check(mremap(there, (long)size, (long)size, MREMAP_MAYMOVE | MREMAP_FIXED, here) == here);
+  }
+}
+
 static long microseconds_worked(pid_t process) {
   clockid_t clock;
   struct timespec time;
@@ -163,6 +172,7 @@ int main(int count, char **arguments) {
     STEP("load-code") dl_iterate_phdr(load_code, NULL);
     STEP("spin") spin(n);
     STEP("lock") check(mlockall(MCL_CURRENT | MCL_FUTURE) == 0);
+    STEP("remaps") start_thread(MIB, remap_forever, n * getpagesize());
     STEP("busy-fork") busy_fork();
     STEP("works") spin_while_working(getpid(), n);
     STEP("parent-works") spin_while_working(getppid(), n);
