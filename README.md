@@ -48,6 +48,7 @@ The two are told apart by how much of the program's code is resident, since a fo
 ## What it can't see
 - It samples, with a pause of 20 ms by default, so it can miss a briefer promise. The report gives the longest gap. A sample reads one process at a time, and takes about 0.1 s for 2,000 processes or 60,000 regions. The family runs on meanwhile, so a region that's moved just then can be counted twice in that sample, or not at all.
 - It only sees what's mapped, and not a detached segment, an unmapped tmpfs file, or the end of a shared object that nobody maps.
+- A tmpfs counts even if it's mounted during the run, or in a member's own mount namespace. But one that's mounted and detached again (`umount -l`) can be missed, if no sample finds it mapped while it's listed. Only the type `tmpfs` counts, and not `rootfs` or an overlay on one.
 - If /proc is mounted with `hidepid`, run it as root, or a set-uid process is missed without a warning.
 - The kernel merges neighboring regions, so two buffers may be listed as one. "Thread stack" is a guess from the guard page.
 

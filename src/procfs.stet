@@ -3,8 +3,9 @@ import io
 import system
 import ./borrowing { Code, Progress, advance, is_between }
 import ./family { Stat, parse_stat }
+import ./mounts { Mount, Mounts, parse_mounts }
 import ./sample { ProcessId, Sample, TooLarge }
-import ./smaps { Device, Malformed, Mapping }
+import ./smaps { Malformed, Mapping }
 
 // The kernel function in which a vfork sleeps, by its names in different versions and builds. Under
 // a tracer, it stops in the last one first.
@@ -16,9 +17,9 @@ const vfork_waits: List<Text> = [
 // every read of a borrower and none of its parent, or the other way round, this many times running.
 const peak_rounds = 16
 
-// Reads one sample after another, and remembers what they showed of children that haven't called
-// exec.
-pub type Sampler { tmpfs: List<Device>, children: Map<ProcessId, Progress> = Map() }
+// Reads one sample after another, and remembers what they showed of mounts, and of children that
+// haven't called exec.
+pub type Sampler { mounts: Mounts, children: Map<ProcessId, Progress> = Map() }
 
 // A sample, with a description of each process that had to be left out of it.
 pub data Reading { sample: Sample, unreadable: Map<ProcessId, Text> }
@@ -40,19 +41,14 @@ pub fn list_processes() -> List<Stat> {
 // This program's pid, as /proc knows it.
 pub fn own_pid() -> Int? { read_stat("/proc/self")?.id.pid }
 
-// The devices of the mounted file systems that are kept in memory.
-pub fn tmpfs_devices() -> List<Device> {
-  io.read("/proc/self/mountinfo").split('\n').filter_map(line => tmpfs_device(line))
-}
+// The file systems that this program can see.
+pub fn own_mounts() -> List<Mount> { parse_mounts(io.read("/proc/self/mountinfo")) }
 
-// Parses a line such as "26 24 0:25 / /dev/shm rw shared:3 - tmpfs shm rw".
-fn tmpfs_device(line: [u8]) -> Device? {
-  if not line.contains(" - tmpfs ") { return none }
-  (major, minor) = (try line.words().get(2)).cut(':')
-  Device { major: try major.parse_digits(10), minor: try minor?.parse_digits(10) }
+pub fn Sampler.new(at_start: [Mount]) -> Sampler {
+  var mounts = Mounts.new()
+  mounts.note(at_start)
+  Sampler { mounts }
 }
-
-pub fn Sampler.new(tmpfs: [Device]) -> Sampler { Sampler { tmpfs: copy tmpfs } }
 
 // `family` has parents before their children. `command` is the pid of the process that this program
 // started, which has nothing but this program's memory until it calls exec.
@@ -60,6 +56,7 @@ pub fn Sampler.read(edit self, family: [Stat], command: Int) -> Reading {
   members = family.filter(member => member.has_called_exec or member.id.pid != command)
   ids = Set.of(members.map(member => member.id))
   @children.retain((id, _) => ids.has(id))
+  @mounts.begin_sample()
 
   var reading = Reading { sample: Sample.new(), unreadable: Map() }
   var codes = Map<Int, Code>()
@@ -94,7 +91,11 @@ fn Sampler.add(edit self, edit reading: Reading, member: Stat, edit codes: Map<I
     code = Code.of(mappings)
     counts = not @may_borrow(member) or @is_distinct(member, code, codes)
     codes[member.id.pid] = code
-    if counts { reading.sample.add(member.id, member.name, mappings, @tmpfs) }
+    if counts {
+      @look_up_mounts(member.id.pid, mappings)
+      reading.sample.add(member.id, member.name, mappings, @mounts.tmpfs)
+    }
+
     counts
   } catch e {
     reason = match e {
@@ -105,6 +106,15 @@ fn Sampler.add(edit self, edit reading: Reading, member: Stat, edit codes: Map<I
 
     reading.unreadable[member.id] = "{member.name} (pid {member.id.pid}): {reason}"
     true
+  }
+}
+
+// This program's list lacks the mounts in other namespaces, and a process's own lacks those that
+// are outside its root.
+fn Sampler.look_up_mounts(edit self, pid: Int, mappings: [Mapping]) {
+  if @mounts.needs_list(mappings) { @mounts.note(own_mounts()) }
+  if @mounts.needs_list(mappings) {
+    @mounts.note(parse_mounts(read_from_process(pid, "mountinfo")))
   }
 }
 
@@ -212,22 +222,25 @@ fn read_stat(folder: Path) -> Stat? {
   parse_stat(line) else fail io.error("{folder}/stat", :invalid)
 }
 
-fn read_mappings(pid: Int) -> List<Mapping> {
-  contents = read_smaps("/proc/{pid}")
-  if not contents.is_empty() { return smaps.parse(contents) }
+fn read_mappings(pid: Int) -> List<Mapping> { smaps.parse(read_from_process(pid, "smaps")) }
+
+// Returns nothing if the process has exited.
+fn read_from_process(pid: Int, name: Str) -> List<u8> {
+  contents = read_from_thread("/proc/{pid}", name)
+  if not contents.is_empty() { return contents }
 
   // If only the first thread has exited, the memory is still there, and the others show it.
   for thread in list_threads(pid) {
-    thread_contents = read_smaps("/proc/{pid}/task/{thread}")
-    if not thread_contents.is_empty() { return smaps.parse(thread_contents) }
+    thread_contents = read_from_thread("/proc/{pid}/task/{thread}", name)
+    if not thread_contents.is_empty() { return thread_contents }
   }
 
   []
 }
 
-// Returns nothing if the process or thread has exited.
-fn read_smaps(folder: Path) -> List<u8> {
-  io.read("{folder}/smaps") catch e {
+// Returns nothing if the thread has exited.
+fn read_from_thread(folder: Path, name: Str) -> List<u8> {
+  io.read("{folder}/{name}") catch e {
     if read_stat(folder) is some(stat) and stat.has_memory { fail e }
     []
   }

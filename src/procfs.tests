@@ -1,7 +1,8 @@
 import system { FakeDisk }
 import tasks
 import ./fake_kernel { FakeKernel, Kernel }
-import ./fixtures { mib, not_yet_exec, smaps_file, stat_file, status_file }
+import ./smaps { Device }
+import ./fixtures { mib, name_of, not_yet_exec, smaps_file, stat_file, status_file }
 
 with Fs, Disk, FileInfo, FileControl = FakeDisk.new()
 
@@ -66,7 +67,71 @@ test "finds the file systems that are in memory" {
     """
 
   Fs.files["/proc/self/mountinfo"] = copy mounts.bytes
-  expect tmpfs_devices() == [Device { major: 0, minor: 25 }]
+  expect Sampler.new(own_mounts()).mounts.tmpfs == [Device { major: 0, minor: 25 }]
+}
+
+// Its only memory is a shared file of 16 MiB, on the device 0:40.
+fn add_file_mapper(pid: Int, name: Str = "/mnt/ring") {
+  add_process(pid, 1, 1)
+  smaps = "0-1000000 rw-s 0 00:28 5 {name}\nVmFlags: rd wr sh ms \n"
+  Fs.files["/proc/{pid}/smaps"] = copy smaps.bytes
+  for folder in ["self", "{pid}"] { set_mount(folder, none) }
+}
+
+// `kind` is the file system on that device, if `folder`'s list has it.
+fn set_mount(folder: Str, kind: Str?) {
+  var mounts = "22 1 254:0 / / rw - ext4 /dev/vda rw\n"
+  if kind is some(name) { mounts.add("31 22 0:40 / /mnt rw - {name} none rw\n") }
+  Fs.files["/proc/{folder}/mountinfo"] = copy mounts.bytes
+}
+
+fn next_totals(edit sampler: Sampler) -> (Int, Int) {
+  reading = sampler.read(list_processes(), command: 10)
+  expect reading.unreadable.is_empty()
+  (reading.sample.totals().observed / mib, reading.sample.totals().strict / mib)
+}
+
+test "a tmpfs that's mounted later counts, whichever list has it" {
+  add_file_mapper(10)
+  var sampler = Sampler.new(own_mounts())
+  expect next_totals(edit sampler) == (0, 0)
+
+  folder = each("self", "10", "10/task/12")
+  if folder == "10/task/12" {  // The first thread has exited.
+    io.remove("/proc/10/mountinfo")
+    for first in ["10", "10/task/10"] {
+      Fs.files["/proc/{first}/stat"] = stat_file(10, 1, size: 0, state: "Z")
+    }
+  }
+
+  set_mount(folder, "tmpfs")
+  expect next_totals(edit sampler) == (0, 16)
+}
+
+test "a tmpfs still counts once it's unmounted, until its number is reused" {
+  add_file_mapper(10)
+  set_mount("self", "tmpfs")
+  var sampler = Sampler.new(own_mounts())
+  set_mount("self", none)
+  expect next_totals(edit sampler) == (0, 16)
+  set_mount("self", "overlay")
+  expect next_totals(edit sampler) == (0, 0)
+  set_mount("self", "tmpfs")
+  expect next_totals(edit sampler) == (0, 16)
+}
+
+test "a process is named if its mounts are needed and can't be read" {
+  add_file_mapper(10)
+  Fs.denied = ["/proc/10/mountinfo"]
+  expect read_all().unreadable.values() == ["lift (pid 10): /proc/10/mountinfo: access is denied"]
+}
+
+test "a sample reads only as many lists of mounts as it needs" {
+  (name, lists) = each(("/mnt/ring", 1), ("/memfd:ring", 0), ("anon_inode:[io_uring]", 0))
+  for pid in 10..15 { add_file_mapper(pid, name) }
+  set_mount("self", "tmpfs")
+  _ = read_all()
+  expect Fs.read.calls.count(call => name_of(call.args.at).ends_with("/mountinfo")) == lists
 }
 
 test "a vfork's child adds nothing, unlike a fork's" {

@@ -100,7 +100,7 @@ fn sample_until_end(
     result.status is not :running and last Family.members returned members and members.is_empty()
   }
 
-  var sampler = procfs.Sampler.new(procfs.tmpfs_devices())
+  var sampler = procfs.Sampler.new(procfs.own_mounts())
   started = Clock.monotonic()
   var run = Run {}, pause = 0s
   loop {

@@ -50,8 +50,10 @@ expect("private 100 outlive 1000", 101, 101, 202)
 if Path("/proc/self/wchan").exists() and Path("/proc/thread-self/children").exists():
     expect("private 100 vfork 1000", 100, 100, 200)
 
-moment = measure("memfd 60 workers 2 sleep 1000")["worst_moment"]
-assert (moment["shared_observed_bytes"], moment["shared_strict_only_bytes"]) == (0, 60 * MIB), moment
+for file in ["memfd", "tmpfs"]:
+    moment = measure(f"{file} 60 workers 2 sleep 1000")["worst_moment"]
+    shared = (moment["shared_observed_bytes"], moment["shared_strict_only_bytes"])
+    assert shared == (0, 60 * MIB), moment
 
 # The largest buffer is filled after it's reserved, so the stacks and the other buffer come first.
 ranked = measure("shared 40 threads 8 private 100 sleep 300 touch 100 sleep 1000")["reservations"]

@@ -29,6 +29,11 @@ static char *map(long size, int flags, int file) {
   return memory;
 }
 
+static void map_file(long size, int file) {
+  check(ftruncate(file, size) == 0);
+  map(size, MAP_SHARED, file);
+}
+
 static void *idle(void *milliseconds) {
   usleep((long)milliseconds * 1000);
   return NULL;
@@ -139,11 +144,8 @@ int main(int count, char **arguments) {
     STEP("noreserve") map(size, PRIVATE | MAP_NORESERVE, -1);
     STEP("inaccessible") check(mmap(NULL, size, PROT_NONE, PRIVATE, -1, 0) != MAP_FAILED);
     STEP("shared") map(size, MAP_SHARED | MAP_ANONYMOUS, -1);
-    STEP("memfd") {
-      int file = memfd_create("ring", 0);
-      check(ftruncate(file, size) == 0);
-      map(size, MAP_SHARED, file);
-    }
+    STEP("memfd") map_file(size, memfd_create("ring", 0));
+    STEP("tmpfs") map_file(size, open("/dev/shm", O_TMPFILE | O_RDWR, 0600));
     STEP("sysv") {
       int id = shmget(IPC_PRIVATE, size, 0600);
       check(shmat(id, NULL, 0) != (void *)-1);
