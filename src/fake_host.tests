@@ -3,12 +3,13 @@ import exec { FakeExec, Script, Scripts }
 import sim
 import system { At }
 import unix
-import ./fixtures { list_files, name_of, smaps_file, stat_file }
+import ./fixtures { list_files, name_of, not_yet_exec, smaps_file, stat_file }
 
 with Exec, Scripts = FakeExec.new()
 
-pub const tool = 4242  // FakeProcess's own pid.
-pub const command = 10
+pub const tool = 4242                     // FakeProcess's own pid.
+pub const command = unix.first_child_pid  // What FakeExec gives its first child.
+const tool_size = 400
 
 // Times are since the host was made, and sizes are in MiB.
 pub data Life {
@@ -17,6 +18,7 @@ pub data Life {
   size: Int = 1,
   from: Duration = 1ms,  // Whatever is there from 0s was there before the tool.
   until: Duration = 1h,
+  loads_at: Duration = 0s,  // When it calls exec. Until then it has the tool's memory.
   is_hidden: Bool = false,
   ignores_term: Bool = false,
 }
@@ -96,15 +98,17 @@ fn FakeHost.files(self) -> Map<Text, List<u8>> {
   files["/proc/self/mountinfo"] = []
   for name in ["self", "{tool}"] {
     files["/proc/{name}/stat"] = stat_file(tool, 1)
-    files["/proc/{name}/smaps"] = smaps_file(400)
+    files["/proc/{name}/smaps"] = smaps_file(tool_size)
   }
 
   now = Clock.monotonic() - @started
   alive = @lives.filter(life => life.from <= now < life.until)
   for life in alive {
     is_orphan = life.parent > 1 and not alive.any(other => other.pid == life.parent)
-    files["/proc/{life.pid}/stat"] = stat_file(life.pid, if is_orphan { tool } else { life.parent })
-    files["/proc/{life.pid}/smaps"] = smaps_file(life.size)
+    (flags, size) = if now < life.loads_at { (not_yet_exec, tool_size) } else { (0, life.size) }
+    parent = if is_orphan { tool } else { life.parent }
+    files["/proc/{life.pid}/stat"] = stat_file(life.pid, parent, flags)
+    files["/proc/{life.pid}/smaps"] = smaps_file(size)
   }
 
   files

@@ -42,6 +42,14 @@ test "a process that can't be read is named" {
   expect read_all().unreadable.values() == ["lift (pid 10): /proc/10/smaps: access is denied"]
 }
 
+test "a process that's hidden during a sample isn't taken to have exited" {
+  add_process(10, 1, 3)
+  members = list_processes()
+  Fs.denied = ["/proc/10/smaps", "/proc/10/stat"]
+  var sampler = Sampler.new([])
+  expect sampler.read(members, command: 10).unreadable.size == 1
+}
+
 test "a kernel without the accounting flags isn't taken to promise nothing" {
   add_process(10, 1, 3)
   Fs.files["/proc/10/smaps"] = copy "0-1000 rw-p 0 00:00 0\nRss: 0 kB\n".bytes
@@ -144,7 +152,8 @@ test "a vfork's child adds nothing, unlike a fork's" {
   Fs.files["/proc/10/task/10/wchan"] = copy "do_wait".bytes
   expect read_all().sample.totals().observed == 9 * mib
 
-  Fs.files["/proc/10/task/10/wchan"] = copy "kernel_clone".bytes
+  wait = each("kernel_clone", "_do_fork", "do_fork", "wait_for_vfork_done", "ptrace_stop")
+  Fs.files["/proc/10/task/10/wchan"] = copy wait.bytes
   expect read_all().sample.processes.map(process => process.id.pid) == [10, 11]
 }
 
@@ -188,6 +197,32 @@ test "a busy fork counts at once if its peak size isn't its parent's" {
   Fs.files["/proc/10/status"] = copy "Name:\tlift\n".bytes
   Fs.files[each("/proc/10/status", "/proc/10/task/12/status")] = status_file(1000)
   expect read_all().sample.totals().observed == total * mib
+}
+
+test "a parent's peak size is no sign once it has loaded another program" {
+  add_busy_lookalike(100)
+  Fs.files["/proc/10/status"] = status_file(8)
+  Fs.files["/proc/11/status"] = status_file(1000)
+  child = list_processes()[1]
+  code = Code.of(read_mappings(10))
+  expect peak_differs(child, code)
+  Fs.files["/proc/10/smaps"] = smaps_file(1).replace("00 7", "00 8")
+  expect not peak_differs(child, code)
+}
+
+test "a borrower's data may come and go between two reads" {
+  before = Code.of(smaps.parse(smaps_file(3)))
+  touched = Code.of(smaps.parse(smaps_file(3).replace("Rss: 0 kB", "Rss: 8 kB")))
+  expect not touched.is_apart_from(before, before)
+}
+
+test "busy forks each count after their parent has exited" {
+  for (pid, code) in [(11, 400), (12, 64)] {
+    Fs.files["/proc/{pid}/stat"] = stat_file(pid, 1, not_yet_exec, state: "R")
+    Fs.files["/proc/{pid}/smaps"] = smaps_file(3, code)
+  }
+
+  expect read_all().sample.totals().observed == 6 * mib
 }
 
 test "a peak size that can't be read is no sign of a fork" {

@@ -124,3 +124,18 @@ test "a stranger's child stays a stranger once the tool has adopted it" {
   expect outcome.run.peaks.strict.bytes == mib
   expect outcome.signaled == [(command, :term)]
 }
+
+test "the tool's own memory isn't counted while the command borrows it" {
+  run = watch_lives([Life { pid: command, size: 3, loads_at: 150ms, until: 250ms }]).run
+  expect run.peaks.strict.bytes == 3 * mib
+}
+
+test "nothing is started if the pids in /proc are another namespace's" {
+  Process.own_pid = 7
+  with Fs, ProcessControl = FakeHost.new([]) {
+    schedule = Schedule { interval: 1s, time_limit: forever }
+    expect watch(exec.any_program("lift", []), schedule) fails error.Error { .. }
+  }
+
+  expect Exec.spawn never called and Exec.standard_stream never called
+}
