@@ -50,9 +50,25 @@ pub fn Sampler.new(at_start: [Mount]) -> Sampler {
   Sampler { mounts }
 }
 
+spec fn Reading.has(self, id: ProcessId) -> Bool {
+  @unreadable.has(id) or any process in @sample.processes { process.id == id }
+}
+
 // `family` has parents before their children. `command` is the pid of the process that this program
 // started, which has nothing but this program's memory until it calls exec.
 pub fn Sampler.read(edit self, family: [Stat], command: Int) -> Reading {
+  // Only a child that hasn't called exec is ever left out without a word.
+  claim every member in family {
+    if member.has_called_exec { result.has(member.id) }
+  }
+
+  // Nobody else is counted, and nor is the command while it has this program's memory.
+  claim every process in result.sample.processes {
+    any member in family {
+      member.id == process.id and (member.has_called_exec or member.id.pid != command)
+    }
+  }
+
   members = family.filter(member => member.has_called_exec or member.id.pid != command)
   ids = Set.of(members.map(member => member.id))
   @children.retain((id, _) => ids.has(id))
@@ -61,7 +77,17 @@ pub fn Sampler.read(edit self, family: [Stat], command: Int) -> Reading {
   var reading = Reading { sample: Sample.new(), unreadable: Map() }
   var codes = Map<Int, Code>()
   var left_out = List<Stat>()
-  for member in members {
+  for at, member in members {
+    invariant every done in members[..at] {
+      if done.has_called_exec { reading.has(done.id) }
+    }
+
+    invariant every process in reading.sample.processes {
+      any known in members { known.id == process.id }
+    }
+
+    invariant every skipped in left_out { members.has(skipped) }
+
     if not @add(edit reading, member, edit codes) { left_out.push(member) }
   }
 
@@ -71,6 +97,14 @@ pub fn Sampler.read(edit self, family: [Stat], command: Int) -> Reading {
   // These are read again, since they may have got their own memory only after the first read. But
   // if a parent has just exited, what it leaves to its child is in this sample already.
   for member in left_out {
+    invariant every done in members {
+      if done.has_called_exec { reading.has(done.id) }
+    }
+
+    invariant every process in reading.sample.processes {
+      any known in members { known.id == process.id }
+    }
+
     if not @may_borrow(member) and has_memory(member.parent) {
       _ = @add(edit reading, member, edit codes)
     }
@@ -86,6 +120,17 @@ fn Sampler.may_borrow(self, member: Stat) -> Bool {
 // Returns false if the member is left out because its memory may be borrowed. `codes` has those of
 // the members that this sample has read so far, by pid.
 fn Sampler.add(edit self, edit reading: Reading, member: Stat, edit codes: Map<Int, Code>) -> Bool {
+  claim if member.has_called_exec { result }
+  claim if result { reading.has(member.id) }
+  claim every id: ProcessId {
+    if (old reading).has(id) { reading.has(id) }
+  }
+
+  claim every process in reading.sample.processes {
+    process.id == member.id
+      or any earlier in (old reading).sample.processes { earlier.id == process.id }
+  }
+
   {
     mappings = read_mappings(member.id.pid)
     code = Code.of(mappings)

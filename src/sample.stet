@@ -88,6 +88,8 @@ pub fn Sample.add(edit self, id: ProcessId, name: Str, mappings: [Mapping], tmpf
     added.id == id and added.fork_cost() == mappings.sum(mapping => copied_bytes(mapping, tmpfs))
   }
 
+  claim if fails { @processes == old @processes }
+
   // Each shared object that it maps is there, and is large enough.
   claim if succeeds {
     every mapping in mappings { is_covered(mapping, @objects, tmpfs) }

@@ -46,6 +46,9 @@ pub fn watch(command: Command, schedule: Schedule) -> Run {
       and any member in members { member.id.pid == pid and member.id.start_time == start_time }
   }
 
+  // A family that hasn't finished is told to stop, even after a failure.
+  claim start never returned _ or (succeeds and result.ending is :finished) or Family.stop called
+
   claim never uses ProcessControl except [ProcessControl.signal_exact]
 
   var family = Family.adopt()
