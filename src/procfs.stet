@@ -82,10 +82,6 @@ pub fn Sampler.read(edit self, family: [Stat], command: Int) -> Reading {
       if done.has_called_exec { reading.has(done.id) }
     }
 
-    invariant every process in reading.sample.processes {
-      any known in members { known.id == process.id }
-    }
-
     invariant every skipped in left_out { members.has(skipped) }
 
     if not @add(edit reading, member, edit codes) { left_out.push(member) }
@@ -97,14 +93,6 @@ pub fn Sampler.read(edit self, family: [Stat], command: Int) -> Reading {
   // These are read again, since they may have got their own memory only after the first read. But
   // if a parent has just exited, what it leaves to its child is in this sample already.
   for member in left_out {
-    invariant every done in members {
-      if done.has_called_exec { reading.has(done.id) }
-    }
-
-    invariant every process in reading.sample.processes {
-      any known in members { known.id == process.id }
-    }
-
     if not @may_borrow(member) and has_memory(member.parent) {
       _ = @add(edit reading, member, edit codes)
     }

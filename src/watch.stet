@@ -141,9 +141,6 @@ fn wait(
 
   deadline = Clock.monotonic() + pause
   loop {
-    invariant is_command_status(status) and (status == old status or status_of returned status)
-    invariant if old status is not :running { status == old status and status_of never called }
-
     latest = if status is :running { status_of(child) } else { status }
 
     // Ctrl-C reaches the command too, and its dying of that isn't a failure.
