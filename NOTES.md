@@ -1,7 +1,8 @@
 # Notes
 
 ## Open questions about the spec
-- **Are rules 7 and 8 worth a C library?** /proc never says outright whether two processes share their memory, which leaves the rare exceptions under "Children that borrow memory" in README.md. `kcmp(2)` does say, where the kernel has it and no container forbids it. But calling it takes a trusted C library, which package.stet's limits don't cover, and which has to be shipped beside the program. We read /proc alone.
+- **Are rules 7 and 8 worth a C library?** /proc never says outright whether two processes share their memory, which leaves the rare exceptions under "Children that borrow memory" in README.md. The one that can give a wrong `fits` is a brief, busy fork with just its parent's resident code and peak size. `kcmp(2)` does say, where the kernel has it and no container forbids it. But calling it takes a trusted C library, which package.stet's limits don't cover, and which has to be shipped beside the program. We read /proc alone.
+- **Is rule 6 worth a second process?** If the tool inherits a child from a shell, and that starts a daemon between two samples, the daemon is taken for one of the family's. The tool could avoid that by running a copy of itself, which has no children, and passing signals on to it. We keep to one process.
 
 ## Rules that must always hold
 1. A region that the kernel flags as accounted counts in full, even if it was never touched.

@@ -50,15 +50,46 @@ The two are told apart by how much of the program's code is resident, since a fo
 - It only sees what's mapped, and not a detached segment, an unmapped tmpfs file, or the end of a shared object that nobody maps.
 - A tmpfs counts even if it's mounted during the run, or in a member's own mount namespace. But one that's mounted and detached again (`umount -l`) can be missed, if no sample finds it mapped while it's listed. Only the type `tmpfs` counts, and not `rootfs` or an overlay on one.
 - If /proc is mounted with `hidepid`, run it as root, or a set-uid process is missed without a warning.
+- A child that the tool inherits from a shell that `exec`s it is a stranger, and so is all below it. But if a stranger starts a process that's orphaned before a sample has seen it, as a daemon may be, that one passes for a member, and is counted and stopped.
 - The kernel merges neighboring regions, so two buffers may be listed as one. "Thread stack" is a guess from the guard page.
 
 ## What's proved and what's tested
-Proved, for the regions that were read and for sums that don't overflow:
-- A region with the accounting flag is classed as observed, and a private one without it never is.
-- A process's totals have each of its own charged regions once, in full. A shared object is at least as large as any mapping of it, and mapping it again only enlarges it to where that mapping ends.
-- The observed total is the sum of just the regions and objects classed as observed.
-- The launch total is the strict total plus the costliest fork.
-- Recording a sample leaves each peak at the higher of its old value and that sample's total, and keeps every process that was found unreadable.
-- The verdict is `fits` only if all three peaks are within the limit, the command didn't fail, no process was found unreadable, and there were two samples or more. It's `over` exactly when the strict peak is above the limit.
+The proofs start from what was read from /proc, and end at the exit code and the values that the reports are given. They cover sums that don't overflow. An overflow is checked for at run time, and ends the tool without a verdict.
 
-Only tested: reading /proc, finding and stopping the family, telling borrowed memory from a process's own, classing regions that have no flag, telling shared objects apart, what a fork copies, the ranking, and the printed reports. The totals are compared with a model that counts pages, with a fake kernel that starts children between any two reads, and with real processes of known sizes. The scripts for those need Python and a C compiler. `slow/launches.sh out/promised` repeats the real launches many times.
+**The totals**
+- A region with the accounting flag is classed as observed, and a private one without it never is. Private writable `MAP_NORESERVE` memory and shared files on a known tmpfs are charged, unless they're huge or droppable pages, but aren't observed without the flag.
+- A process's totals have each of its own charged regions once, in full. Its fork costs all of those that aren't marked `MADV_DONTFORK`, and no shared object.
+- A shared object is at least as large as any mapping of it, and mapping it again only enlarges it to where that mapping ends. It's observed exactly if one of its mappings is. Mappings with different devices or inodes are never one object.
+- The observed total is the sum of just the regions and objects classed as observed. The launch total is the strict total plus the costliest fork.
+- A device counts as a tmpfs exactly if the latest list of mounts that had it said so.
+
+Only tested: parsing /proc, recognizing the other kinds of shared memory, that like mappings are one object, and when the mounts are read again. A tmpfs that's mounted later is tested only on a fake /proc.
+
+**The worst moment**
+- Recording a sample leaves each peak at the higher of its old value and that sample's total, with the time of the first sample that reached it.
+- The worst moment is the first sample at the launch peak. The reservations that are ranked are all in that sample, and add up to all of it. The ranking has the most unused first, and has a group for each reservation with room to spare.
+
+Only tested: measuring the time, how much of a reservation is unused, each group's numbers, and both printed reports.
+
+**The verdict**
+- Every sample that's read is recorded, with each process that it couldn't read.
+- Once the loop has taken in the command's exit status, the run keeps it. It takes in any that it sees, unless a signal ends the run. A run only counts as finished once the command has ended and a look has found no members.
+- The verdict is `fits` only if all three peaks are within the limit, the command didn't fail, no process was found unreadable, and there were two samples or more. It's `over` exactly when the strict peak is above the limit.
+- After a run, the exit code is 0 only if every sample was within `--limit`, none found a process unreadable, and the run's status isn't a failure.
+
+Only tested: the other exit codes, the schedule, and that a failure is seen before a later signal.
+
+**The family**
+- Of the processes that were listed, the family is just those whose line of parents reaches the tool without passing through a stranger. No other is sampled or signaled.
+- Each member that has called `exec` is in the sample, or is named as unreadable.
+
+Only tested: listing the processes, knowing which are strangers and which is the command, that no process is in a sample twice, and that stopping the family works.
+
+**Borrowed memory**
+- Resident code tells a child from its parent exactly if some region's isn't between the parent's readings before and after.
+- By what it and its parent's thread are seen to do, a borrower never comes to count, however often it's looked at. That assumes that the thread is seen to be in `vfork` and gains under 3 ticks of processor time there, and that once the child begins to leave, it doesn't sleep, gains under 3 ticks, and isn't blocked after 1 s.
+- Once that thread is seen elsewhere or has gained 3 ticks, a fork counts from the first look that finds it asleep, 3 ticks further on, or blocked 1 s later.
+
+Only tested: that the kernel behaves so, finding that thread, comparing peak sizes, children whose parent has exited, and putting these signs together. The exceptions are under "Children that borrow memory".
+
+The tests compare the totals with a model that counts pages, with a fake kernel that starts children between any two reads, and with real processes of known sizes. The sampling loop also runs on a simulated clock. The scripts need Python and a C compiler. `test/lookalikes.py` holds a static, locked program to the bounds for a busy fork, and is skipped without a static C library or the right to lock 150 MiB. `slow/launches.sh out/promised` repeats the real launches many times.
