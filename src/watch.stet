@@ -50,6 +50,7 @@ pub fn watch(command: Command, schedule: Schedule) -> Run {
   claim start never returned _ or (succeeds and result.ending is :finished) or Family.stop called
 
   claim never uses ProcessControl except [ProcessControl.signal_exact]
+  claim never uses Exec.signal_adopted
 
   var family = Family.adopt()
   sockets.receive_signals([:int, :term, :hup], signals => {
