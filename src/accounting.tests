@@ -28,6 +28,19 @@ test "strict accounting ignores MAP_NORESERVE" {
   expect charge("00:00 0", "mr mw me nr") == none
 }
 
+test "a MAP_NORESERVE table is still charged once it's filled and made read-only" {
+  (anonymous, swap, expected) =
+    each((8, 0, some(Charge.strict_only)), (0, 8, some(Charge.strict_only)), (0, 0, none))
+  sealed = smaps.parse("""
+    1000-9000 r--p 0 00:00 0
+    Anonymous: {anonymous} kB
+    Swap: {swap} kB
+    VmFlags: rd mr mw me nr
+    """)
+
+  expect charge_of(sealed[0], tmpfs) == expected
+}
+
 test "huge and droppable pages are never charged" {
   expect charge("00:00 0", "rd wr mr mw me nr wf dd dp") == none
   expect charge("00:0f 9 /anon_hugepage (deleted)", "rd wr mr mw me de nr ht") == none

@@ -41,6 +41,7 @@ def expect(steps, observed, strict, launch, processes=1):
 expect("private 100 inaccessible 500 sleep 1000", 100, 100, 200)
 expect("private 20 unforked 100 sleep 1000", 120, 120, 140)
 expect("noreserve 100 sleep 1000", 0, 100, 200)
+expect("noreserve 100 touch 1 seal 100 " * 3 + "sleep 1000", 0, 300, 600)
 expect("private 30 shared 50 sysv 70 workers 3 sleep 1000", 240, 240, 270, processes=4)
 expect("private 100 sleep 1000 free 100 private 10 sleep 200", 100, 100, 200)
 expect("daemon 1 sleep 200 private 100 sleep 1000", 100, 100, 200)

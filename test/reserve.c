@@ -139,9 +139,10 @@ int main(int count, char **arguments) {
     long n = atol(arguments[at + 1]), size = n * MIB;
     STEP("private") last = map(size, PRIVATE, -1);
     STEP("touch") memset(last, 1, size);
+    STEP("seal") check(mprotect(last, size, PROT_READ) == 0);
     STEP("free") munmap(last, size);
     STEP("unforked") check(madvise(map(size, PRIVATE, -1), size, MADV_DONTFORK) == 0);
-    STEP("noreserve") map(size, PRIVATE | MAP_NORESERVE, -1);
+    STEP("noreserve") last = map(size, PRIVATE | MAP_NORESERVE, -1);
     STEP("inaccessible") check(mmap(NULL, size, PROT_NONE, PRIVATE, -1, 0) != MAP_FAILED);
     STEP("shared") map(size, MAP_SHARED | MAP_ANONYMOUS, -1);
     STEP("memfd") map_file(size, memfd_create("ring", 0));
