@@ -16,6 +16,7 @@
 #include <unistd.h>
 
 #define MIB (1L << 20)
+#define REGION (100 * MIB)  // For the steps whose number is a protection, and not a size.
 #define PRIVATE (MAP_PRIVATE | MAP_ANONYMOUS)
 #define STEP(name) if (strcmp(step, name) == 0)
 
@@ -133,6 +134,7 @@ static int load_code(struct dl_phdr_info *object, size_t size, void *unused) {
 
 int main(int count, char **arguments) {
   char *last = NULL;
+  int region_flags = MAP_PRIVATE;
   pid_t shell = getppid();
   for (int at = 1; at + 1 < count; at += 2) {
     char *step = arguments[at];
@@ -144,6 +146,12 @@ int main(int count, char **arguments) {
     STEP("unforked") check(madvise(map(size, PRIVATE, -1), size, MADV_DONTFORK) == 0);
     STEP("noreserve") last = map(size, PRIVATE | MAP_NORESERVE, -1);
     STEP("inaccessible") check(mmap(NULL, size, PROT_NONE, PRIVATE, -1, 0) != MAP_FAILED);
+    STEP("unreserved") region_flags |= n ? MAP_NORESERVE : 0;
+    STEP("region") last = mmap(NULL, REGION, n, region_flags | MAP_ANONYMOUS, -1, 0);
+    STEP("file-region") last = mmap(NULL, REGION, n, region_flags, open(arguments[0], O_RDONLY), 0);
+    STEP("protect") check(mprotect(last, REGION, n) == 0);
+    STEP("read") ((volatile char *)last)[n];
+    STEP("write") last[n] = 1;
     STEP("shared") map(size, MAP_SHARED | MAP_ANONYMOUS, -1);
     STEP("memfd") map_file(size, memfd_create("ring", 0));
     STEP("tmpfs") map_file(size, open("/dev/shm", O_TMPFILE | O_RDWR, 0600));
