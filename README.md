@@ -48,6 +48,7 @@ The two are told apart by how much of the program's code is resident, since a fo
 ## What it can't see
 - It samples, with a pause of 20 ms by default, so it can miss a briefer promise. The report gives the longest gap. A sample reads one process at a time, and takes about 0.1 s for 2,000 processes or 60,000 regions. The family runs on meanwhile, so a region that's moved just then can be counted twice in that sample, or not at all.
 - It only sees what's mapped, and not a detached segment, an unmapped tmpfs file, or the end of a shared object that nobody maps.
+- Strict accounting can keep charging for a `MAP_NORESERVE` region that was once writable. The tool counts one that's been written and made read-only, but not one that has no written pages left, or has been closed with `PROT_NONE`.
 - A tmpfs counts even if it's mounted during the run, or in a member's own mount namespace. But one that's mounted and detached again (`umount -l`) can be missed, if no sample finds it mapped while it's listed. Only the type `tmpfs` counts, and not `rootfs` or an overlay on one.
 - If /proc is mounted with `hidepid`, run it as root, or a set-uid process is missed without a warning.
 - A child that the tool inherits from a shell that `exec`s it is a stranger, and so is all below it. But if a stranger starts a process that's orphaned before a sample has seen it, as a daemon may be, that one passes for a member, and is counted and stopped.
@@ -57,7 +58,7 @@ The two are told apart by how much of the program's code is resident, since a fo
 The proofs start from what was read from /proc, and end at the exit code and the values that the reports are given. They cover sums that don't overflow. An overflow is checked for at run time, and ends the tool without a verdict.
 
 **The totals**
-- A region with the accounting flag is classed as observed, and a private one without it never is. Private writable `MAP_NORESERVE` memory and shared files on a known tmpfs are charged, unless they're huge or droppable pages, but aren't observed without the flag.
+- A region with the accounting flag is classed as observed, and a private one without it never is. Private `MAP_NORESERVE` memory that's writable, or readable with written pages, and shared files on a known tmpfs are charged, unless they're huge or droppable pages, but aren't observed without the flag.
 - A process's totals have each of its own charged regions once, in full. Its fork costs all of those that aren't marked `MADV_DONTFORK`, and no shared object.
 - A shared object is at least as large as any mapping of it, and mapping it again only enlarges it to where that mapping ends. It's observed exactly if one of its mappings is. Mappings with different devices or inodes are never one object.
 - The observed total is the sum of just the regions and objects classed as observed. The launch total is the strict total plus the costliest fork.

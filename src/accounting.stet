@@ -26,9 +26,13 @@ pub fn charge_of(mapping: Mapping, tmpfs: [Device]) -> Charge? {
   claim if mapping.has(:accounted) { result == :observed }
   claim if result == :observed { mapping.has(:accounted) or mapping.has(:may_share) }
 
-  // Ordinary writable memory that slipped past the kernel by MAP_NORESERVE is never free.
-  claim if mapping.has(:no_reserve) and mapping.has(:writable) and not mapping.has(:may_share) {
-    result is not none or mapping.has(:huge_tlb) or mapping.has(:droppable)
+  // Ordinary memory that slipped past the kernel by MAP_NORESERVE is never free, if the process can
+  // write it, or can read what it wrote there.
+  claim if mapping.has(:no_reserve) and not mapping.has(:may_share) {
+    if mapping.has(:writable)
+        or (mapping.is_accessible and mapping.anonymous + mapping.swapped > 0) {
+      result is not none or mapping.has(:huge_tlb) or mapping.has(:droppable)
+    }
   }
 
   // Nor is a shared file on a tmpfs. But the kernel hasn't charged for either yet.
@@ -46,7 +50,8 @@ pub fn charge_of(mapping: Mapping, tmpfs: [Device]) -> Charge? {
   if mapping.has(:huge_tlb) or mapping.has(:droppable) { return none }
 
   if not mapping.has(:may_share) {
-    return if mapping.has(:no_reserve) and mapping.has(:writable) { :strict_only } else { none }
+    is_promised = mapping.has(:writable) or is_sealed(mapping)
+    return if mapping.has(:no_reserve) and is_promised { :strict_only } else { none }
   }
 
   // The kernel keeps the accounting flag on these objects, where smaps doesn't show it.
@@ -54,6 +59,13 @@ pub fn charge_of(mapping: Mapping, tmpfs: [Device]) -> Charge? {
     :anonymous | :system_v => if mapping.has(:no_reserve) { :strict_only } else { :observed }
     :memory_file => :strict_only
   }
+}
+
+// A private region stays charged once it's been written, whatever its permissions become. But one
+// that's closed altogether merges with the address space around it, which may be terabytes that
+// were never promised.
+fn is_sealed(mapping: Mapping) -> Bool {
+  mapping.is_accessible and (mapping.anonymous > 0 or mapping.swapped > 0)
 }
 
 // Returns none for a private region, and for a shared one that can't be told from others.

@@ -41,6 +41,11 @@ test "a MAP_NORESERVE table is still charged once it's filled and made read-only
   expect charge_of(sealed[0], tmpfs) == expected
 }
 
+test "reserved address space isn't charged for a page that was left in it" {
+  reserved = smaps.parse("0-10000000000 ---p 0 00:00 0\nAnonymous: 4 kB\nVmFlags: mr mw me nr\n")
+  expect charge_of(reserved[0], tmpfs) == none
+}
+
 test "huge and droppable pages are never charged" {
   expect charge("00:00 0", "rd wr mr mw me nr wf dd dp") == none
   expect charge("00:0f 9 /anon_hugepage (deleted)", "rd wr mr mw me de nr ht") == none

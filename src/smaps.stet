@@ -26,6 +26,7 @@ pub data Mapping {
   name: Text = "",
   resident: Size = 0,
   proportional: Size = 0,  // The resident pages, each divided by the number of its mappings.
+  anonymous: Size = 0,     // The resident pages that aren't a file's.
   swapped: Size = 0,
   flags: List<Flag> = [],
 }
@@ -57,6 +58,7 @@ pub fn parse(contents: [u8]) -> List<Mapping> {
     if not key.ends_with(":") { fail Malformed {} }
     if key == "Rss:".bytes { mapping.resident = parse_kilobytes(value) }
     if key == "Pss:".bytes { mapping.proportional = parse_kilobytes(value) }
+    if key == "Anonymous:".bytes { mapping.anonymous = parse_kilobytes(value) }
     if key == "Swap:".bytes { mapping.swapped = parse_kilobytes(value) }
     if key == "VmFlags:".bytes {
       mapping.flags = Flag.all.filter(flag => value.words().any(code => code == flag.code.bytes))
