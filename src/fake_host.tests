@@ -16,9 +16,10 @@ pub data Life {
   pid: Int,
   parent: Int = tool,
   size: Int = 1,
-  from: Duration = 1ms,  // Whatever is there from 0s was there before the tool.
+  from: Duration = 1ms,  // Any but the command that is there from 0s was there before the tool.
   until: Duration = 1h,
   loads_at: Duration = 0s,  // When it calls exec. Until then it has the tool's memory.
+  exits_at: Duration = 1h,  // From then on it shows no memory, while the kernel frees its pages.
   is_hidden: Bool = false,
   ignores_term: Bool = false,
 }
@@ -102,13 +103,17 @@ fn FakeHost.files(self) -> Map<Text, List<u8>> {
   }
 
   now = Clock.monotonic() - @started
-  alive = @lives.filter(life => life.from <= now < life.until)
+  has_started = Exec.spawn.calls.size > 0
+  alive =
+    @lives.filter(life => life.from <= now < life.until and (has_started or life.pid != command))
   for life in alive {
     is_orphan = life.parent > 1 and not alive.any(other => other.pid == life.parent)
     (flags, size) = if now < life.loads_at { (not_yet_exec, tool_size) } else { (0, life.size) }
     parent = if is_orphan { tool } else { life.parent }
     files["/proc/{life.pid}/stat"] = stat_file(life.pid, parent, flags)
-    files["/proc/{life.pid}/smaps"] = smaps_file(size)
+    for folder in ["/proc/{life.pid}", "/proc/{life.pid}/task/{life.pid}"] {
+      files["{folder}/smaps"] = if now < life.exits_at { smaps_file(size) } else { [] }
+    }
   }
 
   files

@@ -4,7 +4,7 @@ import system { FakeDisk }
 import unix { FakeProcess }
 import ./fake_host { FakeHost, Host, Life, command, prepare_command }
 import ./fixtures { mib }
-import ./verdict { Ending }
+import ./verdict { Ending, Verdict }
 
 with Exec, Scripts = FakeExec.new(),
   Net = FakeStreams.new(),
@@ -48,6 +48,12 @@ test "the last sample counts when the time is up" {
 
   expect run.peaks.strict.bytes == 51 * mib and run.peaks.strict.at == 250ms
   expect run.status == :running and run.ending == :time_up
+}
+
+test "a run is too short if its later samples only find the command exiting" {
+  (exits_at, verdict) = each((90ms, Verdict.unknown), (110ms, Verdict.fits))
+  run = watch_lives([Life { pid: command, from: 0s, exits_at, until: each(150ms, 350ms) }]).run
+  expect run.unreadable.is_empty() and run.verdict(1000 * mib) == verdict
 }
 
 test "a process that one sample couldn't read is remembered" {
