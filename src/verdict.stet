@@ -13,7 +13,7 @@ pub data Run {
   status: Status = :running,
   ending: Ending = :finished,
   duration: Duration = 0s,
-  sample_count: Int = 0,
+  sample_count: Size = 0,
   longest_gap: Duration = 0s,
   unreadable: Map<ProcessId, Text> = Map(),  // The processes left out of a sample, and why.
 }
@@ -43,6 +43,12 @@ pub fn Run.record(edit self, take sample: Sample, unreadable: Map<ProcessId, Tex
     identical(@peaks.worst, old sample) and @peaks.launch.at == @duration
   }
 
+  // A run is long enough once a sample after the first has found someone's memory, or someone who
+  // can't be read.
+  claim @is_too_short()
+    == ((old self).is_too_short()
+      and (old @sample_count == 0 or ((old sample).totals().strict == 0 and unreadable.is_empty())))
+
   // A later sample never hides a process that couldn't be read.
   claim every id, _ in unreadable { @unreadable.has(id) }
   claim every id, _ in old @unreadable { @unreadable.has(id) }
@@ -67,7 +73,7 @@ pub fn Run.verdict(self, limit: Int) -> Verdict {
     0 < @peaks.observed.bytes <= limit
       and @peaks.strict.bytes <= limit
       and @peaks.launch.bytes <= limit
-      and @sample_count >= 2
+      and not @is_too_short()
       and @unreadable.is_empty()
       and @status is :running | :exited(0)
   }
@@ -77,7 +83,7 @@ pub fn Run.verdict(self, limit: Int) -> Verdict {
   claim if result is :over_at_launch { @peaks.launch.bytes > limit }
   claim if result is :unknown {
     @peaks.observed.bytes == 0
-      or @sample_count < 2
+      or @is_too_short()
       or not @unreadable.is_empty()
       or @status is not (:running | :exited(0))
   }
