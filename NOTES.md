@@ -27,6 +27,7 @@
 - If a parent exits while children borrow its memory, that memory counts for one of them.
 - A shared region with no inode can't be identified, so it counts each time it's mapped.
 - Huge TLB pages and droppable pages don't count, unless they have the accounting flag.
+- A run is too short unless a sample after the first finds some memory, or a process that can't be read.
 - An incomplete run is still `over` if its strict peak is. Otherwise it's `unknown`.
 - Only the command's own exit status can fail a run, and not its descendants'. Being stopped by `--for` or a signal isn't a failure. A command that ends within 20 ms before a signal, or during the sample before it, is taken to have been stopped by it.
 - SIGTERM and SIGHUP act as Ctrl-C does. To stop the family, each member gets SIGTERM, and SIGKILL 5 s later.

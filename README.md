@@ -75,7 +75,7 @@ Only tested: measuring the time, how much of a reservation is unused, each group
 **The verdict**
 - Every sample that's read is recorded, with each process that it couldn't read.
 - Once the loop has taken in the command's exit status, the run keeps it. It takes in any that it sees, unless a signal ends the run. A run only counts as finished once the command has ended and a look has found no members.
-- The verdict is `fits` only if all three peaks are within the limit, the command didn't fail, no process was found unreadable, and there were two samples or more. It's `over` exactly when the strict peak is above the limit.
+- The verdict is `fits` only if all three peaks are within the limit, the command didn't fail, no process was found unreadable, and a sample after the first found some memory. It's `over` exactly when the strict peak is above the limit.
 - After a run, the exit code is 0 only if every sample was within `--limit`, none found a process unreadable, and the run's status isn't a failure.
 
 Only tested: the other exit codes, the schedule, and that a failure is seen before a later signal.

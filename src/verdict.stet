@@ -14,6 +14,7 @@ pub data Run {
   ending: Ending = :finished,
   duration: Duration = 0s,
   sample_count: Size = 0,
+  was_seen_running: Bool = false,  // Whether a sample after the first has found anything.
   longest_gap: Duration = 0s,
   unreadable: Map<ProcessId, Text> = Map(),  // The processes left out of a sample, and why.
 }
@@ -53,6 +54,8 @@ pub fn Run.record(edit self, take sample: Sample, unreadable: Map<ProcessId, Tex
   claim every id, _ in unreadable { @unreadable.has(id) }
   claim every id, _ in old @unreadable { @unreadable.has(id) }
 
+  has_found_anything = sample.totals().strict > 0 or not unreadable.is_empty()
+  if @sample_count > 0 and has_found_anything { @was_seen_running = true }
   @peaks.record(sample, @duration)
   @sample_count += 1
   for id, description in unreadable { @unreadable[id] = description }
@@ -60,8 +63,9 @@ pub fn Run.record(edit self, take sample: Sample, unreadable: Map<ProcessId, Tex
 
 pub fn Run.command_failed(self) -> Bool { @status is not (:running | :exited(0)) }
 
-// The first sample is taken as the command loads, before it has asked for anything.
-pub fn Run.is_too_short(self) -> Bool { @sample_count < 2 }
+// The first sample is taken as the command loads, before it has asked for anything. And a process
+// that's exiting shows no memory, for as long as the kernel takes to free it.
+pub fn Run.is_too_short(self) -> Bool { not @was_seen_running }
 
 // Every process has a stack, so a run with no promises ended before it could be sampled.
 pub fn Run.saw_nothing(self) -> Bool { @peaks.observed.bytes == 0 }

@@ -1,12 +1,15 @@
 import ./fixtures { mib, private, sample_of }
 
 // Observed 10 MiB, strict 15 MiB, launch 30 MiB.
-fn good_run() -> Run {
-  var run = Run { status: :exited(0), sample_count: 2 }
-  run.peaks.record(
-    sample_of([[private(0, 10), private(10, 5, flags: [:writable, :no_reserve])]]),
-    0s,
-  )
+fn good_run() -> Run { run_of(List.filled(2, good_sample())) }
+
+fn good_sample() -> Sample {
+  sample_of([[private(0, 10), private(10, 5, flags: [:writable, :no_reserve])]])
+}
+
+fn run_of(samples: [Sample]) -> Run {
+  var run = Run { status: :exited(0) }
+  for sample in samples { run.record(sample, Map()) }
   run
 }
 
@@ -26,7 +29,8 @@ test "an incomplete run never fits, but may be over" {
   run = each(
     Run { ..good_run(), status: :exited(1) },
     Run { ..good_run(), status: :killed(9) },
-    Run { ..good_run(), sample_count: 1 },
+    run_of([good_sample()]),
+    run_of([good_sample(), sample_of([[]])]),
     Run { ..good_run(), unreadable: hidden },
   )
 
@@ -36,5 +40,5 @@ test "an incomplete run never fits, but may be over" {
 }
 
 test "a run that saw nothing doesn't fit" {
-  expect Run { status: :exited(0), sample_count: 2 }.verdict(mib) == :unknown
+  expect run_of([sample_of([]), sample_of([])]).verdict(mib) == :unknown
 }
