@@ -72,6 +72,7 @@ pub fn smaps_file(size: Int, code: Int = 400) -> List<u8> {
   concat([
     "0-{(size * mib).hex(1)} rw-p 0 00:00 0 \nRss: 0 kB\nVmFlags: rd wr ac \n",
     "70000000-71000000 r-xp 0 fe:00 7 /bin/lift\nRss: {code} kB\nVmFlags: rd ex \n",
+    "7f000000-7f001000 rw-p 0 00:00 0 [stack]\nVmFlags: rd wr \n",  // It's left uncharged.
   ])
 }
 

@@ -36,6 +36,19 @@ test "a process that exits during a sample is just left out" {
   expect reading.sample.totals().observed == 3 * mib and reading.unreadable.is_empty()
 }
 
+test "a process that exits or loads a program while it's read counts whole or not at all" {
+  add_process(10, 1, 3)
+  members = list_processes()
+  size = each(0, 5)
+  if size == 0 { io.remove_tree("/proc/10") } else { add_process(10, 1, size) }
+
+  // The kernel ends the file early, after any region.
+  Fs.read.answer_next(:ok(copy smaps_file(3).cut_bytes(each("70000000-", "7f000000-")).0))
+  var sampler = Sampler.new([])
+  reading = sampler.read(members, command: 10)
+  expect reading.sample.totals().observed == size * mib and reading.unreadable.is_empty()
+}
+
 test "a process that can't be read is named" {
   add_process(10, 1, 3)
   Fs.denied = ["/proc/10/smaps"]
