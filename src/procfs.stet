@@ -120,7 +120,7 @@ fn Sampler.add(edit self, edit reading: Reading, member: Stat, edit codes: Map<I
   }
 
   {
-    mappings = read_mappings(member.id.pid)
+    mappings = read_steady_mappings(member)
     code = Code.of(mappings)
     counts = not @may_borrow(member) or @is_distinct(member, code, codes)
     codes[member.id.pid] = code
@@ -253,6 +253,17 @@ fn read_stat(folder: Path) -> Stat? {
   }
 
   parse_stat(line) else fail io.error("{folder}/stat", :invalid)
+}
+
+// The process runs on while it's read, so a reading that can't be right is taken again.
+fn read_steady_mappings(member: Stat) -> List<Mapping> {
+  mappings = read_mappings(member.id.pid)
+  if is_cut_short(mappings) { read_mappings(member.id.pid) } else { mappings }
+}
+
+// The file ends early if the process exits or calls exec. Its stack is above all that's charged.
+fn is_cut_short(mappings: [Mapping]) -> Bool {
+  not mappings.is_empty() and not mappings.any(mapping => mapping.name == "[stack]")
 }
 
 fn read_mappings(pid: Int) -> List<Mapping> { smaps.parse(read_from_process(pid, "smaps")) }
