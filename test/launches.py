@@ -48,6 +48,9 @@ expect("private 100 helper 30", 130, 230, exit_code=0, processes=2, options="")
 # A fork counts even if neither it nor its parent ever sleeps, and they have the same code resident.
 expect("private 100 workers 1 load-code 1 spin 500", 200, 300, exit_code=3, processes=2, options="")
 
+# A buffer that moves while its process is read is still one buffer.
+expect("moves 100", 100, 200, exit_code=0, processes=1)
+
 # The command is started by vfork too, so at first it borrows the tool's own memory.
 with ThreadPoolExecutor(4) as pool:
     for code, report in pool.map(measure, ["--limit 64M sleep 0.05"] * (100 * RUNS)):

@@ -98,6 +98,23 @@ static void *remap_forever(void *size) {
   }
 }
 
+// Moves a buffer back and forth, as realloc may, over enough regions that smaps takes several reads.
+static void move_buffer(long size) {
+  long page = getpagesize(), between = 100 * page;
+  char *here = map(size, PRIVATE, -1), *there = here - between - size;  // Nothing is mapped there.
+  for (long at = page; at < between; at += 2 * page) {
+    check(mmap(here - at, page, PROT_READ, PRIVATE | MAP_FIXED, -1, 0) != MAP_FAILED);
+  }
+
+  for (int i = 0; i < 1000; i++) {
+    char *left = here;
+    here = mremap(here, size, size, MREMAP_MAYMOVE | MREMAP_FIXED, there);
+    check(here != MAP_FAILED);
+    there = left;
+    usleep(1000);
+  }
+}
+
 static long microseconds_worked(pid_t process) {
   clockid_t clock;
   struct timespec time;
@@ -184,6 +201,7 @@ int main(int count, char **arguments) {
     STEP("spin") spin(n);
     STEP("lock") check(mlockall(MCL_CURRENT | MCL_FUTURE) == 0);
     STEP("remaps") start_thread(MIB, remap_forever, n * getpagesize());
+    STEP("moves") move_buffer(size);
     STEP("busy-fork") busy_fork();
     STEP("works") spin_while_working(getpid(), n);
     STEP("parent-works") spin_while_working(getppid(), n);
