@@ -1,4 +1,4 @@
-import system { FakeDisk }
+import system { At, FakeDisk }
 import tasks
 import ./fake_kernel { FakeKernel, Kernel }
 import ./smaps { Device }
@@ -294,5 +294,54 @@ test "each process counts for the memory that it owns, whenever things happen" (
         if before.get(pid)?.owed == now.owed and now.owed > 0 { expect size == now.owed }
       }
     }
+  }
+}
+
+type BufferSize = Int where 1 <= it <= 8
+
+// One process, whose first readings each have a phantom: a buffer that was moved or freed as the
+// file was read. Sizes are in MiB.
+type RestlessProcess { buffers: List<BufferSize>, phantoms: List<BufferSize> }
+
+RestlessProcess is Fs {
+  fn read(edit self, at: At, _max_bytes: Int) -> Fs.read {
+    if name_of(at) == "/proc/10/status" { return :ok(status_file(1024 * @buffers.sum() + 4)) }
+    if name_of(at) != "/proc/10/smaps" { return :failed(:missing) }
+
+    var sizes = copy @buffers, file = ""
+    if @phantoms.pop() is some(phantom) { sizes.push(phantom) }
+    for index, size in sizes {
+      start = 16 * index * mib
+      file.add("{start.hex(1)}-{(start + size * mib).hex(1)} rw-p 0 00:00 0\nVmFlags: ac\n")
+    }
+
+    :ok(concat([file, "7f000000-7f001000 rw-p 0 00:00 0 [stack]\nVmFlags: rd wr\n"]))
+  }
+
+  forward begin,
+    write,
+    list,
+    list_with_stat,
+    stat_path,
+    prefetch,
+    mkdir,
+    mkdir_above,
+    rename,
+    remove
+}
+
+type BufferSizes = List<BufferSize> where it.size <= 8
+
+test "a process counts for all that it has, and never for more than it has had at once" (
+  buffers: BufferSizes,
+  phantoms: BufferSizes,
+  has_grown: Bool,
+) {
+  listed_size = if has_grown { 4096 } else { buffers.sum() * mib + 4096 }
+  member = parse_stat(stat_file(10, 1, size: listed_size)) else panic("the fixture is well formed")
+  with Fs = RestlessProcess { buffers, phantoms } {
+    var sampler = Sampler.new([])
+    reading = sampler.read([member], command: 10)
+    expect reading.sample.totals().observed == buffers.sum() * mib and reading.unreadable.is_empty()
   }
 }
