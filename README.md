@@ -46,7 +46,7 @@ The two are told apart by how much of the program's code is resident, since a fo
 - On any kernel, such a slow borrower also counts in full if its parent exits and leaves another one, or if its parent's thread inherits a child that looks just like it. So does any borrower that's found in an uninterruptible wait when its `exec` has been under way for 1 s.
 
 ## What it can't see
-- It samples, with a pause of 20 ms by default, so it can miss a briefer promise. The report gives the longest gap. A sample reads one process at a time, and takes about 0.1 s for 2,000 processes or 60,000 regions. The family runs on meanwhile, so a region that's moved just then can be counted twice in that sample, or not at all.
+- It samples, with a pause of 20 ms by default, so it can miss a briefer promise. The report gives the longest gap. A sample reads one process at a time, and takes about 0.2 s for 2,000 processes or 60,000 regions. The family runs on meanwhile, so a region that's moved just then can be missed in that sample, or counted twice. A process is read again if that would make it larger than it has ever been (`VmPeak`).
 - It only sees what's mapped, and not a detached segment, an unmapped tmpfs file, or the end of a shared object that nobody maps.
 - Strict accounting can keep charging for a `MAP_NORESERVE` region that was once writable. The tool counts one that's been written and made read-only, but not one that has no written pages left, or has been closed with `PROT_NONE`.
 - A tmpfs counts even if it's mounted during the run, or in a member's own mount namespace. But one that's mounted and detached again (`umount -l`) can be missed, if no sample finds it mapped while it's listed. Only the type `tmpfs` counts, and not `rootfs` or an overlay on one.

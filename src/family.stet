@@ -13,8 +13,8 @@ pub data Stat {
   name: Text,
   parent: Int,
   state: State = :asleep,
-  ticks: Int = 0,           // The processor time that it has used, in hundredths of a second.
-  has_memory: Bool = true,  // False once its first thread has exited.
+  ticks: Int = 0,  // The processor time that it has used, in hundredths of a second.
+  size: Int = 0,   // The bytes that it has mapped, or 0 once its first thread has exited.
   has_called_exec: Bool = true,
 }
 
@@ -29,7 +29,7 @@ pub fn parse_stat(line: [u8]) -> Stat? {
     parent: try field(fields, 4),
     state: state_of(try fields.first()?.first()),
     ticks: try (try field(fields, 14)).checked_add(try field(fields, 15)),
-    has_memory: (try field(fields, 23)) > 0,
+    size: try field(fields, 23),
     has_called_exec: ((try field(fields, 9)) & forked_without_exec) == 0,
   }
 }

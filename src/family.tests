@@ -10,6 +10,7 @@ test "a name can't pass for other fields" {
     id: ProcessId { pid: 2230, start_time: 9493 },
     name: "a) R 1 (\nb",
     parent: 2221,
+    size: 13267025920,
     has_called_exec: false,
   }
 }

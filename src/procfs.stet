@@ -17,6 +17,12 @@ const vfork_waits: List<Text> = [
 // every read of a borrower and none of its parent, or the other way round, this many times running.
 const peak_rounds = 16
 
+// After this many readings that can't be right, the next one counts as it is.
+const max_rereads = 16
+
+// smaps may list one page of the kernel's, such as [vsyscall], that isn't in a process's size.
+const max_page_bytes = 1 << 16
+
 // Reads one sample after another, and remembers what they showed of mounts, and of children that
 // haven't called exec.
 pub type Sampler { mounts: Mounts, children: Map<ProcessId, Progress> = Map() }
@@ -191,8 +197,11 @@ fn peak_differs(child: Stat, parent_code: Code) -> Bool {
 // The most that a process has had mapped at once, in KiB. A fork's begins at its size.
 fn read_peak(pid: Int) -> Int? {
   if peak_in("/proc/{pid}") is some(peak) { return peak }
-  threads = list_threads(pid) catch _ { [] }
-  threads.filter_map(thread => peak_in("/proc/{pid}/task/{thread}")).first()
+  for thread in list_threads(pid) catch _ { [] } {
+    if peak_in("/proc/{pid}/task/{thread}") is some(peak) { return peak }
+  }
+
+  none
 }
 
 fn peak_in(folder: Path) -> Int? {
@@ -242,7 +251,7 @@ fn stat_if_in_vfork(thread: Path) -> Stat? {
 }
 
 fn has_memory(pid: Int) -> Bool {
-  (read_stat("/proc/{pid}") catch _ { none }) is some(stat) and stat.has_memory
+  (read_stat("/proc/{pid}") catch _ { none }) is some(stat) and stat.size > 0
 }
 
 // Returns none if the process or thread has gone.
@@ -257,8 +266,25 @@ fn read_stat(folder: Path) -> Stat? {
 
 // The process runs on while it's read, so a reading that can't be right is taken again.
 fn read_steady_mappings(member: Stat) -> List<Mapping> {
-  mappings = read_mappings(member.id.pid)
-  if is_cut_short(mappings) { read_mappings(member.id.pid) } else { mappings }
+  for _ in 0..max_rereads {
+    mappings = read_mappings(member.id.pid)
+    if not is_cut_short(mappings) and not is_above_peak(member, mappings) { return mappings }
+  }
+
+  read_mappings(member.id.pid)
+}
+
+// A region that moves may be listed in both places. During the move itself, both the process's size
+// and its peak read too high, so it takes more than one look to clear a reading.
+fn is_above_peak(member: Stat, mappings: [Mapping]) -> Bool {
+  size = mappings.sum(mapping => mapping.size) - max_page_bytes
+  rounds = if size <= member.size { 1 } else { peak_rounds }
+  for _ in 0..rounds {
+    peak = read_peak(member.id.pid) else return false
+    if size / 1024 > peak { return true }
+  }
+
+  false
 }
 
 // The file ends early if the process exits or calls exec. Its stack is above all that's charged.
@@ -285,7 +311,7 @@ fn read_from_process(pid: Int, name: Str) -> List<u8> {
 // Returns nothing if the thread has exited.
 fn read_from_thread(folder: Path, name: Str) -> List<u8> {
   io.read("{folder}/{name}") catch e {
-    if read_stat(folder) is some(stat) and stat.has_memory { fail e }
+    if read_stat(folder) is some(stat) and stat.size > 0 { fail e }
     []
   }
 }

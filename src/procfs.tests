@@ -335,9 +335,9 @@ type BufferSizes = List<BufferSize> where it.size <= 8
 test "a process counts for all that it has, and never for more than it has had at once" (
   buffers: BufferSizes,
   phantoms: BufferSizes,
-  has_grown: Bool,
 ) {
-  listed_size = if has_grown { 4096 } else { buffers.sum() * mib + 4096 }
+  // It may have been listed before it grew, or during a move.
+  listed_size = each(0, buffers.sum(), buffers.sum() + 8) * mib + 4096
   member = parse_stat(stat_file(10, 1, size: listed_size)) else panic("the fixture is well formed")
   with Fs = RestlessProcess { buffers, phantoms } {
     var sampler = Sampler.new([])
