@@ -66,6 +66,11 @@ test "a file in memory is charged later, and one on a disk or a device never" {
   expect charge("00:06 5 /dev/fb0", "rd wr sh mr mw me ms") == none
 }
 
+test "a device isn't a file in memory, even where /dev is a tmpfs" {
+  flags = each("pf io de dd", "pf io", "de dd", "mm", "io", "pf")
+  expect charge("00:19 5 /dev/mem", "rd wr sh mr mw me ms {flags}") == none
+}
+
 test "objects are told apart by more than their names" {
   expect object("00:01 2 /dev/zero (deleted)") != object("00:01 3 /dev/zero (deleted)")
   expect object("00:01 2 /dev/zero (deleted)") != object("00:01 2 /SYSV00000000 (deleted)")
