@@ -37,7 +37,12 @@ pub fn charge_of(mapping: Mapping, tmpfs: [Device]) -> Charge? {
 
   // Nor is a shared file on a tmpfs. But the kernel hasn't charged for either yet.
   claim if mapping.has(:may_share) and mapping.device.major == 0 and tmpfs.has(mapping.device) {
-    result is not none or mapping.has(:huge_tlb) or mapping.has(:droppable)
+    result is not none or mapping.has(:huge_tlb) or mapping.has(:droppable) or mapping.is_device()
+  }
+
+  // A device's memory is no promise, whatever it's called and wherever its node is.
+  claim if mapping.has(:may_share) and mapping.is_device() and not mapping.has(:accounted) {
+    result is none
   }
 
   claim if result == :observed and not mapping.has(:accounted) {

@@ -13,6 +13,10 @@ pub table Flag | code: Str {
   huge_tlb     | "ht"
   droppable    | "dp"
   has_guard    | "gu"
+  io_memory    | "io"
+  raw_frames   | "pf"
+  mixed_frames | "mm"
+  dont_expand  | "de"
 }
 
 // All sizes are in bytes.
@@ -34,6 +38,11 @@ pub data Mapping {
 pub data Malformed {}
 
 pub fn Mapping.has(self, flag: Flag) -> Bool { @flags.has(flag) }
+
+// Drivers set these flags, and a file in memory has none of them.
+pub fn Mapping.is_device(self) -> Bool {
+  @has(:io_memory) or @has(:raw_frames) or @has(:mixed_frames) or @has(:dont_expand)
+}
 
 pub fn Mapping.end(self) -> u64 { @start + u64(@size) }
 
