@@ -26,7 +26,7 @@
 - A forked child counts before it calls exec, so a launch peak may add a fork to one that's under way.
 - If a parent exits while children borrow its memory, that memory counts for one of them.
 - A shared region with no inode can't be identified, so it counts each time it's mapped.
-- Huge TLB pages and droppable pages don't count, unless they have the accounting flag.
+- Huge TLB pages, droppable pages and devices don't count, unless they have the accounting flag. A device is known by its mapping's flags, so its node may be on a tmpfs.
 - A run is too short unless a sample after the first finds some memory, or a process that can't be read.
 - An incomplete run is still `over` if its strict peak is. Otherwise it's `unknown`.
 - Only the command's own exit status can fail a run, and not its descendants'. Being stopped by `--for` or a signal isn't a failure. A command that ends within 20 ms before a signal, or during the sample before it, is taken to have been stopped by it.

@@ -58,7 +58,7 @@ The two are told apart by how much of the program's code is resident, since a fo
 The proofs start from what was read from /proc, and end at the exit code and the values that the reports are given. They cover sums that don't overflow. An overflow is checked for at run time, and ends the tool without a verdict.
 
 **The totals**
-- A region with the accounting flag is classed as observed, and a private one without it never is. Private `MAP_NORESERVE` memory that's writable, or readable with written pages, and shared files on a known tmpfs are charged, unless they're huge or droppable pages, but aren't observed without the flag.
+- A region with the accounting flag is classed as observed, and a private one without it never is. Private `MAP_NORESERVE` memory that's writable, or readable with written pages, and shared files on a known tmpfs are charged, unless they're huge pages, droppable pages or a device, but aren't observed without the flag.
 - A process's totals have each of its own charged regions once, in full. Its fork costs all of those that aren't marked `MADV_DONTFORK`, and no shared object.
 - A shared object is at least as large as any mapping of it, and mapping it again only enlarges it to where that mapping ends. It's observed exactly if one of its mappings is. Mappings with different devices or inodes are never one object.
 - The observed total is the sum of just the regions and objects classed as observed. The launch total is the strict total plus the costliest fork.

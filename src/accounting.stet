@@ -13,7 +13,7 @@ pub data ObjectId { device: Device, inode: u64, is_system_v: Bool }
 
 // `tmpfs` lists the devices of the file systems that are kept in memory.
 pub fn backing_of(mapping: Mapping, tmpfs: [Device]) -> Backing? {
-  if not mapping.has(:may_share) or mapping.device.major != 0 { return none }
+  if not mapping.has(:may_share) or mapping.device.major != 0 or mapping.is_device() { return none }
   name = mapping.name
   if tmpfs.has(mapping.device) or name.starts_with("/memfd:") { return :memory_file }
   if name == "/dev/zero (deleted)" or name.starts_with("[anon_shmem:") { return :anonymous }
