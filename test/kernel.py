@@ -63,6 +63,14 @@ assert [(row["purpose"], row["count"], row["bytes_each"] // MIB) for row in rank
     ("shared_memory", 1, 40),
 ], ranked
 
+# Shared memory keeps its size when its end is unmapped, and its pages when their writer exits.
+expect("shared 100 sleep 1000 trim 99 private 100 sleep 1000", 200, 200, 300)
+ranked = measure("shared 100 filler 90 private 20 sleep 1000")["reservations"]
+assert [(row["purpose"], row["unused_bytes"] // MIB) for row in ranked[:2]] == [
+    ("buffer", 20),
+    ("shared_memory", 10),
+], ranked
+
 # Close to the kernel's default limit on regions in one process, and then a large family.
 pages = 60000 * os.sysconf("SC_PAGESIZE") // MIB
 expect("pages 60000 sleep 3000", pages, pages, 2 * pages)

@@ -169,7 +169,12 @@ int main(int count, char **arguments) {
     STEP("protect") check(mprotect(last, REGION, n) == 0);
     STEP("read") ((volatile char *)last)[n];
     STEP("write") last[n] = 1;
-    STEP("shared") map(size, MAP_SHARED | MAP_ANONYMOUS, -1);
+    STEP("shared") last = map(size, MAP_SHARED | MAP_ANONYMOUS, -1);
+    STEP("trim") munmap(last + MIB, size);
+    STEP("filler") {
+      if (fork() == 0) { memset(last, 1, size); idle((void *)1000); _exit(0); }
+      wait(NULL);
+    }
     STEP("memfd") map_file(size, memfd_create("ring", 0));
     STEP("tmpfs") map_file(size, open("/dev/shm", O_TMPFILE | O_RDWR, 0600));
     STEP("sysv") {
