@@ -345,3 +345,32 @@ test "a process counts for all that it has, and never for more than it has had a
     expect reading.sample.totals().observed == buffers.sum() * mib and reading.unreadable.is_empty()
   }
 }
+
+// What one sample sees of a shared object: its first `size` MiB, of which some may be resident.
+data Window { size: BufferSize, used: BufferSize }
+
+test "a shared object loses neither size nor use while it stays mapped" (history: List<Window?>) {
+  // Only a file can be truncated.
+  (name, can_shrink) =
+    each(("/dev/zero (deleted)", false), ("/SYSV00000000 (deleted)", false), ("/memfd:ring", true))
+  add_process(10, 1, 1)
+  var sampler = Sampler.new([]), size = 0, used = 0
+  for seen in history {
+    var smaps = "0-1000 rw-p 0 00:00 0 [stack]\nVmFlags: rd wr\n"
+    if seen is some(window) {
+      resident = min(window.used, window.size)
+      smaps.add("1000-{(4096 + window.size * mib).hex(1)} rw-s 0 00:01 5 {name}\n")
+      smaps.add("Pss: {1024 * resident} kB\nVmFlags: rd wr sh ms\n")
+      size = if can_shrink { window.size } else { max(size, window.size) }
+      used = max(used, resident)
+    } else {
+      size = 0  // The next one is a new object.
+      used = 0
+    }
+
+    Fs.files["/proc/10/smaps"] = copy smaps.bytes
+    sample = sampler.read(list_processes(), command: 10).sample
+    expect sample.totals().strict == size * mib
+    expect sample.objects.values().sum(object => object.used) == used * mib
+  }
+}
