@@ -23,6 +23,7 @@
 - Sizes on the command line count in 1,024s, so `1M` and `1MB` both mean 1 MiB.
 - The worst moment is the first sample with the highest launch total. The process list and the ranking describe that one.
 - A reservation's use is the most that was resident or swapped, in that sample or any later one.
+- While every sample finds a shared object mapped, it keeps the most use that any of them saw, and the largest size unless it's a file.
 - A forked child counts before it calls exec, so a launch peak may add a fork to one that's under way.
 - If a parent exits while children borrow its memory, that memory counts for one of them.
 - A shared region with no inode can't be identified, so it counts each time it's mapped.

@@ -1,10 +1,11 @@
 // Reads /proc. Any process may exit between two reads, and that isn't a failure.
 import io
 import system
+import ./accounting { ObjectId }
 import ./borrowing { Code, Progress, advance, is_between }
 import ./family { Stat, parse_stat }
 import ./mounts { Mount, Mounts, parse_mounts }
-import ./sample { ProcessId, Sample, TooLarge }
+import ./sample { ProcessId, Sample, SharedObject, TooLarge }
 import ./smaps { Malformed, Mapping }
 
 // The kernel function in which a vfork sleeps, by its names in different versions and builds. Under
@@ -23,9 +24,13 @@ const max_rereads = 16
 // smaps may list one page of the kernel's, such as [vsyscall], that isn't in a process's size.
 const max_page_bytes = 1 << 16
 
-// Reads one sample after another, and remembers what they showed of mounts, and of children that
-// haven't called exec.
-pub type Sampler { mounts: Mounts, children: Map<ProcessId, Progress> = Map() }
+// Reads one sample after another, and remembers what they showed of mounts, of shared objects, and
+// of children that haven't called exec.
+pub type Sampler {
+  mounts: Mounts,
+  objects: Map<ObjectId, SharedObject> = Map(),
+  children: Map<ProcessId, Progress> = Map(),
+}
 
 // A sample, with a description of each process that had to be left out of it.
 pub data Reading { sample: Sample, unreadable: Map<ProcessId, Text> }
@@ -104,6 +109,8 @@ pub fn Sampler.read(edit self, family: [Stat], command: Int) -> Reading {
     }
   }
 
+  reading.sample.carry_over(@objects)
+  @objects = reading.sample.objects
   reading
 }
 

@@ -1,5 +1,5 @@
 // What a family of processes has been promised at one moment, and what that adds up to.
-import ./accounting { Charge, ObjectId, charge_of, object_of }
+import ./accounting { Charge, ObjectId, backing_of, charge_of, object_of }
 import ./purpose { Purpose, purpose_of }
 import ./smaps { Device, Mapping }
 
@@ -18,6 +18,7 @@ pub data SharedObject {
   name: Text,
   purpose: Purpose,
   charge: Charge,
+  can_shrink: Bool,  // A file can be truncated, but other shared memory keeps its size.
   size: Size = 0,
   used: Int = 0,
 }
@@ -139,8 +140,14 @@ pub fn Sample.add(edit self, id: ProcessId, name: Str, mappings: [Mapping], tmpf
     purpose = purpose_of(mappings, at, tmpfs)
     if object_of(mapping, tmpfs) is some(object_id) {
       end = mapping.end_offset() else fail TooLarge {}
-      edit object =
-        @objects.get_or_insert(object_id, SharedObject { name: mapping.name, purpose, charge })
+      can_shrink = backing_of(mapping, tmpfs) == :memory_file
+      edit object = @objects.get_or_insert(object_id, SharedObject {
+        name: mapping.name,
+        purpose,
+        charge,
+        can_shrink,
+      })
+
       object.size = max(object.size, end)
       object.used += mapping.proportional + mapping.swapped
       if charge is :observed { object.charge = :observed }
@@ -150,6 +157,28 @@ pub fn Sample.add(edit self, id: ProcessId, name: Str, mappings: [Mapping], tmpf
   }
 
   @processes.push(Process { id, name, regions })
+}
+
+// smaps shows only the part of an object that's mapped, and the pages that its present users have
+// touched. The rest is still there, so each object keeps what the previous sample knew of it.
+pub fn Sample.carry_over(edit self, previous: Map<ObjectId, SharedObject>) {
+  claim @processes == old @processes and @objects.size == (old @objects).size
+  claim every id, before in old @objects {
+    @objects.get(id) is some(object)
+      and object.charge == before.charge
+      and object.size
+        == if previous.get(id) is some(known) and not before.can_shrink {
+          max(before.size, known.size)
+        } else {
+          before.size
+        }
+  }
+
+  for id, edit object in @objects {
+    known = previous.get(id) else continue
+    if not object.can_shrink { object.size = max(object.size, known.size) }
+    object.used = max(object.used, known.used)
+  }
 }
 
 pub fn Process.charged(self, charge: Charge) -> Int {
