@@ -56,6 +56,9 @@ for file in ["memfd", "tmpfs"]:
     shared = (moment["shared_observed_bytes"], moment["shared_strict_only_bytes"])
     assert shared == (0, 60 * MIB), moment
 
+# A private copy is charged as well as the memfd behind it, and only the copy is forked.
+expect("private-memfd 60 workers 1 sleep 1000", 120, 180, 240, processes=2)
+
 # The largest buffer is filled after it's reserved, so the stacks and the other buffer come first.
 ranked = measure("shared 40 threads 8 private 100 sleep 300 touch 100 sleep 1000")["reservations"]
 assert [(row["purpose"], row["count"], row["bytes_each"] // MIB) for row in ranked[:2]] == [

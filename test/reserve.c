@@ -30,9 +30,9 @@ static char *map(long size, int flags, int file) {
   return memory;
 }
 
-static void map_file(long size, int file) {
+static void map_file(long size, int flags, int file) {
   check(ftruncate(file, size) == 0);
-  map(size, MAP_SHARED, file);
+  map(size, flags, file);
 }
 
 static void *idle(void *milliseconds) {
@@ -175,8 +175,9 @@ int main(int count, char **arguments) {
       if (fork() == 0) { memset(last, 1, size); idle((void *)1000); _exit(0); }
       wait(NULL);
     }
-    STEP("memfd") map_file(size, memfd_create("ring", 0));
-    STEP("tmpfs") map_file(size, open("/dev/shm", O_TMPFILE | O_RDWR, 0600));
+    STEP("memfd") map_file(size, MAP_SHARED, memfd_create("ring", 0));
+    STEP("private-memfd") map_file(size, MAP_PRIVATE, memfd_create("table", 0));
+    STEP("tmpfs") map_file(size, MAP_SHARED, open("/dev/shm", O_TMPFILE | O_RDWR, 0600));
     STEP("sysv") {
       int id = shmget(IPC_PRIVATE, size, 0600);
       check(shmat(id, NULL, 0) != (void *)-1);
