@@ -43,6 +43,9 @@ type Request =
   | unreserved_buffer(u8)
   | address_space(u8)
   | attach(Key, offset: u8, size: u8)
+  | map_memfd(Key, offset: u8, size: u8, Access)
+
+type Access = shared | private_read_only | private_copy
 
 fn Request.mapping(self) -> Mapping {
   match self {
@@ -51,6 +54,15 @@ fn Request.mapping(self) -> Mapping {
     :unreserved_buffer(size) => private(0, size, flags: [:writable, :no_reserve])
     :address_space(size) => private(0, size, flags: [:no_reserve])
     :attach(key, offset, size) => shared_memory(u64(Int(key) + 1), size, offset)
+    :map_memfd(key, offset, size, access) => Mapping {
+      ..shared_memory(u64(Int(key) + 10), size, offset),
+      name: "/memfd:table (deleted)",
+      flags: match access {
+        :shared => [:may_share, :writable]
+        :private_read_only => []
+        :private_copy => [:accounted, :writable]
+      },
+    }
   }
 }
 
@@ -59,11 +71,17 @@ fn charged_pages(family: [List<Request>], is_strict: Bool) -> Int {
   var pages = Set<(Int, Int, Int)>()
   for process, requests in family {
     for at, request in requests {
+      if is_strict and request is :map_memfd(key, offset, size, _) {
+        for page in 0..Int(offset) + size { pages.add((-2, Int(key), page)) }
+      }
+
       (owner, region, size) = match request {
         :buffer(size) | :unforked_buffer(size) => (process, at, Int(size))
         :unreserved_buffer(size) => (process, at, if is_strict { Int(size) } else { 0 })
         :address_space(_) => continue
         :attach(key, offset, size) => (-1, Int(key), Int(offset) + size)
+        :map_memfd(_, _, size, access) =>
+          (process, at, if access is :private_copy { Int(size) } else { 0 })
       }
 
       for page in 0..size { pages.add((owner, region, page)) }
