@@ -16,7 +16,7 @@
 
 ## Other rules
 - Anonymous shared memory and System V segments are observed. Linux charges for them, though it leaves the accounting flag off their mappings.
-- `MAP_NORESERVE` regions and files in memory (memfd, tmpfs) aren't observed. They're in the strict total, in full, which the verdict uses.
+- `MAP_NORESERVE` regions and files in memory (memfd, tmpfs) aren't observed. They're in the strict total, in full, which the verdict uses. A memfd counts however it's mapped, and a tmpfs file only if a mapping of it is shared.
 - A private `MAP_NORESERVE` region counts if it's writable, or if it's readable and holds pages that were written.
 - Any one process may fork at any moment, and never two at once. A run that only such a fork takes over the limit has a verdict and an exit code of its own.
 - The limit is this family's share of the commit limit, so the rest of the machine isn't added. A total that equals it fits.

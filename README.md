@@ -18,7 +18,7 @@ Each of three totals has its own peak:
 | Total | What's in it |
 |-|-|
 | Observed | What the kernel charged in this run, touched or not: each process's accounted regions, and each piece of anonymous or System V shared memory once |
-| Strict (hypothetical) | That, plus `MAP_NORESERVE` regions, which strict accounting charges for, and mapped memfd and tmpfs files as if they were full |
+| Strict (hypothetical) | That, plus `MAP_NORESERVE` regions, which strict accounting charges for, and mapped memfds and shared tmpfs files as if they were full |
 | Launch (hypothetical) | That, plus a copy of the process whose fork would cost the most. `posix_spawn`, `vfork` and `MADV_DONTFORK` avoid the copy |
 
 | Exit code | Verdict |
@@ -47,7 +47,7 @@ The two are told apart by how much of the program's code is resident, since a fo
 
 ## What it can't see
 - It samples, with a pause of 20 ms by default, so it can miss a briefer promise. The report gives the longest gap. A sample reads one process at a time, and takes about 0.2 s for 2,000 processes or 60,000 regions. The family runs on meanwhile, so a region that's moved just then can be missed in that sample, or counted twice. A process is read again if that would make it larger than it has ever been (`VmPeak`).
-- It only sees what's mapped, and not a detached segment, an unmapped tmpfs file, or the end of a shared object that no sample has seen mapped.
+- It only sees what's mapped, and not a detached segment, an unmapped memfd or tmpfs file, or the end of a shared object that no sample has seen mapped.
 - Shared memory is only seen to be used where a process has touched it through its mapping. Pages that were filled by `write`, or by processes that came and went in turn, can be ranked as unused.
 - Strict accounting can keep charging for a `MAP_NORESERVE` region that was once writable. The tool counts one that's been written and made read-only, but not one that has no written pages left, or has been closed with `PROT_NONE`.
 - A tmpfs counts even if it's mounted during the run, or in a member's own mount namespace. But one that's mounted and detached again (`umount -l`) can be missed, if no sample finds it mapped while it's listed. Only the type `tmpfs` counts, and not `rootfs` or an overlay on one.

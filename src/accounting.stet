@@ -11,14 +11,21 @@ pub type Backing = anonymous | system_v | memory_file
 // A System V segment's inode is its id, which an anonymous object on that device may have too.
 pub data ObjectId { device: Device, inode: u64, is_system_v: Bool }
 
+// What one mapping shows of a shared object that costs something.
+pub data Share { id: ObjectId, charge: Charge, is_file: Bool }
+
 // `tmpfs` lists the devices of the file systems that are kept in memory.
 pub fn backing_of(mapping: Mapping, tmpfs: [Device]) -> Backing? {
   if not mapping.has(:may_share) or mapping.device.major != 0 or mapping.is_device() { return none }
   name = mapping.name
-  if tmpfs.has(mapping.device) or name.starts_with("/memfd:") { return :memory_file }
+  if tmpfs.has(mapping.device) or is_memfd(mapping) { return :memory_file }
   if name == "/dev/zero (deleted)" or name.starts_with("[anon_shmem:") { return :anonymous }
   if name.starts_with("/SYSV") and name.ends_with(" (deleted)") { return :system_v }
   none
+}
+
+fn is_memfd(mapping: Mapping) -> Bool {
+  mapping.device.major == 0 and mapping.name.starts_with("/memfd:")
 }
 
 // Returns none for a region that costs nothing, even under strict accounting.
@@ -84,4 +91,29 @@ pub fn object_of(mapping: Mapping, tmpfs: [Device]) -> ObjectId? {
   is_system_v = backing_of(mapping, tmpfs) == :system_v
   if not mapping.has(:may_share) or (mapping.inode == 0 and not is_system_v) { return none }
   ObjectId { device: mapping.device, inode: mapping.inode, is_system_v }
+}
+
+// A private mapping has an object behind it too, if it's of a memfd. One of a file on a tmpfs is
+// left out, since that may be just where a program is installed.
+pub fn share_of(mapping: Mapping, tmpfs: [Device]) -> Share? {
+  claim if object_of(mapping, tmpfs) is some(id) and charge_of(mapping, tmpfs) is some(charge) {
+    result is some(share) and share.id == id and share.charge == charge
+  }
+
+  claim if result is some(share) {
+    share.id.device == mapping.device
+      and share.id.inode == mapping.inode
+      and (share.charge is :strict_only or mapping.has(:may_share))
+  }
+
+  if not mapping.has(:may_share) and is_memfd(mapping) and not mapping.has(:huge_tlb) {
+    id = ObjectId { device: mapping.device, inode: mapping.inode, is_system_v: false }
+    return Share { id, charge: :strict_only, is_file: true }
+  }
+
+  Share {
+    id: try object_of(mapping, tmpfs),
+    charge: try charge_of(mapping, tmpfs),
+    is_file: backing_of(mapping, tmpfs) == :memory_file,
+  }
 }

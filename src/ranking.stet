@@ -64,7 +64,7 @@ pub fn Reservations.of(sample: Sample) -> Reservations {
   for id, object in sample.objects {
     kind = Kind {
       process: none,
-      purpose: object.purpose,
+      purpose: if object.is_file { :memory_file } else { :shared_memory },
       name: object.name,
       charge: object.charge,
       size: object.size,

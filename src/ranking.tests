@@ -31,6 +31,12 @@ test "a shared object is listed once, with every process's use" {
   expect ranking_of([family, [[shared_memory(7, 16, used: 9)]], []]) == [(1, 7)]
 }
 
+test "a memfd is listed as a file, and a private copy of it apart" {
+  private_copy = Mapping { ..shared_memory(7, 16), name: "/memfd:table", flags: [:accounted] }
+  ranked = Reservations.of(sample_of([[private_copy]])).ranked()
+  expect ranked.map(group => group.kind.purpose) == [:file_data, :memory_file]
+}
+
 test "later use counts, even if the region splits, merges or is emptied again" {
   first: Family = [[private(10, 10)]]
   expect ranking_of([first, [[private(10, 10, used: 6)]], first]) == [(1, 4)]

@@ -1,5 +1,5 @@
 // What a family of processes has been promised at one moment, and what that adds up to.
-import ./accounting { Charge, ObjectId, backing_of, charge_of, object_of }
+import ./accounting { Charge, ObjectId, charge_of, object_of, share_of }
 import ./purpose { Purpose, purpose_of }
 import ./smaps { Device, Mapping }
 
@@ -16,9 +16,8 @@ pub data Process { id: ProcessId, name: Text, regions: List<Region> }
 // object's start to the furthest byte that anyone maps.
 pub data SharedObject {
   name: Text,
-  purpose: Purpose,
   charge: Charge,
-  can_shrink: Bool,  // A file can be truncated, but other shared memory keeps its size.
+  is_file: Bool,  // A file can be truncated, but other shared memory keeps its size.
   size: Size = 0,
   used: Int = 0,
 }
@@ -64,8 +63,8 @@ spec fn is_covered(
   objects: Map<ObjectId, SharedObject>,
   tmpfs: [Device],
 ) -> Bool {
-  if charge_of(mapping, tmpfs) is not none and object_of(mapping, tmpfs) is some(id) {
-    objects.get(id) is some(object) and object.size >= mapping.size
+  if share_of(mapping, tmpfs) is some(share) {
+    objects.get(share.id) is some(object) and object.size >= mapping.size
   } else {
     true
   }
@@ -104,7 +103,7 @@ pub fn Sample.add(edit self, id: ProcessId, name: Str, mappings: [Mapping], tmpf
   // Mapping an object again adds nothing to it, unless that reaches further.
   claim every key, object in @objects {
     (old @objects).get(key)?.size == object.size or any mapping in mappings {
-      object_of(mapping, tmpfs) == key and mapping.end_offset() == object.size
+      share_of(mapping, tmpfs)?.id == key and mapping.end_offset() == object.size
     }
   }
 
@@ -136,23 +135,21 @@ pub fn Sample.add(edit self, id: ProcessId, name: Str, mappings: [Mapping], tmpf
           or any done in mappings[..at] { maps_as_observed(done, key, tmpfs) })
     }
 
-    charge = charge_of(mapping, tmpfs) else continue
-    purpose = purpose_of(mappings, at, tmpfs)
-    if object_of(mapping, tmpfs) is some(object_id) {
+    if share_of(mapping, tmpfs) is some(share) {
       end = mapping.end_offset() else fail TooLarge {}
-      can_shrink = backing_of(mapping, tmpfs) == :memory_file
-      edit object = @objects.get_or_insert(object_id, SharedObject {
+      edit object = @objects.get_or_insert(share.id, SharedObject {
         name: mapping.name,
-        purpose,
-        charge,
-        can_shrink,
+        charge: share.charge,
+        is_file: share.is_file,
       })
 
       object.size = max(object.size, end)
       object.used += mapping.proportional + mapping.swapped
-      if charge is :observed { object.charge = :observed }
-    } else {
-      regions.push(Region { mapping, charge, purpose })
+      if share.charge is :observed { object.charge = :observed }
+    }
+
+    if object_of(mapping, tmpfs) is none and charge_of(mapping, tmpfs) is some(charge) {
+      regions.push(Region { mapping, charge, purpose: purpose_of(mappings, at, tmpfs) })
     }
   }
 
@@ -167,7 +164,7 @@ pub fn Sample.carry_over(edit self, previous: Map<ObjectId, SharedObject>) {
     @objects.get(id) is some(object)
       and object.charge == before.charge
       and object.size
-        == if previous.get(id) is some(known) and not before.can_shrink {
+        == if previous.get(id) is some(known) and not before.is_file {
           max(before.size, known.size)
         } else {
           before.size
@@ -176,7 +173,7 @@ pub fn Sample.carry_over(edit self, previous: Map<ObjectId, SharedObject>) {
 
   for id, edit object in @objects {
     known = previous.get(id) else continue
-    if not object.can_shrink { object.size = max(object.size, known.size) }
+    if not object.is_file { object.size = max(object.size, known.size) }
     object.used = max(object.used, known.used)
   }
 }
