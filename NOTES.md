@@ -1,8 +1,12 @@
 # Notes
 
 ## Open questions about the spec
-- **Are rules 7 and 8 worth a C library?** /proc never says outright whether two processes share their memory, which leaves the rare exceptions under "Children that borrow memory" in README.md. The one that can give a wrong `fits` is a brief, busy fork with just its parent's resident code and peak size. `kcmp(2)` does say, where the kernel has it and no container forbids it. But calling it takes a trusted C library, which package.stet's limits don't cover, and which has to be shipped beside the program. We read /proc alone.
+- **Are rules 7 and 8 worth a C library?** /proc never says outright whether two processes share their memory, which leaves the rare exceptions under "Children that borrow memory" in README.md. The one that can give a wrong `fits` is a brief, busy fork with just its parent's resident code and peak size. Another gives a wrong `over` every time: old thread libraries such as LinuxThreads make each thread a process, and each then counts for the whole memory. `kcmp(2)` does say, where the kernel has it and no container forbids it. But calling it takes a trusted C library, which package.stet's limits don't cover, and which has to be shipped beside the program. We read /proc alone.
 - **Is rule 6 worth a second process?** If the tool inherits a child from a shell, and that starts a daemon between two samples, the daemon is taken for one of the family's. The tool could avoid that by running a copy of itself, which has no children, and passing signals on to it. We keep to one process.
+- **Should the command have a process group of its own?** It shares the tool's, so that Ctrl-C and the terminal reach it as usual. But a script that cleans up with `kill 0` then signals the tool too, which takes that for an interruption, and can say `fits` although the script goes on to exit with 1. That's an exception to rule 5. A group of its own would end it, and the tool would have to hand the terminal over and pass signals on.
+- **Should the tool look at shared objects themselves?** It knows them only by their mappings, so it can say `fits` while a detached segment or an unmapped memfd holds memory, and can rank a file that was filled by `write` as unused. /proc/sysvipc, /proc/PID/fd and /proc/PID/map_files would show more. But the last two lead out of /proc, beyond package.stet's limits, and the last needs root. We read the mappings alone.
+- **Which other files are in memory on the target?** A file on `rootfs`, on `devtmpfs` or on an overlay isn't counted, and nor is a tmpfs file that's only mapped privately. If the family fills such a file, `fits` can be wrong. Counting them all would also charge the family for programs and data that are just installed there.
+- **Should a closed `MAP_NORESERVE` region count?** Strict accounting still charges for one that was written and then set to `PROT_NONE`, so leaving it out can give a wrong `fits`. But /proc shows it merged with any reserved address space beside it, so counting it can be wrong by terabytes. We leave it out.
 
 ## Rules that must always hold
 1. A region that the kernel flags as accounted counts in full, even if it was never touched.

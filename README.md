@@ -8,7 +8,7 @@ Build it with `stet release -o out/promised`. Then give it a limit, and a comman
     out/promised --limit 256M sh -c 'sleep 1 & sleep 1'
     out/promised --limit 256M --for 2s --json sleep 60 > report.json
 
-The run ends when the whole family has exited, daemons included. After `--for` or Ctrl-C, the family is stopped and you still get the report. The command's own output goes to standard error. `--help` has the other options.
+The run ends when the whole family has exited, daemons included. After `--for` or Ctrl-C, the family is stopped and you still get the report. The command's own output goes to standard error. `--help` has the other options. If your script cleans up with `kill 0`, run it under `setsid -w`, or that signal interrupts the tool and hides the script's failure.
 
 The limit is this family's share. To find it, take the target's `CommitLimit` from /proc/meminfo, and subtract the rest of the system's `Committed_AS` and the kernel's reserves (`vm.admin_reserve_kbytes` and `vm.user_reserve_kbytes`).
 
@@ -44,13 +44,15 @@ The two are told apart by how much of the program's code is resident, since a fo
 - A forked child can have just the same code resident, if its program is tiny or both are locked in memory. It still counts at once if either has grown past the other's peak. If not, or if its parent has exited and left it beside another such child, it counts late: by up to 40 ms of processor time and a sample for each of the two that's busy, or by 1 s if it's in an uninterruptible wait. A briefer one can be missed.
 - A kernel can't show that a thread is in `vfork` if it has no `/proc/PID/task/TID/children` (`CONFIG_PROC_CHILDREN`), or its `wchan` is missing (`CONFIG_KALLSYMS`) or has a name for that wait which this tool doesn't know. There, a borrower counts in full if it sleeps or works for 30 ms before it loads its program. One that loads it at once still adds nothing.
 - On any kernel, such a slow borrower also counts in full if its parent exits and leaves another one, or if its parent's thread inherits a child that looks just like it. So does any borrower that's found in an uninterruptible wait when its `exec` has been under way for 1 s.
+- A child that shares its parent's memory while the parent runs on (`CLONE_VM` without `CLONE_VFORK`) counts in full, as a fork does. So a program on LinuxThreads, and not NPTL, is counted once for each thread.
 
 ## What it can't see
 - It samples, with a pause of 20 ms by default, so it can miss a briefer promise. The report gives the longest gap. A sample reads one process at a time, and takes about 0.2 s for 2,000 processes or 60,000 regions. The family runs on meanwhile, so a region that's moved just then can be missed in that sample, or counted twice. A process is read again if that would make it larger than it has ever been (`VmPeak`).
 - It only sees what's mapped, and not a detached segment, an unmapped memfd or tmpfs file, or the end of a shared object that no sample has seen mapped.
 - Shared memory is only seen to be used where a process has touched it through its mapping. Pages that were filled by `write`, or by processes that came and went in turn, can be ranked as unused.
 - Strict accounting can keep charging for a `MAP_NORESERVE` region that was once writable. The tool counts one that's been written and made read-only, but not one that has no written pages left, or has been closed with `PROT_NONE`.
-- A tmpfs counts even if it's mounted during the run, or in a member's own mount namespace. But one that's mounted and detached again (`umount -l`) can be missed, if no sample finds it mapped while it's listed. Only the type `tmpfs` counts, and not `rootfs` or an overlay on one.
+- A tmpfs counts even if it's mounted during the run, or in a member's own mount namespace. But one that's mounted and detached again (`umount -l`) can be missed, if no sample finds it mapped while it's listed. Only the type `tmpfs` counts, and not `rootfs`, `devtmpfs` or an overlay on one.
+- A System V segment made with `SHM_NORESERVE` is shown as observed, though it belongs in the strict total alone. Two segments with the same id, in different IPC namespaces, count as one.
 - If /proc is mounted with `hidepid`, run it as root, or a set-uid process is missed without a warning.
 - A child that the tool inherits from a shell that `exec`s it is a stranger, and so is all below it. But if a stranger starts a process that's orphaned before a sample has seen it, as a daemon may be, that one passes for a member, and is counted and stopped.
 - The kernel merges neighboring regions, so two buffers may be listed as one. "Thread stack" is a guess from the guard page.
@@ -59,13 +61,14 @@ The two are told apart by how much of the program's code is resident, since a fo
 The proofs start from what was read from /proc, and end at the exit code and the values that the reports are given. They cover sums that don't overflow. An overflow is checked for at run time, and ends the tool without a verdict.
 
 **The totals**
-- A region with the accounting flag is classed as observed, and a private one without it never is. Private `MAP_NORESERVE` memory that's writable, or readable with written pages, and shared files on a known tmpfs are charged, unless they're huge pages, droppable pages or a device, but aren't observed without the flag.
+- A region with the accounting flag is classed as observed, and a private one without it never is.
+- Private `MAP_NORESERVE` memory is charged if it's writable, or readable with written pages, and so is a shared file on a known tmpfs. Neither is observed without the flag. Huge pages, droppable pages and devices are the exceptions.
 - A process's totals have each of its own charged regions once, in full. Its fork costs all of those that aren't marked `MADV_DONTFORK`, and no shared object.
-- A shared object is at least as large as any mapping of it, and mapping it again only enlarges it to where that mapping ends. Unless it's a file, it also keeps its size from the previous sample. It's observed exactly if one of its mappings is. Mappings with different devices or inodes are never one object.
+- A shared object is at least as large as any mapping of it, and mapping it again only enlarges it to where that mapping ends. Unless it's a file, it also keeps the size that it's given from the previous sample. It's observed exactly if one of its mappings is. Mappings with different devices or inodes are never one object.
 - The observed total is the sum of just the regions and objects classed as observed. The launch total is the strict total plus the costliest fork.
 - A device counts as a tmpfs exactly if the latest list of mounts that had it said so.
 
-Only tested: parsing /proc, recognizing the other kinds of shared memory, that like mappings are one object, and when the mounts are read again. A tmpfs that's mounted later is tested only on a fake /proc.
+Only tested: parsing /proc, reading a process again if it changed meanwhile, recognizing memfds and the other kinds of shared memory, that like mappings are one object, passing objects from one sample to the next, and when the mounts are read again. A tmpfs that's mounted later, and a device on one, are tested only on a fake /proc.
 
 **The worst moment**
 - Recording a sample leaves each peak at the higher of its old value and that sample's total, with the time of the first sample that reached it.
@@ -85,7 +88,7 @@ Only tested: the other exit codes, the schedule, and that a failure is seen befo
 - Of the processes that were listed, the family is just those whose line of parents reaches the tool without passing through a stranger. No other is sampled or signaled.
 - Each member that has called `exec` is in the sample, or is named as unreadable.
 
-Only tested: listing the processes, knowing which are strangers and which is the command, that no process is in a sample twice, and that stopping the family works.
+Only tested: listing the processes, knowing which are strangers and which is the command, that a process in a sample has all of its regions and is there only once, and that stopping the family works.
 
 **Borrowed memory**
 - Resident code tells a child from its parent exactly if some region's isn't between the parent's readings before and after.
@@ -94,4 +97,4 @@ Only tested: listing the processes, knowing which are strangers and which is the
 
 Only tested: that the kernel behaves so, finding that thread, comparing peak sizes, children whose parent has exited, and putting these signs together. The exceptions are under "Children that borrow memory".
 
-The tests compare the totals with a model that counts pages, with a fake kernel that starts children between any two reads, and with real processes of known sizes. The sampling loop also runs on a simulated clock. The scripts need Python and a C compiler. `test/lookalikes.py` holds a static, locked program to the bounds for a busy fork, and is skipped without a static C library or the right to lock 150 MiB. `slow/launches.sh out/promised` repeats the real launches many times.
+The tests compare the totals with a model that counts pages, with a fake kernel that starts children between any two reads, and with real processes of known sizes. `test/twins.py` compares the strict total with what the kernel charges the same program without `MAP_NORESERVE`. The sampling loop also runs on a simulated clock. The scripts need Python and a C compiler. `test/lookalikes.py` holds a static, locked program to the bounds for a busy fork, and is skipped without a static C library or the right to lock 150 MiB. `slow/launches.sh out/promised` repeats the real launches many times.
