@@ -92,6 +92,7 @@ fn sample_until_end(
 ) -> Run {
   claim if succeeds { has_every_sample(result) }
   claim if succeeds { result.sample_count == procfs.Sampler.read.calls.size }
+  claim if succeeds { result.is_too_short() or result.sample_count >= 2 }
 
   // A status is kept from the first pause that ends with it, even if a signal comes later.
   claim if succeeds and result.ending is not :interrupted { is_command_status(result.status) }
@@ -109,6 +110,7 @@ fn sample_until_end(
   var run = Run {}, pause = 0s
   loop {
     invariant has_every_sample(run) and run.sample_count == procfs.Sampler.read.calls.size
+    invariant run.is_too_short() or run.sample_count >= 2
     invariant is_command_status(run.status) and run.ending is :finished
     invariant every wait(status: noted) returned _ { noted is :running or noted == run.status }
 
