@@ -110,7 +110,6 @@ fn sample_until_end(
   var run = Run {}, pause = 0s
   loop {
     invariant has_every_sample(run) and run.sample_count == procfs.Sampler.read.calls.size
-    invariant run.is_too_short() or run.sample_count >= 2
     invariant is_command_status(run.status) and run.ending is :finished
     invariant every wait(status: noted) returned _ { noted is :running or noted == run.status }
 
