@@ -218,7 +218,7 @@ fn FakeKernel.files(self) -> Map<Text, List<u8>> {
     files["/proc/{child.pid}/status"] = match child.stage {
       :starting | :borrowing | :leaving | :forked => status
       :grown => status_file(@peak + 50_000)
-      :loading | :loaded | :gone => status_file(helper_size * 1024)
+      :loading | :loaded | :gone => status_file(helper_size * 1024 + 20_000)  // With its code.
     }
   }
 
