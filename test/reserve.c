@@ -212,6 +212,7 @@ int main(int count, char **arguments) {
     STEP("works") spin_while_working(getpid(), n);
     STEP("parent-works") spin_while_working(getppid(), n);
     STEP("samples") spin_for_samples(shell, n);
+    STEP("signal") check(kill(getppid(), n) == 0);
     STEP("suspend") check(kill(n, SIGSTOP) == 0);
     STEP("resume") check(kill(n, SIGCONT) == 0);
     STEP("daemon") check(daemon(1, 1) == 0);
