@@ -1,11 +1,12 @@
 // A /proc whose processes come and go by the simulated clock, and end when they're signaled.
 import exec { FakeExec, Script, Scripts }
 import sim
+import sockets { FakeSignals }
 import system { At }
 import unix
 import ./fixtures { list_files, name_of, not_yet_exec, smaps_file, stat_file }
 
-with Exec, Scripts = FakeExec.new()
+with Exec, Scripts = FakeExec.new(), Signals = FakeSignals.new()
 
 pub const tool = 4242                     // FakeProcess's own pid.
 pub const command = unix.first_child_pid  // What FakeExec gives its first child.
@@ -22,6 +23,9 @@ pub data Life {
   exits_at: Duration = 1h,  // From then on it shows no memory, while the kernel frees its pages.
   is_hidden: Bool = false,
   ignores_term: Bool = false,
+
+  // The tool gets this as it first looks at /proc after the life's end, so it's in mid-sample.
+  last_signal: unix.SignalKind? = none,
 }
 
 // Has the program `lift` exit with `code` when the command's life ends.
@@ -89,7 +93,14 @@ pub FakeHost is Fs {
     :ok(@files().get(name) else return :failed(:missing))
   }
 
-  fn list(self, at: At) -> Fs.list { list_files(@files(), at) }
+  fn list(edit self, at: At) -> Fs.list {
+    now = Clock.monotonic() - @started
+    for edit life in @lives {
+      if now >= life.until and life.last_signal.take() is some(signal) { Signals.after(0s, signal) }
+    }
+
+    list_files(@files(), at)
+  }
 
   forward begin, write, list_with_stat, stat_path, prefetch, mkdir, mkdir_above, rename, remove
 }

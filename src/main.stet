@@ -2,6 +2,7 @@ import cli
 import exec
 import io
 import settings
+import sockets
 import ./json_report
 import ./procfs
 import ./report
@@ -62,6 +63,11 @@ fn main() -> u8 {
 
   claim if result == 0 {
     every watch.watch returned run { run.status is :running | :exited(0) }
+  }
+
+  // Nor does it if any signal but Ctrl-C came while the family was being watched.
+  claim if result == 0 {
+    every sockets.SignalQueue.next returned signal { signal is none | some(:int) }
   }
 
   options = cli.read<Options>("promised") catch e { return cli.report(e) }

@@ -100,6 +100,15 @@ fn sample_until_end(
     every wait(status: noted) returned _ { noted is :running or noted == result.status }
   }
 
+  // A signal that comes during a sample isn't missed, even if that sample is the last.
+  claim if succeeds {
+    after Family.members returned _ { sockets.SignalQueue.next called }
+  }
+
+  claim if succeeds {
+    after procfs.Sampler.read returned _ { sockets.SignalQueue.next called }
+  }
+
   // The run has only finished if the command and the whole family have.
   claim if succeeds and result.ending is :finished {
     result.status is not :running and last Family.members returned members and members.is_empty()

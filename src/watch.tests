@@ -99,6 +99,31 @@ test "a command that dies of the same Ctrl-C hasn't failed" {
   expect run.ending == :interrupted and run.verdict(1000 * mib) == :fits
 }
 
+type Milliseconds = Int where 150 <= it <= 600
+
+test "SIGTERM or SIGHUP leaves a run incomplete, whenever it comes" (
+  at: Milliseconds,
+  command_ends: Milliseconds,
+) {
+  signal = each(unix.SignalKind.term, :hup)
+  is_mid_sample = each(false, true)
+  if not is_mid_sample { Signals.after(1ms * at, signal) }
+
+  // It may be the last member's last act, or come as the time is up.
+  last_signal = if is_mid_sample { some(signal) } else { none }
+  run = watch_lives(
+    [
+      Life { pid: command, until: 1ms * command_ends },
+      Life { pid: 11, parent: command, size: 10, until: 1ms * at, last_signal },
+    ],
+    code: each(0, 1),
+    time_limit: each(1ms * at, forever),
+  ).run
+
+  expect run.verdict(11 * mib - 1) == :over
+  expect run.verdict(11 * mib) == :unknown and run.verdict(1000 * mib) == :unknown
+}
+
 test "the whole family is counted and stopped, and nobody else" {
   outcome = watch_lives(
     [
