@@ -3,7 +3,6 @@
 ## Open questions about the spec
 - **Are rules 7 and 8 worth a C library?** /proc never says outright whether two processes share their memory, which leaves the rare exceptions under "Children that borrow memory" in README.md. The one that can give a wrong `fits` is a brief, busy fork with just its parent's resident code and peak size. Another gives a wrong `over` every time: old thread libraries such as LinuxThreads make each thread a process, and each then counts for the whole memory. `kcmp(2)` does say, where the kernel has it and no container forbids it. But calling it takes a trusted C library, which package.stet's limits don't cover, and which has to be shipped beside the program. We read /proc alone.
 - **Is rule 6 worth a second process?** If the tool inherits a child from a shell, and that starts a daemon between two samples, the daemon is taken for one of the family's. The tool could avoid that by running a copy of itself, which has no children, and passing signals on to it. We keep to one process.
-- **Should the command have a process group of its own?** It shares the tool's, so that Ctrl-C and the terminal reach it as usual. But a script that cleans up with `kill 0` then signals the tool too, which takes that for an interruption, and can say `fits` although the script goes on to exit with 1. That's an exception to rule 5. A group of its own would end it, and the tool would have to hand the terminal over and pass signals on.
 - **Should the tool look at shared objects themselves?** It knows them only by their mappings, so it can say `fits` while a detached segment or an unmapped memfd holds memory, and can rank a file that was filled by `write` as unused. /proc/sysvipc, /proc/PID/fd and /proc/PID/map_files would show more. But the last two lead out of /proc, beyond package.stet's limits, and the last needs root. We read the mappings alone.
 - **Which other files are in memory on the target?** A file on `rootfs`, on `devtmpfs` or on an overlay isn't counted, and nor is a tmpfs file that's only mapped privately. If the family fills such a file, `fits` can be wrong. Counting them all would also charge the family for programs and data that are just installed there.
 - **Should a closed `MAP_NORESERVE` region count?** Strict accounting still charges for one that was written and then set to `PROT_NONE`, so leaving it out can give a wrong `fits`. But /proc shows it merged with any reserved address space beside it, so counting it can be wrong by terabytes. We leave it out.
@@ -17,6 +16,7 @@
 6. The whole family is counted, daemons included, and no other process is counted or signaled.
 7. Memory that a child only borrows is counted once, for its owner, even as the child starts or loads its own program. The tool's own memory is never counted.
 8. A forked child counts, whether or not it ever loads another program, and so does a parent that's busy starting children.
+9. A run that SIGTERM or SIGHUP cut short is never told that it fits.
 
 ## Other rules
 - Anonymous shared memory and System V segments are observed. Linux charges for them, though it leaves the accounting flag off their mappings.
@@ -34,6 +34,7 @@
 - Huge TLB pages, droppable pages and devices don't count, unless they have the accounting flag. A device is known by its mapping's flags, so its node may be on a tmpfs.
 - A run is too short unless a sample after the first finds some memory, or a process that can't be read.
 - An incomplete run is still `over` if its strict peak is. Otherwise it's `unknown`.
-- Only the command's own exit status can fail a run, and not its descendants'. Being stopped by `--for` or a signal isn't a failure. A command that ends within 20 ms before a signal, or during the sample before it, is taken to have been stopped by it.
-- SIGTERM and SIGHUP act as Ctrl-C does. To stop the family, each member gets SIGTERM, and SIGKILL 5 s later.
+- Only the command's own exit status can fail a run, and not its descendants'. Being stopped by `--for` or Ctrl-C isn't a failure. A command that ends within 20 ms before a signal, or during the sample before it, is taken to have been stopped by it.
+- The first signal decides how a run ended, and one during the last sample still counts. One that comes while the family is being stopped changes nothing, so a script may answer `--for` or Ctrl-C with `kill 0`.
+- To stop the family, each member gets SIGTERM, and SIGKILL 5 s later.
 - JSON leaves out a field that has no value, such as the `process` of a shared object.

@@ -8,7 +8,20 @@ Build it with `stet release -o out/promised`. Then give it a limit, and a comman
     out/promised --limit 256M sh -c 'sleep 1 & sleep 1'
     out/promised --limit 256M --for 2s --json sleep 60 > report.json
 
-The run ends when the whole family has exited, daemons included. After `--for` or Ctrl-C, the family is stopped and you still get the report. The command's own output goes to standard error. `--help` has the other options. If your script cleans up with `kill 0`, run it under `setsid -w`, or that signal interrupts the tool and hides the script's failure.
+The run ends when the whole family has exited, daemons included. After `--for` or Ctrl-C, the family is stopped and you still get the report. The command's own output goes to standard error. `--help` has the other options.
+
+SIGTERM or SIGHUP also stops the family and gives the report, whoever sends it. But that run is incomplete, so it's `unknown` unless it's `over`. Both reports name the signal, the JSON in `run.cut_short_by`.
+
+The command shares the tool's process group, so a script's `kill 0` cuts the run short too. To clean up and still get a verdict, kill just what the script started:
+
+    ./server & server=$!
+    trap 'kill $server' EXIT
+
+Or give the script a group of its own, with `out/promised --limit 256M setsid -w ./test.sh`, and keep it from killing itself, which would count as a failure:
+
+    trap 'trap "" TERM; kill 0' EXIT
+
+Don't clean up with `kill -INT 0`. A script's own SIGINT passes for Ctrl-C, so a test that then fails can be told `fits`. So can one that gets SIGTERM at the same instant as SIGINT, or while the tool is suspended with SIGINT waiting, since the kernel then hands over SIGINT first.
 
 The limit is this family's share. To find it, take the target's `CommitLimit` from /proc/meminfo, and subtract the rest of the system's `Committed_AS` and the kernel's reserves (`vm.admin_reserve_kbytes` and `vm.user_reserve_kbytes`).
 
@@ -26,7 +39,7 @@ Each of three totals has its own peak:
 | 0 | `fits`: every peak is within the limit |
 | 1 | `over`: the strict peak is above it |
 | 3 | `over_at_launch`: only the launch peak is above it |
-| 4 | `unknown`: the command failed, a process couldn't be read, or the run was too short |
+| 4 | `unknown`: the command failed, a process couldn't be read, or the run was too short or cut short |
 | 2 | None: a bad option, a command that didn't start, or another error |
 
 The ranking groups like reservations, and puts the most unused memory first:
@@ -79,10 +92,11 @@ Only tested: measuring the time, how much of a reservation is unused, each group
 **The verdict**
 - Every sample that's read is recorded, with each process that it couldn't read.
 - Once the loop has taken in the command's exit status, the run keeps it. It takes in any that it sees, unless a signal ends the run. A run only counts as finished once the command has ended and a look has found no members.
-- The verdict is `fits` only if all three peaks are within the limit, the command didn't fail, no process was found unreadable, and a sample after the first found some memory. It's `over` exactly when the strict peak is above the limit.
-- After a run, the exit code is 0 only if every sample was within `--limit`, none found a process unreadable, and the run's status isn't a failure.
+- The verdict is `fits` only if all three peaks are within the limit, the command didn't fail, no signal but SIGINT ended the run, no process was found unreadable, and a sample after the first found some memory. It's `over` exactly when the strict peak is above the limit.
+- The tool looks for a signal after every sample, including the last.
+- After a run, the exit code is 0 only if every sample was within `--limit`, none found a process unreadable, the run's status isn't a failure, and no such look found a signal other than SIGINT.
 
-Only tested: the other exit codes, the schedule, and that a failure is seen before a later signal.
+Only tested: the other exit codes, the schedule, which signals are caught, and that a failure is seen before a later signal.
 
 **The family**
 - Of the processes that were listed, the family is just those whose line of parents reaches the tool without passing through a stranger. No other is sampled or signaled.

@@ -3,7 +3,7 @@ import json { Json }
 import ./peaks { Peak }
 import ./ranking { Group }
 import ./sample { Process }
-import ./verdict { Run }
+import ./verdict { Ending, Run, signal_name }
 
 data Document is Json {
   verdict: Text,
@@ -47,6 +47,7 @@ data Reservation {
 
 data RunFacts {
   ending: Text,
+  cut_short_by: Text?,
   exit_code: Int?,
   signal: Int?,
   duration_ms: Int,
@@ -77,7 +78,8 @@ fn document(run: Run, limit: Int) -> Document {
     },
     reservations: peaks.reservations.ranked().map(reservation),
     run: RunFacts {
-      ending: run.ending.name,
+      ending: ending_name(run.ending),
+      cut_short_by: run.cut_short_by().map(signal_name),
       exit_code: if run.status is :exited(code) { code } else { none },
       signal: if run.status is :killed(signal) { signal } else { none },
       duration_ms: run.duration.ms(),
@@ -86,6 +88,12 @@ fn document(run: Run, limit: Int) -> Document {
       unreadable: run.unreadable.values(),
     },
   }
+}
+
+table ending_name(ending: Ending) -> Str {
+  :finished       => "finished"
+  :time_up        => "time_up"
+  :interrupted(_) => "interrupted"
 }
 
 fn peak_at(peak: Peak) -> PeakAt { PeakAt { bytes: peak.bytes, at_ms: peak.at.ms() } }

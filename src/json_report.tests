@@ -37,3 +37,9 @@ test "each peak has its own time, and the lists describe the launch peak" {
   expect found.worst_moment.processes.map(process => process.observed_bytes) == [35 * mib]
   expect found.reservations.map(row => row.bytes_each) == [35 * mib]
 }
+
+test "names the signal that cut a run short, which Ctrl-C doesn't" {
+  facts = document(Run { ending: :interrupted(:term) }, mib).run
+  expect facts.ending == "interrupted" and facts.cut_short_by == "SIGTERM"
+  expect document(Run { ending: :interrupted(:int) }, mib).run.cut_short_by is none
+}

@@ -4,7 +4,7 @@ import unicode
 import ./peaks { Peak }
 import ./ranking { Group }
 import ./sample { Sample }
-import ./verdict { Run, Verdict }
+import ./verdict { Run, Verdict, signal_name }
 
 // The kernel's names that say no more than a region's purpose does.
 const generic_names: List<Text> = ["", "[heap]", "[stack]", "/dev/zero (deleted)"]
@@ -42,7 +42,9 @@ fn describe_run(run: Run) -> Text {
   match run.ending {
     :finished => {}
     :time_up => text.add("The family was stopped when its time was up.\n")
-    :interrupted => text.add("The family was stopped when the run was interrupted.\n")
+    :interrupted(:int) => text.add("The family was stopped when the run was interrupted.\n")
+    :interrupted(signal) =>
+      text.add("The family was stopped when {signal_name(signal)} cut the run short.\n")
   }
 
   if run.is_too_short() {

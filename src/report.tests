@@ -76,3 +76,14 @@ test "each peak has its own time, and the lists describe the launch peak" {
 
     """
 }
+
+test "names the signal that cut a run short" {
+  run = Run { ..run_with_three_peaks(), ending: :interrupted(:hup) }
+  expect render(run, 70 * mib, 2).starts_with("""
+    UNKNOWN: this run is too incomplete to tell.
+
+    Took 3 samples in 3.00 s, at most 1000 ms apart.
+    The family was stopped when SIGHUP cut the run short.
+
+    """)
+}

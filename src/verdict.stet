@@ -1,4 +1,5 @@
 // What a test run showed, and what that says about a limit.
+import unix
 import ./peaks { Peaks }
 import ./sample { ProcessId, Sample }
 
@@ -6,7 +7,7 @@ import ./sample { ProcessId, Sample }
 pub type Status = exited(Int) | killed(Int) | running
 
 // Why the sampling ended.
-pub type Ending = finished | time_up | interrupted
+pub type Ending = finished | time_up | interrupted(unix.SignalKind)
 
 pub data Run {
   peaks: Peaks = Peaks.new(),
@@ -63,6 +64,11 @@ pub fn Run.record(edit self, take sample: Sample, unreadable: Map<ProcessId, Tex
 
 pub fn Run.command_failed(self) -> Bool { @status is not (:running | :exited(0)) }
 
+// Ctrl-C ends a run on purpose. After any other signal, the test had more to do.
+pub fn Run.cut_short_by(self) -> unix.SignalKind? {
+  if @ending is :interrupted(signal) and signal is not :int { signal } else { none }
+}
+
 // The first sample is taken as the command loads, before it has asked for anything. And a process
 // that's exiting shows no memory, for as long as the kernel takes to free it.
 pub fn Run.is_too_short(self) -> Bool { not @was_seen_running }
@@ -80,20 +86,27 @@ pub fn Run.verdict(self, limit: Int) -> Verdict {
       and not @is_too_short()
       and @unreadable.is_empty()
       and @status is :running | :exited(0)
+      and @ending is :finished | :time_up | :interrupted(:int)
   }
 
   // Nor is anyone told that it's over unless a total is.
   claim (result is :over) == (@peaks.strict.bytes > limit)
-  claim if result is :over_at_launch { @peaks.launch.bytes > limit }
+  claim if result is :over_at_launch {
+    @peaks.launch.bytes > limit and @ending is :finished | :time_up | :interrupted(:int)
+  }
+
   claim if result is :unknown {
     @peaks.observed.bytes == 0
       or @is_too_short()
       or not @unreadable.is_empty()
       or @status is not (:running | :exited(0))
+      or @ending is not (:finished | :time_up | :interrupted(:int))
   }
 
   if @peaks.strict.bytes > limit { return :over }
   if @command_failed() or not @unreadable.is_empty() { return :unknown }
-  if @is_too_short() or @saw_nothing() { return :unknown }
+  if @cut_short_by() is not none or @is_too_short() or @saw_nothing() { return :unknown }
   if @peaks.launch.bytes > limit { :over_at_launch } else { :fits }
 }
+
+pub fn signal_name(signal: unix.SignalKind) -> Text { "SIG{signal.name.upper_ascii()}" }

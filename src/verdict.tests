@@ -29,6 +29,8 @@ test "an incomplete run never fits, but may be over" {
   run = each(
     Run { ..good_run(), status: :exited(1) },
     Run { ..good_run(), status: :killed(9) },
+    Run { ..good_run(), ending: :interrupted(:term) },
+    Run { ..good_run(), status: :running, ending: :interrupted(:hup) },
     run_of([good_sample()]),
     run_of([good_sample(), sample_of([[]])]),
     Run { ..good_run(), unreadable: hidden },

@@ -35,9 +35,16 @@ spec fn is_command_status(status: Status) -> Bool {
   every status_of returned seen { seen is :running or seen == status }
 }
 
+// If a signal other than Ctrl-C has been taken in, it's what ended the run.
+spec fn has_every_signal(run: Run) -> Bool {
+  every sockets.SignalQueue.next returned received {
+    if received is some(signal) { signal is :int or run.ending == :interrupted(signal) }
+  }
+}
+
 pub fn watch(command: Command, schedule: Schedule) -> Run {
-  claim if succeeds { has_every_sample(result) }
-  claim if succeeds and result.ending is not :interrupted { is_command_status(result.status) }
+  claim if succeeds { has_every_sample(result) and has_every_signal(result) }
+  claim if succeeds and result.ending is not :interrupted(_) { is_command_status(result.status) }
 
   // It samples just those that the latest look found in the family, and signals no others.
   claim before procfs.Sampler.read(_, sampled, _) { last descendants returned sampled }
@@ -90,12 +97,12 @@ fn sample_until_end(
   schedule: Schedule,
   signals: sockets.SignalQueue,
 ) -> Run {
-  claim if succeeds { has_every_sample(result) }
+  claim if succeeds { has_every_sample(result) and has_every_signal(result) }
   claim if succeeds { result.sample_count == procfs.Sampler.read.calls.size }
   claim if succeeds { result.is_too_short() or result.sample_count >= 2 }
 
   // A status is kept from the first pause that ends with it, even if a signal comes later.
-  claim if succeeds and result.ending is not :interrupted { is_command_status(result.status) }
+  claim if succeeds and result.ending is not :interrupted(_) { is_command_status(result.status) }
   claim if succeeds {
     every wait(status: noted) returned _ { noted is :running or noted == result.status }
   }
@@ -121,46 +128,60 @@ fn sample_until_end(
     invariant has_every_sample(run) and run.sample_count == procfs.Sampler.read.calls.size
     invariant is_command_status(run.status) and run.ending is :finished
     invariant every wait(status: noted) returned _ { noted is :running or noted == run.status }
+    invariant every sockets.SignalQueue.next returned signal { signal is none }
 
-    if not wait(pause, child, signals, edit run.status) {
-      return Run { ..run, ending: :interrupted }
+    if wait(pause, child, signals, edit run.status) is some(signal) {
+      return Run { ..run, ending: :interrupted(signal) }
     }
 
     run.advance_to(Clock.monotonic() - started)
 
     members = family.members()
-    if members.is_empty() and run.status is not :running { return run }
+    if members.is_empty() and run.status is not :running { break }
     reading = sampler.read(members, Exec.pid(child))  // That's 0 once it's gone.
     run.record(reading.sample, reading.unreadable)
 
-    if run.duration >= schedule.time_limit { return Run { ..run, ending: :time_up } }
+    if run.duration >= schedule.time_limit {
+      run.ending = :time_up
+      break
+    }
+
     pause = min(schedule.interval, schedule.time_limit - run.duration)
   }
+
+  // A signal during the last look may be why it found so little. Ctrl-C has nothing left to end.
+  if signals.next(wait: 0s) is some(signal) and signal is not :int {
+    run.ending = :interrupted(signal)
+  }
+
+  run
 }
 
-// Keeps `status` up to date, however long the pause is. Returns false if a signal cuts it short.
+// Keeps `status` up to date, however long the pause is. Returns any signal that ends it early.
 fn wait(
   pause: Duration,
   child: exec.Child,
   signals: sockets.SignalQueue,
   edit status: Status,
-) -> Bool {
+) -> unix.SignalKind? {
   claim if old status is not :running { status == old status and status_of never called }
   claim status == old status or status_of returned status
-  claim if result { is_command_status(status) }
-  claim if result and status is :running { last status_of returned :running }
+  claim if result is none { is_command_status(status) }
+  claim if result is none and status is :running { last status_of returned :running }
+  claim sockets.SignalQueue.next called
+  claim every sockets.SignalQueue.next returned signal { signal is none or signal == result }
 
   deadline = Clock.monotonic() + pause
   loop {
     latest = if status is :running { status_of(child) } else { status }
 
     // Ctrl-C reaches the command too, and its dying of that isn't a failure.
-    if signals.next(wait: 0s) is not none { return false }
+    if signals.next(wait: 0s) is some(signal) { return signal }
     status = latest
 
     left = deadline - Clock.monotonic()
-    if left <= 0s { return true }
-    if signals.next(wait: min(left, status_poll)) is not none { return false }
+    if left <= 0s { return none }
+    if signals.next(wait: min(left, status_poll)) is some(signal) { return signal }
   }
 }
 

@@ -67,8 +67,8 @@ test "a process that one sample couldn't read is remembered" {
 }
 
 test "a command's failure outlasts its daemon, however the run ends" {
-  ending = each(Ending.all)
-  if ending is :interrupted { Signals.after(750ms, :int) }
+  ending = each(Ending.finished, :time_up, :interrupted(:int), :interrupted(:term))
+  if ending is :interrupted(signal) { Signals.after(750ms, signal) }
   run = watch_lives(
     [Life { pid: command, until: 250ms }, Life { pid: 11, parent: command, until: 950ms }],
     code: 7,
@@ -88,15 +88,30 @@ test "a command that fails in a long pause isn't excused by a later Ctrl-C" {
     interval: 1s,
   ).run
 
-  expect run.status == :exited(7) and run.ending == :interrupted
+  expect run.status == :exited(7) and run.ending == :interrupted(:int)
   expect run.verdict(1000 * mib) == :unknown
 }
 
-test "a command that dies of the same Ctrl-C hasn't failed" {
+test "a command that dies of the same signal hasn't failed" {
   at = each(300ms, 350ms)
-  Signals.after(at, each(unix.SignalKind.int, :term, :hup))
+  (signal, verdict) = each((unix.SignalKind.int, Verdict.fits), (:term, :unknown), (:hup, :unknown))
+  Signals.after(at, signal)
   run = watch_lives([Life { pid: command, until: at }], code: 130).run
-  expect run.ending == :interrupted and run.verdict(1000 * mib) == :fits
+  expect run.ending == :interrupted(signal) and run.status == :running
+  expect run.verdict(1000 * mib) == verdict
+}
+
+test "whatever ends a run first decides whether it's complete" {
+  (first, second, time_limit, verdict) = each(
+    (unix.SignalKind.int, unix.SignalKind.term, forever, Verdict.fits),
+    (unix.SignalKind.term, unix.SignalKind.int, forever, Verdict.unknown),
+    (unix.SignalKind.term, unix.SignalKind.hup, 250ms, Verdict.fits),
+  )
+
+  Signals.after(300ms, first)
+  Signals.after(301ms, second)
+  run = watch_lives([Life { pid: command, ignores_term: true }], time_limit: time_limit).run
+  expect run.verdict(1000 * mib) == verdict
 }
 
 type Milliseconds = Int where 150 <= it <= 600

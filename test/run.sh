@@ -50,12 +50,15 @@ SCRIPT
 expect_exit 0 "$PROGRAM" --limit 1G --for 1s sh -c 'setsid sh stubborn &'
 expect_gone daemon
 
-# A signal ends the run with a verdict, and stops the family.
-expect_exit 0 "$PROGRAM" --limit 1G sh -c 'echo $$ > child; sleep 0.5; kill -TERM $PPID; exec sleep 100'
+# A signal ends the run with a report, and stops the family.
+stops_tool='echo $$ > child; sleep 0.5; kill -$0 $PPID; exec sleep 100'
+expect_exit 0 "$PROGRAM" --limit 1G sh -c "$stops_tool" INT
+expect_gone child
+expect_exit 4 "$PROGRAM" --limit 1G sh -c "$stops_tool" TERM
 expect_gone child
 
 # That doesn't excuse a command that had failed since the last sample.
-expect_exit 4 "$PROGRAM" --limit 1G --interval 2s sh -c '(sleep 3.5; kill -TERM $PPID) & sleep 2.5; exit 7'
+expect_exit 4 "$PROGRAM" --limit 1G --interval 2s sh -c '(sleep 3.5; kill -INT $PPID) & sleep 2.5; exit 7'
 expect_text out 'exit code 7'
 
 # A child that the program inherits from a shell is neither waited for nor stopped.
@@ -77,7 +80,7 @@ cat > stops-tool <<'SCRIPT'
 touch started
 until test -e left; do sleep 0.1; done
 sleep 0.5
-kill -TERM $PPID
+kill -INT $PPID
 exec sleep 100
 SCRIPT
 expect_exit 0 sh -c 'sh leaves-child & exec "$PROGRAM" --limit 1G sh stops-tool'

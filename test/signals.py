@@ -68,3 +68,10 @@ for limit, after_term, after_int in [("64M", 1, 1), ("150M", 4, 3), ("250M", 4, 
 cleans_up = "trap 'trap \"\" TERM; kill 0; exit' INT TERM; sleep 60 & sleep 0.5;"
 expect("--limit 64M --for 1s", shell(f"{cleans_up} wait"), 0)
 expect("--limit 64M", shell(f"{cleans_up} kill -INT 0; wait"), 0)
+
+# README.md's ways for a script to clean up, which leave the verdict to its own exit status.
+for status, exit_code in [(0, 0), (1, 4)]:
+    test = f"sleep 0.5; exit {status}"
+    expect("--limit 64M", shell(f"sleep 600 & server=$!; trap 'kill $server' EXIT; {test}"), exit_code)
+    kills_group = f"trap 'trap \"\" TERM; kill 0' EXIT; sleep 600 & {test}"
+    expect("--limit 64M", ["setsid", "-w", *shell(kills_group)], exit_code)
