@@ -151,7 +151,7 @@ static int load_code(struct dl_phdr_info *object, size_t size, void *unused) {
 
 int main(int count, char **arguments) {
   char *last = NULL;
-  int region_flags = MAP_PRIVATE;
+  int region_flags = MAP_PRIVATE, segment = -1;
   pid_t shell = getppid();
   for (int at = 1; at + 1 < count; at += 2) {
     char *step = arguments[at];
@@ -182,6 +182,18 @@ int main(int count, char **arguments) {
       int id = shmget(IPC_PRIVATE, size, 0600);
       check(shmat(id, NULL, 0) != (void *)-1);
       shmctl(id, IPC_RMID, NULL);
+    }
+    STEP("create") {  // It prints the id, so that the script can remove the segment.
+      check((segment = shmget(IPC_PRIVATE, size, 0600)) >= 0);
+      dprintf(1, "%d\n", segment);
+    }
+    STEP("segment") segment = n;
+    STEP("attach") check((last = shmat(segment, NULL, 0)) != (void *)-1);
+    STEP("detach") check(shmdt(last) == 0);
+    STEP("remove") check(shmctl(segment, IPC_RMID, NULL) == 0);
+    STEP("brief-workers") {
+      for (long i = 0; i < n; i++) if (fork() == 0) { idle((void *)500); _exit(0); }
+      while (wait(NULL) > 0) {}
     }
     STEP("pages") {  // Changing the protection of every other one keeps them from merging.
       long page = getpagesize();

@@ -1,0 +1,84 @@
+#!/usr/bin/env python3
+"""Measures real processes whose System V segments aren't always attached."""
+import atexit
+import ctypes
+import json
+import os
+import shutil
+import subprocess
+import sys
+import threading
+from pathlib import Path
+
+MIB = 1 << 20
+IPC_PRIVATE = IPC_RMID = 0
+LISTING = Path("/proc/sysvipc/shm")
+
+
+def skip(reason):
+    Path(os.environ["SKIP_FILE"]).write_text(reason)
+    sys.exit(0)
+
+
+if not shutil.which("cc"):
+    skip("there's no C compiler")
+if not LISTING.exists():
+    skip("this kernel lists no segments")
+
+source = Path(__file__).with_name("reserve.c")
+subprocess.run(["cc", "-pthread", "-o", "reserve", source], check=True)
+libc = ctypes.CDLL(None)
+created = []
+atexit.register(lambda: [libc.shmctl(segment, IPC_RMID, None) for segment in created])
+
+
+def create_as_stranger():
+    segment = libc.shmget(IPC_PRIVATE, ctypes.c_size_t(100 * MIB), 0o600)
+    assert segment >= 0
+    created.append(segment)
+    return segment
+
+
+def exists(segment):
+    return any(line.split()[1] == str(segment) for line in LISTING.read_text().splitlines())
+
+
+def expect(limit, steps, promised, launch, exit_code, processes=1):
+    """The totals are in MiB. Each process may add 1 MiB for its own stack, heap and libraries."""
+    command = [os.environ["PROGRAM"], "--json", "--limit", limit, "./reserve", *steps.split()]
+    outcome = subprocess.run(command, capture_output=True, timeout=100)
+    created.extend(int(word) for word in outcome.stderr.split() if word.isdigit())
+    report = json.loads(outcome.stdout)
+    for peak, mapped in [
+        (report["observed"]["peak"], promised),
+        (report["hypothetical"]["strict_peak"], promised),
+        (report["hypothetical"]["launch_peak"], launch),
+    ]:
+        assert 0 <= peak["bytes"] - mapped * MIB <= processes * MIB, (steps, mapped, report)
+    assert outcome.returncode == exit_code, (steps, outcome.returncode, report)
+    return [(row["purpose"], row["bytes_each"], row["unused_bytes"]) for row in report["reservations"]]
+
+
+def slowly(*steps):
+    return "".join(f"{step} sleep 500 " for step in steps)
+
+
+steps = slowly("create 100", "attach 1 touch 100", "detach 1", "private 60", "remove 1")
+ranked = expect("150M", steps, 160, 220, exit_code=1)
+assert ranked[0] == ("buffer", 60 * MIB, 60 * MIB), ranked
+assert all(purpose != "shared_memory" for purpose, _, _ in ranked), ranked
+
+# One that's never attached counts, keeps no run going, and is left where it is.
+ranked = expect("20M", slowly("create 100"), 100, 100, exit_code=1)
+assert ranked[0] == ("shared_memory", 100 * MIB, 100 * MIB), ranked
+assert exists(created[-1])
+
+# It counts once however many attach it, and no longer once it's freed.
+steps = slowly("create 100 attach 1", "brief-workers 2", "detach 1 remove 1", "private 60")
+expect("150M", steps, 100, 120, exit_code=0, processes=3)
+
+# A stranger's segment doesn't count, whenever it's made, until a member attaches it.
+earlier = create_as_stranger()
+threading.Timer(0.5, create_as_stranger).start()
+expect("20M", "sleep 1000", 0, 0, exit_code=0)
+expect("20M", slowly(f"segment {earlier} attach 1", "detach 1", "private 60"), 160, 220, exit_code=1)
