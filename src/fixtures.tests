@@ -81,6 +81,27 @@ pub fn status_file(peak: Int) -> List<u8> {
   copy "Name:\tVmPeak: 1 kB\nVmPeak:\t  {peak} kB\nVmSize:\t  64 kB\n".bytes
 }
 
+// A line of /proc/sysvipc/shm. Sizes are in MiB, and half of what's used is swapped.
+pub fn segment_line(
+  id: Int,
+  size: Int,
+  creator: Int,
+  key: Int = 0,
+  is_removed: Bool = false,
+  last_user: Int = 0,
+  attachments: Int = 0,
+  used: Int = 0,
+) -> Text {
+  (shown_key, mode) = if is_removed { (0, 1600) } else { (key, 600) }
+  half = used * mib / 2
+  " {shown_key} {id} {mode} {size * mib} {creator} {last_user} {attachments} 0 0 0 0 1 2 3 {half} {half}"
+}
+
+pub fn segments_file(lines: [Text]) -> List<u8> {
+  header = " key shmid perms size cpid lpid nattch uid gid cuid cgid atime dtime ctime rss swap\n"
+  concat([header, lines.map(line => "{line}\n").join("")])
+}
+
 pub fn name_of(at: At) -> Text {
   :path(path) = at else panic("/proc is read by whole paths")
   path.display()

@@ -1,6 +1,7 @@
 import system { At, FakeDisk }
 import tasks
 import ./fake_kernel { FakeKernel, Kernel }
+import ./fake_segments { World }
 import ./smaps { Device }
 import ./fixtures { mib, name_of, not_yet_exec, smaps_file, stat_file, status_file }
 
@@ -372,5 +373,21 @@ test "a shared object loses neither size nor use while it stays mapped" (history
     sample = sampler.read(list_processes(), command: 10).sample
     expect sample.totals().strict == size * mib
     expect sample.objects.values().sum(object => object.used) == used * mib
+  }
+}
+
+test "each of the family's segments counts once while it exists, and no other does" (seed: u64) {
+  var world = World.new(seed), sampler = Sampler.new([])
+  for _ in 0..15 {
+    world.run_a_little()
+    members = world.list_members()
+    world.run_a_little()
+    Fs.files = world.show()
+
+    sample = sampler.read(members, command: 0).sample
+    found = sample.objects.map((id, object) => (Int(id.inode), Int(object.size), object.used))
+    expect found.sorted() == world.owed()
+    total = world.owed().sum(segment => segment.1)
+    expect sample.totals().observed == total and sample.totals().launch == total
   }
 }

@@ -1,0 +1,153 @@
+// A machine whose members and strangers create, attach, fill, detach and remove System V segments
+// at random. It knows which segments are the family's from what each sample could have seen.
+import random
+import ./family { Stat }
+import ./fixtures { mib, segment_line, segments_file, stat_file }
+import ./sample { ProcessId }
+
+const pids = 4
+
+type Process {
+  pid: Int,
+  is_member: Bool,
+  was_seen: Bool = false,
+  exited_at: Int? = none,  // How many samples had been read by then.
+  attached: List<Int> = [],
+}
+
+// Sizes are in MiB. A segment's id is its position, and so is `creator`'s.
+type Segment {
+  key: Int,
+  size: Int,
+  creator: Int,
+  last_user: Int = 0,
+  used: Int = 0,
+  is_removed: Bool = false,
+  was_seen_attached: Bool = false,
+}
+
+pub type World {
+  rng: random.Rng,
+  processes: List<Process> = [],
+  segments: List<Segment> = [],
+  samples: Int = 0,
+}
+
+pub fn World.new(seed: u64) -> World { World { rng: random.new(seed) } }
+
+pub fn World.run_a_little(edit self) {
+  while @rng.below(5) > 0 {
+    pid = 10 + @rng.below(pids)
+    at = @processes.find_last_where(process => process.pid == pid)
+    if at is some(found) and @processes[found].exited_at is none {
+      @act(found)
+    } else if @is_free(pid) {
+      @processes.push(Process { pid, is_member: @rng.below(2) == 0 })
+    }
+  }
+}
+
+// The kernel lists a creator by its pid alone, so README.md excepts one that's reused any sooner.
+fn World.is_free(self, pid: Int) -> Bool {
+  @processes.all(
+    process => process.pid != pid or (process.exited_at is some(at) and @samples - at >= 2)
+  )
+}
+
+fn World.act(edit self, at: Int) {
+  pid = @processes[at].pid
+  id = @segments.size - 1 - @rng.below(3)
+  match @rng.below(8) {
+    0 => {
+      while @processes[at].attached.pop() is some(left) { @segments[left].last_user = pid }
+      @processes[at].exited_at = @samples
+    }
+    1 => {
+      key = @rng.below(2) * (@segments.size - 5)  // It's listed with a sign, and 0 is IPC_PRIVATE.
+      @segments.push(Segment { key, size: 1 + @rng.below(100), creator: at })
+    }
+    2 | 3 => if id >= 0 and @exists(id) {
+      @processes[at].attached.push(id)
+      @segments[id].last_user = pid
+      @segments[id].used = max(@segments[id].used, @rng.below(@segments[id].size + 1))
+    }
+    4 => if id >= 0 { @segments[id].is_removed = true }
+    else => if @processes[at].attached.pop() is some(left) { @segments[left].last_user = pid }
+  }
+}
+
+fn World.attachments(self, id: Int) -> Int {
+  @processes.sum(process => process.attached.count(attached => attached == id))
+}
+
+// The kernel frees a segment once it's removed and nobody has it attached.
+fn World.exists(self, id: Int) -> Bool { not @segments[id].is_removed or @attachments(id) > 0 }
+
+// The first half of a sample.
+pub fn World.list_members(edit self) -> List<Stat> {
+  var members = List<Stat>()
+  for at, edit process in @processes {
+    if not process.is_member or process.exited_at is not none { continue }
+    process.was_seen = true
+    members.push(Stat {
+      id: ProcessId { pid: process.pid, start_time: at },
+      name: "lift",
+      parent: 1,
+    })
+  }
+
+  members
+}
+
+// The second half: what's in /proc as those members are read. They have no private memory.
+pub fn World.show(edit self) -> Map<Text, List<u8>> {
+  @samples += 1
+  var files = Map<Text, List<u8>>()
+  for process in @processes {
+    if process.exited_at is not none { continue }
+    var smaps = ""
+    for at, id in process.attached {
+      edit segment = @segments[id]
+      if process.was_seen { segment.was_seen_attached = true }
+      start = (1 + at) * 100 * mib
+      smaps.add("{start.hex(1)}-{(start + segment.size * mib).hex(1)} rw-s 0 00:01 {id} ")
+      smaps.add("/SYSV{u32.wrap(segment.key).hex(8)} (deleted)\nVmFlags: rd wr sh ms\n")
+    }
+
+    files["/proc/{process.pid}/stat"] = stat_file(process.pid, 1)
+    files["/proc/{process.pid}/smaps"] =
+      concat([smaps, "f00000000-f00001000 rw-p 0 00:00 0 [stack]\nVmFlags: rd wr\n"])
+  }
+
+  var lines = List<Text>()
+  for id, segment in @segments {
+    if not @exists(id) { continue }
+    lines.push(
+      segment_line(
+        id,
+        segment.size,
+        @processes[segment.creator].pid,
+        key: segment.key,
+        is_removed: segment.is_removed,
+        last_user: segment.last_user,
+        attachments: @attachments(id),
+        used: segment.used,
+      )
+    )
+  }
+
+  files["/proc/sysvipc/shm"] = segments_file(lines)
+  files
+}
+
+// The id, size and use of each segment that the latest sample has to count.
+pub fn World.owed(self) -> List<(Int, Int, Int)> {
+  var owed = List<(Int, Int, Int)>()
+  for id, segment in @segments {
+    if @exists(id) and (segment.was_seen_attached or @processes[segment.creator].was_seen) {
+      owed.push((id, segment.size * mib, segment.used * mib))
+    }
+  }
+
+  owed
+}
