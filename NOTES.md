@@ -17,9 +17,11 @@
 7. Memory that a child only borrows is counted once, for its owner, even as the child starts or loads its own program. The tool's own memory is never counted.
 8. A forked child counts, whether or not it ever loads another program, and so does a parent that's busy starting children.
 9. A run that SIGTERM or SIGHUP cut short is never told that it fits.
+10. A segment of the family's counts exactly once for as long as it exists, and no other segment counts.
 
 ## Other rules
 - Anonymous shared memory and System V segments are observed. Linux charges for them, though it leaves the accounting flag off their mappings.
+- A segment's size is rounded up to whole pages. One that appears during a sample counts from the next, unless that sample saw it attached. One of the family's that's larger than 64 PiB is an error.
 - `MAP_NORESERVE` regions and files in memory (memfd, tmpfs) aren't observed. They're in the strict total, in full, which the verdict uses. A memfd counts however it's mapped, and a tmpfs file only if a mapping of it is shared.
 - A private `MAP_NORESERVE` region counts if it's writable, or if it's readable and holds pages that were written.
 - Any one process may fork at any moment, and never two at once. A run that only such a fork takes over the limit has a verdict and an exit code of its own.
@@ -27,12 +29,12 @@
 - Sizes on the command line count in 1,024s, so `1M` and `1MB` both mean 1 MiB.
 - The worst moment is the first sample with the highest launch total. The process list and the ranking describe that one.
 - A reservation's use is the most that was resident or swapped, in that sample or any later one.
-- While every sample finds a shared object mapped, it keeps the most use that any of them saw, and the largest size unless it's a file.
+- While every sample finds a shared object mapped, it keeps the most use that any of them saw, and the largest size unless it's a file. A listed segment has the size and use that the kernel gives.
 - A forked child counts before it calls exec, so a launch peak may add a fork to one that's under way.
 - If a parent exits while children borrow its memory, that memory counts for one of them.
 - A shared region with no inode can't be identified, so it counts each time it's mapped.
 - Huge TLB pages, droppable pages and devices don't count, unless they have the accounting flag. A device is known by its mapping's flags, so its node may be on a tmpfs.
-- A run is too short unless a sample after the first finds some memory, or a process that can't be read.
+- A run is too short unless a sample after the first finds a process with memory of its own, or one that can't be read.
 - An incomplete run is still `over` if its strict peak is. Otherwise it's `unknown`.
 - Only the command's own exit status can fail a run, and not its descendants'. Being stopped by `--for` or Ctrl-C isn't a failure. A command that ends within 20 ms before a signal, or during the sample before it, is taken to have been stopped by it.
 - The first signal decides how a run ended, and one during the last sample still counts. One that comes while the family is being stopped changes nothing, so a script may answer `--for` or Ctrl-C with `kill 0`.

@@ -50,6 +50,12 @@ The ranking groups like reservations, and puts the most unused memory first:
        90.0 MiB   90.0 MiB  reserve (3 processes)  3 x 30.0 MiB buffer (strict only)
        40.0 MiB   40.0 MiB  (shared)               1 x 40.0 MiB shared memory
 
+## System V segments
+A segment is the family's once a sample has seen a member attach it, or if it was created during the run by a process that a sample has seen as a member. No other segment counts. From then until the kernel frees it, it counts once, in full, in the observed total, attached or not, and adds nothing to a fork. Its use is what the kernel says is resident or swapped, whoever touched it. A segment alone neither keeps a run going nor makes it long enough, and the tool never removes one.
+- A segment that no sample saw attached, made by a helper too brief to be seen, such as `ipcmk`, is missed.
+- One that /proc/sysvipc/shm doesn't list for the tool, as in another IPC namespace, counts only while it's mapped.
+- The kernel names a creator by its pid alone. So a stranger's new segment counts if a member had the same pid in the sample that first listed it, the one before or the one after.
+
 ## Children that borrow memory
 A child of `posix_spawn` or `vfork` adds nothing while it borrows its parent's memory, and counts for its own from when it loads its program. So does the command itself, which starts on the tool's memory. A child of `fork` counts in full.
 
@@ -61,8 +67,8 @@ The two are told apart by how much of the program's code is resident, since a fo
 
 ## What it can't see
 - It samples, with a pause of 20 ms by default, so it can miss a briefer promise. The report gives the longest gap. A sample reads one process at a time, and takes about 0.2 s for 2,000 processes or 60,000 regions. The family runs on meanwhile, so a region that's moved just then can be missed in that sample, or counted twice. A process is read again if that would make it larger than it has ever been (`VmPeak`).
-- It only sees what's mapped, and not a detached segment, an unmapped memfd or tmpfs file, or the end of a shared object that no sample has seen mapped.
-- Shared memory is only seen to be used where a process has touched it through its mapping. Pages that were filled by `write`, or by processes that came and went in turn, can be ranked as unused.
+- Apart from segments, it only sees what's mapped, and not an unmapped memfd or tmpfs file, or the end of a shared object that no sample has seen mapped.
+- Shared memory other than a segment is only seen to be used where a process has touched it through its mapping. Pages that were filled by `write`, or by processes that came and went in turn, can be ranked as unused.
 - Strict accounting can keep charging for a `MAP_NORESERVE` region that was once writable. The tool counts one that's been written and made read-only, but not one that has no written pages left, or has been closed with `PROT_NONE`.
 - A tmpfs counts even if it's mounted during the run, or in a member's own mount namespace. But one that's mounted and detached again (`umount -l`) can be missed, if no sample finds it mapped while it's listed. Only the type `tmpfs` counts, and not `rootfs`, `devtmpfs` or an overlay on one.
 - A System V segment made with `SHM_NORESERVE` is shown as observed, though it belongs in the strict total alone. Two segments with the same id, in different IPC namespaces, count as one.
@@ -92,7 +98,7 @@ Only tested: measuring the time, how much of a reservation is unused, each group
 **The verdict**
 - Every sample that's read is recorded, with each process that it couldn't read.
 - Once the loop has taken in the command's exit status, the run keeps it. It takes in any that it sees, unless a signal ends the run. A run only counts as finished once the command has ended and a look has found no members.
-- The verdict is `fits` only if all three peaks are within the limit, the command didn't fail, no signal but SIGINT ended the run, no process was found unreadable, and a sample after the first found some memory. It's `over` exactly when the strict peak is above the limit.
+- The verdict is `fits` only if all three peaks are within the limit, the command didn't fail, no signal but SIGINT ended the run, no process was found unreadable, and a sample after the first found a process with memory of its own. It's `over` exactly when the strict peak is above the limit.
 - The tool looks for a signal after every sample, including the last.
 - After a run, the exit code is 0 only if every sample was within `--limit`, none found a process unreadable, the run's status isn't a failure, and no such look found a signal other than SIGINT.
 

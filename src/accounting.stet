@@ -9,7 +9,15 @@ pub type Charge =
 pub type Backing = anonymous | system_v | memory_file
 
 // A System V segment's inode is its id, which an anonymous object on that device may have too.
-pub data ObjectId { device: Device, inode: u64, is_system_v: Bool }
+pub data ObjectId {
+  device: Device?,  // None for a segment that's known from the kernel's list, and not by a mapping.
+  inode: u64,
+  is_system_v: Bool,
+}
+
+pub fn listed_segment(id: u64) -> ObjectId {
+  ObjectId { device: none, inode: id, is_system_v: true }
+}
 
 // What one mapping shows of a shared object that costs something.
 pub data Share { id: ObjectId, charge: Charge, is_file: Bool }

@@ -4,7 +4,9 @@ import sim
 import sockets { FakeSignals }
 import system { At }
 import unix
-import ./fixtures { list_files, name_of, not_yet_exec, smaps_file, stat_file }
+import ./fixtures {
+  list_files, name_of, not_yet_exec, segment_line, segments_file, smaps_file, stat_file,
+}
 
 with Exec, Scripts = FakeExec.new(), Signals = FakeSignals.new()
 
@@ -23,6 +25,8 @@ pub data Life {
   exits_at: Duration = 1h,  // From then on it shows no memory, while the kernel frees its pages.
   is_hidden: Bool = false,
   ignores_term: Bool = false,
+  // When its pid creates a segment of 100 MiB, which is never removed.
+  segment_from: Duration = 1h,
 
   // The tool gets this as it first looks at /proc after the life's end, so it's in mid-sample.
   last_signal: unix.SignalKind? = none,
@@ -110,11 +114,17 @@ fn FakeHost.files(self) -> Map<Text, List<u8>> {
   files["/proc/self/mountinfo"] = []
   for name in ["self", "{tool}"] {
     files["/proc/{name}/stat"] = stat_file(tool, 1)
-    files["/proc/{name}/smaps"] = smaps_file(tool_size)
+    files["/proc/{name}/smaps"] =
+      smaps_file(tool_size).replace("Rss: 0", "KernelPageSize: 4 kB\nRss: 0")
   }
 
   now = Clock.monotonic() - @started
   has_started = Exec.spawn.calls.size > 0
+  creators =
+    @lives.filter(life => now >= life.segment_from and (has_started or life.pid != command))
+  files["/proc/sysvipc/shm"] =
+    segments_file(creators.map(life => segment_line(life.pid, 100, life.pid)))
+
   alive =
     @lives.filter(life => life.from <= now < life.until and (has_started or life.pid != command))
   for life in alive {

@@ -1,4 +1,5 @@
 // Reads /proc. Any process may exit between two reads, and that isn't a failure.
+import error
 import io
 import system
 import ./accounting { ObjectId }
@@ -6,7 +7,9 @@ import ./borrowing { Code, Progress, advance, is_between }
 import ./family { Stat, parse_stat }
 import ./mounts { Mount, Mounts, parse_mounts }
 import ./sample { ProcessId, Sample, SharedObject, TooLarge }
+import ./segments { Segments }
 import ./smaps { Malformed, Mapping }
+import ./sysvipc { Segment }
 
 // The kernel function in which a vfork sleeps, by its names in different versions and builds. Under
 // a tracer, it stops in the last one first.
@@ -24,10 +27,12 @@ const max_rereads = 16
 // smaps may list one page of the kernel's, such as [vsyscall], that isn't in a process's size.
 const max_page_bytes = 1 << 16
 
-// Reads one sample after another, and remembers what they showed of mounts, of shared objects, and
-// of children that haven't called exec.
+// Reads one sample after another, and remembers what they showed of mounts, of shared objects, of
+// System V segments, and of children that haven't called exec.
 pub type Sampler {
   mounts: Mounts,
+  segments: Segments,
+  page_bytes: u64,
   objects: Map<ObjectId, SharedObject> = Map(),
   children: Map<ProcessId, Progress> = Map(),
 }
@@ -55,10 +60,24 @@ pub fn own_pid() -> Int? { read_stat("/proc/self")?.id.pid }
 // The file systems that this program can see.
 pub fn own_mounts() -> List<Mount> { parse_mounts(io.read("/proc/self/mountinfo")) }
 
-pub fn Sampler.new(at_start: [Mount]) -> Sampler {
+// The size of a page, as this program's own first region has it.
+pub fn own_page_bytes() -> u64 {
+  (_, rest) = io.read("/proc/self/smaps").cut_bytes("\nKernelPageSize:")
+  kilobytes = rest?.words().first()?.to_u64() else fail io.error("/proc/self/smaps", :invalid)
+  kilobytes * 1024
+}
+
+// Without a list, as on a kernel that has no System V IPC, segments count by their mappings.
+fn list_segments(page_bytes: u64) -> Map<u64, Segment> {
+  contents = io.read("/proc/sysvipc/shm") catch io.Error { reason: :missing | :denied, .. } { [] }
+  sysvipc.parse(contents, page_bytes) else fail io.error("/proc/sysvipc/shm", :invalid)
+}
+
+// Call this before the command starts, so that it can tell which segments were there already.
+pub fn Sampler.new(at_start: [Mount], page_bytes: u64 = 4096) -> Sampler {
   var mounts = Mounts.new()
   mounts.note(at_start)
-  Sampler { mounts }
+  Sampler { mounts, segments: Segments.new(list_segments(page_bytes)), page_bytes }
 }
 
 spec fn Reading.has(self, id: ProcessId) -> Bool {
@@ -69,14 +88,18 @@ spec fn Reading.has(self, id: ProcessId) -> Bool {
 // started, which has nothing but this program's memory until it calls exec.
 pub fn Sampler.read(edit self, family: [Stat], command: Int) -> Reading {
   // Only a child that hasn't called exec is ever left out without a word.
-  claim every member in family {
-    if member.has_called_exec { result.has(member.id) }
+  claim if succeeds {
+    every member in family {
+      if member.has_called_exec { result.has(member.id) }
+    }
   }
 
   // Nobody else is counted, and nor is the command while it has this program's memory.
-  claim every process in result.sample.processes {
-    any member in family {
-      member.id == process.id and (member.has_called_exec or member.id.pid != command)
+  claim if succeeds {
+    every process in result.sample.processes {
+      any member in family {
+        member.id == process.id and (member.has_called_exec or member.id.pid != command)
+      }
     }
   }
 
@@ -84,6 +107,7 @@ pub fn Sampler.read(edit self, family: [Stat], command: Int) -> Reading {
   ids = Set.of(members.map(member => member.id))
   @children.retain((id, _) => ids.has(id))
   @mounts.begin_sample()
+  segments_before = list_segments(@page_bytes)
 
   var reading = Reading { sample: Sample.new(), unreadable: Map() }
   var codes = Map<Int, Code>()
@@ -110,8 +134,25 @@ pub fn Sampler.read(edit self, family: [Stat], command: Int) -> Reading {
   }
 
   reading.sample.carry_over(@objects)
+  @add_segments(edit reading.sample, family, segments_before)
   @objects = reading.sample.objects
   reading
+}
+
+// `before` is the list from before the members were read.
+fn Sampler.add_segments(edit self, edit sample: Sample, family: [Stat], before: Map<u64, Segment>) {
+  var listed = list_segments(@page_bytes)
+  attached = Set.of(sample.attached(listed).keys())
+  @segments.note(listed, Set.of(family.map(member => member.id.pid)), attached)
+
+  // One that's just been made waits for the next sample, since its creator may have freed memory
+  // for it that's still in this one.
+  listed.retain(
+    (id, segment) => @segments.is_ours(id, segment) and (before.has(id) or attached.has(id))
+  )
+  sample.add_segments(listed) catch TooLarge(_) {
+    fail error.other("the command has made a System V segment that's too large to count")
+  }
 }
 
 fn Sampler.may_borrow(self, member: Stat) -> Bool {

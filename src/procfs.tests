@@ -3,7 +3,9 @@ import tasks
 import ./fake_kernel { FakeKernel, Kernel }
 import ./fake_segments { World }
 import ./smaps { Device }
-import ./fixtures { mib, name_of, not_yet_exec, smaps_file, stat_file, status_file }
+import ./fixtures {
+  mib, name_of, not_yet_exec, segment_line, segments_file, smaps_file, stat_file, status_file,
+}
 
 with Fs, Disk, FileInfo, FileControl = FakeDisk.new()
 
@@ -43,9 +45,11 @@ test "a process that exits or loads a program while it's read counts whole or no
   size = each(0, 5)
   if size == 0 { io.remove_tree("/proc/10") } else { add_process(10, 1, size) }
 
+  var sampler = Sampler.new([])
+  Fs.read.answer_next(:ok(segments_file([])))  // A sample reads that first.
+
   // The kernel ends the file early, after any region.
   Fs.read.answer_next(:ok(copy smaps_file(3).cut_bytes(each("70000000-", "7f000000-")).0))
-  var sampler = Sampler.new([])
   reading = sampler.read(members, command: 10)
   expect reading.sample.totals().observed == size * mib and reading.unreadable.is_empty()
 }
@@ -390,4 +394,65 @@ test "each of the family's segments counts once while it exists, and no other do
     total = world.owed().sum(segment => segment.1)
     expect sample.totals().observed == total and sample.totals().launch == total
   }
+}
+
+fn list_segment(line: Str) { Fs.files["/proc/sysvipc/shm"] = segments_file([line]) }
+
+// Its only memory is a mapping of the segment 5, whose key is 0xabc.
+fn add_attacher(pid: Int, size: Int, flags: Str = "") {
+  add_process(pid, 1, 1)
+  Fs.files["/proc/{pid}/smaps"] = concat([
+    "0-{(size * mib).hex(1)} rw-s 0 00:01 5 /SYSV00000abc (deleted)\nVmFlags: rd wr sh ms {flags}\n",
+    "7f000000-7f001000 rw-p 0 00:00 0 [stack]\nVmFlags: rd wr\n",
+  ])
+}
+
+test "a segment isn't added to a buffer that it replaced, or that replaced it, in mid-sample" {
+  add_process(10, 1, 60)
+  var sampler = Sampler.new([])
+  members = list_processes()
+  lists = [segments_file([]), segments_file([segment_line(5, 100, 10)])]
+  first = each(0, 1)
+  Fs.files["/proc/sysvipc/shm"] = lists[1 - first]
+  Fs.read.answer_next(:ok(lists[first]))
+  expect sampler.read(members, command: 10).sample.totals().observed == 60 * mib
+}
+
+test "a stranger's segment isn't taken for a freed one that had its id" {
+  add_process(10, 1, 1)
+  var sampler = Sampler.new([])
+  list_segment(segment_line(5, 100, 10))
+  expect next_totals(edit sampler) == (101, 101)
+  list_segment(segment_line(5, 100, 30))
+  expect next_totals(edit sampler) == (1, 1)
+}
+
+test "a segment has the name that its mappings would, even once it's removed" {
+  is_removed = each(false, true)
+  if is_removed { add_attacher(10, 100) } else { add_process(10, 1, 1) }
+  var sampler = Sampler.new([])
+  list_segment(segment_line(5, 100, 10, key: 0xabc, is_removed: is_removed))
+  objects = sampler.read(list_processes(), command: 10).sample.objects
+  expect objects.values().map(object => object.name) == ["/SYSV00000abc (deleted)"]
+}
+
+test "a segment counts by its mappings if the list can't be read" {
+  add_attacher(10, 40)
+  list_segment(segment_line(5, 100, 10, key: 0xabc))
+  Fs.denied = ["/proc/sysvipc/shm"]
+  expect read_all().sample.totals().observed == 40 * mib
+}
+
+test "a list that makes no sense isn't taken to be empty" {
+  list_segment("0 5 600")
+  expect Sampler.new([]) fails io.Error { reason: :invalid, .. }
+}
+
+test "a segment beyond any memory is refused, but only if it's the family's" {
+  add_process(10, 1, 1)
+  var sampler = Sampler.new([])
+  list_segment(segment_line(5, 1 << 40, 30))
+  expect next_totals(edit sampler) == (1, 1)
+  list_segment(segment_line(6, 1 << 40, 10))
+  expect sampler.read(list_processes(), command: 10) fails error.Error { .. }
 }

@@ -81,7 +81,6 @@ fn peak_row(title: Str, peak: Peak, limit: Int, meaning: Str) -> List<Text> {
 }
 
 fn describe_worst(worst: Sample, at: Duration, top: Int) -> Text {
-  launcher = worst.launcher() else panic("a sample with promises has a process")
   largest = worst.processes.sorted_by(process => -process.total())
   var rows: List<List<Text>> = [["PID", "PROCESS", "OBSERVED", "STRICT ADDS", "A FORK ADDS"]]
   for process in largest.first_items(top) {
@@ -109,8 +108,13 @@ fn describe_worst(worst: Sample, at: Duration, top: Int) -> Text {
     rows.push(["", title, size(worst.shared(:observed)), size(worst.shared(:strict_only))])
   }
 
-  name = printf.replace_control_chars(launcher.name)
-  "The worst moment: if {name} (pid {launcher.id.pid}) had forked at {seconds(at)}\n"
+  event = match worst.launcher() {
+    some(launcher) =>
+      "if {printf.replace_control_chars(launcher.name)} (pid {launcher.id.pid}) had forked"
+    none => "what the family had left behind"
+  }
+
+  "The worst moment: {event} at {seconds(at)}\n"
     + indented_table(rows, [:right, :left, :right, :right, :right])
 }
 

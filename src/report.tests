@@ -1,5 +1,6 @@
 import ./fixtures { mib, private, run_with_three_peaks, sample_of, shared_memory }
 import ./sample { ProcessId }
+import ./sysvipc { Segment }
 
 fn example_run() -> Run {
   var run = Run { status: :exited(0) }
@@ -84,6 +85,22 @@ test "names the signal that cut a run short" {
 
     Took 3 samples in 3.00 s, at most 1000 ms apart.
     The family was stopped when SIGHUP cut the run short.
+
+    """)
+}
+
+test "the worst moment may have a segment and no process" {
+  var run = run_with_three_peaks(), sample = sample_of([])
+  sample.add_segments(Map.of_pairs([(u64(5), Segment { id: 5, size: 100 * mib, creator: 100 })]))
+  run.record(sample, Map())
+  expect render(run, 70 * mib, 2).ends_with("""
+    The worst moment: what the family had left behind at 3.00 s
+      PID  PROCESS             OBSERVED  STRICT ADDS  A FORK ADDS
+           (1 shared object)  100.0 MiB          0 B
+
+    Worth shrinking: promised at the worst moment, and unused from then on
+         UNUSED   PROMISED  PROCESS   RESERVATION
+      100.0 MiB  100.0 MiB  (shared)  1 x 100.0 MiB shared memory /SYSV00000000 (deleted)
 
     """)
 }

@@ -1,7 +1,8 @@
 // What a family of processes has been promised at one moment, and what that adds up to.
-import ./accounting { Charge, ObjectId, charge_of, object_of, share_of }
+import ./accounting { Charge, ObjectId, charge_of, listed_segment, object_of, share_of }
 import ./purpose { Purpose, purpose_of }
 import ./smaps { Device, Mapping }
+import ./sysvipc { Segment }
 
 // A pid can be reused, but not with the same start time.
 pub data ProcessId { pid: Int, start_time: Int }
@@ -175,6 +176,36 @@ pub fn Sample.carry_over(edit self, previous: Map<ObjectId, SharedObject>) {
     known = previous.get(id) else continue
     if not object.is_file { object.size = max(object.size, known.size) }
     object.used = max(object.used, known.used)
+  }
+}
+
+// What the members' mappings show of each of the `listed` segments that they have attached.
+pub fn Sample.attached(self, listed: Map<u64, Segment>) -> Map<u64, SharedObject> {
+  var attached = Map<u64, SharedObject>()
+  for id, object in @objects {
+    if is_listed(id, listed) { attached[id.inode] = object }
+  }
+
+  attached
+}
+
+fn is_listed(id: ObjectId, listed: Map<u64, Segment>) -> Bool {
+  id.is_system_v and listed.has(id.inode)
+}
+
+// Counts each of `segments` as the kernel lists it, in place of its mappings. Fails if one is
+// larger than 64 PiB.
+pub fn Sample.add_segments(edit self, segments: Map<u64, Segment>) {
+  attached = @attached(segments)
+  @objects.retain((id, _) => not is_listed(id, segments))
+  for id, segment in segments {
+    @objects[listed_segment(id)] = SharedObject {
+      name: attached.get(id)?.name else segment.name else sysvipc.name_of(0),
+      charge: :observed,
+      is_file: false,
+      size: Size.of(segment.size) else fail TooLarge {},
+      used: segment.used,
+    }
   }
 }
 

@@ -15,7 +15,7 @@ pub data Run {
   ending: Ending = :finished,
   duration: Duration = 0s,
   sample_count: Size = 0,
-  was_seen_running: Bool = false,  // Whether a sample after the first has found anything.
+  was_seen_running: Bool = false,  // Whether a sample after the first has found anyone.
   longest_gap: Duration = 0s,
   unreadable: Map<ProcessId, Text> = Map(),  // The processes left out of a sample, and why.
 }
@@ -45,18 +45,21 @@ pub fn Run.record(edit self, take sample: Sample, unreadable: Map<ProcessId, Tex
     identical(@peaks.worst, old sample) and @peaks.launch.at == @duration
   }
 
-  // A run is long enough once a sample after the first has found someone's memory, or someone who
-  // can't be read.
+  // A run is long enough once a sample after the first has found a process's own memory, or a
+  // process that can't be read. Shared memory alone won't do, since a segment may outlive them all.
   claim @is_too_short()
     == ((old self).is_too_short()
-      and (old @sample_count == 0 or ((old sample).totals().strict == 0 and unreadable.is_empty())))
+      and (old @sample_count == 0
+        or (unreadable.is_empty()
+          and every process in (old sample).processes { process.total() <= 0 })))
 
   // A later sample never hides a process that couldn't be read.
   claim every id, _ in unreadable { @unreadable.has(id) }
   claim every id, _ in old @unreadable { @unreadable.has(id) }
 
-  has_found_anything = sample.totals().strict > 0 or not unreadable.is_empty()
-  if @sample_count > 0 and has_found_anything { @was_seen_running = true }
+  has_found_anyone =
+    sample.processes.any(process => process.total() > 0) or not unreadable.is_empty()
+  if @sample_count > 0 and has_found_anyone { @was_seen_running = true }
   @peaks.record(sample, @duration)
   @sample_count += 1
   for id, description in unreadable { @unreadable[id] = description }

@@ -59,10 +59,14 @@ pub fn watch(command: Command, schedule: Schedule) -> Run {
   claim never uses ProcessControl except [ProcessControl.signal_exact]
   claim never uses Exec.signal_adopted
 
+  // No segment of the command's is taken for one that was there already.
+  claim before start(_) { procfs.Sampler.new returned _ }
+
   var family = Family.adopt()
+  var sampler = procfs.Sampler.new(procfs.own_mounts(), procfs.own_page_bytes())
   sockets.receive_signals([:int, :term, :hup], signals => {
     child = start(command)
-    run = sample_until_end(edit family, child, schedule, signals) catch e {
+    run = sample_until_end(edit family, edit sampler, child, schedule, signals) catch e {
       family.stop()
       fail e
     }
@@ -93,6 +97,7 @@ fn start(command: Command) -> exec.Child {
 
 fn sample_until_end(
   edit family: Family,
+  edit sampler: procfs.Sampler,
   child: exec.Child,
   schedule: Schedule,
   signals: sockets.SignalQueue,
@@ -121,7 +126,6 @@ fn sample_until_end(
     result.status is not :running and last Family.members returned members and members.is_empty()
   }
 
-  var sampler = procfs.Sampler.new(procfs.own_mounts())
   started = Clock.monotonic()
   var run = Run {}, pause = 0s
   loop {

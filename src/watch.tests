@@ -56,6 +56,24 @@ test "a run is too short if its later samples only find the command exiting" {
   expect run.unreadable.is_empty() and run.verdict(1000 * mib) == verdict
 }
 
+test "a segment counts if a member made it, but not if it was there before the run" {
+  (segment_from, size) = each((0s, 2), (1ms, 102), (140ms, 101))
+  run = watch_lives([
+    Life { pid: command, until: 550ms },
+    Life { pid: 11, parent: command, until: 150ms, segment_from },
+    Life { pid: 30, parent: 1, segment_from: 50ms },
+  ]).run
+
+  expect run.peaks.observed.bytes == size * mib
+}
+
+test "a segment alone doesn't make a run long enough" {
+  run = watch_lives([
+    Life { pid: command, from: 0s, exits_at: 90ms, until: 350ms, segment_from: 0s },
+  ]).run
+  expect run.peaks.observed.bytes == 101 * mib and run.verdict(1000 * mib) == :unknown
+}
+
 test "a process that one sample couldn't read is remembered" {
   run = watch_lives([
     Life { pid: command, until: 550ms },

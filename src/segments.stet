@@ -1,0 +1,58 @@
+// Keeps track of which System V segments are the family's, since they outlive their mappings.
+import ./sysvipc { Segment }
+
+type Standing =
+  | ours
+  | undecided  // It has just appeared, and its creator may be too new to have been seen.
+  | theirs
+
+data Known { creator: Int, standing: Standing }
+
+// What the previous sample found.
+pub type Segments { known: Map<u64, Known> = Map(), members: Set<Int> = Set() }
+
+// `earlier` is what the kernel listed before the command started.
+pub fn Segments.new(earlier: Map<u64, Segment>) -> Segments {
+  var known = Map<u64, Known>()
+  for id, segment in earlier {
+    known[id] = Known { creator: segment.creator, standing: :theirs }
+  }
+
+  Segments { known }
+}
+
+// Returns none for a segment that the previous sample didn't list, even if another had its id.
+fn Segments.standing(self, id: u64, segment: Segment) -> Standing? {
+  known = try @known.get(id)
+  if known.creator == segment.creator { known.standing } else { none }
+}
+
+pub fn Segments.is_ours(self, id: u64, segment: Segment) -> Bool { @standing(id, segment) == :ours }
+
+// Takes in one sample: its list of segments, its members' pids, and the ids that they have
+// attached.
+pub fn Segments.note(
+  edit self,
+  listed: Map<u64, Segment>,
+  take members: Set<Int>,
+  attached: Set<u64>,
+) {
+  var known = Map<u64, Known>()
+  for id, segment in listed {
+    standing = if attached.has(id) { Standing.ours } else { @by_creator(id, segment, members) }
+    known[id] = Known { creator: segment.creator, standing }
+  }
+
+  self = Segments { known, members }
+}
+
+// A creator was alive between the last list that lacked its segment and the first that had it. So
+// only the samples on either side can have seen it, and in any other its pid is someone else's.
+fn Segments.by_creator(self, id: u64, segment: Segment, members: Set<Int>) -> Standing {
+  is_member = members.has(segment.creator)
+  match @standing(id, segment) {
+    none => if is_member or @members.has(segment.creator) { :ours } else { :undecided }
+    some(:undecided) => if is_member { :ours } else { :theirs }
+    some(settled) => settled
+  }
+}

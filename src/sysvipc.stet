@@ -1,0 +1,43 @@
+// Parses /proc/sysvipc/shm, the kernel's list of the System V segments in one IPC namespace.
+
+const marked_for_removal = 0x200  // The kernel's SHM_DEST.
+
+// Sizes are in bytes.
+pub data Segment {
+  id: u64,
+  // What smaps calls it. That has its key, which the list drops once it's removed.
+  name: Text? = none,
+  size: u64,     // In whole pages, as it's charged.
+  creator: Int,  // A pid, which may have been reused since.
+  used: Int = 0,
+}
+
+// Returns the segments by id, or none if a line isn't in the known format.
+pub fn parse(contents: [u8], page_bytes: u64) -> Map<u64, Segment>? {
+  var segments = Map<u64, Segment>()
+  for line in (contents.cut('\n').1 else []).split('\n') {
+    if line.is_empty() { continue }
+    segment = try parse_line(line, page_bytes)
+    segments[segment.id] = segment
+  }
+
+  segments
+}
+
+fn parse_line(line: [u8], page_bytes: u64) -> Segment? {
+  [key, id, mode, size, creator, _, _, _, _, _, _, _, _, _, resident, swapped, ..] =
+    line.words().list() else return none
+  Segment {
+    id: try id.to_u64(),
+    name: if ((try mode.parse_digits(8)) & marked_for_removal) == 0 {
+      name_of(try i32.of(try key.to_int()))
+    } else {
+      none
+    },
+    size: try (try size.to_u64()).ceil_div(page_bytes).checked_mul(page_bytes),
+    creator: try creator.parse_digits(10),
+    used: try (try resident.parse_digits(10)).checked_add(try swapped.parse_digits(10)),
+  }
+}
+
+pub fn name_of(key: i32) -> Text { "/SYSV{u32.wrap(key).hex(8)} (deleted)" }
