@@ -34,6 +34,7 @@
 - If a parent exits while children borrow its memory, that memory counts for one of them.
 - A shared region with no inode can't be identified, so it counts each time it's mapped.
 - Huge TLB pages, droppable pages and devices don't count, unless they have the accounting flag. A device is known by its mapping's flags, so its node may be on a tmpfs.
+- If a family that has finished leaves a segment behind, that's one more sample, and may be the worst moment.
 - A run is too short unless a sample after the first finds a process with memory of its own, or one that can't be read.
 - An incomplete run is still `over` if its strict peak is. Otherwise it's `unknown`.
 - Only the command's own exit status can fail a run, and not its descendants'. Being stopped by `--for` or Ctrl-C isn't a failure. A command that ends within 20 ms before a signal, or during the sample before it, is taken to have been stopped by it.

@@ -103,7 +103,13 @@ fn sample_until_end(
   signals: sockets.SignalQueue,
 ) -> Run {
   claim if succeeds { has_every_sample(result) and has_every_signal(result) }
-  claim if succeeds { result.sample_count == procfs.Sampler.read.calls.size }
+  claim if succeeds {
+    result.sample_count == procfs.Sampler.read.calls.size
+      or (result.sample_count == procfs.Sampler.read.calls.size - 1
+        and last procfs.Sampler.read returned reading
+        and reading.is_empty())
+  }
+
   claim if succeeds { result.is_too_short() or result.sample_count >= 2 }
 
   // A status is kept from the first pause that ends with it, even if a signal comes later.
@@ -141,9 +147,13 @@ fn sample_until_end(
     run.advance_to(Clock.monotonic() - started)
 
     members = family.members()
-    if members.is_empty() and run.status is not :running { break }
+    has_finished = members.is_empty() and run.status is not :running
     reading = sampler.read(members, Exec.pid(child))  // That's 0 once it's gone.
+
+    // A family that has finished is one more sample only if it has left a segment behind.
+    if has_finished and reading.is_empty() { break }
     run.record(reading.sample, reading.unreadable)
+    if has_finished { break }
 
     if run.duration >= schedule.time_limit {
       run.ending = :time_up

@@ -67,6 +67,12 @@ test "a segment counts if a member made it, but not if it was there before the r
   expect run.peaks.observed.bytes == size * mib
 }
 
+test "a segment that's made after the last member's last sample counts, and the run still ends" {
+  run = watch_lives([Life { pid: command, until: 250ms, segment_from: 249ms }]).run
+  expect run.peaks.observed.bytes == 100 * mib and run.verdict(20 * mib) == :over
+  expect run.ending == :finished and run.duration == 300ms and run.sample_count == 4
+}
+
 test "a segment alone doesn't make a run long enough" {
   run = watch_lives([
     Life { pid: command, from: 0s, exits_at: 90ms, until: 350ms, segment_from: 0s },

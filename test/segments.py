@@ -73,6 +73,9 @@ ranked = expect("20M", slowly("create 100"), 100, 100, exit_code=1)
 assert ranked[0] == ("shared_memory", 100 * MIB, 100 * MIB), ranked
 assert exists(created[-1])
 
+# So does one that's made as the program exits.
+expect("20M", "sleep 500 create 100", 100, 100, exit_code=1)
+
 # It counts once however many attach it, and no longer once it's freed.
 steps = slowly("create 100 attach 1", "brief-workers 2", "detach 1 remove 1", "private 60")
 expect("150M", steps, 100, 120, exit_code=0, processes=3)
