@@ -54,6 +54,7 @@ The ranking groups like reservations, and puts the most unused memory first:
 A segment is the family's once a sample has seen a member attach it, or if it was created during the run by a process that a sample has seen as a member. No other segment counts. From then until the kernel frees it, it counts once, in full, in the observed total, attached or not, and adds nothing to a fork. Its use is what the kernel says is resident or swapped, whoever touched it. A segment alone neither keeps a run going nor makes it long enough, and the tool never removes one.
 - A segment that no sample saw attached, made by a helper too brief to be seen, such as `ipcmk`, is missed.
 - One that /proc/sysvipc/shm doesn't list for the tool, as in another IPC namespace, counts only while it's mapped.
+- A mapping doesn't show its namespace, so two segments with the same id in different namespaces can count as one. A listed segment of the family's hides another with its key, unless that's larger. And a stranger's is taken for the one that a member has attached if it has that id and key, and either a member was the last to attach or detach it, or it's attached and has the mapping's size.
 - The kernel names a creator by its pid alone. So a stranger's new segment counts if a member had the same pid in the sample that first listed it, the one before or the one after.
 
 ## Children that borrow memory
@@ -71,7 +72,7 @@ The two are told apart by how much of the program's code is resident, since a fo
 - Shared memory other than a segment is only seen to be used where a process has touched it through its mapping. Pages that were filled by `write`, or by processes that came and went in turn, can be ranked as unused.
 - Strict accounting can keep charging for a `MAP_NORESERVE` region that was once writable. The tool counts one that's been written and made read-only, but not one that has no written pages left, or has been closed with `PROT_NONE`.
 - A tmpfs counts even if it's mounted during the run, or in a member's own mount namespace. But one that's mounted and detached again (`umount -l`) can be missed, if no sample finds it mapped while it's listed. Only the type `tmpfs` counts, and not `rootfs`, `devtmpfs` or an overlay on one.
-- A System V segment made with `SHM_NORESERVE` is shown as observed, though it belongs in the strict total alone. Two segments with the same id, in different IPC namespaces, count as one.
+- A System V segment made with `SHM_NORESERVE` is shown as observed, though it belongs in the strict total alone.
 - If /proc is mounted with `hidepid`, run it as root, or a set-uid process is missed without a warning.
 - A child that the tool inherits from a shell that `exec`s it is a stranger, and so is all below it. But if a stranger starts a process that's orphaned before a sample has seen it, as a daemon may be, that one passes for a member, and is counted and stopped.
 - The kernel merges neighboring regions, so two buffers may be listed as one. "Thread stack" is a guess from the guard page.

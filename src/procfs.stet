@@ -146,7 +146,7 @@ pub fn Sampler.read(edit self, family: [Stat], command: Int) -> Reading {
 // `before` is the list from before the members were read.
 fn Sampler.add_segments(edit self, edit sample: Sample, family: [Stat], before: Map<u64, Segment>) {
   var listed = list_segments(@page_bytes)
-  attached = Set.of(sample.attached(listed).keys())
+  attached = sample.attached(listed)
   @segments.note(listed, Set.of(family.map(member => member.id.pid)), attached)
 
   // One that's just been made waits for the next sample, since its creator may have freed memory

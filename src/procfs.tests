@@ -443,6 +443,28 @@ test "a segment counts by its mappings if the list can't be read" {
   expect read_all().sample.totals().observed == 40 * mib
 }
 
+test "a segment in another namespace isn't taken for a listed one with its id" {
+  // The member 10 maps 40 MiB, and then unmaps it. 30 is a stranger.
+  (line, while_mapped, afterwards) = each(
+    (segment_line(5, 40, 30, key: 0xabc), 40, 0),
+    (segment_line(5, 100, 30, key: 0xabc, last_user: 30, attachments: 1), 40, 0),
+    (segment_line(5, 40, 30, key: 0xdef, last_user: 30, attachments: 1), 40, 0),
+    (segment_line(5, 10, 10, key: 0xabc), 50, 10),
+    (segment_line(5, 100, 10, key: 0xdef), 140, 100),
+
+    // These two are what it maps.
+    (segment_line(5, 40, 30, key: 0xabc, last_user: 30, attachments: 2), 40, 40),
+    (segment_line(5, 100, 30, key: 0xabc, last_user: 10, attachments: 1), 100, 100),
+  )
+
+  var sampler = Sampler.new([])
+  list_segment(line)
+  add_attacher(10, 40)
+  expect next_totals(edit sampler).0 == while_mapped
+  add_process(10, 1, 1)
+  expect next_totals(edit sampler).0 == afterwards + 1
+}
+
 test "a list that makes no sense isn't taken to be empty" {
   list_segment("0 5 600")
   expect Sampler.new([]) fails io.Error { reason: :invalid, .. }

@@ -183,21 +183,25 @@ pub fn Sample.carry_over(edit self, previous: Map<ObjectId, SharedObject>) {
 pub fn Sample.attached(self, listed: Map<u64, Segment>) -> Map<u64, SharedObject> {
   var attached = Map<u64, SharedObject>()
   for id, object in @objects {
-    if is_listed(id, listed) { attached[id.inode] = object }
+    if is_listed(id, object, listed) { attached[id.inode] = object }
   }
 
   attached
 }
 
-fn is_listed(id: ObjectId, listed: Map<u64, Segment>) -> Bool {
-  id.is_system_v and listed.has(id.inode)
+// A segment in another IPC namespace may have a listed one's id, but another key or a larger size.
+fn is_listed(id: ObjectId, object: SharedObject, listed: Map<u64, Segment>) -> Bool {
+  id.is_system_v
+    and listed.get(id.inode) is some(segment)
+    and u64(object.size) <= segment.size
+    and (segment.name is none or segment.name == object.name)
 }
 
 // Counts each of `segments` as the kernel lists it, in place of its mappings. Fails if one is
 // larger than 64 PiB.
 pub fn Sample.add_segments(edit self, segments: Map<u64, Segment>) {
   attached = @attached(segments)
-  @objects.retain((id, _) => not is_listed(id, segments))
+  @objects.retain((id, object) => not is_listed(id, object, segments))
   for id, segment in segments {
     @objects[listed_segment(id)] = SharedObject {
       name: attached.get(id)?.name else segment.name else sysvipc.name_of(0),

@@ -1,4 +1,5 @@
 // Keeps track of which System V segments are the family's, since they outlive their mappings.
+import ./sample { SharedObject }
 import ./sysvipc { Segment }
 
 type Standing =
@@ -29,21 +30,27 @@ fn Segments.standing(self, id: u64, segment: Segment) -> Standing? {
 
 pub fn Segments.is_ours(self, id: u64, segment: Segment) -> Bool { @standing(id, segment) == :ours }
 
-// Takes in one sample: its list of segments, its members' pids, and the ids that they have
-// attached.
+// Takes in one sample: its list of segments, its members' pids, and what they have mapped by id.
 pub fn Segments.note(
   edit self,
   listed: Map<u64, Segment>,
   take members: Set<Int>,
-  attached: Set<u64>,
+  mapped: Map<u64, SharedObject>,
 ) {
   var known = Map<u64, Known>()
   for id, segment in listed {
-    standing = if attached.has(id) { Standing.ours } else { @by_creator(id, segment, members) }
+    is_attached = mapped.get(id) is some(object) and is_borne_out(object, segment, members)
+    standing = if is_attached { Standing.ours } else { @by_creator(id, segment, members) }
     known[id] = Known { creator: segment.creator, standing }
   }
 
   self = Segments { known, members }
+}
+
+// A mapping may be of a segment with the same id and key in another IPC namespace. So it takes a
+// sign in the list too, to make a stranger's segment the family's.
+fn is_borne_out(object: SharedObject, segment: Segment, members: Set<Int>) -> Bool {
+  members.has(segment.last_user) or (segment.is_attached and u64(object.size) == segment.size)
 }
 
 // A creator was alive between the last list that lacked its segment and the first that had it. So

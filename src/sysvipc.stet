@@ -7,8 +7,10 @@ pub data Segment {
   id: u64,
   // What smaps calls it. That has its key, which the list drops once it's removed.
   name: Text? = none,
-  size: u64,     // In whole pages, as it's charged.
-  creator: Int,  // A pid, which may have been reused since.
+  size: u64,           // In whole pages, as it's charged.
+  creator: Int,        // A pid, which may have been reused since.
+  last_user: Int = 0,  // The pid that last attached or detached any of it.
+  is_attached: Bool = false,
   used: Int = 0,
 }
 
@@ -25,8 +27,25 @@ pub fn parse(contents: [u8], page_bytes: u64) -> Map<u64, Segment>? {
 }
 
 fn parse_line(line: [u8], page_bytes: u64) -> Segment? {
-  [key, id, mode, size, creator, _, _, _, _, _, _, _, _, _, resident, swapped, ..] =
-    line.words().list() else return none
+  [
+    key,
+    id,
+    mode,
+    size,
+    creator,
+    last_user,
+    attachments,
+    _,
+    _,
+    _,
+    _,
+    _,
+    _,
+    _,
+    resident,
+    swapped,
+    ..,
+  ] = line.words().list() else return none
   Segment {
     id: try id.to_u64(),
     name: if ((try mode.parse_digits(8)) & marked_for_removal) == 0 {
@@ -36,6 +55,8 @@ fn parse_line(line: [u8], page_bytes: u64) -> Segment? {
     },
     size: try (try size.to_u64()).ceil_div(page_bytes).checked_mul(page_bytes),
     creator: try creator.parse_digits(10),
+    last_user: try last_user.parse_digits(10),
+    is_attached: (try attachments.parse_digits(10)) > 0,
     used: try (try resident.parse_digits(10)).checked_add(try swapped.parse_digits(10)),
   }
 }

@@ -84,4 +84,5 @@ expect("150M", steps, 100, 120, exit_code=0, processes=3)
 earlier = create_as_stranger()
 threading.Timer(0.5, create_as_stranger).start()
 expect("20M", "sleep 1000", 0, 0, exit_code=0)
+expect("20M", slowly(f"segment {earlier} attach 1 trim 99"), 100, 100, exit_code=1)
 expect("20M", slowly(f"segment {earlier} attach 1", "detach 1", "private 60"), 160, 220, exit_code=1)
