@@ -55,6 +55,7 @@ A segment is the family's once a sample has seen a member attach it, or if it wa
 - A segment that no sample saw attached, made by a helper too brief to be seen, such as `ipcmk`, is missed.
 - One that /proc/sysvipc/shm doesn't list for the tool, as in another IPC namespace, counts only while it's mapped.
 - A mapping doesn't show its namespace, so two segments with the same id in different namespaces can count as one. A listed segment of the family's hides another with its key, unless that's larger. And a stranger's is taken for the one that a member has attached if it has that id and key, and either a member was the last to attach or detach it, or it's attached and has the mapping's size.
+- The kernel doesn't charge for a segment in huge pages (`SHM_HUGETLB`), but only a mapping shows that. So it counts only until a sample has seen it attached.
 - The kernel names a creator by its pid alone. So a stranger's new segment counts if a member had the same pid in the sample that first listed it, the one before or the one after.
 
 ## Children that borrow memory

@@ -28,8 +28,14 @@ pub fn backing_of(mapping: Mapping, tmpfs: [Device]) -> Backing? {
   name = mapping.name
   if tmpfs.has(mapping.device) or is_memfd(mapping) { return :memory_file }
   if name == "/dev/zero (deleted)" or name.starts_with("[anon_shmem:") { return :anonymous }
-  if name.starts_with("/SYSV") and name.ends_with(" (deleted)") { return :system_v }
+  if is_segment(mapping) { return :system_v }
   none
+}
+
+pub fn is_segment(mapping: Mapping) -> Bool {
+  mapping.device.major == 0
+    and mapping.name.starts_with("/SYSV")
+    and mapping.name.ends_with(" (deleted)")
 }
 
 fn is_memfd(mapping: Mapping) -> Bool {

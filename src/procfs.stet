@@ -152,7 +152,7 @@ fn Sampler.add_segments(edit self, edit sample: Sample, family: [Stat], before: 
   // One that's just been made waits for the next sample, since its creator may have freed memory
   // for it that's still in this one.
   listed.retain(
-    (id, segment) => @segments.is_ours(id, segment) and (before.has(id) or attached.has(id))
+    (id, segment) => @segments.counts(id, segment) and (before.has(id) or attached.has(id))
   )
   sample.add_segments(listed) catch TooLarge(_) {
     fail error.other("the command has made a System V segment that's too large to count")
@@ -184,6 +184,7 @@ fn Sampler.add(edit self, edit reading: Reading, member: Stat, edit codes: Map<I
     codes[member.id.pid] = code
     if counts {
       @look_up_mounts(member.id.pid, mappings)
+      @segments.note_huge(mappings)
       reading.sample.add(member.id, member.name, mappings, @mounts.tmpfs)
     }
 

@@ -465,6 +465,16 @@ test "a segment in another namespace isn't taken for a listed one with its id" {
   expect next_totals(edit sampler).0 == afterwards + 1
 }
 
+test "a segment that's been seen in huge pages doesn't count, even once it's detached" {
+  var sampler = Sampler.new([])
+  list_segment(segment_line(5, 100, 10, key: 0xabc))
+  add_attacher(10, 100, flags: "de ht")
+  for folder in ["self", "10"] { set_mount(folder, none) }
+  expect next_totals(edit sampler) == (0, 0)
+  add_process(10, 1, 1)
+  expect next_totals(edit sampler) == (1, 1)
+}
+
 test "a list that makes no sense isn't taken to be empty" {
   list_segment("0 5 600")
   expect Sampler.new([]) fails io.Error { reason: :invalid, .. }

@@ -1,5 +1,7 @@
 // Keeps track of which System V segments are the family's, since they outlive their mappings.
+import ./accounting { is_segment }
 import ./sample { SharedObject }
+import ./smaps { Mapping }
 import ./sysvipc { Segment }
 
 type Standing =
@@ -10,7 +12,11 @@ type Standing =
 data Known { creator: Int, standing: Standing }
 
 // What the previous sample found.
-pub type Segments { known: Map<u64, Known> = Map(), members: Set<Int> = Set() }
+pub type Segments {
+  known: Map<u64, Known> = Map(),
+  members: Set<Int> = Set(),
+  huge: Set<u64> = Set(),  // Those that have been seen to be in huge TLB pages.
+}
 
 // `earlier` is what the kernel listed before the command started.
 pub fn Segments.new(earlier: Map<u64, Segment>) -> Segments {
@@ -28,7 +34,16 @@ fn Segments.standing(self, id: u64, segment: Segment) -> Standing? {
   if known.creator == segment.creator { known.standing } else { none }
 }
 
-pub fn Segments.is_ours(self, id: u64, segment: Segment) -> Bool { @standing(id, segment) == :ours }
+pub fn Segments.counts(self, id: u64, segment: Segment) -> Bool {
+  @standing(id, segment) == :ours and not @huge.has(id)
+}
+
+// Huge pages have a pool of their own, and only a mapping shows that a segment is in them.
+pub fn Segments.note_huge(edit self, mappings: [Mapping]) {
+  for mapping in mappings {
+    if mapping.has(:huge_tlb) and is_segment(mapping) { @huge.add(mapping.inode) }
+  }
+}
 
 // Takes in one sample: its list of segments, its members' pids, and what they have mapped by id.
 pub fn Segments.note(
@@ -44,7 +59,9 @@ pub fn Segments.note(
     known[id] = Known { creator: segment.creator, standing }
   }
 
-  self = Segments { known, members }
+  @known = known
+  @members = members
+  @huge.retain(id => listed.has(id))
 }
 
 // A mapping may be of a segment with the same id and key in another IPC namespace. So it takes a
