@@ -91,6 +91,13 @@ The proofs start from what was read from /proc, and end at the exit code and the
 
 Only tested: parsing /proc, reading a process again if it changed meanwhile, recognizing memfds and the other kinds of shared memory, that like mappings are one object, passing objects from one sample to the next, and when the mounts are read again. A tmpfs that's mounted later, and a device on one, are tested only on a fake /proc.
 
+**Segments**
+- A segment that's counted from the kernel's list is observed, with the listed size and use. It takes the place of the mappings that match it, changes no process, and hides nothing but a segment with its id that's no larger.
+- A segment that's the family's stays so for as long as it's listed. A new one is the family's if its creator's pid is a member's in that sample, the one before or the one after. Any other, such as one that was listed before the command started, becomes so only if a member has mapped its id.
+- A run that finishes is read once more, after its last member has gone.
+
+Only tested: parsing the list, matching a mapping to it, that an attached segment becomes the family's, and that a sample counts just the family's. Other IPC namespaces, swapped pages and huge pages are tested only on a fake /proc.
+
 **The worst moment**
 - Recording a sample leaves each peak at the higher of its old value and that sample's total, with the time of the first sample that reached it.
 - The worst moment is the first sample at the launch peak. The reservations that are ranked are all in that sample, and add up to all of it. The ranking has the most unused first, and has a group for each reservation with room to spare.
@@ -98,7 +105,7 @@ Only tested: parsing /proc, reading a process again if it changed meanwhile, rec
 Only tested: measuring the time, how much of a reservation is unused, each group's numbers, and both printed reports.
 
 **The verdict**
-- Every sample that's read is recorded, with each process that it couldn't read.
+- Every sample that's read is recorded, with each process that it couldn't read, apart from a last one that's empty.
 - Once the loop has taken in the command's exit status, the run keeps it. It takes in any that it sees, unless a signal ends the run. A run only counts as finished once the command has ended and a look has found no members.
 - The verdict is `fits` only if all three peaks are within the limit, the command didn't fail, no signal but SIGINT ended the run, no process was found unreadable, and a sample after the first found a process with memory of its own. It's `over` exactly when the strict peak is above the limit.
 - The tool looks for a signal after every sample, including the last.
@@ -119,4 +126,4 @@ Only tested: listing the processes, knowing which are strangers and which is the
 
 Only tested: that the kernel behaves so, finding that thread, comparing peak sizes, children whose parent has exited, and putting these signs together. The exceptions are under "Children that borrow memory".
 
-The tests compare the totals with a model that counts pages, with a fake kernel that starts children between any two reads, and with real processes of known sizes. `test/twins.py` compares the strict total with what the kernel charges the same program without `MAP_NORESERVE`. The sampling loop also runs on a simulated clock. The scripts need Python and a C compiler. `test/lookalikes.py` holds a static, locked program to the bounds for a busy fork, and is skipped without a static C library or the right to lock 150 MiB. `slow/launches.sh out/promised` repeats the real launches many times.
+The tests compare the totals with a model that counts pages, with a fake kernel that starts children between any two reads, with random histories of segments, and with real processes of known sizes. `test/twins.py` compares the strict total with what the kernel charges the same program without `MAP_NORESERVE`. The sampling loop also runs on a simulated clock. The scripts need Python and a C compiler. `test/lookalikes.py` holds a static, locked program to the bounds for a busy fork, and is skipped without a static C library or the right to lock 150 MiB. `slow/launches.sh out/promised` repeats the real launches many times.

@@ -80,9 +80,7 @@ pub fn Sampler.new(at_start: [Mount], page_bytes: u64 = 4096) -> Sampler {
   Sampler { mounts, segments: Segments.new(list_segments(page_bytes)), page_bytes }
 }
 
-pub fn Reading.is_empty(self) -> Bool {
-  @sample.processes.is_empty() and @sample.objects.is_empty() and @unreadable.is_empty()
-}
+pub fn Reading.is_empty(self) -> Bool { @sample.totals().launch == 0 and @unreadable.is_empty() }
 
 spec fn Reading.has(self, id: ProcessId) -> Bool {
   @unreadable.has(id) or any process in @sample.processes { process.id == id }

@@ -200,6 +200,32 @@ fn is_listed(id: ObjectId, object: SharedObject, listed: Map<u64, Segment>) -> B
 // Counts each of `segments` as the kernel lists it, in place of its mappings. Fails if one is
 // larger than 64 PiB.
 pub fn Sample.add_segments(edit self, segments: Map<u64, Segment>) {
+  claim @processes == old @processes
+
+  // Each is there in full and observed, with the kernel's word for its use.
+  claim if succeeds {
+    every id, segment in segments {
+      @objects.get(listed_segment(id)) is some(object)
+        and object.size == segment.size
+        and object.charge is :observed
+        and object.used == segment.used
+    }
+  }
+
+  // Nothing else is added, and no mapping of one is left to count it again.
+  claim every id, object in @objects {
+    (id == listed_segment(id.inode) and segments.has(id.inode))
+      or ((old @objects).get(id) == object and not is_listed(id, object, segments))
+  }
+
+  // Nothing is lost, but for a segment with a listed one's id that's no larger than it.
+  claim every id, object in old @objects {
+    @objects.get(id) == object
+      or (id.is_system_v
+        and segments.get(id.inode) is some(segment)
+        and (object.size <= segment.size or id.device is none))
+  }
+
   attached = @attached(segments)
   @objects.retain((id, object) => not is_listed(id, object, segments))
   for id, segment in segments {

@@ -20,6 +20,8 @@ pub type Segments {
 
 // `earlier` is what the kernel listed before the command started.
 pub fn Segments.new(earlier: Map<u64, Segment>) -> Segments {
+  claim every id, segment in earlier { result.standing(id, segment) == :theirs }
+
   var known = Map<u64, Known>()
   for id, segment in earlier {
     known[id] = Known { creator: segment.creator, standing: :theirs }
@@ -52,8 +54,47 @@ pub fn Segments.note(
   take members: Set<Int>,
   mapped: Map<u64, SharedObject>,
 ) {
+  // A segment of the family's stays so for as long as it's listed, and no longer.
+  claim every id, segment in listed {
+    if (old self).standing(id, segment) == :ours { @standing(id, segment) == :ours }
+  }
+
+  claim every id, _ in @known { listed.has(id) }
+
+  // A new one is the family's if its creator is a member in this sample, or on either side of it.
+  claim @members == old members
+  claim every id, segment in listed {
+    match (old self).standing(id, segment) {
+      none => @standing(id, segment) == :ours
+        or (@standing(id, segment) == :undecided
+          and not @members.has(segment.creator)
+          and not (old @members).has(segment.creator))
+      some(:undecided) => @standing(id, segment) == :ours or not @members.has(segment.creator)
+      some(:theirs) => @standing(id, segment) != :undecided
+      some(:ours) => true
+    }
+  }
+
+  // No other becomes the family's unless a member has mapped its id.
+  claim every id, segment in listed {
+    if @standing(id, segment) == :ours and not mapped.has(id) {
+      match (old self).standing(id, segment) {
+        some(:ours) => true
+        some(:theirs) => false
+        else => @members.has(segment.creator) or (old @members).has(segment.creator)
+      }
+    }
+  }
+
   var known = Map<u64, Known>()
   for id, segment in listed {
+    invariant every done, entry in known {
+      listed.get(done) is some(found)
+        and entry.creator == found.creator
+        and (entry.standing == @by_creator(done, found, members)
+          or (entry.standing is :ours and mapped.has(done)))
+    }
+
     is_attached = mapped.get(id) is some(object) and is_borne_out(object, segment, members)
     standing = if is_attached { Standing.ours } else { @by_creator(id, segment, members) }
     known[id] = Known { creator: segment.creator, standing }

@@ -5,8 +5,7 @@ const marked_for_removal = 0x200  // The kernel's SHM_DEST.
 // Sizes are in bytes.
 pub data Segment {
   id: u64,
-  // What smaps calls it. That has its key, which the list drops once it's removed.
-  name: Text? = none,
+  name: Text? = none,  // As in smaps. It has the key, which the list drops on removal.
   size: u64,           // In whole pages, as it's charged.
   creator: Int,        // A pid, which may have been reused since.
   last_user: Int = 0,  // The pid that last attached or detached any of it.
@@ -27,32 +26,13 @@ pub fn parse(contents: [u8], page_bytes: u64) -> Map<u64, Segment>? {
 }
 
 fn parse_line(line: [u8], page_bytes: u64) -> Segment? {
-  [
-    key,
-    id,
-    mode,
-    size,
-    creator,
-    last_user,
-    attachments,
-    _,
-    _,
-    _,
-    _,
-    _,
-    _,
-    _,
-    resident,
-    swapped,
-    ..,
-  ] = line.words().list() else return none
+  fields = line.words().list()
+  [key, id, mode, size, creator, last_user, attachments, ..] = fields else return none
+  (resident, swapped) = (try fields.get(14), try fields.get(15))
+  is_removed = ((try mode.parse_digits(8)) & marked_for_removal) != 0
   Segment {
     id: try id.to_u64(),
-    name: if ((try mode.parse_digits(8)) & marked_for_removal) == 0 {
-      name_of(try i32.of(try key.to_int()))
-    } else {
-      none
-    },
+    name: if is_removed { none } else { name_of(try i32.of(try key.to_int())) },
     size: try (try size.to_u64()).ceil_div(page_bytes).checked_mul(page_bytes),
     creator: try creator.parse_digits(10),
     last_user: try last_user.parse_digits(10),

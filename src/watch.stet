@@ -132,6 +132,11 @@ fn sample_until_end(
     result.status is not :running and last Family.members returned members and members.is_empty()
   }
 
+  // What it left behind has then been looked for.
+  claim if succeeds and result.ending is :finished {
+    last procfs.Sampler.read(_, sampled, _) returned _ and sampled.is_empty()
+  }
+
   started = Clock.monotonic()
   var run = Run {}, pause = 0s
   loop {
