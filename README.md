@@ -21,16 +21,18 @@ Or give the script a group of its own, with `out/promised --limit 256M setsid -w
 
     trap 'trap "" TERM; kill 0' EXIT
 
-Don't clean up with `kill -INT 0`. A script's own SIGINT passes for Ctrl-C, so a test that then fails can be told `fits`. So can one that gets SIGTERM at the same instant as SIGINT, or while the tool is suspended with SIGINT waiting, since the kernel then hands over SIGINT first.
+Don't clean up with `kill -INT 0`. A script's own SIGINT passes for Ctrl-C, so a test that then fails can be told `fits`. And if SIGTERM and SIGINT arrive together, at one instant or while the tool is suspended, the kernel hands over SIGINT first, so that's Ctrl-C too.
 
-The limit is this family's share. To find it, take the target's `CommitLimit` from /proc/meminfo, and subtract the rest of the system's `Committed_AS` and the kernel's reserves (`vm.admin_reserve_kbytes` and `vm.user_reserve_kbytes`).
+The limit is this family's share. To find it, take the target's `CommitLimit` from /proc/meminfo, and subtract the rest of the system's `Committed_AS` and the kernel's reserves (`vm.admin_reserve_kbytes` and `vm.user_reserve_kbytes`). Also subtract the files in memory that the tool can't see, such as logs on a tmpfs, at the largest that they get.
+
+The tool itself reserves about 427 MiB, nearly all of it with `MAP_NORESERVE`, and up to 100 MiB more for 2,000 processes or 60,000 regions. None of that is in the totals, but strict accounting would charge for it. So run the tool with overcommit still on.
 
 ## Reading the report
 Each of three totals has its own peak:
 
 | Total | What's in it |
 |-|-|
-| Observed | What the kernel charged in this run, touched or not: each process's accounted regions, and each piece of anonymous or System V shared memory once |
+| Observed | What the kernel charged in this run, touched or not: each process's accounted regions, and each piece of anonymous shared memory and each of the family's System V segments once |
 | Strict (hypothetical) | That, plus `MAP_NORESERVE` regions, which strict accounting charges for, and mapped memfds and shared tmpfs files as if they were full |
 | Launch (hypothetical) | That, plus a copy of the process whose fork would cost the most. `posix_spawn`, `vfork` and `MADV_DONTFORK` avoid the copy |
 
@@ -54,7 +56,8 @@ The ranking groups like reservations, and puts the most unused memory first:
 A segment is the family's once a sample has seen a member attach it, or if it was created during the run by a process that a sample has seen as a member. No other segment counts. From then until the kernel frees it, it counts once, in full, in the observed total, attached or not, and adds nothing to a fork. Its use is what the kernel says is resident or swapped, whoever touched it. A segment alone neither keeps a run going nor makes it long enough, and the tool never removes one.
 - A segment that no sample saw attached, made by a helper too brief to be seen, such as `ipcmk`, is missed.
 - One that /proc/sysvipc/shm doesn't list for the tool, as in another IPC namespace, counts only while it's mapped.
-- A mapping doesn't show its namespace, so two segments with the same id in different namespaces can count as one. A listed segment of the family's hides another with its key, unless that's larger. And a stranger's is taken for the one that a member has attached if it has that id and key, and either a member was the last to attach or detach it, or it's attached and has the mapping's size.
+- A mapping doesn't show its namespace, so two segments with the same id in different namespaces can count as one. A listed segment of the family's hides another with its key, unless that's larger (a removed one has no key to compare). And a stranger's is taken for the one that a member has attached if it has that id and key, and either a member was the last to attach or detach it, or it's attached and has the mapping's size.
+- One that's made with `SHM_NORESERVE` is observed too, though only strict accounting would charge for all of it.
 - The kernel doesn't charge for a segment in huge pages (`SHM_HUGETLB`), but only a mapping shows that. So it counts only until a sample has seen it attached.
 - The kernel names a creator by its pid alone. So a stranger's new segment counts if a member had the same pid in the sample that first listed it, the one before or the one after.
 
@@ -69,11 +72,10 @@ The two are told apart by how much of the program's code is resident, since a fo
 
 ## What it can't see
 - It samples, with a pause of 20 ms by default, so it can miss a briefer promise. The report gives the longest gap. A sample reads one process at a time, and takes about 0.2 s for 2,000 processes or 60,000 regions. The family runs on meanwhile, so a region that's moved just then can be missed in that sample, or counted twice. A process is read again if that would make it larger than it has ever been (`VmPeak`).
-- Apart from segments, it only sees what's mapped, and not an unmapped memfd or tmpfs file, or the end of a shared object that no sample has seen mapped.
-- Shared memory other than a segment is only seen to be used where a process has touched it through its mapping. Pages that were filled by `write`, or by processes that came and went in turn, can be ranked as unused.
+- Apart from segments, it only sees what's mapped, and not an unmapped memfd or tmpfs file, or the end of a shared object that no sample has seen mapped. A tmpfs file that's only mapped privately isn't counted either.
+- Shared memory other than a listed segment is only seen to be used where a process has touched it through its mapping. Pages that were filled by `write`, or by processes that came and went in turn, can be ranked as unused.
 - Strict accounting can keep charging for a `MAP_NORESERVE` region that was once writable. The tool counts one that's been written and made read-only, but not one that has no written pages left, or has been closed with `PROT_NONE`.
 - A tmpfs counts even if it's mounted during the run, or in a member's own mount namespace. But one that's mounted and detached again (`umount -l`) can be missed, if no sample finds it mapped while it's listed. Only the type `tmpfs` counts, and not `rootfs`, `devtmpfs` or an overlay on one.
-- A System V segment made with `SHM_NORESERVE` is shown as observed, though it belongs in the strict total alone.
 - If /proc is mounted with `hidepid`, run it as root, or a set-uid process is missed without a warning.
 - A child that the tool inherits from a shell that `exec`s it is a stranger, and so is all below it. But if a stranger starts a process that's orphaned before a sample has seen it, as a daemon may be, that one passes for a member, and is counted and stopped.
 - The kernel merges neighboring regions, so two buffers may be listed as one. "Thread stack" is a guess from the guard page.
