@@ -1,7 +1,8 @@
 # Notes
 
 ## Open questions about the spec
-None.
+1. Whose child is a daemon? Its parent exits at once, so no sample finds the two together. For `--no-fork`, such an orphan is taken to come from a process with its own name, which a fork inherits. So `--no-fork ctl` is `unsafe` if `ctl` calls `daemon()`, but also if an orphan has renamed itself `ctl`.
+2. Should `--shrink` follow a buffer that later merges or splits? It doesn't: each sample is matched by itself. From then on the buffer counts in full, but what it uses can't make the change unsafe.
 
 ## Rules that must always hold
 They hold of what the samples see, so a briefer promise or process can be missed. The sections in quotes are README.md's.
@@ -16,6 +17,9 @@ They hold of what the samples see, so a briefer promise or process can be missed
 8. A forked child counts, whether or not it ever loads another program, and so does a parent that's busy starting children. The exception is a brief, busy fork that looks just like its parent ("Children that borrow memory").
 9. A run that SIGTERM or SIGHUP cut short is never told that it fits. The exception is a SIGTERM that arrives together with SIGINT ("Running it").
 10. A segment of the family's counts exactly once for as long as it exists, and no other segment counts. The exceptions are unlisted segments, lookalikes in other IPC namespaces, huge pages, and a creator's pid that's reused at once ("System V segments").
+11. A plan is never said to fit unless every sample fits under it, no sample shows a change to be unsafe, and the run is complete. The exceptions are those of rules 5 and 9.
+12. A plan never changes the real totals, the real verdict or the exit code.
+13. A process's name is no older than the memory that it's listed with.
 
 ## Other rules
 - Anonymous shared memory is observed. Linux charges for it, though it leaves the accounting flag off its mappings.
@@ -26,6 +30,8 @@ They hold of what the samples see, so a briefer promise or process can be missed
 - The limit is this family's share of the commit limit, so the rest of the machine isn't added. A total that equals it fits.
 - Sizes on the command line count in 1,024s, so `1M` and `1MB` both mean 1 MiB.
 - The worst moment is the first sample with the highest launch total. The process list and the ranking describe that one.
+- If the strict peak is above the limit, and the worst moment's strict total is lower, the first sample at the strict peak is listed too.
+- A process that's gone before its name can be read has exited during the sample, and counts for nothing in it.
 - A reservation's use is the most that was resident or swapped, in that sample or any later one.
 - While every sample finds a shared object mapped, it keeps the most use that any of them saw, and the largest size unless it's a file. A listed segment has the size and use that the kernel gives.
 - A forked child counts before it calls exec, so a launch peak may add a fork to one that's under way.
@@ -38,4 +44,8 @@ They hold of what the samples see, so a briefer promise or process can be missed
 - Only the command's own exit status can fail a run, and not its descendants'. Being stopped by `--for` or Ctrl-C isn't a failure. A command that ends within 20 ms before a signal, or during the sample before it, is taken to have been stopped by it.
 - The first signal decides how a run ended, and one during the last sample still counts. One that comes while the family is being stopped changes nothing, so a script may answer `--for` or Ctrl-C with `kill 0`.
 - To stop the family, each member gets SIGTERM, and SIGKILL 5 s later.
+- A `--shrink` may have 0 as NEW. With PROCESS, it matches all that the ranking lists under that name, even a shared region with no inode.
+- A match counts as cut even if rounding leaves its size as it was.
+- PROCESS may be spelled as either report has it. They differ if a name has control characters.
+- The same `--no-fork` may be given twice, and is then listed twice.
 - JSON leaves out a field that has no value, such as the `process` of a shared object.
