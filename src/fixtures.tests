@@ -61,9 +61,10 @@ pub fn stat_file(
   size: Int = 4096,
   state: Str = "S",
   ticks: Int = 0,
+  name: Str = "lift",
 ) -> List<u8> {
-  line = "{pid} (lift) {state} {parent} 1 1 0 -1 {flags} 0 0 0 0 {ticks} 0 0 0 20 0 1 0 5 {size} 1"
-  copy "{line}\n".bytes
+  numbers = "{parent} 1 1 0 -1 {flags} 0 0 0 0 {ticks} 0 0 0 20 0 1 0 5 {size} 1"
+  copy "{pid} ({name}) {state} {numbers}\n".bytes
 }
 
 // The contents of /proc/PID/smaps, for a process with one untouched buffer of `size` MiB, and a

@@ -176,14 +176,14 @@ fn Sampler.add(edit self, edit reading: Reading, member: Stat, edit codes: Map<I
   }
 
   {
-    mappings = read_steady_mappings(member)
+    (latest, mappings) = read_member(member)
     code = Code.of(mappings)
     counts = not @may_borrow(member) or @is_distinct(member, code, codes)
     codes[member.id.pid] = code
     if counts {
       @look_up_mounts(member.id.pid, mappings)
       @segments.note_huge(mappings)
-      reading.sample.add(member.id, member.name, mappings, @mounts.tmpfs)
+      reading.sample.add(member.id, latest.name, mappings, @mounts.tmpfs)
     }
 
     counts
@@ -313,6 +313,22 @@ fn read_stat(folder: Path) -> Stat? {
   }
 
   parse_stat(line) else fail io.error("{folder}/stat", :invalid)
+}
+
+// Returns a member's mappings, and its stat from after them, so that its name is no older than they
+// are. If it has changed since it was listed, they may be those of the program that it has just
+// left, so they're read once more.
+fn read_member(member: Stat) -> (Stat, List<Mapping>) {
+  (latest, mappings) = read_mappings_then_stat(member)
+  is_same = latest.name == member.name and latest.has_called_exec == member.has_called_exec
+  if is_same { (latest, mappings) } else { read_mappings_then_stat(latest) }
+}
+
+// Returns no mappings if the process has gone by the end.
+fn read_mappings_then_stat(member: Stat) -> (Stat, List<Mapping>) {
+  mappings = read_steady_mappings(member)
+  latest = read_stat("/proc/{member.id.pid}") else return (member, [])
+  (latest, mappings)
 }
 
 // The process runs on while it's read, so a reading that can't be right is taken again.

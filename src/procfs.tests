@@ -311,6 +311,7 @@ type RestlessProcess { buffers: List<BufferSize>, phantoms: List<BufferSize> }
 RestlessProcess is Fs {
   fn read(edit self, at: At, _max_bytes: Int) -> Fs.read {
     if name_of(at) == "/proc/10/status" { return :ok(status_file(1024 * @buffers.sum() + 4)) }
+    if name_of(at) == "/proc/10/stat" { return :ok(stat_file(10, 1)) }
     if name_of(at) != "/proc/10/smaps" { return :failed(:missing) }
 
     var sizes = copy @buffers, file = ""
@@ -349,6 +350,49 @@ test "a process counts for all that it has, and never for more than it has had a
     reading = sampler.read([member], command: 10)
     expect reading.sample.totals().observed == buffers.sum() * mib and reading.unreadable.is_empty()
   }
+}
+
+// One process, which moves on to the next of its `stages` after each of the reads in `steps`. A
+// stage is a name and a size in MiB. After the last one, it has gone.
+type ChangingProcess { stages: List<(Text, Int)>, steps: List<Int>, reads: Int = 0 }
+
+ChangingProcess is Fs {
+  fn read(edit self, at: At, _max_bytes: Int) -> Fs.read {
+    @reads += 1
+    (name, size) = @stages.get(@steps.count(step => step < @reads)) else return :failed(:missing)
+    match name_of(at) {
+      "/proc/10/stat" => :ok(stat_file(10, 1, name: name))
+      "/proc/10/smaps" => :ok(smaps_file(size))
+      else => :failed(:missing)
+    }
+  }
+
+  fn list(self, _at: At) -> Fs.list { :failed(:missing) }
+
+  forward begin, write, list_with_stat, stat_path, prefetch, mkdir, mkdir_above, rename, remove
+}
+
+// The name and size that a sample has for a process that was listed in its first stage.
+fn read_changing(stages: [(Text, Int)], steps: [Int]) -> (Text, Int) {
+  member = Stat { id: ProcessId { pid: 10, start_time: 5 }, name: stages[0].0, parent: 1 }
+  with Fs = ChangingProcess { stages: copy stages, steps: copy steps } {
+    var sampler = Sampler.new([])
+    reading = sampler.read([member], command: 10)
+    expect reading.unreadable.is_empty()
+    process = reading.sample.processes[0]
+    (process.name, process.total() / mib)
+  }
+}
+
+test "a name is no older than its memory, whenever the process changes or exits" {
+  stages: List<(Text, Int)> = [("first", 1), ("second", 2), ("third", 3)]
+  (name, size) = read_changing(stages, [each(0..10), each(0..10), each(0..10)])
+  expect stages.any(stage => stage.0 == name and stage.1 >= size)
+}
+
+test "a program's memory isn't listed under the name of the next one that it loads" {
+  stages: List<(Text, Int)> = [("loader", 100), ("worker", 3)]
+  expect stages.has(read_changing(stages, [each(0..10)]))
 }
 
 // What one sample sees of a shared object: its first `size` MiB, of which some may be resident.
