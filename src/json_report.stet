@@ -71,12 +71,12 @@ fn document(run: Run, limit: Int) -> Document {
       launch_peak: peak_at(peaks.launch),
     },
     worst_moment: WorstMoment {
-      launcher_pid: peaks.worst.launcher()?.id.pid,
-      processes: peaks.worst.processes.map(process_totals),
-      shared_observed_bytes: peaks.worst.shared(:observed),
-      shared_strict_only_bytes: peaks.worst.shared(:strict_only),
+      launcher_pid: peaks.worst.sample.launcher()?.id.pid,
+      processes: peaks.worst.sample.processes.map(process_totals),
+      shared_observed_bytes: peaks.worst.sample.shared(:observed),
+      shared_strict_only_bytes: peaks.worst.sample.shared(:strict_only),
     },
-    reservations: peaks.reservations.ranked().map(reservation),
+    reservations: peaks.worst.reservations.ranked().map(reservation),
     run: RunFacts {
       ending: ending_name(run.ending),
       cut_short_by: run.cut_short_by().map(signal_name),

@@ -1,6 +1,6 @@
 // The worst moments of a run.
-import ./ranking { Reservations }
 import ./sample { Sample }
+import ./snapshot { Snapshot }
 
 // `at` is the time since the command started.
 pub data Peak { bytes: Int = 0, at: Duration = 0s }
@@ -10,12 +10,10 @@ pub type Peaks {
   pub readonly observed: Peak = Peak {},
   pub readonly strict: Peak = Peak {},
   pub readonly launch: Peak = Peak {},
-  pub readonly worst: Sample = Sample.new(),  // The sample at the launch peak.
-  pub readonly reservations: Reservations = Reservations.of(Sample.new()),  // Those of `worst`.
+  pub readonly worst: Snapshot = Snapshot.of(Sample.new()),  // At the launch peak.
 }
   claim 0 <= @observed.bytes <= @strict.bytes <= @launch.bytes
-  claim if @launch.bytes > 0 { @worst.totals().launch == @launch.bytes }
-  claim @reservations.are_those_of(@worst)
+  claim if @launch.bytes > 0 { @worst.sample.totals().launch == @launch.bytes }
 
 pub fn Peaks.new() -> Peaks { Peaks {} }
 
@@ -23,28 +21,22 @@ fn Peak.raise(edit self, bytes: Int, at: Duration) {
   if bytes > @bytes { self = Peak { bytes, at } }
 }
 
-pub fn Peaks.record(edit self, take sample: Sample, at: Duration) {
-  claim @observed.bytes == max(old @observed.bytes, (old sample).totals().observed)
-  claim @strict.bytes == max(old @strict.bytes, (old sample).totals().strict)
-  claim @launch.bytes == max(old @launch.bytes, (old sample).totals().launch)
+pub fn Peaks.record(edit self, sample: Sample, at: Duration) {
+  claim @observed.bytes == max(old @observed.bytes, sample.totals().observed)
+  claim @strict.bytes == max(old @strict.bytes, sample.totals().strict)
+  claim @launch.bytes == max(old @launch.bytes, sample.totals().launch)
 
   // A peak has the time of the first sample that reached it, and that sample is the worst one.
   claim @observed.at == if @observed.bytes > old @observed.bytes { at } else { old @observed.at }
   claim @strict.at == if @strict.bytes > old @strict.bytes { at } else { old @strict.at }
   claim if @launch.bytes > old @launch.bytes {
-    @launch.at == at and identical(@worst, old sample)
+    @launch.at == at and identical(@worst.sample, sample)
   } else {
-    @launch.at == old @launch.at and identical(@worst, old @worst)
+    @launch.at == old @launch.at and identical(@worst.sample, old @worst.sample)
   }
 
   totals = sample.totals()
-  if totals.launch > @launch.bytes {
-    @reservations = Reservations.of(sample)
-    @worst = sample
-  } else {
-    @reservations.note_use(sample)
-  }
-
+  @worst.follow(sample, totals.launch > @launch.bytes)
   @observed.raise(totals.observed, at)
   @strict.raise(totals.strict, at)
   @launch.raise(totals.launch, at)

@@ -10,7 +10,7 @@ test "each total keeps its own worst moment" {
   expect peaks.observed == Peak { bytes: 40 * mib, at: 1s }
   expect peaks.strict == Peak { bytes: 45 * mib, at: 3s }
   expect peaks.launch == Peak { bytes: 70 * mib, at: 2s }
-  expect peaks.worst.totals().launch == 70 * mib
+  expect peaks.worst.sample.totals().launch == 70 * mib
 }
 
 test "the first of equal moments is reported" {
@@ -23,7 +23,7 @@ test "a buffer that's filled after the worst moment isn't worth shrinking" {
   var peaks = Peaks.new()
   peaks.record(sample_of([[private(0, 20), private(50, 3)]]), 1s)
   peaks.record(sample_of([[private(0, 20, used: 20)]]), 2s)
-  expect peaks.reservations.ranked().map(group => group.unused) == [3 * mib]
+  expect peaks.worst.reservations.ranked().map(group => group.unused) == [3 * mib]
 }
 
 // Each process has one buffer, of so many MiB. Small sizes make ties common.
@@ -39,9 +39,9 @@ test "the time, the processes and the ranking are the first worst sample's" (run
   launches = run.map(buffers => buffers.sum() + (buffers.max() else 0))
   worst_at = launches.find(launches.max() else 0) else return
   expect peaks.launch == Peak { bytes: launches[worst_at] * mib, at: 1s * worst_at }
-  expect peaks.worst.processes.map(process => process.total() / mib) == run[worst_at]
+  expect peaks.worst.sample.processes.map(process => process.total() / mib) == run[worst_at]
 
-  ranked = peaks.reservations.ranked()
+  ranked = peaks.worst.reservations.ranked()
   sizes = ranked.flat_map(group => List.filled(group.count, group.kind.size / mib))
   expect sizes.sorted() == run[worst_at].sorted()
 }

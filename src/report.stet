@@ -21,10 +21,10 @@ pub fn render(run: Run, limit: Int, top: Int) -> Text {
   var sections: List<Text> = ["{headline(run.verdict(limit))}\n", describe_run(run)]
   if not run.saw_nothing() {
     sections.push(describe_peaks(run, limit))
-    sections.push(describe_worst(run.peaks.worst, run.peaks.launch.at, top))
+    sections.push(describe_worst(run.peaks.worst.sample, run.peaks.launch.at, top))
   }
 
-  groups = run.peaks.reservations.ranked()
+  groups = run.peaks.worst.reservations.ranked()
   if not groups.is_empty() { sections.push(describe_groups(groups.first_items(top))) }
   sections.join("\n")
 }

@@ -33,16 +33,16 @@ pub fn Run.advance_to(edit self, elapsed: Duration) {
   @duration = elapsed
 }
 
-pub fn Run.record(edit self, take sample: Sample, unreadable: Map<ProcessId, Text>) {
-  claim @peaks.observed.bytes == max(old @peaks.observed.bytes, (old sample).totals().observed)
-  claim @peaks.strict.bytes == max(old @peaks.strict.bytes, (old sample).totals().strict)
-  claim @peaks.launch.bytes == max(old @peaks.launch.bytes, (old sample).totals().launch)
+pub fn Run.record(edit self, sample: Sample, unreadable: Map<ProcessId, Text>) {
+  claim @peaks.observed.bytes == max(old @peaks.observed.bytes, sample.totals().observed)
+  claim @peaks.strict.bytes == max(old @peaks.strict.bytes, sample.totals().strict)
+  claim @peaks.launch.bytes == max(old @peaks.launch.bytes, sample.totals().launch)
 
   claim @sample_count == old @sample_count + 1 and @status == old @status and @ending == old @ending
 
   // If it's the worst so far, it's kept, with the time that it was taken.
   claim if @peaks.launch.bytes > old @peaks.launch.bytes {
-    identical(@peaks.worst, old sample) and @peaks.launch.at == @duration
+    identical(@peaks.worst.sample, sample) and @peaks.launch.at == @duration
   }
 
   // A run is long enough once a sample after the first has found a process's own memory, or a
@@ -50,8 +50,7 @@ pub fn Run.record(edit self, take sample: Sample, unreadable: Map<ProcessId, Tex
   claim @is_too_short()
     == ((old self).is_too_short()
       and (old @sample_count == 0
-        or (unreadable.is_empty()
-          and every process in (old sample).processes { process.total() <= 0 })))
+        or (unreadable.is_empty() and every process in sample.processes { process.total() <= 0 })))
 
   // A later sample never hides a process that couldn't be read.
   claim every id, _ in unreadable { @unreadable.has(id) }
