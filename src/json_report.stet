@@ -3,6 +3,7 @@ import json { Json }
 import ./peaks { Peak }
 import ./ranking { Group }
 import ./sample { Process }
+import ./snapshot { Snapshot }
 import ./verdict { Ending, Run, signal_name }
 
 data Document is Json {
@@ -12,6 +13,7 @@ data Document is Json {
   hypothetical: Hypothetical,
   worst_moment: WorstMoment,
   reservations: List<Reservation>,
+  strict_moment: StrictMoment?,
   run: RunFacts,
 }
 
@@ -24,6 +26,13 @@ data WorstMoment {
   processes: List<ProcessTotals>,
   shared_observed_bytes: Int,
   shared_strict_only_bytes: Int,
+}
+
+data StrictMoment {
+  processes: List<ProcessTotals>,
+  shared_observed_bytes: Int,
+  shared_strict_only_bytes: Int,
+  reservations: List<Reservation>,
 }
 
 data ProcessTotals {
@@ -77,6 +86,7 @@ fn document(run: Run, limit: Int) -> Document {
       shared_strict_only_bytes: peaks.worst.sample.shared(:strict_only),
     },
     reservations: peaks.worst.reservations.ranked().map(reservation),
+    strict_moment: peaks.strict_moment(limit).map(strict_moment),
     run: RunFacts {
       ending: ending_name(run.ending),
       cut_short_by: run.cut_short_by().map(signal_name),
@@ -97,6 +107,15 @@ table ending_name(ending: Ending) -> Str {
 }
 
 fn peak_at(peak: Peak) -> PeakAt { PeakAt { bytes: peak.bytes, at_ms: peak.at.ms() } }
+
+fn strict_moment(snapshot: Snapshot) -> StrictMoment {
+  StrictMoment {
+    processes: snapshot.sample.processes.map(process_totals),
+    shared_observed_bytes: snapshot.sample.shared(:observed),
+    shared_strict_only_bytes: snapshot.sample.shared(:strict_only),
+    reservations: snapshot.reservations.ranked().map(reservation),
+  }
+}
 
 fn process_totals(process: Process) -> ProcessTotals {
   ProcessTotals {

@@ -43,3 +43,10 @@ test "names the signal that cut a run short, which Ctrl-C doesn't" {
   expect facts.ending == "interrupted" and facts.cut_short_by == "SIGTERM"
   expect document(Run { ending: :interrupted(:int) }, mib).run.cut_short_by is none
 }
+
+test "the strict peak has its own lists if it's above the limit" {
+  expect document(run_with_three_peaks(), 45 * mib).strict_moment is none
+  moment = document(run_with_three_peaks(), 44 * mib).strict_moment else panic("it's above")
+  expect moment.processes.map(process => process.strict_only_bytes) == List.filled(5, 9 * mib)
+  expect moment.reservations.map(row => (row.count, row.bytes_each)) == [(5, 9 * mib)]
+}

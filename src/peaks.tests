@@ -45,3 +45,34 @@ test "the time, the processes and the ranking are the first worst sample's" (run
   sizes = ranked.flat_map(group => List.filled(group.count, group.kind.size / mib))
   expect sizes.sorted() == run[worst_at].sorted()
 }
+
+test "the strict peak's first sample is listed if it's over, and the worst one isn't as high" (
+  run: List<Buffers>,
+  limit: BufferSize,
+) {
+  var peaks = Peaks.new()
+  for buffers in run {
+    peaks.record(sample_of(buffers.map(size => [private(0, size)])), 0s)
+  }
+
+  highest = run.max_by(buffers => buffers.sum()) else return
+  worst = run.max_by(buffers => buffers.sum() + (buffers.max() else 0)) else return
+  listed = peaks.strict_moment(limit * mib)?.sample.processes.map(process => process.total() / mib)
+  is_hidden = highest.sum() > limit and highest.sum() > worst.sum()
+  expect listed == if is_hidden { some(highest) } else { none }
+}
+
+test "the strict peak isn't listed again if the worst moment ties with it" {
+  var peaks = Peaks.new()
+  peaks.record(sample_of([[private(0, 20)], [private(0, 20)]]), 1s)
+  peaks.record(sample_of([[private(0, 40)]]), 2s)
+  expect peaks.strict_moment(mib) is none
+}
+
+test "the strict peak's ranking allows for later use, even at the worst moment" {
+  var peaks = Peaks.new()
+  peaks.record(sample_of([[private(0, 20)], [private(0, 20)]]), 1s)
+  peaks.record(sample_of([[private(0, 20, used: 15), private(50, 15)]]), 2s)
+  moment = peaks.strict_moment(mib) else panic("the strict peak is the first sample's")
+  expect moment.reservations.ranked().map(group => group.unused) == [25 * mib]
+}

@@ -4,6 +4,7 @@ import unicode
 import ./peaks { Peak }
 import ./ranking { Group }
 import ./sample { Sample }
+import ./snapshot { Snapshot }
 import ./verdict { Run, Verdict, signal_name }
 
 // The kernel's names that say no more than a region's purpose does.
@@ -18,14 +19,20 @@ table headline(verdict: Verdict) -> Str {
 
 // Lists have at most `top` rows.
 pub fn render(run: Run, limit: Int, top: Int) -> Text {
+  peaks = run.peaks
   var sections: List<Text> = ["{headline(run.verdict(limit))}\n", describe_run(run)]
   if not run.saw_nothing() {
     sections.push(describe_peaks(run, limit))
-    sections.push(describe_worst(run.peaks.worst.sample, run.peaks.launch.at, top))
+    sections.push(describe_worst(peaks.worst.sample, peaks.launch.at, top))
   }
 
-  groups = run.peaks.worst.reservations.ranked()
-  if not groups.is_empty() { sections.push(describe_groups(groups.first_items(top))) }
+  sections.extend(describe_ranking(peaks.worst, "the worst moment", top))
+  if peaks.strict_moment(limit) is some(moment) {
+    title = "The strict peak: over the limit at {seconds(peaks.strict.at)}, even with no fork\n"
+    sections.push(title + describe_processes(moment.sample, top))
+    sections.extend(describe_ranking(moment, "the strict peak", top))
+  }
+
   sections.join("\n")
 }
 
@@ -81,7 +88,17 @@ fn peak_row(title: Str, peak: Peak, limit: Int, meaning: Str) -> List<Text> {
 }
 
 fn describe_worst(worst: Sample, at: Duration, top: Int) -> Text {
-  largest = worst.processes.sorted_by(process => -process.total())
+  event = match worst.launcher() {
+    some(launcher) =>
+      "if {printf.replace_control_chars(launcher.name)} (pid {launcher.id.pid}) had forked"
+    none => "what the family had left behind"
+  }
+
+  "The worst moment: {event} at {seconds(at)}\n" + describe_processes(worst, top)
+}
+
+fn describe_processes(sample: Sample, top: Int) -> Text {
+  largest = sample.processes.sorted_by(process => -process.total())
   var rows: List<List<Text>> = [["PID", "PROCESS", "OBSERVED", "STRICT ADDS", "A FORK ADDS"]]
   for process in largest.first_items(top) {
     rows.push([
@@ -103,19 +120,20 @@ fn describe_worst(worst: Sample, at: Duration, top: Int) -> Text {
     ])
   }
 
-  if not worst.objects.is_empty() {
-    title = "({worst.objects.size.with_noun("shared object", "shared objects")})"
-    rows.push(["", title, size(worst.shared(:observed)), size(worst.shared(:strict_only))])
+  if not sample.objects.is_empty() {
+    title = "({sample.objects.size.with_noun("shared object", "shared objects")})"
+    rows.push(["", title, size(sample.shared(:observed)), size(sample.shared(:strict_only))])
   }
 
-  event = match worst.launcher() {
-    some(launcher) =>
-      "if {printf.replace_control_chars(launcher.name)} (pid {launcher.id.pid}) had forked"
-    none => "what the family had left behind"
-  }
+  indented_table(rows, [:right, :left, :right, :right, :right])
+}
 
-  "The worst moment: {event} at {seconds(at)}\n"
-    + indented_table(rows, [:right, :left, :right, :right, :right])
+// Returns one section, or none if everything is in use.
+fn describe_ranking(snapshot: Snapshot, moment: Str, top: Int) -> List<Text> {
+  groups = snapshot.reservations.ranked()
+  if groups.is_empty() { return [] }
+  title = "Worth shrinking: promised at {moment}, and unused from then on\n"
+  [title + describe_groups(groups.first_items(top))]
 }
 
 fn describe_groups(groups: [Group]) -> Text {
@@ -129,8 +147,7 @@ fn describe_groups(groups: [Group]) -> Text {
     ])
   }
 
-  "Worth shrinking: promised at the worst moment, and unused from then on\n"
-    + indented_table(rows, [:right, :right])
+  indented_table(rows, [:right, :right])
 }
 
 fn describe_owner(group: Group) -> Text {

@@ -104,3 +104,21 @@ test "the worst moment may have a segment and no process" {
 
     """)
 }
+
+test "the strict peak has its own lists if it's above the limit" {
+  expect not render(run_with_three_peaks(), 45 * mib, 2).contains("strict peak")
+  expect render(run_with_three_peaks(), 45 * mib - 1, 2).ends_with("""
+      35.0 MiB  35.0 MiB  lift (pid 100)  1 x 35.0 MiB buffer
+
+    The strict peak: over the limit at 3.00 s, even with no fork
+      PID  PROCESS   OBSERVED  STRICT ADDS  A FORK ADDS
+      100  lift           0 B      9.0 MiB      9.0 MiB
+      101  lift           0 B      9.0 MiB      9.0 MiB
+           (3 more)       0 B     27.0 MiB
+
+    Worth shrinking: promised at the strict peak, and unused from then on
+        UNUSED  PROMISED  PROCESS             RESERVATION
+      45.0 MiB  45.0 MiB  lift (5 processes)  5 x 9.0 MiB buffer (strict only)
+
+    """)
+}
