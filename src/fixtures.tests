@@ -1,5 +1,6 @@
 // Builds samples and files in /proc for the other tests.
 import system { At }
+import ./plan { Plan, Shrink }
 import ./sample { ProcessId, Sample }
 import ./smaps { Device, Flag, Mapping }
 import ./verdict { Run }
@@ -29,13 +30,24 @@ pub fn shared_memory(inode: u64, size: Int, offset: Int = 0, used: Int = 0) -> M
 }
 
 // The processes' pids count up from 100.
-pub fn sample_of(processes: [List<Mapping>]) -> Sample {
+pub fn named_sample(processes: [(Text, List<Mapping>)]) -> Sample {
   var sample = Sample.new()
-  for at, mappings in processes {
-    sample.add(ProcessId { pid: 100 + at, start_time: 1 }, "lift", mappings, [])
+  for at, (name, mappings) in processes {
+    sample.add(ProcessId { pid: 100 + at, start_time: 1 }, name, mappings, [])
   }
 
   sample
+}
+
+pub fn sample_of(processes: [List<Mapping>]) -> Sample {
+  named_sample(processes.map(mappings => (copy "lift", mappings)))
+}
+
+pub fn plan_of(shrinks: [Text], no_forks: [Text] = []) -> Plan {
+  Plan {
+    shrinks: shrinks.map(text => Shrink.parse(text) else panic("the change is well formed")),
+    no_forks: copy no_forks,
+  }
 }
 
 // Its peaks are 40 MiB observed at 1 s, 45 MiB strict at 3 s, and 70 MiB for a launch at 2 s.

@@ -1,4 +1,5 @@
 // Ranks one moment's reservations by how much of them goes unused.
+import printf
 import ./accounting { Charge, ObjectId }
 import ./purpose { Purpose }
 import ./sample { Process, ProcessId, Region, Sample }
@@ -21,6 +22,9 @@ data Reservation { kind: Kind, place: Place, used: Int }
 pub type Reservations { items: List<Reservation> }
 
 pub fn Group.promised(self) -> Int { @count * @kind.size }
+
+// A plan names reservations by this too.
+pub fn printed_size(bytes: Int) -> Text { printf.format_size(bytes, :binary) }
 
 spec fn Reservation.is_in(self, sample: Sample) -> Bool {
   match @place {

@@ -2,7 +2,7 @@
 import printf
 import unicode
 import ./peaks { Peak }
-import ./ranking { Group }
+import ./ranking { Group, printed_size }
 import ./sample { Sample }
 import ./snapshot { Snapshot }
 import ./verdict { Run, Verdict, signal_name }
@@ -167,6 +167,6 @@ fn indented_table(rows: [List<Text>], alignments: [unicode.Align]) -> Text {
   unicode.format_table(rows, alignments).lines().map(line => "  {line}\n").join("")
 }
 
-fn size(bytes: Int) -> Text { printf.format_size(bytes, :binary) }
+fn size(bytes: Int) -> Text { printed_size(bytes) }
 
 fn seconds(duration: Duration) -> Text { "{duration.float_seconds().to_fixed(2)} s" }

@@ -39,6 +39,13 @@ pub data TooLarge {}
 
 pub fn Sample.new() -> Sample { Sample {} }
 
+pub fn Sample.of(
+  take processes: List<Process>,
+  take objects: Map<ObjectId, SharedObject>,
+) -> Sample {
+  Sample { processes, objects }
+}
+
 spec fn own_bytes(mapping: Mapping, charge: Charge, tmpfs: [Device]) -> Int {
   is_own = charge_of(mapping, tmpfs) == charge and object_of(mapping, tmpfs) is none
   if is_own { mapping.size } else { 0 }

@@ -1,0 +1,84 @@
+// The changes that a user is thinking of making, and what a sample would have been with them.
+import printf
+import settings
+import ./ranking { printed_size }
+import ./sample { Process, Region, Sample }
+
+pub type Shrink {
+  pub readonly process: Text?,
+  pub readonly old_bytes: Int,
+  pub readonly new_bytes: Int,
+  printed_old: Text,  // It's compared with every reservation of every sample.
+}
+  claim 0 <= @new_bytes < @old_bytes
+
+pub data Plan {
+  shrinks: List<Shrink> = [],
+  no_forks: List<Text> = [],  // The names of the processes that never fork.
+}
+
+// Parses [PROCESS:]OLD=NEW. It works from the end, since a name may hold anything.
+pub fn Shrink.parse(text: Str) -> Shrink? {
+  (target, new_size) = text.cut_last('=')
+  (process, old_size): (Str?, Str) = match target.cut_last(':') {
+    (name, some(size)) => (name, size)
+    (size, none) => (none, size)
+  }
+
+  old_bytes = try settings.SizeBase.binary.parse_size(old_size)
+  new_bytes = try settings.SizeBase.binary.parse_size(try new_size)
+  if process == "" or new_bytes >= old_bytes { return none }
+  Shrink { process, old_bytes, new_bytes, printed_old: printed_size(old_bytes) }
+}
+
+// Whether two of them have the same process, or none, and sizes that print alike.
+pub fn has_clash(shrinks: [Shrink]) -> Bool {
+  Set.of(shrinks.map(shrink => (shrink.process, shrink.printed_old))).size < shrinks.size
+}
+
+// What a match of `size` bytes counts as. Anything beyond OLD is probably a neighbor or a header.
+pub fn Shrink.cut(self, size: Size, page_bytes: Int) -> Size {
+  kept = @new_bytes + max(size - @old_bytes, 0)
+  min(kept.round_up(page_bytes), size)
+}
+
+// The text report replaces a name's control characters, and the JSON doesn't.
+pub fn is_named(name: Str, wanted: Str) -> Bool {
+  name == wanted or printf.replace_control_chars(name) == wanted
+}
+
+pub fn Plan.is_empty(self) -> Bool { @shrinks.is_empty() and @no_forks.is_empty() }
+
+// The position of the shrink that cuts a reservation. `process` is none for a shared object.
+pub fn Plan.shrink_for(self, process: Str?, size: Size) -> Int? {
+  printed = printed_size(size)
+  named = @shrinks.find_where(
+    shrink => shrink.printed_old == printed
+      and shrink.process is some(wanted)
+      and process is some(name)
+      and is_named(name, wanted)
+  )
+  named else @shrinks.find_where(shrink => shrink.printed_old == printed and shrink.process is none)
+}
+
+fn Plan.planned_size(self, process: Str?, size: Size, page_bytes: Int) -> Size {
+  @shrinks[@shrink_for(process, size) else return size].cut(size, page_bytes)
+}
+
+// The result is for totaling, so only its sizes and what its forks would copy are changed.
+pub fn Plan.apply(self, sample: Sample, page_bytes: Int) -> Sample {
+  var objects = copy sample.objects
+  for _, edit object in objects { object.size = @planned_size(none, object.size, page_bytes) }
+  Sample.of(sample.processes.map(process => @apply_to_process(process, page_bytes)), objects)
+}
+
+fn Plan.apply_to_process(self, process: Process, page_bytes: Int) -> Process {
+  never_forks = @no_forks.any(wanted => is_named(process.name, wanted))
+  var planned = copy process
+  for edit region in planned.regions {
+    region.mapping.size = @planned_size(process.name, region.mapping.size, page_bytes)
+    if never_forks { region.mapping.flags.push(:dont_fork) }
+  }
+
+  planned
+}
