@@ -19,7 +19,7 @@ pub type Peaks {
 
 pub fn Peaks.new() -> Peaks { Peaks {} }
 
-fn Peak.raise(edit self, bytes: Int, at: Duration) {
+pub fn Peak.raise(edit self, bytes: Int, at: Duration) {
   if bytes > @bytes { self = Peak { bytes, at } }
 }
 
