@@ -10,6 +10,7 @@ const tool_size = 400  // Sizes are in MiB.
 const command_size = 100
 const grown_size = 150
 const helper_size = 30
+const bare_stack = "7f000000-7f001000 rw-p 0 00:00 0\nVmFlags: rd wr ac\n"
 
 // A child's life, in the kernel's order. It begins at `starting` after a vfork, or at `forked` or
 // `grown`.
@@ -59,12 +60,15 @@ pub type FakeKernel {
   peak: Int = 120_000,         // The largest that the command has been, in KiB.
   is_remapping: Bool = false,  // That makes its peak read too high.
   skipped: Int = 0,            // A thread's list of children can miss one.
+
+  // Whether a child's new program shows before its flags say so. Linux shows just a bare stack.
+  maps_program_early: Bool,
 }
 
-pub fn FakeKernel.new(seed: u64) -> FakeKernel {
+pub fn FakeKernel.new(seed: u64, maps_program_early: Bool = true) -> FakeKernel {
   var rng = random.new(seed)
   code_drift = 4 * (rng.below(3) - 1)
-  FakeKernel { rng, code_drift }
+  FakeKernel { rng, code_drift, maps_program_early }
 }
 
 pub FakeKernel is Kernel {
@@ -212,6 +216,7 @@ fn FakeKernel.files(self) -> Map<Text, List<u8>> {
       :starting | :borrowing | :leaving => smaps_file(command_size, @code)
       :forked => smaps_file(command_size, 64)  // A fork leaves the child to fault its code in.
       :grown => smaps_file(grown_size, @code)
+      :loading if not @maps_program_early => copy bare_stack.bytes
       :loading | :loaded | :gone => smaps_file(helper_size, 8)
     }
 

@@ -183,7 +183,8 @@ fn Sampler.add(edit self, edit reading: Reading, member: Stat, edit codes: Map<I
     if counts {
       @look_up_mounts(member.id.pid, mappings)
       @segments.note_huge(mappings)
-      reading.sample.add(member.id, latest.name, mappings, @mounts.tmpfs)
+      fork_parent = if is_fork(latest, mappings) { some(member.parent) } else { none }
+      reading.sample.add(member.id, latest.name, mappings, @mounts.tmpfs, fork_parent)
     }
 
     counts
@@ -197,6 +198,12 @@ fn Sampler.add(edit self, edit reading: Reading, member: Stat, edit codes: Map<I
     reading.unreadable[member.id] = "{member.name} (pid {member.id.pid}): {reason}"
     true
   }
+}
+
+// For a process whose memory is its own. In the middle of exec, it has new memory before its stat
+// says so, but that's a bare stack, with no file mapped. A zombie has nothing at all.
+fn is_fork(latest: Stat, mappings: [Mapping]) -> Bool {
+  not latest.has_called_exec and mappings.any(mapping => mapping.inode != 0)
 }
 
 // This program's list lacks the mounts in other namespaces, and a process's own lacks those that

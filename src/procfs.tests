@@ -302,6 +302,29 @@ test "each process counts for the memory that it owns, whenever things happen" (
   }
 }
 
+test "only a child with a copy of its parent's memory is a fork, whenever things happen" (
+  seed: u64,
+) {
+  with Fs, Kernel = FakeKernel.new(seed, maps_program_early: false) {
+    var sampler = Sampler.new([])
+    for _ in 0..20 {
+      members = family.descendants(list_processes(), fake_kernel.tool, [])
+      for process in sampler.read(members, fake_kernel.command).sample.processes {
+        is_copy = process.id.pid != fake_kernel.command and process.total() >= 100 * mib
+        expect process.fork_parent == if is_copy { some(fake_kernel.command) } else { none }
+      }
+    }
+  }
+}
+
+test "a child that has exited isn't a fork" {
+  add_process(10, 1, 3)
+  add_process(11, 10, 3, not_yet_exec)
+  expect read_all().sample.processes.map(process => process.fork_parent) == [none, 10]
+  for folder in ["11", "11/task/11"] { Fs.files["/proc/{folder}/smaps"] = [] }
+  expect read_all().sample.processes.all(process => process.fork_parent is none)
+}
+
 type BufferSize = Int where 1 <= it <= 8
 
 // One process, whose first readings each have a phantom: a buffer that was moved or freed as the

@@ -10,8 +10,12 @@ pub data ProcessId { pid: Int, start_time: Int }
 // A region that counts for its own process.
 pub data Region { mapping: Mapping, charge: Charge, purpose: Purpose }
 
-// Its regions are in order of address.
-pub data Process { id: ProcessId, name: Text, regions: List<Region> }
+pub data Process {
+  id: ProcessId,
+  name: Text,
+  regions: List<Region>,  // In order of address.
+  fork_parent: Int?,      // Its parent's pid, if it's a fork that hasn't loaded a program.
+}
 
 // The kernel charges for a whole object, however little of it is mapped. So `size` runs from the
 // object's start to the furthest byte that anyone maps.
@@ -79,7 +83,14 @@ spec fn is_covered(
 }
 
 // Call this once for each process. Fails if it maps a shared object beyond its first 64 PiB.
-pub fn Sample.add(edit self, id: ProcessId, name: Str, mappings: [Mapping], tmpfs: [Device]) {
+pub fn Sample.add(
+  edit self,
+  id: ProcessId,
+  name: Str,
+  mappings: [Mapping],
+  tmpfs: [Device],
+  fork_parent: Int? = none,
+) {
   // The process gets each of its own regions once and in full, and the others are left alone.
   claim if succeeds {
     @processes.size == (old @processes).size + 1
@@ -161,7 +172,7 @@ pub fn Sample.add(edit self, id: ProcessId, name: Str, mappings: [Mapping], tmpf
     }
   }
 
-  @processes.push(Process { id, name, regions })
+  @processes.push(Process { id, name, regions, fork_parent })
 }
 
 // smaps shows only the part of an object that's mapped, and the pages that its present users have

@@ -1,4 +1,5 @@
 import ./fixtures { mib, named_sample, plan_of, private, sample_of, shared_memory }
+import ./sample { ProcessId }
 import ./smaps { Mapping }
 
 // The samples are 1 s apart, from 0 s.
@@ -64,6 +65,41 @@ test "a reservation is only judged by the change that cuts it" {
   sample = named_sample([("a", [private(0, 8, used: 3)])])
   expect trial_of(plan_of(["8M=1M", "a:8M=4M"]), [sample]).shrinks
     == [Finding {}, Finding { most_applied: 1, most_used: 3 * mib }]
+}
+
+// Each process has a pid, a name and, if it's a fork, its parent's pid.
+fn family(processes: [(Int, Text, Int?)]) -> Sample {
+  var sample = Sample.new()
+  for (pid, name, fork_parent) in processes {
+    sample.add(ProcessId { pid, start_time: 1 }, name, [private(0, 1)], [], fork_parent)
+  }
+
+  sample
+}
+
+// Those of a, b and c that it's unsafe to say never fork.
+fn forkers_in(samples: [Sample]) -> List<Text> {
+  names: List<Text> = ["a", "b", "c"]
+  names.filter(name => trial_of(plan_of([], [name]), samples).is_unsafe())
+}
+
+test "a fork in any sample is its parent's doing, whatever it calls itself" {
+  quiet = family([(10, "a", none), (11, "b", none)])
+  forked = family([(10, "a", none), (11, "b", none), (12, "c", 11)])
+  expect forkers_in([quiet]).is_empty()
+  expect forkers_in([quiet, forked, quiet]) == ["b"]
+}
+
+test "an orphan's own name is blamed only if its parent was never seen" {
+  orphan = family([(11, "b", 1)])
+  expect forkers_in([orphan]) == ["b"]
+  expect forkers_in([family([(10, "a", none), (11, "b", 10)]), orphan, orphan]) == ["a"]
+}
+
+test "--no-fork applies to the most processes with that name in one sample" {
+  samples = [family([(10, "a", none), (11, "a", none)]), family([(12, "a", none)])]
+  expect trial_of(plan_of([], ["b", "a"]), samples).no_forks
+    == [Finding {}, Finding { most_applied: 2 }]
 }
 
 // A model in whole MiB, where sizes print alike only if they're equal. Few choices make matches
