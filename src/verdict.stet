@@ -2,6 +2,7 @@
 import unix
 import ./peaks { Peaks }
 import ./sample { ProcessId, Sample }
+import ./trial { Trial }
 
 // How the command's own process had ended when the sampling did.
 pub type Status = exited(Int) | killed(Int) | running
@@ -18,6 +19,7 @@ pub data Run {
   was_seen_running: Bool = false,  // Whether a sample after the first has found anyone.
   longest_gap: Duration = 0s,
   unreadable: Map<ProcessId, Text> = Map(),  // The processes left out of a sample, and why.
+  trial: Trial? = none,                      // None if there's no plan.
 }
 
 pub table Verdict | exit_code: u8 {
@@ -25,6 +27,15 @@ pub table Verdict | exit_code: u8 {
   over            | 1
   over_at_launch  | 3
   unknown         | 4
+}
+
+pub type PlanVerdict = unsafe | safe(Verdict)
+
+pub fn PlanVerdict.title(self) -> Str {
+  match self {
+    :unsafe => "unsafe"
+    :safe(verdict) => verdict.name
+  }
 }
 
 // `elapsed` is the time since the command started.
@@ -60,6 +71,7 @@ pub fn Run.record(edit self, sample: Sample, unreadable: Map<ProcessId, Text>) {
     sample.processes.any(process => process.total() > 0) or not unreadable.is_empty()
   if @sample_count > 0 and has_found_anyone { @was_seen_running = true }
   @peaks.record(sample, @duration)
+  if edit @trial is some(trial) { trial.record(sample, @duration) }
   @sample_count += 1
   for id, description in unreadable { @unreadable[id] = description }
 }
@@ -78,7 +90,6 @@ pub fn Run.is_too_short(self) -> Bool { not @was_seen_running }
 // Every process has a stack, so a run with no promises ended before it could be sampled.
 pub fn Run.saw_nothing(self) -> Bool { @peaks.observed.bytes == 0 }
 
-// What a run missed could only add to its totals, so even an incomplete one can be over the limit.
 pub fn Run.verdict(self, limit: Int) -> Verdict {
   // Nobody is told that it fits unless every total did, in a run with nothing known to be missing.
   claim if result is :fits {
@@ -105,10 +116,21 @@ pub fn Run.verdict(self, limit: Int) -> Verdict {
       or @ending is not (:finished | :time_up | :interrupted(:int))
   }
 
-  if @peaks.strict.bytes > limit { return :over }
+  @judge(@peaks.strict.bytes, @peaks.launch.bytes, limit)
+}
+
+// `trial` is this run's.
+pub fn Run.plan_verdict(self, trial: Trial, limit: Int) -> PlanVerdict {
+  if trial.is_unsafe() { return :unsafe }
+  :safe(@judge(trial.strict.bytes, trial.launch.bytes, limit))
+}
+
+// What a run missed could only add to its totals, so even an incomplete one can be over the limit.
+fn Run.judge(self, strict: Int, launch: Int, limit: Int) -> Verdict {
+  if strict > limit { return :over }
   if @command_failed() or not @unreadable.is_empty() { return :unknown }
   if @cut_short_by() is not none or @is_too_short() or @saw_nothing() { return :unknown }
-  if @peaks.launch.bytes > limit { :over_at_launch } else { :fits }
+  if launch > limit { :over_at_launch } else { :fits }
 }
 
 pub fn signal_name(signal: unix.SignalKind) -> Text { "SIG{signal.name.upper_ascii()}" }

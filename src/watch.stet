@@ -6,8 +6,10 @@ import system
 import tasks
 import unix
 import ./family { Stat, descendants, strangers_among }
+import ./plan { Plan }
 import ./procfs
 import ./sample { ProcessId }
+import ./trial { Trial }
 import ./verdict { Run, Status }
 
 const status_poll = 20ms
@@ -42,7 +44,7 @@ spec fn has_every_signal(run: Run) -> Bool {
   }
 }
 
-pub fn watch(command: Command, schedule: Schedule) -> Run {
+pub fn watch(command: Command, schedule: Schedule, plan: Plan = Plan {}) -> Run {
   claim if succeeds { has_every_sample(result) and has_every_signal(result) }
   claim if succeeds and result.ending is not :interrupted(_) { is_command_status(result.status) }
 
@@ -63,10 +65,12 @@ pub fn watch(command: Command, schedule: Schedule) -> Run {
   claim before start(_) { procfs.Sampler.new returned _ }
 
   var family = Family.adopt()
-  var sampler = procfs.Sampler.new(procfs.own_mounts(), procfs.own_page_bytes())
+  page_bytes = procfs.own_page_bytes()
+  var sampler = procfs.Sampler.new(procfs.own_mounts(), page_bytes)
+  trial = if plan.is_empty() { none } else { some(Trial.new(plan, Int(page_bytes))) }
   sockets.receive_signals([:int, :term, :hup], signals => {
     child = start(command)
-    run = sample_until_end(edit family, edit sampler, child, schedule, signals) catch e {
+    run = sample_until_end(edit family, edit sampler, child, schedule, signals, trial) catch e {
       family.stop()
       fail e
     }
@@ -101,6 +105,7 @@ fn sample_until_end(
   child: exec.Child,
   schedule: Schedule,
   signals: sockets.SignalQueue,
+  trial: Trial?,
 ) -> Run {
   claim if succeeds { has_every_sample(result) and has_every_signal(result) }
   claim if succeeds {
@@ -138,7 +143,7 @@ fn sample_until_end(
   }
 
   started = Clock.monotonic()
-  var run = Run {}, pause = 0s
+  var run = Run { trial }, pause = 0s
   loop {
     invariant has_every_sample(run) and run.sample_count == procfs.Sampler.read.calls.size
     invariant is_command_status(run.status) and run.ending is :finished

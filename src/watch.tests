@@ -3,7 +3,7 @@ import sockets { FakeSignals }
 import system { FakeDisk }
 import unix { FakeProcess }
 import ./fake_host { FakeHost, Host, Life, command, prepare_command }
-import ./fixtures { mib }
+import ./fixtures { mib, plan_of }
 import ./verdict { Ending, Verdict }
 
 with Exec, Scripts = FakeExec.new(),
@@ -20,10 +20,11 @@ fn watch_lives(
   code: Int = 0,
   interval: Duration = 100ms,
   time_limit: Duration = forever,
+  plan: Plan = Plan {},
 ) -> Outcome {
   prepare_command(lives, code)
   with Fs, ProcessControl, Host = FakeHost.new(lives) {
-    run = watch(exec.any_program("lift", []), Schedule { interval, time_limit })
+    run = watch(exec.any_program("lift", []), Schedule { interval, time_limit }, plan)
     Outcome { run, signaled: Host.signaled() }
   }
 }
@@ -38,6 +39,22 @@ test "a promise that only one sample sees is kept" {
   expect run.peaks.strict.bytes == 51 * mib and run.peaks.launch.at == at
   expect run.sample_count == 6 and run.longest_gap == 100ms and run.duration == 600ms
   expect run.status == :exited(0) and run.ending == :finished
+}
+
+test "a plan is tried on every sample, and on what's left behind" {
+  at = 100ms * each(1..=5)
+  run = watch_lives(
+    [
+      Life { pid: command, until: 550ms, segment_from: 549ms },
+      Life { pid: 11, parent: command, size: 50, from: at - 10ms, until: at + 10ms },
+    ],
+    plan: plan_of(["50M=20M", "100M=30M"]),
+  ).run
+
+  trial = run.trial else panic("there's a plan")
+  expect trial.launch.bytes == 41 * mib and trial.launch.at == at
+  expect trial.strict.bytes == 30 * mib and trial.strict.at == 600ms
+  expect run.peaks.strict.bytes == 100 * mib and run.peaks.launch.bytes == 101 * mib
 }
 
 test "the last sample counts when the time is up" {
