@@ -3,6 +3,7 @@ import system { At }
 import ./plan { Plan, Shrink }
 import ./sample { ProcessId, Sample }
 import ./smaps { Device, Flag, Mapping }
+import ./trial { Trial }
 import ./verdict { Run }
 
 pub const mib = 1 << 20
@@ -57,6 +58,22 @@ pub fn run_with_three_peaks() -> Run {
     sample_of([[private(0, 20)], [private(0, 20)]]),
     sample_of([[private(0, 35)]]),
     sample_of(List.filled(5, [private(0, 9, flags: [:writable, :no_reserve])])),
+  ] {
+    run.advance_to(1s * (at + 1))
+    run.record(sample, Map())
+  }
+
+  run
+}
+
+// At 1 s, `loader` has 100 MiB, of which it uses 30. At 2 s, three `worker`s each have 8 and 20
+// MiB, and share 40 MiB.
+pub fn run_with_plan(plan: Plan) -> Run {
+  var run = Run { status: :exited(0), trial: Trial.new(plan, 4096) }
+  worker: (Text, List<Mapping>) = ("worker", [private(0, 8), private(10, 20), shared_memory(7, 40)])
+  for at, sample in [
+    named_sample([("loader", [private(0, 100, used: 30)])]),
+    named_sample(List.filled(3, worker)),
   ] {
     run.advance_to(1s * (at + 1))
     run.record(sample, Map())

@@ -4,6 +4,7 @@ import ./peaks { Peak }
 import ./ranking { Group }
 import ./sample { Process }
 import ./snapshot { Snapshot }
+import ./trial { Advice, Trial }
 import ./verdict { Ending, Run, signal_name }
 
 data Document is Json {
@@ -15,6 +16,7 @@ data Document is Json {
   reservations: List<Reservation>,
   strict_moment: StrictMoment?,
   run: RunFacts,
+  plan: PlanAnswer?,
 }
 
 data Observed { peak: PeakAt }
@@ -65,6 +67,36 @@ data RunFacts {
   unreadable: List<Text>,
 }
 
+data PlanAnswer {
+  hypothetical: Bool = true,
+  verdict: Text,
+  strict_peak: PeakAt,
+  launch_peak: PeakAt,
+  changes: List<Change>,
+  cut_next: CutNext,
+}
+
+data Change {
+  option: Text,
+  value: Text,
+  process: Text?,
+  old_bytes: Int? = none,
+  new_bytes: Int? = none,
+  unsafe: Bool,
+  applied_to: Int,
+  most_used_bytes: Int? = none,
+}
+
+// Nothing here is called observed, since its sizes are planned.
+data CutNext {
+  peak: Text,
+  processes: List<PlannedProcess>,
+  shared_bytes: Int,
+  reservations: List<Reservation>,
+}
+
+data PlannedProcess { pid: Int, name: Text, strict_bytes: Int, fork_bytes: Int }
+
 pub fn render(run: Run, limit: Int) -> Text {
   json.pretty(json.encode(document(run, limit))) + "\n"
 }
@@ -97,6 +129,7 @@ fn document(run: Run, limit: Int) -> Document {
       longest_gap_ms: run.longest_gap.ms(),
       unreadable: run.unreadable.values(),
     },
+    plan: run.trial.map(trial => plan_answer(run, trial, limit)),
   }
 }
 
@@ -138,5 +171,59 @@ fn reservation(group: Group) -> Reservation {
     count: group.count,
     bytes_each: kind.size,
     unused_bytes: group.unused,
+  }
+}
+
+fn plan_answer(run: Run, trial: Trial, limit: Int) -> PlanAnswer {
+  PlanAnswer {
+    verdict: run.plan_verdict(trial, limit).title(),
+    strict_peak: peak_at(trial.strict),
+    launch_peak: peak_at(trial.launch),
+    changes: changes(trial),
+    cut_next: cut_next(trial.advice(limit)),
+  }
+}
+
+fn changes(trial: Trial) -> List<Change> {
+  var listed = List<Change>()
+  for at, shrink in trial.plan.shrinks {
+    finding = trial.shrinks[at]
+    listed.push(Change {
+      option: "--shrink",
+      value: shrink.given,
+      process: shrink.process,
+      old_bytes: shrink.old_bytes,
+      new_bytes: shrink.new_bytes,
+      unsafe: finding.is_unsafe,
+      applied_to: finding.most_applied,
+      most_used_bytes: finding.most_used,
+    })
+  }
+
+  for at, name in trial.plan.no_forks {
+    finding = trial.no_forks[at]
+    listed.push(Change {
+      option: "--no-fork",
+      value: name,
+      process: name,
+      unsafe: finding.is_unsafe,
+      applied_to: finding.most_applied,
+    })
+  }
+
+  listed
+}
+
+fn cut_next(advice: Advice) -> CutNext {
+  CutNext {
+    peak: advice.peak.name,
+    processes: advice.sample.processes.map(process => PlannedProcess {
+      pid: process.id.pid,
+      name: process.name,
+      strict_bytes: process.total(),
+      fork_bytes: process.fork_cost(),
+    }),
+    shared_bytes: advice.sample.shared_total(),
+    reservations: advice.groups.map(reservation),
   }
 }

@@ -1,4 +1,6 @@
-import ./fixtures { mib, private, run_with_three_peaks, sample_of, shared_memory }
+import ./fixtures {
+  mib, plan_of, private, run_with_plan, run_with_three_peaks, sample_of, shared_memory,
+}
 
 test "the whole document" {
   var run = Run { status: :exited(0) }
@@ -49,4 +51,35 @@ test "the strict peak has its own lists if it's above the limit" {
   moment = document(run_with_three_peaks(), 44 * mib).strict_moment else panic("it's above")
   expect moment.processes.map(process => process.strict_only_bytes) == List.filled(5, 9 * mib)
   expect moment.reservations.map(row => (row.count, row.bytes_each)) == [(5, 9 * mib)]
+}
+
+test "a plan's whole answer" {
+  run = run_with_plan(plan_of(["loader:100M=20M", "40M=10M", "8M=1M"], ["loader", "nobody"]))
+  expect json.encode(document(run, 70 * mib)).cut_text(`"plan":`).1
+    == """
+      \{"hypothetical":true,"verdict":"unsafe","strict_peak":\{"bytes":76546048,"at_ms":2000},
+      "launch_peak":\{"bytes":98566144,"at_ms":2000},"changes":[
+      \{"option":"--shrink","value":"loader:100M=20M","process":"loader","old_bytes":104857600,
+      "new_bytes":20971520,"unsafe":true,"applied_to":1,"most_used_bytes":31457280},
+      \{"option":"--shrink","value":"40M=10M","old_bytes":41943040,
+      "new_bytes":10485760,"unsafe":false,"applied_to":1,"most_used_bytes":0},
+      \{"option":"--shrink","value":"8M=1M","old_bytes":8388608,
+      "new_bytes":1048576,"unsafe":false,"applied_to":3,"most_used_bytes":0},
+      \{"option":"--no-fork","value":"loader","process":"loader","unsafe":false,"applied_to":1},
+      \{"option":"--no-fork","value":"nobody","process":"nobody","unsafe":false,"applied_to":0}],
+      "cut_next":\{"peak":"strict","processes":[
+      \{"pid":100,"name":"worker","strict_bytes":22020096,"fork_bytes":22020096},
+      \{"pid":101,"name":"worker","strict_bytes":22020096,"fork_bytes":22020096},
+      \{"pid":102,"name":"worker","strict_bytes":22020096,"fork_bytes":22020096}],
+      "shared_bytes":10485760,"reservations":[\{"process":"worker","pids":[100,101,102],
+      "purpose":"buffer","name":"","charge":"observed","count":3,"bytes_each":20971520,
+      "unused_bytes":62914560}]}}}
+      """.replace("\n", "")
+}
+
+test "a plan changes nothing else in the document" {
+  limit = each(70, 130, 200) * mib
+  with_plan = document(run_with_plan(plan_of(["100M=40M", "20M=1M"], ["loader"])), limit)
+  expect Document { ..with_plan, plan: none }
+    == document(Run { ..run_with_plan(plan_of([])), trial: none }, limit)
 }

@@ -5,6 +5,7 @@ import ./ranking { printed_size }
 import ./sample { Process, Region, Sample }
 
 pub type Shrink {
+  pub readonly given: Text,  // As the user wrote it.
   pub readonly process: Text?,
   pub readonly old_bytes: Int,
   pub readonly new_bytes: Int,
@@ -28,7 +29,7 @@ pub fn Shrink.parse(text: Str) -> Shrink? {
   old_bytes = try settings.SizeBase.binary.parse_size(old_size)
   new_bytes = try settings.SizeBase.binary.parse_size(try new_size)
   if process == "" or new_bytes >= old_bytes { return none }
-  Shrink { process, old_bytes, new_bytes, printed_old: printed_size(old_bytes) }
+  Shrink { given: text, process, old_bytes, new_bytes, printed_old: printed_size(old_bytes) }
 }
 
 // Whether two of them have the same process, or none, and sizes that print alike.

@@ -283,6 +283,8 @@ pub fn Sample.shared(self, charge: Charge) -> Int {
   @objects.values().sum(object => if object.charge == charge { object.size } else { 0 })
 }
 
+pub fn Sample.shared_total(self) -> Int { @shared(:observed) + @shared(:strict_only) }
+
 fn Sample.charged(self, charge: Charge) -> Int {
   @processes.sum(process => process.charged(charge)) + @shared(charge)
 }

@@ -12,8 +12,10 @@ pub data Finding {
   is_unsafe: Bool = false,
 }
 
-// What's left to cut. The sample has planned sizes.
-pub data Advice { is_at_strict_peak: Bool, sample: Sample, groups: List<Group> }
+pub type PlannedPeak = strict | launch
+
+// What's left to cut at one of the peaks. The sample has planned sizes.
+pub data Advice { peak: PlannedPeak, sample: Sample, groups: List<Group> }
 
 pub type Trial {
   pub readonly plan: Plan,
@@ -105,11 +107,11 @@ pub fn Trial.is_unsafe(self) -> Bool {
 }
 
 pub fn Trial.advice(self, limit: Int) -> Advice {
-  is_at_strict_peak = @strict.bytes > limit
-  snapshot = if is_at_strict_peak { @at_strict } else { @at_launch }
+  peak: PlannedPeak = if @strict.bytes > limit { :strict } else { :launch }
+  snapshot = if peak is :strict { @at_strict } else { @at_launch }
   groups = snapshot.reservations.ranked()
   Advice {
-    is_at_strict_peak,
+    peak,
     sample: @plan.apply(snapshot.sample, @page_bytes),
     groups: groups.filter(group => @plan.shrink_for(group.kind.process, group.kind.size) is none),
   }
