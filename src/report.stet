@@ -5,7 +5,8 @@ import ./peaks { Peak }
 import ./ranking { Group, printed_size }
 import ./sample { Sample }
 import ./snapshot { Snapshot }
-import ./verdict { Run, Verdict, signal_name }
+import ./trial { Advice, Finding, Trial }
+import ./verdict { PlanVerdict, Run, Verdict, signal_name }
 
 // The kernel's names that say no more than a region's purpose does.
 const generic_names: List<Text> = ["", "[heap]", "[stack]", "/dev/zero (deleted)"]
@@ -15,6 +16,14 @@ table headline(verdict: Verdict) -> Str {
   :over           => "OVER: strict accounting would refuse it memory."
   :over_at_launch => "OVER AT LAUNCH: it would run, but a fork at the worst moment would be refused."
   :unknown        => "UNKNOWN: this run is too incomplete to tell."
+}
+
+table plan_headline(verdict: PlanVerdict) -> Str {
+  :unsafe                => "UNSAFE: the run did something that a change rules out."
+  :safe(:fits)           => "FITS: it would stay within the limit, with any fork that the plan allows."
+  :safe(:over)           => "OVER: strict accounting would still refuse it memory."
+  :safe(:over_at_launch) => "OVER AT LAUNCH: it would run, but a fork would be refused."
+  :safe(:unknown)        => headline(:unknown)
 }
 
 // Lists have at most `top` rows.
@@ -33,6 +42,7 @@ pub fn render(run: Run, limit: Int, top: Int) -> Text {
     sections.extend(describe_ranking(moment, "the strict peak", top))
   }
 
+  if run.trial is some(trial) { sections.push(describe_plan(run, trial, limit, top)) }
   sections.join("\n")
 }
 
@@ -121,7 +131,7 @@ fn describe_processes(sample: Sample, top: Int) -> Text {
   }
 
   if not sample.objects.is_empty() {
-    title = "({sample.objects.size.with_noun("shared object", "shared objects")})"
+    title = shared_title(sample)
     rows.push(["", title, size(sample.shared(:observed)), size(sample.shared(:strict_only))])
   }
 
@@ -163,9 +173,86 @@ fn describe_kind(group: Group) -> Text {
   text
 }
 
-fn indented_table(rows: [List<Text>], alignments: [unicode.Align]) -> Text {
-  unicode.format_table(rows, alignments).lines().map(line => "  {line}\n").join("")
+fn describe_plan(run: Run, trial: Trial, limit: Int, top: Int) -> Text {
+  peaks = [
+    peak_row("Strict", trial.strict, limit, "with the changes"),
+    peak_row("Launch", trial.launch, limit, "adds the largest fork that the plan allows"),
+  ]
+
+  var text = "{plan_headline(run.plan_verdict(trial, limit))}\n"
+  text.add("Planned peaks\n" + indented_table(peaks, [:left, :right, :left, :right]))
+  text.add("Changes\n" + describe_changes(trial))
+  if not run.saw_nothing() { text.add(describe_advice(trial.advice(limit), top)) }
+  "With the plan (hypothetical)\n" + indented(text)
 }
+
+fn describe_changes(trial: Trial) -> Text {
+  var rows = List<List<Text>>()
+  for at, shrink in trial.plan.shrinks {
+    rows.push(["--shrink {shrink.given}", describe_shrink(trial.shrinks[at])])
+  }
+
+  for at, name in trial.plan.no_forks {
+    rows.push(["--no-fork {name}", describe_no_fork(trial.no_forks[at])])
+  }
+
+  indented_table(rows, [])
+}
+
+fn describe_shrink(finding: Finding) -> Text {
+  if finding.most_applied == 0 { return "matched nothing" }
+  count = finding.most_applied.with_noun("reservation", "reservations")
+  "{safety(finding)}: applied to {count}, using at most {size(finding.most_used)} each"
+}
+
+fn describe_no_fork(finding: Finding) -> Text {
+  if finding.most_applied == 0 { return "matched nothing" }
+  count = finding.most_applied.with_noun("process", "processes")
+  seen = if finding.is_unsafe { "a fork was seen" } else { "no fork was seen" }
+  "{safety(finding)}: applied to {count}, and {seen}"
+}
+
+fn safety(finding: Finding) -> Str {
+  if finding.is_unsafe { "UNSAFE" } else { "ok" }
+}
+
+// Its sizes are planned, so none of them is called observed.
+fn describe_advice(advice: Advice, top: Int) -> Text {
+  sample = advice.sample
+  largest = sample.processes.sorted_by(process => -process.total())
+  var rows: List<List<Text>> = [["PID", "PROCESS", "PLANNED", "A FORK ADDS"]]
+  for process in largest.first_items(top) {
+    rows.push(["{process.id.pid}", process.name, size(process.total()), size(process.fork_cost())])
+  }
+
+  if largest.size > top {
+    others = largest[top..]
+    rows.push(["", "({others.size} more)", size(others.sum(process => process.total()))])
+  }
+
+  if not sample.objects.is_empty() {
+    rows.push(["", shared_title(sample), size(sample.shared_total())])
+  }
+
+  var text = "Processes at the planned {advice.peak.name} peak\n"
+    + indented_table(rows, [:right, :left, :right, :right])
+  if not advice.groups.is_empty() {
+    text.add("What to cut next: promised at that peak, and unused from then on\n")
+    text.add(describe_groups(advice.groups.first_items(top)))
+  }
+
+  text
+}
+
+fn shared_title(sample: Sample) -> Text {
+  "({sample.objects.size.with_noun("shared object", "shared objects")})"
+}
+
+fn indented_table(rows: [List<Text>], alignments: [unicode.Align]) -> Text {
+  indented(unicode.format_table(rows, alignments))
+}
+
+fn indented(text: Str) -> Text { text.lines().map(line => "  {line}\n").join("") }
 
 fn size(bytes: Int) -> Text { printed_size(bytes) }
 

@@ -1,4 +1,6 @@
-import ./fixtures { mib, private, run_with_three_peaks, sample_of, shared_memory }
+import ./fixtures {
+  mib, plan_of, private, run_with_plan, run_with_three_peaks, sample_of, shared_memory,
+}
 import ./sample { ProcessId }
 import ./sysvipc { Segment }
 
@@ -121,4 +123,47 @@ test "the strict peak has its own lists if it's above the limit" {
       45.0 MiB  45.0 MiB  lift (5 processes)  5 x 9.0 MiB buffer (strict only)
 
     """)
+}
+
+test "a plan's section follows the report that there would be without it" {
+  run = run_with_plan(plan_of(["loader:100M=20M", "40M=10M", "8M=1M", "1M=4K"], ["loader", "a\nb"]))
+  expect render(run, 70 * mib, 2).strip_prefix(render(Run { ..run, trial: none }, 70 * mib, 2))
+    == """
+
+      With the plan (hypothetical)
+        UNSAFE: the run did something that a change rules out.
+        Planned peaks
+          Strict  73.0 MiB  at 2.00 s   3.0 MiB OVER  with the changes
+          Launch  94.0 MiB  at 2.00 s  24.0 MiB OVER  adds the largest fork that the plan allows
+        Changes
+          --shrink loader:100M=20M  UNSAFE: applied to 1 reservation, using at most 30.0 MiB each
+          --shrink 40M=10M          ok: applied to 1 reservation, using at most 0 B each
+          --shrink 8M=1M            ok: applied to 3 reservations, using at most 0 B each
+          --shrink 1M=4K            matched nothing
+          --no-fork loader          ok: applied to 1 process, and no fork was seen
+          --no-fork a\u{fffd}b             matched nothing
+        Processes at the planned strict peak
+          PID  PROCESS             PLANNED  A FORK ADDS
+          100  worker             21.0 MiB     21.0 MiB
+          101  worker             21.0 MiB     21.0 MiB
+               (1 more)           21.0 MiB
+               (1 shared object)  10.0 MiB
+        What to cut next: promised at that peak, and unused from then on
+            UNUSED  PROMISED  PROCESS               RESERVATION
+          60.0 MiB  60.0 MiB  worker (3 processes)  3 x 20.0 MiB buffer
+
+      """
+}
+
+test "a plan has its own verdict, and may leave nothing to cut" {
+  (limit, words) = each((140, "FITS:"), (120, "OVER AT LAUNCH:"), (60, "OVER:"))
+  text = render(run_with_plan(plan_of(["100M=70M", "20M=1M"])), limit * mib, 2)
+  expect text.contains("With the plan (hypothetical)\n  {words}")
+  expect not text.contains("What to cut next")
+}
+
+test "a plan is reported even if the run saw nothing" {
+  run = Run { trial: Trial.new(plan_of([], ["a"]), 4096) }
+  expect render(run, mib, 2).contains("(hypothetical)\n  UNKNOWN:")
+  expect render(run, mib, 2).ends_with("    --no-fork a  matched nothing\n")
 }
