@@ -4,6 +4,7 @@ import io
 import settings
 import sockets
 import ./json_report
+import ./plan { Plan, Shrink, has_clash }
 import ./procfs
 import ./report
 import ./watch { Schedule }
@@ -11,22 +12,28 @@ import ./watch { Schedule }
 // Runs a command, adds up the memory promised to it and its descendants, and predicts whether that
 // would fit with overcommit turned off. The command's own output goes to standard error.
 // Exits with 0 if it fits, 1 if it doesn't, 3 if only a fork wouldn't, 4 if the run can't tell, and
-// 2 for an error.
+// 2 for an error. A plan gets a verdict of its own in the report, and never changes the exit code.
 data Options {
   limit: ByteCount,           // the most that the family may be promised, such as 256M or 1.5G
   interval: Positive = 20ms,  // the pause between samples
   time_limit: Positive?,      // stop the family after this long, such as 30s
   top: RowCount = 10,         // how many processes and reservations to list
   json: Bool,                 // print JSON, with exact sizes and whole lists
+  shrinks: List<Shrink>,      // plan to shrink the reservations of size OLD, as in ctl:8M=256K
+  no_forks: List<Name>,       // plan for the processes with this name never to fork
   program: cli.Setting,
   arguments: cli.Rest,
 }
+  where not has_clash(shrinks),
+    "two --shrink changes have the same PROCESS, and OLDs that print alike"
 
 Options is cli.Cli {
   limit as "-l --limit SIZE"
   interval as "-i --interval TIME"
   time_limit as "--for TIME"
   top as "--top N"
+  shrinks as "--shrink [PROCESS:]OLD=NEW"
+  no_forks as "--no-fork PROCESS"
   program as "COMMAND"
   arguments as "ARGUMENT"
 }
@@ -34,6 +41,8 @@ Options is cli.Cli {
 type Positive = Duration where it > 0s, "has to be longer than 0s"
 
 type RowCount = Int where it >= 1, "has to be 1 or more"
+
+type Name = Text where not it.is_empty(), "has to name a process"
 
 data ByteCount { bytes: Int }
 
@@ -73,7 +82,10 @@ fn main() -> u8 {
   options = cli.read<Options>("promised") catch e { return cli.report(e) }
   command = exec.any_program(options.program.setting(), options.arguments.texts())
   schedule = Schedule { interval: options.interval, time_limit: options.time_limit else forever }
-  run = watch.watch(command, schedule) catch e { return io.report(error_code, "promised: {e}") }
+  changes = Plan { shrinks: options.shrinks, no_forks: options.no_forks }
+  run = watch.watch(command, schedule, changes) catch e {
+    return io.report(error_code, "promised: {e}")
+  }
 
   limit = options.limit.bytes
   text = if options.json {

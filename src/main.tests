@@ -19,6 +19,11 @@ test "a bad command line is refused before anything runs" with scenarios {
       ("--limit 1M --interval 0s lift", "has to be longer than 0s"),
       ("--limit 1M --for 0s lift", "has to be longer than 0s"),
       ("--limit 1M --top 0 lift", "has to be 1 or more"),
+      ("--limit 1M --shrink 8M lift", "has to be OLD=NEW"),
+      ("--limit 1M --shrink 8M=8M lift", "with NEW below OLD"),
+      ("--limit 1M --shrink :8M=1M lift", "has to be OLD=NEW"),
+      ("--limit 1M --no-fork= lift", "has to name a process"),
+      ("--limit 1M --shrink a:8M=1M --shrink a:8193K=2M lift", "OLDs that print alike"),
     ] {
       outcome = run_command(arguments)
       expect outcome.exit_code == 2 and outcome.stdout == ""
@@ -29,7 +34,7 @@ test "a bad command line is refused before anything runs" with scenarios {
   })
 }
 
-test "the exit code and the report give the same verdict"
+test "the exit code and the report give the same verdict, whatever the plan's is"
     with Exec, Scripts = FakeExec.new(),
       Net = FakeStreams.new(),
       Signals = FakeSignals.new(),
@@ -37,16 +42,24 @@ test "the exit code and the report give the same verdict"
       Fs, Disk, FileInfo, FileControl = FakeDisk.new(),
       Env = FakeEnv.new(),
       Stdout, Console = FakeStdout.new() {
-  (limit, code, verdict, exit_code) = each(
-    ("20M", 0, "fits", 0),
-    ("19M", 0, "over_at_launch", 3),
-    ("9M", 0, "over", 1),
-    ("20M", 7, "unknown", 4),
+  (limit, code, verdict, exit_code, planned) = each(
+    ("20M", 0, "fits", 0, "fits"),
+    ("19M", 0, "over_at_launch", 3, "fits"),
+    ("9M", 0, "over", 1, "fits"),
+    ("20M", 7, "unknown", 4, "unknown"),
   )
+
+  has_plan = each(false, true)
+  changes: List<Text> = if has_plan { ["--no-fork", "lift", "--shrink", "lift:10M=9M"] } else { [] }
 
   lives = [Life { pid: command, size: 10, until: 50ms }]
   prepare_command(lives, code)
-  Env.arguments = ["--json", "--limit", limit, "lift"]
+  Env.arguments = changes + ["--json", "--limit", limit, "lift"]
   with Fs, ProcessControl = FakeHost.new(lives) { expect Int(main()) == exit_code }
   expect json.parse(Stdout.out).at("verdict").text() == verdict
+  if has_plan {
+    expect json.parse(Stdout.out).at("plan").at("verdict").text() == planned
+  }
+
+  expect Stdout.out.contains(`"plan"`) == has_plan
 }

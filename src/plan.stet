@@ -32,6 +32,15 @@ pub fn Shrink.parse(text: Str) -> Shrink? {
   Shrink { given: text, process, old_bytes, new_bytes, printed_old: printed_size(old_bytes) }
 }
 
+pub Shrink is Shown {
+  fn text(self) -> Text { @given }
+}
+
+pub Shrink is FromText {
+  misfit = "has to be OLD=NEW or PROCESS:OLD=NEW, with NEW below OLD, such as ctl:8M=256K"
+  fn read(text: Str) -> Shrink? { Shrink.parse(text) }
+}
+
 // Whether two of them have the same process, or none, and sizes that print alike.
 pub fn has_clash(shrinks: [Shrink]) -> Bool {
   Set.of(shrinks.map(shrink => (shrink.process, shrink.printed_old))).size < shrinks.size
