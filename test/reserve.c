@@ -1,4 +1,4 @@
-// A program for the scripts to measure. Its arguments are steps, each a word and a number.
+// A program for the scripts to measure. Its arguments are steps, each a word and a number or name.
 #define _GNU_SOURCE
 #include <fcntl.h>
 #include <link.h>
@@ -10,6 +10,7 @@
 #include <string.h>
 #include <sys/inotify.h>
 #include <sys/mman.h>
+#include <sys/prctl.h>
 #include <sys/shm.h>
 #include <sys/wait.h>
 #include <time.h>
@@ -159,6 +160,7 @@ int main(int count, char **arguments) {
     STEP("private") last = map(size, PRIVATE, -1);
     STEP("touch") memset(last, 1, size);
     STEP("seal") check(mprotect(last, size, PROT_READ) == 0);
+    STEP("give-back") check(madvise(last, size, MADV_DONTNEED) == 0);
     STEP("free") munmap(last, size);
     STEP("unforked") check(madvise(map(size, PRIVATE, -1), size, MADV_DONTFORK) == 0);
     STEP("noreserve") last = map(size, PRIVATE | MAP_NORESERVE, -1);
@@ -214,6 +216,8 @@ int main(int count, char **arguments) {
       for (int i = 0; i < 4; i++) pthread_join(threads[i], NULL);
     }
     STEP("helper") spawn((char *[]){arguments[0], "private", arguments[at + 1], "sleep", "1000", NULL});
+    STEP("spawn-rest") { arguments[at + 1] = arguments[0]; spawn(arguments + at + 1); break; }
+    STEP("exec-rest") { arguments[at + 1] = arguments[0]; check(execv(arguments[0], arguments + at + 1) == 0); }
     STEP("sleepers") for (long i = 0; i < n; i++) fork_sleeper();
     STEP("load-code") dl_iterate_phdr(load_code, NULL);
     STEP("spin") spin(n);
@@ -228,7 +232,9 @@ int main(int count, char **arguments) {
     STEP("suspend") check(kill(n, SIGSTOP) == 0);
     STEP("resume") check(kill(n, SIGCONT) == 0);
     STEP("daemon") check(daemon(1, 1) == 0);
+    STEP("name") check(prctl(PR_SET_NAME, arguments[at + 1]) == 0);
     STEP("sleep") idle((void *)n);
+    STEP("exit") exit(n);
   }
 
   return 0;
