@@ -11,7 +11,7 @@ pub type Shrink {
   pub readonly new_bytes: Int,
   printed_old: Text,  // It's compared with every reservation of every sample.
 }
-  claim 0 <= @new_bytes < @old_bytes
+  claim 0 <= @new_bytes < @old_bytes and @printed_old == printed_size(@old_bytes)
 
 pub data Plan {
   shrinks: List<Shrink> = [],
@@ -48,6 +48,14 @@ pub fn has_clash(shrinks: [Shrink]) -> Bool {
 
 // What a match of `size` bytes counts as. Anything beyond OLD is probably a neighbor or a header.
 pub fn Shrink.cut(self, size: Size, page_bytes: Int) -> Size {
+  // It never grows, and never loses more than the user asked to take off, or goes below NEW.
+  claim result <= size
+  claim result >= size - (@old_bytes - @new_bytes) and result >= min(size, @new_bytes)
+
+  // It does lose all that, but for rounding.
+  claim result < max(@new_bytes, size - (@old_bytes - @new_bytes)) + page_bytes
+  claim result == size or result % page_bytes == 0
+
   kept = @new_bytes + max(size - @old_bytes, 0)
   min(kept.round_up(page_bytes), size)
 }
@@ -59,8 +67,24 @@ pub fn is_named(name: Str, wanted: Str) -> Bool {
 
 pub fn Plan.is_empty(self) -> Bool { @shrinks.is_empty() and @no_forks.is_empty() }
 
+spec fn Shrink.matches(self, process: Str?, size: Size) -> Bool {
+  printed_size(@old_bytes) == printed_size(size)
+    and (@process is none
+      or (@process is some(wanted) and process is some(name) and is_named(name, wanted)))
+}
+
 // The position of the shrink that cuts a reservation. `process` is none for a shared object.
 pub fn Plan.shrink_for(self, process: Str?, size: Size) -> Int? {
+  claim (result is none) == every shrink in @shrinks { not shrink.matches(process, size) }
+  claim if result is some(at) {
+    0 <= at < @shrinks.size and @shrinks[at].matches(process, size)
+  }
+
+  // One that names its process wins.
+  claim if result is some(at) and @shrinks[at].process is none {
+    every shrink in @shrinks { shrink.process is none or not shrink.matches(process, size) }
+  }
+
   printed = printed_size(size)
   named = @shrinks.find_where(
     shrink => shrink.printed_old == printed
@@ -72,17 +96,46 @@ pub fn Plan.shrink_for(self, process: Str?, size: Size) -> Int? {
 }
 
 fn Plan.planned_size(self, process: Str?, size: Size, page_bytes: Int) -> Size {
+  claim result <= size
+
   @shrinks[@shrink_for(process, size) else return size].cut(size, page_bytes)
+}
+
+// A fork copies a region unless it didn't before, or the plan says that its process never forks.
+spec fn Plan.turns_into(self, process: Process, planned: Process, page_bytes: Int) -> Bool {
+  planned.regions.size == process.regions.size and every at, region in process.regions {
+    planned.regions[at].charge == region.charge
+      and planned.regions[at].mapping.size
+        == @planned_size(process.name, region.mapping.size, page_bytes)
+      and planned.regions[at].mapping.has(:dont_fork)
+        == (region.mapping.has(:dont_fork)
+          or any wanted in @no_forks { is_named(process.name, wanted) })
+  }
 }
 
 // The result is for totaling, so only its sizes and what its forks would copy are changed.
 pub fn Plan.apply(self, sample: Sample, page_bytes: Int) -> Sample {
+  // Nothing is added or left out, and each reservation is cut at most once.
+  claim result.processes.size == sample.processes.size
+    and result.objects.size == sample.objects.size
+  claim every at, process in sample.processes {
+    @turns_into(process, result.processes[at], page_bytes)
+  }
+
+  claim every id, object in sample.objects {
+    result.objects.get(id) is some(planned)
+      and planned.size == @planned_size(none, object.size, page_bytes)
+      and planned.charge == object.charge
+  }
+
   var objects = copy sample.objects
   for _, edit object in objects { object.size = @planned_size(none, object.size, page_bytes) }
   Sample.of(sample.processes.map(process => @apply_to_process(process, page_bytes)), objects)
 }
 
 fn Plan.apply_to_process(self, process: Process, page_bytes: Int) -> Process {
+  claim @turns_into(process, result, page_bytes)
+
   never_forks = @no_forks.any(wanted => is_named(process.name, wanted))
   var planned = copy process
   for edit region in planned.regions {

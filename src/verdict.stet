@@ -56,6 +56,12 @@ pub fn Run.record(edit self, sample: Sample, unreadable: Map<ProcessId, Text>) {
     identical(@peaks.worst.sample, sample) and @peaks.launch.at == @duration
   }
 
+  // A plan's trial takes it in too, and forgets nothing.
+  claim match old @trial {
+    none => @trial is none
+    some(before) => @trial is some(trial) and trial.extends(before) and trial.covers(sample)
+  }
+
   // A run is long enough once a sample after the first has found a process's own memory, or a
   // process that can't be read. Shared memory alone won't do, since a segment may outlive them all.
   claim @is_too_short()
@@ -119,8 +125,26 @@ pub fn Run.verdict(self, limit: Int) -> Verdict {
   @judge(@peaks.strict.bytes, @peaks.launch.bytes, limit)
 }
 
+pub proof fn a_plan_changes_no_verdict(run: Run, trial: Trial?, limit: Int) {
+  claim Run { ..run, trial }.verdict(limit) == run.verdict(limit)
+}
+
 // `trial` is this run's.
 pub fn Run.plan_verdict(self, trial: Trial, limit: Int) -> PlanVerdict {
+  claim (result is :unsafe) == trial.is_unsafe()
+  claim (result is :safe(:over)) == (not trial.is_unsafe() and trial.strict.bytes > limit)
+
+  // It fits exactly if it's safe, both of its peaks fit, and the run is complete.
+  claim (result is :safe(:fits))
+    == (not trial.is_unsafe()
+      and trial.strict.bytes <= limit
+      and trial.launch.bytes <= limit
+      and @peaks.observed.bytes > 0
+      and not @is_too_short()
+      and @unreadable.is_empty()
+      and @status is :running | :exited(0)
+      and @ending is :finished | :time_up | :interrupted(:int))
+
   if trial.is_unsafe() { return :unsafe }
   :safe(@judge(trial.strict.bytes, trial.launch.bytes, limit))
 }

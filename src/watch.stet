@@ -32,6 +32,15 @@ pub spec fn has_every_sample(run: Run) -> Bool {
   }
 }
 
+// The plan has been tried on each of them too, apart from any that has nothing in it.
+spec fn has_tried_every_sample(run: Run, plan: Plan) -> Bool {
+  run.trial is some(trial)
+    and identical(trial.plan, plan)
+    and every procfs.Sampler.read returned reading {
+      trial.covers(reading.sample) or reading.is_empty()
+    }
+}
+
 // If the command has been seen to end, this is how.
 spec fn is_command_status(status: Status) -> Bool {
   every status_of returned seen { seen is :running or seen == status }
@@ -46,6 +55,7 @@ spec fn has_every_signal(run: Run) -> Bool {
 
 pub fn watch(command: Command, schedule: Schedule, plan: Plan = Plan {}) -> Run {
   claim if succeeds { has_every_sample(result) and has_every_signal(result) }
+  claim if succeeds and not plan.is_empty() { has_tried_every_sample(result, plan) }
   claim if succeeds and result.ending is not :interrupted(_) { is_command_status(result.status) }
 
   // It samples just those that the latest look found in the family, and signals no others.
@@ -108,6 +118,7 @@ fn sample_until_end(
   trial: Trial?,
 ) -> Run {
   claim if succeeds { has_every_sample(result) and has_every_signal(result) }
+  claim if succeeds and trial is some(fresh) { has_tried_every_sample(result, fresh.plan) }
   claim if succeeds {
     result.sample_count == procfs.Sampler.read.calls.size
       or (result.sample_count == procfs.Sampler.read.calls.size - 1
@@ -146,6 +157,7 @@ fn sample_until_end(
   var run = Run { trial }, pause = 0s
   loop {
     invariant has_every_sample(run) and run.sample_count == procfs.Sampler.read.calls.size
+    invariant if trial is some(fresh) { has_tried_every_sample(run, fresh.plan) }
     invariant is_command_status(run.status) and run.ending is :finished
     invariant every wait(status: noted) returned _ { noted is :running or noted == run.status }
     invariant every sockets.SignalQueue.next returned signal { signal is none }
