@@ -1,6 +1,6 @@
 # promised
 
-Runs a command on Linux, adds up the memory promised to it and all its descendants, and predicts whether they would still start with overcommit turned off (`vm.overcommit_memory=2`). It reports the worst moment against your limit, and ranks the reservations worth shrinking. It changes no setting and doesn't need root.
+Runs a command on Linux, adds up the memory promised to it and all its descendants, and predicts whether they would still start with overcommit turned off (`vm.overcommit_memory=2`). It reports the worst moment against your limit, ranks the reservations worth shrinking, and can tell whether a plan to shrink them would be enough. It changes no setting and doesn't need root.
 
 ## Running it
 Build it with `stet release -o out/promised`. Then give it a limit, and a command that exercises your programs:
@@ -25,7 +25,7 @@ Don't clean up with `kill -INT 0`. A script's own SIGINT passes for Ctrl-C, so a
 
 The limit is this family's share. To find it, take the target's `CommitLimit` from /proc/meminfo, and subtract the rest of the system's `Committed_AS` and the kernel's reserves (`vm.admin_reserve_kbytes` and `vm.user_reserve_kbytes`). Also subtract the files in memory that the tool can't see, such as logs on a tmpfs, at the largest that they get.
 
-The tool itself reserves about 427 MiB, nearly all of it with `MAP_NORESERVE`, and up to 100 MiB more for 2,000 processes or 60,000 regions. None of that is in the totals, but strict accounting would charge for it. So run the tool with overcommit still on.
+The tool itself reserves about 427 MiB, nearly all of it with `MAP_NORESERVE`, and up to 200 MiB more for 2,000 processes or 60,000 regions, or a little over that with a plan. None of that is in the totals, but strict accounting would charge for it. So run the tool with overcommit still on.
 
 ## Reading the report
 Each of three totals has its own peak:
@@ -52,6 +52,49 @@ The ranking groups like reservations, and puts the most unused memory first:
        90.0 MiB   90.0 MiB  reserve (3 processes)  3 x 30.0 MiB buffer (strict only)
        40.0 MiB   40.0 MiB  (shared)               1 x 40.0 MiB shared memory
 
+The lists describe the worst moment, which is the launch peak's. If the strict peak is above the limit and isn't in that sample, its own first sample's processes and ranking follow. In the JSON, that's `strict_moment`.
+
+## Trying a plan
+Name some changes, and one run tells whether they would be enough. Both options may be repeated.
+
+| Change | What it supposes |
+|-|-|
+| `--shrink [PROCESS:]OLD=NEW` | Each reservation whose size the ranking prints as it would print OLD is NEW instead, plus whatever it has beyond OLD, in whole pages and never more than it was. With PROCESS, that's only the private ones of processes with that name. Without, it's any, shared objects too. A reservation is cut once, and a change that names its process wins |
+| `--no-fork PROCESS` | Processes with that name never fork, so the launch total adds the costliest fork of the others |
+
+PROCESS is a name just as the report lists it, which the kernel cuts to 15 bytes. It may contain colons.
+
+Say that `test.sh` runs a `loader` with a 100 MiB buffer, and then ten `worker`s with two 8 MiB thread stacks each. At 150M it's OVER, and the buffer heads the ranking. So try cutting that:
+
+    out/promised --limit 150M --top 1 --shrink loader:100M=20M ./test.sh
+
+The real report, verdict and exit code stay as they were, and a section is added:
+
+    With the plan (hypothetical)
+      OVER: strict accounting would still refuse it memory.
+      Planned peaks
+        Strict  164.1 MiB  at 0.50 s  14.1 MiB OVER  with the changes
+        Launch  180.5 MiB  at 0.50 s  30.5 MiB OVER  adds the largest fork that the plan allows
+      Changes
+        --shrink loader:100M=20M  ok: applied to 1 reservation, using at most 0 B each
+      Processes at the planned strict peak
+          PID  PROCESS      PLANNED  A FORK ADDS
+        32206  worker      16.4 MiB     16.4 MiB
+               (10 more)  147.8 MiB
+      What to cut next: promised at that peak, and unused from then on
+           UNUSED   PROMISED  PROCESS                RESERVATION
+        159.8 MiB  160.0 MiB  worker (10 processes)  20 x 8.0 MiB thread stack
+
+Every sample is totaled again, so the peaks have moved to the workers' moment. The lists are from the planned strict peak if that's above the limit, and otherwise from the planned launch peak. Add `--shrink worker:8M=512K`, and the plan FITS, with 20.6 MiB strict and 40.9 MiB for a launch. The exit code is still 1, so a script should read `plan.verdict` in the JSON. Beside it are `strict_peak`, `launch_peak`, `changes` and `cut_next`.
+
+A plan's verdict is `unsafe` if any sample finds a reservation that it cuts with more in use than its new size, or finds that a `--no-fork` process has a forked child which hasn't loaded a program. Otherwise it follows the table of verdicts, from the planned peaks. Each change is listed with the most reservations or processes that it applied to in one sample. One that matched nothing (`applied_to` is 0) spoils nothing.
+
+- A brief fork or use can be missed. A fork that calls `exec` at once usually is, so check `--no-fork` against the code.
+- Buffers that the kernel has merged match only by their joint size, and one that has been split only by its parts' sizes. For as long as a buffer doesn't match, it counts in full and its use isn't checked.
+- Use is what's resident or swapped, wherever it is in the reservation. Shared memory can be used without that showing ("What it can't see").
+- If a forked child's parent exits before a sample finds them together, as a daemon's does, the fork is put down to the child's own name.
+- A borrower that counts in full ("Children that borrow memory") passes for a fork.
+
 ## System V segments
 A segment is the family's once a sample has seen a member attach it, or if it was created during the run by a process that a sample has seen as a member. No other segment counts. From then until the kernel frees it, it counts once, in full, in the observed total, attached or not, and adds nothing to a fork. Its use is what the kernel says is resident or swapped, whoever touched it. A segment alone neither keeps a run going nor makes it long enough, and the tool never removes one.
 - A segment that no sample saw attached, made by a helper too brief to be seen, such as `ipcmk`, is missed.
@@ -71,7 +114,7 @@ The two are told apart by how much of the program's code is resident, since a fo
 - A child that shares its parent's memory while the parent runs on (`CLONE_VM` without `CLONE_VFORK`) counts in full, as a fork does. So a program on LinuxThreads, and not NPTL, is counted once for each thread.
 
 ## What it can't see
-- It samples, with a pause of 20 ms by default, so it can miss a briefer promise. The report gives the longest gap. A sample reads one process at a time, and takes about 0.2 s for 2,000 processes or 60,000 regions. The family runs on meanwhile, so a region that's moved just then can be missed in that sample, or counted twice. A process is read again if that would make it larger than it has ever been (`VmPeak`).
+- It samples, with a pause of 20 ms by default, so it can miss a briefer promise. The report gives the longest gap. A sample reads one process at a time, and takes about 0.2 s for 2,000 processes or 60,000 regions. The family runs on meanwhile, so a region that's moved just then can be missed in that sample, or counted twice. A process is read again if that would make it larger than it has ever been (`VmPeak`), or if it has renamed itself since it was listed. Its name is read after its memory, and it counts for nothing if it has gone by then.
 - Apart from segments, it only sees what's mapped, and not an unmapped memfd or tmpfs file, or the end of a shared object that no sample has seen mapped. A tmpfs file that's only mapped privately isn't counted either.
 - Shared memory other than a listed segment is only seen to be used where a process has touched it through its mapping. Pages that were filled by `write`, or by processes that came and went in turn, can be ranked as unused.
 - Strict accounting can keep charging for a `MAP_NORESERVE` region that was once writable. The tool counts one that's been written and made read-only, but not one that has no written pages left, or has been closed with `PROT_NONE`.
@@ -91,7 +134,7 @@ The proofs start from what was read from /proc, and end at the exit code and the
 - The observed total is the sum of just the regions and objects classed as observed. The launch total is the strict total plus the costliest fork.
 - A device counts as a tmpfs exactly if the latest list of mounts that had it said so.
 
-Only tested: parsing /proc, reading a process again if it changed meanwhile, recognizing memfds and the other kinds of shared memory, that like mappings are one object, passing objects from one sample to the next, and when the mounts are read again. A tmpfs that's mounted later, and a device on one, are tested only on a fake /proc.
+Only tested: parsing /proc, reading a process again if it changed meanwhile, that its name is no older than its memory, recognizing memfds and the other kinds of shared memory, that like mappings are one object, passing objects from one sample to the next, and when the mounts are read again. A tmpfs that's mounted later, and a device on one, are tested only on a fake /proc.
 
 **Segments**
 - A segment that's counted from the kernel's list is observed, with the listed size and use. It takes the place of the mappings that match it, changes no process, and hides nothing but a segment with its id that's no larger.
@@ -102,9 +145,9 @@ Only tested: parsing the list, matching a mapping to it, that an attached segmen
 
 **The worst moment**
 - Recording a sample leaves each peak at the higher of its old value and that sample's total, with the time of the first sample that reached it.
-- The worst moment is the first sample at the launch peak. The reservations that are ranked are all in that sample, and add up to all of it. The ranking has the most unused first, and has a group for each reservation with room to spare.
+- The worst moment is the first sample at the launch peak, and the first at the strict peak is kept too. The reservations that are ranked for each are all in that sample, and add up to all of it. The ranking has the most unused first, and has a group for each reservation with room to spare.
 
-Only tested: measuring the time, how much of a reservation is unused, each group's numbers, and both printed reports.
+Only tested: measuring the time, how much of a reservation is unused, each group's numbers, when the strict peak is listed, and both printed reports.
 
 **The verdict**
 - Every sample that's read is recorded, with each process that it couldn't read, apart from a last one that's empty.
@@ -114,6 +157,16 @@ Only tested: measuring the time, how much of a reservation is unused, each group
 - After a run, the exit code is 0 only if every sample was within `--limit`, none found a process unreadable, the run's status isn't a failure, and no such look found a signal other than SIGINT.
 
 Only tested: the other exit codes, the schedule, which signals are caught, and that a failure is seen before a later signal.
+
+**Plans**
+- A reservation is cut if a `--shrink` matches it, and by just one, which names its process if any match does. It never grows, is never cut below NEW or by more than OLD less NEW, and is cut that far but for rounding up to a page.
+- A sample under a plan has the same regions and shared objects, at those sizes. A `--no-fork` process's fork copies nothing, and any other's copies the same regions as before.
+- The plan is tried on every sample that has any memory in it. Recording one leaves each planned peak at the higher of its old value and that sample's planned total, with the time of the first sample that reached it.
+- A plan is `unsafe` for good once a sample has a cut reservation with more in use than its new size, or has a `--no-fork` process together with a child that's marked as its fork.
+- A plan `fits` exactly if it isn't unsafe, both planned peaks are within the limit, and the run is complete.
+- The real peaks are those of the real samples, and the real verdict is the same with any plan or none.
+
+Only tested: parsing the changes and passing them on, comparing names, how sizes print, finding the page size, measuring use, marking a child as a fork, orphans, that `--no-fork` isn't called unsafe wrongly, which change is the unsafe one, each change's numbers, what to cut next, and both printed reports.
 
 **The family**
 - Of the processes that were listed, the family is just those whose line of parents reaches the tool without passing through a stranger. No other is sampled or signaled.
@@ -128,4 +181,4 @@ Only tested: listing the processes, knowing which are strangers and which is the
 
 Only tested: that the kernel behaves so, finding that thread, comparing peak sizes, children whose parent has exited, and putting these signs together. The exceptions are under "Children that borrow memory".
 
-The tests compare the totals with a model that counts pages, with a fake kernel that starts children between any two reads, with random histories of segments, and with real processes of known sizes. `test/twins.py` compares the strict total with what the kernel charges the same program without `MAP_NORESERVE`. The sampling loop also runs on a simulated clock. The scripts need Python and a C compiler. `test/lookalikes.py` holds a static, locked program to the bounds for a busy fork, and is skipped without a static C library or the right to lock 150 MiB. `slow/launches.sh out/promised` repeats the real launches many times.
+The tests compare the totals with a model that counts pages, with a fake kernel that starts children between any two reads, with random histories of segments, with a model that rebuilds programs as a plan says, and with real processes of known sizes. `test/twins.py` compares the strict total with what the kernel charges the same program without `MAP_NORESERVE`. The sampling loop also runs on a simulated clock. The scripts need Python and a C compiler. `test/lookalikes.py` holds a static, locked program to the bounds for a busy fork, and is skipped without a static C library or the right to lock 150 MiB. `slow/launches.sh out/promised` repeats the real launches many times.
