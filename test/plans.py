@@ -138,5 +138,5 @@ for plan in [
 
 # Close to the kernel's default limit on regions in one process, with every one of them cut.
 page = os.sysconf("SC_PAGESIZE")
-plan = measure(f"--limit 16M --shrink {page}=0", reserve("pages 60000 sleep 3000"), 1)["plan"]
+plan = measure(f"--limit 16M --shrink {page}=0", reserve("single-pages 60000 sleep 3000"), 1)["plan"]
 assert plan["changes"][0]["applied_to"] >= 59990 and plan["launch_peak"]["bytes"] < 16 * MIB, plan

@@ -202,6 +202,11 @@ int main(int count, char **arguments) {
       char *pages = map(n * page, PRIVATE, -1);
       for (long i = 0; i < n; i += 2) check(mprotect(pages + i * page, page, PROT_WRITE) == 0);
     }
+    STEP("single-pages") {  // The same, but they're never part of a larger promise.
+      long page = getpagesize();
+      char *pages = mmap(NULL, n * page, PROT_NONE, PRIVATE, -1, 0);
+      for (long i = 0; i < n; i++) check(mprotect(pages + i * page, page, PROT_WRITE | i % 2 * PROT_READ) == 0);
+    }
     STEP("threads") for (long i = 0; i < n; i++) start_thread(8 * MIB, idle, 60000);
     STEP("outlive") { start_thread(MIB, idle, n); pthread_exit(NULL); }
     STEP("workers") for (long i = 0; i < n && fork() != 0; i++) {}
