@@ -1,11 +1,12 @@
 # Notes
 
 ## Open questions about the spec
-1. Whose child is a daemon? Its parent exits at once, so no sample finds the two together. For `--no-fork`, such an orphan is taken to come from a process with its own name, which a fork inherits. So `--no-fork ctl` is `unsafe` if `ctl` calls `daemon()`, but also if an orphan has renamed itself `ctl`.
-2. Should `--shrink` follow a buffer that later merges or splits? It doesn't: each sample is matched by itself. From then on the buffer counts in full, but what it uses can't make the change unsafe.
+1. Should memory that the harness shares with the product count? It does, in full, even a segment that an ignored process created. The ticket leaves out an ignored process's shared memory and segments, but by rules 2 and 10 what a counted process maps is its memory too, and the target would need it.
+2. Should an ignored process that can't be read spoil the run? It does: by rule 5 the run is `unknown`, and the process is named as unreadable. So a set-uid harness still needs the tool to run as root.
+3. Whose is a segment that appears just as its creator takes an ignored name? No sample can tell. It's left out, or a harness that a script starts by `exec` would have its segments counted. So one that the product makes just before it becomes the harness is missed, until a counted process attaches it.
 
 ## Rules that must always hold
-They hold of what the samples see, so a briefer promise or process can be missed. The sections in quotes are README.md's.
+They hold of what the samples see, so a briefer promise or process can be missed. Rules 1, 2, 4, 6, 7, 8 and 10 count nothing that rule 14 leaves out. The sections in quotes are README.md's.
 
 1. A region that the kernel flags as accounted counts in full, even if it was never touched. The exception is one that moves while it's read ("What it can't see").
 2. Private memory counts once for each process that has it, and a shared object counts once for the whole family. The exceptions are a region that moves, a closed `MAP_NORESERVE` region, memory that no mapping shows and files that aren't known to be in memory ("What it can't see"), and a shared region with no inode (below).
@@ -20,6 +21,9 @@ They hold of what the samples see, so a briefer promise or process can be missed
 11. A plan is never said to fit unless every sample fits under it, no sample shows a change to be unsafe, and the run is complete. The exceptions are those of rules 5 and 9.
 12. A plan never changes the real totals, the real verdict or the exit code.
 13. A process's name is no older than the memory that it's listed with.
+14. An ignored process adds nothing to any total, and no change applies to it. Nothing else is left out: not what it starts, nor a shared object or a segment that a counted process has too. The exceptions are segments that appear as their creator changes its name ("Leaving the harness out").
+15. A report always says which names it ignored.
+16. Without `--ignore`, nothing is ignored, and neither report mentions it.
 
 ## Other rules
 - Anonymous shared memory is observed. Linux charges for it, though it leaves the accounting flag off its mappings.
@@ -39,7 +43,7 @@ They hold of what the samples see, so a briefer promise or process can be missed
 - A shared region with no inode can't be identified, so it counts each time it's mapped.
 - Huge TLB pages, droppable pages and devices don't count, unless they have the accounting flag. A device is known by its mapping's flags, so its node may be on a tmpfs.
 - If a family that has finished leaves a segment behind, that's one more sample, and may be the worst moment.
-- A run is too short unless a sample after the first finds a process with memory of its own, or one that can't be read.
+- A run is too short unless a sample after the first finds a process with memory of its own, or one that can't be read. An ignored process is neither.
 - An incomplete run is still `over` if its strict peak is. Otherwise it's `unknown`.
 - Only the command's own exit status can fail a run, and not its descendants'. Being stopped by `--for` or Ctrl-C isn't a failure. A command that ends within 20 ms before a signal, or during the sample before it, is taken to have been stopped by it.
 - The first signal decides how a run ended, and one during the last sample still counts. One that comes while the family is being stopped changes nothing, so a script may answer `--for` or Ctrl-C with `kill 0`.
@@ -47,5 +51,7 @@ They hold of what the samples see, so a briefer promise or process can be missed
 - A `--shrink` may have 0 as NEW. With PROCESS, it matches all that the ranking lists under that name, even a shared region with no inode.
 - A match counts as cut even if rounding leaves its size as it was.
 - PROCESS may be spelled as either report has it. They differ if a name has control characters.
-- The same `--no-fork` may be given twice, and is then listed twice.
+- The same `--no-fork` or `--ignore` may be given twice, and is then listed twice.
+- An ignored name applies to a zombie and to a process that can't be read, but not to a child that only borrows memory.
+- `--ignore` doesn't change who is found to have forked. A counted process's fork makes `--no-fork` unsafe even if the child has an ignored name, and an ignored process's fork isn't put down to its child.
 - JSON leaves out a field that has no value, such as the `process` of a shared object.
