@@ -1,8 +1,7 @@
 // The changes that a user is thinking of making, and what a sample would have been with them.
-import printf
 import settings
 import ./ranking { printed_size }
-import ./sample { Process, Region, Sample }
+import ./sample { Process, Region, Sample, is_named }
 
 pub type Shrink {
   pub readonly given: Text,  // As the user wrote it.
@@ -58,11 +57,6 @@ pub fn Shrink.cut(self, size: Size, page_bytes: Int) -> Size {
 
   kept = @new_bytes + max(size - @old_bytes, 0)
   min(kept.round_up(page_bytes), size)
-}
-
-// The text report replaces a name's control characters, and the JSON doesn't.
-pub fn is_named(name: Str, wanted: Str) -> Bool {
-  name == wanted or printf.replace_control_chars(name) == wanted
 }
 
 pub fn Plan.is_empty(self) -> Bool { @shrinks.is_empty() and @no_forks.is_empty() }

@@ -1,4 +1,5 @@
 // What a family of processes has been promised at one moment, and what that adds up to.
+import printf
 import ./accounting { Charge, ObjectId, charge_of, listed_segment, object_of, share_of }
 import ./purpose { Purpose, purpose_of }
 import ./smaps { Device, Mapping }
@@ -13,9 +14,13 @@ pub data Region { mapping: Mapping, charge: Charge, purpose: Purpose }
 pub data Process {
   id: ProcessId,
   name: Text,
-  regions: List<Region>,  // In order of address.
-  fork_parent: Int?,      // Its parent's pid, if it's a fork that hasn't loaded a program.
+  regions: List<Region>,    // In order of address.
+  fork_parent: Int?,        // Its parent's pid, if it's a fork that hasn't loaded a program.
+  objects: List<ObjectId>,  // The shared objects that it maps.
 }
+
+// A process, apart from its memory.
+pub data Member { id: ProcessId, name: Text, fork_parent: Int? = none }
 
 // The kernel charges for a whole object, however little of it is mapped. So `size` runs from the
 // object's start to the furthest byte that anyone maps.
@@ -30,6 +35,7 @@ pub data SharedObject {
 pub type Sample {
   pub readonly processes: List<Process> = [],
   pub readonly objects: Map<ObjectId, SharedObject> = Map(),
+  pub readonly ignored: List<Member> = [],  // These aren't among `processes`.
 }
 
 // In bytes. Each of these includes the one before it.
@@ -40,6 +46,15 @@ pub data Totals {
 }
 
 pub data TooLarge {}
+
+// The text report replaces a name's control characters, and the JSON doesn't.
+pub fn is_named(name: Str, wanted: Str) -> Bool {
+  name == wanted or printf.replace_control_chars(name) == wanted
+}
+
+pub fn is_ignored(name: Str, ignored_names: [Text]) -> Bool {
+  ignored_names.any(wanted => is_named(name, wanted))
+}
 
 pub fn Sample.new() -> Sample { Sample {} }
 
@@ -135,7 +150,7 @@ pub fn Sample.add(
     }
   }
 
-  var regions = List<Region>()
+  var regions = List<Region>(), objects = List<ObjectId>()
   for at, mapping in mappings {
     invariant every counted: Charge {
       regions.sum(region => if region.charge == counted { region.mapping.size } else { 0 })
@@ -165,6 +180,7 @@ pub fn Sample.add(
       object.size = max(object.size, end)
       object.used += mapping.proportional + mapping.swapped
       if share.charge is :observed { object.charge = :observed }
+      objects.push(share.id)
     }
 
     if object_of(mapping, tmpfs) is none and charge_of(mapping, tmpfs) is some(charge) {
@@ -172,7 +188,7 @@ pub fn Sample.add(
     }
   }
 
-  @processes.push(Process { id, name, regions, fork_parent })
+  @processes.push(Process { id, name, regions, fork_parent, objects })
 }
 
 // smaps shows only the part of an object that's mapped, and the pages that its present users have
@@ -195,6 +211,28 @@ pub fn Sample.carry_over(edit self, previous: Map<ObjectId, SharedObject>) {
     if not object.is_file { object.size = max(object.size, known.size) }
     object.used = max(object.used, known.used)
   }
+}
+
+// Leaves out the processes with these names, and the shared objects that only they map, which it
+// returns. Any other object keeps the size and use that they showed, since it's all one memory.
+pub fn Sample.ignore(edit self, names: [Text]) -> Map<ObjectId, SharedObject> {
+  var theirs = Set<ObjectId>()
+  for process in @processes {
+    if is_ignored(process.name, names) {
+      @ignored.push(process.member())
+      theirs.extend(process.objects)
+    }
+  }
+
+  @processes.retain(process => not is_ignored(process.name, names))
+  for process in @processes {
+    for id in process.objects { _ = theirs.swap_remove(id) }
+  }
+
+  var left_out = copy @objects
+  left_out.retain((id, _) => theirs.has(id))
+  @objects.retain((id, _) => not theirs.has(id))
+  left_out
 }
 
 // What the members' mappings show of each of the `listed` segments that they have attached.
@@ -256,6 +294,8 @@ pub fn Sample.add_segments(edit self, segments: Map<u64, Segment>) {
     }
   }
 }
+
+fn Process.member(self) -> Member { Member { id: @id, name: @name, fork_parent: @fork_parent } }
 
 pub fn Process.charged(self, charge: Charge) -> Int {
   @regions.sum(region => if region.charge == charge { region.mapping.size } else { 0 })

@@ -1,4 +1,4 @@
-import ./fixtures { mib, private, sample_of, shared_memory }
+import ./fixtures { mib, named_sample, private, sample_of, shared_memory }
 
 fn in_mib(observed: Int, strict: Int, launch: Int) -> Totals {
   Totals { observed: observed * mib, strict: strict * mib, launch: launch * mib }
@@ -32,6 +32,35 @@ test "the launcher is the process with the most to copy, and not the largest" {
 
 test "an object that reaches beyond any memory is refused" {
   expect sample_of([[shared_memory(7, 1, offset: 1 << 42)]]) fails TooLarge {}
+}
+
+test "an ignored process adds no memory, no shared object and no fork" {
+  var sample = named_sample([
+    ("rig", [private(0, 200), shared_memory(7, 40)]),
+    ("ctl", [private(0, 30)]),
+    ("rig2", [private(0, 1)]),
+  ])
+
+  expect sample.ignore(["ri", "rig"]).values().map(object => object.size) == [40 * mib]
+  expect sample.totals() == in_mib(31, 31, 61)
+  expect sample.processes.map(process => process.name) == ["ctl", "rig2"]
+  expect sample.ignored.map(member => member.name) == ["rig"]
+}
+
+test "an object that a counted process maps too keeps all of its size and use" {
+  var sample = named_sample([
+    ("rig", [shared_memory(7, 40, used: 25)]),
+    ("ctl", [shared_memory(7, 10, used: 5)]),
+  ])
+
+  expect sample.ignore(["rig"]).is_empty()
+  expect sample.objects.values().map(object => (object.size / mib, object.used / mib)) == [(40, 30)]
+}
+
+test "an ignored name may be spelled as either report has it" {
+  var sample = named_sample([("a\nb", [private(0, 1)])])
+  _ = sample.ignore([each("a\nb", "a\u{fffd}b")])
+  expect sample.processes.is_empty()
 }
 
 type Key = a | b | c
@@ -103,4 +132,36 @@ test "the totals match a model that counts pages and really forks" (family: Fami
   sample = sample_of(family.map(requests => requests.map(request => request.mapping())))
   expect sample.totals()
     == in_mib(charged_pages(family, false), charged_pages(family, true), launch)
+}
+
+fn Request.object(self) -> (Bool, Key)? {
+  match self {
+    :attach(key, _, _) => (false, key)
+    :map_memfd(key, _, _, _) => (true, key)
+    else => none
+  }
+}
+
+test "ignoring matches a model in which a harness only holds what it shares" (
+  product: Family,
+  harness: Family,
+) {
+  objects = product.flat_map(requests => requests.filter_map(request => request.object()))
+  var held = List<Request>()
+  for request in harness.flat_map(requests => requests) {
+    if request.object() is some(object) and objects.has(object) {
+      held.push(match request {
+        :map_memfd(key, offset, size, _) => :map_memfd(key, offset, size, :shared)
+        else => request
+      })
+    }
+  }
+
+  named = harness.map(requests => (copy "rig", requests.map(request => request.mapping())))
+    + product.map(requests => (copy "ctl", requests.map(request => request.mapping())))
+  var sample = named_sample(if each(false, true) { named.reversed() } else { named })
+  _ = sample.ignore(["rig"])
+
+  model = (product + [held]).map(requests => requests.map(request => request.mapping()))
+  expect sample.totals() == sample_of(model).totals() and sample.ignored.size == harness.size
 }

@@ -1,8 +1,8 @@
 // Tries a plan on each sample of a run.
 import ./peaks { Peak }
-import ./plan { Plan, is_named }
+import ./plan { Plan }
 import ./ranking { Group }
-import ./sample { Process, ProcessId, Sample }
+import ./sample { Process, ProcessId, Sample, is_named }
 import ./snapshot { Snapshot }
 
 // What the samples have shown of one change.
