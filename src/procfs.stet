@@ -6,7 +6,7 @@ import ./accounting { ObjectId }
 import ./borrowing { Code, Progress, advance, is_between }
 import ./family { Stat, parse_stat }
 import ./mounts { Mount, Mounts, parse_mounts }
-import ./sample { ProcessId, Sample, SharedObject, TooLarge }
+import ./sample { Member, ProcessId, Sample, SharedObject, TooLarge, is_ignored }
 import ./segments { Segments }
 import ./smaps { Malformed, Mapping }
 import ./sysvipc { Segment }
@@ -30,6 +30,7 @@ const max_page_bytes = 1 << 16
 // Reads one sample after another, and remembers what they showed of mounts, of shared objects, of
 // System V segments, and of children that haven't called exec.
 pub type Sampler {
+  pub readonly ignored_names: List<Text>,
   mounts: Mounts,
   segments: Segments,
   page_bytes: u64,
@@ -74,10 +75,14 @@ fn list_segments(page_bytes: u64) -> Map<u64, Segment> {
 }
 
 // Call this before the command starts, so that it can tell which segments were there already.
-pub fn Sampler.new(at_start: [Mount], page_bytes: u64 = 4096) -> Sampler {
+pub fn Sampler.new(
+  at_start: [Mount],
+  page_bytes: u64 = 4096,
+  take ignored_names: List<Text> = [],
+) -> Sampler {
   var mounts = Mounts.new()
   mounts.note(at_start)
-  Sampler { mounts, segments: Segments.new(list_segments(page_bytes)), page_bytes }
+  Sampler { ignored_names, mounts, segments: Segments.new(list_segments(page_bytes)), page_bytes }
 }
 
 pub fn Reading.is_empty(self) -> Bool { @sample.totals().launch == 0 and @unreadable.is_empty() }
@@ -136,8 +141,13 @@ pub fn Sampler.read(edit self, family: [Stat], command: Int) -> Reading {
   }
 
   reading.sample.carry_over(@objects)
+
+  // Ignored processes are read like any other, since their children may be borrowing from them.
+  // Their objects are remembered too, in case they hand one over.
+  ignored_objects = reading.sample.ignore(@ignored_names)
   @add_segments(edit reading.sample, family, segments_before)
   @objects = reading.sample.objects
+  for id, object in ignored_objects { @objects[id] = object }
   reading
 }
 
@@ -196,6 +206,10 @@ fn Sampler.add(edit self, edit reading: Reading, member: Stat, edit codes: Map<I
     }
 
     reading.unreadable[member.id] = "{member.name} (pid {member.id.pid}): {reason}"
+    if is_ignored(member.name, @ignored_names) {
+      reading.sample.add_ignored(Member { id: member.id, name: member.name })
+    }
+
     true
   }
 }

@@ -9,9 +9,9 @@ import ./fixtures {
 
 with Fs, Disk, FileInfo, FileControl = FakeDisk.new()
 
-fn add_process(pid: Int, parent: Int, size: Int, flags: Int = 0) {
+fn add_process(pid: Int, parent: Int, size: Int, flags: Int = 0, name: Str = "lift") {
   for folder in ["/proc/{pid}", "/proc/{pid}/task/{pid}"] {
-    Fs.files["{folder}/stat"] = stat_file(pid, parent, flags)
+    Fs.files["{folder}/stat"] = stat_file(pid, parent, flags, name: name)
     Fs.files["{folder}/smaps"] = smaps_file(size)
   }
 }
@@ -554,4 +554,55 @@ test "a segment beyond any memory is refused, but only if it's the family's" {
   expect next_totals(edit sampler) == (1, 1)
   list_segment(segment_line(6, 1 << 40, 10))
   expect sampler.read(list_processes(), command: 10) fails error.Error { .. }
+}
+
+fn ignoring_rig() -> Sampler { Sampler.new([], ignored_names: ["rig"]) }
+
+fn ignored_pids(sample: Sample) -> List<Int> { sample.ignored.map(member => member.id.pid) }
+
+test "what an ignored process starts counts, unless it's ignored too or only borrows" {
+  add_process(10, 1, 200, name: "rig")
+  add_process(11, 10, 30, name: "ctl")
+  add_process(12, 10, 200, not_yet_exec, name: "rig")
+  add_process(13, 10, 200, not_yet_exec, name: each("rig", "ctl"))
+  Fs.files["/proc/10/task/10/children"] = copy "11 12 13 ".bytes
+  Fs.files["/proc/10/task/10/wchan"] = copy "kernel_clone".bytes
+
+  var sampler = ignoring_rig()
+  sample = sampler.read(list_processes(), command: 10).sample
+  expect sample.totals().strict == 30 * mib and ignored_pids(sample) == [10, 12]
+}
+
+test "a process is ignored by the name that goes with its memory, whenever it loads a program" {
+  (first, second): ((Text, Int), (Text, Int)) =
+    each((("rig", 200), ("ctl", 30)), (("ctl", 30), ("rig", 200)))
+  member = Stat { id: ProcessId { pid: 10, start_time: 5 }, name: first.0, parent: 1 }
+  with Fs = ChangingProcess { stages: [first, second], steps: [each(0..10)] } {
+    var sampler = ignoring_rig()
+    sample = sampler.read([member], command: 10).sample
+    expect (sample.totals().strict, ignored_pids(sample).size) is (0, 1)
+      or (sample.totals().strict == 30 * mib and sample.ignored.is_empty())
+  }
+}
+
+test "an ignored process that can't be read is still named" {
+  add_process(10, 1, 200, name: "rig")
+  Fs.denied = ["/proc/10/smaps"]
+  var sampler = ignoring_rig()
+  reading = sampler.read(list_processes(), command: 10)
+  expect reading.unreadable.size == 1 and ignored_pids(reading.sample) == [10]
+}
+
+test "an object that's handed over keeps the use that an ignored process showed" {
+  var sampler = ignoring_rig()
+  for (name, used, objects) in [("rig", 8, 0), ("ctl", 0, 1)] {
+    add_process(10, 1, 1, name: name)
+    Fs.files["/proc/10/smaps"] = concat([
+      "0-1000000 rw-s 0 00:01 5 /memfd:ring\nPss: {1024 * used} kB\nVmFlags: rd wr sh ms\n",
+      "7f000000-7f001000 rw-p 0 00:00 0 [stack]\nVmFlags: rd wr\n",
+    ])
+
+    sample = sampler.read(list_processes(), command: 10).sample
+    expect sample.objects.values().map(object => object.used) == List.filled(objects, 8 * mib)
+  }
 }

@@ -235,6 +235,9 @@ pub fn Sample.ignore(edit self, names: [Text]) -> Map<ObjectId, SharedObject> {
   left_out
 }
 
+// For an ignored process whose memory couldn't be read.
+pub fn Sample.add_ignored(edit self, take member: Member) { @ignored.push(member) }
+
 // What the members' mappings show of each of the `listed` segments that they have attached.
 pub fn Sample.attached(self, listed: Map<u64, Segment>) -> Map<u64, SharedObject> {
   var attached = Map<u64, SharedObject>()
