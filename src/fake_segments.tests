@@ -10,7 +10,8 @@ const pids = 4
 type Process {
   pid: Int,
   is_member: Bool,
-  was_seen: Bool = false,
+  name: Text,
+  was_seen: Bool = false,  // As a member that isn't ignored.
   exited_at: Int? = none,  // How many samples had been read by then.
   attached: List<Int> = [],
 }
@@ -28,12 +29,15 @@ type Segment {
 
 pub type World {
   rng: random.Rng,
+  has_harness: Bool,  // Whether some processes are named rig, to be ignored.
   processes: List<Process> = [],
   segments: List<Segment> = [],
   samples: Int = 0,
 }
 
-pub fn World.new(seed: u64) -> World { World { rng: random.new(seed) } }
+pub fn World.new(seed: u64, has_harness: Bool) -> World {
+  World { rng: random.new(seed), has_harness }
+}
 
 pub fn World.run_a_little(edit self) {
   while @rng.below(5) > 0 {
@@ -42,7 +46,8 @@ pub fn World.run_a_little(edit self) {
     if at is some(found) and @processes[found].exited_at is none {
       @act(found)
     } else if @is_free(pid) {
-      @processes.push(Process { pid, is_member: @rng.below(2) == 0 })
+      name = if @has_harness and @rng.below(2) == 0 { "rig" } else { "lift" }
+      @processes.push(Process { pid, is_member: @rng.below(2) == 0, name })
     }
   }
 }
@@ -88,10 +93,10 @@ pub fn World.list_members(edit self) -> List<Stat> {
   var members = List<Stat>()
   for at, edit process in @processes {
     if not process.is_member or process.exited_at is not none { continue }
-    process.was_seen = true
+    process.was_seen = process.name != "rig"
     members.push(Stat {
       id: ProcessId { pid: process.pid, start_time: at },
-      name: "lift",
+      name: process.name,
       parent: 1,
     })
   }
@@ -114,7 +119,7 @@ pub fn World.show(edit self) -> Map<Text, List<u8>> {
       smaps.add("/SYSV{u32.wrap(segment.key).hex(8)} (deleted)\nVmFlags: rd wr sh ms\n")
     }
 
-    files["/proc/{process.pid}/stat"] = stat_file(process.pid, 1)
+    files["/proc/{process.pid}/stat"] = stat_file(process.pid, 1, name: process.name)
     files["/proc/{process.pid}/smaps"] =
       concat([smaps, "f00000000-f00001000 rw-p 0 00:00 0 [stack]\nVmFlags: rd wr\n"])
   }

@@ -155,7 +155,8 @@ pub fn Sampler.read(edit self, family: [Stat], command: Int) -> Reading {
 fn Sampler.add_segments(edit self, edit sample: Sample, family: [Stat], before: Map<u64, Segment>) {
   var listed = list_segments(@page_bytes)
   attached = sample.attached(listed)
-  @segments.note(listed, Set.of(family.map(member => member.id.pid)), attached)
+  pids = Set.of(family.map(member => member.id.pid))
+  @segments.note(listed, pids, @ignored_pids(sample, family), attached)
 
   // One that's just been made waits for the next sample, since its creator may have freed memory
   // for it that's still in this one.
@@ -165,6 +166,18 @@ fn Sampler.add_segments(edit self, edit sample: Sample, family: [Stat], before: 
   sample.add_segments(listed) catch TooLarge(_) {
     fail error.other("the command has made a System V segment that's too large to count")
   }
+}
+
+// A member that may be borrowing isn't in the sample, so it goes by the name that it was listed
+// with.
+fn Sampler.ignored_pids(self, sample: Sample, family: [Stat]) -> Set<Int> {
+  var pids = Set.of(sample.ignored.map(member => member.id.pid))
+  for member in family {
+    if is_ignored(member.name, @ignored_names) { pids.add(member.id.pid) }
+  }
+
+  for process in sample.processes { _ = pids.swap_remove(process.id.pid) }
+  pids
 }
 
 fn Sampler.may_borrow(self, member: Stat) -> Bool {

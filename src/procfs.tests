@@ -448,7 +448,9 @@ test "a shared object loses neither size nor use while it stays mapped" (history
 }
 
 test "each of the family's segments counts once while it exists, and no other does" (seed: u64) {
-  var world = World.new(seed), sampler = Sampler.new([])
+  has_harness = each(false, true)
+  var world = World.new(seed, has_harness)
+  var sampler = if has_harness { ignoring_rig() } else { Sampler.new([]) }
   for _ in 0..15 {
     world.run_a_little()
     members = world.list_members()
@@ -605,4 +607,48 @@ test "an object that's handed over keeps the use that an ignored process showed"
     sample = sampler.read(list_processes(), command: 10).sample
     expect sample.objects.values().map(object => object.used) == List.filled(objects, 8 * mib)
   }
+}
+
+test "a segment goes by its creator's name as it appears, whatever that becomes" {
+  // The names are the creator's in five samples, or empty while it isn't there. The third is the
+  // first to list the segment.
+  (names, counts) = each(
+    ("rig rig rig rig ctl", false),
+    ("rig rig   ", false),
+    ("sh sh rig rig rig", false),
+    ("   rig rig", false),
+    ("ctl ctl ctl rig rig", true),
+    ("rig ctl   ", true),
+    ("rig rig ctl rig rig", true),
+    ("rig rig rig ctl ctl", true),  // It may have become ctl just after it was read.
+  )
+
+  add_process(10, 1, 1)
+  var sampler = ignoring_rig(), objects = 0
+  for at, name in names.split(' ').list() {
+    if name.is_empty() { io.remove_tree("/proc/11") } else { add_process(11, 10, 1, name: name) }
+    if at == 2 { list_segment(segment_line(5, 100, 11)) }
+    objects = sampler.read(list_processes(), command: 10).sample.objects.size
+  }
+
+  expect (objects == 1) == counts
+}
+
+test "a segment doesn't count if its creator is an ignored fork that may still be borrowing" {
+  add_busy_lookalike(100)
+  Fs.files["/proc/11/stat"] = stat_file(11, 10, not_yet_exec, state: "R", name: "rig")
+  var sampler = ignoring_rig()
+  list_segment(segment_line(5, 50, 11))
+  expect next_totals(edit sampler) == (100, 100)
+}
+
+test "an ignored process's segment counts in full once a counted one has attached any of it" {
+  add_process(11, 1, 200, name: "rig")
+  var sampler = ignoring_rig()
+  list_segment(segment_line(5, 100, 11, key: 0xabc, last_user: 11, attachments: 2))
+  expect next_totals(edit sampler) == (0, 0)
+  add_attacher(10, 40)
+  expect next_totals(edit sampler) == (100, 100)
+  add_process(10, 1, 1)
+  expect next_totals(edit sampler) == (101, 101)
 }

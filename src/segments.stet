@@ -6,7 +6,7 @@ import ./sysvipc { Segment }
 
 type Standing =
   | ours
-  | undecided  // It has just appeared, and its creator may be too new to have been seen.
+  | undecided  // It has just appeared, and the next sample may be the first to count its creator.
   | theirs
 
 data Known { creator: Int, standing: Standing }
@@ -14,8 +14,8 @@ data Known { creator: Int, standing: Standing }
 // What the previous sample found.
 pub type Segments {
   known: Map<u64, Known> = Map(),
-  members: Set<Int> = Set(),
-  huge: Set<u64> = Set(),  // Those that have been seen to be in huge TLB pages.
+  counted: Set<Int> = Set(),  // The pids of the members that weren't ignored.
+  huge: Set<u64> = Set(),     // Those that have been seen to be in huge TLB pages.
 }
 
 // `earlier` is what the kernel listed before the command started.
@@ -47,11 +47,13 @@ pub fn Segments.note_huge(edit self, mappings: [Mapping]) {
   }
 }
 
-// Takes in one sample: its list of segments, its members' pids, and what they have mapped by id.
+// Takes in one sample: its list of segments, its members' pids, those of them that are ignored, and
+// what the others have mapped by id.
 pub fn Segments.note(
   edit self,
   listed: Map<u64, Segment>,
-  take members: Set<Int>,
+  members: Set<Int>,
+  ignored: Set<Int>,
   mapped: Map<u64, SharedObject>,
 ) {
   // A segment of the family's stays so for as long as it's listed, and no longer.
@@ -61,27 +63,32 @@ pub fn Segments.note(
 
   claim every id, _ in @known { listed.has(id) }
 
-  // A new one is the family's if its creator is a member in this sample, or on either side of it.
-  claim @members == old members
+  // A new one is the family's if its creator counts in this sample or the next, or counted in the
+  // one before and isn't ignored now.
+  claim every pid: Int {
+    @counted.has(pid) == (members.has(pid) and not ignored.has(pid))
+  }
+
   claim every id, segment in listed {
     match (old self).standing(id, segment) {
       none => @standing(id, segment) == :ours
         or (@standing(id, segment) == :undecided
-          and not @members.has(segment.creator)
-          and not (old @members).has(segment.creator))
-      some(:undecided) => @standing(id, segment) == :ours or not @members.has(segment.creator)
+          and not @counted.has(segment.creator)
+          and (ignored.has(segment.creator) or not (old @counted).has(segment.creator)))
+      some(:undecided) => @standing(id, segment) == :ours or not @counted.has(segment.creator)
       some(:theirs) => @standing(id, segment) != :undecided
       some(:ours) => true
     }
   }
 
-  // No other becomes the family's unless a member has mapped its id.
+  // No other becomes the family's unless a member that counts has mapped its id.
   claim every id, segment in listed {
     if @standing(id, segment) == :ours and not mapped.has(id) {
       match (old self).standing(id, segment) {
         some(:ours) => true
         some(:theirs) => false
-        else => @members.has(segment.creator) or (old @members).has(segment.creator)
+        else => not ignored.has(segment.creator)
+          and (members.has(segment.creator) or (old @counted).has(segment.creator))
       }
     }
   }
@@ -91,17 +98,17 @@ pub fn Segments.note(
     invariant every done, entry in known {
       listed.get(done) is some(found)
         and entry.creator == found.creator
-        and (entry.standing == @by_creator(done, found, members)
+        and (entry.standing == @by_creator(done, found, members, ignored)
           or (entry.standing is :ours and mapped.has(done)))
     }
 
     is_attached = mapped.get(id) is some(object) and is_borne_out(object, segment, members)
-    standing = if is_attached { Standing.ours } else { @by_creator(id, segment, members) }
+    standing = if is_attached { Standing.ours } else { @by_creator(id, segment, members, ignored) }
     known[id] = Known { creator: segment.creator, standing }
   }
 
   @known = known
-  @members = members
+  @counted = members.difference(ignored)
   @huge.retain(id => listed.has(id))
 }
 
@@ -113,11 +120,21 @@ fn is_borne_out(object: SharedObject, segment: Segment, members: Set<Int>) -> Bo
 
 // A creator was alive between the last list that lacked its segment and the first that had it. So
 // only the samples on either side can have seen it, and in any other its pid is someone else's.
-fn Segments.by_creator(self, id: u64, segment: Segment, members: Set<Int>) -> Standing {
-  is_member = members.has(segment.creator)
+fn Segments.by_creator(
+  self,
+  id: u64,
+  segment: Segment,
+  members: Set<Int>,
+  ignored: Set<Int>,
+) -> Standing {
+  is_ignored = ignored.has(segment.creator)
+  counts = members.has(segment.creator) and not is_ignored
+
+  // A harness may have been a shell in the previous sample, so its latest name decides.
+  last_counted = @counted.has(segment.creator) and not is_ignored
   match @standing(id, segment) {
-    none => if is_member or @members.has(segment.creator) { :ours } else { :undecided }
-    some(:undecided) => if is_member { :ours } else { :theirs }
+    none => if counts or last_counted { :ours } else { :undecided }
+    some(:undecided) => if counts { :ours } else { :theirs }
     some(settled) => settled
   }
 }
