@@ -300,6 +300,11 @@ pub fn Sample.add_segments(edit self, segments: Map<u64, Segment>) {
 
 fn Process.member(self) -> Member { Member { id: @id, name: @name, fork_parent: @fork_parent } }
 
+// Whether they're ignored or not.
+pub fn Sample.members(self) -> List<Member> {
+  @processes.map(process => process.member()) + @ignored
+}
+
 pub fn Process.charged(self, charge: Charge) -> Int {
   @regions.sum(region => if region.charge == charge { region.mapping.size } else { 0 })
 }

@@ -58,7 +58,8 @@ spec fn shows_overuse(sample: Sample, plan: Plan, page_bytes: Int) -> Bool {
 }
 
 spec fn has_forked(parent: Process, sample: Sample) -> Bool {
-  any child in sample.processes { child.fork_parent == parent.id.pid }
+  (any child in sample.processes { child.fork_parent == parent.id.pid })
+    or any child in sample.ignored { child.fork_parent == parent.id.pid }
 }
 
 // Whether the sample has a fork whose parent has this name.
@@ -146,16 +147,18 @@ fn Trial.note_forks(edit self, sample: Sample) {
 }
 
 // Returns the names of the processes that the sample shows to have forked. A daemon's parent exits
-// before any sample finds the two together, but the daemon inherits its name.
+// before any sample finds the two together, but the daemon inherits its name. Either end of a fork
+// may be ignored.
 fn trace_forks(sample: Sample, edit traced: Set<ProcessId>) -> Set<Text> {
   claim every process in sample.processes {
     if has_forked(process, sample) { result.has(process.name) }
   }
 
-  pids = Set.of(sample.processes.map(process => process.id.pid))
-  parents = Set.of(sample.processes.filter_map(process => process.fork_parent))
+  members = sample.members()
+  pids = Set.of(members.map(process => process.id.pid))
+  parents = Set.of(members.filter_map(process => process.fork_parent))
   var forkers = Set<Text>(), now_traced = Set<ProcessId>()
-  for process in sample.processes {
+  for process in members {
     if parents.has(process.id.pid) { forkers.add(process.name) }
     parent = process.fork_parent else continue
     if pids.has(parent) or traced.has(process.id) {

@@ -96,6 +96,20 @@ test "an orphan's own name is blamed only if its parent was never seen" {
   expect forkers_in([family([(10, "a", none), (11, "b", 10)]), orphan, orphan]) == ["a"]
 }
 
+test "a fork is still its parent's doing if either of them is ignored" {
+  (parent, child, forkers): (Text, Text, List<Text>) = each(("a", "rig", ["a"]), ("rig", "a", []))
+  var sample = family([(10, parent, none), (11, child, 10)])
+  _ = sample.ignore(["rig"])
+  expect forkers_in([sample]) == forkers
+}
+
+test "no change applies to an ignored process" {
+  var sample = named_sample([("rig", [private(0, 8, used: 8)]), ("ctl", [private(0, 8)])])
+  _ = sample.ignore(["rig"])
+  trial = trial_of(plan_of(["8M=1M"]), [sample])
+  expect trial.shrinks == [Finding { most_applied: 1 }] and trial.launch.bytes == 2 * mib
+}
+
 test "--no-fork applies to the most processes with that name in one sample" {
   samples = [family([(10, "a", none), (11, "a", none)]), family([(12, "a", none)])]
   expect trial_of(plan_of([], ["b", "a"]), samples).no_forks
