@@ -18,6 +18,7 @@ const tool_size = 400
 pub data Life {
   pid: Int,
   parent: Int = tool,
+  name: Text = "lift",
   size: Int = 1,
   from: Duration = 1ms,  // Any but the command that is there from 0s was there before the tool.
   until: Duration = 1h,
@@ -131,7 +132,7 @@ fn FakeHost.files(self) -> Map<Text, List<u8>> {
     is_orphan = life.parent > 1 and not alive.any(other => other.pid == life.parent)
     (flags, size) = if now < life.loads_at { (not_yet_exec, tool_size) } else { (0, life.size) }
     parent = if is_orphan { tool } else { life.parent }
-    files["/proc/{life.pid}/stat"] = stat_file(life.pid, parent, flags)
+    files["/proc/{life.pid}/stat"] = stat_file(life.pid, parent, flags, name: life.name)
     for folder in ["/proc/{life.pid}", "/proc/{life.pid}/task/{life.pid}"] {
       files["{folder}/smaps"] = if now < life.exits_at { smaps_file(size) } else { [] }
     }

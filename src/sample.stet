@@ -238,6 +238,8 @@ pub fn Sample.ignore(edit self, names: [Text]) -> Map<ObjectId, SharedObject> {
 // For an ignored process whose memory couldn't be read.
 pub fn Sample.add_ignored(edit self, take member: Member) { @ignored.push(member) }
 
+pub fn Sample.ignores(self, id: ProcessId) -> Bool { @ignored.any(member => member.id == id) }
+
 // What the members' mappings show of each of the `listed` segments that they have attached.
 pub fn Sample.attached(self, listed: Map<u64, Segment>) -> Map<u64, SharedObject> {
   var attached = Map<u64, SharedObject>()

@@ -1,7 +1,7 @@
 // What a test run showed, and what that says about a limit.
 import unix
 import ./peaks { Peaks }
-import ./sample { ProcessId, Sample }
+import ./sample { ProcessId, Sample, is_named }
 import ./trial { Trial }
 
 // How the command's own process had ended when the sampling did.
@@ -9,6 +9,9 @@ pub type Status = exited(Int) | killed(Int) | running
 
 // Why the sampling ended.
 pub type Ending = finished | time_up | interrupted(unix.SignalKind)
+
+// A name that's ignored, and the most processes that it applied to in one sample.
+pub data Ignored { name: Text, most_applied: Int = 0 }
 
 pub data Run {
   peaks: Peaks = Peaks.new(),
@@ -20,6 +23,7 @@ pub data Run {
   longest_gap: Duration = 0s,
   unreadable: Map<ProcessId, Text> = Map(),  // The processes left out of a sample, and why.
   trial: Trial? = none,                      // None if there's no plan.
+  ignored: List<Ignored> = [],               // In the order given.
 }
 
 pub table Verdict | exit_code: u8 {
@@ -64,22 +68,28 @@ pub fn Run.record(edit self, sample: Sample, unreadable: Map<ProcessId, Text>) {
 
   // A run is long enough once a sample after the first has found a process's own memory, or a
   // process that can't be read. Shared memory alone won't do, since a segment may outlive them all.
+  // Nor will an ignored process.
   claim @is_too_short()
     == ((old self).is_too_short()
       and (old @sample_count == 0
-        or (unreadable.is_empty() and every process in sample.processes { process.total() <= 0 })))
+        or ((every id, _ in unreadable { sample.ignores(id) })
+          and every process in sample.processes { process.total() <= 0 })))
 
   // A later sample never hides a process that couldn't be read.
   claim every id, _ in unreadable { @unreadable.has(id) }
   claim every id, _ in old @unreadable { @unreadable.has(id) }
 
-  has_found_anyone =
-    sample.processes.any(process => process.total() > 0) or not unreadable.is_empty()
+  has_found_anyone = sample.processes.any(process => process.total() > 0)
+    or unreadable.any((id, _) => not sample.ignores(id))
   if @sample_count > 0 and has_found_anyone { @was_seen_running = true }
   @peaks.record(sample, @duration)
   if edit @trial is some(trial) { trial.record(sample, @duration) }
   @sample_count += 1
   for id, description in unreadable { @unreadable[id] = description }
+  for edit ignored in @ignored {
+    count = sample.ignored.count(member => is_named(member.name, ignored.name))
+    ignored.most_applied = max(ignored.most_applied, count)
+  }
 }
 
 pub fn Run.command_failed(self) -> Bool { @status is not (:running | :exited(0)) }

@@ -10,7 +10,7 @@ import ./plan { Plan }
 import ./procfs
 import ./sample { ProcessId }
 import ./trial { Trial }
-import ./verdict { Run, Status }
+import ./verdict { Ignored, Run, Status }
 
 const status_poll = 20ms
 const stop_grace = 5s
@@ -53,7 +53,12 @@ spec fn has_every_signal(run: Run) -> Bool {
   }
 }
 
-pub fn watch(command: Command, schedule: Schedule, plan: Plan = Plan {}) -> Run {
+pub fn watch(
+  command: Command,
+  schedule: Schedule,
+  plan: Plan = Plan {},
+  ignored_names: [Text] = [],
+) -> Run {
   claim if succeeds { has_every_sample(result) and has_every_signal(result) }
   claim if succeeds and not plan.is_empty() { has_tried_every_sample(result, plan) }
   claim if succeeds and result.ending is not :interrupted(_) { is_command_status(result.status) }
@@ -76,7 +81,7 @@ pub fn watch(command: Command, schedule: Schedule, plan: Plan = Plan {}) -> Run 
 
   var family = Family.adopt()
   page_bytes = procfs.own_page_bytes()
-  var sampler = procfs.Sampler.new(procfs.own_mounts(), page_bytes)
+  var sampler = procfs.Sampler.new(procfs.own_mounts(), page_bytes, copy ignored_names)
   trial = if plan.is_empty() { none } else { some(Trial.new(plan, Int(page_bytes))) }
   sockets.receive_signals([:int, :term, :hup], signals => {
     child = start(command)
@@ -154,7 +159,8 @@ fn sample_until_end(
   }
 
   started = Clock.monotonic()
-  var run = Run { trial }, pause = 0s
+  ignored = sampler.ignored_names.map(name => Ignored { name })
+  var run = Run { trial, ignored }, pause = 0s
   loop {
     invariant has_every_sample(run) and run.sample_count == procfs.Sampler.read.calls.size
     invariant if trial is some(fresh) { has_tried_every_sample(run, fresh.plan) }

@@ -21,10 +21,16 @@ fn watch_lives(
   interval: Duration = 100ms,
   time_limit: Duration = forever,
   plan: Plan = Plan {},
+  ignored_names: [Text] = [],
 ) -> Outcome {
   prepare_command(lives, code)
   with Fs, ProcessControl, Host = FakeHost.new(lives) {
-    run = watch(exec.any_program("lift", []), Schedule { interval, time_limit }, plan)
+    run = watch(
+      exec.any_program("lift", []),
+      Schedule { interval, time_limit },
+      plan,
+      ignored_names,
+    )
     Outcome { run, signaled: Host.signaled() }
   }
 }
@@ -225,4 +231,59 @@ test "nothing is started if the pids in /proc are another namespace's" {
   }
 
   expect Exec.spawn never called and Exec.standard_stream never called
+}
+
+test "each ignored name has the most processes that it applied to in one sample" {
+  run = watch_lives(
+    [
+      Life { pid: command, name: "rig", size: 200, until: 550ms, segment_from: 549ms },
+      Life { pid: 11, parent: command, name: "ctl", size: 30, until: 350ms },
+      Life { pid: 12, parent: 11, name: "rig", size: 200, until: 150ms },
+      Life { pid: 13, parent: command, name: "rig", size: 200, from: 250ms, until: 350ms },
+    ],
+    ignored_names: ["ri", "rig", "rig"],
+  ).run
+
+  rig = Ignored { name: "rig", most_applied: 2 }
+  expect run.ignored == [Ignored { name: "ri" }, rig, rig]
+  expect run.peaks.launch.bytes == 60 * mib and run.verdict(60 * mib) == :fits
+}
+
+test "an ignored process keeps the run going, is stopped, and can fail it" {
+  (time_limit, verdict) = each((250ms, Verdict.fits), (forever, Verdict.unknown))
+  outcome = watch_lives(
+    [
+      Life { pid: command, name: "rig", until: 550ms },
+      Life { pid: 11, parent: command, until: 150ms },
+      Life { pid: 12, parent: command, name: "rig", until: 750ms },
+    ],
+    code: 1,
+    time_limit: time_limit,
+    ignored_names: ["rig"],
+  )
+
+  expect outcome.run.duration == min(time_limit, 800ms) and outcome.run.verdict(2 * mib) == verdict
+  expect outcome.signaled.map(sent => sent.0) == if verdict is :fits { [command, 12] } else { [] }
+}
+
+test "an ignored process doesn't make a run long enough, even if it can't be read" {
+  is_hidden = each(false, true)
+  run = watch_lives([Life { pid: command, name: "rig", until: 550ms, is_hidden }], ignored_names: [
+    "rig",
+  ]).run
+
+  expect run.is_too_short() and run.verdict(1000 * mib) == :unknown
+  expect run.ignored == [Ignored { name: "rig", most_applied: 1 }]
+}
+
+test "a run doesn't fit if an ignored process couldn't be read" {
+  run = watch_lives(
+    [
+      Life { pid: command, until: 550ms },
+      Life { pid: 11, parent: command, name: "rig", until: 250ms, is_hidden: true },
+    ],
+    ignored_names: ["rig"],
+  ).run
+
+  expect not run.is_too_short() and run.verdict(1000 * mib) == :unknown
 }
