@@ -10,6 +10,7 @@ import ./verdict { Ending, Run, signal_name }
 data Document is Json {
   verdict: Text,
   limit_bytes: Int,
+  ignored: List<IgnoredName>?,
   observed: Observed,
   hypothetical: Hypothetical,
   worst_moment: WorstMoment,
@@ -19,6 +20,7 @@ data Document is Json {
   plan: PlanAnswer?,
 }
 
+data IgnoredName { process: Text, applied_to: Int }
 data Observed { peak: PeakAt }
 data Hypothetical { strict_peak: PeakAt, launch_peak: PeakAt }
 data PeakAt { bytes: Int, at_ms: Int }
@@ -103,9 +105,12 @@ pub fn render(run: Run, limit: Int) -> Text {
 
 fn document(run: Run, limit: Int) -> Document {
   peaks = run.peaks
+  ignored =
+    run.ignored.map(entry => IgnoredName { process: entry.name, applied_to: entry.most_applied })
   Document {
     verdict: run.verdict(limit).name,
     limit_bytes: limit,
+    ignored: if ignored.is_empty() { none } else { ignored },
     observed: Observed { peak: peak_at(peaks.observed) },
     hypothetical: Hypothetical {
       strict_peak: peak_at(peaks.strict),

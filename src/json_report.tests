@@ -1,6 +1,7 @@
 import ./fixtures {
   mib, plan_of, private, run_with_plan, run_with_three_peaks, sample_of, shared_memory,
 }
+import ./verdict { Ignored }
 
 test "the whole document" {
   var run = Run { status: :exited(0) }
@@ -82,4 +83,11 @@ test "a plan changes nothing else in the document" {
   with_plan = document(run_with_plan(plan_of(["100M=40M", "20M=1M"], ["loader"])), limit)
   expect Document { ..with_plan, plan: none }
     == document(Run { ..run_with_plan(plan_of([])), trial: none }, limit)
+}
+
+test "lists each ignored name, even if the run saw nothing" {
+  ignored: List<Ignored> = [Ignored { name: "rig", most_applied: 3 }, Ignored { name: "ri" }]
+  run = Run { ..each(Run {}, run_with_three_peaks()), ignored }
+  expect json.encode(document(run, mib))
+    .contains(`"ignored":[{"process":"rig","applied_to":3},{"process":"ri","applied_to":0}]`)
 }

@@ -6,7 +6,7 @@ import ./ranking { Group, printed_size }
 import ./sample { Sample }
 import ./snapshot { Snapshot }
 import ./trial { Advice, Finding, Trial }
-import ./verdict { PlanVerdict, Run, Verdict, signal_name }
+import ./verdict { Ignored, PlanVerdict, Run, Verdict, signal_name }
 
 // The kernel's names that say no more than a region's purpose does.
 const generic_names: List<Text> = ["", "[heap]", "[stack]", "/dev/zero (deleted)"]
@@ -68,12 +68,28 @@ fn describe_run(run: Run) -> Text {
     text.add("That's too few: use a longer test or a shorter --interval.\n")
   }
 
-  if run.saw_nothing() { text.add("No process could be sampled.\n") }
+  for ignored in run.ignored { text.add(describe_ignored(ignored)) }
+  has_ignored_any = run.ignored.any(ignored => ignored.most_applied > 0)
+  if has_ignored_any and run.is_too_short() {
+    text.add("An ignored process doesn't make a run long enough.\n")
+  }
+
+  if run.saw_nothing() and not has_ignored_any { text.add("No process could be sampled.\n") }
   for _, description in run.unreadable {
     text.add("Couldn't count {printf.replace_control_chars(description)}\n")
   }
 
   text
+}
+
+fn describe_ignored(ignored: Ignored) -> Text {
+  outcome = if ignored.most_applied == 0 {
+    "matched nothing"
+  } else {
+    "applied to {ignored.most_applied.with_noun("process", "processes")}"
+  }
+
+  "Ignored {printf.replace_control_chars(ignored.name)}: {outcome}.\n"
 }
 
 fn describe_peaks(run: Run, limit: Int) -> Text {

@@ -167,3 +167,33 @@ test "a plan is reported even if the run saw nothing" {
   expect render(run, mib, 2).contains("(hypothetical)\n  UNKNOWN:")
   expect render(run, mib, 2).ends_with("    --no-fork a  matched nothing\n")
 }
+
+test "gives each ignored name, whatever the verdict" {
+  ignored: List<Ignored> = [
+    Ignored { name: "rig", most_applied: 3 },
+    Ignored { name: "a\nb" },
+    Ignored { name: "sh", most_applied: 1 },
+  ]
+
+  run = Run { ..run_with_three_peaks(), ignored, status: :exited(each(0, 1)) }
+  expect render(run, each(1, 50, 70) * mib, 1).contains("""
+    Ignored rig: applied to 3 processes.
+    Ignored a\u{fffd}b: matched nothing.
+    Ignored sh: applied to 1 process.
+
+    Peaks
+    """)
+}
+
+test "says why a run with only ignored processes is too short" {
+  run = Run { ignored: [Ignored { name: "rig", most_applied: 1 }], sample_count: 15 }
+  expect render(run, mib, 2) == """
+    UNKNOWN: this run is too incomplete to tell.
+
+    Took 15 samples in 0.00 s, at most 0 ms apart.
+    That's too few: use a longer test or a shorter --interval.
+    Ignored rig: applied to 1 process.
+    An ignored process doesn't make a run long enough.
+
+    """
+}
