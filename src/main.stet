@@ -4,7 +4,7 @@ import io
 import settings
 import sockets
 import ./json_report
-import ./plan { Plan, Shrink, has_clash }
+import ./plan { Name, Plan, Shrink, has_change_for, has_clash }
 import ./procfs
 import ./report
 import ./watch { Schedule }
@@ -21,11 +21,14 @@ data Options {
   json: Bool,                 // print JSON, with exact sizes and whole lists
   shrinks: List<Shrink>,      // plan to shrink the reservations of size OLD, as in ctl:8M=256K
   no_forks: List<Name>,       // plan for the processes with this name never to fork
+  ignored: List<Name>,        // leave out the processes with this name, such as a test harness
   program: cli.Setting,
   arguments: cli.Rest,
 }
   where not has_clash(shrinks),
-    "two --shrink changes have the same PROCESS, and OLDs that print alike"
+    "two --shrink changes have the same PROCESS, and OLDs that print alike",
+    not ignored.any(name => has_change_for(name, shrinks, no_forks)),
+    "a --shrink or --no-fork has the same PROCESS as an --ignore"
 
 Options is cli.Cli {
   limit as "-l --limit SIZE"
@@ -34,6 +37,7 @@ Options is cli.Cli {
   top as "--top N"
   shrinks as "--shrink [PROCESS:]OLD=NEW"
   no_forks as "--no-fork PROCESS"
+  ignored as "--ignore PROCESS"
   program as "COMMAND"
   arguments as "ARGUMENT"
 }
@@ -41,8 +45,6 @@ Options is cli.Cli {
 type Positive = Duration where it > 0s, "has to be longer than 0s"
 
 type RowCount = Int where it >= 1, "has to be 1 or more"
-
-type Name = Text where not it.is_empty(), "has to name a process"
 
 data ByteCount { bytes: Int }
 
@@ -83,7 +85,7 @@ fn main() -> u8 {
   command = exec.any_program(options.program.setting(), options.arguments.texts())
   schedule = Schedule { interval: options.interval, time_limit: options.time_limit else forever }
   changes = Plan { shrinks: options.shrinks, no_forks: options.no_forks }
-  run = watch.watch(command, schedule, changes) catch e {
+  run = watch.watch(command, schedule, changes, options.ignored) catch e {
     return io.report(error_code, "promised: {e}")
   }
 

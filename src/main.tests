@@ -24,6 +24,9 @@ test "a bad command line is refused before anything runs" with scenarios {
       ("--limit 1M --shrink :8M=1M lift", "has to be OLD=NEW"),
       ("--limit 1M --no-fork= lift", "has to name a process"),
       ("--limit 1M --shrink a:8M=1M --shrink a:8193K=2M lift", "OLDs that print alike"),
+      ("--limit 1M --ignore= lift", "has to name a process"),
+      ("--limit 1M --ignore a --ignore rig --no-fork rig lift", "the same PROCESS as an --ignore"),
+      ("--limit 1M --ignore rig --shrink rig:8M=1M lift", "the same PROCESS as an --ignore"),
     ] {
       outcome = run_command(arguments)
       expect outcome.exit_code == 2 and outcome.stdout == ""
@@ -62,4 +65,26 @@ test "the exit code and the report give the same verdict, whatever the plan's is
   }
 
   expect Stdout.out.contains(`"plan"`) == has_plan
+}
+
+test "--ignore leaves a process out of the verdict and the plan, and is reported"
+    with Exec, Scripts = FakeExec.new(),
+      Net = FakeStreams.new(),
+      Signals = FakeSignals.new(),
+      Process, ProcessControl = FakeProcess.new(),
+      Fs, Disk, FileInfo, FileControl = FakeDisk.new(),
+      Env = FakeEnv.new(),
+      Stdout, Console = FakeStdout.new() {
+  (name, exit_code, outcome, planned) =
+    each(("rig", 0, "applied to 1 process", "FITS"), ("ri", 1, "matched nothing", "OVER"))
+  lives = [
+    Life { pid: command, name: "rig", size: 200, until: 50ms },
+    Life { pid: 11, parent: command, name: "ctl", size: 30, until: 50ms },
+  ]
+
+  prepare_command(lives, 0)
+  Env.arguments = ["--limit", "64M", "--ignore", name, "--shrink", "ctl:30M=10M", "lift"]
+  with Fs, ProcessControl = FakeHost.new(lives) { expect Int(main()) == exit_code }
+  expect Stdout.out.contains("Ignored {name}: {outcome}.\n")
+  expect Stdout.out.contains("With the plan (hypothetical)\n  {planned}:")
 }

@@ -3,6 +3,8 @@ import settings
 import ./ranking { printed_size }
 import ./sample { Process, Region, Sample, is_named }
 
+pub type Name = Text where not it.is_empty(), "has to name a process"
+
 pub type Shrink {
   pub readonly given: Text,  // As the user wrote it.
   pub readonly process: Text?,
@@ -44,6 +46,14 @@ pub Shrink is FromText {
 pub fn has_clash(shrinks: [Shrink]) -> Bool {
   Set.of(shrinks.map(shrink => (shrink.process, shrink.printed_old))).size < shrinks.size
 }
+
+pub fn has_change_for(process: Str, shrinks: [Shrink], no_forks: [Name]) -> Bool {
+  shrinks.any(shrink => shrink.process is some(name) and is_same_name(name, process))
+    or no_forks.any(name => is_same_name(name, process))
+}
+
+// Either may be spelled as the text report has it.
+fn is_same_name(one: Str, other: Str) -> Bool { is_named(one, other) or is_named(other, one) }
 
 // What a match of `size` bytes counts as. Anything beyond OLD is probably a neighbor or a header.
 pub fn Shrink.cut(self, size: Size, page_bytes: Int) -> Size {

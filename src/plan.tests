@@ -77,3 +77,10 @@ test "the launch total adds the costliest fork of those that may fork" {
   expect totals_of(plan_of([], ["big"]), family) == (130, 160)
   expect totals_of(plan_of([], ["big", "small"]), family) == (130, 130)
 }
+
+test "a change is for the process that it names, in either spelling" {
+  (given, asked) = (each("a\nb", "a\u{fffd}b"), each("a\nb", "a\u{fffd}b"))
+  expect has_change_for(asked, plan_of(["{given}:8M=1M"]).shrinks, [])
+  expect has_change_for(asked, [], [given])
+  expect not has_change_for(asked, plan_of(["8M=1M", "a:8M=1M"]).shrinks, ["b"])
+}
