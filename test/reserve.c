@@ -223,6 +223,13 @@ int main(int count, char **arguments) {
     STEP("helper") spawn((char *[]){arguments[0], "private", arguments[at + 1], "sleep", "1000", NULL});
     STEP("spawn-rest") { arguments[at + 1] = arguments[0]; spawn(arguments + at + 1); break; }
     STEP("exec-rest") { arguments[at + 1] = arguments[0]; check(execv(arguments[0], arguments + at + 1) == 0); }
+    STEP("start") {  // The next n words are a command, which isn't waited for.
+      char **command = memcpy(calloc(n + 1, sizeof *command), arguments + at + 2, n * sizeof *command);
+      check(posix_spawn(NULL, command[0], NULL, NULL, command, environ) == 0);
+      at += n;
+    }
+    STEP("wait") while (wait(NULL) > 0) {}
+    STEP("become") check(execv(arguments[at + 1], arguments + at + 1) == 0);
     STEP("sleepers") for (long i = 0; i < n; i++) fork_sleeper();
     STEP("load-code") dl_iterate_phdr(load_code, NULL);
     STEP("spin") spin(n);
