@@ -104,6 +104,12 @@ pub fn render(run: Run, limit: Int) -> Text {
 }
 
 fn document(run: Run, limit: Int) -> Document {
+  claim (result.ignored is none) == run.ignored.is_empty()
+  claim if result.ignored is some(listed) {
+    listed.map(entry => (entry.process, entry.applied_to))
+      == run.ignored.map(entry => (entry.name, entry.most_applied))
+  }
+
   peaks = run.peaks
   ignored =
     run.ignored.map(entry => IgnoredName { process: entry.name, applied_to: entry.most_applied })

@@ -80,6 +80,8 @@ pub fn Sampler.new(
   page_bytes: u64 = 4096,
   take ignored_names: List<Text> = [],
 ) -> Sampler {
+  claim if succeeds { result.ignored_names == old ignored_names }
+
   var mounts = Mounts.new()
   mounts.note(at_start)
   Sampler { ignored_names, mounts, segments: Segments.new(list_segments(page_bytes)), page_bytes }
@@ -91,15 +93,24 @@ spec fn Reading.has(self, id: ProcessId) -> Bool {
   @unreadable.has(id) or any process in @sample.processes { process.id == id }
 }
 
+// None of the sample's processes has one of the names, and each that it ignores has.
+pub spec fn Reading.ignores_just(self, names: [Text]) -> Bool {
+  (every process in @sample.processes { not is_ignored(process.name, names) })
+    and every member in @sample.ignored { is_ignored(member.name, names) }
+}
+
 // `family` has parents before their children. `command` is the pid of the process that this program
 // started, which has nothing but this program's memory until it calls exec.
 pub fn Sampler.read(edit self, family: [Stat], command: Int) -> Reading {
   // Only a child that hasn't called exec is ever left out without a word.
   claim if succeeds {
     every member in family {
-      if member.has_called_exec { result.has(member.id) }
+      if member.has_called_exec { result.has(member.id) or result.sample.ignores(member.id) }
     }
   }
+
+  claim @ignored_names == old @ignored_names
+  claim if succeeds { result.ignores_just(@ignored_names) }
 
   // Nobody else is counted, and nor is the command while it has this program's memory.
   claim if succeeds {
@@ -125,6 +136,7 @@ pub fn Sampler.read(edit self, family: [Stat], command: Int) -> Reading {
     }
 
     invariant every skipped in left_out { members.has(skipped) }
+    invariant every entry in reading.sample.ignored { is_ignored(entry.name, @ignored_names) }
 
     if not @add(edit reading, member, edit codes) { left_out.push(member) }
   }
@@ -135,16 +147,25 @@ pub fn Sampler.read(edit self, family: [Stat], command: Int) -> Reading {
   // These are read again, since they may have got their own memory only after the first read. But
   // if a parent has just exited, what it leaves to its child is in this sample already.
   for member in left_out {
+    invariant every entry in reading.sample.ignored { is_ignored(entry.name, @ignored_names) }
+
     if not @may_borrow(member) and has_memory(member.parent) {
       _ = @add(edit reading, member, edit codes)
     }
   }
 
   reading.sample.carry_over(@objects)
+  prove every process in reading.sample.processes {
+    any member in members { member.id == process.id }
+  }
 
   // Ignored processes are read like any other, since their children may be borrowing from them.
   // Their objects are remembered too, in case they hand one over.
   ignored_objects = reading.sample.ignore(@ignored_names)
+  prove every process in reading.sample.processes {
+    any member in members { member.id == process.id }
+  }
+
   @add_segments(edit reading.sample, family, segments_before)
   @objects = reading.sample.objects
   for id, object in ignored_objects { @objects[id] = object }
@@ -153,6 +174,8 @@ pub fn Sampler.read(edit self, family: [Stat], command: Int) -> Reading {
 
 // `before` is the list from before the members were read.
 fn Sampler.add_segments(edit self, edit sample: Sample, family: [Stat], before: Map<u64, Segment>) {
+  claim sample.processes == (old sample).processes and sample.ignored == (old sample).ignored
+
   var listed = list_segments(@page_bytes)
   attached = sample.attached(listed)
   pids = Set.of(family.map(member => member.id.pid))
@@ -196,6 +219,10 @@ fn Sampler.add(edit self, edit reading: Reading, member: Stat, edit codes: Map<I
   claim every process in reading.sample.processes {
     process.id == member.id
       or any earlier in (old reading).sample.processes { earlier.id == process.id }
+  }
+
+  claim every entry in reading.sample.ignored {
+    is_ignored(entry.name, @ignored_names) or (old reading).sample.ignored.has(entry)
   }
 
   {

@@ -124,6 +124,11 @@ pub fn Sample.add(
 
   claim if fails { @processes == old @processes }
 
+  // It's known to map just the shared objects that it does.
+  claim if succeeds and @processes.last() is some(added) {
+    added.objects == mappings.filter_map(mapping => share_of(mapping, tmpfs)?.id)
+  }
+
   // Each shared object that it maps is there, and is large enough.
   claim if succeeds {
     every mapping in mappings { is_covered(mapping, @objects, tmpfs) }
@@ -213,21 +218,67 @@ pub fn Sample.carry_over(edit self, previous: Map<ObjectId, SharedObject>) {
   }
 }
 
-// Leaves out the processes with these names, and the shared objects that only they map, which it
-// returns. Any other object keeps the size and use that they showed, since it's all one memory.
-pub fn Sample.ignore(edit self, names: [Text]) -> Map<ObjectId, SharedObject> {
-  var theirs = Set<ObjectId>()
-  for process in @processes {
+spec fn is_mapped_only_by(id: ObjectId, names: [Text], processes: [Process]) -> Bool {
+  (any process in processes { process.objects.has(id) }) and every process in processes {
+    if process.objects.has(id) { is_ignored(process.name, names) }
+  }
+}
+
+fn objects_only_of(names: [Text], processes: [Process]) -> Set<ObjectId> {
+  claim every id: ObjectId { result.has(id) == is_mapped_only_by(id, names, processes) }
+
+  var theirs = Set<ObjectId>(), others = Set<ObjectId>()
+  for at, process in processes {
+    invariant every id: ObjectId {
+      theirs.has(id)
+        == any done in processes[..at] { is_ignored(done.name, names) and done.objects.has(id) }
+    }
+
+    invariant every id: ObjectId {
+      others.has(id)
+        == any done in processes[..at] { not is_ignored(done.name, names) and done.objects.has(id) }
+    }
+
     if is_ignored(process.name, names) {
-      @ignored.push(process.member())
       theirs.extend(process.objects)
+    } else {
+      others.extend(process.objects)
     }
   }
 
-  @processes.retain(process => not is_ignored(process.name, names))
-  for process in @processes {
-    for id in process.objects { _ = theirs.swap_remove(id) }
+  theirs.difference(others)
+}
+
+// Leaves out the processes with these names, and the shared objects that only they map, which it
+// returns. Any other object keeps the size and use that they showed, since it's all one memory.
+pub fn Sample.ignore(edit self, names: [Text]) -> Map<ObjectId, SharedObject> {
+  // Just the processes with those names are moved, and the others are as they were.
+  claim @processes == (old @processes).filter(process => not is_ignored(process.name, names))
+  claim @ignored
+    == old @ignored + (old @processes)
+      .filter(process => is_ignored(process.name, names))
+      .map(process => process.member())
+
+  claim every process in @processes { (old @processes).has(process) }
+
+  // An object goes if they alone map it, and is otherwise as it was.
+  claim every id: ObjectId {
+    if is_mapped_only_by(id, names, old @processes) {
+      not @objects.has(id)
+    } else {
+      @objects.get(id) == (old @objects).get(id)
+    }
   }
+
+  claim if names.is_empty() { identical(self, old self) and result.is_empty() }
+
+  theirs = objects_only_of(names, @processes)
+  for process in @processes {
+    if is_ignored(process.name, names) { @ignored.push(process.member()) }
+  }
+
+  @processes.retain(process => not is_ignored(process.name, names))
+  if theirs.is_empty() { return Map() }
 
   var left_out = copy @objects
   left_out.retain((id, _) => theirs.has(id))
@@ -304,6 +355,9 @@ fn Process.member(self) -> Member { Member { id: @id, name: @name, fork_parent: 
 
 // Whether they're ignored or not.
 pub fn Sample.members(self) -> List<Member> {
+  claim every process in @processes { result.has(process.member()) }
+  claim every member in @ignored { result.has(member) }
+
   @processes.map(process => process.member()) + @ignored
 }
 

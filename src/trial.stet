@@ -158,7 +158,11 @@ fn trace_forks(sample: Sample, edit traced: Set<ProcessId>) -> Set<Text> {
   pids = Set.of(members.map(process => process.id.pid))
   parents = Set.of(members.filter_map(process => process.fork_parent))
   var forkers = Set<Text>(), now_traced = Set<ProcessId>()
-  for process in members {
+  for at, process in members {
+    invariant every done in members[..at] {
+      if parents.has(done.id.pid) { forkers.has(done.name) }
+    }
+
     if parents.has(process.id.pid) { forkers.add(process.name) }
     parent = process.fork_parent else continue
     if pids.has(parent) or traced.has(process.id) {

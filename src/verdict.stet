@@ -75,6 +75,15 @@ pub fn Run.record(edit self, sample: Sample, unreadable: Map<ProcessId, Text>) {
         or ((every id, _ in unreadable { sample.ignores(id) })
           and every process in sample.processes { process.total() <= 0 })))
 
+  // Each ignored name keeps its place, and the most processes that it has applied to.
+  claim @ignored.size == (old @ignored).size and every at, before in old @ignored {
+    @ignored[at].name == before.name
+      and @ignored[at].most_applied == max(
+        before.most_applied,
+        sample.ignored.count(member => is_named(member.name, before.name)),
+      )
+  }
+
   // A later sample never hides a process that couldn't be read.
   claim every id, _ in unreadable { @unreadable.has(id) }
   claim every id, _ in old @unreadable { @unreadable.has(id) }

@@ -41,6 +41,13 @@ spec fn has_tried_every_sample(run: Run, plan: Plan) -> Bool {
     }
 }
 
+// The run lists the names, and they're what every sample has ignored.
+pub spec fn has_ignored(run: Run, names: [Text]) -> Bool {
+  run.ignored.size == names.size
+    and (every at, name in names { run.ignored[at].name == name })
+    and every procfs.Sampler.read returned reading { reading.ignores_just(names) }
+}
+
 // If the command has been seen to end, this is how.
 spec fn is_command_status(status: Status) -> Bool {
   every status_of returned seen { seen is :running or seen == status }
@@ -60,6 +67,7 @@ pub fn watch(
   ignored_names: [Text] = [],
 ) -> Run {
   claim if succeeds { has_every_sample(result) and has_every_signal(result) }
+  claim if succeeds { has_ignored(result, ignored_names) }
   claim if succeeds and not plan.is_empty() { has_tried_every_sample(result, plan) }
   claim if succeeds and result.ending is not :interrupted(_) { is_command_status(result.status) }
 
@@ -123,6 +131,7 @@ fn sample_until_end(
   trial: Trial?,
 ) -> Run {
   claim if succeeds { has_every_sample(result) and has_every_signal(result) }
+  claim if succeeds { has_ignored(result, old sampler.ignored_names) }
   claim if succeeds and trial is some(fresh) { has_tried_every_sample(result, fresh.plan) }
   claim if succeeds {
     result.sample_count == procfs.Sampler.read.calls.size
@@ -163,6 +172,8 @@ fn sample_until_end(
   var run = Run { trial, ignored }, pause = 0s
   loop {
     invariant has_every_sample(run) and run.sample_count == procfs.Sampler.read.calls.size
+    invariant sampler.ignored_names == old sampler.ignored_names
+      and has_ignored(run, sampler.ignored_names)
     invariant if trial is some(fresh) { has_tried_every_sample(run, fresh.plan) }
     invariant is_command_status(run.status) and run.ending is :finished
     invariant every wait(status: noted) returned _ { noted is :running or noted == run.status }
