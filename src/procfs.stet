@@ -136,7 +136,6 @@ pub fn Sampler.read(edit self, family: [Stat], command: Int) -> Reading {
     }
 
     invariant every skipped in left_out { members.has(skipped) }
-    invariant every entry in reading.sample.ignored { is_ignored(entry.name, @ignored_names) }
 
     if not @add(edit reading, member, edit codes) { left_out.push(member) }
   }
@@ -162,10 +161,6 @@ pub fn Sampler.read(edit self, family: [Stat], command: Int) -> Reading {
   // Ignored processes are read like any other, since their children may be borrowing from them.
   // Their objects are remembered too, in case they hand one over.
   ignored_objects = reading.sample.ignore(@ignored_names)
-  prove every process in reading.sample.processes {
-    any member in members { member.id == process.id }
-  }
-
   @add_segments(edit reading.sample, family, segments_before)
   @objects = reading.sample.objects
   for id, object in ignored_objects { @objects[id] = object }

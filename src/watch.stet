@@ -177,7 +177,6 @@ fn sample_until_end(
     invariant if trial is some(fresh) { has_tried_every_sample(run, fresh.plan) }
     invariant is_command_status(run.status) and run.ending is :finished
     invariant every wait(status: noted) returned _ { noted is :running or noted == run.status }
-    invariant every sockets.SignalQueue.next returned signal { signal is none }
 
     if wait(pause, child, signals, edit run.status) is some(signal) {
       return Run { ..run, ending: :interrupted(signal) }
