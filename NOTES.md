@@ -23,7 +23,7 @@ They hold of what the samples see, so a briefer promise or process can be missed
 13. A process's name is no older than the memory that it's listed with.
 14. An ignored process adds nothing to any total, and no change applies to it. Nothing else is left out: not what it starts, nor a shared object or a segment that a counted process has too. The exceptions are segments that appear as their creator changes its name ("Leaving the harness out").
 15. A report always says which names it ignored.
-16. Without `--ignore`, nothing is ignored, and neither report mentions it.
+16. Without `--ignore`, nothing is ignored, and both reports are as if there were no such option.
 
 ## Other rules
 - Anonymous shared memory is observed. Linux charges for it, though it leaves the accounting flag off its mappings.

@@ -54,6 +54,25 @@ The ranking groups like reservations, and puts the most unused memory first:
 
 The lists describe the worst moment, which is the launch peak's. If the strict peak is above the limit and isn't in that sample, its own first sample's processes and ranking follow. In the JSON, that's `strict_moment`.
 
+## Leaving the harness out
+A load generator or a test script never runs on the target, so name it with `--ignore PROCESS`, which may be repeated:
+
+    out/promised --limit 64M --ignore loadgen --ignore test.sh ./test.sh
+
+PROCESS is a name just as the report lists it, which the kernel cuts to 15 bytes. **A name such as `sh` covers every process that has it, the product's too,** so the product could be told that it fits when it doesn't. Give the harness a name of its own.
+
+In each sample, a process with that name adds nothing to any total, real or planned, and nor do its shared memory and the System V segments that it creates. Its fork is never the one that's added, it's in no list of processes or ranking, and no change applies to it. It's an error if a `--shrink` or `--no-fork` names it too. What it starts still counts, unless that has an ignored name, and so does the process itself once it has another name. A fork has its parent's name until it loads a program or renames itself.
+
+An ignored process still keeps the run going, is stopped with the rest, and fails the run if it's the command and it fails. It doesn't make a run long enough. If it can't be read, the run is incomplete, as with any other.
+
+Both reports give each name, with the most processes that it applied to in one sample. In the JSON, that's `ignored`, a list with `process` and `applied_to`. A name that matches nothing spoils nothing.
+
+    Ignored loadgen: applied to 3 processes.
+    Ignored test.sh: applied to 1 process.
+
+- Memory that the harness shares with the product is the product's. While a counted process maps an object, that counts with all the size and use that either shows. A segment counts from when a sample finds a counted process attached to it, whoever created it.
+- Otherwise a segment goes by its creator's name in the sample that first lists it, or the one before if the creator has gone. It also counts if the creator does in the next sample. So one that the product makes just before it takes an ignored name is missed, and one that the harness makes just before it becomes the product is counted. So is one that the harness makes during the very sample in which it takes its name.
+
 ## Trying a plan
 Name some changes, and one run tells whether they would be enough. Both options may be repeated.
 
@@ -96,7 +115,7 @@ A plan's verdict is `unsafe` if any sample finds a reservation that it cuts with
 - A borrower that counts in full ("Children that borrow memory") passes for a fork.
 
 ## System V segments
-A segment is the family's once a sample has seen a member attach it, or if it was created during the run by a process that a sample has seen as a member. No other segment counts. From then until the kernel frees it, it counts once, in full, in the observed total, attached or not, and adds nothing to a fork. Its use is what the kernel says is resident or swapped, whoever touched it. A segment alone neither keeps a run going nor makes it long enough, and the tool never removes one.
+A segment is the family's once a sample has seen a member attach it, or if it was created during the run by a process that a sample has seen as a member. No other segment counts, and a member that's ignored doesn't make one the family's. From then until the kernel frees it, it counts once, in full, in the observed total, attached or not, and adds nothing to a fork. Its use is what the kernel says is resident or swapped, whoever touched it. A segment alone neither keeps a run going nor makes it long enough, and the tool never removes one.
 - A segment that no sample saw attached, made by a helper too brief to be seen, such as `ipcmk`, is missed.
 - One that /proc/sysvipc/shm doesn't list for the tool, as in another IPC namespace, counts only while it's mapped.
 - A mapping doesn't show its namespace, so two segments with the same id in different namespaces can count as one. A listed segment of the family's hides another with its key, unless that's larger (a removed one has no key to compare). And a stranger's is taken for the one that a member has attached if it has that id and key, and either a member was the last to attach or detach it, or it's attached and has the mapping's size.
@@ -138,7 +157,7 @@ Only tested: parsing /proc, reading a process again if it changed meanwhile, tha
 
 **Segments**
 - A segment that's counted from the kernel's list is observed, with the listed size and use. It takes the place of the mappings that match it, changes no process, and hides nothing but a segment with its id that's no larger.
-- A segment that's the family's stays so for as long as it's listed. A new one is the family's if its creator's pid is a member's in that sample, the one before or the one after. Any other, such as one that was listed before the command started, becomes so only if a member has mapped its id.
+- A segment that's the family's stays so for as long as it's listed. A new one is the family's if its creator's pid is a counted member's in that sample or the one after, or was in the one before and isn't now an ignored member's. Any other, such as one that was listed before the command started, becomes so only if a member has mapped its id.
 - A run that finishes is read once more, after its last member has gone.
 
 Only tested: parsing the list, matching a mapping to it, that an attached segment becomes the family's, and that a sample counts just the family's. Other IPC namespaces, swapped pages and huge pages are tested only on a fake /proc.
@@ -168,9 +187,17 @@ Only tested: the other exit codes, the schedule, which signals are caught, and t
 
 Only tested: parsing the changes and passing them on, comparing names, how sizes print, finding the page size, measuring use, marking a child as a fork, orphans, that `--no-fork` isn't called unsafe wrongly, which change is the unsafe one, each change's numbers, what to cut next, and both printed reports.
 
+**Ignored processes**
+- No process that a sample counts has an ignored name, and each that it ignores has one. The run lists just those names, in order, and the JSON is given that list.
+- Ignoring takes just the processes with those names out of a sample, with the shared objects that they alone map. The other processes and objects are as they were, and with no names so is the whole sample.
+- Recording a sample leaves each name's number at the higher of its old value and how many processes that sample ignored by that name.
+- An ignored process doesn't make a run long enough.
+
+Only tested: parsing the names and passing them on, refusing a change that names one, comparing names, which pids and mappings are taken for an ignored process's when segments are sorted out, that an ignored process is stopped, and both printed reports.
+
 **The family**
 - Of the processes that were listed, the family is just those whose line of parents reaches the tool without passing through a stranger. No other is sampled or signaled.
-- Each member that has called `exec` is in the sample, or is named as unreadable.
+- Each member that has called `exec` is in the sample, is ignored, or is named as unreadable.
 
 Only tested: listing the processes, knowing which are strangers and which is the command, that a process in a sample has all of its regions and is there only once, and that stopping the family works.
 
