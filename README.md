@@ -143,7 +143,9 @@ The two are told apart by how much of the program's code is resident, since a fo
 - The kernel merges neighboring regions, so two buffers may be listed as one. "Thread stack" is a guess from the guard page.
 
 ## What's proved and what's tested
-The proofs start from what was read from /proc, and end at the exit code and the values that the reports are given. They cover sums that don't overflow. An overflow is checked for at run time, and ends the tool without a verdict.
+The listed rules are proved. They start from what was read from /proc, and end at the exit code and the values that the reports are given. They cover sums that don't overflow. An overflow is checked for at run time, and ends the tool without a verdict.
+
+Throughout, these jobs are only tested: parsing /proc, parsing the options and passing them on, comparing names, measuring time, measuring how much of a reservation is in use, and printing both reports. Each part below names its own as well. REVIEWS.md has cases in which the use of shared memory is measured wrongly, and a fork is put down to the wrong process.
 
 **The totals**
 - A region with the accounting flag is classed as observed, and a private one without it never is.
@@ -153,39 +155,44 @@ The proofs start from what was read from /proc, and end at the exit code and the
 - The observed total is the sum of just the regions and objects classed as observed. The launch total is the strict total plus the costliest fork.
 - A device counts as a tmpfs exactly if the latest list of mounts that had it said so.
 
-Only tested: parsing /proc, reading a process again if it changed meanwhile, that its name is no older than its memory, recognizing memfds and the other kinds of shared memory, that like mappings are one object, passing objects from one sample to the next, and when the mounts are read again. A tmpfs that's mounted later, and a device on one, are tested only on a fake /proc.
+Only tested: reading a process again if it changed meanwhile, that its name is no older than its memory, recognizing memfds and the other kinds of shared memory, that like mappings are one object, passing objects from one sample to the next, and when the mounts are read again. A tmpfs that's mounted later, and a device on one, are tested only on a fake /proc.
 
 **Segments**
 - A segment that's counted from the kernel's list is observed, with the listed size and use. It takes the place of the mappings that match it, changes no process, and hides nothing but a segment with its id that's no larger.
-- A segment that's the family's stays so for as long as it's listed. A new one is the family's if its creator's pid is a counted member's in that sample or the one after, or was in the one before and isn't now an ignored member's. Any other, such as one that was listed before the command started, becomes so only if a member has mapped its id.
+- A segment that's the family's stays so for as long as it's listed.
+- A new one is the family's if its creator counts in that sample or the next, or counted in the one before and isn't ignored now. A creator is known by its pid.
+- Any other, such as one that was there before the command started, becomes the family's only if a member has mapped its id.
 - A run that finishes is read once more, after its last member has gone.
 
-Only tested: parsing the list, matching a mapping to it, that an attached segment becomes the family's, and that a sample counts just the family's. Other IPC namespaces, swapped pages and huge pages are tested only on a fake /proc.
+Only tested: matching a mapping to the list, that an attached segment becomes the family's, and that a sample counts just the family's. Other IPC namespaces, swapped pages and huge pages are tested only on a fake /proc.
 
 **The worst moment**
 - Recording a sample leaves each peak at the higher of its old value and that sample's total, with the time of the first sample that reached it.
 - The worst moment is the first sample at the launch peak, and the first at the strict peak is kept too. The reservations that are ranked for each are all in that sample, and add up to all of it. The ranking has the most unused first, and has a group for each reservation with room to spare.
 
-Only tested: measuring the time, how much of a reservation is unused, each group's numbers, when the strict peak is listed, and both printed reports.
+Only tested: each group's numbers, and when the strict peak is listed.
 
 **The verdict**
 - Every sample that's read is recorded, with each process that it couldn't read, apart from a last one that's empty.
-- Once the loop has taken in the command's exit status, the run keeps it. It takes in any that it sees, unless a signal ends the run. A run only counts as finished once the command has ended and a look has found no members.
+- If the command is seen to end, the run keeps its exit status, unless a signal ends the run before the next sample.
+- A run only counts as finished once the command has ended and no member is found.
 - The verdict is `fits` only if all three peaks are within the limit, the command didn't fail, no signal but SIGINT ended the run, no process was found unreadable, and a sample after the first found a process with memory of its own. It's `over` exactly when the strict peak is above the limit.
 - The tool looks for a signal after every sample, including the last.
-- After a run, the exit code is 0 only if every sample was within `--limit`, none found a process unreadable, the run's status isn't a failure, and no such look found a signal other than SIGINT.
+- After a run, the exit code is 0 only if every sample was within `--limit`, none found a process unreadable, the exit status that was kept isn't a failure, and no signal but SIGINT was found.
 
 Only tested: the other exit codes, the schedule, which signals are caught, and that a failure is seen before a later signal.
 
 **Plans**
-- A reservation is cut if a `--shrink` matches it, and by just one, which names its process if any match does. It never grows, is never cut below NEW or by more than OLD less NEW, and is cut that far but for rounding up to a page.
-- A sample under a plan has the same regions and shared objects, at those sizes. A `--no-fork` process's fork copies nothing, and any other's copies the same regions as before.
+- If any `--shrink` matches a reservation, one that matches is chosen. One that names its process wins.
+- A `--shrink` works out the right size: NEW, plus whatever the reservation has beyond OLD, rounded up to whole pages, and never more than it was.
+- A sample under a plan has the same regions and shared objects, and none is larger. That each gets the size that was worked out for it is only tested, and the planned totals depend on that.
+- A `--no-fork` process's fork copies nothing, and any other's copies the same regions as before.
 - The plan is tried on every sample that has any memory in it. Recording one leaves each planned peak at the higher of its old value and that sample's planned total, with the time of the first sample that reached it.
-- A plan is `unsafe` for good once a sample has a cut reservation with more in use than its new size, or has a `--no-fork` process together with a child that's marked as its fork.
+- A plan is `unsafe` for good once a sample measures more use in a cut reservation than its new size, or has a `--no-fork` process together with a child that was recognized as its fork.
 - A plan `fits` exactly if it isn't unsafe, both planned peaks are within the limit, and the run is complete.
 - The real peaks are those of the real samples, and the real verdict is the same with any plan or none.
 
-Only tested: parsing the changes and passing them on, comparing names, how sizes print, finding the page size, measuring use, marking a child as a fork, orphans, that `--no-fork` isn't called unsafe wrongly, which change is the unsafe one, each change's numbers, what to cut next, and both printed reports.
+Only tested: how sizes print, finding the page size, recognizing a fork and whose it is, forks whose parent has exited, that a plan isn't called unsafe wrongly, which change is the unsafe one, each change's numbers, and what to cut next.
 
 **Ignored processes**
 - No process that a sample counts has an ignored name, and each that it ignores has one. The run lists just those names, in order, and the JSON is given that list.
@@ -193,18 +200,18 @@ Only tested: parsing the changes and passing them on, comparing names, how sizes
 - Recording a sample leaves each name's number at the higher of its old value and how many processes that sample ignored by that name.
 - An ignored process doesn't make a run long enough.
 
-Only tested: parsing the names and passing them on, refusing a change that names one, comparing names, which pids and mappings are taken for an ignored process's when segments are sorted out, that an ignored process is stopped, and both printed reports.
+Only tested: refusing a change that names an ignored process, that the segments it creates are left out, and that it's stopped with the rest.
 
 **The family**
-- Of the processes that were listed, the family is just those whose line of parents reaches the tool without passing through a stranger. No other is sampled or signaled.
+- Of the processes that were listed, the family is just those whose line of parents reaches the tool without passing through a stranger, such as a child that the tool inherited. No other is sampled or signaled.
 - Each member that has called `exec` is in the sample, is ignored, or is named as unreadable.
 
-Only tested: listing the processes, knowing which are strangers and which is the command, that a process in a sample has all of its regions and is there only once, and that stopping the family works.
+Only tested: listing the processes, knowing which is the tool, which is the command and which are strangers, that a forked child is in the sample before it calls `exec`, that a process in a sample has all of its regions and is there only once, and that stopping the family works.
 
 **Borrowed memory**
-- Resident code tells a child from its parent exactly if some region's isn't between the parent's readings before and after.
-- By what it and its parent's thread are seen to do, a borrower never comes to count, however often it's looked at. That assumes that the thread is seen to be in `vfork` and gains under 3 ticks of processor time there, and that once the child begins to leave, it doesn't sleep, gains under 3 ticks, and isn't blocked after 1 s.
-- Once that thread is seen elsewhere or has gained 3 ticks, a fork counts from the first look that finds it asleep, 3 ticks further on, or blocked 1 s later.
+- Comparing code tells a child from its parent exactly if, in some region, the amount that's resident isn't between the parent's amounts just before and after.
+- Watching a child and its parent's thread never takes a borrower for a fork, however long it goes on. That assumes that the thread is seen to be in `vfork`, and works for under 30 ms there. It also assumes that once the child begins its `exec` or exit, it doesn't sleep, works for under 30 ms, and isn't blocked after 1 s.
+- Once that thread is seen elsewhere or has worked for 30 ms, watching recognizes a fork as soon as it's found asleep, 30 ms of work further on, or blocked 1 s later.
 
 Only tested: that the kernel behaves so, finding that thread, comparing peak sizes, children whose parent has exited, and putting these signs together. The exceptions are under "Children that borrow memory".
 
