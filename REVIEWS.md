@@ -88,3 +88,99 @@ Not tried, since they need another user, a mount or a namespace: unreadable proc
 In a scratch copy, I made two slips, and `stet prove` still passed. README.md now calls both jobs only tested.
 - `Plan.planned_size` halved each cut size. The claims about a sample under a plan call that same function, and its own claim says only that nothing grows.
 - `Family.members` looked below a pid other than the tool's.
+
+## 2027-01-09, a second review, at e975006
+I looked where the review above didn't, with the built tool on real processes, on Linux 7.3. The code hasn't changed since, so its bugs are still open, and I number on from them. `ctl` is test/reserve.c again. "The kernel charged" is the most that `Committed_AS` rose while the same command ran alone.
+
+I found five more bugs. None is a wrong exit 0, but the first three known gaps below are.
+
+### Bugs, worst first
+
+**6. `--no-fork` passes a fork if the parent then loads another program, or renames itself.** A launcher does that when it forks a watchdog and becomes the service. It's the unsafe side of bug 4. With this as handoff.py:
+
+    import mmap, os, time
+    m = mmap.mmap(-1, 30 << 20, mmap.MAP_PRIVATE); time.sleep(0.3)
+    if os.fork() == 0: time.sleep(0.5); os._exit(0)
+    os.execlp("sleep", "sleep", "1")
+
+run `promised --limit 64M --no-fork python3 python3 handoff.py`.
+- Right: the plan is `unsafe`. `python3` forks, and the child keeps that name for 0.5 s without loading a program, so it's no brief fork. That fork needs 76.7 MiB, so the target would refuse it.
+- Seen: the plan `fits`, with "no fork was seen", in 20 of 20 runs. It's the same if the parent only renames itself. If it only sleeps, the plan is `unsafe`.
+
+**7. A daemon's fully used buffer heads the ranking as wholly unused,** if it was reserved before the daemon went into the background. Run `promised --limit 64M ./ctl private 100 sleep 300 daemon 1 touch 100 sleep 500`.
+- Right: the buffer isn't "unused from then on", and isn't worth shrinking. The daemon inherits it and writes every page, and the samples show that for 0.5 s. Cutting it would break the program.
+- Seen: the first row is 100.0 MiB unused of 100.0 MiB, in 20 of 20 runs. With `--shrink 100M=1M`, the same tool says that it uses 100.0 MiB. Without `daemon 1`, it isn't ranked.
+
+**8. Two processes that take turns are counted as if both had their buffers at once.** Each frees its buffer before it lets the other begin, as under a lock that's there to save memory. With this as turns.py:
+
+    import mmap, os, time
+    a, b = os.pipe(), os.pipe()
+    os.write(a[1], b"x")
+    if os.fork(): a, b = b, a
+    for _ in range(200):
+        os.read(a[0], 1)
+        with mmap.mmap(-1, 100 << 20, mmap.MAP_PRIVATE): time.sleep(0.05)
+        os.write(b[1], b"x")
+
+run `promised --limit 256M python3 turns.py`, which takes 20 s.
+- Right: it `fits`, with about 116 MiB observed and 225 MiB launch. The kernel charged 116.5 MiB. By NOTES.md's rule 3, the observed total has nothing hypothetical. README.md warns that a region that's moved can be counted twice, but none moves here.
+- Seen: `over_at_launch`, exit 3, with 216.3 MiB observed and 324.5 MiB launch, in 20 of 20 runs. A tenth of the turns gave that in 1 of 10 runs, so a shorter test just fails now and then.
+
+**9. A slow borrower counts in full if another thread of its parent loads and unloads a library.** With this as plug.c:
+
+    #include <dlfcn.h>
+    #include <pthread.h>
+    #include <sys/mman.h>
+    #include <unistd.h>
+    void *load(void *_) { for (;;) dlclose(dlopen("libm.so.6", RTLD_NOW)); }
+    int main(void) {
+      pthread_t t;
+      mmap(0, 100 << 20, 3, MAP_PRIVATE | MAP_ANONYMOUS, -1, 0);
+      pthread_create(&t, 0, load, 0);
+      if (vfork() == 0) { sleep(2); _exit(0); }
+    }
+
+run `promised --limit 256M ./plug`.
+- Right: it `fits`. The kernel charged 108.4 MiB. That's rule 7, and none of the exceptions under "Children that borrow memory" applies.
+- Seen: `over_at_launch`, with 216.8 MiB observed, in 10 of 10 runs. It takes a busy loader and a slow child: I didn't see it with a 1 ms pause between loads, or with 5,000 quick `posix_spawn`s a run.
+
+**10. A memfd that's mapped privately is said to use the sum of every process's own copies.** With this as cow.py:
+
+    import mmap, os, time
+    f = os.memfd_create("table"); os.ftruncate(f, 40 << 20)
+    m = mmap.mmap(f, 40 << 20, mmap.MAP_PRIVATE)
+    os.fork(); os.fork()
+    for at in range(0, 5 << 20, 4096): m[at] = 1
+    time.sleep(0.5)
+
+run `promised --limit 1G --shrink 40M=10M python3 cow.py`.
+- Right: the change is `ok`, using 5.0 MiB. Nobody touches anything past the first 5 MiB.
+- Seen: `UNSAFE`, "using at most 20.0 MiB each", in 5 of 5 runs. Unlike bug 3, it happens with steady workers.
+
+### More known gaps, for the owner to decide
+README.md or NOTES.md gives each of these, and I saw each. These get exit 0:
+- **A memfd stops counting once only its header is mapped.** A program maps the first page of a 100 MiB memfd, fills the file through a second mapping that it holds for 0.3 s and then unmaps, and maps 100 MiB of anonymous shared memory. At `--limit 150M` it FITS with 108.2 MiB strict, in 5 of 5 runs, though the kernel charged 208.3 MiB. NOTES.md says that a file doesn't keep its size. But README.md says that files count "as if they were full", and its gap is only an end "that no sample has seen mapped", which samples did here.
+- **The same test is OVER once, and FITS when it's run again.** It gets a 100 MiB segment by a fixed key with `IPC_CREAT`, attaches it just long enough to write a byte, and leaves it. At 64M, the first run is OVER, and 29 of the next 30 FIT, since the segment was there already. The report doesn't hint at it.
+- **The 15-byte cut can hide the product.** The harness `lift_controller_test` can only be named by `--ignore lift_controller`, which also hides the product of that name, with its 100 MiB. Under `sh -c`, that FITS at 64M.
+
+These are told that a plan `fits`:
+- **A thread with a 1 MiB array on its stack, of which it writes a few bytes,** passes `--shrink 8M=256K`, "using at most 12.0 KiB". With a 256 KiB stack, it dies of SIGSEGV. Stacks are what this team will cut first, so should the report warn that use isn't depth?
+- **A 30 MiB buffer that merges with a neighbor and is then filled** passes `--shrink 30M=1M`, "using at most 0 B".
+
+These count too much:
+- **After `mlockall`, as is usual in real-time programs, everything is in use.** Eight idle 8 MiB stacks aren't ranked at all, and `--shrink 8M=256K` is UNSAFE. Nothing says that locking is why.
+- **A stranger's daemon** was counted, named as the worst moment's process, and killed at `--for`.
+- **A `CLONE_VM` child** doubles its parent's 40 MiB, and **a 100 MiB `SHM_NORESERVE` segment** is observed in full.
+
+Two small things that no page gives, and that I don't count as bugs:
+- SIGQUIT, SIGUSR1, SIGUSR2 or SIGALRM ends the tool with no report. After SIGUSR1, the command's child was left running.
+- The tool sits out its pause after the family has gone, so `--interval 10s sleep 1` takes 10 s.
+
+### Tried, and found right
+- The observed peak against what the kernel charged, for Go, Java, Python's `multiprocessing`, Perl, AddressSanitizer, and programs under `valgrind`, `strace -f` and `gdb`. Each was within 4 MiB, and all but Go and AddressSanitizer within 1.
+- Unreadable processes, as root with no capabilities: a plain one, an ignored one, and one whose first thread has exited. Each is `unknown`, and is named.
+- 3,000 `exec`s in a row from a second thread, with the first alive or gone. 600 failing commands at `--interval 1ms`, and deaths by SIGSEGV, SIGINT, SIGPIPE and real-time signals.
+- A command that's reached through a link or an odd `PATH`, and arguments and variables with bad UTF-8. A mapped file whose name has an escape, a tab and a newline. Sixteen spellings of `--limit`, and sizes copied from the ranking into `--shrink`.
+- A run of 200 s and 91,000 samples, in which the tool's memory and open files stayed level.
+
+Still not tried: `hidepid`, new tmpfs mounts, other IPC namespaces, swap and huge pages. Nor were named regions (`PR_SET_VMA_ANON_NAME`), which this kernel refuses.
