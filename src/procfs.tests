@@ -418,6 +418,15 @@ test "a program's memory isn't listed under the name of the next one that it loa
   expect stages.has(read_changing(stages, [each(0..10)]))
 }
 
+test "a memory file keeps its size once only its header is mapped" {
+  add_file_mapper(10, each("/memfd:ring", "/mnt/ring"))
+  set_mount("self", "tmpfs")
+  var sampler = Sampler.new(own_mounts())
+  expect next_totals(edit sampler) == (0, 16)
+  Fs.files["/proc/10/smaps"] = Fs.files["/proc/10/smaps"].replace("0-1000000", "0-1000")
+  expect next_totals(edit sampler) == (0, 16)
+}
+
 // What one sample sees of a shared object: its first `size` MiB, of which some may be resident.
 data Window { size: BufferSize, used: BufferSize }
 

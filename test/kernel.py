@@ -56,6 +56,13 @@ for file in ["memfd", "tmpfs"]:
     shared = (moment["shared_observed_bytes"], moment["shared_strict_only_bytes"])
     assert shared == (0, 60 * MIB), moment
 
+# A file in memory keeps its size for as long as any of it is mapped, and no longer.
+for file in ["memfd", "tmpfs"]:
+    filled = f"{file} 100 {{}} 1 touch 100 sleep 300 free 100 sleep 300"
+    for header in ["header", "private-header"]:
+        expect(f"{filled.format(header)} shared 100 sleep 300", 100, 200, 200)
+    expect(f"{filled.format('header')} close 1 sleep 300 shared 100 sleep 300", 100, 100, 100)
+
 # A private copy is charged as well as the memfd behind it, and only the copy is forked.
 expect("private-memfd 60 workers 1 sleep 1000", 120, 180, 240, processes=2)
 

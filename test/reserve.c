@@ -31,9 +31,9 @@ static char *map(long size, int flags, int file) {
   return memory;
 }
 
-static void map_file(long size, int flags, int file) {
+static char *map_file(long size, int flags, int file) {
   check(ftruncate(file, size) == 0);
-  map(size, flags, file);
+  return map(size, flags, file);
 }
 
 static void *idle(void *milliseconds) {
@@ -151,8 +151,8 @@ static int load_code(struct dl_phdr_info *object, size_t size, void *unused) {
 }
 
 int main(int count, char **arguments) {
-  char *last = NULL;
-  int region_flags = MAP_PRIVATE, segment = -1;
+  char *last = NULL, *header = NULL;
+  int region_flags = MAP_PRIVATE, segment = -1, file = -1;
   pid_t shell = getppid();
   for (int at = 1; at + 1 < count; at += 2) {
     char *step = arguments[at];
@@ -177,9 +177,12 @@ int main(int count, char **arguments) {
       if (fork() == 0) { memset(last, 1, size); idle((void *)1000); _exit(0); }
       wait(NULL);
     }
-    STEP("memfd") map_file(size, MAP_SHARED, memfd_create("ring", 0));
+    STEP("memfd") last = map_file(size, MAP_SHARED, file = memfd_create("ring", 0));
     STEP("private-memfd") map_file(size, MAP_PRIVATE, memfd_create("table", 0));
-    STEP("tmpfs") map_file(size, MAP_SHARED, open("/dev/shm", O_TMPFILE | O_RDWR, 0600));
+    STEP("tmpfs") last = map_file(size, MAP_SHARED, file = open("/dev/shm", O_TMPFILE | O_RDWR, 0600));
+    STEP("header") header = map(getpagesize(), MAP_SHARED, file);
+    STEP("private-header") header = map(getpagesize(), MAP_PRIVATE, file);
+    STEP("close") check(munmap(header, getpagesize()) == 0 && close(file) == 0);
     STEP("sysv") {
       int id = shmget(IPC_PRIVATE, size, 0600);
       check(shmat(id, NULL, 0) != (void *)-1);
