@@ -428,21 +428,30 @@ test "a memory file keeps its size once only its header is mapped" {
 }
 
 // What one sample sees of a shared object: its first `size` MiB, of which some may be resident.
-data Window { size: BufferSize, used: BufferSize }
+data Glimpse { size: BufferSize, used: BufferSize, is_private: Bool }
 
-test "a shared object loses neither size nor use while it stays mapped" (history: List<Window?>) {
-  // Only a file can be truncated.
-  (name, can_shrink) =
-    each(("/dev/zero (deleted)", false), ("/SYSV00000000 (deleted)", false), ("/memfd:ring", true))
+table ObjectKind | file: Str {
+  anonymous      | "00:01 5 /dev/zero (deleted)"
+  segment        | "00:01 5 /SYSV00000000 (deleted)"
+  memfd          | "00:01 5 /memfd:ring"
+  tmpfs          | "00:28 5 /mnt/ring"
+}
+
+test "a shared object loses neither size nor use while it stays mapped" (history: List<Glimpse?>) {
+  kind = each(ObjectKind.all)
   add_process(10, 1, 1)
-  var sampler = Sampler.new([]), size = 0, used = 0
+  set_mount("self", "tmpfs")
+  var sampler = Sampler.new(own_mounts()), size = 0, used = 0
   for seen in history {
     var smaps = "0-1000 rw-p 0 00:00 0 [stack]\nVmFlags: rd wr\n"
-    if seen is some(window) {
-      resident = min(window.used, window.size)
-      smaps.add("1000-{(4096 + window.size * mib).hex(1)} rw-s 0 00:01 5 {name}\n")
-      smaps.add("Pss: {1024 * resident} kB\nVmFlags: rd wr sh ms\n")
-      size = if can_shrink { window.size } else { max(size, window.size) }
+    if seen is some(glimpse) {
+      // Only a file can be mapped privately, and that alone doesn't make one on a tmpfs count.
+      is_private = glimpse.is_private and kind is :memfd | :tmpfs
+      is_measured = not is_private or kind is :memfd
+      resident = if is_measured { min(glimpse.used, glimpse.size) } else { 0 }
+      smaps.add("1000-{(4096 + glimpse.size * mib).hex(1)} r--s 0 {kind.file}\n")
+      smaps.add("Pss: {1024 * resident} kB\nVmFlags: rd {if is_private { "" } else { "ms" }}\n")
+      if is_measured { size = max(size, glimpse.size) }
       used = max(used, resident)
     } else {
       size = 0  // The next one is a new object.
@@ -494,6 +503,19 @@ test "a segment isn't added to a buffer that it replaced, or that replaced it, i
   Fs.files["/proc/sysvipc/shm"] = lists[1 - first]
   Fs.read.answer_next(:ok(lists[first]))
   expect sampler.read(members, command: 10).sample.totals().observed == 60 * mib
+}
+
+test "a segment keeps its size in a sample that finds it mapped, and then freed" {
+  add_attacher(10, 40)
+  var sampler = Sampler.new([])
+  line = segment_line(5, 100, 10, key: 0xabc)
+  list_segment(line)
+  expect next_totals(edit sampler) == (100, 100)
+
+  members = list_processes()
+  Fs.files["/proc/sysvipc/shm"] = segments_file([])
+  Fs.read.answer_next(:ok(segments_file([line])))
+  expect sampler.read(members, command: 10).sample.totals().observed == 100 * mib
 }
 
 test "a stranger's segment isn't taken for a freed one that had its id" {

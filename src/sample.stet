@@ -200,6 +200,14 @@ pub fn Sample.add(
 // touched. The rest is still there, so each object keeps what the previous sample knew of it.
 pub fn Sample.carry_over(edit self, previous: Map<ObjectId, SharedObject>) {
   claim @processes == old @processes and @objects.size == (old @objects).size
+
+  // Nothing that's still mapped counts as smaller than it did.
+  claim every id, known in previous {
+    if any process in @processes { process.objects.has(id) } {
+      @objects.get(id) is some(object) and object.size >= known.size
+    }
+  }
+
   claim every id, before in old @objects {
     @objects.get(id) is some(object)
       and object.charge == before.charge
