@@ -1,9 +1,7 @@
 # Notes
 
 ## Open questions about the spec
-1. Should memory that the harness shares with the product count? It does, in full, even a segment that an ignored process created. The ticket leaves out an ignored process's shared memory and segments, but by rules 2 and 10 what a counted process maps is its memory too, and the target would need it.
-2. Should an ignored process that can't be read spoil the run? It does: by rule 5 the run is `unknown`, and the process is named as unreadable. So a set-uid harness still needs the tool to run as root.
-3. Whose is a segment that appears just as its creator takes an ignored name? No sample can tell. It's left out, or a harness that a script starts by `exec` would have its segments counted. So one that the product makes just before it becomes the harness is missed, until a counted process attaches it.
+None.
 
 ## Rules that must always hold
 They hold of what the samples see, so a briefer promise or process can be missed. Rules 1, 2, 4, 6, 7, 8 and 10 count nothing that rule 14 leaves out. The sections in quotes are README.md's.
@@ -24,11 +22,12 @@ They hold of what the samples see, so a briefer promise or process can be missed
 14. An ignored process adds nothing to any total, and no change applies to it. Nothing else is left out: not what it starts, nor a shared object or a segment that a counted process has too. The exceptions are segments that appear as their creator changes its name ("Leaving the harness out").
 15. A report always says which names it ignored.
 16. Without `--ignore`, nothing is ignored, and both reports are as if there were no such option.
+17. A shared object never counts as smaller than before while every sample finds it mapped.
 
 ## Other rules
 - Anonymous shared memory is observed. Linux charges for it, though it leaves the accounting flag off its mappings.
-- A segment's size is rounded up to whole pages. One that appears during a sample counts from the next, unless that sample saw it attached. It's an error if one of the family's is larger than 64 PiB, or if the kernel's list isn't in the known format.
-- `MAP_NORESERVE` regions and files in memory (memfd, tmpfs) aren't observed. They're in the strict total, in full, which the verdict uses. A memfd counts however it's mapped, and a tmpfs file only if a mapping of it is shared.
+- A segment's size is rounded up to whole pages. One that appears during a sample counts from the next, unless that sample saw it attached. One that's freed during a sample that saw it attached counts in that one. It's an error if one of the family's is larger than 64 PiB, or if the kernel's list isn't in the known format.
+- `MAP_NORESERVE` regions and files in memory (memfd, tmpfs) aren't observed. They're in the strict total, in full, which the verdict uses. A memfd counts however it's mapped, and a tmpfs file from when a mapping of it is shared until a sample finds none of any kind.
 - A private `MAP_NORESERVE` region counts if it's writable, or if it's readable and holds pages that were written.
 - Any one process may fork at any moment, and never two at once. A run that only such a fork takes over the limit has a verdict and an exit code of its own.
 - The limit is this family's share of the commit limit, so the rest of the machine isn't added. A total that equals it fits.
@@ -37,7 +36,7 @@ They hold of what the samples see, so a briefer promise or process can be missed
 - If the strict peak is above the limit, and the worst moment's strict total is lower, the first sample at the strict peak is listed too.
 - A process that's gone before its name can be read has exited during the sample, and counts for nothing in it.
 - A reservation's use is the most that was resident or swapped, in that sample or any later one.
-- While every sample finds a shared object mapped, it keeps the most use that any of them saw, and the largest size unless it's a file. A listed segment has the size and use that the kernel gives.
+- While every sample finds a shared object mapped, it keeps the largest size and the most use that any of them saw, even if it's a file that's been truncated. A listed segment has the size and use that the kernel gives.
 - A forked child counts before it calls exec, so a launch peak may add a fork to one that's under way.
 - If a parent exits while children borrow its memory, that memory counts for one of them.
 - A shared region with no inode can't be identified, so it counts each time it's mapped.

@@ -131,3 +131,13 @@ pub fn share_of(mapping: Mapping, tmpfs: [Device]) -> Share? {
     is_file: backing_of(mapping, tmpfs) == :memory_file,
   }
 }
+
+// Unlike `share_of`, this includes a file on a tmpfs that's mapped privately.
+pub fn object_behind(mapping: Mapping, tmpfs: [Device]) -> ObjectId? {
+  claim if share_of(mapping, tmpfs) is some(share) { result == share.id }
+  claim if result is some(id) { id.device == mapping.device and id.inode == mapping.inode }
+
+  if share_of(mapping, tmpfs) is some(share) { return share.id }
+  if mapping.has(:may_share) or not tmpfs.has(mapping.device) { return none }
+  ObjectId { device: mapping.device, inode: mapping.inode, is_system_v: false }
+}

@@ -172,6 +172,15 @@ fn Sampler.add_segments(edit self, edit sample: Sample, family: [Stat], before: 
   claim sample.processes == (old sample).processes and sample.ignored == (old sample).ignored
 
   var listed = list_segments(@page_bytes)
+
+  // One that's been freed since a member was read is still in this sample, and may be larger than
+  // its mappings.
+  for id, object in sample.attached(before) {
+    if not listed.has(id) {
+      listed[id] = Segment { ..before[id], used: max(before[id].used, object.used) }
+    }
+  }
+
   attached = sample.attached(listed)
   pids = Set.of(family.map(member => member.id.pid))
   @segments.note(listed, pids, @ignored_pids(sample, family), attached)

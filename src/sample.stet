@@ -1,6 +1,8 @@
 // What a family of processes has been promised at one moment, and what that adds up to.
 import printf
-import ./accounting { Charge, ObjectId, charge_of, listed_segment, object_of, share_of }
+import ./accounting {
+  Charge, ObjectId, charge_of, listed_segment, object_behind, object_of, share_of,
+}
 import ./purpose { Purpose, purpose_of }
 import ./smaps { Device, Mapping }
 import ./sysvipc { Segment }
@@ -16,7 +18,7 @@ pub data Process {
   name: Text,
   regions: List<Region>,    // In order of address.
   fork_parent: Int?,        // Its parent's pid, if it's a fork that hasn't loaded a program.
-  objects: List<ObjectId>,  // The shared objects that it maps.
+  objects: List<ObjectId>,  // The shared objects that it maps, and tmpfs files that may not count.
 }
 
 // A process, apart from its memory.
@@ -24,13 +26,7 @@ pub data Member { id: ProcessId, name: Text, fork_parent: Int? = none }
 
 // The kernel charges for a whole object, however little of it is mapped. So `size` runs from the
 // object's start to the furthest byte that anyone maps.
-pub data SharedObject {
-  name: Text,
-  charge: Charge,
-  is_file: Bool,  // A file can be truncated, but other shared memory keeps its size.
-  size: Size = 0,
-  used: Int = 0,
-}
+pub data SharedObject { name: Text, charge: Charge, is_file: Bool, size: Size = 0, used: Int = 0 }
 
 pub type Sample {
   pub readonly processes: List<Process> = [],
@@ -126,7 +122,7 @@ pub fn Sample.add(
 
   // It's known to map just the shared objects that it does.
   claim if succeeds and @processes.last() is some(added) {
-    added.objects == mappings.filter_map(mapping => share_of(mapping, tmpfs)?.id)
+    added.objects == mappings.filter_map(mapping => object_behind(mapping, tmpfs))
   }
 
   // Each shared object that it maps is there, and is large enough.
@@ -155,7 +151,7 @@ pub fn Sample.add(
     }
   }
 
-  var regions = List<Region>(), objects = List<ObjectId>()
+  var regions = List<Region>()
   for at, mapping in mappings {
     invariant every counted: Charge {
       regions.sum(region => if region.charge == counted { region.mapping.size } else { 0 })
@@ -185,7 +181,6 @@ pub fn Sample.add(
       object.size = max(object.size, end)
       object.used += mapping.proportional + mapping.swapped
       if share.charge is :observed { object.charge = :observed }
-      objects.push(share.id)
     }
 
     if object_of(mapping, tmpfs) is none and charge_of(mapping, tmpfs) is some(charge) {
@@ -193,17 +188,18 @@ pub fn Sample.add(
     }
   }
 
+  objects = mappings.filter_map(mapping => object_behind(mapping, tmpfs))
   @processes.push(Process { id, name, regions, fork_parent, objects })
 }
 
 // smaps shows only the part of an object that's mapped, and the pages that its present users have
 // touched. The rest is still there, so each object keeps what the previous sample knew of it.
 pub fn Sample.carry_over(edit self, previous: Map<ObjectId, SharedObject>) {
-  claim @processes == old @processes and @objects.size == (old @objects).size
+  claim @processes == old @processes
 
   // Nothing that's still mapped counts as smaller than it did.
   claim every id, known in previous {
-    if any process in @processes { process.objects.has(id) } {
+    if is_mapped(id, @processes) {
       @objects.get(id) is some(object) and object.size >= known.size
     }
   }
@@ -211,23 +207,56 @@ pub fn Sample.carry_over(edit self, previous: Map<ObjectId, SharedObject>) {
   claim every id, before in old @objects {
     @objects.get(id) is some(object)
       and object.charge == before.charge
-      and object.size
-        == if previous.get(id) is some(known) and not before.is_file {
-          max(before.size, known.size)
-        } else {
-          before.size
-        }
+      and object.size == max(before.size, previous.get(id)?.size else 0)
   }
 
-  for id, edit object in @objects {
-    known = previous.get(id) else continue
-    if not object.is_file { object.size = max(object.size, known.size) }
-    object.used = max(object.used, known.used)
+  // Nothing else is added, or kept once it's unmapped.
+  claim every id, object in @objects {
+    (old @objects).has(id) or (is_mapped(id, @processes) and previous.get(id) == object)
+  }
+
+  mapped = mapped_objects(@processes)
+  for id, known in previous {
+    invariant every other, before in old @objects {
+      @objects.get(other) is some(object)
+        and object.charge == before.charge
+        and object.size
+          == if _rest.has(other) {
+            before.size
+          } else {
+            max(before.size, previous.get(other)?.size else 0)
+          }
+    }
+
+    if edit @objects.get(id) is some(object) {
+      object.size = max(object.size, known.size)
+      object.used = max(object.used, known.used)
+    } else if mapped.has(id) {
+      // A tmpfs file doesn't begin to count by a private mapping, but that's enough to keep it.
+      @objects[id] = known
+    }
   }
 }
 
+spec fn is_mapped(id: ObjectId, processes: [Process]) -> Bool {
+  any process in processes { process.objects.has(id) }
+}
+
+fn mapped_objects(processes: [Process]) -> Set<ObjectId> {
+  claim every id: ObjectId { result.has(id) == is_mapped(id, processes) }
+
+  var mapped = Set<ObjectId>()
+  for at, process in processes {
+    invariant every id: ObjectId { mapped.has(id) == is_mapped(id, processes[..at]) }
+
+    mapped.extend(process.objects)
+  }
+
+  mapped
+}
+
 spec fn is_mapped_only_by(id: ObjectId, names: [Text], processes: [Process]) -> Bool {
-  (any process in processes { process.objects.has(id) }) and every process in processes {
+  is_mapped(id, processes) and every process in processes {
     if process.objects.has(id) { is_ignored(process.name, names) }
   }
 }
