@@ -518,6 +518,15 @@ test "a segment keeps its size in a sample that finds it mapped, and then freed"
   expect sampler.read(members, command: 10).sample.totals().observed == 100 * mib
 }
 
+test "an earlier segment counts once the list names a member as its last user" {
+  add_process(10, 1, 1)
+  list_segment(segment_line(5, 100, 30, last_user: 30))
+  var sampler = Sampler.new([])
+  if each(false, true) { expect next_totals(edit sampler) == (1, 1) }
+  list_segment(segment_line(5, 100, 30, last_user: 10))
+  expect next_totals(edit sampler) == (101, 101)
+}
+
 test "a stranger's segment isn't taken for a freed one that had its id" {
   add_process(10, 1, 1)
   var sampler = Sampler.new([])

@@ -43,9 +43,9 @@ def exists(segment):
     return any(line.split()[1] == str(segment) for line in LISTING.read_text().splitlines())
 
 
-def expect(limit, steps, promised, launch, exit_code, processes=1):
+def expect(limit, steps, promised, launch, exit_code, processes=1, program="./reserve"):
     """The totals are in MiB. Each process may add 1 MiB for its own stack, heap and libraries."""
-    command = [os.environ["PROGRAM"], "--json", "--limit", limit, "./reserve", *steps.split()]
+    command = [os.environ["PROGRAM"], "--json", "--limit", limit, *f"{program} {steps}".split()]
     outcome = subprocess.run(command, capture_output=True, timeout=100)
     created.extend(int(word) for word in outcome.stderr.split() if word.isdigit())
     report = json.loads(outcome.stdout)
@@ -86,3 +86,26 @@ threading.Timer(0.5, create_as_stranger).start()
 expect("20M", "sleep 1000", 0, 0, exit_code=0)
 expect("20M", slowly(f"segment {earlier} attach 1 trim 99"), 100, 100, exit_code=1)
 expect("20M", slowly(f"segment {earlier} attach 1", "detach 1", "private 60"), 160, 220, exit_code=1)
+
+# However briefly it does that, the kernel's list names it as the last to have done so.
+brief = f"segment {earlier} attach 1 write 0 detach 1"
+for _ in range(10):
+    for start in ["", "sleep 100"]:
+        expect("64M", f"{start} {brief} sleep 100", 100, 100, exit_code=1)
+
+
+def attach_as_stranger():
+    subprocess.run(["./reserve", *brief.split()], check=True)
+
+
+# It isn't the family's if a stranger or a harness does, or a harness's child drops it by exec.
+product = "private 30 sleep 600"
+threading.Timer(0.3, attach_as_stranger).start()
+expect("64M", product, 30, 60, exit_code=0)
+shutil.copy("reserve", "rig")
+for steps in [
+    f"{brief} sleep 300 start 5 ./reserve {product} wait 1",
+    f"segment {earlier} attach 1 sleep 300 busy-fork 1 become ./reserve {product}",
+    f"sleep 100 create 100 attach 1 busy-fork 1 become ./reserve {product}",
+]:
+    expect("64M", steps, 30, 60, exit_code=0, program="--ignore rig ./rig")
