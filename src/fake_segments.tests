@@ -11,20 +11,26 @@ type Process {
   pid: Int,
   is_member: Bool,
   name: Text,
-  was_seen: Bool = false,  // As a member that isn't ignored.
+  was_listed: Bool = false,
   exited_at: Int? = none,  // How many samples had been read by then.
   attached: List<Int> = [],
 }
 
-// Sizes are in MiB. A segment's id is its position, and so is `creator`'s.
+fn Process.was_counted(self) -> Bool { @was_listed and @name != "rig" }
+
+fn Process.was_ignored(self) -> Bool { @was_listed and @name == "rig" }
+
+// Sizes are in MiB. A segment's id is its position, and processes are given by theirs.
 type Segment {
   key: Int,
   size: Int,
   creator: Int,
-  last_user: Int = 0,
+  last_user: Int? = none,
+  named_users: List<Int> = [],  // Those whose pid a list has come to give as the last user's.
   used: Int = 0,
   is_removed: Bool = false,
-  was_seen_attached: Bool = false,
+  is_harness: Bool = false,
+  is_ours: Bool = false,
 }
 
 pub type World {
@@ -60,11 +66,10 @@ fn World.is_free(self, pid: Int) -> Bool {
 }
 
 fn World.act(edit self, at: Int) {
-  pid = @processes[at].pid
   id = @segments.size - 1 - @rng.below(3)
   match @rng.below(8) {
     0 => {
-      while @processes[at].attached.pop() is some(left) { @segments[left].last_user = pid }
+      while @processes[at].attached.pop() is some(left) { @segments[left].last_user = at }
       @processes[at].exited_at = @samples
     }
     1 => {
@@ -73,11 +78,11 @@ fn World.act(edit self, at: Int) {
     }
     2 | 3 => if id >= 0 and @exists(id) {
       @processes[at].attached.push(id)
-      @segments[id].last_user = pid
+      @segments[id].last_user = at
       @segments[id].used = max(@segments[id].used, @rng.below(@segments[id].size + 1))
     }
     4 => if id >= 0 { @segments[id].is_removed = true }
-    else => if @processes[at].attached.pop() is some(left) { @segments[left].last_user = pid }
+    else => if @processes[at].attached.pop() is some(left) { @segments[left].last_user = at }
   }
 }
 
@@ -93,7 +98,7 @@ pub fn World.list_members(edit self) -> List<Stat> {
   var members = List<Stat>()
   for at, edit process in @processes {
     if not process.is_member or process.exited_at is not none { continue }
-    process.was_seen = process.name != "rig"
+    process.was_listed = true
     members.push(Stat {
       id: ProcessId { pid: process.pid, start_time: at },
       name: process.name,
@@ -113,7 +118,8 @@ pub fn World.show(edit self) -> Map<Text, List<u8>> {
     var smaps = ""
     for at, id in process.attached {
       edit segment = @segments[id]
-      if process.was_seen { segment.was_seen_attached = true }
+      if process.was_counted() { segment.is_ours = true }
+      if process.was_ignored() { segment.is_harness = true }
       start = (1 + at) * 100 * mib
       smaps.add("{start.hex(1)}-{(start + segment.size * mib).hex(1)} rw-s 0 00:01 {id} ")
       smaps.add("/SYSV{u32.wrap(segment.key).hex(8)} (deleted)\nVmFlags: rd wr sh ms\n")
@@ -125,8 +131,10 @@ pub fn World.show(edit self) -> Map<Text, List<u8>> {
   }
 
   var lines = List<Text>()
-  for id, segment in @segments {
+  for id in 0..@segments.size {
     if not @exists(id) { continue }
+    @judge(id)
+    segment = @segments[id]
     lines.push(
       segment_line(
         id,
@@ -134,7 +142,7 @@ pub fn World.show(edit self) -> Map<Text, List<u8>> {
         @processes[segment.creator].pid,
         key: segment.key,
         is_removed: segment.is_removed,
-        last_user: segment.last_user,
+        last_user: @pid_of(segment.last_user),
         attachments: @attachments(id),
         used: segment.used,
       )
@@ -145,13 +153,28 @@ pub fn World.show(edit self) -> Map<Text, List<u8>> {
   files
 }
 
+fn World.pid_of(self, process: Int?) -> Int { @processes[process else return 0].pid }
+
+// Takes in what a list shows of a segment.
+fn World.judge(edit self, id: Int) {
+  edit segment = @segments[id]
+  if segment.last_user is some(user) {
+    earlier = segment.named_users.last().map(at => @processes[at].pid)
+    if earlier != @processes[user].pid { segment.named_users.push(user) }
+  }
+
+  if @processes[segment.creator].was_counted() { segment.is_ours = true }
+  if @processes[segment.creator].was_ignored() { segment.is_harness = true }
+  if not segment.is_harness and segment.named_users.any(at => @processes[at].was_counted()) {
+    segment.is_ours = true
+  }
+}
+
 // The id, size and use of each segment that the latest sample has to count.
 pub fn World.owed(self) -> List<(Int, Int, Int)> {
   var owed = List<(Int, Int, Int)>()
   for id, segment in @segments {
-    if @exists(id) and (segment.was_seen_attached or @processes[segment.creator].was_seen) {
-      owed.push((id, segment.size * mib, segment.used * mib))
-    }
+    if @exists(id) and segment.is_ours { owed.push((id, segment.size * mib, segment.used * mib)) }
   }
 
   owed
