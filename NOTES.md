@@ -1,7 +1,7 @@
 # Notes
 
 ## Open questions about the spec
-None.
+1. Has a sample "seen an ignored process attach" a segment if the kernel's list only names that process as its last user? I took it that it hasn't: it takes a mapping, as elsewhere. So if the harness attaches an earlier segment briefly, and the product later does too, it counts.
 
 ## Rules that must always hold
 They hold of what the samples see, so a briefer promise or process can be missed. Rules 1, 2, 4, 6, 7, 8 and 10 count nothing that rule 14 leaves out. The sections in quotes are README.md's.
@@ -15,11 +15,11 @@ They hold of what the samples see, so a briefer promise or process can be missed
 7. Memory that a child only borrows is counted once, for its owner, even as the child starts or loads its own program. The tool's own memory is never counted. The exceptions are some slow borrowers, and `CLONE_VM` children ("Children that borrow memory").
 8. A forked child counts, whether or not it ever loads another program, and so does a parent that's busy starting children. The exception is a brief, busy fork that looks just like its parent ("Children that borrow memory").
 9. A run that SIGTERM or SIGHUP cut short is never told that it fits. The exception is a SIGTERM that arrives together with SIGINT ("Running it").
-10. A segment of the family's counts exactly once for as long as it exists, and no other segment counts. The exceptions are unlisted segments, lookalikes in other IPC namespaces, huge pages, and a creator's pid that's reused at once ("System V segments").
+10. A segment of the family's counts exactly once for as long as it exists, and no other segment counts. The exceptions are unlisted segments, lookalikes in other IPC namespaces, huge pages, and a creator's or last user's pid that's reused at once ("System V segments").
 11. A plan is never said to fit unless every sample fits under it, no sample shows a change to be unsafe, and the run is complete. The exceptions are those of rules 5 and 9.
 12. A plan never changes the real totals, the real verdict or the exit code.
 13. A process's name is no older than the memory that it's listed with.
-14. An ignored process adds nothing to any total, and no change applies to it. Nothing else is left out: not what it starts, nor a shared object or a segment that a counted process has too. The exceptions are segments that appear as their creator changes its name ("Leaving the harness out").
+14. An ignored process adds nothing to any total, and no change applies to it. Nothing else is left out: not what it starts, nor a shared object or a segment that a counted process has too. The exceptions are segments that are created or briefly attached as a process changes its name, and the harness's segments that the product attaches only between samples ("Leaving the harness out").
 15. A report always says which names it ignored.
 16. Without `--ignore`, nothing is ignored, and both reports are as if there were no such option.
 17. A shared object never counts as smaller than before while every sample finds it mapped.

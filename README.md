@@ -72,6 +72,7 @@ Both reports give each name, with the most processes that it applied to in one s
 
 - Memory that the harness shares with the product is the product's. While a counted process maps an object, that counts with all the size and use that either shows. A segment counts from when a sample finds a counted process attached to it, whoever created it.
 - Otherwise a segment goes by its creator's name in the sample that first lists it, or the one before if the creator has gone. It also counts if the creator does in the next sample. So one that the product makes just before it takes an ignored name is missed, and one that the harness makes just before it becomes the product is counted. So is one that the harness makes during the very sample in which it takes its name.
+- A segment's last user goes by its name in the same way. But it's no sign once a sample has found the segment created or mapped by an ignored process, since a harness's child detaches what it inherits as it loads the product. So the product's use of that one is missed unless a sample finds it attached.
 
 ## Trying a plan
 Name some changes, and one run tells whether they would be enough. Both options may be repeated.
@@ -115,13 +116,14 @@ A plan's verdict is `unsafe` if any sample finds a reservation that it cuts with
 - A borrower that counts in full ("Children that borrow memory") passes for a fork.
 
 ## System V segments
-A segment is the family's once a sample has seen a member attach it, or if it was created during the run by a process that a sample has seen as a member. No other segment counts, and a member that's ignored doesn't make one the family's. From then until the kernel frees it, it counts once, in full, in the observed total, attached or not, and adds nothing to a fork. Its use is what the kernel says is resident or swapped, whoever touched it. A segment alone neither keeps a run going nor makes it long enough, and the tool never removes one.
-- A segment that no sample saw attached, made by a helper too brief to be seen, such as `ipcmk`, is missed.
+A segment is the family's once a sample has seen a member attach it, or if it was created during the run by a process that a sample has seen as a member. It's also the family's once the kernel's list comes to name such a process as the last to attach or detach it, however briefly it did. No other segment counts, and a member that's ignored doesn't make one the family's. From then until the kernel frees it, it counts once, in full, in the observed total, attached or not, and adds nothing to a fork. Its use is what the kernel says is resident or swapped, whoever touched it. A segment alone neither keeps a run going nor makes it long enough, and the tool never removes one.
+- A segment that no sample saw attached, made or used only by a helper too brief to be seen, such as `ipcmk`, is missed.
+- The list names just one last user. So a member's brief use is missed if a stranger attaches or detaches the segment before the next sample, or if the list had that pid already.
 - One that /proc/sysvipc/shm doesn't list for the tool, as in another IPC namespace, counts only while it's mapped.
 - A mapping doesn't show its namespace, so two segments with the same id in different namespaces can count as one. A listed segment of the family's hides another with its key, unless that's larger (a removed one has no key to compare). And a stranger's is taken for the one that a member has attached if it has that id and key, and either a member was the last to attach or detach it, or it's attached and has the mapping's size.
 - One that's made with `SHM_NORESERVE` is observed too, though only strict accounting would charge for all of it.
 - The kernel doesn't charge for a segment in huge pages (`SHM_HUGETLB`), but only a mapping shows that. So it counts only until a sample has seen it attached.
-- The kernel names a creator by its pid alone. So a stranger's new segment counts if a member had the same pid in the sample that first listed it, the one before or the one after.
+- The kernel names a creator or a last user by its pid alone. So a stranger's segment counts if a member had the same pid in the sample that first listed that pid, the one before or the one after.
 
 ## Children that borrow memory
 A child of `posix_spawn` or `vfork` adds nothing while it borrows its parent's memory, and counts for its own from when it loads its program. So does the command itself, which starts on the tool's memory. A child of `fork` counts in full.
@@ -162,10 +164,11 @@ Only tested: reading a process again if it changed meanwhile, that its name is n
 - A segment that's counted from the kernel's list is observed, with the listed size and use. It takes the place of the mappings that match it, changes no process, and hides nothing but a segment with its id that's no larger.
 - A segment that's the family's stays so for as long as it's listed.
 - A new one is the family's if its creator counts in that sample or the next, or counted in the one before and isn't ignored now. A creator is known by its pid.
-- Any other, such as one that was there before the command started, becomes the family's only if a member has mapped its id.
+- So is any whose last user the list comes to give as such a process, unless the segment has been marked as the harness's.
+- Any other becomes the family's only if a member has mapped its id.
 - A run that finishes is read once more, after its last member has gone.
 
-Only tested: matching a mapping to the list, that an attached segment becomes the family's, and that a sample counts just the family's. Other IPC namespaces, swapped pages and huge pages are tested only on a fake /proc.
+Only tested: matching a mapping to the list, that an attached segment becomes the family's, marking one as the harness's, and that a sample counts just the family's. Other IPC namespaces, swapped pages and huge pages are tested only on a fake /proc.
 
 **The worst moment**
 - Recording a sample leaves each peak at the higher of its old value and that sample's total, with the time of the first sample that reached it.

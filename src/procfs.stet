@@ -6,7 +6,7 @@ import ./accounting { ObjectId }
 import ./borrowing { Code, Progress, advance, is_between }
 import ./family { Stat, parse_stat }
 import ./mounts { Mount, Mounts, parse_mounts }
-import ./sample { Member, ProcessId, Sample, SharedObject, TooLarge, is_ignored }
+import ./sample { Member, ProcessId, Sample, SharedObject, TooLarge, is_ignored, segments_among }
 import ./segments { Segments }
 import ./smaps { Malformed, Mapping }
 import ./sysvipc { Segment }
@@ -160,10 +160,10 @@ pub fn Sampler.read(edit self, family: [Stat], command: Int) -> Reading {
 
   // Ignored processes are read like any other, since their children may be borrowing from them.
   // Their objects are remembered too, in case they hand one over.
-  ignored_objects = reading.sample.ignore(@ignored_names)
+  reading.sample.ignore(@ignored_names)
   @add_segments(edit reading.sample, family, segments_before)
   @objects = reading.sample.objects
-  for id, object in ignored_objects { @objects[id] = object }
+  for id, object in reading.sample.ignored_objects { @objects[id] = object }
   reading
 }
 
@@ -175,15 +175,16 @@ fn Sampler.add_segments(edit self, edit sample: Sample, family: [Stat], before: 
 
   // One that's been freed since a member was read is still in this sample, and may be larger than
   // its mappings.
-  for id, object in sample.attached(before) {
+  for id, object in segments_among(sample.objects, before) {
     if not listed.has(id) {
       listed[id] = Segment { ..before[id], used: max(before[id].used, object.used) }
     }
   }
 
-  attached = sample.attached(listed)
+  attached = segments_among(sample.objects, listed)
+  held_by_ignored = segments_among(sample.ignored_objects, listed)
   pids = Set.of(family.map(member => member.id.pid))
-  @segments.note(listed, pids, @ignored_pids(sample, family), attached)
+  @segments.note(listed, pids, @ignored_pids(sample, family), attached, held_by_ignored)
 
   // One that's just been made waits for the next sample, since its creator may have freed memory
   // for it that's still in this one.

@@ -32,6 +32,7 @@ pub type Sample {
   pub readonly processes: List<Process> = [],
   pub readonly objects: Map<ObjectId, SharedObject> = Map(),
   pub readonly ignored: List<Member> = [],  // These aren't among `processes`.
+  pub readonly ignored_objects: Map<ObjectId, SharedObject> = Map(),  // Those that only they map.
 }
 
 // In bytes. Each of these includes the one before it.
@@ -286,9 +287,9 @@ fn objects_only_of(names: [Text], processes: [Process]) -> Set<ObjectId> {
   theirs.difference(others)
 }
 
-// Leaves out the processes with these names, and the shared objects that only they map, which it
-// returns. Any other object keeps the size and use that they showed, since it's all one memory.
-pub fn Sample.ignore(edit self, names: [Text]) -> Map<ObjectId, SharedObject> {
+// Leaves out the processes with these names, and the shared objects that only they map. Any other
+// object keeps the size and use that they showed, since it's all one memory.
+pub fn Sample.ignore(edit self, names: [Text]) {
   // Just the processes with those names are moved, and the others are as they were.
   claim @processes == (old @processes).filter(process => not is_ignored(process.name, names))
   claim @ignored
@@ -307,7 +308,7 @@ pub fn Sample.ignore(edit self, names: [Text]) -> Map<ObjectId, SharedObject> {
     }
   }
 
-  claim if names.is_empty() { identical(self, old self) and result.is_empty() }
+  claim if names.is_empty() { identical(self, old self) }
 
   theirs = objects_only_of(names, @processes)
   for process in @processes {
@@ -315,12 +316,11 @@ pub fn Sample.ignore(edit self, names: [Text]) -> Map<ObjectId, SharedObject> {
   }
 
   @processes.retain(process => not is_ignored(process.name, names))
-  if theirs.is_empty() { return Map() }
+  if theirs.is_empty() { return }
 
-  var left_out = copy @objects
-  left_out.retain((id, _) => theirs.has(id))
+  @ignored_objects = copy @objects
+  @ignored_objects.retain((id, _) => theirs.has(id))
   @objects.retain((id, _) => not theirs.has(id))
-  left_out
 }
 
 // For an ignored process whose memory couldn't be read.
@@ -328,10 +328,13 @@ pub fn Sample.add_ignored(edit self, take member: Member) { @ignored.push(member
 
 pub fn Sample.ignores(self, id: ProcessId) -> Bool { @ignored.any(member => member.id == id) }
 
-// What the members' mappings show of each of the `listed` segments that they have attached.
-pub fn Sample.attached(self, listed: Map<u64, Segment>) -> Map<u64, SharedObject> {
+// What mappings show of each of the `listed` segments that's among `objects`.
+pub fn segments_among(
+  objects: Map<ObjectId, SharedObject>,
+  listed: Map<u64, Segment>,
+) -> Map<u64, SharedObject> {
   var attached = Map<u64, SharedObject>()
-  for id, object in @objects {
+  for id, object in objects {
     if is_listed(id, object, listed) { attached[id.inode] = object }
   }
 
@@ -375,7 +378,7 @@ pub fn Sample.add_segments(edit self, segments: Map<u64, Segment>) {
         and (object.size <= segment.size or id.device is none))
   }
 
-  attached = @attached(segments)
+  attached = segments_among(@objects, segments)
   @objects.retain((id, object) => not is_listed(id, object, segments))
   for id, segment in segments {
     @objects[listed_segment(id)] = SharedObject {

@@ -41,7 +41,8 @@ test "an ignored process adds no memory, no shared object and no fork" {
     ("rig2", [private(0, 1)]),
   ])
 
-  expect sample.ignore(["ri", "rig"]).values().map(object => object.size) == [40 * mib]
+  sample.ignore(["ri", "rig"])
+  expect sample.ignored_objects.values().map(object => object.size) == [40 * mib]
   expect sample.totals() == in_mib(31, 31, 61)
   expect sample.processes.map(process => process.name) == ["ctl", "rig2"]
   expect sample.ignored.map(member => member.name) == ["rig"]
@@ -53,13 +54,14 @@ test "an object that a counted process maps too keeps all of its size and use" {
     ("ctl", [shared_memory(7, 10, used: 5)]),
   ])
 
-  expect sample.ignore(["rig"]).is_empty()
+  sample.ignore(["rig"])
+  expect sample.ignored_objects.is_empty()
   expect sample.objects.values().map(object => (object.size / mib, object.used / mib)) == [(40, 30)]
 }
 
 test "an ignored name may be spelled as either report has it" {
   var sample = named_sample([("a\nb", [private(0, 1)])])
-  _ = sample.ignore([each("a\nb", "a\u{fffd}b")])
+  sample.ignore([each("a\nb", "a\u{fffd}b")])
   expect sample.processes.is_empty()
 }
 
@@ -160,7 +162,7 @@ test "ignoring matches a model in which a harness only holds what it shares" (
   named = harness.map(requests => (copy "rig", requests.map(request => request.mapping())))
     + product.map(requests => (copy "ctl", requests.map(request => request.mapping())))
   var sample = named_sample(if each(false, true) { named.reversed() } else { named })
-  _ = sample.ignore(["rig"])
+  sample.ignore(["rig"])
 
   model = (product + [held]).map(requests => requests.map(request => request.mapping()))
   expect sample.totals() == sample_of(model).totals() and sample.ignored.size == harness.size

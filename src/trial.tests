@@ -99,13 +99,13 @@ test "an orphan's own name is blamed only if its parent was never seen" {
 test "a fork is still its parent's doing if either of them is ignored" {
   (parent, child, forkers): (Text, Text, List<Text>) = each(("a", "rig", ["a"]), ("rig", "a", []))
   var sample = family([(10, parent, none), (11, child, 10)])
-  _ = sample.ignore(["rig"])
+  sample.ignore(["rig"])
   expect forkers_in([sample]) == forkers
 }
 
 test "no change applies to an ignored process" {
   var sample = named_sample([("rig", [private(0, 8, used: 8)]), ("ctl", [private(0, 8)])])
-  _ = sample.ignore(["rig"])
+  sample.ignore(["rig"])
   trial = trial_of(plan_of(["8M=1M"]), [sample])
   expect trial.shrinks == [Finding { most_applied: 1 }] and trial.launch.bytes == 2 * mib
 }
