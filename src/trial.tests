@@ -90,6 +90,14 @@ test "a fork in any sample is its parent's doing, whatever it calls itself" {
   expect forkers_in([quiet, forked, quiet]) == ["b"]
 }
 
+test "a fork is put down to the name that its parent has just given up, but not to a later one" {
+  quiet = family([(10, "a", none)])
+  forked = family([(10, "a", none), (11, "a", 10)])
+  renamed = family([(10, "b", none), (11, "a", 10)])
+  expect forkers_in([quiet, renamed]) == ["a", "b"]
+  expect forkers_in([quiet, forked, renamed]) == ["a"]
+}
+
 test "an orphan's own name is blamed only if its parent was never seen" {
   orphan = family([(11, "b", 1)])
   expect forkers_in([orphan]) == ["b"]

@@ -233,6 +233,10 @@ int main(int count, char **arguments) {
     }
     STEP("wait") while (wait(NULL) > 0) {}
     STEP("become") check(execv(arguments[at + 1], arguments + at + 1) == 0);
+    STEP("watchdog") if (fork() == 0) { idle((void *)n); _exit(0); }
+    STEP("fork-and-exit") if (fork() != 0) _exit(0);
+    STEP("fork-and-wait") if (fork() != 0) _exit(wait(NULL) < 0);
+    STEP("adopt") check(prctl(PR_SET_CHILD_SUBREAPER, n) == 0);
     STEP("sleepers") for (long i = 0; i < n; i++) fork_sleeper();
     STEP("load-code") dl_iterate_phdr(load_code, NULL);
     STEP("spin") spin(n);

@@ -1,0 +1,52 @@
+#!/usr/bin/env python3
+"""Follows the forks of real processes, whose parents move on or exit."""
+import json
+import os
+import shutil
+import subprocess
+import sys
+from pathlib import Path
+
+if not shutil.which("cc"):
+    Path(os.environ["SKIP_FILE"]).write_text("there's no C compiler")
+    sys.exit(0)
+
+subprocess.run(["cc", "-pthread", "-o", "ctl", Path(__file__).with_name("reserve.c")], check=True)
+for name in ["rig", "boot"]:
+    shutil.copy("ctl", name)
+
+# Without address randomization, all three programs have their memory in the same places.
+layouts = [[]]
+if shutil.which("setarch") and subprocess.run(["setarch", "-R", "true"]).returncode == 0:
+    layouts.append(["setarch", "-R"])
+
+
+def measure(layout, options, command):
+    arguments = [*layout, os.environ["PROGRAM"], "--json", *options.split(), *command.split()]
+    return json.loads(subprocess.run(arguments, capture_output=True, timeout=100).stdout)
+
+
+def start(command):
+    return f"start {len(command.split())} {command}"
+
+
+def expect_forkers(layout, command, forkers):
+    names = ["boot", "ctl", "rig", "worker"]
+    plan = measure(layout, "--limit 128M " + " ".join(f"--no-fork {name}" for name in names), command)["plan"]
+    assert [change["process"] for change in plan["changes"] if change["unsafe"]] in forkers, (layout, command, plan)
+    assert plan["verdict"] == "unsafe", plan
+
+
+launcher = "./boot private 30 sleep 300 watchdog 600"
+daemon = "./ctl private 30 sleep 300 fork-and-exit 1 sleep 300"
+for layout in layouts:
+    expect_forkers(layout, f"{launcher} become ./ctl sleep 700", [["boot"]])
+    expect_forkers(layout, f"{launcher} sleep 300 name ctl sleep 400", [["boot"]])
+    expect_forkers(layout, f"./rig adopt 1 {start(daemon)} wait 1", [["ctl"]])
+    expect_forkers(layout, "./ctl private 30 sleep 300 fork-and-wait 1 name worker sleep 300", [["ctl"]])
+
+    # No sample can tell whether this fork came before the new name or after it.
+    expect_forkers(layout, f"{launcher} name ctl sleep 700", [["boot", "ctl"], ["boot"]])
+
+assert measure([], "--limit 128M --no-fork ctl", f"{launcher} become ./ctl sleep 700")["plan"]["verdict"] == "fits"
+assert measure([], "--limit 128M --no-fork rig", f"./rig adopt 1 {start(daemon)} wait 1")["plan"]["verdict"] == "fits"
