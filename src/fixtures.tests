@@ -82,7 +82,7 @@ pub fn run_with_plan(plan: Plan) -> Run {
   run
 }
 
-// The contents of /proc/PID/stat.
+// The contents of /proc/PID/stat. `stack` is how far below the top of its region the stack began.
 pub fn stat_file(
   pid: Int,
   parent: Int,
@@ -91,9 +91,11 @@ pub fn stat_file(
   state: Str = "S",
   ticks: Int = 0,
   name: Str = "lift",
+  stack: Int = 16,
 ) -> List<u8> {
   numbers = "{parent} 1 1 0 -1 {flags} 0 0 0 0 {ticks} 0 0 0 20 0 1 0 5 {size} 1"
-  copy "{pid} ({name}) {state} {numbers}\n".bytes
+  addresses = if size == 0 { "0 0 0" } else { "{0x70000000} {0x71000000} {0x7f001000 - stack}" }
+  copy "{pid} ({name}) {state} {numbers} 18446744073709551615 {addresses}\n".bytes
 }
 
 // The contents of /proc/PID/smaps, for a process with one untouched buffer of `size` MiB, and a

@@ -1,6 +1,11 @@
+import system { FakeDisk }
+import ./fake_forks { Life, Tree }
 import ./fixtures { mib, named_sample, plan_of, private, sample_of, shared_memory }
+import ./procfs { Sampler }
 import ./sample { ProcessId }
 import ./smaps { Mapping }
+
+with Fs, Disk, FileInfo, FileControl = FakeDisk.new()
 
 // The samples are 1 s apart, from 0 s.
 fn trial_of(plan: Plan, samples: [Sample]) -> Trial {
@@ -109,6 +114,38 @@ test "a fork is still its parent's doing if either of them is ignored" {
   var sample = family([(10, parent, none), (11, child, 10)])
   sample.ignore(["rig"])
   expect forkers_in([sample]) == forkers
+}
+
+// The name under which a sample found a fork's parent running the program that it's a copy of.
+fn parent_name(child: Life, lives: [Life]) -> Text? {
+  lives.first_where(life => life.pid == child.parent and life.program == child.program)?.name
+}
+
+test "each fork is put down once, whatever anyone does before or afterwards" (seed: u64) {
+  var tree = Tree.new(seed, each(false, true)), sampler = Sampler.new([], ignored_names: ["rig"])
+  var trial = Trial.new(plan_of([], fake_forks.names), 4096)
+  var history: List<List<Life>> = [[], []], found = Set<Int>(), forkers = Set<Text>()
+  for _ in 0..8 {
+    tree.run_a_little()
+    Fs.files = tree.show()
+    (sample, lives) = tree.read(edit sampler)
+    trial.record(sample, 0s)
+
+    for child in lives {
+      if not child.is_fork or found.has(child.pid) { continue }
+      found.add(child.pid)
+      forkers.add(parent_name(child, lives) else child.name)
+      if parent_name(child, lives) is none { continue }
+      if parent_name(child, history[history.size - 1]) is some(name) { forkers.add(name) }
+
+      // The sample before may have missed the fork, and yet found its parent renamed.
+      if parent_name(child, history[history.size - 2]) == child.name { forkers.add(child.name) }
+    }
+
+    history.push(lives)
+    expect trial.no_forks.map(finding => finding.is_unsafe)
+      == fake_forks.names.map(name => forkers.has(name))
+  }
 }
 
 test "no change applies to an ignored process" {
