@@ -2,6 +2,7 @@
 
 ## Open questions about the spec
 1. Has a sample "seen an ignored process attach" a segment if the kernel's list only names that process as its last user? I took it that it hasn't: it takes a mapping, as elsewhere. So if the harness attaches an earlier segment briefly, and the product later does too, it counts.
+2. May a fork go to a name that its parent had two samples earlier? It does, if the child has that name. The ticket gives only that sample's name and the one before's. But a sample that's too early to list the child can still read the parent's new name, so a launcher that forks and at once renames itself would now and then pass `--no-fork`, against the ticket's case 4.
 
 ## Rules that must always hold
 They hold of what the samples see, so a briefer promise or process can be missed. Rules 1, 2, 4, 6, 7, 8 and 10 count nothing that rule 14 leaves out. The sections in quotes are README.md's.
@@ -23,6 +24,7 @@ They hold of what the samples see, so a briefer promise or process can be missed
 15. A report always says which names it ignored.
 16. Without `--ignore`, nothing is ignored, and both reports are as if there were no such option.
 17. A shared object never counts as smaller than before while every sample finds it mapped.
+18. Once a sample has found a fork, nothing that its parent does changes whose fork it is.
 
 ## Other rules
 - Anonymous shared memory is observed. Linux charges for it, though it leaves the accounting flag off its mappings.

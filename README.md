@@ -25,7 +25,7 @@ Don't clean up with `kill -INT 0`. A script's own SIGINT passes for Ctrl-C, so a
 
 The limit is this family's share. To find it, take the target's `CommitLimit` from /proc/meminfo, and subtract the rest of the system's `Committed_AS` and the kernel's reserves (`vm.admin_reserve_kbytes` and `vm.user_reserve_kbytes`). Also subtract the files in memory that the tool can't see, such as logs on a tmpfs, at the largest that they get.
 
-The tool itself reserves about 427 MiB, nearly all of it with `MAP_NORESERVE`, and up to 200 MiB more for 2,000 processes or 60,000 regions, or a little over that with a plan. None of that is in the totals, but strict accounting would charge for it. So run the tool with overcommit still on.
+The tool itself reserves about 427 MiB, nearly all of it with `MAP_NORESERVE`, and up to 200 MiB more for 2,000 processes or 60,000 regions, or a little over that with a plan. With `--no-fork`, it also remembers each fork that it finds. None of that is in the totals, but strict accounting would charge for it. So run the tool with overcommit still on.
 
 ## Reading the report
 Each of three totals has its own peak:
@@ -107,12 +107,16 @@ The real report, verdict and exit code stay as they were, and a section is added
 
 Every sample is totaled again, so the peaks have moved to the workers' moment. The lists are from the planned strict peak if that's above the limit, and otherwise from the planned launch peak. Add `--shrink worker:8M=512K`, and the plan FITS, with 20.6 MiB strict and 40.9 MiB for a launch. The exit code is still 1, so a script should read `plan.verdict` in the JSON. Beside it are `strict_peak`, `launch_peak`, `changes` and `cut_next`.
 
-A plan's verdict is `unsafe` if any sample finds a reservation that it cuts with more in use than its new size, or finds that a `--no-fork` process has a forked child which hasn't loaded a program. Otherwise it follows the table of verdicts, from the planned peaks. Each change is listed with the most reservations or processes that it applied to in one sample. One that matched nothing (`applied_to` is 0) spoils nothing.
+A plan's verdict is `unsafe` if any sample finds a reservation that it cuts with more in use than its new size, or finds a forked child that hasn't loaded a program, and puts that fork down to a `--no-fork` name. Otherwise it follows the table of verdicts, from the planned peaks. Each change is listed with the most reservations or processes that it applied to in one sample. One that matched nothing (`applied_to` is 0) spoils nothing.
+
+A fork is put down once, when a sample first finds it. If its parent still runs the program that the child is a copy of, it goes to the names under which that sample and the one before found the parent running it. Otherwise it goes to the child's own name.
 
 - A brief fork or use can be missed. A fork that calls `exec` at once usually is, so check `--no-fork` against the code.
 - Buffers that the kernel has merged match only by their joint size, and one that has been split only by its parts' sizes. For as long as a buffer doesn't match, it counts in full and its use isn't checked.
 - Use is what's resident or swapped, wherever it is in the reservation. Shared memory can be used without that showing ("What it can't see").
-- If a forked child's parent exits before a sample finds them together, as a daemon's does, the fork is put down to the child's own name.
+- A parent that renames itself just before or after it forks is blamed under both names. If the child still has the name that the parent had two samples earlier, that's blamed too, since a sample lists the family before it reads their names.
+- If the parent exits or loads a program at once, and the child renames itself at once, the fork goes to the child's new name alone.
+- A program is known by its file, and by where its code and stack begin. So a process that adopts an orphan passes for its parent if both are copies of one run of a program. Without address randomization, two runs of one file can pass for one.
 - A borrower that counts in full ("Children that borrow memory") passes for a fork.
 
 ## System V segments
@@ -148,7 +152,7 @@ The two are told apart by how much of the program's code is resident, since a fo
 ## What's proved and what's tested
 The listed rules are proved. They start from what was read from /proc, and end at the exit code and the values that the reports are given. They cover sums that don't overflow. An overflow is checked for at run time, and ends the tool without a verdict.
 
-Throughout, these jobs are only tested: parsing /proc, parsing the options and passing them on, comparing names, measuring time, measuring how much of a reservation is in use, and printing both reports. Each part below names its own as well. REVIEWS.md has cases in which the use of shared memory is measured wrongly, and a fork is put down to the wrong process.
+Throughout, these jobs are only tested: parsing /proc, parsing the options and passing them on, comparing names, measuring time, measuring how much of a reservation is in use, and printing both reports. Each part below names its own as well. REVIEWS.md has cases in which the use of shared memory is measured wrongly.
 
 **The totals**
 - A region with the accounting flag is classed as observed, and a private one without it never is.
@@ -192,11 +196,12 @@ Only tested: the other exit codes, the schedule, which signals are caught, and t
 - A sample under a plan has the same regions and shared objects, and none is larger. That each gets the size that was worked out for it is only tested, and the planned totals depend on that.
 - A `--no-fork` process's fork copies nothing, and any other's copies the same regions as before.
 - The plan is tried on every sample that has any memory in it. Recording one leaves each planned peak at the higher of its old value and that sample's planned total, with the time of the first sample that reached it.
-- A plan is `unsafe` for good once a sample measures more use in a cut reservation than its new size, or has a `--no-fork` process together with a child that was recognized as its fork.
+- A plan is `unsafe` for good once a sample measures more use in a cut reservation than its new size.
+- Each child that's recognized as a fork is put down once, to just the names that "Trying a plan" gives. A `--no-fork` is unsafe exactly if a fork has gone to its name.
 - A plan `fits` exactly if it isn't unsafe, both planned peaks are within the limit, and the run is complete.
 - The real peaks are those of the real samples, and the real verdict is the same with any plan or none.
 
-Only tested: how sizes print, finding the page size, recognizing a fork and whose it is, forks whose parent has exited, that a plan isn't called unsafe wrongly, which change is the unsafe one, each change's numbers, and what to cut next.
+Only tested: how sizes print, finding the page size, recognizing a fork, its parent and the program that each runs, that a `--shrink` isn't called unsafe wrongly, which `--shrink` is the unsafe one, each change's numbers, and what to cut next.
 
 **Ignored processes**
 - No process that a sample counts has an ignored name, and each that it ignores has one. The run lists just those names, in order, and the JSON is given that list.
@@ -219,4 +224,4 @@ Only tested: listing the processes, knowing which is the tool, which is the comm
 
 Only tested: that the kernel behaves so, finding that thread, comparing peak sizes, children whose parent has exited, and putting these signs together. The exceptions are under "Children that borrow memory".
 
-The tests compare the totals with a model that counts pages, with a fake kernel that starts children between any two reads, with random histories of segments, with a model that rebuilds programs as a plan says, and with real processes of known sizes. `test/twins.py` compares the strict total with what the kernel charges the same program without `MAP_NORESERVE`. The sampling loop also runs on a simulated clock. The scripts need Python and a C compiler. `test/lookalikes.py` holds a static, locked program to the bounds for a busy fork, and is skipped without a static C library or the right to lock 150 MiB. `slow/launches.sh out/promised` repeats the real launches many times.
+The tests compare the totals with a model that counts pages, with a fake kernel that starts children between any two reads, with random histories of segments and of forks, with a model that rebuilds programs as a plan says, and with real processes of known sizes. `test/twins.py` compares the strict total with what the kernel charges the same program without `MAP_NORESERVE`. The sampling loop also runs on a simulated clock. The scripts need Python and a C compiler. `test/lookalikes.py` holds a static, locked program to the bounds for a busy fork, and is skipped without a static C library or the right to lock 150 MiB. `slow/launches.sh out/promised` repeats the real launches many times.

@@ -1,4 +1,5 @@
 // Works out which processes belong to the family, from their /proc/PID/stat files.
+import ./program { Layout }
 import ./sample { ProcessId }
 
 const forked_without_exec = 0x40  // The kernel's PF_FORKNOEXEC.
@@ -16,6 +17,7 @@ pub data Stat {
   ticks: Int = 0,  // The processor time that it has used, in hundredths of a second.
   size: Int = 0,   // The bytes that it has mapped, or 0 once its first thread has exited.
   has_called_exec: Bool = true,
+  layout: Layout? = none,  // None in the middle of exec, and once its first thread has exited.
 }
 
 // Parses a line such as "42 (lift) S 1 ...". The name may hold anything, even ") ".
@@ -31,7 +33,13 @@ pub fn parse_stat(line: [u8]) -> Stat? {
     ticks: try (try field(fields, 14)).checked_add(try field(fields, 15)),
     size: try field(fields, 23),
     has_called_exec: ((try field(fields, 9)) & forked_without_exec) == 0,
+    layout: layout_of(fields),
   }
+}
+
+fn layout_of(fields: [[u8]]) -> Layout? {
+  (code, stack) = (try u64.of(try field(fields, 26)), try u64.of(try field(fields, 28)))
+  if code == 0 or stack == 0 { none } else { Layout { code, stack } }
 }
 
 table state_of(letter: u8) -> State {

@@ -22,6 +22,16 @@ test "reads the state, and adds up the user and system time" {
   expect found?.state == state and found?.ticks == 23
 }
 
+test "reads where the code and the stack start, if the process has them" {
+  (addresses, layout) = each(
+    ("4096 8192 65536", some(Layout { code: 4096, stack: 65536 })),
+    ("0 0 0", none),
+    ("0 0 65536", none),
+  )
+  numbers = "S 1 1 1 0 -1 0 98 41 0 0 0 0 0 0 20 0 1 0 9493 4096 400 18446744073709551615"
+  expect parse_stat("7 (a) {numbers} {addresses} 0 0\n")?.layout == layout
+}
+
 test "a line that's cut short is refused" {
   expect parse_stat(each("", "1 (a", "1 (a) S 0")) is none
 }

@@ -6,6 +6,7 @@ import ./accounting { ObjectId }
 import ./borrowing { Code, Progress, advance, is_between }
 import ./family { Stat, parse_stat }
 import ./mounts { Mount, Mounts, parse_mounts }
+import ./program { Layout, Program }
 import ./sample { Member, ProcessId, Sample, SharedObject, TooLarge, is_ignored, segments_among }
 import ./segments { Segments }
 import ./smaps { Malformed, Mapping }
@@ -239,7 +240,8 @@ fn Sampler.add(edit self, edit reading: Reading, member: Stat, edit codes: Map<I
       @look_up_mounts(member.id.pid, mappings)
       @segments.note_huge(mappings)
       fork_parent = if is_fork(latest, mappings) { some(member.parent) } else { none }
-      reading.sample.add(member.id, latest.name, mappings, @mounts.tmpfs, fork_parent)
+      program = program_of(latest, mappings)
+      reading.sample.add(member.id, latest.name, mappings, @mounts.tmpfs, fork_parent, program)
     }
 
     counts
@@ -263,6 +265,20 @@ fn Sampler.add(edit self, edit reading: Reading, member: Stat, edit codes: Map<I
 // says so, but that's a bare stack, with no file mapped. A zombie has nothing at all.
 fn is_fork(latest: Stat, mappings: [Mapping]) -> Bool {
   not latest.has_called_exec and mappings.any(mapping => mapping.inode != 0)
+}
+
+fn program_of(latest: Stat, mappings: [Mapping]) -> Program? {
+  if mappings.is_empty() { return none }
+  Program.of(try (latest.layout else layout_in_threads(latest.id.pid)), mappings)
+}
+
+fn layout_in_threads(pid: Int) -> Layout? {
+  for thread in list_threads(pid) catch _ { [] } {
+    stat = read_stat("/proc/{pid}/task/{thread}") catch _ { none }
+    if stat?.layout is some(layout) { return layout }
+  }
+
+  none
 }
 
 // This program's list lacks the mounts in other namespaces, and a process's own lacks those that
@@ -386,7 +402,9 @@ fn read_stat(folder: Path) -> Stat? {
 // left, so they're read once more.
 fn read_member(member: Stat) -> (Stat, List<Mapping>) {
   (latest, mappings) = read_mappings_then_stat(member)
-  is_same = latest.name == member.name and latest.has_called_exec == member.has_called_exec
+  is_same = latest.name == member.name
+    and latest.has_called_exec == member.has_called_exec
+    and (member.layout is none or latest.layout == member.layout)
   if is_same { (latest, mappings) } else { read_mappings_then_stat(latest) }
 }
 
@@ -394,7 +412,9 @@ fn read_member(member: Stat) -> (Stat, List<Mapping>) {
 fn read_mappings_then_stat(member: Stat) -> (Stat, List<Mapping>) {
   mappings = read_steady_mappings(member)
   latest = read_stat("/proc/{member.id.pid}") else return (member, [])
-  (latest, mappings)
+
+  // One that has just exited no longer shows the layout that goes with these mappings.
+  (Stat { ..latest, layout: latest.layout else member.layout }, mappings)
 }
 
 // The process runs on while it's read, so a reading that can't be right is taken again.

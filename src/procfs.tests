@@ -317,6 +317,24 @@ test "only a child with a copy of its parent's memory is a fork, whenever things
   }
 }
 
+test "a process's program is known even if it has just exited, or only its first thread has" {
+  add_process(10, 1, 3)
+  var members = list_processes(), sampler = Sampler.new([])
+  program = sampler.read(members, command: 10).sample.processes[0].program
+  expect program?.inode == 7
+
+  for first in ["10", "10/task/10"] {
+    Fs.files["/proc/{first}/stat"] = stat_file(10, 1, size: 0, state: "Z")
+  }
+
+  if each(false, true) {
+    Fs.files["/proc/10/task/12/stat"] = stat_file(12, 1)
+    members = list_processes()
+  }
+
+  expect sampler.read(members, command: 10).sample.processes[0].program == program
+}
+
 test "a child that has exited isn't a fork" {
   add_process(10, 1, 3)
   add_process(11, 10, 3, not_yet_exec)

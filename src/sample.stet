@@ -3,6 +3,7 @@ import printf
 import ./accounting {
   Charge, ObjectId, charge_of, listed_segment, object_behind, object_of, share_of,
 }
+import ./program { Program }
 import ./purpose { Purpose, purpose_of }
 import ./smaps { Device, Mapping }
 import ./sysvipc { Segment }
@@ -16,13 +17,14 @@ pub data Region { mapping: Mapping, charge: Charge, purpose: Purpose }
 pub data Process {
   id: ProcessId,
   name: Text,
-  regions: List<Region>,    // In order of address.
-  fork_parent: Int?,        // Its parent's pid, if it's a fork that hasn't loaded a program.
+  regions: List<Region>,  // In order of address.
+  fork_parent: Int?,      // Its parent's pid, if it's a fork that hasn't loaded a program.
+  program: Program?,
   objects: List<ObjectId>,  // The shared objects that it maps, and tmpfs files that may not count.
 }
 
 // A process, apart from its memory.
-pub data Member { id: ProcessId, name: Text, fork_parent: Int? = none }
+pub data Member { id: ProcessId, name: Text, fork_parent: Int? = none, program: Program? = none }
 
 // The kernel charges for a whole object, however little of it is mapped. So `size` runs from the
 // object's start to the furthest byte that anyone maps.
@@ -102,6 +104,7 @@ pub fn Sample.add(
   mappings: [Mapping],
   tmpfs: [Device],
   fork_parent: Int? = none,
+  program: Program? = none,
 ) {
   // The process gets each of its own regions once and in full, and the others are left alone.
   claim if succeeds {
@@ -190,7 +193,7 @@ pub fn Sample.add(
   }
 
   objects = mappings.filter_map(mapping => object_behind(mapping, tmpfs))
-  @processes.push(Process { id, name, regions, fork_parent, objects })
+  @processes.push(Process { id, name, regions, fork_parent, program, objects })
 }
 
 // smaps shows only the part of an object that's mapped, and the pages that its present users have
@@ -391,7 +394,9 @@ pub fn Sample.add_segments(edit self, segments: Map<u64, Segment>) {
   }
 }
 
-fn Process.member(self) -> Member { Member { id: @id, name: @name, fork_parent: @fork_parent } }
+fn Process.member(self) -> Member {
+  Member { id: @id, name: @name, fork_parent: @fork_parent, program: @program }
+}
 
 // Whether they're ignored or not.
 pub fn Sample.members(self) -> List<Member> {

@@ -1,8 +1,9 @@
 // Tries a plan on each sample of a run.
+import ./forks { Forks }
 import ./peaks { Peak }
 import ./plan { Plan }
 import ./ranking { Group }
-import ./sample { Process, ProcessId, Sample, is_named }
+import ./sample { Sample, is_named }
 import ./snapshot { Snapshot }
 
 // What the samples have shown of one change.
@@ -24,7 +25,7 @@ pub type Trial {
   pub readonly launch: Peak = Peak {},
   pub readonly shrinks: List<Finding>,  // These two are in the plan's order.
   pub readonly no_forks: List<Finding>,
-  traced: Set<ProcessId> = Set(),  // The latest sample's forks that have been seen with a parent.
+  forks: Forks = Forks.new(),
 
   // These have the real sizes, so that later samples can be compared with them.
   at_strict: Snapshot = Snapshot.of(Sample.new()),
@@ -57,26 +58,24 @@ spec fn shows_overuse(sample: Sample, plan: Plan, page_bytes: Int) -> Bool {
     }
 }
 
-spec fn has_forked(parent: Process, sample: Sample) -> Bool {
-  (any child in sample.processes { child.fork_parent == parent.id.pid })
-    or any child in sample.ignored { child.fork_parent == parent.id.pid }
+// Whether the sample is the first to find a fork that goes to this name.
+spec fn shows_fork(forks: Forks, sample: Sample, wanted: Str) -> Bool {
+  any name: Text {
+    is_named(name, wanted) and forks.shows(sample.members(), name)
+  }
 }
 
-// Whether the sample has a fork whose parent has this name.
-spec fn shows_fork(sample: Sample, wanted: Str) -> Bool {
-  any parent in sample.processes { is_named(parent.name, wanted) and has_forked(parent, sample) }
-}
-
-pub spec fn shows_unsafe(sample: Sample, plan: Plan, page_bytes: Int) -> Bool {
-  shows_overuse(sample, plan, page_bytes)
-    or any wanted in plan.no_forks { shows_fork(sample, wanted) }
+spec fn Trial.has_put_down(self, sample: Sample) -> Bool {
+  (every child in sample.processes { child.fork_parent is none or @forks.found.has(child.id) })
+    and every child in sample.ignored { child.fork_parent is none or @forks.found.has(child.id) }
 }
 
 // Whether the trial allows for all that the sample shows.
 pub spec fn Trial.covers(self, sample: Sample) -> Bool {
   @plan.apply(sample, @page_bytes).totals().strict <= @strict.bytes
     and @plan.apply(sample, @page_bytes).totals().launch <= @launch.bytes
-    and (@is_unsafe() or not shows_unsafe(sample, @plan, @page_bytes))
+    and (@is_unsafe() or not shows_overuse(sample, @plan, @page_bytes))
+    and (@plan.no_forks.is_empty() or @has_put_down(sample))
 }
 
 pub spec fn Trial.extends(self, earlier: Trial) -> Bool {
@@ -85,6 +84,7 @@ pub spec fn Trial.extends(self, earlier: Trial) -> Bool {
     and @strict.bytes >= earlier.strict.bytes
     and @launch.bytes >= earlier.launch.bytes
     and (@is_unsafe() or not earlier.is_unsafe())
+    and every id in earlier.forks.found { @forks.found.has(id) }
 }
 
 pub fn Trial.record(edit self, sample: Sample, at: Duration) {
@@ -93,7 +93,11 @@ pub fn Trial.record(edit self, sample: Sample, at: Duration) {
   claim @launch.bytes == max(old @launch.bytes, @plan.apply(sample, @page_bytes).totals().launch)
   claim @strict.at == if @strict.bytes > old @strict.bytes { at } else { old @strict.at }
   claim @launch.at == if @launch.bytes > old @launch.bytes { at } else { old @launch.at }
-  claim if (old self).is_unsafe() or shows_unsafe(sample, @plan, @page_bytes) { @is_unsafe() }
+  claim if (old self).is_unsafe() or shows_overuse(sample, @plan, @page_bytes) { @is_unsafe() }
+  claim if any wanted in @plan.no_forks { shows_fork(old @forks, sample, wanted) } { @is_unsafe() }
+
+  claim @plan.no_forks.is_empty() or @has_put_down(sample)
+  claim every id in old @forks.found { @forks.found.has(id) }
 
   totals = @plan.apply(sample, @page_bytes).totals()
   @at_strict.follow(sample, totals.strict > @strict.bytes)
@@ -134,46 +138,21 @@ fn Trial.note_cut(edit self, process: Str?, size: Size, used: Int, edit counts: 
 
 fn Trial.note_forks(edit self, sample: Sample) {
   claim every at, wanted in @plan.no_forks {
-    if (old @no_forks)[at].is_unsafe or shows_fork(sample, wanted) { @no_forks[at].is_unsafe }
+    @no_forks[at].is_unsafe
+      == ((old @no_forks)[at].is_unsafe or shows_fork(old @forks, sample, wanted))
   }
 
-  forkers = trace_forks(sample, edit @traced)
+  claim @plan.no_forks.is_empty() or @has_put_down(sample)
+  claim every id in old @forks.found { @forks.found.has(id) }
+
+  if @plan.no_forks.is_empty() { return }
+  forkers = @forks.note(sample.members())
   for at, wanted in @plan.no_forks {
     count = sample.processes.count(process => is_named(process.name, wanted))
     edit finding = @no_forks[at]
     finding.most_applied = max(finding.most_applied, count)
     if forkers.any(name => is_named(name, wanted)) { finding.is_unsafe = true }
   }
-}
-
-// Returns the names of the processes that the sample shows to have forked. A daemon's parent exits
-// before any sample finds the two together, but the daemon inherits its name. Either end of a fork
-// may be ignored.
-fn trace_forks(sample: Sample, edit traced: Set<ProcessId>) -> Set<Text> {
-  claim every process in sample.processes {
-    if has_forked(process, sample) { result.has(process.name) }
-  }
-
-  members = sample.members()
-  pids = Set.of(members.map(process => process.id.pid))
-  parents = Set.of(members.filter_map(process => process.fork_parent))
-  var forkers = Set<Text>(), now_traced = Set<ProcessId>()
-  for at, process in members {
-    invariant every done in members[..at] {
-      if parents.has(done.id.pid) { forkers.has(done.name) }
-    }
-
-    if parents.has(process.id.pid) { forkers.add(process.name) }
-    parent = process.fork_parent else continue
-    if pids.has(parent) or traced.has(process.id) {
-      now_traced.add(process.id)
-    } else {
-      forkers.add(process.name)
-    }
-  }
-
-  traced = now_traced
-  forkers
 }
 
 pub fn Trial.is_unsafe(self) -> Bool { has_unsafe(@shrinks) or has_unsafe(@no_forks) }
