@@ -445,6 +445,13 @@ test "a memory file keeps its size once only its header is mapped" {
   expect next_totals(edit sampler) == (0, 16)
 }
 
+test "a ring that a member has filled is in use, even if a stranger shares its pages" {
+  add_file_mapper(10, "/memfd:ring")
+  Fs.files["/proc/10/smaps"] =
+    Fs.files["/proc/10/smaps"].replace("VmFlags", "Rss: 16384 kB\nPss: 8192 kB\nVmFlags")
+  expect read_all().sample.objects.values().map(object => object.used) == [16 * mib]
+}
+
 // What one sample sees of a shared object: its first `size` MiB, of which some may be resident.
 data Glimpse { size: BufferSize, used: BufferSize, is_private: Bool }
 

@@ -1,10 +1,12 @@
 #!/usr/bin/env python3
 """Tries plans on real processes."""
 import json
+import mmap
 import os
 import shutil
 import subprocess
 import sys
+import tempfile
 from pathlib import Path
 from signal import SIGTERM
 
@@ -18,12 +20,12 @@ source = Path(__file__).with_name("reserve.c")
 subprocess.run(["cc", "-pthread", "-o", "reserve", source], check=True)
 
 
-def run(arguments):
-    return subprocess.run([os.environ["PROGRAM"], *arguments], capture_output=True, text=True, timeout=100)
+def run(arguments, **settings):
+    return subprocess.run([os.environ["PROGRAM"], *arguments], capture_output=True, text=True, timeout=100, **settings)
 
 
-def measure(options, command, exit_code):
-    outcome = run(["--json", *options.split(), *command])
+def measure(options, command, exit_code, **settings):
+    outcome = run(["--json", *options.split(), *command], **settings)
     assert outcome.returncode == exit_code, (options, command, outcome)
     return json.loads(outcome.stdout)
 
@@ -103,6 +105,23 @@ for sharing, cleanup in sharings:
     report = measure("--limit 100M --shrink hub:40M=10M", hub, 1)
     expect_plan(report, "over", 220, 280, [0], processes=3)
     assert all(report["plan"][name] == peak for name, peak in report["hypothetical"].items()), report
+
+
+def expect_ring(report, verdict, used):
+    assert report["plan"]["verdict"] == verdict and report["plan"]["changes"][0]["most_used_bytes"] == used * MIB, report
+    unused = [row["unused_bytes"] for row in report["reservations"] if row["bytes_each"] == 40 * MIB]
+    assert unused == ([(40 - used) * MIB] if used < 40 else []), report
+
+
+# A ring's use is all that the family has touched, even if a monitor outside it uses the ring too.
+options = "--limit 200M --shrink 40M=25M"
+for used, verdict in [(40, "unsafe"), (10, "fits")]:
+    with tempfile.TemporaryFile(dir="/dev/shm") as file:
+        file.truncate(40 * MIB)
+        with mmap.mmap(file.fileno(), 0) as ring:
+            ring[: used * MIB] = bytes(used * MIB)
+            expect_ring(measure(options, reserve(f"inherited 0 touch {used} sleep 300"), 0, stdin=file), verdict, used)
+expect_ring(measure(options, reserve("shared 40 quarters 40"), 0), "unsafe", 40)
 
 # posix_spawn isn't a fork, however often it's caught in the act.
 big = "name big private 100"

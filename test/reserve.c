@@ -180,6 +180,13 @@ int main(int count, char **arguments) {
     STEP("memfd") last = map_file(size, MAP_SHARED, file = memfd_create("ring", 0));
     STEP("private-memfd") map_file(size, MAP_PRIVATE, memfd_create("table", 0));
     STEP("tmpfs") last = map_file(size, MAP_SHARED, file = open("/dev/shm", O_TMPFILE | O_RDWR, 0600));
+    STEP("inherited") last = map(lseek(n, 0, SEEK_END), MAP_SHARED, n);
+    STEP("quarters") {
+      for (int i = 0; i < 4; i++) {
+        if (fork() == 0) { memset(last + i * size / 4, 1, size / 4); idle((void *)500); _exit(0); }
+      }
+      while (wait(NULL) > 0) {}
+    }
     STEP("header") header = map(getpagesize(), MAP_SHARED, file);
     STEP("private-header") header = map(getpagesize(), MAP_PRIVATE, file);
     STEP("close") check(munmap(header, getpagesize()) == 0 && close(file) == 0);
