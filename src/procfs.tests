@@ -490,6 +490,51 @@ test "a shared object loses neither size nor use while it stays mapped" (history
   }
 }
 
+type Page = Int where 0 <= it <= 5  // Each is 1 MiB.
+
+// A member's mapping of some of a file's pages. A private one only reads them.
+data View { first: Page, last: Page, touched: List<Page>, is_private: Bool } where first <= last
+type Views = List<View> where it.size <= 4
+
+fn View.pages(self) -> Set<Page> { Set.of(@touched.filter(page => @first <= page <= @last)) }
+
+// The most pages that any of these have touched between them, if they map none in common.
+fn touched_apart(views: [View]) -> Int {
+  (view, rest) = (views.first() else return 0, views[1..])
+  apart = rest.filter(other => other.last < view.first or view.last < other.first)
+  max(touched_apart(rest), view.pages().size + touched_apart(apart))
+}
+
+test "a shared object's use is what members' mappings show, whoever else maps it" (
+  views: Views,
+  by_strangers: List<Page>,
+) {
+  if views.all(view => view.is_private) { return }
+  set_mount("self", "tmpfs")
+  for at, view in views {
+    share = view.pages().keys().sum(page => {
+      1024 / (
+        views.count(other => other.pages().has(page)) + by_strangers.count(other => other == page)
+      )
+    })
+
+    add_process(10 + at, 1, 1)
+    Fs.files["/proc/{10 + at}/smaps"] = concat([
+      "0-{((view.last + 1 - view.first) * mib).hex(1)} r--s {(view.first * mib).hex(1)} ",
+      "00:28 5 /mnt/ring\nRss: {1024 * view.pages().size} kB\nPss: {share} kB\n",
+      "VmFlags: rd {if view.is_private { "" } else { "ms" }}\n",
+      "7f000000-7f001000 rw-p 0 00:00 0 [stack]\nVmFlags: rd wr\n",
+    ])
+  }
+
+  used = read_all().sample.objects.values()[0].used
+  touched = Set.of(views.flat_map(view => view.pages().keys())).size
+  expect touched_apart(views) * mib <= used <= touched * mib
+  if by_strangers.is_empty() and not views.any(view => view.is_private) {
+    expect used.ceil_div(mib) == touched  // The kernel rounds each share down.
+  }
+}
+
 test "each of the family's segments counts once while it exists, and no other does" (seed: u64) {
   has_harness = each(false, true)
   var world = World.new(seed, has_harness)
