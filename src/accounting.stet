@@ -132,12 +132,13 @@ pub fn share_of(mapping: Mapping, tmpfs: [Device]) -> Share? {
   }
 }
 
-// Unlike `share_of`, this includes a file on a tmpfs that's mapped privately.
+// Unlike `share_of`, this includes a privately mapped file that may be on a tmpfs. That may only
+// become known once a shared mapping of it is read.
 pub fn object_behind(mapping: Mapping, tmpfs: [Device]) -> ObjectId? {
   claim if share_of(mapping, tmpfs) is some(share) { result == share.id }
   claim if result is some(id) { id.device == mapping.device and id.inode == mapping.inode }
 
   if share_of(mapping, tmpfs) is some(share) { return share.id }
-  if mapping.has(:may_share) or not tmpfs.has(mapping.device) { return none }
+  if mapping.has(:may_share) or mapping.device.major != 0 or mapping.inode == 0 { return none }
   ObjectId { device: mapping.device, inode: mapping.inode, is_system_v: false }
 }

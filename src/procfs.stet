@@ -155,6 +155,7 @@ pub fn Sampler.read(edit self, family: [Stat], command: Int) -> Reading {
   }
 
   reading.sample.carry_over(@objects)
+  reading.sample.raise_use()
   prove every process in reading.sample.processes {
     any member in members { member.id == process.id }
   }

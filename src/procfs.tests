@@ -452,6 +452,14 @@ test "a ring that a member has filled is in use, even if a stranger shares its p
   expect read_all().sample.objects.values().map(object => object.used) == [16 * mib]
 }
 
+test "a private mapping shows a file's use, even if it's read before the tmpfs is known" {
+  for pid in [10, 11] { add_file_mapper(pid) }
+  Fs.files["/proc/10/smaps"] =
+    Fs.files["/proc/10/smaps"].replace("VmFlags: rd wr sh ms", "Rss: 2048 kB\nVmFlags: rd")
+  set_mount("self", "tmpfs")
+  expect read_all().sample.objects.values().map(object => object.used) == [2 * mib]
+}
+
 // What one sample sees of a shared object: its first `size` MiB, of which some may be resident.
 data Glimpse { size: BufferSize, used: BufferSize, is_private: Bool }
 

@@ -1,12 +1,11 @@
 // What a family of processes has been promised at one moment, and what that adds up to.
 import printf
-import ./accounting {
-  Charge, ObjectId, charge_of, listed_segment, object_behind, object_of, share_of,
-}
+import ./accounting { Charge, ObjectId, charge_of, listed_segment, object_of, share_of }
 import ./program { Program }
 import ./purpose { Purpose, purpose_of }
 import ./smaps { Device, Mapping }
 import ./sysvipc { Segment }
+import ./windows { Window, surely_used }
 
 // A pid can be reused, but not with the same start time.
 pub data ProcessId { pid: Int, start_time: Int }
@@ -20,7 +19,7 @@ pub data Process {
   regions: List<Region>,  // In order of address.
   fork_parent: Int?,      // Its parent's pid, if it's a fork that hasn't loaded a program.
   program: Program?,
-  objects: List<ObjectId>,  // The shared objects that it maps, and tmpfs files that may not count.
+  windows: List<Window>,  // On shared objects, and on files that may not count.
 }
 
 // A process, apart from its memory.
@@ -126,7 +125,7 @@ pub fn Sample.add(
 
   // It's known to map just the shared objects that it does.
   claim if succeeds and @processes.last() is some(added) {
-    added.objects == mappings.filter_map(mapping => object_behind(mapping, tmpfs))
+    added.windows == mappings.filter_map(mapping => Window.of(mapping, tmpfs))
   }
 
   // Each shared object that it maps is there, and is large enough.
@@ -192,8 +191,8 @@ pub fn Sample.add(
     }
   }
 
-  objects = mappings.filter_map(mapping => object_behind(mapping, tmpfs))
-  @processes.push(Process { id, name, regions, fork_parent, program, objects })
+  windows = mappings.filter_map(mapping => Window.of(mapping, tmpfs))
+  @processes.push(Process { id, name, regions, fork_parent, program, windows })
 }
 
 // smaps shows only the part of an object that's mapped, and the pages that its present users have
@@ -242,8 +241,44 @@ pub fn Sample.carry_over(edit self, previous: Map<ObjectId, SharedObject>) {
   }
 }
 
+// `add` sums the members' shares of an object's pages, but a process outside the family takes a
+// share too. Call this once all the objects are there.
+pub fn Sample.raise_use(edit self) {
+  // No object is said to use less than any one mapping of it.
+  claim every process in @processes {
+    every window in process.windows {
+      if @objects.get(window.object) is some(object) { object.used >= window.used }
+    }
+  }
+
+  // Nothing else changes, and no use is lost.
+  claim @processes == old @processes and @objects.size == (old @objects).size
+  claim every id, before in old @objects {
+    @objects.get(id) is some(object)
+      and object == SharedObject { ..before, used: object.used }
+      and object.used >= before.used
+  }
+
+  by_object = @processes.flat_map(process => process.windows).group_by(window => window.object)
+  prove every process in @processes {
+    every window in process.windows {
+      by_object.get(window.object) is some(group) and group.has(window)
+    }
+  }
+
+  for id, edit object in @objects {
+    object.used = max(object.used, surely_used(by_object.get(id) else continue))
+  }
+
+  prove every id, object in @objects {
+    if by_object.get(id) is some(group) {
+      every window in group { object.used >= window.used }
+    }
+  }
+}
+
 spec fn is_mapped(id: ObjectId, processes: [Process]) -> Bool {
-  any process in processes { process.objects.has(id) }
+  any process in processes { process.objects().has(id) }
 }
 
 fn mapped_objects(processes: [Process]) -> Set<ObjectId> {
@@ -253,7 +288,7 @@ fn mapped_objects(processes: [Process]) -> Set<ObjectId> {
   for at, process in processes {
     invariant every id: ObjectId { mapped.has(id) == is_mapped(id, processes[..at]) }
 
-    mapped.extend(process.objects)
+    mapped.extend(process.objects())
   }
 
   mapped
@@ -261,7 +296,7 @@ fn mapped_objects(processes: [Process]) -> Set<ObjectId> {
 
 spec fn is_mapped_only_by(id: ObjectId, names: [Text], processes: [Process]) -> Bool {
   is_mapped(id, processes) and every process in processes {
-    if process.objects.has(id) { is_ignored(process.name, names) }
+    if process.objects().has(id) { is_ignored(process.name, names) }
   }
 }
 
@@ -272,18 +307,19 @@ fn objects_only_of(names: [Text], processes: [Process]) -> Set<ObjectId> {
   for at, process in processes {
     invariant every id: ObjectId {
       theirs.has(id)
-        == any done in processes[..at] { is_ignored(done.name, names) and done.objects.has(id) }
+        == any done in processes[..at] { is_ignored(done.name, names) and done.objects().has(id) }
     }
 
     invariant every id: ObjectId {
-      others.has(id)
-        == any done in processes[..at] { not is_ignored(done.name, names) and done.objects.has(id) }
+      others.has(id) == any done in processes[..at] {
+        not is_ignored(done.name, names) and done.objects().has(id)
+      }
     }
 
     if is_ignored(process.name, names) {
-      theirs.extend(process.objects)
+      theirs.extend(process.objects())
     } else {
-      others.extend(process.objects)
+      others.extend(process.objects())
     }
   }
 
@@ -405,6 +441,8 @@ pub fn Sample.members(self) -> List<Member> {
 
   @processes.map(process => process.member()) + @ignored
 }
+
+fn Process.objects(self) -> List<ObjectId> { @windows.map(window => window.object) }
 
 pub fn Process.charged(self, charge: Charge) -> Int {
   @regions.sum(region => if region.charge == charge { region.mapping.size } else { 0 })
