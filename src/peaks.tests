@@ -1,4 +1,5 @@
 import ./fixtures { mib, private, sample_of }
+import ./sample { ProcessId }
 
 test "each total keeps its own worst moment" {
   var peaks = Peaks.new()
@@ -24,6 +25,14 @@ test "a buffer that's filled after the worst moment isn't worth shrinking" {
   peaks.record(sample_of([[private(0, 20), private(50, 3)]]), 1s)
   peaks.record(sample_of([[private(0, 20, used: 20)]]), 2s)
   expect peaks.worst.reservations.ranked().map(group => group.unused) == [3 * mib]
+}
+
+test "a buffer that a daemon inherits and fills isn't worth shrinking" {
+  var peaks = Peaks.new(), later = Sample.new()
+  peaks.record(sample_of([[private(0, 100)]]), 1s)
+  later.add(ProcessId { pid: 101, start_time: 2 }, "lift", [private(0, 100, used: 100)], [], 1)
+  peaks.record(later, 2s)
+  expect peaks.worst.reservations.ranked().is_empty()
 }
 
 // Each process has one buffer, of so many MiB. Small sizes make ties common.

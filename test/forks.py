@@ -7,6 +7,8 @@ import subprocess
 import sys
 from pathlib import Path
 
+MIB = 1 << 20
+
 if not shutil.which("cc"):
     Path(os.environ["SKIP_FILE"]).write_text("there's no C compiler")
     sys.exit(0)
@@ -50,3 +52,28 @@ for layout in layouts:
 
 assert measure([], "--limit 128M --no-fork ctl", f"{launcher} become ./ctl sleep 700")["plan"]["verdict"] == "fits"
 assert measure([], "--limit 128M --no-fork rig", f"./rig adopt 1 {start(daemon)} wait 1")["plan"]["verdict"] == "fits"
+
+
+def expect_unused(layout, steps, unused):
+    """Checks both rankings of a 100 MiB buffer. Huge pages may round its use up by 2 MiB."""
+    for _ in range(10):  # Now and then, the worst moment has a parent and its child together.
+        report = measure(layout, "--limit 1G --ignore rig --shrink 7M=1M", f"./ctl private 100 sleep 300 {steps} sleep 300")
+        if len(report["worst_moment"]["processes"]) == 1:
+            break
+
+    for rows in [report["reservations"], report["plan"]["cut_next"]["reservations"]]:
+        if unused == 0:
+            assert all(row["bytes_each"] < MIB for row in rows), (layout, steps, rows)
+        else:
+            assert rows[0]["bytes_each"] == 100 * MIB, (layout, steps, rows)
+            assert 0 <= unused * MIB - rows[0]["unused_bytes"] <= 2 * MIB, (layout, steps, rows)
+
+
+# A buffer's use includes that of the copies in later forks, until they load a program.
+for layout in layouts:
+    expect_unused(layout, "fork-and-exit 1 touch 100", 0)
+    expect_unused(layout, "fork-and-exit 1 touch 30", 70)
+    expect_unused(layout, "fork-and-exit 1 become ./boot private 60 touch 60", 100)
+expect_unused([], "fork-and-exit 1 fork-and-exit 1 touch 100", 0)
+expect_unused([], "fork-and-exit 1 sleep 300 fork-and-exit 1 touch 100", 0)
+expect_unused([], "fork-and-exit 1 name rig touch 100", 0)
