@@ -1,5 +1,10 @@
+import system { FakeDisk }
+import ./fake_forks { Life, Tree }
 import ./fixtures { mib, private, sample_of, shared_memory }
+import ./procfs { Sampler }
 import ./smaps { Mapping }
+
+with Fs, Disk, FileInfo, FileControl = FakeDisk.new()
 
 type Family = List<List<Mapping>>
 
@@ -50,4 +55,40 @@ test "use by a neighbor or by another process doesn't count" {
     [private(10, 10, used: 10)],
   ]
   expect ranking_of([[[private(10, 10)]], later]) == [(1, 10)]
+}
+
+fn most_used(lives: [Life], counts: fn(Life) -> Bool) -> Int {
+  (lives.filter(counts).map(life => life.used).max() else 0) * mib
+}
+
+test "a buffer's use is that of every later copy, and of nothing that can't be one" (seed: u64) {
+  var tree = Tree.new(seed, each(false, true)), sampler = Sampler.new([], ignored_names: ["rig"])
+  for _ in 0..4 { tree.run_a_little() }
+  Fs.files = tree.show()
+  (first, owners) = tree.read(edit sampler)
+  tree.mark_sources(owners)
+
+  var reservations = Reservations.of(first), shown = List<Life>()
+  for _ in 0..8 {
+    tree.run_a_little()
+    Fs.files = tree.show()
+    (sample, lives) = tree.read(edit sampler)
+    reservations.note_use(sample)
+    shown.append(lives)
+  }
+
+  later_forks =
+    shown.filter(life => life.is_fork and not owners.any(owner => owner.pid == life.pid))
+  for owner in owners {
+    item = reservations.items.first_where(
+      item => item.place is :private(id, _) and id.pid == owner.pid
+    ) else continue
+
+    own = most_used(
+      shown + [owner],
+      life => life.pid == owner.pid and life.program == owner.program,
+    )
+    expect item.used >= max(owner.used * mib, most_used(shown, life => life.source == owner.pid))
+    expect item.used <= max(own, most_used(later_forks, life => life.program == owner.program))
+  }
 }
