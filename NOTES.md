@@ -3,13 +3,14 @@
 ## Open questions about the spec
 1. Has a sample "seen an ignored process attach" a segment if the kernel's list only names that process as its last user? I took it that it hasn't: it takes a mapping, as elsewhere. So if the harness attaches an earlier segment briefly, and the product later does too, it counts.
 2. May a fork go to a name that its parent had two samples earlier? It does, if the child has that name. The ticket gives only that sample's name and the one before's. But a sample that's too early to list the child can still read the parent's new name, so a launcher that forks and at once renames itself would now and then pass `--no-fork`, against the ticket's case 4.
+3. Whose copy has a worker that's forked just as another exits? /proc doesn't show whether its parent adopts orphans, so it could be either's, and counts for both. A pool that replaces its workers at once may so be told of less unused memory than it has.
 
 ## Rules that must always hold
 They hold of what the samples see, so a briefer promise or process can be missed. Rules 1, 2, 4, 6, 7, 8 and 10 count nothing that rule 14 leaves out. The sections in quotes are README.md's.
 
 1. A region that the kernel flags as accounted counts in full, even if it was never touched. The exception is one that moves while it's read ("What it can't see").
-2. Private memory counts once for each process that has it, and a shared object counts once for the whole family. The exceptions are a region that moves, a closed `MAP_NORESERVE` region, memory that no mapping shows and files that aren't known to be in memory ("What it can't see"), and a shared region with no inode (below).
-3. The observed total never includes anything hypothetical. The exceptions are a segment made with `SHM_NORESERVE`, and one in huge pages that hasn't been seen attached ("System V segments").
+2. Private memory counts once for each process that has it, and a shared object counts once for the whole family. The exceptions are a region that moves, memory that two processes take turns with, a closed `MAP_NORESERVE` region, memory that no mapping shows and files that aren't known to be in memory ("What it can't see"), and a shared region with no inode (below).
+3. The observed total never includes anything hypothetical. The exceptions are a segment made with `SHM_NORESERVE`, one in huge pages that hasn't been seen attached ("System V segments"), and memory that counts twice (below).
 4. The worst moment is never lost, and no single fork at a sampled moment needs more than the launch peak. The only exceptions are what the other rules leave out of a sample.
 5. We're never told "fits" if a total went over the limit, a process couldn't be read, or the command failed. The exceptions are a process that `hidepid` hides ("What it can't see"), and a command that fails just before or after a SIGINT, even one of its own ("Running it", and below).
 6. The whole family is counted, daemons included, and no other process is counted or signaled. The exceptions are a process that `hidepid` hides, and a stranger's daemon that's orphaned before a sample has seen it ("What it can't see").
@@ -25,6 +26,7 @@ They hold of what the samples see, so a briefer promise or process can be missed
 16. Without `--ignore`, nothing is ignored, and both reports are as if there were no such option.
 17. A shared object never counts as smaller than before while every sample finds it mapped.
 18. Once a sample has found a fork, nothing that its parent does changes whose fork it is.
+19. A reservation is never ranked as using less than a mapping of it, or a later fork's copy, shows at that moment or afterwards. The exceptions are a region that moves, and a copy that the samples lose track of or that looks just like another process's ("Reading the report").
 
 ## Other rules
 - Anonymous shared memory is observed. Linux charges for it, though it leaves the accounting flag off its mappings.
@@ -37,7 +39,7 @@ They hold of what the samples see, so a briefer promise or process can be missed
 - The worst moment is the first sample with the highest launch total. The process list and the ranking describe that one.
 - If the strict peak is above the limit, and the worst moment's strict total is lower, the first sample at the strict peak is listed too.
 - A process that's gone before its name can be read has exited during the sample, and counts for nothing in it.
-- A reservation's use is the most that was resident or swapped, in that sample or any later one.
+- Memory that moves, or that two processes take turns with, can count twice in a sample.
 - While every sample finds a shared object mapped, it keeps the largest size and the most use that any of them saw, even if it's a file that's been truncated. A listed segment has the size and use that the kernel gives.
 - A forked child counts before it calls exec, so a launch peak may add a fork to one that's under way.
 - If a parent exits while children borrow its memory, that memory counts for one of them.

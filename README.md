@@ -54,6 +54,12 @@ The ranking groups like reservations, and puts the most unused memory first:
 
 The lists describe the worst moment, which is the launch peak's. If the strict peak is above the limit and isn't in that sample, its own first sample's processes and ranking follow. In the JSON, that's `strict_moment`.
 
+In every ranking, a reservation's use is the most that's resident or swapped at the ranked moment or afterwards. For a private one, that includes its copy in any process that's forked later, directly or not, until that process loads a program. So a buffer that a daemon inherits and fills isn't worth shrinking. An ignored process's use of a copy or a shared object counts too.
+- A fork that's already there at the ranked moment has a reservation of its own. So if that moment catches a daemon and its parent together, the parent's buffer is ranked as unused.
+- If the samples can't tell whose copy it is, it counts for each that it could be. An orphan's counts for all that ran its program in the last three samples to find that program running. Any other fork's counts for its parent, and for the parent's descendants that have gone in that time, since it may have adopted their orphans.
+- So a copy can be missed if the samples lose track of it for longer while others run its program, or if it comes from a double fork and is adopted by another copy of that program.
+- A reservation and its copies are known by their addresses. One that moves isn't followed, and what takes a freed one's place counts as its use. But forks have no copy of one that's marked `MADV_DONTFORK`, or that three samples have found freed.
+
 ## Leaving the harness out
 A load generator or a test script never runs on the target, so name it with `--ignore PROCESS`, which may be repeated:
 
@@ -139,7 +145,7 @@ The two are told apart by how much of the program's code is resident, since a fo
 - A child that shares its parent's memory while the parent runs on (`CLONE_VM` without `CLONE_VFORK`) counts in full, as a fork does. So a program on LinuxThreads, and not NPTL, is counted once for each thread.
 
 ## What it can't see
-- It samples, with a pause of 20 ms by default, so it can miss a briefer promise. The report gives the longest gap. A sample reads one process at a time, and takes about 0.2 s for 2,000 processes or 60,000 regions. The family runs on meanwhile, so a region that's moved just then can be missed in that sample, or counted twice. A process is read again if that would make it larger than it has ever been (`VmPeak`), or if it has renamed itself since it was listed. Its name is read after its memory, and it counts for nothing if it has gone by then.
+- It samples, with a pause of 20 ms by default, so it can miss a briefer promise. The report gives the longest gap. A sample reads one process at a time, and takes about 0.2 s for 2,000 processes or 60,000 regions. The family runs on meanwhile, so a region that's moved just then can be missed in that sample, or counted twice. Memory that two processes take turns with can count twice too, if one frees it and the other reserves its own between their two reads. A process is read again if that would make it larger than it has ever been (`VmPeak`), or if it has renamed itself since it was listed. Its name is read after its memory, and it counts for nothing if it has gone by then.
 - Apart from segments, it only sees what's mapped, and not an unmapped memfd or tmpfs file, or the end of a shared object that no sample has seen mapped. A tmpfs file that's only been mapped privately isn't counted either.
 - A memfd or tmpfs file keeps the largest size that's been seen for as long as every sample finds some of it mapped, even privately, and even if it's truncated. One sample without a mapping ends that, though the file may still be open and full.
 - Shared memory other than a listed segment is only seen to be used where a process has touched it through its mapping. Pages that were filled by `write`, or by processes that came and went in turn, can be ranked as unused.
@@ -180,7 +186,7 @@ Only tested: matching a mapping to the list, that an attached segment becomes th
 - Recording a sample leaves each peak at the higher of its old value and that sample's total, with the time of the first sample that reached it.
 - The worst moment is the first sample at the launch peak, and the first at the strict peak is kept too. The reservations that are ranked for each are all in that sample, and add up to all of it. The ranking has the most unused first, and has a group for each reservation with room to spare.
 
-Only tested: each group's numbers, and when the strict peak is listed.
+Only tested: each group's numbers, following a reservation into later forks, and when the strict peak is listed.
 
 **The verdict**
 - Every sample that's read is recorded, with each process that it couldn't read, apart from a last one that's empty.

@@ -7,7 +7,7 @@ import ./borrowing { Code, Progress, advance, is_between }
 import ./family { Stat, parse_stat }
 import ./mounts { Mount, Mounts, parse_mounts }
 import ./program { Layout, Program }
-import ./sample { Member, ProcessId, Sample, SharedObject, TooLarge, is_ignored, segments_among }
+import ./sample { ProcessId, Sample, SharedObject, TooLarge, is_ignored, segments_among }
 import ./segments { Segments }
 import ./smaps { Malformed, Mapping }
 import ./sysvipc { Segment }
@@ -129,6 +129,7 @@ pub fn Sampler.read(edit self, family: [Stat], command: Int) -> Reading {
   segments_before = list_segments(@page_bytes)
 
   var reading = Reading { sample: Sample.new(), unreadable: Map() }
+  reading.sample.set_parents(Map.of(family, member => (member.id.pid, member.parent)))
   var codes = Map<Int, Code>()
   var left_out = List<Stat>()
   for at, member in members {
@@ -255,7 +256,7 @@ fn Sampler.add(edit self, edit reading: Reading, member: Stat, edit codes: Map<I
 
     reading.unreadable[member.id] = "{member.name} (pid {member.id.pid}): {reason}"
     if is_ignored(member.name, @ignored_names) {
-      reading.sample.add_ignored(Member { id: member.id, name: member.name })
+      reading.sample.add_ignored(member.id, member.name)
     }
 
     true

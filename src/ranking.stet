@@ -1,6 +1,8 @@
 // Ranks one moment's reservations by how much of them goes unused.
 import printf
 import ./accounting { Charge, ObjectId }
+import ./heirs { Brood, Heirs, max_delay }
+import ./program { Program }
 import ./purpose { Purpose }
 import ./sample { Process, ProcessId, Region, Sample }
 
@@ -17,9 +19,25 @@ pub data Group { kind: Kind, count: Int = 0, pids: List<Int> = [], unused: Int =
 
 type Place = private(owner: ProcessId, start: u64) | shared(ObjectId)
 
-data Reservation { kind: Kind, place: Place, used: Int }
+data Span { start: u64, size: Size }
 
-pub type Reservations { items: List<Reservation> }
+data Reservation {
+  kind: Kind,
+  place: Place,
+  used: Int,
+
+  // How many samples in a row have found its owner with nothing there that a fork would copy, and
+  // no heir with a copy. After enough of them, what a fork has in that gap is something else.
+  missed: Int = 0,
+}
+
+pub type Reservations {
+  items: List<Reservation>,
+  programs: Map<ProcessId, Program?>,  // What each process was running.
+  heirs: Heirs,
+}
+
+fn Span.end(self) -> u64 { @start + u64(@size) }
 
 pub fn Group.promised(self) -> Int { @count * @kind.size }
 
@@ -61,6 +79,7 @@ pub fn Reservations.of(sample: Sample) -> Reservations {
         kind,
         place: :private(process.id, mapping.start),
         used: mapping.used(),
+        missed: if mapping.has(:dont_fork) { max_delay + 1 } else { 0 },
       })
     }
   }
@@ -77,11 +96,13 @@ pub fn Reservations.of(sample: Sample) -> Reservations {
     items.push(Reservation { kind, place: :shared(id), used: object.used })
   }
 
-  Reservations { items }
+  programs = Map.of(sample.processes, process => (process.id, process.program))
+  Reservations { items, programs, heirs: Heirs.of(sample) }
 }
 
 // A buffer is empty when it's first reserved, which is often the worst moment. So each reservation
-// keeps the most that any later sample shows in use.
+// keeps the most that any later sample shows in use, in it or in a later fork's copy. That may be
+// an ignored process's.
 pub fn Reservations.note_use(edit self, later: Sample) {
   // The reservations stay the same ones, and none of them loses any use.
   claim @items.size == (old @items).size
@@ -90,34 +111,101 @@ pub fn Reservations.note_use(edit self, later: Sample) {
     item.kind == before.kind and item.place == before.place and item.used >= before.used
   }
 
-  var positions = Map<ProcessId, Int>()
-  for at, process in later.processes { positions[process.id] = at }
-
-  for edit item in @items {
-    used = match item.place {
-      :private(owner, start) => {
-        process = later.processes[positions.get(owner) else continue]
-        used_between(process, start, start + u64(item.kind.size))
-      }
-      :shared(id) => (later.objects.get(id) else continue).used
+  // A shared object uses at least what the sample has for it.
+  claim every item in @items {
+    if item.place is :shared(id) and later.objects.get(id) is some(object) {
+      item.used >= object.used
     }
+  }
 
-    item.used = max(item.used, used)
+  var processes = Map<ProcessId, read Process>()
+  for process in later.processes { processes[process.id] = process }
+  for process in later.ignored { processes[process.id] = process }
+
+  broods = @heirs.follow(later)
+  copied = @use_in_copies(broods, processes)
+  for at, edit item in @items {
+    match item.place {
+      :private(owner, start) => {
+        if processes.get(owner) is some(process) {
+          item.note_own(Span { start, size: item.kind.size }, process, @programs[owner])
+        }
+
+        if item.missed <= max_delay and copied.get(at) is some(used) {
+          item.used = max(item.used, used)
+          item.missed = 0
+        }
+      }
+      :shared(id) => {
+        object = later.objects.get(id) else later.ignored_objects.get(id) else continue
+        item.used = max(item.used, object.used)
+      }
+    }
   }
 }
 
-// Regions split and merge, and smaps doesn't say which of a region's pages are used. So this is the
-// most that could be used in the range, which errs toward not advising a cut.
-fn used_between(process: Process, start: u64, end: u64) -> Int {
-  first = process.regions.partition_point(region => region.mapping.end() <= start)
-  var used = 0
-  for region in process.regions[first..] {
-    mapping = region.mapping
-    if mapping.start >= end { break }
-    used += min(mapping.used(), Int(min(mapping.end(), end) - max(mapping.start, start)))
+// `program` is what the owner was running at the ranked moment.
+fn Reservation.note_own(edit self, span: Span, owner: Process, program: Program?) {
+  has_loaded_another =
+    owner.program is not none and program is not none and owner.program != program
+  if has_loaded_another { return }
+
+  @used = max(@used, used_in(span, owner) else 0)
+  if regions_in(span, owner).any(region => not region.mapping.has(:dont_fork)) {
+    @missed = 0
+  } else if not owner.regions.is_empty() {
+    @missed += 1
+  }
+}
+
+// The most that any heir has in use where each private reservation is, by its position.
+fn Reservations.use_in_copies(
+  self,
+  broods: [Brood],
+  processes: Map<ProcessId, read Process>,
+) -> Map<Int, Int> {
+  var copied = Map<Int, Int>()
+  if broods.is_empty() { return copied }
+
+  var by_owner = Map<ProcessId, List<(Int, Span)>>()
+  for at, item in @items {
+    if item.place is :private(owner, start) {
+      by_owner.get_or_insert(owner, []).push((at, Span { start, size: item.kind.size }))
+    }
   }
 
-  used
+  for brood in broods {
+    var by_span = Map<Span, Int?>()  // The owners are copies too, so most of their spans are alike.
+    for owner in brood.owners {
+      for (at, span) in by_owner.get(owner) else continue {
+        if not by_span.has(span) {
+          by_span[span] = brood.heirs.filter_map(heir => used_in(span, processes[heir])).max()
+        }
+
+        if by_span[span] is some(used) { copied[at] = max(copied.get(at) else 0, used) }
+      }
+    }
+  }
+
+  copied
+}
+
+fn regions_in(span: Span, process: Process) -> [Region] {
+  first = process.regions.partition_point(region => region.mapping.end() <= span.start)
+  rest = process.regions[first..]
+  rest[..rest.partition_point(region => region.mapping.start < span.end())]
+}
+
+// Regions split and merge, and smaps doesn't say which of a region's pages are used. So this is the
+// most that could be used in the span, which errs toward not advising a cut. It's none if the
+// process has nothing there.
+fn used_in(span: Span, process: Process) -> Int? {
+  regions = regions_in(span, process)
+  if regions.is_empty() { return none }
+  regions.sum(region => {
+    mapping = region.mapping
+    min(mapping.used(), Int(min(mapping.end(), span.end()) - max(mapping.start, span.start)))
+  })
 }
 
 // The most unused comes first. Leaves out the groups that are fully used.

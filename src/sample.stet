@@ -32,8 +32,9 @@ pub data SharedObject { name: Text, charge: Charge, is_file: Bool, size: Size = 
 pub type Sample {
   pub readonly processes: List<Process> = [],
   pub readonly objects: Map<ObjectId, SharedObject> = Map(),
-  pub readonly ignored: List<Member> = [],  // These aren't among `processes`.
+  pub readonly ignored: List<Process> = [],  // These aren't among `processes`.
   pub readonly ignored_objects: Map<ObjectId, SharedObject> = Map(),  // Those that only they map.
+  pub readonly parents: Frozen<Map<Int, Int>> = Frozen.of(Map<Int, Int>()),  // By pid.
 }
 
 // In bytes. Each of these includes the one before it.
@@ -332,9 +333,7 @@ pub fn Sample.ignore(edit self, names: [Text]) {
   // Just the processes with those names are moved, and the others are as they were.
   claim @processes == (old @processes).filter(process => not is_ignored(process.name, names))
   claim @ignored
-    == old @ignored + (old @processes)
-      .filter(process => is_ignored(process.name, names))
-      .map(process => process.member())
+    == old @ignored + (old @processes).filter(process => is_ignored(process.name, names))
 
   claim every process in @processes { (old @processes).has(process) }
 
@@ -351,7 +350,7 @@ pub fn Sample.ignore(edit self, names: [Text]) {
 
   theirs = objects_only_of(names, @processes)
   for process in @processes {
-    if is_ignored(process.name, names) { @ignored.push(process.member()) }
+    if is_ignored(process.name, names) { @ignored.push(process) }
   }
 
   @processes.retain(process => not is_ignored(process.name, names))
@@ -363,7 +362,11 @@ pub fn Sample.ignore(edit self, names: [Text]) {
 }
 
 // For an ignored process whose memory couldn't be read.
-pub fn Sample.add_ignored(edit self, take member: Member) { @ignored.push(member) }
+pub fn Sample.add_ignored(edit self, id: ProcessId, name: Str) {
+  @ignored.push(Process { id, name, regions: [], fork_parent: none, program: none, windows: [] })
+}
+
+pub fn Sample.set_parents(edit self, take parents: Map<Int, Int>) { @parents = Frozen.of(parents) }
 
 pub fn Sample.ignores(self, id: ProcessId) -> Bool { @ignored.any(member => member.id == id) }
 
@@ -437,9 +440,9 @@ fn Process.member(self) -> Member {
 // Whether they're ignored or not.
 pub fn Sample.members(self) -> List<Member> {
   claim every process in @processes { result.has(process.member()) }
-  claim every member in @ignored { result.has(member) }
+  claim every process in @ignored { result.has(process.member()) }
 
-  @processes.map(process => process.member()) + @ignored
+  @processes.map(process => process.member()) + @ignored.map(process => process.member())
 }
 
 fn Process.objects(self) -> List<ObjectId> { @windows.map(window => window.object) }
