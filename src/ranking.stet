@@ -150,8 +150,9 @@ fn Reservation.note_own(edit self, span: Span, owner: Process, program: Program?
     owner.program is not none and program is not none and owner.program != program
   if has_loaded_another { return }
 
-  @used = max(@used, used_in(span, owner) else 0)
-  if regions_in(span, owner).any(region => not region.mapping.has(:dont_fork)) {
+  regions = regions_in(span, owner)
+  @used = max(@used, used_in(span, regions) else 0)
+  if regions.any(region => not region.mapping.has(:dont_fork)) {
     @missed = 0
   } else if not owner.regions.is_empty() {
     @missed += 1
@@ -179,7 +180,8 @@ fn Reservations.use_in_copies(
     for owner in brood.owners {
       for (at, span) in by_owner.get(owner) else continue {
         if not by_span.has(span) {
-          by_span[span] = brood.heirs.filter_map(heir => used_in(span, processes[heir])).max()
+          by_span[span] =
+            brood.heirs.filter_map(heir => used_in(span, regions_in(span, processes[heir]))).max()
         }
 
         if by_span[span] is some(used) { copied[at] = max(copied.get(at) else 0, used) }
@@ -193,14 +195,13 @@ fn Reservations.use_in_copies(
 fn regions_in(span: Span, process: Process) -> [Region] {
   first = process.regions.partition_point(region => region.mapping.end() <= span.start)
   rest = process.regions[first..]
-  rest[..rest.partition_point(region => region.mapping.start < span.end())]
+  rest[..rest.find_where(region => region.mapping.start >= span.end()) else rest.size]
 }
 
 // Regions split and merge, and smaps doesn't say which of a region's pages are used. So this is the
-// most that could be used in the span, which errs toward not advising a cut. It's none if the
-// process has nothing there.
-fn used_in(span: Span, process: Process) -> Int? {
-  regions = regions_in(span, process)
+// most that could be used in the span, which errs toward not advising a cut. It's none if there's
+// nothing there.
+fn used_in(span: Span, regions: [Region]) -> Int? {
   if regions.is_empty() { return none }
   regions.sum(region => {
     mapping = region.mapping
