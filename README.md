@@ -147,7 +147,7 @@ The two are told apart by how much of the program's code is resident, since a fo
 ## What it can't see
 - It samples, with a pause of 20 ms by default, so it can miss a briefer promise. The report gives the longest gap. A sample reads one process at a time, and takes about 0.2 s for 2,000 processes or 60,000 regions. The family runs on meanwhile, so a region that's moved just then can be missed in that sample, or counted twice. Memory that two processes take turns with can count twice too, if one frees it and the other reserves its own between their two reads. A process is read again if that would make it larger than it has ever been (`VmPeak`), or if it has renamed itself since it was listed. Its name is read after its memory, and it counts for nothing if it has gone by then.
 - Apart from segments, it only sees what's mapped, and not an unmapped memfd or tmpfs file, or the end of a shared object that no sample has seen mapped. A tmpfs file that's only been mapped privately isn't counted either.
-- A memfd or tmpfs file keeps the largest size that's been seen for as long as every sample finds some of it mapped, even privately, and even if it's truncated. One sample without a mapping ends that, though the file may still be open and full.
+- A memfd or tmpfs file keeps the largest size that's been seen for as long as every sample finds some of it mapped, even privately, and even if it's truncated. One sample without a mapping ends that, though the file may still be open and full. A private mapping doesn't enlarge a tmpfs file.
 - Shared memory other than a listed segment is only seen to be used where a process has touched it through its mapping. Pages that were filled by `write`, or by processes that came and went in turn, can be ranked as unused.
 - Such memory's use is the sum of the members' shares of its pages, or if it's more, what one mapping has resident or swapped, or several mappings of separate parts. A process outside the family takes a share too. So if it uses the same pages, members that touch different parts through overlapping mappings don't add up in full.
 - Strict accounting can keep charging for a `MAP_NORESERVE` region that was once writable. The tool counts one that's been written and made read-only, but not one that has no written pages left, or has been closed with `PROT_NONE`.
@@ -165,12 +165,12 @@ Throughout, these jobs are only tested: parsing /proc, parsing the options and p
 - A region with the accounting flag is classed as observed, and a private one without it never is.
 - Private `MAP_NORESERVE` memory is charged if it's writable, or readable with written pages, and so is a shared file on a known tmpfs. Neither is observed without the flag. Huge pages, droppable pages and devices are the exceptions.
 - A process's totals have each of its own charged regions once, in full. Its fork costs all of those that aren't marked `MADV_DONTFORK`, and no shared object.
-- A shared object is at least as large as any mapping of it, and mapping it again only enlarges it to where that mapping ends. While a process maps any of it, it also keeps the size that it's given from the previous sample. It's observed exactly if one of its mappings is. Mappings with different devices or inodes are never one object.
+- A shared object is at least as large as any mapping of it, apart from a private one of a tmpfs file, and mapping it again only enlarges it to where that mapping ends. While a process maps any of it, it also keeps the size that it's given from the previous sample. It's observed exactly if one of its mappings is. Mappings with different devices or inodes are never one object.
 - A shared object's use is raised to at least what each mapping of it has resident or swapped.
 - The observed total is the sum of just the regions and objects classed as observed. The launch total is the strict total plus the costliest fork.
 - A device counts as a tmpfs exactly if the latest list of mounts that had it said so.
 
-Only tested: reading a process again if it changed meanwhile, that its name is no older than its memory, recognizing memfds and the other kinds of shared memory, that like mappings are one object, adding up their use, passing objects from one sample to the next, and when the mounts are read again. A tmpfs that's mounted later, and a device on one, are tested only on a fake /proc.
+Only tested: reading a process again if it changed meanwhile, that its name is no older than its memory, recognizing memfds and the other kinds of shared memory, that like mappings are one object, adding up their use, that each sample's use is raised, passing objects from one sample to the next, and when the mounts are read again. A tmpfs that's mounted later, and a device on one, are tested only on a fake /proc.
 
 **Segments**
 - A segment that's counted from the kernel's list is observed, with the listed size and use. It takes the place of the mappings that match it, changes no process, and hides nothing but a segment with its id that's no larger.

@@ -94,7 +94,10 @@ pub fn Trial.record(edit self, sample: Sample, at: Duration) {
   claim @strict.at == if @strict.bytes > old @strict.bytes { at } else { old @strict.at }
   claim @launch.at == if @launch.bytes > old @launch.bytes { at } else { old @launch.at }
   claim if (old self).is_unsafe() or shows_overuse(sample, @plan, @page_bytes) { @is_unsafe() }
-  claim if any wanted in @plan.no_forks { shows_fork(old @forks, sample, wanted) } { @is_unsafe() }
+  claim every index, wanted in @plan.no_forks {
+    @no_forks[index].is_unsafe
+      == ((old @no_forks)[index].is_unsafe or shows_fork(old @forks, sample, wanted))
+  }
 
   claim @plan.no_forks.is_empty() or @has_put_down(sample)
   claim every id in old @forks.found { @forks.found.has(id) }
