@@ -26,9 +26,7 @@ fn names_of(members: [Member]) -> Names {
   claim every runner: Runner { result.get(runner) == name_among(members, runner) }
 
   var names = Names()
-  for at, member in members {
-    invariant every runner: Runner { names.get(runner) == name_among(members[..at], runner) }
-
+  for member in members {
     names[Runner { pid: member.id.pid, program: member.program }] = member.name
   }
 

@@ -286,11 +286,7 @@ fn mapped_objects(processes: [Process]) -> Set<ObjectId> {
   claim every id: ObjectId { result.has(id) == is_mapped(id, processes) }
 
   var mapped = Set<ObjectId>()
-  for at, process in processes {
-    invariant every id: ObjectId { mapped.has(id) == is_mapped(id, processes[..at]) }
-
-    mapped.extend(process.objects())
-  }
+  for process in processes { mapped.extend(process.objects()) }
 
   mapped
 }
