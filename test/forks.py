@@ -56,8 +56,9 @@ assert measure([], "--limit 128M --no-fork rig", f"./rig adopt 1 {start(daemon)}
 
 def expect_unused(layout, steps, unused):
     """Checks both rankings of a 100 MiB buffer. Huge pages may round its use up by 2 MiB."""
+    command = f"./ctl inaccessible 10 private 100 sleep 300 {steps} sleep 300"  # The gap keeps it from merging.
     for _ in range(10):  # Now and then, the worst moment has a parent and its child together.
-        report = measure(layout, "--limit 1G --ignore rig --shrink 7M=1M", f"./ctl private 100 sleep 300 {steps} sleep 300")
+        report = measure(layout, "--limit 1G --ignore rig --shrink 7M=1M", command)
         if len(report["worst_moment"]["processes"]) == 1:
             break
 
