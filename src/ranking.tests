@@ -141,6 +141,10 @@ test "what a fork maps in the gap of a freed or unforked buffer is no copy of it
   expect ranked_pids([[Holding { pid: 10 }]] + between + [[freed, filler(11, 10)]]) == ranked
 }
 
+test "a copy counts even if its parent has loaded the same program again, at the same addresses" {
+  expect ranked_pids([[Holding { pid: 11 }], [Holding { pid: 10 }, filler(12, 10)]]).is_empty()
+}
+
 test "what the next program has at a buffer's address isn't its use" {
   expect ranked_pids([[Holding { pid: 10 }], [Holding { ..filler(10, 1), program: 8 }]]) == [10]
 }
