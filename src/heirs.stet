@@ -92,15 +92,20 @@ fn Kin.add_newcomers(edit self, members: [Member]) {
   var by_parent = Map<ProcessId?, Line>()
   for member in members {
     if @holders.has(member.id) { continue }
-    pid = member.fork_parent else {
-      line = @new_line(Set())  // It has loaded the program for itself.
-      @holders[member.id] = Holder { line }
-      continue
+
+    // One that has loaded the program is no heir. But it may have been one when it forked, if the
+    // same file has got the same addresses again. So it gets a line as an orphan does.
+    parent = if member.fork_parent is some(pid) and ids.get(pid) is some(id) and @holders.has(id) {
+      some(id)
+    } else {
+      none
     }
 
-    parent = if ids.get(pid) is some(id) and @holders.has(id) { some(id) } else { none }
     if not by_parent.has(parent) { by_parent[parent] = @join(@sources(parent, missing)) }
-    @holders[member.id] = Holder { line: by_parent[parent], is_heir: true }
+    @holders[member.id] = Holder {
+      line: by_parent[parent],
+      is_heir: member.fork_parent is not none,
+    }
   }
 }
 
