@@ -56,7 +56,7 @@ The lists describe the worst moment, which is the launch peak's. If the strict p
 
 In every ranking, a reservation's use is the most that's resident or swapped at the ranked moment or afterwards. For a private one, that includes its copy in any process that's forked later, directly or not, until that process loads a program. So a buffer that a daemon inherits and fills isn't worth shrinking. An ignored process's use of a copy or a shared object counts too.
 - A fork that's already there at the ranked moment has a reservation of its own. So if that moment catches a daemon and its parent together, the parent's buffer is ranked as unused.
-- If the samples can't tell whose copy it is, it counts for each that it could be. An orphan's counts for all that ran its program in the last three samples to find that program running. Any other fork's counts for its parent, and for the parent's descendants that have gone in that time, since it may have adopted their orphans. Without address randomization, a fork of another run of the same file may count as an orphan's does.
+- If the samples can't tell whose copy it is, it counts for each that it could be. An orphan's counts for all that ran its program in the last three samples to find that program running. Any other fork's counts for its parent, and for the parent's descendants that have gone in that time, since it may have adopted their orphans. So a worker that's forked just as another exits counts for both. Without address randomization, a fork of another run of the same file may count as an orphan's does.
 - So a copy can be missed if the samples lose track of it for longer while others run its program, or if it comes from a double fork and is adopted by another copy of that program.
 - A reservation and its copies are known by their addresses. One that moves isn't followed, and what takes a freed one's place counts as its use. But forks have no copy of one that's marked `MADV_DONTFORK`, or that three samples have found freed.
 
@@ -78,7 +78,7 @@ Both reports give each name, with the most processes that it applied to in one s
 
 - Memory that the harness shares with the product is the product's. While a counted process maps an object, that counts with all the size and use that either shows. A segment counts from when a sample finds a counted process attached to it, whoever created it.
 - Otherwise a segment goes by its creator's name in the sample that first lists it, or the one before if the creator has gone. It also counts if the creator does in the next sample. So one that the product makes just before it takes an ignored name is missed, and one that the harness makes just before it becomes the product is counted. So is one that the harness makes during the very sample in which it takes its name.
-- A segment's last user goes by its name in the same way. But it's no sign once a sample has found the segment created or mapped by an ignored process, since a harness's child detaches what it inherits as it loads the product. So the product's use of that one is missed unless a sample finds it attached.
+- A segment's last user goes by its name in the same way. But it's no sign once a sample has found the segment created or mapped by an ignored process, since a harness's child detaches what it inherits as it loads the product. So the product's use of that one is missed unless a sample finds it attached. An ignored process that the list only names as the last user doesn't have that effect.
 
 ## Trying a plan
 Name some changes, and one run tells whether they would be enough. Both options may be repeated.

@@ -1,5 +1,5 @@
-// Rules 7 and 8, for any number of looks at a child whose code is like its parent's. The numbers
-// here are README.md's, so they're written out, and not taken from the code.
+// Rules 7 and 8 of NOTES.md, for any number of looks at a child whose code is like its parent's.
+// The numbers here are README.md's, so they're written out, and not taken from the code.
 part of borrowing
 
 pub data Look { holder: Stat?, child: Stat, now: MonotonicTime }
