@@ -1,21 +1,11 @@
 #!/usr/bin/env python3
 """Follows the forks of real processes, whose parents move on or exit."""
-import json
-import os
 import shutil
 import subprocess
-import sys
-from pathlib import Path
 
-MIB = 1 << 20
+from common import MIB, build, measure, start
 
-if not shutil.which("cc"):
-    Path(os.environ["SKIP_FILE"]).write_text("there's no C compiler")
-    sys.exit(0)
-
-subprocess.run(["cc", "-pthread", "-o", "ctl", Path(__file__).with_name("reserve.c")], check=True)
-for name in ["rig", "boot"]:
-    shutil.copy("ctl", name)
+build("ctl", "rig", "boot")
 
 # Without address randomization, all three programs have their memory in the same places.
 layouts = [[]]
@@ -23,18 +13,10 @@ if shutil.which("setarch") and subprocess.run(["setarch", "-R", "true"]).returnc
     layouts.append(["setarch", "-R"])
 
 
-def measure(layout, options, command):
-    arguments = [*layout, os.environ["PROGRAM"], "--json", *options.split(), *command.split()]
-    return json.loads(subprocess.run(arguments, capture_output=True, timeout=100).stdout)
-
-
-def start(command):
-    return f"start {len(command.split())} {command}"
-
-
 def expect_forkers(layout, command, forkers):
     names = ["boot", "ctl", "rig", "worker"]
-    plan = measure(layout, "--limit 128M " + " ".join(f"--no-fork {name}" for name in names), command)["plan"]
+    options = "--limit 128M " + " ".join(f"--no-fork {name}" for name in names)
+    plan = measure(options, command, None, wrapper=layout)["plan"]
     assert [change["process"] for change in plan["changes"] if change["unsafe"]] in forkers, (layout, command, plan)
     assert plan["verdict"] == "unsafe", plan
 
@@ -50,15 +32,15 @@ for layout in layouts:
     # No sample can tell whether this fork came before the new name or after it.
     expect_forkers(layout, f"{launcher} name ctl sleep 700", [["boot", "ctl"], ["boot"]])
 
-assert measure([], "--limit 128M --no-fork ctl", f"{launcher} become ./ctl sleep 700")["plan"]["verdict"] == "fits"
-assert measure([], "--limit 128M --no-fork rig", f"./rig adopt 1 {start(daemon)} wait 1")["plan"]["verdict"] == "fits"
+assert measure("--limit 128M --no-fork ctl", f"{launcher} become ./ctl sleep 700", None)["plan"]["verdict"] == "fits"
+assert measure("--limit 128M --no-fork rig", f"./rig adopt 1 {start(daemon)} wait 1", None)["plan"]["verdict"] == "fits"
 
 
 def expect_unused(layout, steps, unused):
     """Checks both rankings of a 100 MiB buffer. Huge pages may round its use up by 2 MiB."""
     command = f"./ctl inaccessible 10 private 100 sleep 300 {steps} sleep 300"  # The gap keeps it from merging.
     for _ in range(10):  # Now and then, the worst moment has a parent and its child together.
-        report = measure(layout, "--limit 1G --ignore rig --shrink 7M=1M", command)
+        report = measure("--limit 1G --ignore rig --shrink 7M=1M", command, None, wrapper=layout)
         if len(report["worst_moment"]["processes"]) == 1:
             break
 

@@ -1,45 +1,15 @@
 #!/usr/bin/env python3
 """Leaves a real harness, rig, out of the totals of the product that it tests, ctl."""
-import json
-import os
-import shutil
-import subprocess
-import sys
 from pathlib import Path
 
-MIB = 1 << 20
+from common import MIB, SEGMENT_LIST, build, expect_peaks, measure, run, start
 
-if not shutil.which("cc"):
-    Path(os.environ["SKIP_FILE"]).write_text("there's no C compiler")
-    sys.exit(0)
-
-subprocess.run(["cc", "-pthread", "-o", "rig", Path(__file__).with_name("reserve.c")], check=True)
-shutil.copy("rig", "ctl")
-
-
-def run(arguments):
-    return subprocess.run([os.environ["PROGRAM"], *arguments], capture_output=True, text=True, timeout=100)
-
-
-def measure(options, command, exit_code, limit="64M"):
-    outcome = run(["--json", "--limit", limit, *options.split(), *command.split()])
-    assert outcome.returncode == exit_code, (options, command, outcome)
-    return json.loads(outcome.stdout)
-
-
-def start(command):
-    return f"start {len(command.split())} {command}"
-
-
-def expect_peaks(peaks, strict, launch, processes=1):
-    """The totals are in MiB. Each process may add 0.5 MiB of its own, and so may a fork."""
-    assert 0 <= peaks["strict_peak"]["bytes"] - strict * MIB <= processes * MIB / 2, (strict, peaks)
-    assert 0 <= peaks["launch_peak"]["bytes"] - launch * MIB <= (processes + 1) * MIB / 2, (launch, peaks)
+build("rig", "ctl")
 
 
 def expect_only_ctl(command, rigs=1, options="", shared=0):
     """With rig ignored, it fits, and all that's left is ctl's 30 MiB and what it shares."""
-    report = measure(f"--ignore rig {options}", command, 0, limit=f"{64 + shared}M")
+    report = measure(f"--limit {64 + shared}M --ignore rig {options}", command, 0)
     assert report["verdict"] == "fits" and report["ignored"] == [{"process": "rig", "applied_to": rigs}], report
     assert 0 <= report["observed"]["peak"]["bytes"] - (30 + shared) * MIB <= MIB / 2, report
     expect_peaks(report["hypothetical"], 30 + shared, 60 + shared)
@@ -51,28 +21,28 @@ def expect_only_ctl(command, rigs=1, options="", shared=0):
 
 ctl = "./ctl private 30 sleep 1000"
 plain = f"./rig private 200 {start(ctl)} wait 1"
-report = measure("", plain, 1)
+report = measure("--limit 64M", plain, 1)
 expect_peaks(report["hypothetical"], 230, 430, processes=2)
 assert "ignored" not in report, report
 expect_only_ctl(plain)
-report = measure("--ignore ri", plain, 1)
+report = measure("--limit 64M --ignore ri", plain, 1)
 expect_peaks(report["hypothetical"], 230, 430, processes=2)
 assert report["ignored"] == [{"process": "ri", "applied_to": 0}], report
-text = run(["--limit", "64M", "--ignore", "ri", "--ignore", "rig", *plain.split()]).stdout
+text = run("--limit 64M --ignore ri --ignore rig", plain).stdout
 assert "Ignored ri: matched nothing.\nIgnored rig: applied to 1 process.\n" in text, text
 assert "The worst moment: if ctl (pid" in text and text.split().count("rig") == 0, text
 
 # The harness's scratch space is left out, but not a segment that the product attaches.
-if Path("/proc/sysvipc/shm").exists():
+if SEGMENT_LIST.exists():
     scratch = f"./rig private 200 shared 40 sysv 50 {start(ctl)} wait 1"
-    expect_peaks(measure("", scratch, 1)["hypothetical"], 320, 520, processes=2)
+    expect_peaks(measure("--limit 64M", scratch, 1)["hypothetical"], 320, 520, processes=2)
     expect_only_ctl(scratch)
     expect_only_ctl(f"./rig private 200 create 50 {start(ctl)} wait 1 remove 1")
     expect_only_ctl("./rig create 50 sleep 500 name ctl attach 1 remove 1 private 30 sleep 500", shared=50)
 
 # So are its forks.
 forking = f"./rig private 200 {start(ctl)} sleep 300 brief-workers 2"
-expect_peaks(measure("", forking, 1)["hypothetical"], 630, 830, processes=4)
+expect_peaks(measure("--limit 64M", forking, 1)["hypothetical"], 630, 830, processes=4)
 expect_only_ctl(forking, rigs=3)
 
 # It counts once it has become the product.
@@ -80,7 +50,7 @@ expect_only_ctl(f"./rig private 200 sleep 500 become {ctl}")
 
 # It can fail a run, and can't make one long enough.
 for command in [f"{plain} exit 1", "./rig private 200 sleep 500"]:
-    report = measure("--ignore rig", command, 4)
+    report = measure("--limit 64M --ignore rig", command, 4)
     assert report["verdict"] == "unknown" and report["ignored"][0]["applied_to"] == 1, report
 
 # It's stopped with the rest.
@@ -93,13 +63,13 @@ for folder in Path("/proc").glob("[0-9]*"):
         pass  # It has gone, or is someone else's.
 
 # No change applies to it.
-plan = measure("--ignore rig --shrink 30M=10M --shrink 200M=1M", plain, 3, limit="32M")["plan"]
+plan = measure("--limit 32M --ignore rig --shrink 30M=10M --shrink 200M=1M", plain, 3)["plan"]
 assert plan["verdict"] == "fits" and [change["applied_to"] for change in plan["changes"]] == [1, 0], plan
 expect_peaks(plan, 10, 20)
 
 # But it hides neither the product's fork, nor the use of memory that the two share.
 sharing = "./ctl shared 40 busy-fork 1 name rig touch 40 sleep 500"
-plan = measure("--ignore rig --shrink 40M=30M --no-fork ctl", sharing, 0)["plan"]
+plan = measure("--limit 64M --ignore rig --shrink 40M=30M --no-fork ctl", sharing, 0)["plan"]
 assert [change["unsafe"] for change in plan["changes"]] == [True, True], plan
 
 for options in [
@@ -107,7 +77,7 @@ for options in [
     ["--ignore", "rig", "--no-fork", "rig"],
     ["--ignore", "rig", "--shrink", "rig:8M=1M"],
 ]:
-    assert run(["--limit", "64M", *options, "touch", "started"]).returncode == 2, options
+    assert run(["--limit", "64M", *options], "touch started").returncode == 2, options
     assert not Path("started").exists(), options
 
 # A large harness: close to the kernel's default limit on regions, and then 500 processes.

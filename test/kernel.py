@@ -1,41 +1,25 @@
 #!/usr/bin/env python3
 """Measures real processes with the built program, and checks the totals against what they mapped."""
-import json
 import os
-import shutil
-import subprocess
-import sys
 from pathlib import Path
 
-MIB = 1 << 20
-OVERHEAD = 2 * MIB  # The most that one small process needs for its own stack, heap and libraries.
+from common import MIB, SHOWS_SLEEPING_BORROWERS, build, excess, measure, reserve
 
-if not shutil.which("cc"):
-    Path(os.environ["SKIP_FILE"]).write_text("there's no C compiler")
-    sys.exit(0)
+OVERHEAD = 2  # The most MiB that one small process needs for its own stack, heap and libraries.
 
-source = Path(__file__).with_name("reserve.c")
-subprocess.run(["cc", "-pthread", "-o", "reserve", source], check=True)
+build()
 is_strict_already = Path("/proc/sys/vm/overcommit_memory").read_text().strip() == "2"
 
 
-def measure(steps):
-    command = [os.environ["PROGRAM"], "--json", "--limit", "100G", "./reserve", *steps.split()]
-    output = subprocess.run(command, stdout=subprocess.PIPE, check=True, timeout=100).stdout
-    return json.loads(output)
+def report_of(steps):
+    return measure("--limit 100G", reserve(steps), 0)
 
 
 def expect(steps, observed, strict, launch, processes=1):
     """The totals are in MiB, without the overhead."""
-    report = measure(steps)
-    for peak, mapped in [
-        (report["observed"]["peak"], strict if is_strict_already else observed),
-        (report["hypothetical"]["strict_peak"], strict),
-        (report["hypothetical"]["launch_peak"], launch),
-    ]:
-        extra = peak["bytes"] - mapped * MIB
-        assert 0 < extra < OVERHEAD * (processes + 1), (steps, mapped, report)
-    return report
+    report = report_of(steps)
+    for extra in excess(report, strict if is_strict_already else observed, strict, launch):
+        assert 0 < extra < OVERHEAD * (processes + 1), (steps, report)
 
 
 expect("private 100 inaccessible 500 sleep 1000", 100, 100, 200)
@@ -47,12 +31,12 @@ expect("private 100 sleep 1000 free 100 private 10 sleep 200", 100, 100, 200)
 expect("daemon 1 sleep 200 private 100 sleep 1000", 100, 100, 200)
 expect("private 100 outlive 1000", 101, 101, 202)
 
-# The child borrows its parent's memory. Not every kernel has the files that show it.
-if Path("/proc/self/wchan").exists() and Path("/proc/thread-self/children").exists():
+# The child borrows its parent's memory.
+if SHOWS_SLEEPING_BORROWERS:
     expect("private 100 vfork 1000", 100, 100, 200)
 
 for file in ["memfd", "tmpfs"]:
-    moment = measure(f"{file} 60 workers 2 sleep 1000")["worst_moment"]
+    moment = report_of(f"{file} 60 workers 2 sleep 1000")["worst_moment"]
     shared = (moment["shared_observed_bytes"], moment["shared_strict_only_bytes"])
     assert shared == (0, 60 * MIB), moment
 
@@ -67,7 +51,7 @@ for file in ["memfd", "tmpfs"]:
 expect("private-memfd 60 workers 1 sleep 1000", 120, 180, 240, processes=2)
 
 # The largest buffer is filled after it's reserved, so the stacks and the other buffer come first.
-ranked = measure("shared 40 threads 8 private 100 sleep 300 touch 100 sleep 1000")["reservations"]
+ranked = report_of("shared 40 threads 8 private 100 sleep 300 touch 100 sleep 1000")["reservations"]
 assert [(row["purpose"], row["count"], row["bytes_each"] // MIB) for row in ranked[:2]] == [
     ("thread_stack", 8, 8),
     ("shared_memory", 1, 40),
@@ -75,7 +59,7 @@ assert [(row["purpose"], row["count"], row["bytes_each"] // MIB) for row in rank
 
 # Shared memory keeps its size when its end is unmapped, and its pages when their writer exits.
 expect("shared 100 sleep 1000 trim 99 private 100 sleep 1000", 200, 200, 300)
-ranked = measure("shared 100 filler 90 private 20 sleep 1000")["reservations"]
+ranked = report_of("shared 100 filler 90 private 20 sleep 1000")["reservations"]
 assert [(row["purpose"], row["unused_bytes"] // MIB) for row in ranked[:2]] == [
     ("buffer", 20),
     ("shared_memory", 10),
@@ -84,5 +68,5 @@ assert [(row["purpose"], row["unused_bytes"] // MIB) for row in ranked[:2]] == [
 # Close to the kernel's default limit on regions in one process, and then a large family.
 pages = 60000 * os.sysconf("SC_PAGESIZE") // MIB
 expect("pages 60000 sleep 3000", pages, pages, 2 * pages)
-moment = measure("private 1 workers 499 sleep 4000")["worst_moment"]
+moment = report_of("private 1 workers 499 sleep 4000")["worst_moment"]
 assert len(moment["processes"]) == 500, len(moment["processes"])

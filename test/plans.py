@@ -1,43 +1,14 @@
 #!/usr/bin/env python3
 """Tries plans on real processes."""
-import json
 import mmap
 import os
-import shutil
-import subprocess
-import sys
 import tempfile
 from pathlib import Path
 from signal import SIGTERM
 
-MIB = 1 << 20
+from common import MIB, SEGMENT_LIST, build, expect_peaks, measure, reserve, run, shell
 
-if not shutil.which("cc"):
-    Path(os.environ["SKIP_FILE"]).write_text("there's no C compiler")
-    sys.exit(0)
-
-source = Path(__file__).with_name("reserve.c")
-subprocess.run(["cc", "-pthread", "-o", "reserve", source], check=True)
-
-
-def run(arguments, **settings):
-    return subprocess.run([os.environ["PROGRAM"], *arguments], capture_output=True, text=True, timeout=100, **settings)
-
-
-def measure(options, command, exit_code, **settings):
-    outcome = run(["--json", *options.split(), *command], **settings)
-    assert outcome.returncode == exit_code, (options, command, outcome)
-    return json.loads(outcome.stdout)
-
-
-def reserve(steps):
-    return ["./reserve", *steps.split()]
-
-
-def expect_peaks(peaks, strict, launch, processes=1):
-    """The totals are in MiB. Each process may add 0.5 MiB of its own, and so may a fork."""
-    assert 0 <= peaks["strict_peak"]["bytes"] - strict * MIB <= processes * MIB / 2, (strict, peaks)
-    assert 0 <= peaks["launch_peak"]["bytes"] - launch * MIB <= (processes + 1) * MIB / 2, (launch, peaks)
+build()
 
 
 def expect_plan(report, verdict, strict, launch, applied, processes=1):
@@ -68,7 +39,7 @@ expect_plan(measure("--limit 64M -i 1us --shrink loader:100M=20M", reserve(steps
 
 # The worst moment is a loader's, and the strict peak is its workers'.
 worker = "./reserve name worker threads 2 sleep 1000 & "
-family = ["sh", "-c", f"./reserve name loader private 100 sleep 500; {worker * 10} wait"]
+family = shell(f"./reserve name loader private 100 sleep 500; {worker * 10} wait")
 stacks = (20, 8 * MIB, "thread_stack")
 report = measure("--limit 150M", family, 1)
 expect_peaks(report["hypothetical"], 160, 200, processes=11)
@@ -83,7 +54,7 @@ options = "--limit 150M --shrink loader:100M=20M --shrink worker:8M=512K"
 report = measure(options, family, 1)
 expect_plan(report, "fits", 20, 40, [1, 20], processes=2)
 assert "loader" in [process["name"] for process in report["plan"]["cut_next"]["processes"]], report
-text = run([*options.split(), *family]).stdout
+text = run(options, family).stdout
 assert text.startswith("OVER:") and "With the plan (hypothetical)\n  FITS:" in text, text
 
 # Pages that are given back before the peak were still needed. The gap keeps the buffers apart.
@@ -95,7 +66,7 @@ expect_plan(measure("--limit 200M --shrink 100M=40M", reserve(steps), 3), "fits"
 
 # A shared object is cut once for the whole family, and only by a change that names no process.
 sharings = [("shared 40", "")]
-if Path("/proc/sysvipc/shm").exists():
+if SEGMENT_LIST.exists():
     sharings += [("sysv 40", ""), ("create 40", "remove 1")]
 for sharing, cleanup in sharings:
     hub = reserve(f"name hub {sharing} private 60 brief-workers 2 {cleanup}")
@@ -137,11 +108,11 @@ for steps in ["spawns 3000", "vforks 3000", "threaded-spawns 3000"]:
 
 # A fork is one, even if its parent doesn't wait.
 for steps in ["sleepers 1 sleep 500", "daemon 1 sleep 500"]:
-    report = json.loads(run(["--json", "--limit", "1G", "--no-fork", "big", *reserve(f"{big} {steps}")]).stdout)
+    report = measure("--limit 1G --no-fork big", reserve(f"{big} {steps}"), 0)
     assert report["verdict"] == "fits" and report["plan"]["verdict"] == "unsafe", (steps, report)
 
 # A change that names its process wins, and nothing is cut twice.
-pair = ["sh", "-c", "./reserve name a threads 4 sleep 500 & exec ./reserve name b:2 threads 4 sleep 500"]
+pair = shell("./reserve name a threads 4 sleep 500 & exec ./reserve name b:2 threads 4 sleep 500")
 report = measure("--limit 16M --shrink 8M=1M --shrink b:2:8M=256K --shrink 1M=64K", pair, 1)
 expect_plan(report, "fits", 5, 9, [4, 4, 0], processes=2)
 
@@ -152,7 +123,7 @@ for plan in [
     ["--no-fork", ""],
     ["--shrink", "a:8M=1M", "--shrink", "a:8193K=2M"],
 ]:
-    assert run(["--limit", "1G", *plan, "touch", "started"]).returncode == 2, plan
+    assert run(["--limit", "1G", *plan], "touch started").returncode == 2, plan
     assert not Path("started").exists(), plan
 
 # Close to the kernel's default limit on regions in one process, with every one of them cut.

@@ -3,30 +3,17 @@
 import atexit
 import ctypes
 import json
-import os
-import shutil
 import subprocess
-import sys
 import threading
-from pathlib import Path
 
-MIB = 1 << 20
+from common import MIB, SEGMENT_LIST, build, excess, run, skip
+
 IPC_PRIVATE = IPC_RMID = 0
-LISTING = Path("/proc/sysvipc/shm")
 
-
-def skip(reason):
-    Path(os.environ["SKIP_FILE"]).write_text(reason)
-    sys.exit(0)
-
-
-if not shutil.which("cc"):
-    skip("there's no C compiler")
-if not LISTING.exists():
+build("reserve", "rig")
+if not SEGMENT_LIST.exists():
     skip("this kernel lists no segments")
 
-source = Path(__file__).with_name("reserve.c")
-subprocess.run(["cc", "-pthread", "-o", "reserve", source], check=True)
 libc = ctypes.CDLL(None)
 created = []
 atexit.register(lambda: [libc.shmctl(segment, IPC_RMID, None) for segment in created])
@@ -40,21 +27,15 @@ def create_as_stranger():
 
 
 def exists(segment):
-    return any(line.split()[1] == str(segment) for line in LISTING.read_text().splitlines())
+    return any(line.split()[1] == str(segment) for line in SEGMENT_LIST.read_text().splitlines())
 
 
 def expect(limit, steps, promised, launch, exit_code, processes=1, program="./reserve"):
     """The totals are in MiB. Each process may add 1 MiB for its own stack, heap and libraries."""
-    command = [os.environ["PROGRAM"], "--json", "--limit", limit, *f"{program} {steps}".split()]
-    outcome = subprocess.run(command, capture_output=True, timeout=100)
+    outcome = run(f"--json --limit {limit}", f"{program} {steps}")
     created.extend(int(word) for word in outcome.stderr.split() if word.isdigit())
     report = json.loads(outcome.stdout)
-    for peak, mapped in [
-        (report["observed"]["peak"], promised),
-        (report["hypothetical"]["strict_peak"], promised),
-        (report["hypothetical"]["launch_peak"], launch),
-    ]:
-        assert 0 <= peak["bytes"] - mapped * MIB <= processes * MIB, (steps, mapped, report)
+    assert all(0 <= extra <= processes for extra in excess(report, promised, promised, launch)), (steps, report)
     assert outcome.returncode == exit_code, (steps, outcome.returncode, report)
     return [(row["purpose"], row["bytes_each"], row["unused_bytes"]) for row in report["reservations"]]
 
@@ -102,7 +83,6 @@ def attach_as_stranger():
 product = "private 30 sleep 600"
 threading.Timer(0.3, attach_as_stranger).start()
 expect("64M", product, 30, 60, exit_code=0)
-shutil.copy("reserve", "rig")
 for steps in [
     f"{brief} sleep 300 start 5 ./reserve {product} wait 1",
     f"segment {earlier} attach 1 sleep 300 busy-fork 1 become ./reserve {product}",

@@ -2,19 +2,13 @@
 """Sends real signals to the built program, and checks which of them still let a run fit."""
 import json
 import os
-import shutil
 import signal
 import subprocess
-import sys
-from pathlib import Path
 from signal import SIGHUP, SIGINT, SIGTERM
 
-if not shutil.which("cc"):
-    Path(os.environ["SKIP_FILE"]).write_text("there's no C compiler")
-    sys.exit(0)
+from common import PROGRAM, TIMEOUT, build, reserve, shell, words
 
-source = Path(__file__).with_name("reserve.c")
-subprocess.run(["cc", "-pthread", "-o", "reserve", source], check=True)
+build()
 
 # If these were ignored here, as under nohup, the program and its command would ignore them too.
 for number in [SIGHUP, SIGINT]:
@@ -32,9 +26,9 @@ def is_left(group):
 def expect(options, command, exit_code, named=None):
     """The program runs in a process group of its own, in which it has to leave nobody."""
     for style in [[], ["--json"]]:
-        arguments = [os.environ["PROGRAM"], *style, *options.split(), *command]
+        arguments = [PROGRAM, *style, *words(options), *words(command)]
         tool = subprocess.Popen(arguments, stdout=subprocess.PIPE, text=True, start_new_session=True)
-        report = tool.communicate(timeout=100)[0]
+        report = tool.communicate(timeout=TIMEOUT)[0]
         assert tool.returncode == exit_code, (arguments, tool.returncode, report)
         assert not is_left(tool.pid), arguments
         for number in [SIGHUP, SIGTERM]:
@@ -42,14 +36,6 @@ def expect(options, command, exit_code, named=None):
         if style:
             verdict = {0: "fits", 1: "over", 3: "over_at_launch", 4: "unknown"}[exit_code]
             assert json.loads(report)["verdict"] == verdict, report
-
-
-def shell(script):
-    return ["sh", "-c", script]
-
-
-def reserve(steps):
-    return ["./reserve", *steps.split()]
 
 
 # A script's `kill 0` reaches the program too.

@@ -2,37 +2,25 @@
 """Strict accounting ignores MAP_NORESERVE. So whatever a program does with such a region, its strict
 total has to be what the kernel really charges a twin that does the same without that flag."""
 import itertools
-import json
-import os
-import shutil
-import subprocess
-import sys
 from concurrent.futures import ThreadPoolExecutor
 from mmap import PROT_EXEC, PROT_READ, PROT_WRITE
-from pathlib import Path
 
-MIB = 1 << 20
+from common import MIB, build, measure, reserve
+
 WRITABLE = [PROT_READ | PROT_WRITE, PROT_WRITE]
 READ_ONLY = [PROT_READ, PROT_READ | PROT_EXEC]
 
-if not shutil.which("cc"):
-    Path(os.environ["SKIP_FILE"]).write_text("there's no C compiler")
-    sys.exit(0)
-
-source = Path(__file__).with_name("reserve.c")
-subprocess.run(["cc", "-pthread", "-o", "reserve", source], check=True)
+build()
 
 
-def measure(steps):
+def report_of(steps):
     """The last buffer makes the region's final state the worst moment."""
-    command = [os.environ["PROGRAM"], "--json", "--limit", "100G", "./reserve"]
-    command += f"{steps} private 200 sleep 1000".split()
-    return json.loads(subprocess.run(command, stdout=subprocess.PIPE, check=True, timeout=100).stdout)
+    return measure("--limit 100G", reserve(f"{steps} private 200 sleep 1000"), 0)
 
 
 def compare(history):
-    charged = measure(f"unreserved 0 {history}")["observed"]["peak"]["bytes"]
-    predicted = measure(f"unreserved 1 {history}")["hypothetical"]["strict_peak"]["bytes"]
+    charged = report_of(f"unreserved 0 {history}")["observed"]["peak"]["bytes"]
+    predicted = report_of(f"unreserved 1 {history}")["hypothetical"]["strict_peak"]["bytes"]
     assert abs(predicted - charged) < MIB, (history, charged // MIB, predicted // MIB)
 
 
