@@ -46,10 +46,6 @@ def reserve(steps):
     return f"./reserve {steps}"
 
 
-def start(command):
-    return f"start {len(command.split())} {command}"
-
-
 def run(options, command, wrapper=(), stdin=None):
     """Runs the built program, under a `wrapper` such as setarch if there is one."""
     arguments = [*wrapper, PROGRAM, *words(options), *words(command)]

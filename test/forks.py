@@ -3,7 +3,7 @@
 import shutil
 import subprocess
 
-from common import MIB, build, measure, start
+from common import MIB, build, measure
 
 build("ctl", "rig", "boot")
 
@@ -21,24 +21,25 @@ def expect_forkers(layout, command, forkers):
     assert plan["verdict"] == "unsafe", plan
 
 
-launcher = "./boot private 30 sleep 300 watchdog 600"
-daemon = "./ctl private 30 sleep 300 fork-and-exit 1 sleep 300"
+launcher = "./boot private 30 sleep 300 fork [ sleep 600 ]"
+daemon = "./ctl private 30 sleep 300 fork [ sleep 300 ]"
 for layout in layouts:
-    expect_forkers(layout, f"{launcher} become ./ctl sleep 700", [["boot"]])
+    expect_forkers(layout, f"{launcher} exec ./ctl sleep 700", [["boot"]])
     expect_forkers(layout, f"{launcher} sleep 300 name ctl sleep 400", [["boot"]])
-    expect_forkers(layout, f"./rig adopt 1 {start(daemon)} wait 1", [["ctl"]])
-    expect_forkers(layout, "./ctl private 30 sleep 300 fork-and-wait 1 name worker sleep 300", [["ctl"]])
+    expect_forkers(layout, f"./rig adopt spawn [ {daemon} ] wait", [["ctl"]])
+    expect_forkers(layout, "./ctl private 30 sleep 300 fork [ name worker sleep 300 ] wait", [["ctl"]])
 
     # No sample can tell whether this fork came before the new name or after it.
     expect_forkers(layout, f"{launcher} name ctl sleep 700", [["boot", "ctl"], ["boot"]])
 
-assert measure("--limit 128M --no-fork ctl", f"{launcher} become ./ctl sleep 700", None)["plan"]["verdict"] == "fits"
-assert measure("--limit 128M --no-fork rig", f"./rig adopt 1 {start(daemon)} wait 1", None)["plan"]["verdict"] == "fits"
+assert measure("--limit 128M --no-fork ctl", f"{launcher} exec ./ctl sleep 700", None)["plan"]["verdict"] == "fits"
+assert measure("--limit 128M --no-fork rig", f"./rig adopt spawn [ {daemon} ] wait", None)["plan"]["verdict"] == "fits"
 
 
 def expect_unused(layout, steps, unused):
-    """Checks both rankings of a 100 MiB buffer. Huge pages may round its use up by 2 MiB."""
-    command = f"./ctl inaccessible 10 private 100 sleep 300 {steps} sleep 300"  # The gap keeps it from merging.
+    """Checks both rankings of a 100 MiB buffer, whose owner forks and exits. The child takes `steps`.
+    Huge pages may round the buffer's use up by 2 MiB."""
+    command = f"./ctl inaccessible 10 private 100 sleep 300 fork [ {steps} ]"  # The gap keeps it from merging.
     for _ in range(10):  # Now and then, the worst moment has a parent and its child together.
         report = measure("--limit 1G --ignore rig --shrink 7M=1M", command, None, wrapper=layout)
         if len(report["worst_moment"]["processes"]) == 1:
@@ -54,9 +55,9 @@ def expect_unused(layout, steps, unused):
 
 # A buffer's use includes that of the copies in later forks, until they load a program.
 for layout in layouts:
-    expect_unused(layout, "fork-and-exit 1 touch 100", 0)
-    expect_unused(layout, "fork-and-exit 1 touch 30", 70)
-    expect_unused(layout, "fork-and-exit 1 become ./boot private 60 touch 60", 100)
-expect_unused([], "fork-and-exit 1 fork-and-exit 1 touch 100", 0)
-expect_unused([], "fork-and-exit 1 sleep 300 fork-and-exit 1 touch 100", 0)
-expect_unused([], "fork-and-exit 1 name rig touch 100", 0)
+    expect_unused(layout, "touch 100 sleep 300", 0)
+    expect_unused(layout, "touch 30 sleep 300", 70)
+    expect_unused(layout, "exec ./boot private 60 touch 60 sleep 300", 100)
+expect_unused([], "fork [ touch 100 sleep 300 ]", 0)
+expect_unused([], "sleep 300 fork [ touch 100 sleep 300 ]", 0)
+expect_unused([], "name rig touch 100 sleep 300", 0)

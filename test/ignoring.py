@@ -2,7 +2,7 @@
 """Leaves a real harness, rig, out of the totals of the product that it tests, ctl."""
 from pathlib import Path
 
-from common import MIB, SEGMENT_LIST, build, expect_peaks, measure, run, start
+from common import MIB, SEGMENT_LIST, build, expect_peaks, measure, run
 
 build("rig", "ctl")
 
@@ -20,7 +20,7 @@ def expect_only_ctl(command, rigs=1, options="", shared=0):
 
 
 ctl = "./ctl private 30 sleep 1000"
-plain = f"./rig private 200 {start(ctl)} wait 1"
+plain = f"./rig private 200 spawn [ {ctl} ] wait"
 report = measure("--limit 64M", plain, 1)
 expect_peaks(report["hypothetical"], 230, 430, processes=2)
 assert "ignored" not in report, report
@@ -34,19 +34,19 @@ assert "The worst moment: if ctl (pid" in text and text.split().count("rig") == 
 
 # The harness's scratch space is left out, but not a segment that the product attaches.
 if SEGMENT_LIST.exists():
-    scratch = f"./rig private 200 shared 40 sysv 50 {start(ctl)} wait 1"
+    scratch = f"./rig private 200 shared 40 sysv 50 spawn [ {ctl} ] wait"
     expect_peaks(measure("--limit 64M", scratch, 1)["hypothetical"], 320, 520, processes=2)
     expect_only_ctl(scratch)
-    expect_only_ctl(f"./rig private 200 create 50 {start(ctl)} wait 1 remove 1")
-    expect_only_ctl("./rig create 50 sleep 500 name ctl attach 1 remove 1 private 30 sleep 500", shared=50)
+    expect_only_ctl(f"./rig private 200 create 50 spawn [ {ctl} ] wait remove")
+    expect_only_ctl("./rig create 50 sleep 500 name ctl attach remove private 30 sleep 500", shared=50)
 
 # So are its forks.
-forking = f"./rig private 200 {start(ctl)} sleep 300 brief-workers 2"
+forking = f"./rig private 200 spawn [ {ctl} ] sleep 300 forks 2 [ sleep 500 ] wait"
 expect_peaks(measure("--limit 64M", forking, 1)["hypothetical"], 630, 830, processes=4)
 expect_only_ctl(forking, rigs=3)
 
 # It counts once it has become the product.
-expect_only_ctl(f"./rig private 200 sleep 500 become {ctl}")
+expect_only_ctl(f"./rig private 200 sleep 500 exec {ctl}")
 
 # It can fail a run, and can't make one long enough.
 for command in [f"{plain} exit 1", "./rig private 200 sleep 500"]:
@@ -54,7 +54,7 @@ for command in [f"{plain} exit 1", "./rig private 200 sleep 500"]:
     assert report["verdict"] == "unknown" and report["ignored"][0]["applied_to"] == 1, report
 
 # It's stopped with the rest.
-expect_only_ctl(f"./rig private 200 {start('./ctl private 30 sleep 60000')} sleep 60000", options="--for 1s")
+expect_only_ctl("./rig private 200 spawn [ ./ctl private 30 sleep 60000 ] sleep 60000", options="--for 1s")
 programs = {Path(name).resolve() for name in ["rig", "ctl"]}
 for folder in Path("/proc").glob("[0-9]*"):
     try:
@@ -68,7 +68,7 @@ assert plan["verdict"] == "fits" and [change["applied_to"] for change in plan["c
 expect_peaks(plan, 10, 20)
 
 # But it hides neither the product's fork, nor the use of memory that the two share.
-sharing = "./ctl shared 40 busy-fork 1 name rig touch 40 sleep 500"
+sharing = "./ctl shared 40 fork [ name rig touch 40 sleep 500 ] busy-wait"
 plan = measure("--limit 64M --ignore rig --shrink 40M=30M --no-fork ctl", sharing, 0)["plan"]
 assert [change["unsafe"] for change in plan["changes"]] == [True, True], plan
 
@@ -81,5 +81,5 @@ for options in [
     assert not Path("started").exists(), options
 
 # A large harness: close to the kernel's default limit on regions, and then 500 processes.
-expect_only_ctl(f"./rig single-pages 60000 {start('./ctl private 30 sleep 3000')} wait 1")
-expect_only_ctl(f"./ctl private 30 {start('./rig sleepers 499 sleep 3000')} wait 1", rigs=500)
+expect_only_ctl("./rig single-pages 60000 spawn [ ./ctl private 30 sleep 3000 ] wait")
+expect_only_ctl("./ctl private 30 spawn [ ./rig sleepers 499 sleep 3000 ] wait", rigs=500)

@@ -23,10 +23,11 @@ expect("private 100 spawns 3000", 100, 200, exit_code=0, processes=2)
 expect("private 100 vforks 3000", 100, 200, exit_code=0, processes=2)
 expect("private 100 threaded-spawns 3000", 104, 208, exit_code=0, processes=5)
 expect("private 100 sleepers 1 spawns 3000", 200, 300, exit_code=3, processes=3)
-expect("private 100 helper 30", 130, 230, exit_code=0, processes=2, options="")
+expect("private 100 spawn [ ./reserve private 30 sleep 1000 ] wait", 130, 230, exit_code=0, processes=2, options="")
 
 # A fork counts even if neither it nor its parent ever sleeps, and they have the same code resident.
-expect("private 100 workers 1 load-code 1 spin 500", 200, 300, exit_code=3, processes=2, options="")
+busy = "load-code works 500"
+expect(f"private 100 fork [ {busy} ] {busy}", 200, 300, exit_code=3, processes=2, options="")
 
 # A buffer that moves while its process is read is still one buffer.
 expect("moves 100", 100, 200, exit_code=0, processes=1)

@@ -9,7 +9,7 @@ from common import SHOWS_SLEEPING_BORROWERS, build, excess, measure, shell, skip
 RUNS = int(sys.argv[1]) if len(sys.argv) > 1 else 2
 
 build("static", is_static=True)
-if subprocess.run("./static lock 1 private 150".split()).returncode:
+if subprocess.run("./static lock private 150".split()).returncode == 1:
     skip("this user may not lock that much memory")
 
 
@@ -20,17 +20,17 @@ def expect(steps, promised, launch, exit_code):
         assert all(0 < extra <= 4 for extra in excess(report, promised, promised, launch)), (steps, report)
 
 
-def locked_fork(setup):
+def locked_fork(setup="", then=""):
     """The tool is suspended while the child sets up, so it never sees the two with different code.
     The rest goes by samples and not by the clock, so a busy machine changes nothing. `samples 2`
     lasts for one whole sample, and a third lets the tool finish the one that it was suspended in."""
-    return f"lock 1 private 100 suspend $PPID busy-fork 1 lock 1 {setup} resume $PPID samples 3"
+    return f"lock private 100 suspend $PPID fork [ lock {setup} resume $PPID samples 3 {then} ] busy-wait"
 
 
 # NOTES.md's rule 7: borrowers add nothing.
-expect("lock 1 private 100 spawns 1000", 100, 200, exit_code=0)
-expect("lock 1 private 100 vforks 1000", 100, 200, exit_code=0)
-expect("private 100 helper 10", 110, 210, exit_code=0)
+expect("lock private 100 spawns 1000", 100, 200, exit_code=0)
+expect("lock private 100 vforks 1000", 100, 200, exit_code=0)
+expect("private 100 spawn [ ./static private 10 sleep 1000 ] wait", 110, 210, exit_code=0)
 
 # That holds while another thread upsets the peak size.
 if SHOWS_SLEEPING_BORROWERS:
@@ -38,6 +38,6 @@ if SHOWS_SLEEPING_BORROWERS:
 
 # Rule 8: a fork counts in the first sample if its code or its peak size differs, and otherwise
 # within README.md's bounds.
-expect(locked_fork("private 50"), 250, 400, exit_code=1)
-expect("private 100 busy-fork 1 samples 3", 200, 300, exit_code=3)
-expect(locked_fork("") + " parent-works 40 samples 2 works 40 samples 2", 200, 300, exit_code=3)
+expect(locked_fork(setup="private 50"), 250, 400, exit_code=1)
+expect("private 100 fork [ samples 3 ] busy-wait", 200, 300, exit_code=3)
+expect(locked_fork(then="parent-works 40 samples 2 works 40 samples 2"), 200, 300, exit_code=3)

@@ -30,11 +30,11 @@ for _ in range(20):
     expect_peaks(report["hypothetical"], 128, 256)
     expect_plan(report, "fits", 4, 8, [16])
     assert [process["name"] for process in report["worst_moment"]["processes"]] == ["ctl"], report
-for ending in ["exit 1", f"signal {SIGTERM:d} sleep 60000"]:
+for ending in ["exit 1", f"signal-parent {SIGTERM:d} sleep 60000"]:
     expect_plan(measure(options, reserve(f"{steps} {ending}"), 1), "unknown", 4, 8, [16])
 
 # Nor is its memory listed under the name of the next program that it loads.
-steps = "name loader private 100 sleep 5 exec-rest 1 " * 100
+steps = "name loader private 100 sleep 5 exec ./reserve " * 100
 expect_plan(measure("--limit 64M -i 1us --shrink loader:100M=20M", reserve(steps), 1), "fits", 20, 40, [1])
 
 # The worst moment is a loader's, and the strict peak is its workers'.
@@ -67,9 +67,9 @@ expect_plan(measure("--limit 200M --shrink 100M=40M", reserve(steps), 3), "fits"
 # A shared object is cut once for the whole family, and only by a change that names no process.
 sharings = [("shared 40", "")]
 if SEGMENT_LIST.exists():
-    sharings += [("sysv 40", ""), ("create 40", "remove 1")]
+    sharings += [("sysv 40", ""), ("create 40", "remove")]
 for sharing, cleanup in sharings:
-    hub = reserve(f"name hub {sharing} private 60 brief-workers 2 {cleanup}")
+    hub = reserve(f"name hub {sharing} private 60 forks 2 [ sleep 500 ] wait {cleanup}")
     report = measure("--limit 100M --shrink 40M=10M --shrink hub:60M=20M", hub, 1)
     expect_peaks(report["hypothetical"], 220, 280, processes=3)
     expect_plan(report, "fits", 70, 90, [1, 3], processes=3)
@@ -91,12 +91,13 @@ for used, verdict in [(40, "unsafe"), (10, "fits")]:
         file.truncate(40 * MIB)
         with mmap.mmap(file.fileno(), 0) as ring:
             ring[: used * MIB] = bytes(used * MIB)
-            expect_ring(measure(options, reserve(f"inherited 0 touch {used} sleep 300"), 0, stdin=file), verdict, used)
-expect_ring(measure(options, reserve("shared 40 quarters 40"), 0), "unsafe", 40)
+            expect_ring(measure(options, reserve(f"inherited 0 whole touch {used} sleep 300"), 0, stdin=file), verdict, used)
+quarters = "fork [ touch 10 sleep 500 ] skip 10 " * 4
+expect_ring(measure(options, reserve(f"shared 40 {quarters} wait"), 0), "unsafe", 40)
 
 # posix_spawn isn't a fork, however often it's caught in the act.
 big = "name big private 100"
-spawner = reserve(f"{big} spawn-rest 1 name small private 30 sleep 500")
+spawner = reserve(f"{big} spawn [ ./reserve name small private 30 sleep 500 ] wait")
 report = measure("--limit 200M --no-fork big", spawner, 3)
 expect_peaks(report["hypothetical"], 130, 230, processes=2)
 expect_plan(report, "fits", 130, 160, [1], processes=2)
@@ -107,7 +108,7 @@ for steps in ["spawns 3000", "vforks 3000", "threaded-spawns 3000"]:
     assert report["plan"]["verdict"] == "fits", (steps, report)
 
 # A fork is one, even if its parent doesn't wait.
-for steps in ["sleepers 1 sleep 500", "daemon 1 sleep 500"]:
+for steps in ["sleepers 1 sleep 500", "daemon sleep 500"]:
     report = measure("--limit 1G --no-fork big", reserve(f"{big} {steps}"), 0)
     assert report["verdict"] == "fits" and report["plan"]["verdict"] == "unsafe", (steps, report)
 

@@ -44,7 +44,7 @@ def slowly(*steps):
     return "".join(f"{step} sleep 500 " for step in steps)
 
 
-steps = slowly("create 100", "attach 1 touch 100", "detach 1", "private 60", "remove 1")
+steps = slowly("create 100", "attach touch 100", "detach", "private 60", "remove")
 ranked = expect("150M", steps, 160, 220, exit_code=1)
 assert ranked[0] == ("buffer", 60 * MIB, 60 * MIB), ranked
 assert all(purpose != "shared_memory" for purpose, _, _ in ranked), ranked
@@ -58,18 +58,18 @@ assert exists(created[-1])
 expect("20M", "sleep 500 create 100", 100, 100, exit_code=1)
 
 # It counts once however many attach it, and no longer once it's freed.
-steps = slowly("create 100 attach 1", "brief-workers 2", "detach 1 remove 1", "private 60")
+steps = slowly("create 100 attach", "forks 2 [ sleep 500 ] wait", "detach remove", "private 60")
 expect("150M", steps, 100, 120, exit_code=0, processes=3)
 
 # A stranger's segment doesn't count, whenever it's made, until a member attaches it.
 earlier = create_as_stranger()
 threading.Timer(0.5, create_as_stranger).start()
 expect("20M", "sleep 1000", 0, 0, exit_code=0)
-expect("20M", slowly(f"segment {earlier} attach 1 trim 99"), 100, 100, exit_code=1)
-expect("20M", slowly(f"segment {earlier} attach 1", "detach 1", "private 60"), 160, 220, exit_code=1)
+expect("20M", slowly(f"segment {earlier} attach skip 1 free 99"), 100, 100, exit_code=1)
+expect("20M", slowly(f"segment {earlier} attach", "detach", "private 60"), 160, 220, exit_code=1)
 
 # However briefly it does that, the kernel's list names it as the last to have done so.
-brief = f"segment {earlier} attach 1 write 0 detach 1"
+brief = f"segment {earlier} attach write detach"
 for _ in range(10):
     for start in ["", "sleep 100"]:
         expect("64M", f"{start} {brief} sleep 100", 100, 100, exit_code=1)
@@ -84,8 +84,8 @@ product = "private 30 sleep 600"
 threading.Timer(0.3, attach_as_stranger).start()
 expect("64M", product, 30, 60, exit_code=0)
 for steps in [
-    f"{brief} sleep 300 start 5 ./reserve {product} wait 1",
-    f"segment {earlier} attach 1 sleep 300 busy-fork 1 become ./reserve {product}",
-    f"sleep 100 create 100 attach 1 busy-fork 1 become ./reserve {product}",
+    f"{brief} sleep 300 spawn [ ./reserve {product} ] wait",
+    f"segment {earlier} attach sleep 300 fork [ exec ./reserve {product} ] busy-wait",
+    f"sleep 100 create 100 attach fork [ exec ./reserve {product} ] busy-wait",
 ]:
     expect("64M", steps, 30, 60, exit_code=0, program="--ignore rig ./rig")

@@ -43,10 +43,10 @@ expect("--limit 64M", shell("trap 'kill 0' EXIT; sleep 5 & sleep 0.3; exit 1"), 
 expect("--limit 64M", shell("sleep 5 & sleep 0.3; trap '' TERM; kill 0; exit 1"), 4, SIGTERM)
 
 # The connection drops before the large buffer is taken.
-expect("--limit 64M", reserve(f"sleep 500 signal {SIGHUP:d} sleep 1500 private 100 sleep 500"), 4, SIGHUP)
+expect("--limit 64M", reserve(f"sleep 500 signal-parent {SIGHUP:d} sleep 1500 private 100 sleep 500"), 4, SIGHUP)
 
 for limit, after_term, after_int in [("64M", 1, 1), ("150M", 4, 3), ("250M", 4, 0)]:
-    steps = "private 100 sleep 500 signal {:d} sleep 60000"
+    steps = "private 100 sleep 500 signal-parent {:d} sleep 60000"
     expect(f"--limit {limit}", reserve(steps.format(SIGTERM)), after_term, SIGTERM)
     expect(f"--limit {limit}", reserve(steps.format(SIGINT)), after_int)
 

@@ -19,8 +19,8 @@ def report_of(steps):
 
 
 def compare(history):
-    charged = report_of(f"unreserved 0 {history}")["observed"]["peak"]["bytes"]
-    predicted = report_of(f"unreserved 1 {history}")["hypothetical"]["strict_peak"]["bytes"]
+    charged = report_of(history)["observed"]["peak"]["bytes"]
+    predicted = report_of(f"unreserved {history}")["hypothetical"]["strict_peak"]["bytes"]
     assert abs(predicted - charged) < MIB, (history, charged // MIB, predicted // MIB)
 
 
@@ -28,9 +28,9 @@ def compare(history):
 histories = []
 for kind, first in itertools.product(["region", "file-region"], [0, PROT_READ, WRITABLE[0]]):
     start = f"{kind} {first}"
-    histories.append(f"{start} read 0" if first else start)
+    histories.append(f"{start} read" if first else start)
     histories += [f"{start} protect {last}" for last in WRITABLE]
-    histories += [f"{start} protect {WRITABLE[0]} write 0 protect {last}" for last in READ_ONLY]
+    histories += [f"{start} protect {WRITABLE[0]} write protect {last}" for last in READ_ONLY]
 
 with ThreadPoolExecutor(8) as pool:
     list(pool.map(compare, histories))
