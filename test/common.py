@@ -70,3 +70,9 @@ def expect_peaks(peaks, strict, launch, processes=1):
     0.5 MiB of its own, and so may a fork."""
     assert 0 <= peaks["strict_peak"]["bytes"] - strict * MIB <= processes * MIB / 2, (strict, peaks)
     assert 0 <= peaks["launch_peak"]["bytes"] - launch * MIB <= (processes + 1) * MIB / 2, (launch, peaks)
+
+
+def expect_real_peaks(report, observed, strict, launch, processes=1):
+    """Checks all three, with the same tolerance."""
+    assert 0 <= report["observed"]["peak"]["bytes"] - observed * MIB <= processes * MIB / 2, (observed, report)
+    expect_peaks(report["hypothetical"], strict, launch, processes)

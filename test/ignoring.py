@@ -1,8 +1,9 @@
 #!/usr/bin/env python3
 """Leaves a real harness, rig, out of the totals of the product that it tests, ctl."""
+import tempfile
 from pathlib import Path
 
-from common import MIB, SEGMENT_LIST, build, expect_peaks, measure, run
+from common import MIB, SEGMENT_LIST, build, expect_peaks, expect_real_peaks, measure, run
 
 build("rig", "ctl")
 
@@ -11,8 +12,7 @@ def expect_only_ctl(command, rigs=1, options="", shared=0):
     """With rig ignored, it fits, and all that's left is ctl's 30 MiB and what it shares."""
     report = measure(f"--limit {64 + shared}M --ignore rig {options}", command, 0)
     assert report["verdict"] == "fits" and report["ignored"] == [{"process": "rig", "applied_to": rigs}], report
-    assert 0 <= report["observed"]["peak"]["bytes"] - (30 + shared) * MIB <= MIB / 2, report
-    expect_peaks(report["hypothetical"], 30 + shared, 60 + shared)
+    expect_real_peaks(report, 30 + shared, 30 + shared, 60 + shared)
     [process] = report["worst_moment"]["processes"]
     assert process["name"] == "ctl" and process["pid"] == report["worst_moment"]["launcher_pid"], report
     owners = {row.get("process") for row in report["reservations"]}
@@ -44,6 +44,16 @@ if SEGMENT_LIST.exists():
 forking = f"./rig private 200 spawn [ {ctl} ] sleep 300 forks 2 [ sleep 500 ] wait"
 expect_peaks(measure("--limit 64M", forking, 1)["hypothetical"], 630, 830, processes=4)
 expect_only_ctl(forking, rigs=3)
+
+# Its name applies to zombies too.
+expect_only_ctl("./ctl private 30" + " sleep 300 spawn [ ./rig ]" * 3 + " sleep 300", rigs=3)
+
+# A tmpfs file that it has mapped counts in full if the product maps any of it, even privately.
+for mapping, size, exit_code in [("whole", 40, 1), ("", 0, 0)]:
+    with tempfile.TemporaryFile(dir="/dev/shm") as file:
+        file.truncate(40 * MIB)
+        command = f"./rig inherited 0 {mapping} sleep 300 spawn [ ./ctl inherited 0 read-only-header sleep 300 ] wait"
+        expect_real_peaks(measure("--limit 20M --ignore rig", command, exit_code, stdin=file), 0, size, size)
 
 # It counts once it has become the product.
 expect_only_ctl(f"./rig private 200 sleep 500 exec {ctl}")

@@ -107,6 +107,10 @@ for steps in ["spawns 3000", "vforks 3000", "threaded-spawns 3000"]:
     report = measure("--limit 150M -i 1us --no-fork big", reserve(f"{big} {steps}"), 3)
     assert report["plan"]["verdict"] == "fits", (steps, report)
 
+# A change that's given twice is listed twice.
+report = measure("--limit 48M --no-fork ctl --no-fork ctl", reserve("name ctl private 30 sleep 300"), 3)
+expect_plan(report, "fits", 30, 30, [1, 1])
+
 # A fork is one, even if its parent doesn't wait.
 for steps in ["sleepers 1 sleep 500", "daemon sleep 500"]:
     report = measure("--limit 1G --no-fork big", reserve(f"{big} {steps}"), 0)

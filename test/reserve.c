@@ -232,6 +232,7 @@ static void take_steps(char **words) {
     STEP("whole") last = map(lseek(file, 0, SEEK_END), MAP_SHARED, file);
     STEP("header") header = map(getpagesize(), MAP_SHARED, file);
     STEP("private-header") header = map(getpagesize(), MAP_PRIVATE, file);
+    STEP("read-only-header") check((header = mmap(NULL, 1, PROT_READ, MAP_PRIVATE, file, 0)) != MAP_FAILED);
     STEP("close") check(munmap(header, getpagesize()) == 0 && close(file) == 0);
 
     // System V segments.

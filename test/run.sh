@@ -33,6 +33,17 @@ expect_text out 'too few'
 expect_exit 2 "$PROGRAM" --limit 1G ./missing
 expect_text err "wasn't found"
 
+# A file with no #! line isn't handed to a shell.
+echo 'touch ran' > plain
+chmod +x plain
+expect_exit 2 "$PROGRAM" --limit 1G ./plain
+expect_text err '#!'
+if test -s out || test -e ran; then echo "a file with no #! line was run"; exit 1; fi
+
+# A report that can't be written is an error.
+expect_exit 2 sh -c 'exec "$PROGRAM" --limit 1G sleep 0.2 > /dev/full'
+expect_text err 'the report was lost'
+
 # The command gets its arguments and the input, and its output stays out of the report.
 echo input | expect_exit 0 "$PROGRAM" --limit 1G sh -c 'cat; echo "$@"; sleep 0.5' sh --limit '' a
 expect_text err input

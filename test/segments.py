@@ -5,8 +5,9 @@ import ctypes
 import json
 import subprocess
 import threading
+from signal import SIGCONT, SIGSTOP
 
-from common import MIB, SEGMENT_LIST, build, excess, run, skip
+from common import MIB, SEGMENT_LIST, build, excess, expect_real_peaks, measure, run, skip
 
 IPC_PRIVATE = IPC_RMID = 0
 
@@ -89,3 +90,12 @@ for steps in [
     f"sleep 100 create 100 attach fork [ exec ./reserve {product} ] busy-wait",
 ]:
     expect("64M", steps, 30, 60, exit_code=0, program="--ignore rig ./rig")
+
+# The product's brief use counts after the harness's, unless a sample found the harness attached.
+# The tool is suspended for the harness's brief use, so that no sample can find it.
+unseen = f"signal-parent {SIGSTOP:d} sleep 100 attach detach signal-parent {SIGCONT:d}"
+for use, size, exit_code in [(unseen, 100, 1), ("attach sleep 300 detach", 0, 0)]:
+    segment = create_as_stranger()
+    product = f"./reserve sleep 300 segment {segment} attach detach sleep 300"
+    command = f"./rig sleep 300 segment {segment} {use} sleep 300 spawn [ {product} ] wait"
+    expect_real_peaks(measure("--limit 64M --ignore rig", command, exit_code), size, size, size)
