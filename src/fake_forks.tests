@@ -3,8 +3,9 @@
 import random
 import ./family { descendants }
 import ./fixtures { not_yet_exec, smaps_file, stat_file }
-import ./procfs { Sampler, list_processes }
+import ./procfs { list_processes }
 import ./sample { Sample }
+import ./sampler { Sampler }
 
 const tool = 1
 const command = 10

@@ -5,8 +5,8 @@ import settings
 import sockets
 import ./json_report
 import ./plan { Name, Plan, Shrink, has_change_for, has_clash }
-import ./procfs
 import ./report
+import ./sampler { Sampler }
 import ./watch { Schedule }
 
 // Runs a command, adds up the memory promised to it and its descendants, and predicts whether that
@@ -66,7 +66,7 @@ fn main() -> u8 {
   // given.
   claim if result == 0 {
     every cli.read<Options> returned options {
-      every procfs.Sampler.read returned reading {
+      every Sampler.read returned reading {
         reading.sample.totals().launch <= options.limit.bytes and reading.unreadable.is_empty()
       }
     }

@@ -1,8 +1,13 @@
+import error
 import system { At, FakeDisk }
 import tasks
 import ./fake_kernel { FakeKernel, Kernel }
 import ./fake_segments { World }
+import ./borrowing { Code }
+import ./sample { ProcessId, Sample }
+import ./sampler { Reading, Sampler }
 import ./smaps { Device }
+import ./suspects { peak_differs }
 import ./fixtures {
   mib, name_of, not_yet_exec, segment_line, segments_file, smaps_file, stat_file, status_file,
 }

@@ -1,7 +1,7 @@
 import system { FakeDisk }
 import ./fake_forks { Life, Tree }
 import ./fixtures { mib, named_sample, plan_of, private, sample_of, shared_memory }
-import ./procfs { Sampler }
+import ./sampler { Sampler }
 import ./sample { ProcessId }
 import ./smaps { Mapping }
 

@@ -9,6 +9,7 @@ import ./family { Stat, descendants, strangers_among }
 import ./plan { Plan }
 import ./procfs
 import ./sample { ProcessId }
+import ./sampler { Sampler }
 import ./trial { Trial }
 import ./verdict { Ignored, Run, Status }
 
@@ -24,7 +25,7 @@ data Family { root: Int, strangers: List<ProcessId> }
 
 // Every sample that has been read is in the run.
 pub spec fn has_every_sample(run: Run) -> Bool {
-  every procfs.Sampler.read returned reading {
+  every Sampler.read returned reading {
     reading.sample.totals().observed <= run.peaks.observed.bytes
       and reading.sample.totals().strict <= run.peaks.strict.bytes
       and reading.sample.totals().launch <= run.peaks.launch.bytes
@@ -36,16 +37,14 @@ pub spec fn has_every_sample(run: Run) -> Bool {
 spec fn has_tried_every_sample(run: Run, plan: Plan) -> Bool {
   run.trial is some(trial)
     and identical(trial.plan, plan)
-    and every procfs.Sampler.read returned reading {
-      trial.covers(reading.sample) or reading.is_empty()
-    }
+    and every Sampler.read returned reading { trial.covers(reading.sample) or reading.is_empty() }
 }
 
 // The run lists the names, and they're what every sample has ignored.
 pub spec fn has_ignored(run: Run, names: [Text]) -> Bool {
   run.ignored.size == names.size
     and (every at, name in names { run.ignored[at].name == name })
-    and every procfs.Sampler.read returned reading { reading.ignores_just(names) }
+    and every Sampler.read returned reading { reading.ignores_just(names) }
 }
 
 // If the command has been seen to end, this is how.
@@ -72,7 +71,7 @@ pub fn watch(
   claim if succeeds and result.ending is not :interrupted(_) { is_command_status(result.status) }
 
   // It samples just those that the latest look found in the family, and signals no others.
-  claim before procfs.Sampler.read(_, sampled, _) { last descendants returned sampled }
+  claim before Sampler.read(_, sampled, _) { last descendants returned sampled }
   claim before ProcessControl.signal_exact(pid, start_time, _) {
     last descendants returned members
       and any member in members { member.id.pid == pid and member.id.start_time == start_time }
@@ -85,11 +84,11 @@ pub fn watch(
   claim never uses Exec.signal_adopted
 
   // No segment of the command's is taken for one that was there already.
-  claim before start(_) { procfs.Sampler.new returned _ }
+  claim before start(_) { Sampler.new returned _ }
 
   var family = Family.adopt()
   page_bytes = procfs.own_page_bytes()
-  var sampler = procfs.Sampler.new(procfs.own_mounts(), page_bytes, copy ignored_names)
+  var sampler = Sampler.new(procfs.own_mounts(), page_bytes, copy ignored_names)
   trial = if plan.is_empty() { none } else { some(Trial.new(plan, Int(page_bytes))) }
   sockets.receive_signals([:int, :term, :hup], signals => {
     child = start(command)
@@ -124,7 +123,7 @@ fn start(command: Command) -> exec.Child {
 
 fn sample_until_end(
   edit family: Family,
-  edit sampler: procfs.Sampler,
+  edit sampler: Sampler,
   child: exec.Child,
   schedule: Schedule,
   signals: sockets.SignalQueue,
@@ -134,9 +133,9 @@ fn sample_until_end(
   claim if succeeds { has_ignored(result, old sampler.ignored_names) }
   claim if succeeds and trial is some(fresh) { has_tried_every_sample(result, fresh.plan) }
   claim if succeeds {
-    result.sample_count == procfs.Sampler.read.calls.size
-      or (result.sample_count == procfs.Sampler.read.calls.size - 1
-        and last procfs.Sampler.read returned reading
+    result.sample_count == Sampler.read.calls.size
+      or (result.sample_count == Sampler.read.calls.size - 1
+        and last Sampler.read returned reading
         and reading.is_empty())
   }
 
@@ -154,7 +153,7 @@ fn sample_until_end(
   }
 
   claim if succeeds {
-    after procfs.Sampler.read returned _ { sockets.SignalQueue.next called }
+    after Sampler.read returned _ { sockets.SignalQueue.next called }
   }
 
   // The run has only finished if the command and the whole family have.
@@ -164,14 +163,14 @@ fn sample_until_end(
 
   // What it left behind has then been looked for.
   claim if succeeds and result.ending is :finished {
-    last procfs.Sampler.read(_, sampled, _) returned _ and sampled.is_empty()
+    last Sampler.read(_, sampled, _) returned _ and sampled.is_empty()
   }
 
   started = Clock.monotonic()
   ignored = sampler.ignored_names.map(name => Ignored { name })
   var run = Run { trial, ignored }, pause = 0s
   loop {
-    invariant has_every_sample(run) and run.sample_count == procfs.Sampler.read.calls.size
+    invariant has_every_sample(run) and run.sample_count == Sampler.read.calls.size
     invariant sampler.ignored_names == old sampler.ignored_names
       and has_ignored(run, sampler.ignored_names)
     invariant if trial is some(fresh) { has_tried_every_sample(run, fresh.plan) }
