@@ -2,8 +2,9 @@
 // at random. It knows which segments are the family's from what each sample could have seen.
 import random
 import ./family { Stat }
-import ./fixtures { mib, segment_line, segments_file, stat_file }
+import ./fixtures { mib, segment_line, segments_file, shared_memory, smaps_of, stat_file }
 import ./sample { ProcessId }
+import ./smaps { Mapping }
 
 const pids = 4
 
@@ -115,19 +116,20 @@ pub fn World.show(edit self) -> Map<Text, List<u8>> {
   var files = Map<Text, List<u8>>()
   for process in @processes {
     if process.exited_at is not none { continue }
-    var smaps = ""
+    var mappings = List<Mapping>()
     for at, id in process.attached {
       edit segment = @segments[id]
       if process.was_counted() { segment.is_ours = true }
       if process.was_ignored() { segment.is_harness = true }
-      start = (1 + at) * 100 * mib
-      smaps.add("{start.hex(1)}-{(start + segment.size * mib).hex(1)} rw-s 0 00:01 {id} ")
-      smaps.add("/SYSV{u32.wrap(segment.key).hex(8)} (deleted)\nVmFlags: rd wr sh ms\n")
+      mappings.push(Mapping {
+        ..shared_memory(u64(id), segment.size),
+        start: u64((1 + at) * 100 * mib),
+        name: "/SYSV{u32.wrap(segment.key).hex(8)} (deleted)",
+      })
     }
 
     files["/proc/{process.pid}/stat"] = stat_file(process.pid, 1, name: process.name)
-    files["/proc/{process.pid}/smaps"] =
-      concat([smaps, "f00000000-f00001000 rw-p 0 00:00 0 [stack]\nVmFlags: rd wr\n"])
+    files["/proc/{process.pid}/smaps"] = smaps_of(mappings)
   }
 
   var lines = List<Text>()

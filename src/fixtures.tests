@@ -7,7 +7,8 @@ import ./trial { Trial }
 import ./verdict { Run }
 
 pub const mib = 1 << 20
-pub const not_yet_exec = 0x40  // A flag in /proc/PID/stat.
+pub const not_yet_exec = 0x40                              // A flag in /proc/PID/stat.
+pub const internal_device = Device { major: 0, minor: 1 }  // The kernel's own, for shared memory.
 
 // Addresses and sizes are in MiB.
 pub fn private(at: Int, size: Int, used: Int = 0, flags: [Flag] = [:accounted]) -> Mapping {
@@ -24,10 +25,15 @@ pub fn shared_memory(inode: u64, size: Int, offset: Int = 0, used: Int = 0) -> M
   Mapping {
     ..private(0, size, used, [:may_share, :writable]),
     offset: u64(offset * mib),
-    device: Device { major: 0, minor: 1 },
+    device: internal_device,
     inode,
     name: "/dev/zero (deleted)",
   }
+}
+
+// A shared mapping of the file whose inode is 5. Nothing of it is resident.
+pub fn file_mapping(name: Str, size: Int, device: Device = internal_device) -> Mapping {
+  Mapping { ..shared_memory(5, size), name, device }
 }
 
 // The processes' pids count up from 100.
@@ -106,6 +112,24 @@ pub fn smaps_file(size: Int, code: Int = 400) -> List<u8> {
     "70000000-71000000 r-xp 0 fe:00 7 /bin/lift\nRss: {code} kB\nVmFlags: rd ex \n",
     "7f000000-7f001000 rw-p 0 00:00 0 [stack]\nVmFlags: rd wr \n",  // It's left uncharged.
   ])
+}
+
+// The contents of /proc/PID/smaps, for a process with just these mappings and an uncharged stack.
+pub fn smaps_of(mappings: [Mapping]) -> List<u8> {
+  stack = Mapping { start: 0xf00000000, size: 4096, name: "[stack]", flags: [:writable] }
+  concat([mappings.map(smaps_entry).join(""), smaps_entry(stack)])
+}
+
+fn smaps_entry(mapping: Mapping) -> Text {
+  Mapping { start, offset, device, inode, name, .. } = mapping
+  permissions = if mapping.has(:may_share) { "rw-s" } else { "rw-p" }
+  """
+    {start.hex(1)}-{mapping.end().hex(1)} {permissions} {offset.hex(1)} {device.major.hex(2)}:{device.minor.hex(2)} {inode} {name}
+    Rss: {mapping.resident / 1024} kB
+    Pss: {mapping.proportional / 1024} kB
+    VmFlags: rd {mapping.flags.map(flag => copy flag.code).join(" ")}
+
+    """
 }
 
 // The contents of /proc/PID/status, for a process whose size has peaked at `peak` KiB.

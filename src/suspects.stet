@@ -59,7 +59,7 @@ fn differs(code: Code, other: Int, before: Code) -> Bool {
 // A memory's peak size never falls, so a borrower's is between its parent's before and after.
 // `parent_code` is what this sample has for the parent, which may have loaded another program
 // since.
-pub fn peak_differs(child: Stat, parent_code: Code) -> Bool {
+fn peak_differs(child: Stat, parent_code: Code) -> Bool {
   var before = read_peak(child.parent) else return false
   for _ in 0..peak_rounds {
     peak = read_peak(child.id.pid) else return false
