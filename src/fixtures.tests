@@ -1,7 +1,7 @@
 // Builds samples and files in /proc for the other tests.
 import system { At }
 import ./plan { Plan, Shrink }
-import ./sample { ProcessId, Sample }
+import ./sample { Process, ProcessId, Sample }
 import ./smaps { Device, Flag, Mapping }
 import ./trial { Trial }
 import ./verdict { Run }
@@ -40,7 +40,7 @@ pub fn file_mapping(name: Str, size: Int, device: Device = internal_device) -> M
 pub fn named_sample(processes: [(Text, List<Mapping>)]) -> Sample {
   var sample = Sample.new()
   for at, (name, mappings) in processes {
-    sample.add(ProcessId { pid: 100 + at, start_time: 1 }, name, mappings, [])
+    sample.add(Process { id: ProcessId { pid: 100 + at, start_time: 1 }, name }, mappings, [])
   }
 
   sample

@@ -1,6 +1,6 @@
 // Puts each fork down to the names of the process that made it.
 import ./program { Program }
-import ./sample { Member, ProcessId }
+import ./sample { Process, ProcessId }
 
 // A process, for as long as it runs one program.
 data Runner { pid: Int, program: Program? }
@@ -16,32 +16,32 @@ pub type Forks {
 
 pub fn Forks.new() -> Forks { Forks {} }
 
-spec fn name_among(members: [Member], runner: Runner) -> Text? {
-  members.last_where(
-    member => member.id.pid == runner.pid and member.program == runner.program
+spec fn name_among(processes: [read Process], runner: Runner) -> Text? {
+  processes.last_where(
+    process => process.id.pid == runner.pid and process.program == runner.program
   )?.name
 }
 
-fn names_of(members: [Member]) -> Names {
-  claim every runner: Runner { result.get(runner) == name_among(members, runner) }
+fn names_of(processes: [read Process]) -> Names {
+  claim every runner: Runner { result.get(runner) == name_among(processes, runner) }
 
   var names = Names()
-  for member in members {
-    names[Runner { pid: member.id.pid, program: member.program }] = member.name
+  for process in processes {
+    names[Runner { pid: process.id.pid, program: process.program }] = process.name
   }
 
   names
 }
 
-// Whether `members` has a fork that's new, and that goes to this name.
-pub spec fn Forks.shows(self, members: [Member], name: Text) -> Bool {
-  any child in members { @goes_to(name, child, members) }
+// Whether `processes` has a fork that's new, and that goes to this name.
+pub spec fn Forks.shows(self, processes: [read Process], name: Text) -> Bool {
+  any child in processes { @goes_to(name, child, processes) }
 }
 
-spec fn Forks.goes_to(self, name: Text, child: Member, members: [Member]) -> Bool {
+spec fn Forks.goes_to(self, name: Text, child: Process, processes: [read Process]) -> Bool {
   pid = child.fork_parent else return false
   parent = Runner { pid, program: child.program }
-  not @found.has(child.id) and match name_among(members, parent) {
+  not @found.has(child.id) and match name_among(processes, parent) {
     none => name == child.name
     some(latest) => name == latest
       or @previous.get(parent) == name
@@ -49,32 +49,32 @@ spec fn Forks.goes_to(self, name: Text, child: Member, members: [Member]) -> Boo
   }
 }
 
-// Takes in a sample's members, ignored or not. Returns the names that its new forks go to.
-pub fn Forks.note(edit self, members: [Member]) -> Set<Text> {
-  claim every name: Text { result.has(name) == (old self).shows(members, name) }
-  claim every runner: Runner { @previous.get(runner) == name_among(members, runner) }
+// Takes in a sample's processes, ignored or not. Returns the names that its new forks go to.
+pub fn Forks.note(edit self, processes: [read Process]) -> Set<Text> {
+  claim every name: Text { result.has(name) == (old self).shows(processes, name) }
+  claim every runner: Runner { @previous.get(runner) == name_among(processes, runner) }
   claim identical(@before_previous, old @previous)
 
   // A fork is never new again, whatever becomes of its parent.
   claim every id: ProcessId {
     @found.has(id)
       == ((old @found).has(id)
-        or any child in members { child.id == id and child.fork_parent is not none })
+        or any child in processes { child.id == id and child.fork_parent is not none })
   }
 
-  names = names_of(members)
+  names = names_of(processes)
   var forkers = Set<Text>()
-  for at, child in members {
+  for at, child in processes {
     invariant every name: Text {
-      forkers.has(name) == any done in members[..at] { @goes_to(name, done, members) }
+      forkers.has(name) == any done in processes[..at] { @goes_to(name, done, processes) }
     }
 
     added = @forkers_of(child, names)
-    prove every name: Text { added.has(name) == @goes_to(name, child, members) }
+    prove every name: Text { added.has(name) == @goes_to(name, child, processes) }
     forkers.extend(added)
   }
 
-  for child in members {
+  for child in processes {
     if child.fork_parent is not none { @found.add(child.id) }
   }
 
@@ -82,7 +82,7 @@ pub fn Forks.note(edit self, members: [Member]) -> Set<Text> {
   forkers
 }
 
-fn Forks.forkers_of(self, child: Member, names: Names) -> List<Text> {
+fn Forks.forkers_of(self, child: Process, names: Names) -> List<Text> {
   if @found.has(child.id) { return [] }
   parent = Runner { pid: child.fork_parent else return [], program: child.program }
 

@@ -1,7 +1,7 @@
 // Follows the forks that are made after one moment, to tell whose memory each may have a copy of.
 // That moment's processes are the owners, and the later forks are their heirs.
 import ./program { Program }
-import ./sample { Member, ProcessId, Sample }
+import ./sample { Process, ProcessId, Sample }
 
 // A listing can miss a new child, or find only one that has forked again and exited. So a fork may
 // be found this many samples after the last that showed what it copied.
@@ -32,10 +32,10 @@ pub data Brood { owners: Frozen<Set<ProcessId>>, heirs: List<ProcessId> = [] }
 
 pub fn Heirs.of(sample: Sample) -> Heirs {
   var by_program = Map<Program?, Kin>()
-  for member in sample.members() {
-    edit kin = by_program.get_or_insert(member.program, Kin { parents: sample.parents })
-    line = kin.new_line(Set.of([member.id]))
-    kin.holders[member.id] = Holder { line }
+  for process in sample.everyone() {
+    edit kin = by_program.get_or_insert(process.program, Kin { parents: sample.parents })
+    line = kin.new_line(Set.of([process.id]))
+    kin.holders[process.id] = Holder { line }
   }
 
   Heirs { by_program }
@@ -44,30 +44,30 @@ pub fn Heirs.of(sample: Sample) -> Heirs {
 // Call this with every later sample. Returns the heirs in it that haven't loaded a program.
 pub fn Heirs.follow(edit self, sample: Sample) -> List<Brood> {
   var broods = List<Brood>()
-  for program, members in sample.members().group_by(member => member.program) {
+  for program, processes in sample.everyone().group_by(process => process.program) {
     edit kin = @by_program.get(program) else continue
-    kin.note_absences(members)
-    kin.add_newcomers(members)
+    kin.note_absences(processes)
+    kin.add_newcomers(processes)
     kin.parents = sample.parents
-    broods.append(kin.broods(members))
+    broods.append(kin.broods(processes))
   }
 
   broods
 }
 
-fn Kin.broods(self, members: [Member]) -> List<Brood> {
+fn Kin.broods(self, processes: [read Process]) -> List<Brood> {
   var by_line = Map<Int, Brood>()
-  for member in members {
-    Holder { line, is_heir, .. } = @holders[member.id]
-    if not is_heir or member.fork_parent is none { continue }
-    by_line.get_or_insert(line.number, Brood { owners: line.owners }).heirs.push(member.id)
+  for process in processes {
+    Holder { line, is_heir, .. } = @holders[process.id]
+    if not is_heir or process.fork_parent is none { continue }
+    by_line.get_or_insert(line.number, Brood { owners: line.owners }).heirs.push(process.id)
   }
 
   by_line.values()
 }
 
-fn Kin.note_absences(edit self, members: [Member]) {
-  present = Set.of(members.map(member => member.id))
+fn Kin.note_absences(edit self, processes: [read Process]) {
+  present = Set.of(processes.map(process => process.id))
   for id, edit holder in @holders {
     holder.absences = if present.has(id) { 0 } else { holder.absences + 1 }
     if holder.absences == 1 { holder.ancestors = ancestors_of(id.pid, @parents) }
@@ -86,25 +86,25 @@ fn ancestors_of(pid: Int, parents: Map<Int, Int>) -> Set<Int> {
   ancestors
 }
 
-fn Kin.add_newcomers(edit self, members: [Member]) {
-  ids = Map.of(members, member => (member.id.pid, member.id))
+fn Kin.add_newcomers(edit self, processes: [read Process]) {
+  ids = Map.of(processes, process => (process.id.pid, process.id))
   missing = @holders.filter_map((id, holder) => if holder.absences > 0 { some(id) } else { none })
   var by_parent = Map<ProcessId?, Line>()
-  for member in members {
-    if @holders.has(member.id) { continue }
+  for process in processes {
+    if @holders.has(process.id) { continue }
 
     // One that has loaded the program is no heir. But it may have been one when it forked, if the
     // same file has got the same addresses again. So it gets a line as an orphan does.
-    parent = if member.fork_parent is some(pid) and ids.get(pid) is some(id) and @holders.has(id) {
+    parent = if process.fork_parent is some(pid) and ids.get(pid) is some(id) and @holders.has(id) {
       some(id)
     } else {
       none
     }
 
     if not by_parent.has(parent) { by_parent[parent] = @join(@sources(parent, missing)) }
-    @holders[member.id] = Holder {
+    @holders[process.id] = Holder {
       line: by_parent[parent],
-      is_heir: member.fork_parent is not none,
+      is_heir: process.fork_parent is not none,
     }
   }
 }

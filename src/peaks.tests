@@ -1,5 +1,5 @@
 import ./fixtures { mib, private, sample_of }
-import ./sample { ProcessId }
+import ./sample { Process, ProcessId }
 
 test "each total keeps its own worst moment" {
   var peaks = Peaks.new()
@@ -30,7 +30,8 @@ test "a buffer that's filled after the worst moment isn't worth shrinking" {
 test "a buffer that a daemon inherits and fills isn't worth shrinking" {
   var peaks = Peaks.new(), later = Sample.new()
   peaks.record(sample_of([[private(0, 100)]]), 1s)
-  later.add(ProcessId { pid: 101, start_time: 2 }, "lift", [private(0, 100, used: 100)], [], 1)
+  daemon = Process { id: ProcessId { pid: 101, start_time: 2 }, name: "lift", fork_parent: 1 }
+  later.add(daemon, [private(0, 100, used: 100)], [])
   peaks.record(later, 2s)
   expect peaks.worst.reservations.ranked().is_empty()
 }

@@ -119,8 +119,7 @@ pub fn Reservations.note_use(edit self, later: Sample) {
   }
 
   var processes = Map<ProcessId, read Process>()
-  for process in later.processes { processes[process.id] = process }
-  for process in later.ignored { processes[process.id] = process }
+  for process in later.everyone() { processes[process.id] = process }
 
   broods = @heirs.follow(later)
   copied = @use_in_copies(broods, processes)

@@ -80,7 +80,8 @@ fn sample_of_holdings(holdings: [Holding]) -> Sample {
     layout = Layout { code: 1, stack: 2 }
     running = Program { layout, device: Device { major: 8, minor: 0 }, inode: program }
     fork_parent = if pid == 10 { none } else { some(parent) }
-    sample.add(ProcessId { pid, start_time: 1 }, "p{pid}", [buffer], [], fork_parent, running)
+    id = ProcessId { pid, start_time: 1 }
+    sample.add(Process { id, name: "p{pid}", fork_parent, program: running }, [buffer], [])
   }
 
   sample

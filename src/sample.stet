@@ -13,17 +13,15 @@ pub data ProcessId { pid: Int, start_time: Int }
 // A region that counts for its own process.
 pub data Region { mapping: Mapping, charge: Charge, purpose: Purpose }
 
+// `Sample.add` fills in its regions and its windows.
 pub data Process {
   id: ProcessId,
   name: Text,
-  regions: List<Region>,  // In order of address.
-  fork_parent: Int?,      // Its parent's pid, if it's a fork that hasn't loaded a program.
-  program: Program?,
-  windows: List<Window>,  // On shared objects, and on files that may not count.
+  fork_parent: Int? = none,  // Its parent's pid, if it's a fork that hasn't loaded a program.
+  program: Program? = none,
+  regions: List<Region> = [],  // In order of address.
+  windows: List<Window> = [],  // On shared objects, and on files that may not count.
 }
-
-// A process, apart from its memory.
-pub data Member { id: ProcessId, name: Text, fork_parent: Int? = none, program: Program? = none }
 
 // The kernel charges for a whole object, however little of it is mapped. So `size` runs from the
 // object's start to the furthest byte that anyone maps.
@@ -97,15 +95,7 @@ spec fn is_covered(
 }
 
 // Call this once for each process. Fails if it maps a shared object beyond its first 64 PiB.
-pub fn Sample.add(
-  edit self,
-  id: ProcessId,
-  name: Str,
-  mappings: [Mapping],
-  tmpfs: [Device],
-  fork_parent: Int? = none,
-  program: Program? = none,
-) {
+pub fn Sample.add(edit self, process: Process, mappings: [Mapping], tmpfs: [Device]) {
   // The process gets each of its own regions once and in full, and the others are left alone.
   claim if succeeds {
     @processes.size == (old @processes).size + 1
@@ -119,7 +109,8 @@ pub fn Sample.add(
   }
 
   claim if succeeds and @processes.last() is some(added) {
-    added.id == id and added.fork_cost() == mappings.sum(mapping => copied_bytes(mapping, tmpfs))
+    added.id == process.id
+      and added.fork_cost() == mappings.sum(mapping => copied_bytes(mapping, tmpfs))
   }
 
   claim if fails { @processes == old @processes }
@@ -193,7 +184,7 @@ pub fn Sample.add(
   }
 
   windows = mappings.filter_map(mapping => Window.of(mapping, tmpfs))
-  @processes.push(Process { id, name, regions, fork_parent, program, windows })
+  @processes.push(Process { ..process, regions, windows })
 }
 
 // smaps shows only the part of an object that's mapped, and the pages that its present users have
@@ -357,14 +348,14 @@ pub fn Sample.ignore(edit self, names: [Text]) {
   @objects.retain((id, _) => not theirs.has(id))
 }
 
-// For an ignored process whose memory couldn't be read.
-pub fn Sample.add_ignored(edit self, id: ProcessId, name: Str) {
-  @ignored.push(Process { id, name, regions: [], fork_parent: none, program: none, windows: [] })
+// A process whose memory couldn't be read is in no total, but an ignored name still applies to it.
+pub fn Sample.note_unreadable(edit self, process: Process, ignored_names: [Text]) {
+  if is_ignored(process.name, ignored_names) { @ignored.push(process) }
 }
 
 pub fn Sample.set_parents(edit self, take parents: Map<Int, Int>) { @parents = Frozen.of(parents) }
 
-pub fn Sample.ignores(self, id: ProcessId) -> Bool { @ignored.any(member => member.id == id) }
+pub fn Sample.ignores(self, id: ProcessId) -> Bool { @ignored.any(process => process.id == id) }
 
 // What mappings show of each of the `listed` segments that's among `objects`.
 pub fn segments_among(
@@ -429,16 +420,15 @@ pub fn Sample.add_segments(edit self, segments: Map<u64, Segment>) {
   }
 }
 
-fn Process.member(self) -> Member {
-  Member { id: @id, name: @name, fork_parent: @fork_parent, program: @program }
-}
+// Its processes, whether they're ignored or not.
+pub fn Sample.everyone(self) -> List<read Process> {
+  claim every process in @processes { result.has(process) }
+  claim every process in @ignored { result.has(process) }
 
-// Whether they're ignored or not.
-pub fn Sample.members(self) -> List<Member> {
-  claim every process in @processes { result.has(process.member()) }
-  claim every process in @ignored { result.has(process.member()) }
-
-  @processes.map(process => process.member()) + @ignored.map(process => process.member())
+  var everyone = List<read Process>()
+  for process in @processes { everyone.push(process) }
+  for process in @ignored { everyone.push(process) }
+  everyone
 }
 
 fn Process.objects(self) -> List<ObjectId> { @windows.map(window => window.object) }

@@ -45,7 +45,7 @@ test "an ignored process adds no memory, no shared object and no fork" {
   expect sample.ignored_objects.values().map(object => object.size) == [40 * mib]
   expect sample.totals() == in_mib(31, 31, 61)
   expect sample.processes.map(process => process.name) == ["ctl", "rig2"]
-  expect sample.ignored.map(member => member.name) == ["rig"]
+  expect sample.ignored.map(process => process.name) == ["rig"]
 }
 
 test "an object that a counted process maps too keeps all of its size and use" {

@@ -5,7 +5,7 @@ import ./accounting { ObjectId }
 import ./family { Stat }
 import ./mounts { Mount, Mounts }
 import ./procfs { list_segments }
-import ./sample { ProcessId, Sample, SharedObject, TooLarge, is_ignored, segments_among }
+import ./sample { Process, ProcessId, Sample, SharedObject, TooLarge, is_ignored, segments_among }
 import ./segments { Segments }
 import ./smaps { Malformed, Mapping }
 import ./suspects { Suspects }
@@ -47,7 +47,7 @@ spec fn Reading.has(self, id: ProcessId) -> Bool {
 // None of the sample's processes has one of the names, and each that it ignores has.
 pub spec fn Reading.ignores_just(self, names: [Text]) -> Bool {
   (every process in @sample.processes { not is_ignored(process.name, names) })
-    and every member in @sample.ignored { is_ignored(member.name, names) }
+    and every process in @sample.ignored { is_ignored(process.name, names) }
 }
 
 // `family` has parents before their children. `command` is the pid of the process that this program
@@ -95,7 +95,7 @@ pub fn Sampler.read(edit self, family: [Stat], command: Int) -> Reading {
   // These are read again, since they may have got their own memory only after the first read. But
   // if a parent has just exited, what it leaves to its child is in this sample already.
   for member in left_out {
-    invariant every entry in reading.sample.ignored { is_ignored(entry.name, @ignored_names) }
+    invariant every process in reading.sample.ignored { is_ignored(process.name, @ignored_names) }
 
     if not @suspects.may_borrow(member) and procfs.has_memory(member.parent) {
       _ = @add(edit reading, member)
@@ -149,7 +149,7 @@ fn Sampler.add_segments(edit self, edit sample: Sample, family: [Stat], before: 
 // A member that may be borrowing isn't in the sample, so it goes by the name that it was listed
 // with.
 fn Sampler.ignored_pids(self, sample: Sample, family: [Stat]) -> Set<Int> {
-  var pids = Set.of(sample.ignored.map(member => member.id.pid))
+  var pids = Set.of(sample.ignored.map(process => process.id.pid))
   for member in family {
     if is_ignored(member.name, @ignored_names) { pids.add(member.id.pid) }
   }
@@ -171,8 +171,8 @@ fn Sampler.add(edit self, edit reading: Reading, member: Stat) -> Bool {
       or any earlier in (old reading).sample.processes { earlier.id == process.id }
   }
 
-  claim every entry in reading.sample.ignored {
-    is_ignored(entry.name, @ignored_names) or (old reading).sample.ignored.has(entry)
+  claim every process in reading.sample.ignored {
+    is_ignored(process.name, @ignored_names) or (old reading).sample.ignored.has(process)
   }
 
   {
@@ -181,9 +181,14 @@ fn Sampler.add(edit self, edit reading: Reading, member: Stat) -> Bool {
     if counts {
       @look_up_mounts(member.id.pid, mappings)
       @segments.note_huge(mappings)
-      fork_parent = if is_fork(latest, mappings) { some(member.parent) } else { none }
-      program = procfs.program_of(latest, mappings)
-      reading.sample.add(member.id, latest.name, mappings, @mounts.tmpfs, fork_parent, program)
+      process = Process {
+        id: member.id,
+        name: latest.name,
+        fork_parent: if is_fork(latest, mappings) { some(member.parent) } else { none },
+        program: procfs.program_of(latest, mappings),
+      }
+
+      reading.sample.add(process, mappings, @mounts.tmpfs)
     }
 
     counts
@@ -195,10 +200,7 @@ fn Sampler.add(edit self, edit reading: Reading, member: Stat) -> Bool {
     }
 
     reading.unreadable[member.id] = "{member.name} (pid {member.id.pid}): {reason}"
-    if is_ignored(member.name, @ignored_names) {
-      reading.sample.add_ignored(member.id, member.name)
-    }
-
+    reading.sample.note_unreadable(Process { id: member.id, name: member.name }, @ignored_names)
     true
   }
 }

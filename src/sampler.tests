@@ -17,7 +17,7 @@ test "finds the file systems that are in memory" {
   expect Sampler.new(own_mounts()).mounts.tmpfs == [Device { major: 0, minor: 25 }]
 }
 
-fn ignored_pids(sample: Sample) -> List<Int> { sample.ignored.map(member => member.id.pid) }
+fn ignored_pids(sample: Sample) -> List<Int> { sample.ignored.map(process => process.id.pid) }
 
 test "what an ignored process starts counts, unless it's ignored too or only borrows" {
   add_process(10, 1, 200, name: "rig")

@@ -61,7 +61,7 @@ spec fn shows_overuse(sample: Sample, plan: Plan, page_bytes: Int) -> Bool {
 // Whether the sample is the first to find a fork that goes to this name.
 spec fn shows_fork(forks: Forks, sample: Sample, wanted: Str) -> Bool {
   any name: Text {
-    is_named(name, wanted) and forks.shows(sample.members(), name)
+    is_named(name, wanted) and forks.shows(sample.everyone(), name)
   }
 }
 
@@ -149,7 +149,7 @@ fn Trial.note_forks(edit self, sample: Sample) {
   claim every id in old @forks.found { @forks.found.has(id) }
 
   if @plan.no_forks.is_empty() { return }
-  forkers = @forks.note(sample.members())
+  forkers = @forks.note(sample.everyone())
   for at, wanted in @plan.no_forks {
     count = sample.processes.count(process => is_named(process.name, wanted))
     edit finding = @no_forks[at]

@@ -2,7 +2,7 @@ import system { FakeDisk }
 import ./fake_forks { Life, Tree }
 import ./fixtures { mib, named_sample, plan_of, private, sample_of, shared_memory }
 import ./sampler { Sampler }
-import ./sample { ProcessId }
+import ./sample { Process, ProcessId }
 import ./smaps { Mapping }
 
 with Fs, Disk, FileInfo, FileControl = FakeDisk.new()
@@ -76,7 +76,8 @@ test "a reservation is only judged by the change that cuts it" {
 fn family(processes: [(Int, Text, Int?)]) -> Sample {
   var sample = Sample.new()
   for (pid, name, fork_parent) in processes {
-    sample.add(ProcessId { pid, start_time: 1 }, name, [private(0, 1)], [], fork_parent)
+    id = ProcessId { pid, start_time: 1 }
+    sample.add(Process { id, name, fork_parent }, [private(0, 1)], [])
   }
 
   sample

@@ -80,7 +80,7 @@ pub fn Run.record(edit self, sample: Sample, unreadable: Map<ProcessId, Text>) {
     @ignored[at].name == before.name
       and @ignored[at].most_applied == max(
         before.most_applied,
-        sample.ignored.count(member => is_named(member.name, before.name)),
+        sample.ignored.count(process => is_named(process.name, before.name)),
       )
   }
 
@@ -96,7 +96,7 @@ pub fn Run.record(edit self, sample: Sample, unreadable: Map<ProcessId, Text>) {
   @sample_count += 1
   for id, description in unreadable { @unreadable[id] = description }
   for edit ignored in @ignored {
-    count = sample.ignored.count(member => is_named(member.name, ignored.name))
+    count = sample.ignored.count(process => is_named(process.name, ignored.name))
     ignored.most_applied = max(ignored.most_applied, count)
   }
 }
