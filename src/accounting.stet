@@ -19,6 +19,12 @@ pub fn listed_segment(id: u64) -> ObjectId {
   ObjectId { device: none, inode: id, is_system_v: true }
 }
 
+// A mapping's device and inode, whether or not they name an object that counts.
+fn id_of(mapping: Mapping, tmpfs: [Device]) -> ObjectId {
+  is_system_v = backing_of(mapping, tmpfs) == :system_v
+  ObjectId { device: mapping.device, inode: mapping.inode, is_system_v }
+}
+
 // What one mapping shows of a shared object that costs something.
 pub data Share { id: ObjectId, charge: Charge, is_file: Bool }
 
@@ -102,9 +108,9 @@ pub fn object_of(mapping: Mapping, tmpfs: [Device]) -> ObjectId? {
   claim if mapping.has(:may_share) and mapping.inode != 0 { result is not none }
   claim if result is some(id) { id.device == mapping.device and id.inode == mapping.inode }
 
-  is_system_v = backing_of(mapping, tmpfs) == :system_v
-  if not mapping.has(:may_share) or (mapping.inode == 0 and not is_system_v) { return none }
-  ObjectId { device: mapping.device, inode: mapping.inode, is_system_v }
+  if not mapping.has(:may_share) { return none }
+  id = id_of(mapping, tmpfs)
+  if id.inode == 0 and not id.is_system_v { none } else { id }
 }
 
 // A private mapping has an object behind it too, if it's of a memfd. One of a file on a tmpfs is
@@ -121,8 +127,7 @@ pub fn share_of(mapping: Mapping, tmpfs: [Device]) -> Share? {
   }
 
   if not mapping.has(:may_share) and is_memfd(mapping) and not mapping.has(:huge_tlb) {
-    id = ObjectId { device: mapping.device, inode: mapping.inode, is_system_v: false }
-    return Share { id, charge: :strict_only, is_file: true }
+    return Share { id: id_of(mapping, tmpfs), charge: :strict_only, is_file: true }
   }
 
   Share {
@@ -140,5 +145,5 @@ pub fn object_behind(mapping: Mapping, tmpfs: [Device]) -> ObjectId? {
 
   if share_of(mapping, tmpfs) is some(share) { return share.id }
   if mapping.has(:may_share) or mapping.device.major != 0 or mapping.inode == 0 { return none }
-  ObjectId { device: mapping.device, inode: mapping.inode, is_system_v: false }
+  id_of(mapping, tmpfs)
 }

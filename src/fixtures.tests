@@ -43,6 +43,7 @@ pub fn named_sample(processes: [(Text, List<Mapping>)]) -> Sample {
     sample.add(Process { id: ProcessId { pid: 100 + at, start_time: 1 }, name }, mappings, [])
   }
 
+  sample.settle_objects(Map())
   sample
 }
 

@@ -5,7 +5,7 @@ import ./program { Program }
 import ./purpose { Purpose, purpose_of }
 import ./smaps { Device, Mapping }
 import ./sysvipc { Segment }
-import ./windows { Window, surely_used }
+import ./windows { Window, use_of }
 
 // A pid can be reused, but not with the same start time.
 pub data ProcessId { pid: Int, start_time: Int }
@@ -25,7 +25,14 @@ pub data Process {
 
 // The kernel charges for a whole object, however little of it is mapped. So `size` runs from the
 // object's start to the furthest byte that anyone maps.
-pub data SharedObject { name: Text, charge: Charge, is_file: Bool, size: Size = 0, used: Int = 0 }
+pub data SharedObject {
+  name: Text,
+  charge: Charge,
+  is_file: Bool,
+  size: Size = 0,
+  shares: Int = 0,  // The sum of the processes' shares of its pages. It's just one sign of its use.
+  used: Int = 0,    // From `Sample.settle_objects`, or from the kernel's list for a segment.
+}
 
 pub type Sample {
   pub readonly processes: List<Process> = [],
@@ -174,7 +181,7 @@ pub fn Sample.add(edit self, process: Process, mappings: [Mapping], tmpfs: [Devi
       })
 
       object.size = max(object.size, end)
-      object.used += mapping.proportional + mapping.swapped
+      object.shares += mapping.proportional + mapping.swapped
       if share.charge is :observed { object.charge = :observed }
     }
 
@@ -187,55 +194,19 @@ pub fn Sample.add(edit self, process: Process, mappings: [Mapping], tmpfs: [Devi
   @processes.push(Process { ..process, regions, windows })
 }
 
-// smaps shows only the part of an object that's mapped, and the pages that its present users have
+// Gives each shared object its final size and its use. Call this once every process is added. smaps
+// shows only the part of an object that's mapped, and the pages that its present users have
 // touched. The rest is still there, so each object keeps what the previous sample knew of it.
-pub fn Sample.carry_over(edit self, previous: Map<ObjectId, SharedObject>) {
+pub fn Sample.settle_objects(edit self, previous: Map<ObjectId, SharedObject>) {
   claim @processes == old @processes
 
-  // Nothing that's still mapped counts as smaller than it did.
+  // Nothing that's still mapped counts as smaller, or as less used, than it did.
   claim every id, known in previous {
     if is_mapped(id, @processes) {
-      @objects.get(id) is some(object) and object.size >= known.size
+      @objects.get(id) is some(object) and object.size >= known.size and object.used >= known.used
     }
   }
 
-  claim every id, before in old @objects {
-    @objects.get(id) is some(object)
-      and object.charge == before.charge
-      and object.size == max(before.size, previous.get(id)?.size else 0)
-  }
-
-  // Nothing else is added, or kept once it's unmapped.
-  claim every id, object in @objects {
-    (old @objects).has(id) or (is_mapped(id, @processes) and previous.get(id) == object)
-  }
-
-  mapped = mapped_objects(@processes)
-  for id, known in previous {
-    invariant every other, before in old @objects {
-      @objects.get(other) is some(object)
-        and object.charge == before.charge
-        and object.size
-          == if _rest.has(other) {
-            before.size
-          } else {
-            max(before.size, previous.get(other)?.size else 0)
-          }
-    }
-
-    if edit @objects.get(id) is some(object) {
-      object.size = max(object.size, known.size)
-      object.used = max(object.used, known.used)
-    } else if mapped.has(id) {
-      // A tmpfs file doesn't begin to count by a private mapping, but that's enough to keep it.
-      @objects[id] = known
-    }
-  }
-}
-
-// `add` sums the members' shares of an object's pages, but a process outside the family takes a
-// share too. Call this once all the objects are there.
-pub fn Sample.raise_use(edit self) {
   // No object is said to use less than any one mapping of it.
   claim every process in @processes {
     every window in process.windows {
@@ -243,29 +214,33 @@ pub fn Sample.raise_use(edit self) {
     }
   }
 
-  // Nothing else changes, and no use is lost.
-  claim @processes == old @processes and @objects.size == (old @objects).size
+  // Nothing else changes, and no process's share is lost.
   claim every id, before in old @objects {
     @objects.get(id) is some(object)
-      and object == SharedObject { ..before, used: object.used }
-      and object.used >= before.used
+      and object == SharedObject { ..before, size: object.size, used: object.used }
+      and object.size == max(before.size, previous.get(id)?.size else 0)
+      and object.used >= before.shares
   }
 
-  by_object = @processes.flat_map(process => process.windows).group_by(window => window.object)
-  prove every process in @processes {
-    every window in process.windows {
-      by_object.get(window.object) is some(group) and group.has(window)
-    }
+  // Nothing else is added, or kept once it's unmapped.
+  claim every id, object in @objects {
+    (old @objects).has(id)
+      or (is_mapped(id, @processes)
+        and previous.get(id) is some(known)
+        and object == SharedObject { ..known, used: object.used })
+  }
+
+  windows = windows_by_object(@processes)
+
+  // A tmpfs file doesn't begin to count by a private mapping, but that's enough to keep it.
+  for id, known in previous {
+    if not @objects.has(id) and windows.has(id) { @objects[id] = known }
   }
 
   for id, edit object in @objects {
-    object.used = max(object.used, surely_used(by_object.get(id) else continue))
-  }
-
-  prove every id, object in @objects {
-    if by_object.get(id) is some(group) {
-      every window in group { object.used >= window.used }
-    }
+    known = previous.get(id)
+    object.size = max(object.size, known?.size else 0)
+    object.used = use_of(object.shares, windows.get(id) else [], known?.used else 0)
   }
 }
 
@@ -273,13 +248,15 @@ spec fn is_mapped(id: ObjectId, processes: [Process]) -> Bool {
   any process in processes { process.objects().has(id) }
 }
 
-fn mapped_objects(processes: [Process]) -> Set<ObjectId> {
+fn windows_by_object(processes: [Process]) -> Map<ObjectId, List<Window>> {
   claim every id: ObjectId { result.has(id) == is_mapped(id, processes) }
+  claim every process in processes {
+    every window in process.windows {
+      result.get(window.object) is some(group) and group.has(window)
+    }
+  }
 
-  var mapped = Set<ObjectId>()
-  for process in processes { mapped.extend(process.objects()) }
-
-  mapped
+  processes.flat_map(process => process.windows).group_by(window => window.object)
 }
 
 spec fn is_mapped_only_by(id: ObjectId, names: [Text], processes: [Process]) -> Bool {

@@ -102,16 +102,21 @@ pub fn Sampler.read(edit self, family: [Stat], command: Int) -> Reading {
     }
   }
 
-  reading.sample.carry_over(@objects)
-  reading.sample.raise_use()
+  // Ignored processes have been read like any other, since their children may be borrowing from
+  // them. Objects are settled while they're still there, since what they show of one counts too.
+  reading.sample.settle_objects(@objects)
   prove every process in reading.sample.processes {
     any member in members { member.id == process.id }
   }
 
-  // Ignored processes are read like any other, since their children may be borrowing from them.
-  // Their objects are remembered too, in case they hand one over.
   reading.sample.ignore(@ignored_names)
+
+  // Whose a segment is depends on who has been ignored. It takes the place of its mappings, so they
+  // have to be settled by now.
   @add_segments(edit reading.sample, family, segments_before)
+
+  // This comes last, so that a listed segment isn't remembered by its mappings. The ignored
+  // processes' objects are remembered too, in case they hand one over.
   @objects = reading.sample.objects
   for id, object in reading.sample.ignored_objects { @objects[id] = object }
   reading

@@ -13,11 +13,23 @@ pub fn Window.of(mapping: Mapping, tmpfs: [Device]) -> Window? {
   Window { object, offset: mapping.offset, size: mapping.size, used: mapping.used() }
 }
 
+// Each of the three signs can read too low, so an object's use is the highest of them:
+// - `shares` sums the family's shares of its pages, but a process outside the family takes one too.
+// - A window shows all that its own process has touched, and nothing that only another has.
+// - `earlier` is the previous sample's answer. Pages stay in use once whoever touched them has
+//   gone.
+pub fn use_of(shares: Int, windows: [Window], earlier: Int) -> Int {
+  claim result >= shares and result >= earlier
+  claim every window in windows { result >= window.used }
+
+  max(max(shares, surely_used(windows)), earlier)
+}
+
 fn Window.end(self) -> i128 { i128(@offset) + @size }
 
 // Windows that overlap may be showing the same pages. So this is the most that any of one object's
 // windows have in use between them, if they don't overlap.
-pub fn surely_used(windows: [Window]) -> Int {
+fn surely_used(windows: [Window]) -> Int {
   claim every window in windows { result >= window.used }
 
   sorted = windows.sorted_by(window => window.end())
