@@ -5,11 +5,10 @@ import ./accounting { ObjectId }
 import ./family { Stat }
 import ./mounts { Mount, Mounts }
 import ./procfs { list_segments }
-import ./sample { Process, ProcessId, Sample, SharedObject, TooLarge, is_ignored, segments_among }
-import ./segments { Segments }
+import ./sample { Process, ProcessId, Sample, SharedObject, TooLarge, is_ignored }
+import ./segments { Roster, Segments }
 import ./smaps { Malformed, Mapping }
 import ./suspects { Suspects }
-import ./sysvipc { Segment }
 
 // Reads one sample after another, and remembers what they showed of mounts, of shared objects, of
 // System V segments, and of children that haven't called exec.
@@ -113,54 +112,17 @@ pub fn Sampler.read(edit self, family: [Stat], command: Int) -> Reading {
 
   // Whose a segment is depends on who has been ignored. It takes the place of its mappings, so they
   // have to be settled by now.
-  @add_segments(edit reading.sample, family, segments_before)
+  roster = Roster.of(family, reading.sample, @ignored_names)
+  segments_after = list_segments(@page_bytes)
+  @segments.add_to(edit reading.sample, roster, segments_before, segments_after) catch TooLarge(_) {
+    fail error.other("the command has made a System V segment that's too large to count")
+  }
 
   // This comes last, so that a listed segment isn't remembered by its mappings. The ignored
   // processes' objects are remembered too, in case they hand one over.
   @objects = reading.sample.objects
   for id, object in reading.sample.ignored_objects { @objects[id] = object }
   reading
-}
-
-// `before` is the list from before the members were read.
-fn Sampler.add_segments(edit self, edit sample: Sample, family: [Stat], before: Map<u64, Segment>) {
-  claim sample.processes == (old sample).processes and sample.ignored == (old sample).ignored
-
-  var listed = list_segments(@page_bytes)
-
-  // One that's been freed since a member was read is still in this sample, and may be larger than
-  // its mappings.
-  for id, object in segments_among(sample.objects, before) {
-    if not listed.has(id) {
-      listed[id] = Segment { ..before[id], used: max(before[id].used, object.used) }
-    }
-  }
-
-  attached = segments_among(sample.objects, listed)
-  held_by_ignored = segments_among(sample.ignored_objects, listed)
-  pids = Set.of(family.map(member => member.id.pid))
-  @segments.note(listed, pids, @ignored_pids(sample, family), attached, held_by_ignored)
-
-  // One that's just been made waits for the next sample, since its creator may have freed memory
-  // for it that's still in this one.
-  listed.retain(
-    (id, segment) => @segments.counts(id, segment) and (before.has(id) or attached.has(id))
-  )
-  sample.add_segments(listed) catch TooLarge(_) {
-    fail error.other("the command has made a System V segment that's too large to count")
-  }
-}
-
-// A member that may be borrowing isn't in the sample, so it goes by the name that it was listed
-// with.
-fn Sampler.ignored_pids(self, sample: Sample, family: [Stat]) -> Set<Int> {
-  var pids = Set.of(sample.ignored.map(process => process.id.pid))
-  for member in family {
-    if is_ignored(member.name, @ignored_names) { pids.add(member.id.pid) }
-  }
-
-  for process in sample.processes { _ = pids.swap_remove(process.id.pid) }
-  pids
 }
 
 // Returns false if the member is left out because its memory may be borrowed.

@@ -1,57 +1,71 @@
 // Keeps track of which System V segments are the family's, since they outlive their mappings.
+//
+// A segment becomes the family's once a counted process is found attached to it, or the kernel's
+// list names one as its creator, or as its last user if it isn't the harness's.
 import ./accounting { is_segment }
-import ./sample { SharedObject }
+import ./family { Stat }
+import ./sample { Sample, SharedObject, is_ignored, segments_among }
 import ./smaps { Mapping }
 import ./sysvipc { Segment }
 
-type Standing =
-  | ours
-  | undecided  // It has just appeared, and the next sample may be the first to count its creator.
-  | theirs
+// The family's pids in one sample.
+pub type Roster { counted: Set<Int> = Set(), ignored: Set<Int> = Set() }
 
-data Known {
-  creator: Int,
-  standing: Standing,
-  last_user: Int,
-  is_user_new: Bool = false,  // The list before had another last user, or didn't have the segment.
-  is_harness: Bool = false,   // An ignored process has been seen to create or attach it.
+// A pid that the list gives as a segment's creator, or as its last user.
+data Mention {
+  pid: Int,
+  is_new: Bool = false,  // The list before gave another pid, or didn't have the segment.
 }
 
-// What the previous sample found.
+data Known {
+  creator: Mention,
+  last_user: Mention,
+  is_ours: Bool = false,
+  is_harness: Bool = false,  // An ignored process has been seen to create or attach it.
+}
+
 pub type Segments {
-  known: Map<u64, Known> = Map(),
-  counted: Set<Int> = Set(),  // The pids of the members that weren't ignored.
-  ignored: Set<Int> = Set(),  // The pids of the other members.
-  huge: Set<u64> = Set(),     // Those that have been seen to be in huge TLB pages.
+  known: Map<u64, Known> = Map(),  // Those in the latest list.
+  latest: Roster = Roster {},
+  previous: Roster = Roster {},
+  huge: Set<u64> = Set(),  // Those that have been seen to be in huge TLB pages.
+}
+
+// A member that may be borrowing isn't in the sample, so it goes by the name that it was listed
+// with.
+pub fn Roster.of(family: [Stat], sample: Sample, ignored_names: [Text]) -> Roster {
+  claim every pid: Int {
+    result.counted.has(pid)
+      == (family.any(member => member.id.pid == pid) and not result.ignored.has(pid))
+  }
+
+  var ignored = Set.of(sample.ignored.map(process => process.id.pid))
+  for member in family {
+    if is_ignored(member.name, ignored_names) { ignored.add(member.id.pid) }
+  }
+
+  for process in sample.processes { _ = ignored.swap_remove(process.id.pid) }
+  Roster { counted: Set.of(family.map(member => member.id.pid)).difference(ignored), ignored }
 }
 
 // `earlier` is what the kernel listed before the command started.
 pub fn Segments.new(earlier: Map<u64, Segment>) -> Segments {
   claim every id, segment in earlier {
     result.find(id, segment) is some(known)
-      and known.standing is :theirs
-      and known.last_user == segment.last_user
-      and not known.is_user_new
+      and not known.is_ours
+      and known.creator == Mention { pid: segment.creator, is_new: false }
+      and known.last_user == Mention { pid: segment.last_user, is_new: false }
   }
 
   var known = Map<u64, Known>()
   for id, segment in earlier {
-    known[id] = Known { creator: segment.creator, standing: :theirs, last_user: segment.last_user }
+    known[id] = Known {
+      creator: Mention { pid: segment.creator },
+      last_user: Mention { pid: segment.last_user },
+    }
   }
 
   Segments { known }
-}
-
-// Returns none for a segment that the previous sample didn't list, even if another had its id.
-fn Segments.find(self, id: u64, segment: Segment) -> Known? {
-  known = try @known.get(id)
-  if known.creator == segment.creator { known } else { none }
-}
-
-fn Segments.standing(self, id: u64, segment: Segment) -> Standing? { @find(id, segment)?.standing }
-
-pub fn Segments.counts(self, id: u64, segment: Segment) -> Bool {
-  @standing(id, segment) == :ours and not @huge.has(id)
 }
 
 // Huge pages have a pool of their own, and only a mapping shows that a segment is in them.
@@ -61,176 +75,166 @@ pub fn Segments.note_huge(edit self, mappings: [Mapping]) {
   }
 }
 
-// Whether the list has come to name a last user that counts in this sample or the next, or counted
-// in the one before and isn't ignored now. `earlier` and `later` are from either side of a sample.
-spec fn names_member(earlier: Segments, later: Segments, id: u64, segment: Segment) -> Bool {
-  user = segment.last_user
-  is_member = later.counted.has(user) or (earlier.counted.has(user) and not later.ignored.has(user))
-  match earlier.find(id, segment) {
+// Counts the family's segments in a sample, in place of their mappings. `before` and `after` are
+// the kernel's lists from either side of reading its processes. Fails if one is too large.
+pub fn Segments.add_to(
+  edit self,
+  edit sample: Sample,
+  take roster: Roster,
+  before: Map<u64, Segment>,
+  take after: Map<u64, Segment>,
+) {
+  claim sample.processes == (old sample).processes and sample.ignored == (old sample).ignored
+
+  // One that's been freed since a process was read is still in this sample, and may be larger than
+  // its mappings.
+  var listed = after
+  for id, object in segments_among(sample.objects, before) {
+    if not listed.has(id) {
+      listed[id] = Segment { ..before[id], used: max(before[id].used, object.used) }
+    }
+  }
+
+  attached = segments_among(sample.objects, listed)
+  @note(listed, roster, attached, segments_among(sample.ignored_objects, listed))
+
+  // One that's just been made waits for the next sample, since its creator may have freed memory
+  // for it that's still in this one.
+  listed.retain((id, segment) => @counts(id, segment) and (before.has(id) or attached.has(id)))
+  sample.add_segments(listed)
+}
+
+// Returns none for a segment that the latest list didn't have, even if another had its id.
+fn Segments.find(self, id: u64, segment: Segment) -> Known? {
+  known = try @known.get(id)
+  if known.creator.pid == segment.creator { known } else { none }
+}
+
+fn Segments.counts(self, id: u64, segment: Segment) -> Bool {
+  @find(id, segment)?.is_ours == true and not @huge.has(id)
+}
+
+// Whether the list has come to name a pid that counts in this sample or the next, or counted in the
+// one before and isn't ignored now. `earlier` is what the list before gave in its place.
+spec fn names_member(earlier: Mention?, pid: Int, previous: Roster, latest: Roster) -> Bool {
+  is_member = latest.counted.has(pid) or (previous.counted.has(pid) and not latest.ignored.has(pid))
+  match earlier {
     none => is_member
-    some(known) => (known.last_user != user and is_member)
-      or (known.is_user_new and later.counted.has(known.last_user))
+    some(before) =>
+      (before.pid != pid and is_member) or (before.is_new and latest.counted.has(before.pid))
   }
 }
 
-spec fn Segments.is_harness(self, id: u64, segment: Segment) -> Bool {
-  @find(id, segment) is some(known) and known.is_harness
+// Whether a segment that went from `earlier` to `known` is the family's by the lists alone.
+spec fn is_ours_by_list(earlier: Known?, known: Known, previous: Roster, latest: Roster) -> Bool {
+  (earlier is some(before) and before.is_ours)
+    or names_member(earlier?.creator, known.creator.pid, previous, latest)
+    or (names_member(earlier?.last_user, known.last_user.pid, previous, latest)
+      and not known.is_harness)
 }
 
-// Takes in one sample: its list of segments, its members' pids, those of them that are ignored,
-// what the others have mapped by id, and what only the ignored ones have.
-pub fn Segments.note(
+spec fn mentions_pids(earlier: Known?, known: Known, segment: Segment) -> Bool {
+  known.creator.pid == segment.creator
+    and known.creator.is_new == (earlier?.creator.pid != segment.creator)
+    and known.last_user.pid == segment.last_user
+    and known.last_user.is_new == (earlier?.last_user.pid != segment.last_user)
+}
+
+// Takes in one sample: its list, its pids, the segments that its counted processes have mapped, and
+// those that only ignored ones have.
+fn Segments.note(
   edit self,
   listed: Map<u64, Segment>,
-  members: Set<Int>,
-  ignored: Set<Int>,
+  take roster: Roster,
   mapped: Map<u64, SharedObject>,
   mapped_by_ignored: Map<u64, SharedObject>,
 ) {
-  // A segment of the family's stays so for as long as it's listed, and no longer.
-  claim every id, segment in listed {
-    if (old self).standing(id, segment) == :ours { @standing(id, segment) == :ours }
-  }
+  claim identical(@latest, old roster) and identical(@previous, old @latest)
 
+  // A segment is known for as long as it's listed, and no longer.
   claim every id, _ in @known { listed.has(id) }
 
-  // A new one is the family's if its creator counts in this sample or the next, or counted in the
-  // one before and isn't ignored now.
-  claim every pid: Int {
-    @counted.has(pid) == (members.has(pid) and not ignored.has(pid))
-      and @ignored.has(pid) == ignored.has(pid)
-  }
-
+  // It's the family's if the lists say so. No other is, unless a counted process has mapped its id.
   claim every id, segment in listed {
-    match (old self).standing(id, segment) {
-      none => @standing(id, segment) == :ours
-        or (@standing(id, segment) == :undecided
-          and not @counted.has(segment.creator)
-          and (ignored.has(segment.creator) or not (old @counted).has(segment.creator)))
-      some(:undecided) => @standing(id, segment) == :ours or not @counted.has(segment.creator)
-      some(:theirs) => @standing(id, segment) != :undecided
-      some(:ours) => true
-    }
-  }
-
-  // So is one whose last user is a member, unless it's the harness's.
-  claim every id, segment in listed {
-    if names_member(old self, self, id, segment) and not @is_harness(id, segment) {
-      @standing(id, segment) == :ours
-    }
-  }
-
-  claim every id, segment in listed {
+    earlier = (old self).find(id, segment)
     @find(id, segment) is some(known)
-      and known.last_user == segment.last_user
-      and known.is_user_new == ((old self).find(id, segment)?.last_user != segment.last_user)
+      and mentions_pids(earlier, known, segment)
+      and if is_ours_by_list(earlier, known, @previous, @latest) {
+        known.is_ours
+      } else {
+        not known.is_ours or mapped.has(id)
+      }
   }
 
-  // No other becomes the family's unless a member that counts has mapped its id.
-  claim every id, segment in listed {
-    if @standing(id, segment) == :ours and not mapped.has(id) {
-      (names_member(old self, self, id, segment) and not @is_harness(id, segment))
-        or match (old self).standing(id, segment) {
-          some(:ours) => true
-          some(:theirs) => false
-          else => not ignored.has(segment.creator)
-            and (members.has(segment.creator) or (old @counted).has(segment.creator))
-        }
-    }
-  }
-
+  @previous = replace(edit @latest, roster)
   var known = Map<u64, Known>()
   for id, segment in listed {
-    invariant every done, entry in known {
-      listed.get(done) is some(found)
-        and entry.creator == found.creator
-        and entry.last_user == found.last_user
-        and entry.is_user_new == (@find(done, found)?.last_user != found.last_user)
-        and if not entry.is_harness and @has_member_as_user(done, found, members, ignored) {
-          entry.standing is :ours
-        } else {
-          entry.standing == @by_creator(done, found, members, ignored)
-            or (entry.standing is :ours and mapped.has(done))
-        }
-    }
-
-    // A harness's child inherits its segments, and detaches them as it loads the product.
-    earlier = @find(id, segment)
-    is_harness = earlier?.is_harness == true
-      or mapped_by_ignored.has(id)
-      or @has_ignored_creator(id, segment, ignored)
-    is_used = (mapped.get(id) is some(object) and is_borne_out(object, segment, members))
-      or (not is_harness and @has_member_as_user(id, segment, members, ignored))
-    known[id] = Known {
-      creator: segment.creator,
-      standing: if is_used { :ours } else { @by_creator(id, segment, members, ignored) },
-      last_user: segment.last_user,
-      is_user_new: earlier?.last_user != segment.last_user,
-      is_harness,
-    }
+    known[id] = @judge(@find(id, segment), segment, mapped.get(id), mapped_by_ignored.has(id))
   }
 
   @known = known
-  @counted = members.difference(ignored)
-  @ignored = copy ignored
   @huge.retain(id => listed.has(id))
+}
+
+// `mapped` is what the counted processes have mapped with the segment's id.
+fn Segments.judge(
+  self,
+  earlier: Known?,
+  segment: Segment,
+  mapped: SharedObject?,
+  is_mapped_by_ignored: Bool,
+) -> Known {
+  claim mentions_pids(earlier, result, segment)
+  claim if is_ours_by_list(earlier, result, @previous, @latest) {
+    result.is_ours
+  } else {
+    not result.is_ours or mapped is not none
+  }
+
+  // A harness's child inherits its segments, and detaches them as it loads the product. So the last
+  // user of one of those is no sign.
+  is_harness = earlier?.is_harness == true
+    or is_mapped_by_ignored
+    or @names_ignored(earlier?.creator, segment.creator)
+  is_ours = earlier?.is_ours == true
+    or @names_counted(earlier?.creator, segment.creator)
+    or (not is_harness and @names_counted(earlier?.last_user, segment.last_user))
+    or (mapped is some(object) and @is_borne_out(object, segment))
+  Known {
+    creator: mention(earlier?.creator, segment.creator),
+    last_user: mention(earlier?.last_user, segment.last_user),
+    is_ours,
+    is_harness,
+  }
+}
+
+fn mention(earlier: Mention?, pid: Int) -> Mention { Mention { pid, is_new: earlier?.pid != pid } }
+
+// A process was alive between the last list that lacked its pid and the first that had it. So only
+// the samples on either side can have seen it, and in any other its pid is someone else's.
+fn Segments.names_counted(self, earlier: Mention?, pid: Int) -> Bool {
+  if was_new_among(@latest.counted, earlier) { return true }
+  if earlier?.pid == pid { return false }
+
+  // A harness may have been a shell in the previous sample, so its latest name decides.
+  @latest.counted.has(pid) or (@previous.counted.has(pid) and not @latest.ignored.has(pid))
+}
+
+fn Segments.names_ignored(self, earlier: Mention?, pid: Int) -> Bool {
+  if was_new_among(@latest.ignored, earlier) { return true }
+  earlier?.pid != pid and (@latest.ignored.has(pid) or @previous.ignored.has(pid))
+}
+
+// A sample lists the family before the segments, so it may be too early for a pid that's new to the
+// list. The next one, whose `pids` these are, gets a look too.
+fn was_new_among(pids: Set<Int>, earlier: Mention?) -> Bool {
+  earlier is some(before) and before.is_new and pids.has(before.pid)
 }
 
 // A mapping may be of a segment with the same id and key in another IPC namespace. So it takes a
 // sign in the list too, to make a stranger's segment the family's.
-fn is_borne_out(object: SharedObject, segment: Segment, members: Set<Int>) -> Bool {
-  members.has(segment.last_user) or (segment.is_attached and u64(object.size) == segment.size)
-}
-
-// A creator was alive between the last list that lacked its segment and the first that had it. So
-// only the samples on either side can have seen it, and in any other its pid is someone else's.
-fn Segments.by_creator(
-  self,
-  id: u64,
-  segment: Segment,
-  members: Set<Int>,
-  ignored: Set<Int>,
-) -> Standing {
-  creator = segment.creator
-  match @standing(id, segment) {
-    none => if @counts_lately(creator, members, ignored) { :ours } else { :undecided }
-    some(:undecided) => if counts_now(creator, members, ignored) { :ours } else { :theirs }
-    some(settled) => settled
-  }
-}
-
-fn Segments.has_ignored_creator(self, id: u64, segment: Segment, ignored: Set<Int>) -> Bool {
-  match @standing(id, segment) {
-    none => ignored.has(segment.creator) or @ignored.has(segment.creator)
-    some(:undecided) => ignored.has(segment.creator)
-    some(:ours | :theirs) => false
-  }
-}
-
-// Like a creator, a last user can only have been seen by the samples on either side of the first
-// list to name it.
-fn Segments.has_member_as_user(
-  self,
-  id: u64,
-  segment: Segment,
-  members: Set<Int>,
-  ignored: Set<Int>,
-) -> Bool {
-  earlier = @find(id, segment)
-  if earlier is some(known)
-      and known.is_user_new
-      and counts_now(known.last_user, members, ignored) {
-    return true
-  }
-
-  earlier?.last_user != segment.last_user and @counts_lately(segment.last_user, members, ignored)
-}
-
-fn counts_now(pid: Int, members: Set<Int>, ignored: Set<Int>) -> Bool {
-  members.has(pid) and not ignored.has(pid)
-}
-
-// A harness may have been a shell in the previous sample, so its latest name decides.
-fn Segments.counts_lately(self, pid: Int, members: Set<Int>, ignored: Set<Int>) -> Bool {
-  (members.has(pid) or @counted.has(pid)) and not ignored.has(pid)
+fn Segments.is_borne_out(self, object: SharedObject, segment: Segment) -> Bool {
+  @latest.counted.has(segment.last_user)
+    or @latest.ignored.has(segment.last_user)
+    or (segment.is_attached and u64(object.size) == segment.size)
 }
