@@ -14,7 +14,8 @@ const buffer_size = 64  // In MiB. Every process has one, at the same address.
 // Any process may also be named rig.
 pub const names: List<Text> = ["a", "b", "c", "d", "e", "f", "g", "h", "i", "j", "k", "l"]
 
-pub data Life {
+// One process of the tree.
+pub data Node {
   pid: Int,
   parent: Int,
   name: Text,
@@ -30,7 +31,7 @@ pub data Life {
 pub type Tree {
   rng: random.Rng,
   is_randomized: Bool,  // Whether each load of a program gets other addresses.
-  lives: List<Life> = [Life { pid: command, parent: tool, name: "a", program: (0, 0) }],
+  nodes: List<Node> = [Node { pid: command, parent: tool, name: "a", program: (0, 0) }],
   steps: Int = 0,
   has_just_hidden: Bool = false,
 }
@@ -42,96 +43,96 @@ pub fn Tree.new(seed: u64, is_randomized: Bool) -> Tree {
 pub fn Tree.run_a_little(edit self) {
   while @rng.below(4) > 0 {
     @steps += 1
-    at = @rng.below(@lives.size)
-    life = @lives[at]
+    at = @rng.below(@nodes.size)
+    node = @nodes[at]
     name = names.get(@rng.below(names.size + 1)) else "rig"
     match @rng.below(14) {
       0..=2 => {
         pid = command + @steps
-        @lives.push(Life {
-          ..life,
+        @nodes.push(Node {
+          ..node,
           pid,
-          parent: life.pid,
+          parent: node.pid,
           is_fork: true,
           adopts: false,
           was_shown: false,
         })
       }
-      3 | 4 => if @lives.size > 1 { @exit(at) }
+      3 | 4 => if @nodes.size > 1 { @exit(at) }
       5 => {
         program = (@rng.below(2), if @is_randomized { @steps } else { 0 })
-        @lives[at] = Life { ..life, name, program, is_fork: false, used: 0, source: none }
+        @nodes[at] = Node { ..node, name, program, is_fork: false, used: 0, source: none }
       }
-      6 | 7 => @lives[at].name = name
-      8 => @lives[at].adopts = true
-      9 => @lives[at].is_hidden = not @has_just_hidden
-      else => @lives[at].used = @rng.below(buffer_size + 1)
+      6 | 7 => @nodes[at].name = name
+      8 => @nodes[at].adopts = true
+      9 => @nodes[at].is_hidden = not @has_just_hidden
+      else => @nodes[at].used = @rng.below(buffer_size + 1)
     }
   }
 }
 
 fn Tree.exit(edit self, at: Int) {
-  gone = @lives.remove(at)
+  gone = @nodes.remove(at)
   adopter = @adopter_from(gone.parent)
-  for edit life in @lives {
-    if life.parent == gone.pid { life.parent = adopter }
+  for edit node in @nodes {
+    if node.parent == gone.pid { node.parent = adopter }
   }
 }
 
 fn Tree.adopter_from(self, pid: Int) -> Int {
-  life = @lives.first_where(other => other.pid == pid) else return tool
-  if life.adopts { pid } else { @adopter_from(life.parent) }
+  node = @nodes.first_where(other => other.pid == pid) else return tool
+  if node.adopts { pid } else { @adopter_from(node.parent) }
 }
 
 // What's in /proc for the next sample.
 pub fn Tree.show(edit self) -> Map<Text, List<u8>> {
   var files = Map<Text, List<u8>>()
   files["/proc/{tool}/stat"] = stat_file(tool, 0)
-  @has_just_hidden = @lives.any(life => life.is_hidden)
-  for edit life in @lives {
-    if replace(edit life.is_hidden, false) { continue }
-    (file, stack) = life.program
-    flags = if life.is_fork { not_yet_exec } else { 0 }
-    files["/proc/{life.pid}/stat"] =
-      stat_file(life.pid, life.parent, flags, name: life.name, stack: stack)
-    files["/proc/{life.pid}/smaps"] = smaps_file(buffer_size, 4 * life.pid)
+  @has_just_hidden = @nodes.any(node => node.is_hidden)
+  for edit node in @nodes {
+    if replace(edit node.is_hidden, false) { continue }
+    (file, stack) = node.program
+    flags = if node.is_fork { not_yet_exec } else { 0 }
+    files["/proc/{node.pid}/stat"] =
+      stat_file(node.pid, node.parent, flags, name: node.name, stack: stack)
+    files["/proc/{node.pid}/smaps"] = smaps_file(buffer_size, 4 * node.pid)
       .replace("fe:00 7", "fe:00 {7 + file}")
-      .replace("Rss: 0 kB", "Rss: {1024 * life.used} kB")
+      .replace("Rss: 0 kB", "Rss: {1024 * node.used} kB")
   }
 
   files
 }
 
 // Returns a sample of what was shown, and the truth about the processes in it.
-pub fn Tree.read(edit self, edit sampler: Sampler) -> (Sample, List<Life>) {
+pub fn Tree.read(edit self, edit sampler: Sampler) -> (Sample, List<Node>) {
   members = descendants(list_processes(), tool, [])
   pids = members.map(member => member.id.pid)
-  for source in @lives.filter(life => @is_misleading(life)).map(life => life.source) {
-    for edit life in @lives {
-      if not life.was_shown and life.source == source { life.source = none }
+  for source in @nodes.filter(node => @is_misleading(node)).map(node => node.source) {
+    for edit node in @nodes {
+      if not node.was_shown and node.source == source { node.source = none }
     }
   }
 
-  for edit life in @lives {
-    if pids.has(life.pid) { life.was_shown = true }
+  for edit node in @nodes {
+    if pids.has(node.pid) { node.was_shown = true }
   }
 
-  (sampler.read(members, command: 0).sample, @lives.filter(life => pids.has(life.pid)))
+  (sampler.read(members, command: 0).sample, @nodes.filter(node => pids.has(node.pid)))
 }
 
 // README.md excepts a double fork that's adopted by another copy of its program. It looks just like
 // a fork of that one's.
-fn Tree.is_misleading(self, life: Life) -> Bool {
-  parent = @lives.first_where(other => other.pid == life.parent) else return false
-  not life.was_shown
-    and parent.program == life.program
-    and parent.source != life.source
-    and @lives.any(other => other.was_shown and other.source == life.source)
+fn Tree.is_misleading(self, node: Node) -> Bool {
+  parent = @nodes.first_where(other => other.pid == node.parent) else return false
+  not node.was_shown
+    and parent.program == node.program
+    and parent.source != node.source
+    and @nodes.any(other => other.was_shown and other.source == node.source)
 }
 
 // Makes each of these the source of its own buffer.
-pub fn Tree.mark_sources(edit self, shown: [Life]) {
-  for edit life in @lives {
-    if shown.any(other => other.pid == life.pid) { life.source = life.pid }
+pub fn Tree.mark_sources(edit self, shown: [Node]) {
+  for edit node in @nodes {
+    if shown.any(other => other.pid == node.pid) { node.source = node.pid }
   }
 }

@@ -1,10 +1,9 @@
 // Ranks one moment's reservations by how much of them goes unused.
 import printf
 import ./accounting { Charge, ObjectId }
-import ./heirs { Brood, Heirs, max_delay }
-import ./program { Program }
+import ./copies { Copies }
 import ./purpose { Purpose }
-import ./sample { Process, ProcessId, Region, Sample }
+import ./sample { ProcessId, Region, Sample }
 
 // Reservations of one kind probably come from one line of code, so they're ranked together.
 pub data Kind {
@@ -19,25 +18,12 @@ pub data Group { kind: Kind, count: Int = 0, pids: List<Int> = [], unused: Int =
 
 type Place = private(owner: ProcessId, start: u64) | shared(ObjectId)
 
-data Span { start: u64, size: Size }
-
-data Reservation {
-  kind: Kind,
-  place: Place,
-  used: Int,
-
-  // How many samples in a row have found its owner with nothing there that a fork would copy, and
-  // no heir with a copy. After enough of them, what a fork has in that gap is something else.
-  missed: Int = 0,
-}
+data Reservation { kind: Kind, place: Place, used: Int }
 
 pub type Reservations {
-  items: List<Reservation>,
-  programs: Map<ProcessId, Program?>,  // What each process was running.
-  heirs: Heirs,
+  items: List<Reservation>,  // The private ones come first, in the same order as in `copies`.
+  copies: Copies,
 }
-
-fn Span.end(self) -> u64 { @start + u64(@size) }
 
 pub fn Group.promised(self) -> Int { @count * @kind.size }
 
@@ -79,7 +65,6 @@ pub fn Reservations.of(sample: Sample) -> Reservations {
         kind,
         place: :private(process.id, mapping.start),
         used: mapping.used(),
-        missed: if mapping.has(:dont_fork) { max_delay + 1 } else { 0 },
       })
     }
   }
@@ -96,8 +81,7 @@ pub fn Reservations.of(sample: Sample) -> Reservations {
     items.push(Reservation { kind, place: :shared(id), used: object.used })
   }
 
-  programs = Map.of(sample.processes, process => (process.id, process.program))
-  Reservations { items, programs, heirs: Heirs.of(sample) }
+  Reservations { items, copies: Copies.of(sample) }
 }
 
 // A buffer is empty when it's first reserved, which is often the worst moment. So each reservation
@@ -118,94 +102,17 @@ pub fn Reservations.note_use(edit self, later: Sample) {
     }
   }
 
-  var processes = Map<ProcessId, read Process>()
-  for process in later.everyone() { processes[process.id] = process }
-
-  broods = @heirs.follow(later)
-  copied = @use_in_copies(broods, processes)
+  @copies.follow(later)
+  private_uses = @copies.uses()
   for at, edit item in @items {
     match item.place {
-      :private(owner, start) => {
-        if processes.get(owner) is some(process) {
-          item.note_own(Span { start, size: item.kind.size }, process, @programs[owner])
-        }
-
-        if item.missed <= max_delay and copied.get(at) is some(used) {
-          item.used = max(item.used, used)
-          item.missed = 0
-        }
-      }
+      :private(_, _) => item.used = max(item.used, private_uses[at])
       :shared(id) => {
         object = later.objects.get(id) else later.ignored_objects.get(id) else continue
         item.used = max(item.used, object.used)
       }
     }
   }
-}
-
-// `program` is what the owner was running at the ranked moment.
-fn Reservation.note_own(edit self, span: Span, owner: Process, program: Program?) {
-  has_loaded_another =
-    owner.program is not none and program is not none and owner.program != program
-  if has_loaded_another { return }
-
-  regions = regions_in(span, owner)
-  @used = max(@used, used_in(span, regions) else 0)
-  if regions.any(region => not region.mapping.has(:dont_fork)) {
-    @missed = 0
-  } else if not owner.regions.is_empty() {
-    @missed += 1
-  }
-}
-
-// The most that any heir has in use where each private reservation is, by its position.
-fn Reservations.use_in_copies(
-  self,
-  broods: [Brood],
-  processes: Map<ProcessId, read Process>,
-) -> Map<Int, Int> {
-  var copied = Map<Int, Int>()
-  if broods.is_empty() { return copied }
-
-  var by_owner = Map<ProcessId, List<(Int, Span)>>()
-  for at, item in @items {
-    if item.place is :private(owner, start) {
-      by_owner.get_or_insert(owner, []).push((at, Span { start, size: item.kind.size }))
-    }
-  }
-
-  for brood in broods {
-    var by_span = Map<Span, Int?>()  // The owners are copies too, so most of their spans are alike.
-    for owner in brood.owners {
-      for (at, span) in by_owner.get(owner) else continue {
-        if not by_span.has(span) {
-          by_span[span] =
-            brood.heirs.filter_map(heir => used_in(span, regions_in(span, processes[heir]))).max()
-        }
-
-        if by_span[span] is some(used) { copied[at] = max(copied.get(at) else 0, used) }
-      }
-    }
-  }
-
-  copied
-}
-
-fn regions_in(span: Span, process: Process) -> [Region] {
-  first = process.regions.partition_point(region => region.mapping.end() <= span.start)
-  rest = process.regions[first..]
-  rest[..rest.find_where(region => region.mapping.start >= span.end()) else rest.size]
-}
-
-// Regions split and merge, and smaps doesn't say which of a region's pages are used. So this is the
-// most that could be used in the span, which errs toward not advising a cut. It's none if there's
-// nothing there.
-fn used_in(span: Span, regions: [Region]) -> Int? {
-  if regions.is_empty() { return none }
-  regions.sum(region => {
-    mapping = region.mapping
-    min(mapping.used(), Int(min(mapping.end(), span.end()) - max(mapping.start, span.start)))
-  })
 }
 
 // The most unused comes first. Leaves out the groups that are fully used.

@@ -1,9 +1,8 @@
 import system { FakeDisk }
-import ./fake_forks { Life, Tree }
+import ./fake_forks { Node, Tree }
 import ./fixtures { mib, named_sample, private, sample_of, shared_memory }
 import ./sampler { Sampler }
-import ./program { Layout }
-import ./smaps { Device, Mapping }
+import ./smaps { Mapping }
 
 with Fs, Disk, FileInfo, FileControl = FakeDisk.new()
 
@@ -66,92 +65,8 @@ test "a shared object's later use counts, even if only an ignored process has it
   expect reservations.ranked().map(group => group.unused) == [7 * mib]
 }
 
-// A process with one buffer. Unless its pid is 10, it's a fork.
-data Holding { pid: Int, parent: Int = 1, buffer: Mapping = private(0, 8), program: u64 = 7 }
-
-fn filler(pid: Int, parent: Int) -> Holding {
-  Holding { pid, parent, buffer: private(0, 8, used: 8) }
-}
-
-fn sample_of_holdings(holdings: [Holding]) -> Sample {
-  var sample = Sample.new()
-  sample.set_parents(Map.of(holdings, process => (process.pid, process.parent)))
-  for Holding { pid, parent, buffer, program } in holdings {
-    layout = Layout { code: 1, stack: 2 }
-    running = Program { layout, device: Device { major: 8, minor: 0 }, inode: program }
-    fork_parent = if pid == 10 { none } else { some(parent) }
-    id = ProcessId { pid, start_time: 1 }
-    sample.add(Process { id, name: "p{pid}", fork_parent, program: running }, [buffer], [])
-  }
-
-  sample
-}
-
-// The pids whose buffers in the first sample are ranked.
-fn ranked_pids(samples: [List<Holding>]) -> List<Int> {
-  var reservations = Reservations.of(sample_of_holdings(samples[0]))
-  for later in samples[1..] { reservations.note_use(sample_of_holdings(later)) }
-  reservations.ranked().flat_map(group => group.pids)
-}
-
-fn master_and_workers() -> List<Holding> {
-  [Holding { pid: 10 }, Holding { pid: 11, parent: 10 }, Holding { pid: 12, parent: 10 }]
-}
-
-test "a copy counts just for its parent, and only if it was forked after the ranked moment" {
-  first = master_and_workers()
-  expect ranked_pids([first, first + [filler(13, 10)]]) == [11, 12]
-  expect ranked_pids([first, first + [filler(13, 11)]]) == [10, 12]
-  expect ranked_pids([first, first[..2] + [filler(12, 10)]]) == [10, 11]
-  expect ranked_pids([first, first[..2] + [filler(13, 11)]]) == [10, 12]
-}
-
-test "a copy stays its parent's once that has exited" {
-  first = master_and_workers()
-  forked = first + [Holding { pid: 13, parent: 12 }]
-  expect ranked_pids([first, forked, first[..2] + [filler(13, 1)]]) == [10, 11]
-}
-
-test "an orphan's copy counts for each that has just run its program, and for no other" {
-  first = master_and_workers() + [Holding { pid: 13, program: 8 }]
-  expect ranked_pids([first, [filler(14, 1)]]) == [13]
-  expect ranked_pids([first] + List.filled(3, copy first[..2]) + [[filler(14, 1)]]) == [12, 13]
-}
-
-test "a copy may be that of a process whose orphans its parent could have adopted" {
-  first = master_and_workers()
-  (samples, ranked): (Int, List<Int>) = each((0, [11]), (2, [11]), (3, [11, 12]))
-  between = List.filled(samples, copy first[..2])
-  expect ranked_pids([first] + between + [first[..2] + [filler(13, 10)]]) == ranked
-}
-
-test "a copy is followed through samples that find nobody running its program" {
-  nobody = List.filled(20, List<Holding>())
-  expect ranked_pids([[Holding { pid: 10 }]] + nobody + [[filler(30, 1)]]).is_empty()
-}
-
-test "what a fork maps in the gap of a freed or unforked buffer is no copy of it" {
-  unforked = Holding { pid: 10, buffer: private(0, 8, flags: [:accounted, :dont_fork]) }
-  expect ranked_pids([[unforked], [filler(11, 1)]]) == [10]
-  expect ranked_pids([[unforked], [Holding { pid: 10 }, filler(11, 10)]]).is_empty()
-
-  // A sample may find the buffer freed before it finds the fork that came first.
-  freed = Holding { pid: 10, buffer: private(100, 1) }
-  (samples, ranked): (Int, List<Int>) = each((2, []), (3, [10]))
-  between = List.filled(samples, [freed] + List<Holding>())
-  expect ranked_pids([[Holding { pid: 10 }]] + between + [[freed, filler(11, 10)]]) == ranked
-}
-
-test "a copy counts even if its parent has loaded the same program again, at the same addresses" {
-  expect ranked_pids([[Holding { pid: 11 }], [Holding { pid: 10 }, filler(12, 10)]]).is_empty()
-}
-
-test "what the next program has at a buffer's address isn't its use" {
-  expect ranked_pids([[Holding { pid: 10 }], [Holding { ..filler(10, 1), program: 8 }]]) == [10]
-}
-
-fn most_used(lives: [Life], counts: fn(Life) -> Bool) -> Int {
-  (lives.filter(counts).map(life => life.used).max() else 0) * mib
+fn most_used(nodes: [Node], counts: fn(Node) -> Bool) -> Int {
+  (nodes.filter(counts).map(node => node.used).max() else 0) * mib
 }
 
 test "a buffer's use is that of every later copy, and of nothing that can't be one" (seed: u64) {
@@ -161,17 +76,17 @@ test "a buffer's use is that of every later copy, and of nothing that can't be o
   (first, owners) = tree.read(edit sampler)
   tree.mark_sources(owners)
 
-  var reservations = Reservations.of(first), shown = List<Life>()
+  var reservations = Reservations.of(first), shown = List<Node>()
   for _ in 0..8 {
     tree.run_a_little()
     Fs.files = tree.show()
-    (sample, lives) = tree.read(edit sampler)
+    (sample, nodes) = tree.read(edit sampler)
     reservations.note_use(sample)
-    shown.append(lives)
+    shown.append(nodes)
   }
 
   later_forks =
-    shown.filter(life => life.is_fork and not owners.any(owner => owner.pid == life.pid))
+    shown.filter(node => node.is_fork and not owners.any(owner => owner.pid == node.pid))
   for owner in owners {
     item = reservations.items.first_where(
       item => item.place is :private(id, _) and id.pid == owner.pid
@@ -179,9 +94,9 @@ test "a buffer's use is that of every later copy, and of nothing that can't be o
 
     own = most_used(
       shown + [owner],
-      life => life.pid == owner.pid and life.program == owner.program,
+      node => node.pid == owner.pid and node.program == owner.program,
     )
-    expect item.used >= max(owner.used * mib, most_used(shown, life => life.source == owner.pid))
-    expect item.used <= max(own, most_used(later_forks, life => life.program == owner.program))
+    expect item.used >= max(owner.used * mib, most_used(shown, node => node.source == owner.pid))
+    expect item.used <= max(own, most_used(later_forks, node => node.program == owner.program))
   }
 }

@@ -1,5 +1,5 @@
 import system { FakeDisk }
-import ./fake_forks { Life, Tree }
+import ./fake_forks { Node, Tree }
 import ./fixtures { mib, named_sample, plan_of, private, sample_of, shared_memory }
 import ./sampler { Sampler }
 import ./sample { Process, ProcessId }
@@ -118,32 +118,32 @@ test "a fork is still its parent's doing if either of them is ignored" {
 }
 
 // The name under which a sample found a fork's parent running the program that it's a copy of.
-fn parent_name(child: Life, lives: [Life]) -> Text? {
-  lives.first_where(life => life.pid == child.parent and life.program == child.program)?.name
+fn parent_name(child: Node, nodes: [Node]) -> Text? {
+  nodes.first_where(node => node.pid == child.parent and node.program == child.program)?.name
 }
 
 test "each fork is put down once, whatever anyone does before or afterwards" (seed: u64) {
   var tree = Tree.new(seed, each(false, true)), sampler = Sampler.new([], ignored_names: ["rig"])
   var trial = Trial.new(plan_of([], fake_forks.names), 4096)
-  var history: List<List<Life>> = [[], []], found = Set<Int>(), forkers = Set<Text>()
+  var history: List<List<Node>> = [[], []], found = Set<Int>(), forkers = Set<Text>()
   for _ in 0..8 {
     tree.run_a_little()
     Fs.files = tree.show()
-    (sample, lives) = tree.read(edit sampler)
+    (sample, nodes) = tree.read(edit sampler)
     trial.record(sample, 0s)
 
-    for child in lives {
+    for child in nodes {
       if not child.is_fork or found.has(child.pid) { continue }
       found.add(child.pid)
-      forkers.add(parent_name(child, lives) else child.name)
-      if parent_name(child, lives) is none { continue }
+      forkers.add(parent_name(child, nodes) else child.name)
+      if parent_name(child, nodes) is none { continue }
       if parent_name(child, history[history.size - 1]) is some(name) { forkers.add(name) }
 
       // The sample before may have missed the fork, and yet found its parent renamed.
       if parent_name(child, history[history.size - 2]) == child.name { forkers.add(child.name) }
     }
 
-    history.push(lives)
+    history.push(nodes)
     expect trial.no_forks.map(finding => finding.is_unsafe)
       == fake_forks.names.map(name => forkers.has(name))
   }
