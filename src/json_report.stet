@@ -1,9 +1,8 @@
 // A run's results as JSON, for scripts. Sizes are exact, and no list is cut short.
 import json { Json }
-import ./peaks { Peak }
 import ./ranking { Group }
 import ./sample { Process }
-import ./snapshot { Snapshot }
+import ./snapshot { Peak, Snapshot }
 import ./trial { Advice, Trial }
 import ./verdict { Ending, Run, signal_name }
 
@@ -119,16 +118,16 @@ fn document(run: Run, limit: Int) -> Document {
     ignored: if ignored.is_empty() { none } else { ignored },
     observed: Observed { peak: peak_at(peaks.observed) },
     hypothetical: Hypothetical {
-      strict_peak: peak_at(peaks.strict),
-      launch_peak: peak_at(peaks.launch),
+      strict_peak: peak_at(peaks.strict.peak()),
+      launch_peak: peak_at(peaks.launch.peak()),
     },
     worst_moment: WorstMoment {
-      launcher_pid: peaks.worst.sample.launcher()?.id.pid,
-      processes: peaks.worst.sample.processes.map(process_totals),
-      shared_observed_bytes: peaks.worst.sample.shared(:observed),
-      shared_strict_only_bytes: peaks.worst.sample.shared(:strict_only),
+      launcher_pid: peaks.launch.sample.launcher()?.id.pid,
+      processes: peaks.launch.sample.processes.map(process_totals),
+      shared_observed_bytes: peaks.launch.sample.shared(:observed),
+      shared_strict_only_bytes: peaks.launch.sample.shared(:strict_only),
     },
-    reservations: peaks.worst.reservations.ranked().map(reservation),
+    reservations: peaks.launch.reservations.ranked().map(reservation),
     strict_moment: peaks.strict_moment(limit).map(strict_moment),
     run: RunFacts {
       ending: ending_name(run.ending),
@@ -188,8 +187,8 @@ fn reservation(group: Group) -> Reservation {
 fn plan_answer(run: Run, trial: Trial, limit: Int) -> PlanAnswer {
   PlanAnswer {
     verdict: run.plan_verdict(trial, limit).title(),
-    strict_peak: peak_at(trial.strict),
-    launch_peak: peak_at(trial.launch),
+    strict_peak: peak_at(trial.strict.peak()),
+    launch_peak: peak_at(trial.launch.peak()),
     changes: changes(trial),
     cut_next: cut_next(trial.advice(limit)),
   }

@@ -1,27 +1,18 @@
 // The worst moments of a run.
 import ./sample { Sample }
-import ./snapshot { Snapshot }
-
-// `at` is the time since the command started.
-pub data Peak { bytes: Int = 0, at: Duration = 0s }
+import ./snapshot { Peak, Snapshot }
 
 // The three totals can peak at different moments, so each is tracked by itself.
 pub type Peaks {
   pub readonly observed: Peak = Peak {},
-  pub readonly strict: Peak = Peak {},
-  pub readonly launch: Peak = Peak {},
-  at_strict: Snapshot = Snapshot.of(Sample.new()),
-  pub readonly worst: Snapshot = Snapshot.of(Sample.new()),  // At the launch peak.
+  pub readonly strict: Snapshot = Snapshot.new(),
+  pub readonly launch: Snapshot = Snapshot.new(),  // This is the worst moment.
 }
   claim 0 <= @observed.bytes <= @strict.bytes <= @launch.bytes
-  claim if @strict.bytes > 0 { @at_strict.sample.totals().strict == @strict.bytes }
-  claim if @launch.bytes > 0 { @worst.sample.totals().launch == @launch.bytes }
+  claim if @strict.bytes > 0 { @strict.sample.totals().strict == @strict.bytes }
+  claim if @launch.bytes > 0 { @launch.sample.totals().launch == @launch.bytes }
 
 pub fn Peaks.new() -> Peaks { Peaks {} }
-
-pub fn Peak.raise(edit self, bytes: Int, at: Duration) {
-  if bytes > @bytes { self = Peak { bytes, at } }
-}
 
 pub fn Peaks.record(edit self, sample: Sample, at: Duration) {
   claim @observed.bytes == max(old @observed.bytes, sample.totals().observed)
@@ -31,28 +22,26 @@ pub fn Peaks.record(edit self, sample: Sample, at: Duration) {
   // A peak has the time of the first sample that reached it, and that sample is kept.
   claim @observed.at == if @observed.bytes > old @observed.bytes { at } else { old @observed.at }
   claim if @strict.bytes > old @strict.bytes {
-    @strict.at == at and identical(@at_strict.sample, sample)
+    @strict.at == at and identical(@strict.sample, sample)
   } else {
-    @strict.at == old @strict.at and identical(@at_strict.sample, old @at_strict.sample)
+    @strict.at == old @strict.at and identical(@strict.sample, old @strict.sample)
   }
 
   claim if @launch.bytes > old @launch.bytes {
-    @launch.at == at and identical(@worst.sample, sample)
+    @launch.at == at and identical(@launch.sample, sample)
   } else {
-    @launch.at == old @launch.at and identical(@worst.sample, old @worst.sample)
+    @launch.at == old @launch.at and identical(@launch.sample, old @launch.sample)
   }
 
   totals = sample.totals()
-  @at_strict.follow(sample, totals.strict > @strict.bytes)
-  @worst.follow(sample, totals.launch > @launch.bytes)
-  @observed.raise(totals.observed, at)
-  @strict.raise(totals.strict, at)
-  @launch.raise(totals.launch, at)
+  if totals.observed > @observed.bytes { @observed = Peak { bytes: totals.observed, at } }
+  @strict.record(sample, totals.strict, at)
+  @launch.record(sample, totals.launch, at)
 }
 
 // The first sample at the strict peak, if that's above the limit and the worst moment doesn't show
 // it. Shrinking what the worst moment has wouldn't be enough then.
 pub fn Peaks.strict_moment(self, limit: Int) -> read Snapshot? {
-  if @strict.bytes <= limit or @worst.sample.totals().strict == @strict.bytes { return none }
-  @at_strict
+  if @strict.bytes <= limit or @launch.sample.totals().strict == @strict.bytes { return none }
+  @strict
 }

@@ -9,9 +9,9 @@ test "each total keeps its own worst moment" {
   peaks.record(sample_of([]), 4s)
 
   expect peaks.observed == Peak { bytes: 40 * mib, at: 1s }
-  expect peaks.strict == Peak { bytes: 45 * mib, at: 3s }
-  expect peaks.launch == Peak { bytes: 70 * mib, at: 2s }
-  expect peaks.worst.sample.totals().launch == 70 * mib
+  expect peaks.strict.peak() == Peak { bytes: 45 * mib, at: 3s }
+  expect peaks.launch.peak() == Peak { bytes: 70 * mib, at: 2s }
+  expect peaks.launch.sample.totals().launch == 70 * mib
 }
 
 test "the first of equal moments is reported" {
@@ -24,7 +24,7 @@ test "a buffer that's filled after the worst moment isn't worth shrinking" {
   var peaks = Peaks.new()
   peaks.record(sample_of([[private(0, 20), private(50, 3)]]), 1s)
   peaks.record(sample_of([[private(0, 20, used: 20)]]), 2s)
-  expect peaks.worst.reservations.ranked().map(group => group.unused) == [3 * mib]
+  expect peaks.launch.reservations.ranked().map(group => group.unused) == [3 * mib]
 }
 
 test "a buffer that a daemon inherits and fills isn't worth shrinking" {
@@ -33,7 +33,7 @@ test "a buffer that a daemon inherits and fills isn't worth shrinking" {
   daemon = Process { id: ProcessId { pid: 101, start_time: 2 }, name: "lift", fork_parent: 1 }
   later.add(daemon, [private(0, 100, used: 100)], [])
   peaks.record(later, 2s)
-  expect peaks.worst.reservations.ranked().is_empty()
+  expect peaks.launch.reservations.ranked().is_empty()
 }
 
 // Each process has one buffer, of so many MiB. Small sizes make ties common.
@@ -48,10 +48,10 @@ test "the time, the processes and the ranking are the first worst sample's" (run
 
   launches = run.map(buffers => buffers.sum() + (buffers.max() else 0))
   worst_at = launches.find(launches.max() else 0) else return
-  expect peaks.launch == Peak { bytes: launches[worst_at] * mib, at: 1s * worst_at }
-  expect peaks.worst.sample.processes.map(process => process.total() / mib) == run[worst_at]
+  expect peaks.launch.peak() == Peak { bytes: launches[worst_at] * mib, at: 1s * worst_at }
+  expect peaks.launch.sample.processes.map(process => process.total() / mib) == run[worst_at]
 
-  ranked = peaks.worst.reservations.ranked()
+  ranked = peaks.launch.reservations.ranked()
   sizes = ranked.flat_map(group => List.filled(group.count, group.kind.size / mib))
   expect sizes.sorted() == run[worst_at].sorted()
 }

@@ -1,10 +1,10 @@
 // Words a run's results for a person.
 import printf
 import unicode
-import ./peaks { Peak }
+import ./peaks { Peaks }
 import ./ranking { Group, printed_size }
 import ./sample { Sample }
-import ./snapshot { Snapshot }
+import ./snapshot { Peak, Snapshot }
 import ./trial { Advice, Finding, Trial }
 import ./verdict { Ignored, PlanVerdict, Run, Verdict, signal_name }
 
@@ -31,13 +31,13 @@ pub fn render(run: Run, limit: Int, top: Int) -> Text {
   peaks = run.peaks
   var sections: List<Text> = ["{headline(run.verdict(limit))}\n", describe_run(run)]
   if not run.saw_nothing() {
-    sections.push(describe_peaks(run, limit))
-    sections.push(describe_worst(peaks.worst.sample, peaks.launch.at, top))
+    sections.push(describe_peaks(peaks, limit))
+    sections.push(describe_worst(peaks.launch, top))
   }
 
-  sections.extend(describe_ranking(peaks.worst, "the worst moment", top))
+  sections.extend(describe_ranking(peaks.launch, "the worst moment", top))
   if peaks.strict_moment(limit) is some(moment) {
-    title = "The strict peak: over the limit at {seconds(peaks.strict.at)}, even with no fork\n"
+    title = "The strict peak: over the limit at {seconds(moment.at)}, even with no fork\n"
     sections.push(title + describe_processes(moment.sample, top))
     sections.extend(describe_ranking(moment, "the strict peak", top))
   }
@@ -92,12 +92,12 @@ fn describe_ignored(ignored: Ignored) -> Text {
   "Ignored {printf.replace_control_chars(ignored.name)}: {outcome}.\n"
 }
 
-fn describe_peaks(run: Run, limit: Int) -> Text {
-  peaks = run.peaks
+fn describe_peaks(peaks: Peaks, limit: Int) -> Text {
+  (observed, strict, launch) = (peaks.observed, peaks.strict.peak(), peaks.launch.peak())
   rows = [
-    peak_row("Observed", peaks.observed, limit, "what the kernel charged in this run"),
-    peak_row("Strict", peaks.strict, limit, "hypothetical: adds MAP_NORESERVE and memory files"),
-    peak_row("Launch", peaks.launch, limit, "hypothetical: adds the largest fork to that"),
+    peak_row("Observed", observed, limit, "what the kernel charged in this run"),
+    peak_row("Strict", strict, limit, "hypothetical: adds MAP_NORESERVE and memory files"),
+    peak_row("Launch", launch, limit, "hypothetical: adds the largest fork to that"),
   ]
 
   "Peaks, against a limit of {size(limit)}\n" + indented_table(rows, [:left, :right, :left, :right])
@@ -113,14 +113,14 @@ fn peak_row(title: Str, peak: Peak, limit: Int, meaning: Str) -> List<Text> {
   [title, size(peak.bytes), "at {seconds(peak.at)}", margin, meaning]
 }
 
-fn describe_worst(worst: Sample, at: Duration, top: Int) -> Text {
-  event = match worst.launcher() {
+fn describe_worst(worst: Snapshot, top: Int) -> Text {
+  event = match worst.sample.launcher() {
     some(launcher) =>
       "if {printf.replace_control_chars(launcher.name)} (pid {launcher.id.pid}) had forked"
     none => "what the family had left behind"
   }
 
-  "The worst moment: {event} at {seconds(at)}\n" + describe_processes(worst, top)
+  "The worst moment: {event} at {seconds(worst.at)}\n" + describe_processes(worst.sample, top)
 }
 
 fn describe_processes(sample: Sample, top: Int) -> Text {
@@ -191,8 +191,8 @@ fn describe_kind(group: Group) -> Text {
 
 fn describe_plan(run: Run, trial: Trial, limit: Int, top: Int) -> Text {
   peaks = [
-    peak_row("Strict", trial.strict, limit, "with the changes"),
-    peak_row("Launch", trial.launch, limit, "adds the largest fork that the plan allows"),
+    peak_row("Strict", trial.strict.peak(), limit, "with the changes"),
+    peak_row("Launch", trial.launch.peak(), limit, "adds the largest fork that the plan allows"),
   ]
 
   var text = "{plan_headline(run.plan_verdict(trial, limit))}\n"

@@ -1,6 +1,5 @@
 // Tries a plan on each sample of a run.
 import ./forks { Forks }
-import ./peaks { Peak }
 import ./plan { Plan }
 import ./ranking { Group }
 import ./sample { Sample, is_named }
@@ -21,15 +20,14 @@ pub data Advice { peak: PlannedPeak, sample: Sample, groups: List<Group> }
 pub type Trial {
   pub readonly plan: Plan,
   pub readonly page_bytes: Int,
-  pub readonly strict: Peak = Peak {},
-  pub readonly launch: Peak = Peak {},
   pub readonly shrinks: List<Finding>,  // These two are in the plan's order.
   pub readonly no_forks: List<Finding>,
   forks: Forks = Forks.new(),
 
-  // These have the real sizes, so that later samples can be compared with them.
-  at_strict: Snapshot = Snapshot.of(Sample.new()),
-  at_launch: Snapshot = Snapshot.of(Sample.new()),
+  // Their `bytes` are planned. Their samples have the real sizes, so that later samples can be
+  // compared with them.
+  pub readonly strict: Snapshot = Snapshot.new(),
+  pub readonly launch: Snapshot = Snapshot.new(),
 }
   claim @shrinks.size == @plan.shrinks.size and @no_forks.size == @plan.no_forks.size
 
@@ -103,10 +101,8 @@ pub fn Trial.record(edit self, sample: Sample, at: Duration) {
   claim every id in old @forks.found { @forks.found.has(id) }
 
   totals = @plan.apply(sample, @page_bytes).totals()
-  @at_strict.follow(sample, totals.strict > @strict.bytes)
-  @at_launch.follow(sample, totals.launch > @launch.bytes)
-  @strict.raise(totals.strict, at)
-  @launch.raise(totals.launch, at)
+  @strict.record(sample, totals.strict, at)
+  @launch.record(sample, totals.launch, at)
   @note_cuts(sample)
   @note_forks(sample)
 }
@@ -164,7 +160,7 @@ fn has_unsafe(findings: [Finding]) -> Bool { findings.any(finding => finding.is_
 
 pub fn Trial.advice(self, limit: Int) -> Advice {
   peak: PlannedPeak = if @strict.bytes > limit { :strict } else { :launch }
-  snapshot = if peak is :strict { @at_strict } else { @at_launch }
+  snapshot = if peak is :strict { @strict } else { @launch }
   groups = snapshot.reservations.ranked()
   Advice {
     peak,

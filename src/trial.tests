@@ -4,6 +4,7 @@ import ./fixtures { mib, named_sample, plan_of, private, sample_of, shared_memor
 import ./sampler { Sampler }
 import ./sample { Process, ProcessId }
 import ./smaps { Mapping }
+import ./snapshot { Peak }
 
 with Fs, Disk, FileInfo, FileControl = FakeDisk.new()
 
@@ -21,12 +22,12 @@ fn loader_then_workers() -> List<Sample> {
 
 test "the planned peaks may fall at other moments than the real ones" {
   first = trial_of(plan_of(["loader:100M=20M"]), loader_then_workers())
-  expect first.strict == Peak { bytes: 160 * mib, at: 1s }
-  expect first.launch == Peak { bytes: 176 * mib, at: 1s }
+  expect first.strict.peak() == Peak { bytes: 160 * mib, at: 1s }
+  expect first.launch.peak() == Peak { bytes: 176 * mib, at: 1s }
 
   second = trial_of(plan_of(["loader:100M=20M", "worker:8M=512K"]), loader_then_workers())
-  expect second.strict == Peak { bytes: 20 * mib, at: 0s }
-  expect second.launch == Peak { bytes: 40 * mib, at: 0s }
+  expect second.strict.peak() == Peak { bytes: 20 * mib, at: 0s }
+  expect second.launch.peak() == Peak { bytes: 40 * mib, at: 0s }
   expect second.shrinks.map(finding => finding.most_applied) == [1, 20]
 }
 
@@ -244,7 +245,9 @@ test "a trial matches a model that rebuilds the programs" (
   no_forks: List<Text> = if no_fork is some(name) { [name.name] } else { [] }
   plan = plan_of(changes.map(change => change.text()), no_forks)
   trial = trial_of(plan, run.map(sample_of_programs))
-  expect trial.strict == strict and trial.launch == launch and trial.shrinks == findings
+  expect trial.strict.peak() == strict
+    and trial.launch.peak() == launch
+    and trial.shrinks == findings
   expect trial.advice(strict.bytes - 1).sample.totals().strict == strict.bytes
   expect trial.advice(strict.bytes).sample.totals().launch == launch.bytes
 }

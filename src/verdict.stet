@@ -57,7 +57,7 @@ pub fn Run.record(edit self, sample: Sample, unreadable: Map<ProcessId, Text>) {
 
   // If it's the worst so far, it's kept, with the time that it was taken.
   claim if @peaks.launch.bytes > old @peaks.launch.bytes {
-    identical(@peaks.worst.sample, sample) and @peaks.launch.at == @duration
+    identical(@peaks.launch.sample, sample) and @peaks.launch.at == @duration
   }
 
   // A plan's trial takes it in too, and forgets nothing.
