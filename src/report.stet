@@ -1,6 +1,7 @@
 // Words a run's results for a person.
 import printf
 import unicode
+import ./accounting { Charge }
 import ./peaks { Peaks }
 import ./ranking { Group, printed_size }
 import ./sample { Sample }
@@ -10,6 +11,19 @@ import ./verdict { Ignored, PlanVerdict, Run, Verdict, signal_name }
 
 // The kernel's names that say no more than a region's purpose does.
 const generic_names: List<Text> = ["", "[heap]", "[stack]", "/dev/zero (deleted)"]
+
+// A column of a list of processes. It adds up the memory that has these charges.
+data Column { title: Text, charges: List<Charge> }
+
+const real_columns: List<Column> = [
+  Column { title: "OBSERVED", charges: [:observed] },
+  Column { title: "STRICT ADDS", charges: [:strict_only] },
+]
+
+// No planned size is called observed.
+const planned_columns: List<Column> = [
+  Column { title: "PLANNED", charges: [:observed, :strict_only] },
+]
 
 table headline(verdict: Verdict) -> Str {
   :fits           => "FITS: it would stay within the limit, even if its largest process forked."
@@ -38,7 +52,7 @@ pub fn render(run: Run, limit: Int, top: Int) -> Text {
   sections.extend(describe_ranking(peaks.launch, "the worst moment", top))
   if peaks.strict_moment(limit) is some(moment) {
     title = "The strict peak: over the limit at {seconds(moment.at)}, even with no fork\n"
-    sections.push(title + describe_processes(moment.sample, top))
+    sections.push(title + describe_processes(moment.sample, real_columns, top))
     sections.extend(describe_ranking(moment, "the strict peak", top))
   }
 
@@ -120,39 +134,38 @@ fn describe_worst(worst: Snapshot, top: Int) -> Text {
     none => "what the family had left behind"
   }
 
-  "The worst moment: {event} at {seconds(worst.at)}\n" + describe_processes(worst.sample, top)
+  "The worst moment: {event} at {seconds(worst.at)}\n"
+    + describe_processes(worst.sample, real_columns, top)
 }
 
-fn describe_processes(sample: Sample, top: Int) -> Text {
+fn describe_processes(sample: Sample, columns: [Column], top: Int) -> Text {
   largest = sample.processes.sorted_by(process => -process.total())
-  var rows: List<List<Text>> = [["PID", "PROCESS", "OBSERVED", "STRICT ADDS", "A FORK ADDS"]]
+  titles = columns.map(column => column.title) + ["A FORK ADDS"]
+  var rows: List<List<Text>> = [row("PID", "PROCESS", titles)]
   for process in largest.first_items(top) {
-    rows.push([
-      "{process.id.pid}",
-      process.name,
-      size(process.charged(:observed)),
-      size(process.charged(:strict_only)),
-      size(process.fork_cost()),
-    ])
+    sizes = cells(columns, charge => process.charged(charge)) + [size(process.fork_cost())]
+    rows.push(row("{process.id.pid}", process.name, sizes))
   }
 
   if largest.size > top {
     others = largest[top..]
-    rows.push([
-      "",
-      "({others.size} more)",
-      size(others.sum(process => process.charged(:observed))),
-      size(others.sum(process => process.charged(:strict_only))),
-    ])
+    sizes = cells(columns, charge => others.sum(process => process.charged(charge)))
+    rows.push(row("", "({others.size} more)", sizes))
   }
 
   if not sample.objects.is_empty() {
-    title = shared_title(sample)
-    rows.push(["", title, size(sample.shared(:observed)), size(sample.shared(:strict_only))])
+    title = "({sample.objects.size.with_noun("shared object", "shared objects")})"
+    rows.push(row("", title, cells(columns, charge => sample.shared(charge))))
   }
 
   indented_table(rows, [:right, :left, :right, :right, :right])
 }
+
+fn cells(columns: [Column], bytes_of: fn(Charge) -> Int) -> List<Text> {
+  columns.map(column => size(column.charges.sum(bytes_of)))
+}
+
+fn row(pid: Str, name: Str, sizes: [Text]) -> List<Text> { [pid, name] + sizes }
 
 // Returns one section, or none if everything is in use.
 fn describe_ranking(snapshot: Snapshot, moment: Str, top: Int) -> List<Text> {
@@ -232,36 +245,15 @@ fn safety(finding: Finding) -> Str {
   if finding.is_unsafe { "UNSAFE" } else { "ok" }
 }
 
-// Its sizes are planned, so none of them is called observed.
 fn describe_advice(advice: Advice, top: Int) -> Text {
-  sample = advice.sample
-  largest = sample.processes.sorted_by(process => -process.total())
-  var rows: List<List<Text>> = [["PID", "PROCESS", "PLANNED", "A FORK ADDS"]]
-  for process in largest.first_items(top) {
-    rows.push(["{process.id.pid}", process.name, size(process.total()), size(process.fork_cost())])
-  }
-
-  if largest.size > top {
-    others = largest[top..]
-    rows.push(["", "({others.size} more)", size(others.sum(process => process.total()))])
-  }
-
-  if not sample.objects.is_empty() {
-    rows.push(["", shared_title(sample), size(sample.shared_total())])
-  }
-
   var text = "Processes at the planned {advice.peak.name} peak\n"
-    + indented_table(rows, [:right, :left, :right, :right])
+    + describe_processes(advice.sample, planned_columns, top)
   if not advice.groups.is_empty() {
     text.add("What to cut next: promised at that peak, and unused from then on\n")
     text.add(describe_groups(advice.groups.first_items(top)))
   }
 
   text
-}
-
-fn shared_title(sample: Sample) -> Text {
-  "({sample.objects.size.with_noun("shared object", "shared objects")})"
 }
 
 fn indented_table(rows: [List<Text>], alignments: [unicode.Align]) -> Text {
