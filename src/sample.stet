@@ -237,10 +237,42 @@ pub fn Sample.settle_objects(edit self, previous: Map<ObjectId, SharedObject>) {
     if not @objects.has(id) and windows.has(id) { @objects[id] = known }
   }
 
-  for id, edit object in @objects {
-    known = previous.get(id)
-    object.size = max(object.size, known?.size else 0)
-    object.used = use_of(object.shares, windows.get(id) else [], known?.used else 0)
+  spec unsettled = @objects
+  prove every id, _ in previous {
+    if is_mapped(id, @processes) { unsettled.has(id) }
+  }
+
+  prove every id, before in old @objects { unsettled.get(id) == before }
+  prove every id, object in unsettled {
+    (old @objects).has(id) or (is_mapped(id, @processes) and previous.get(id) == object)
+  }
+
+  settle_each(edit @objects, windows, previous)
+}
+
+fn settle_each(
+  edit objects: Map<ObjectId, SharedObject>,
+  windows: Map<ObjectId, List<Window>>,
+  previous: Map<ObjectId, SharedObject>,
+) {
+  claim every id, _ in objects { (old objects).has(id) }
+  claim every id, before in old objects {
+    objects.get(id) is some(object)
+      and object == SharedObject { ..before, size: object.size, used: object.used }
+      and object.size == max(before.size, previous.get(id)?.size else 0)
+      and object.used >= max(before.shares, previous.get(id)?.used else 0)
+  }
+
+  claim every id, object in objects {
+    if windows.get(id) is some(group) {
+      every window in group { object.used >= window.used }
+    }
+  }
+
+  for id, edit object in objects {
+    (size, used) = if previous.get(id) is some(known) { (known.size, known.used) } else { (0, 0) }
+    object.size = max(object.size, size)
+    object.used = use_of(object.shares, windows.get(id) else [], used)
   }
 }
 

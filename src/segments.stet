@@ -133,11 +133,24 @@ spec fn is_ours_by_list(earlier: Known?, known: Known, previous: Roster, latest:
       and not known.is_harness)
 }
 
-spec fn mentions_pids(earlier: Known?, known: Known, segment: Segment) -> Bool {
+// Whether `known` is right for a segment that was known as `earlier`. It's the family's if the
+// lists say so, and otherwise only if a counted process has mapped its id.
+spec fn Segments.is_right(
+  self,
+  earlier: Known?,
+  known: Known,
+  segment: Segment,
+  is_mapped: Bool,
+) -> Bool {
   known.creator.pid == segment.creator
     and known.creator.is_new == (earlier?.creator.pid != segment.creator)
     and known.last_user.pid == segment.last_user
     and known.last_user.is_new == (earlier?.last_user.pid != segment.last_user)
+    and if is_ours_by_list(earlier, known, @previous, @latest) {
+      known.is_ours
+    } else {
+      is_mapped or not known.is_ours
+    }
 }
 
 // Takes in one sample: its list, its pids, the segments that its counted processes have mapped, and
@@ -154,21 +167,19 @@ fn Segments.note(
   // A segment is known for as long as it's listed, and no longer.
   claim every id, _ in @known { listed.has(id) }
 
-  // It's the family's if the lists say so. No other is, unless a counted process has mapped its id.
   claim every id, segment in listed {
-    earlier = (old self).find(id, segment)
     @find(id, segment) is some(known)
-      and mentions_pids(earlier, known, segment)
-      and if is_ours_by_list(earlier, known, @previous, @latest) {
-        known.is_ours
-      } else {
-        not known.is_ours or mapped.has(id)
-      }
+      and @is_right((old self).find(id, segment), known, segment, mapped.has(id))
   }
 
   @previous = replace(edit @latest, roster)
   var known = Map<u64, Known>()
   for id, segment in listed {
+    invariant every done, entry in known {
+      listed.get(done) is some(found)
+        and @is_right(@find(done, found), entry, found, mapped.has(done))
+    }
+
     known[id] = @judge(@find(id, segment), segment, mapped.get(id), mapped_by_ignored.has(id))
   }
 
@@ -184,12 +195,7 @@ fn Segments.judge(
   mapped: SharedObject?,
   is_mapped_by_ignored: Bool,
 ) -> Known {
-  claim mentions_pids(earlier, result, segment)
-  claim if is_ours_by_list(earlier, result, @previous, @latest) {
-    result.is_ours
-  } else {
-    not result.is_ours or mapped is not none
-  }
+  claim @is_right(earlier, result, segment, mapped is not none)
 
   // A harness's child inherits its segments, and detaches them as it loads the product. So the last
   // user of one of those is no sign.

@@ -13,7 +13,11 @@ pub type Snapshot {
 }
   claim @reservations.are_those_of(@sample)
 
-pub fn Snapshot.new() -> Snapshot { Snapshot.of(Sample.new(), 0, 0s) }
+pub fn Snapshot.new() -> Snapshot {
+  claim result.bytes == 0 and result.at == 0s
+
+  Snapshot.of(Sample.new(), 0, 0s)
+}
 
 fn Snapshot.of(take sample: Sample, bytes: Int, at: Duration) -> Snapshot {
   Snapshot { bytes, at, reservations: Reservations.of(sample), sample }
