@@ -231,49 +231,59 @@ pub fn Sample.settle_objects(edit self, previous: Map<ObjectId, SharedObject>) {
   }
 
   windows = windows_by_object(@processes)
-
-  // A tmpfs file doesn't begin to count by a private mapping, but that's enough to keep it.
-  for id, known in previous {
-    if not @objects.has(id) and windows.has(id) { @objects[id] = known }
+  carry_over(edit @objects, previous, windows)
+  spec carried = @objects
+  for id, edit object in @objects {
+    object.used = use_of(object.shares, windows.get(id) else [], earlier: object.used)
   }
 
-  spec unsettled = @objects
-  prove every id, _ in previous {
-    if is_mapped(id, @processes) { unsettled.has(id) }
+  prove every id, before in carried {
+    @objects.get(id) is some(object)
+      and object == SharedObject { ..before, used: object.used }
+      and object.used >= max(before.shares, before.used)
   }
 
-  prove every id, before in old @objects { unsettled.get(id) == before }
-  prove every id, object in unsettled {
-    (old @objects).has(id) or (is_mapped(id, @processes) and previous.get(id) == object)
-  }
-
-  settle_each(edit @objects, windows, previous)
-}
-
-fn settle_each(
-  edit objects: Map<ObjectId, SharedObject>,
-  windows: Map<ObjectId, List<Window>>,
-  previous: Map<ObjectId, SharedObject>,
-) {
-  claim every id, _ in objects { (old objects).has(id) }
-  claim every id, before in old objects {
-    objects.get(id) is some(object)
-      and object == SharedObject { ..before, size: object.size, used: object.used }
-      and object.size == max(before.size, previous.get(id)?.size else 0)
-      and object.used >= max(before.shares, previous.get(id)?.used else 0)
-  }
-
-  claim every id, object in objects {
+  prove every id, object in @objects {
     if windows.get(id) is some(group) {
       every window in group { object.used >= window.used }
     }
   }
+}
 
-  for id, edit object in objects {
-    (size, used) = if previous.get(id) is some(known) { (known.size, known.used) } else { (0, 0) }
-    object.size = max(object.size, size)
-    object.used = use_of(object.shares, windows.get(id) else [], used)
+// Starts each object that's still mapped from the size and use that it had in the previous sample.
+fn carry_over(
+  edit objects: Map<ObjectId, SharedObject>,
+  previous: Map<ObjectId, SharedObject>,
+  windows: Map<ObjectId, List<Window>>,
+) {
+  claim every id, before in old objects { objects.get(id) == with_past(before, previous.get(id)) }
+  claim every id, known in previous {
+    if windows.has(id) and not (old objects).has(id) { objects.get(id) == known }
   }
+
+  claim every id, _ in objects {
+    (old objects).has(id) or (windows.has(id) and previous.has(id))
+  }
+
+  for id, known in previous {
+    invariant every other, before in old objects {
+      objects.get(other)
+        == if _rest.has(other) { before } else { with_past(before, previous.get(other)) }
+    }
+
+    if edit objects.get(id) is some(object) {
+      object.size = max(object.size, known.size)
+      object.used = known.used
+    } else if windows.has(id) {
+      // A tmpfs file doesn't begin to count by a private mapping, but that's enough to keep it.
+      objects[id] = known
+    }
+  }
+}
+
+spec fn with_past(object: SharedObject, past: SharedObject?) -> SharedObject {
+  known = past else return object
+  SharedObject { ..object, size: max(object.size, known.size), used: known.used }
 }
 
 spec fn is_mapped(id: ObjectId, processes: [Process]) -> Bool {
