@@ -1,5 +1,5 @@
 // Reads /proc. Any process may exit between two reads, and that isn't a failure. This is the only
-// module that may use files, and no function of it takes a path from another.
+// module that may use files, so its pub functions take pids and never paths.
 import io
 import system
 import ./family { Stat, parse_stat }
